@@ -1,0 +1,66 @@
+// These tests run the real main on a simulated network and clock, so a wait takes no time and a
+// race can be repeated.
+import tasks
+import server/scenarios { checkpoint, close, send_sigterm, write_bytes }
+
+fn with_server(scenario: fn()) {
+  scenarios.run(main, settings: ["--listen", "127.0.0.1:8090"], scenario)
+}
+
+// Sends text on the named connection, which stays open, and returns the reply.
+fn send(connection: Str, text: Str) -> Text {
+  write_bytes(connection, text, 200ms).bytes().utf8_lossy()
+}
+
+fn receive(connection: Str) -> Text { send(connection, "") }
+
+// Connects a player under the connection's name.
+fn join(name: Str) -> Text { send(name, "{name}\n") }
+
+test "the room hears who comes and goes" with scenarios {
+  with_server(() => {
+    expect join("ann").contains("What's your name?")
+    _ = join("bob")
+    expect receive("ann").contains("Bob clocks in.")
+
+    expect write_bytes("bob", "quit\r\n", 1s).is_closed()
+    expect receive("ann").contains("Bob clocks out.")
+  })
+}
+
+test "a name has to be tidy and free, and a dropped connection frees it" with scenarios {
+  with_server(() => {
+    _ = join("ann")
+    expect send("other", "Mr. X\n").contains("A name is a letter")
+    expect send("other", "ANN\n").contains("The name Ann is taken.")
+    close("ann")
+    _ = receive("other")
+    expect not send("other", "ANN\n").contains("is taken")
+  })
+}
+
+test "of those who ask for one name at once, just one gets it" with scenarios {
+  with_server(() => {
+    replies = simulate(only: [], () => tasks.map_index(3, i => send("client-{i}", "ann\n")))
+    expect replies.count(reply => reply.contains("is taken")) == 2
+  })
+}
+
+test "nonsense is forgiven, but an overlong line ends the connection" with scenarios {
+  with_server(() => {
+    _ = join("ann")
+    expect send("ann", "dance\n").starts_with("Can't hear you")
+    expect send("ann", "x".repeat(300) + "\n").contains("too long for the machine")
+  })
+}
+
+test "a shutdown doesn't wait for an idle player" with scenarios {
+  with_server(() => {
+    _ = join("ann")
+    since = checkpoint()
+    send_sigterm()
+    expect since.exit_codes() == [0]
+    expect checkpoint().at - since.at < 1000
+    expect receive("ann").contains("The whistle blows.")
+  })
+}

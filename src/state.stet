@@ -1,0 +1,58 @@
+// The state that all connections share. A change runs on a draft, so if it fails or panics, the
+// state stays as it was and the other connections carry on.
+import shared_state { SharedState, Table, Tx, Visitor }
+import tasks
+
+// A player with more messages than this waiting to be sent is disconnected.
+const max_outbox_size = 1000
+
+const output_added = tasks.Notify.new()
+
+pub shared port Shared = SharedState<State>
+
+// What a player has yet to be sent. If it has overflowed, their connection ends after that.
+pub data Outbox { messages: List<Text> = [], has_overflowed: Bool = false }
+
+pub type State { outboxes: Table<Text, Outbox> = Table() }
+
+fn State.visit_tables(edit self, edit visitor: Visitor) { @outboxes.visit(edit visitor) }
+
+pub fn new() -> SharedState<State> { shared_state.new(State {}, State.visit_tables) }
+
+// Wakes a player's task when there's something in their outbox.
+pub fn output_for(name: Str) -> tasks.Notify { output_added.derive_from_text(name) }
+
+fn State.tell(edit self, edit tx: Tx, name: Str, message: Str) {
+  edit outbox = @outboxes.at_to_edit(name)
+  if outbox.messages.size < max_outbox_size {
+    outbox.messages.push(message)
+  } else {
+    outbox.has_overflowed = true
+  }
+
+  tx.wake_all(output_for(name))
+}
+
+fn State.tell_everyone(edit self, edit tx: Tx, message: Str) {
+  for name in @outboxes.keys() { @tell(edit tx, name, message) }
+}
+
+pub fn State.has_output(self, name: Str) -> Bool { not @outboxes.at(name).messages.is_empty() }
+
+pub fn State.take_outbox(edit self, name: Str) -> Outbox {
+  replace(edit @outboxes.at_to_edit(name), Outbox {})
+}
+
+// Returns false if the name is taken.
+pub fn State.join(edit self, edit tx: Tx, name: Str) -> Bool {
+  if @outboxes.has(name) { return false }
+  @outboxes.put(name, Outbox {})
+  @tell_everyone(edit tx, "{name} clocks in.\n")
+  true
+}
+
+pub fn State.leave(edit self, edit tx: Tx, name: Str) {
+  if not @outboxes.has(name) { return }
+  @outboxes.remove(name)
+  @tell_everyone(edit tx, "{name} clocks out.\n")
+}

@@ -1,0 +1,88 @@
+// Handles one connection: it asks for a name, and then reads commands and sends what happens.
+import net
+import shared_state
+import tasks
+import server/listener
+import ./commands { max_name_size }
+import ./state { Shared }
+
+const max_line_size = 256
+
+pub const options: listener.Options = listener.Options {
+  max_connections: 250,
+  idle_timeout: 5m,
+  shutdown_timeout: 4s,
+  memory_per_connection: 256 << 10,
+  limits: tasks.Limits { cpu: :per_slice(10s), memory: 16 << 20 },
+}
+
+const greeting = """
+  WHO TOOK MY B
+  The composing room of the Morning Bugle. One machine, too few letters.
+  What's your name?
+
+  """
+
+// However the connection ends, even in a panic, its Member is dropped and the player leaves.
+unique type Member { name: Text } cleanup leave(name)
+
+fn leave(name: Str) {
+  shared_state.change(Shared, (shop, tx) => shop.leave(edit tx, name))
+}
+
+pub fn handle_connection(edit connection: listener.Connection) {
+  connection.send(greeting)
+  member = clock_in(edit connection)
+  connection.idle_timeout = forever  // A player may only watch. TCP keepalive drops a dead one.
+  play(edit connection, member.name)
+}
+
+fn clock_in(edit connection: listener.Connection) -> Member {
+  loop {
+    connection.mark_idle()
+    name = commands.parse_name(connection.read_line(max_line_size)) else {
+      connection.send("A name is a letter, then letters or digits, {max_name_size} at most.\n")
+      continue
+    }
+
+    if shared_state.change(Shared, (shop, tx) => shop.join(edit tx, name)) {
+      return Member { name }
+    }
+
+    connection.send("The name {name} is taken. What else do they call you?\n")
+  }
+}
+
+fn play(edit connection: listener.Connection, name: Str) {
+  loop {
+    outbox = shared_state.change(Shared, (shop, _) => shop.take_outbox(name))
+    for message in outbox.messages { connection.send(message) }
+    if outbox.has_overflowed { return connection.send("You've fallen too far behind.\n") }
+
+    connection.mark_idle()
+    line = connection.read_line_or(
+      max_line_size,
+      state.output_for(name),
+      () => shared_state.read(Shared, shop => shop.has_output(name)),
+    ) else continue
+
+    command = commands.parse(line) else {
+      connection.send("Can't hear you over the machine.\n")
+      continue
+    }
+
+    match command {
+      :quit => return connection.send("You hang up your apron.\n")
+    }
+  }
+}
+
+// The listener calls this whenever a connection ends, unless handle_connection returned normally.
+pub fn send_goodbye(socket: net.Conn, reason: listener.EndReason) {
+  match reason {
+    :full => _ = Net.write(socket, "The room is packed to the door. Try again later.\n")
+    :draining => _ = Net.write(socket, "The whistle blows. That's the morning over.\n")
+    :too_long => _ = Net.write(socket, "That line is too long for the machine. Goodbye.\n")
+    :idle | :stopped(_) | :closed | :aborted => {}
+  }
+}
