@@ -1,0 +1,133 @@
+// The brass. Only this module can move a letter, and it's proved never to lose or copy one.
+
+pub type Letter = u8 where 'A' <= it <= 'Z'
+
+// Every brass letter in the building. There's one B.
+pub const font: List<Letter> = letters_of(
+  "AAAAAA B CC DDD EEEEEEE FF GG HH IIII J KK LLL MM NNNN OOOOO PP Q RRRRR SSSSSS TTTT UU V WW X YY Z"
+)
+
+pub fn letters_of(text: Str) -> List<Letter> { text.bytes.filter_map(byte => Letter.of(byte)) }
+
+// The place for one letter of a headline.
+pub data Slot {
+  wanted: Letter,
+  word: Int,  // which word of the headline it's in
+  held: Letter? = none,
+}
+
+pub fn Slot.is_right(self) -> Bool { @held == @wanted }
+
+pub spec fn count_in(line: [Slot], letter: Letter) -> Int {
+  line.count(slot => slot.held == letter)
+}
+
+pub type Machine {
+  pub readonly spares: List<Letter>,
+  pub readonly lines: Map<Text, List<Slot>>,  // by their owners' names
+}
+  // Every brass letter is in exactly one place.
+  claim every letter: Letter {
+    @spares.count(spare => spare == letter) + @lines.values().sum(line => count_in(line, letter))
+      == font.count(brass => brass == letter)
+  }
+
+pub fn Machine.new() -> Machine { Machine { spares: font, lines: Map() } }
+
+pub fn Machine.line(self, owner: Str) -> [Slot] {
+  @lines.get(owner) else panic("everyone in the room has a line")
+}
+
+// Gives `owner` an empty line for a headline.
+pub fn Machine.open_line(edit self, owner: Str, headline: Str) {
+  require not @lines.has(owner)
+
+  @lines[owner] = empty_line(headline)
+}
+
+fn empty_line(headline: Str) -> List<Slot> {
+  claim every slot in result { slot.held is none }
+
+  var line = List<Slot>()
+  for word, text in headline.words().list() {
+    for wanted in letters_of(text) { line.push(Slot { wanted, word }) }
+  }
+
+  line
+}
+
+// Breaks up a line, and puts its letters back in the machine.
+pub fn Machine.close_line(edit self, owner: Str) {
+  require @lines.has(owner)
+  claim not @lines.has(owner)
+  claim every letter: Letter {
+    @spares.count(spare => spare == letter)
+      == (old @spares).count(spare => spare == letter) + count_in((old self).line(owner), letter)
+  }
+
+  line = @lines.swap_remove(owner) else panic("it was just found")
+  @spares.append(brass_in(line))
+}
+
+fn brass_in(line: [Slot]) -> List<Letter> {
+  claim every letter: Letter {
+    result.count(brass => brass == letter) == count_in(line, letter)
+  }
+
+  var found = List<Letter>()
+  for at, slot in line {
+    invariant every letter: Letter {
+      found.count(brass => brass == letter) == count_in(line[..at], letter)
+    }
+
+    if slot.held is some(letter) { found.push(letter) }
+  }
+
+  found
+}
+
+// Puts a slot's letter, if it has one, back in the machine.
+fn Machine.lift(edit self, owner: Str, at: Int) {
+  edit line = @lines.get(owner) else panic("everyone in the room has a line")
+  if line[at].held is some(letter) { @spares.push(letter) }
+  line[at].held = none
+}
+
+// Moves a spare into a slot, and what was there back into the machine.
+pub fn Machine.drop(edit self, owner: Str, at: Int, letter: Letter) {
+  @lift(owner, at)
+  found = @spares.find(letter) else panic("only a spare can be dropped")
+  _ = @spares.remove(found)
+  edit line = @lines.get(owner) else panic("everyone in the room has a line")
+  line[at].held = letter
+}
+
+// Puts right every slot of a line that the machine has the letter for.
+pub fn Machine.set(edit self, owner: Str) {
+  // A wrong letter that goes back may be just what an earlier slot wants, so look again each time.
+  while @line(owner).find_where(slot => not slot.is_right() and @spares.has(slot.wanted))
+      is some(at) {
+    @drop(owner, at, @line(owner)[at].wanted)
+  }
+}
+
+// The line as it stands, with _ for a gap.
+pub fn reading(line: [Slot]) -> Text { spell(line, slot => slot.held else '_') }
+
+// The line as it should be.
+pub fn headline(line: [Slot]) -> Text { spell(line, slot => slot.wanted) }
+
+fn spell(line: [Slot], character: fn(Slot) -> u8) -> Text {
+  var text = ""
+  for at, slot in line {
+    if at > 0 and slot.word != line[at - 1].word { text.push(' ') }
+    text.push(character(slot))
+  }
+
+  text
+}
+
+// The letters that a line still needs, in order.
+pub fn missing(line: [Slot]) -> List<Letter> {
+  line.filter(slot => not slot.is_right()).map(slot => slot.wanted)
+}
