@@ -1,8 +1,13 @@
 // Reads what players type. Case and extra spaces never matter.
+import ./machine { Letter }
 
 pub const max_name_size = 12
+const punctuation = ascii_set("?!.")
 
-pub type Command = quit
+// A command that changes the room.
+pub type Move = set
+
+pub type Command = move(Move) | look | who(Letter) | help | quit
 
 // Everyone sees a name, so it holds nothing that could pass for a message or move a cursor. It's
 // capitalized, so that "ANN" and "ann" are one player.
@@ -13,9 +18,17 @@ pub fn parse_name(typed: [u8]) -> Text? {
   name[..1].upper_ascii() + name[1..].lower_ascii()
 }
 
+fn parse_letter(word: Str) -> Letter? {
+  if word.size == 1 { Letter.of(word[0].upper_ascii()) } else { none }
+}
+
 pub fn parse(typed: [u8]) -> Command? {
-  line = (try typed.utf8()).lower_ascii()
+  line = (try typed.utf8()).trim().trim_chars(punctuation).lower_ascii()
   match line.words().list() {
+    ["set"] => :move(:set)
+    [] | ["look"] => :look
+    ["who", letter] | ["who", "took", "my", letter] => :who(try parse_letter(letter))
+    ["help"] => :help
     ["quit"] => :quit
     else => none
   }
@@ -25,3 +38,5 @@ expect parse_name(" aNN2 ") == "Ann2"
 expect parse_name("abcdefghijkl") == "Abcdefghijkl"
 expect parse_name(each("", "abcdefghijklm", "2ann", "a b", "é", "a\rb")) is none
 expect parse("  QUIT ") == :quit
+expect parse("Who took my B?!") == :who('B')
+expect parse(each("who", "who 7", "who bb", "set b")) is none

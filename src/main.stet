@@ -16,7 +16,7 @@ data Options is cli.Cli {
 // The exit code is 2 for a bad option, and 1 for any other failure.
 fn main() {
   Options { listen: address } = cli.read<Options>("who-took-my-b")
-  with Shared = state.new() {
+  with Shared = state.new(Random.bytes(8).load_le64(0)) {
     has_listened = listener.serve(
       address.host,
       address.port,

@@ -24,7 +24,7 @@ test "the room hears who comes and goes" with scenarios {
     expect receive("ann").contains("Bob clocks in.")
 
     expect write_bytes("bob", "quit\r\n", 1s).is_closed()
-    expect receive("ann").contains("Bob clocks out.")
+    expect receive("ann").contains("Bob clocks out")
   })
 }
 
@@ -62,5 +62,30 @@ test "a shutdown doesn't wait for an idle player" with scenarios {
     expect since.exit_codes() == [0]
     expect checkpoint().at - since.at < 1000
     expect receive("ann").contains("The whistle blows.")
+  })
+}
+
+test "a player is handed a headline, and sets it" with scenarios {
+  with_server(() => {
+    expect join("ann").contains("The editor hands you a headline: MAYOR OPENS BRIDGE")
+    expect send("ann", "look\n").contains("Reads:   _____ _____ ______")
+    expect send("ann", "set\n").contains("Reads:   MAYOR OPENS BRIDGE")
+    expect send("ann", "who B\n") == "B? You have 1 in MAYOR OPENS BRIDGE. The machine has none.\n"
+  })
+}
+
+test "a player's letters go back in the machine, however they leave" with scenarios {
+  with_server(() => {
+    _ = send("ann", "ann\nset\n")
+    _ = join("bob")
+    expect send("bob", "Who took my B?\n").contains("Ann has 1 in MAYOR OPENS BRIDGE.")
+    match each("quit", "drop", "babble") {
+      "quit" => _ = send("ann", "quit\n")
+      "drop" => close("ann")
+      else => _ = send("ann", "x".repeat(300))
+    }
+
+    expect receive("bob").contains("Ann clocks out")
+    expect send("bob", "who B\n") == "B? The machine has 1.\n"
   })
 }

@@ -2,6 +2,9 @@
 // state stays as it was and the other connections carry on.
 import shared_state { SharedState, Table, Tx, Visitor }
 import tasks
+import ./commands { Move }
+import ./room { Event, Room }
+import ./wording
 
 // A player with more messages than this waiting to be sent is disconnected.
 const max_outbox_size = 1000
@@ -13,11 +16,16 @@ pub shared port Shared = SharedState<State>
 // What a player has yet to be sent. If it has overflowed, their connection ends after that.
 pub data Outbox { messages: List<Text> = [], has_overflowed: Bool = false }
 
-pub type State { outboxes: Table<Text, Outbox> = Table() }
+pub type State {
+  pub readonly room: Frozen<Room>,  // Frozen, so that emptying an outbox doesn't copy the room.
+  outboxes: Table<Text, Outbox> = Table(),
+}
 
 fn State.visit_tables(edit self, edit visitor: Visitor) { @outboxes.visit(edit visitor) }
 
-pub fn new() -> SharedState<State> { shared_state.new(State {}, State.visit_tables) }
+pub fn new(seed: i128) -> SharedState<State> {
+  shared_state.new(State { room: Frozen.of(Room(seed)) }, State.visit_tables)
+}
 
 // Wakes a player's task when there's something in their outbox.
 pub fn output_for(name: Str) -> tasks.Notify { output_added.derive_from_text(name) }
@@ -33,8 +41,12 @@ fn State.tell(edit self, edit tx: Tx, name: Str, message: Str) {
   tx.wake_all(output_for(name))
 }
 
-fn State.tell_everyone(edit self, edit tx: Tx, message: Str) {
-  for name in @outboxes.keys() { @tell(edit tx, name, message) }
+fn State.announce(edit self, edit tx: Tx, events: [Event]) {
+  for event in events {
+    for name in @outboxes.keys() {
+      if wording.report(@room.value, event, name) is some(text) { @tell(edit tx, name, text) }
+    }
+  }
 }
 
 pub fn State.has_output(self, name: Str) -> Bool { not @outboxes.at(name).messages.is_empty() }
@@ -47,12 +59,22 @@ pub fn State.take_outbox(edit self, name: Str) -> Outbox {
 pub fn State.join(edit self, edit tx: Tx, name: Str) -> Bool {
   if @outboxes.has(name) { return false }
   @outboxes.put(name, Outbox {})
-  @tell_everyone(edit tx, "{name} clocks in.\n")
+  events = @room.edit_value(room => room.join(name))
+  @announce(edit tx, events)
   true
 }
 
 pub fn State.leave(edit self, edit tx: Tx, name: Str) {
   if not @outboxes.has(name) { return }
   @outboxes.remove(name)
-  @tell_everyone(edit tx, "{name} clocks out.\n")
+  events = @room.edit_value(room => room.leave(name))
+  @announce(edit tx, events)
+}
+
+pub fn State.play(edit self, edit tx: Tx, name: Str, move: Move) {
+  events = @room.edit_value(room => match move {
+    :set => room.set(name)
+  })
+
+  @announce(edit tx, events)
 }

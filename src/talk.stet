@@ -5,6 +5,7 @@ import tasks
 import server/listener
 import ./commands { max_name_size }
 import ./state { Shared }
+import ./wording
 
 const max_line_size = 256
 
@@ -67,11 +68,18 @@ fn play(edit connection: listener.Connection, name: Str) {
     ) else continue
 
     command = commands.parse(line) else {
-      connection.send("Can't hear you over the machine.\n")
+      connection.send("Can't hear you over the machine. Type: help\n")
       continue
     }
 
     match command {
+      :move(move) => shared_state.change(Shared, (shop, tx) => shop.play(edit tx, name, move))
+      :look =>
+        connection.send(shared_state.read(Shared, shop => wording.look(shop.room.value, name)))
+      :who(letter) => connection.send(
+        shared_state.read(Shared, shop => wording.whereabouts(shop.room.value, letter, name))
+      )
+      :help => connection.send(wording.help)
       :quit => return connection.send("You hang up your apron.\n")
     }
   }

@@ -25,7 +25,8 @@ fn main() {
 
   ann = net.connect("127.0.0.1", port)
   ann.add("ann\n".bytes)
-  _ = read_until(ann, "Ann clocks in.")
+  ann.add("set\n".bytes)
+  _ = read_until(ann, "Reads:   MAYOR OPENS BRIDGE")
 
   if exec.stop(server, :term, 10s) is not :exited(0) { panic("the server didn't stop cleanly") }
 }

@@ -1,0 +1,63 @@
+// Everything that the room says to a player.
+import ./machine { Letter, Slot, headline, missing, reading }
+import ./room { Event, Room }
+
+pub const help = """
+    set               take what you can from the machine
+    look              see everyone's lines, and what's left in the machine
+    who took my B     see who has a letter (or just: who B)
+    help, quit
+
+  """
+
+// What `reader` is told of an event, if anything. `room` is as the event left it.
+pub fn report(room: Room, event: Event, reader: Str) -> Text? {
+  match event {
+    :arrived(name) if name == reader => "Morning, {name}. Here's how we do things:\n{help}"
+    :arrived(name) => "{name} clocks in.\n"
+    :left(name) => "{name} clocks out, and tips a line back into the machine.\n"
+    :dealt(name) if name == reader =>
+      "The editor hands you a headline: {headline(room.brass.line(name))}\nType: set\n"
+    :was_set(name) if name == reader => "Clatter, clatter.\n{progress(room, name)}"
+    :dealt(_) | :was_set(_) => none
+  }
+}
+
+fn spaced(letters: [Letter]) -> Text { letters.map(letter => "{Char(letter)}").join(" ") }
+
+// A player's line under their headline, and what to do next.
+fn progress(room: Room, name: Str) -> Text {
+  line = room.brass.line(name)
+  "  Wanted:  {headline(line)}\n  Reads:   {reading(line)}\n{next_step(room, line)}\n"
+}
+
+fn next_step(room: Room, line: [Slot]) -> Text {
+  needed = missing(line)
+  if needed.is_empty() { return "Every letter is in place." }
+  if needed.any(letter => room.brass.spares.has(letter)) {
+    return "The machine has something that you need. Type: set"
+  }
+
+  "The machine is out of {spaced(needed)}."
+}
+
+pub fn look(room: Room, reader: Str) -> Text {
+  var text = ""
+  for name, line in room.brass.lines { text.add("  {name.pad_end(12)} {reading(line)}\n") }
+  spares = room.brass.spares.sorted().map(letter => "{Char(letter)}").join("")
+  text.add("In the machine: {if spares.is_empty() { "nothing but fluff" } else { spares }}\n")
+  text + progress(room, reader)
+}
+
+// Says where every brass copy of a letter is.
+pub fn whereabouts(room: Room, letter: Letter, reader: Str) -> Text {
+  var text = ""
+  for name, line in room.brass.lines {
+    count = line.count(slot => slot.held == letter)
+    owner = if name == reader { "You have" } else { "{name} has" }
+    if count > 0 { text.add("{owner} {count} in {reading(line)}. ") }
+  }
+
+  spares = room.brass.spares.count(spare => spare == letter)
+  "{Char(letter)}? {text}The machine has {if spares == 0 { "none" } else { "{spares}" }}.\n"
+}
