@@ -5,7 +5,7 @@ pub const max_name_size = 12
 const punctuation = ascii_set("?!.")
 
 // A command that changes the room.
-pub type Move = set
+pub type Move = set | pinch(letter: Letter, from: Text?)
 
 pub type Command = move(Move) | look | who(Letter) | help | quit
 
@@ -26,6 +26,9 @@ pub fn parse(typed: [u8]) -> Command? {
   line = (try typed.utf8()).trim().trim_chars(punctuation).lower_ascii()
   match line.words().list() {
     ["set"] => :move(:set)
+    ["pinch", letter] => :move(:pinch(try parse_letter(letter), none))
+    ["pinch", letter, "from", name] | ["pinch", letter, name] =>
+      :move(:pinch(try parse_letter(letter), try parse_name(name)))
     [] | ["look"] => :look
     ["who", letter] | ["who", "took", "my", letter] => :who(try parse_letter(letter))
     ["help"] => :help
@@ -39,4 +42,5 @@ expect parse_name("abcdefghijkl") == "Abcdefghijkl"
 expect parse_name(each("", "abcdefghijklm", "2ann", "a b", "é", "a\rb")) is none
 expect parse("  QUIT ") == :quit
 expect parse("Who took my B?!") == :who('B')
-expect parse(each("who", "who 7", "who bb", "set b")) is none
+expect parse("pinch b from ANN") == :move(:pinch('B', "Ann"))
+expect parse(each("pinch", "pinch b from a-b", "who", "who 7", "who bb", "set b")) is none

@@ -14,6 +14,7 @@ pub data Slot {
   wanted: Letter,
   word: Int,  // which word of the headline it's in
   held: Letter? = none,
+  thief: Text? = none,  // who took the right letter from here, until it's put right again
 }
 
 pub fn Slot.is_right(self) -> Bool { @held == @wanted }
@@ -100,6 +101,25 @@ pub fn Machine.drop(edit self, owner: Str, at: Int, letter: Letter) {
   _ = @spares.remove(found)
   edit line = @lines.get(owner) else panic("everyone in the room has a line")
   line[at].held = letter
+  if line[at].is_right() { line[at].thief = none }
+}
+
+// Moves the letter in the victim's slot `at` to the first of the thief's slots that needs it.
+pub fn Machine.pinch(edit self, thief: Str, victim: Str, at: Int) {
+  require thief != victim
+
+  letter = @line(victim)[at].held else panic("a gap can't be pinched")
+  destination = slot_that_needs(@line(thief), letter) else panic("the thief has to need it")
+  was_right = @line(victim)[at].is_right()
+  @lift(victim, at)
+  @drop(thief, destination, letter)
+
+  // Taking a letter that was already wrong doesn't let the first thief off.
+  if was_right { @lines[victim][at].thief = thief }
+}
+
+pub fn slot_that_needs(line: [Slot], letter: Letter) -> Int? {
+  line.find_where(slot => slot.wanted == letter and not slot.is_right())
 }
 
 // Puts right every slot of a line that the machine has the letter for.

@@ -71,10 +71,13 @@ pub fn State.leave(edit self, edit tx: Tx, name: Str) {
   @announce(edit tx, events)
 }
 
-pub fn State.play(edit self, edit tx: Tx, name: Str, move: Move) {
+pub fn State.play(edit self, edit tx: Tx, name: Str, move: Move, now: MonotonicTime) {
   events = @room.edit_value(room => match move {
     :set => room.set(name)
-  })
+    :pinch(letter, from) => room.pinch(name, letter, from, now)
+  }) catch reason {
+    return @tell(edit tx, name, wording.refusal(reason))
+  }
 
   @announce(edit tx, events)
 }

@@ -73,7 +73,8 @@ fn play(edit connection: listener.Connection, name: Str) {
     }
 
     match command {
-      :move(move) => shared_state.change(Shared, (shop, tx) => shop.play(edit tx, name, move))
+      :move(move) =>
+        shared_state.change(Shared, (shop, tx) => shop.play(edit tx, name, move, Clock.monotonic()))
       :look =>
         connection.send(shared_state.read(Shared, shop => wording.look(shop.room.value, name)))
       :who(letter) => connection.send(

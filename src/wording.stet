@@ -1,9 +1,10 @@
 // Everything that the room says to a player.
 import ./machine { Letter, Slot, headline, missing, reading }
-import ./room { Event, Room }
+import ./room { Event, Refusal, Room }
 
 pub const help = """
     set               take what you can from the machine
+    pinch B           take a letter that it's out of (or: pinch B from Ann)
     look              see everyone's lines, and what's left in the machine
     who took my B     see who has a letter (or just: who B)
     help, quit
@@ -19,7 +20,24 @@ pub fn report(room: Room, event: Event, reader: Str) -> Text? {
     :dealt(name) if name == reader =>
       "The editor hands you a headline: {headline(room.brass.line(name))}\nType: set\n"
     :was_set(name) if name == reader => "Clatter, clatter.\n{progress(room, name)}"
-    :dealt(_) | :was_set(_) => none
+    :pinched(thief, victim, letter) if thief == reader =>
+      "You palm {victim}'s {Char(letter)}. That leaves: {reading(room.brass.line(victim))}\n"
+        + progress(room, thief)
+    :pinched(_, victim, letter) if victim == reader =>
+      "Clink. Who took your {Char(letter)}?\n{progress(room, victim)}"
+    :dealt(_) | :was_set(_) | :pinched(_, _, _) => none
+  }
+}
+
+pub fn refusal(reason: Refusal) -> Text {
+  match reason {
+    :not_needed(letter) => "Your line isn't short of {Char(letter)}. Pinch only what you need.\n"
+    :in_the_machine(letter) =>
+      "No need to steal: there's {Char(letter)} in the machine. Type: set\n"
+    :no_such_colleague(name) => "You have no colleague called {name}.\n"
+    :not_held(letter, some(name)) => "{name} has no {Char(letter)}. Type: who {Char(letter)}\n"
+    :not_held(letter, none) => "None of your colleagues has {Char(letter)}.\n"
+    :hot_fingers => "That brass was hot. Blow on your fingers for a moment.\n"
   }
 }
 
@@ -38,7 +56,7 @@ fn next_step(room: Room, line: [Slot]) -> Text {
     return "The machine has something that you need. Type: set"
   }
 
-  "The machine is out of {spaced(needed)}."
+  "The machine is out of {spaced(needed)}. Type: pinch {Char(needed[0])}"
 }
 
 pub fn look(room: Room, reader: Str) -> Text {
