@@ -5,7 +5,7 @@ pub const max_name_size = 12
 const punctuation = ascii_set("?!.")
 
 // A command that changes the room.
-pub type Move = set | pinch(letter: Letter, from: Text?)
+pub type Move = set | pinch(letter: Letter, from: Text?) | pull
 
 pub type Command = move(Move) | look | who(Letter) | help | quit
 
@@ -29,6 +29,7 @@ pub fn parse(typed: [u8]) -> Command? {
     ["pinch", letter] => :move(:pinch(try parse_letter(letter), none))
     ["pinch", letter, "from", name] | ["pinch", letter, name] =>
       :move(:pinch(try parse_letter(letter), try parse_name(name)))
+    ["pull"] | ["pull", "lever"] | ["cast"] => :move(:pull)
     [] | ["look"] => :look
     ["who", letter] | ["who", "took", "my", letter] => :who(try parse_letter(letter))
     ["help"] => :help

@@ -9,12 +9,17 @@ pub const font: List<Letter> = letters_of(
 
 pub fn letters_of(text: Str) -> List<Letter> { text.bytes.filter_map(byte => Letter.of(byte)) }
 
+pub fn spaced(letters: [Letter]) -> Text { letters.map(letter => "{Char(letter)}").join(" ") }
+
+// A name can be used again once its owner has left, but a badge can't.
+pub data Worker { name: Text, badge: Int }
+
 // The place for one letter of a headline.
 pub data Slot {
   wanted: Letter,
   word: Int,  // which word of the headline it's in
   held: Letter? = none,
-  thief: Text? = none,  // who took the right letter from here, until it's put right again
+  thief: Worker? = none,  // who took the right letter from here, until it's put right again
 }
 
 pub fn Slot.is_right(self) -> Bool { @held == @wanted }
@@ -105,14 +110,14 @@ pub fn Machine.drop(edit self, owner: Str, at: Int, letter: Letter) {
 }
 
 // Moves the letter in the victim's slot `at` to the first of the thief's slots that needs it.
-pub fn Machine.pinch(edit self, thief: Str, victim: Str, at: Int) {
-  require thief != victim
+pub fn Machine.pinch(edit self, thief: Worker, victim: Str, at: Int) {
+  require thief.name != victim
 
   letter = @line(victim)[at].held else panic("a gap can't be pinched")
-  destination = slot_that_needs(@line(thief), letter) else panic("the thief has to need it")
+  destination = slot_that_needs(@line(thief.name), letter) else panic("the thief has to need it")
   was_right = @line(victim)[at].is_right()
   @lift(victim, at)
-  @drop(thief, destination, letter)
+  @drop(thief.name, destination, letter)
 
   // Taking a letter that was already wrong doesn't let the first thief off.
   if was_right { @lines[victim][at].thief = thief }

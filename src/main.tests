@@ -1,7 +1,7 @@
 // These tests run the real main on a simulated network and clock, so a wait takes no time and a
 // race can be repeated.
 import tasks
-import server/scenarios { checkpoint, close, send_sigterm, write_bytes }
+import server/scenarios { checkpoint, close, send_sigterm, wait, write_bytes }
 
 fn with_server(scenario: fn()) {
   scenarios.run(main, settings: ["--listen", "127.0.0.1:8090"], scenario)
@@ -16,6 +16,16 @@ fn receive(connection: Str) -> Text { send(connection, "") }
 
 // Connects a player under the connection's name.
 fn join(name: Str) -> Text { send(name, "{name}\n") }
+
+// Headlines are dealt at random, so this player comes and goes until theirs has a B in it.
+fn join_needing_b(name: Str) {
+  loop {
+    headline = join(name).cut_text("hands you a headline: ").1 else panic("{name} got no headline")
+    if headline.lines()[0].has('B') { return }
+    _ = send(name, "quit\n")
+    close(name)
+  }
+}
 
 test "the room hears who comes and goes" with scenarios {
   with_server(() => {
@@ -87,5 +97,36 @@ test "a player's letters go back in the machine, however they leave" with scenar
 
     expect receive("bob").contains("Ann clocks out")
     expect send("bob", "who B\n") == "B? The machine has 1.\n"
+  })
+}
+
+test "the whole room learns who took the B" with scenarios {
+  with_server(() => {
+    _ = send("ann", "ann\nset\n")
+    _ = join("cy")
+    join_needing_b("bob")
+    _ = send("ann", "pull\n")
+    expect receive("bob").contains("Ann hauls on the lever! In 6 seconds: MAYOR OPENS BRIDGE")
+    expect send("bob", "pinch b\n").contains("You palm Ann's B. That leaves: MAYOR OPENS FRIDGE")
+    expect receive("ann").contains("Who took your B?")
+    wait(6s)
+    for name in ["ann", "bob", "cy"] {
+      heard = receive(name)
+      expect heard.contains("Ann casts: MAYOR OPENS FRIDGE")
+      expect heard.contains("Blame Bob, who took the B.")
+    }
+  })
+}
+
+test "of those who grab one B at once, just one ends up with it" with scenarios {
+  with_server(() => {
+    _ = send("ann", "ann\nset\n")
+    thieves = ["bob", "cy", "di"]
+    for name in thieves { join_needing_b(name) }
+    replies = simulate(only: [], () => tasks.map(thieves, name => send(name, "pinch B from ann\n")))
+    expect replies.count(reply => reply.contains("You palm Ann's B.")) == 1
+    expect replies.count(reply => reply.contains("Ann has no B.")) == 2
+    _ = receive("ann")
+    expect send("ann", "who B\n").count(" has 1 in ") == 1
   })
 }

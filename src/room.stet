@@ -1,11 +1,18 @@
 // The rules of the composing room. They use no ports, and report what happened as events.
 import random
+import ./cloth { Culprit, Stamp }
 import ./headlines
-import ./machine { Letter, Machine }
+import ./machine { Letter, Machine, Worker }
 import ./words
 
 // The brass is hot. This also gives a victim time to read what has happened.
 const time_between_pinches = 2s
+
+// From the pull of the lever to the cast. It's long enough for a colleague to type a pinch.
+const time_to_heat = 6s
+
+// There's one mold, so lines that are pulled together are cast in turn.
+const time_between_casts = 1s
 
 pub type Event =
   | arrived(name: Text)
@@ -13,6 +20,8 @@ pub type Event =
   | dealt(name: Text)
   | was_set(name: Text)
   | pinched(thief: Text, victim: Text, letter: Letter)
+  | pulled(name: Text, wait: Duration)
+  | cast(Stamp)
 
 pub type Refusal =
   | not_needed(Letter)
@@ -20,13 +29,22 @@ pub type Refusal =
   | no_such_colleague(Text)
   | not_held(letter: Letter, by: Text?)
   | hot_fingers
+  | hands_on_lever
+  | nothing_set
 
-pub data Player { next_pinch: MonotonicTime = MonotonicTime.distant_past() }
+pub data Player {
+  badge: Int,
+  next_pinch: MonotonicTime = MonotonicTime.distant_past(),
+  casts_at: MonotonicTime? = none,  // set while they hold the lever
+  clean: Int = 0,
+  spoiled: Int = 0,
+  blamed: Int = 0,  // how many of their colleagues' lines they've spoiled
+}
 
 pub type Room {
   pub readonly brass: Machine,
   pub readonly players: Map<Text, Player> = Map(),
-  has_opened: Bool = false,  // whether anyone has had a headline yet
+  badges_issued: Int = 0,
   rng: random.Rng,
 }
 
@@ -37,8 +55,8 @@ pub fn Room.has(self, name: Str) -> Bool { @players.has(name) }
 pub fn Room.join(edit self, name: Str) -> List<Event> {
   require not @has(name)
 
-  @players[name] = Player {}
-  @deal(name)
+  headline: Text = if @badges_issued == 0 { headlines.lead_story } else { @next_headline() }
+  @seat(name, headline)
   [:arrived(name), :dealt(name)]
 }
 
@@ -48,19 +66,20 @@ pub fn Room.leave(edit self, name: Str) -> List<Event> {
   [:left(name)]
 }
 
-fn Room.deal(edit self, name: Str) {
-  in_use = @brass.lines.map((_, line) => machine.headline(line))
-  headline: Text = if @has_opened {
-    headlines.choose(in_use, edit @rng)
-  } else {
-    headlines.lead_story
-  }
-
-  @has_opened = true
+fn Room.seat(edit self, name: Str, headline: Str) {
+  @badges_issued += 1
+  @players[name] = Player { badge: @badges_issued }
   @brass.open_line(name, headline)
 }
 
-pub fn Room.set(edit self, name: Str) -> List<Event> {
+fn Room.next_headline(edit self) -> Text {
+  headlines.choose(@brass.lines.map((_, line) => machine.headline(line)), edit @rng)
+}
+
+pub fn Room.is_at_lever(self, name: Str) -> Bool { @players[name].casts_at is not none }
+
+pub fn Room.set(edit self, name: Str) -> List<Event> fails Refusal {
+  if @is_at_lever(name) { fail Refusal.hands_on_lever }
   @brass.set(name)
   [:was_set(name)]
 }
@@ -82,7 +101,7 @@ pub fn Room.pinch(
 
   if @pinch_refusal(thief, letter, from, now) is some(reason) { fail reason }
   (victim, at) = @choose_victim(thief, letter, from) else fail Refusal.not_held(letter, from)
-  @brass.pinch(thief, victim, at)
+  @brass.pinch(Worker { name: thief, badge: @players[thief].badge }, victim, at)
   if words.choose_spare(@brass.line(victim), at, @brass.spares, edit @rng) is some(spare) {
     @brass.drop(victim, at, spare)
   }
@@ -98,14 +117,22 @@ fn Room.pinch_refusal(
   from: Str?,
   now: MonotonicTime,
 ) -> Refusal? {
+  if @is_at_lever(thief) { return :hands_on_lever }
   if machine.slot_that_needs(@brass.line(thief), letter) is none { return :not_needed(letter) }
   if @brass.spares.has(letter) { return :in_the_machine(letter) }
   if from is some(name) and (name == thief or not @has(name)) { return :no_such_colleague(name) }
   if now < @players[thief].next_pinch { :hot_fingers } else { none }
 }
 
-// Finds an owner and a slot that has the letter. It favors one where a spare would make a real
-// word.
+// The letters in the victim's line that the thief needs, and that the machine is out of.
+pub fn Room.pinchable(self, thief: Str, victim: Str) -> List<Letter> {
+  machine.missing(@brass.line(thief)).filter(letter => {
+    not @brass.spares.has(letter) and @brass.line(victim).any(slot => slot.held == letter)
+  })
+}
+
+// Finds an owner and a slot that has the letter. It favors a line that's about to be cast, and then
+// a slot where a spare would make a real word.
 fn Room.choose_victim(edit self, thief: Str, letter: Letter, from: Str?) -> (Text, Int)? {
   var places = List<(Text, Int)>()
   for owner, line in @brass.lines {
@@ -116,7 +143,68 @@ fn Room.choose_victim(edit self, thief: Str, letter: Letter, from: Str?) -> (Tex
   }
 
   @rng.shuffle(edit places)
-  places.max_by(
-    ((owner, at)) => @brass.spares.any(spare => words.makes_word(@brass.line(owner), at, spare))
-  )
+  places.max_by(((owner, at)) => {
+    is_funny = @brass.spares.any(spare => words.makes_word(@brass.line(owner), at, spare))
+    (@is_at_lever(owner), is_funny)
+  })
+}
+
+// From now until the cast, the owner can't touch the line, and everyone else can.
+pub fn Room.pull(edit self, name: Str, now: MonotonicTime) -> List<Event> fails Refusal {
+  if @is_at_lever(name) { fail Refusal.hands_on_lever }
+  if @brass.line(name).all(slot => slot.held is none) { fail Refusal.nothing_set }
+  var casts_at = now + time_to_heat
+  for _, player in @players {
+    if player.casts_at is some(ahead) { casts_at = max(casts_at, ahead + time_between_casts) }
+  }
+
+  @players[name].casts_at = casts_at
+  [:pulled(name, casts_at - now)]
+}
+
+// Casts the line that's next, if its time has come.
+pub fn Room.tick(edit self, now: MonotonicTime) -> List<Event> {
+  waiting = @players.filter_map((name, player) => (try player.casts_at, copy name))
+  (casts_at, name) = waiting.min() else return []
+  if casts_at <= now { @cast(name) } else { [] }
+}
+
+fn Room.cast(edit self, name: Str) -> List<Event> {
+  stamp = @impression(name, u32.wrap(@rng.next()))
+  if stamp.is_clean() { @players[name].clean += 1 } else { @players[name].spoiled += 1 }
+  for culprit in stamp.culprits {
+    if not culprit.has_fled { @players[culprit.name].blamed += 1 }
+  }
+
+  @players[name].casts_at = none
+  headline = @next_headline()
+  @brass.close_line(name)
+  @brass.open_line(name, headline)
+  [:cast(stamp), :dealt(name)]
+}
+
+fn Room.impression(self, owner: Str, seed: u32) -> Stamp {
+  line = @brass.line(owner)
+  var taken = Map<Worker, List<Letter>>(), never_set = List<Letter>()
+  for slot in line.filter(slot => not slot.is_right()) {
+    match slot.thief {
+      some(thief) => taken.get_or_insert(thief, []).push(slot.wanted)
+      none => never_set.push(slot.wanted)
+    }
+  }
+
+  culprits = taken.map((thief, letters) => Culprit {
+    name: thief.name,
+    letters,
+    has_fled: @players.get(thief.name)?.badge != thief.badge,
+  })
+
+  Stamp {
+    owner,
+    headline: machine.headline(line),
+    reading: machine.reading(line),
+    culprits,
+    never_set,
+    seed,
+  }
 }

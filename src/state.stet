@@ -75,9 +75,26 @@ pub fn State.play(edit self, edit tx: Tx, name: Str, move: Move, now: MonotonicT
   events = @room.edit_value(room => match move {
     :set => room.set(name)
     :pinch(letter, from) => room.pinch(name, letter, from, now)
+    :pull => room.pull(name, now)
   }) catch reason {
     return @tell(edit tx, name, wording.refusal(reason))
   }
 
   @announce(edit tx, events)
+}
+
+fn State.tick(edit self, edit tx: Tx, now: MonotonicTime) {
+  events = @room.edit_value(room => room.tick(now))
+  @announce(edit tx, events)
+}
+
+// Moves the room along for as long as the server runs.
+pub fn run_clock() {
+  while tasks.sleep(250ms) is :woke {
+    tasks.isolated(
+      () => shared_state.change(Shared, (shop, tx) => shop.tick(edit tx, Clock.monotonic()))
+    ) catch why {
+      Log.line("the room's clock missed a tick: {why}")
+    }
+  }
 }

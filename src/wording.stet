@@ -1,10 +1,12 @@
 // Everything that the room says to a player.
-import ./machine { Letter, Slot, headline, missing, reading }
+import ./machine { Letter, headline, missing, reading, spaced }
+import ./pratfalls
 import ./room { Event, Refusal, Room }
 
 pub const help = """
     set               take what you can from the machine
     pinch B           take a letter that it's out of (or: pinch B from Ann)
+    pull              pull the lever, and your line is cast as it stands in 6s
     look              see everyone's lines, and what's left in the machine
     who took my B     see who has a letter (or just: who B)
     help, quit
@@ -16,7 +18,8 @@ pub fn report(room: Room, event: Event, reader: Str) -> Text? {
   match event {
     :arrived(name) if name == reader => "Morning, {name}. Here's how we do things:\n{help}"
     :arrived(name) => "{name} clocks in.\n"
-    :left(name) => "{name} clocks out, and tips a line back into the machine.\n"
+    :left(name) =>
+      "{name} clocks out, and tips a line back into the machine.\n{windfall(room, reader)}"
     :dealt(name) if name == reader =>
       "The editor hands you a headline: {headline(room.brass.line(name))}\nType: set\n"
     :was_set(name) if name == reader => "Clatter, clatter.\n{progress(room, name)}"
@@ -25,8 +28,33 @@ pub fn report(room: Room, event: Event, reader: Str) -> Text? {
         + progress(room, thief)
     :pinched(_, victim, letter) if victim == reader =>
       "Clink. Who took your {Char(letter)}?\n{progress(room, victim)}"
+    :pulled(name, wait) if name == reader =>
+      "You haul on the lever. The lead is ready in {seconds(wait)}. Hold on to your letters.\n"
+    :pulled(name, wait) =>
+      "{name} hauls on the lever! In {seconds(wait)}: {reading(room.brass.line(name))}\n"
+        + temptation(room, name, reader)
+    :cast(stamp) =>
+      "\nKA-CHUNK! {stamp.owner} casts: {stamp.reading}\n{pratfalls.story(stamp).join("\n")}\n\n"
+        + windfall(room, reader)
     :dealt(_) | :was_set(_) | :pinched(_, _, _) => none
   }
+}
+
+fn seconds(wait: Duration) -> Text { wait.ms().ceil_div(1000).with_noun("second", "seconds") }
+
+// Points out a letter in the owner's line that the reader could only get by pinching.
+fn temptation(room: Room, owner: Str, reader: Str) -> Text {
+  if room.is_at_lever(reader) { return "" }
+  letter = room.pinchable(reader, owner).first() else return ""
+  "That {Char(letter)} would suit you. Type: pinch {Char(letter)}\n"
+}
+
+// Tells a player who is partway through a line that the machine has something for it.
+fn windfall(room: Room, reader: Str) -> Text {
+  line = room.brass.line(reader)
+  if room.is_at_lever(reader) or line.all(slot => slot.held is none) { return "" }
+  letter = missing(line).first_where(letter => room.brass.spares.has(letter)) else return ""
+  "Your {Char(letter)} is back in the machine. Type: set\n"
 }
 
 pub fn refusal(reason: Refusal) -> Text {
@@ -38,20 +66,21 @@ pub fn refusal(reason: Refusal) -> Text {
     :not_held(letter, some(name)) => "{name} has no {Char(letter)}. Type: who {Char(letter)}\n"
     :not_held(letter, none) => "None of your colleagues has {Char(letter)}.\n"
     :hot_fingers => "That brass was hot. Blow on your fingers for a moment.\n"
+    :hands_on_lever => "Too late. It takes both hands to hold the lever.\n"
+    :nothing_set => "There's nothing in your line to cast yet. Type: set\n"
   }
 }
-
-fn spaced(letters: [Letter]) -> Text { letters.map(letter => "{Char(letter)}").join(" ") }
 
 // A player's line under their headline, and what to do next.
 fn progress(room: Room, name: Str) -> Text {
   line = room.brass.line(name)
-  "  Wanted:  {headline(line)}\n  Reads:   {reading(line)}\n{next_step(room, line)}\n"
+  "  Wanted:  {headline(line)}\n  Reads:   {reading(line)}\n{next_step(room, name)}\n"
 }
 
-fn next_step(room: Room, line: [Slot]) -> Text {
-  needed = missing(line)
-  if needed.is_empty() { return "Every letter is in place." }
+fn next_step(room: Room, name: Str) -> Text {
+  if room.is_at_lever(name) { return "And the lever is already down." }
+  needed = missing(room.brass.line(name))
+  if needed.is_empty() { return "Every letter is in place. Type: pull" }
   if needed.any(letter => room.brass.spares.has(letter)) {
     return "The machine has something that you need. Type: set"
   }
@@ -61,7 +90,13 @@ fn next_step(room: Room, line: [Slot]) -> Text {
 
 pub fn look(room: Room, reader: Str) -> Text {
   var text = ""
-  for name, line in room.brass.lines { text.add("  {name.pad_end(12)} {reading(line)}\n") }
+  for name, line in room.brass.lines {
+    player = room.players[name]
+    score = "{player.clean} clean, {player.spoiled} spoiled, {player.blamed} blamed"
+    lever = if room.is_at_lever(name) { ", AT THE LEVER" } else { "" }
+    text.add("  {name.pad_end(12)} {reading(line).pad_end(24)} {score}{lever}\n")
+  }
+
   spares = room.brass.spares.sorted().map(letter => "{Char(letter)}").join("")
   text.add("In the machine: {if spares.is_empty() { "nothing but fluff" } else { spares }}\n")
   text + progress(room, reader)
