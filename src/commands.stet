@@ -7,7 +7,7 @@ const punctuation = ascii_set("?!.")
 // A command that changes the room.
 pub type Move = set | pinch(letter: Letter, from: Text?) | pull
 
-pub type Command = move(Move) | look | who(Letter) | help | quit
+pub type Command = move(Move) | look | who(Letter) | cloth(from: Int?) | help | quit
 
 // Everyone sees a name, so it holds nothing that could pass for a message or move a cursor. It's
 // capitalized, so that "ANN" and "ann" are one player.
@@ -32,6 +32,12 @@ pub fn parse(typed: [u8]) -> Command? {
     ["pull"] | ["pull", "lever"] | ["cast"] => :move(:pull)
     [] | ["look"] => :look
     ["who", letter] | ["who", "took", "my", letter] => :who(try parse_letter(letter))
+    ["cloth"] => :cloth(none)
+    ["cloth", from] => if from.to_int() is some(number) and number >= 1 {
+      :cloth(number)
+    } else {
+      none
+    }
     ["help"] => :help
     ["quit"] => :quit
     else => none
@@ -44,4 +50,7 @@ expect parse_name(each("", "abcdefghijklm", "2ann", "a b", "é", "a\rb")) is non
 expect parse("  QUIT ") == :quit
 expect parse("Who took my B?!") == :who('B')
 expect parse("pinch b from ANN") == :move(:pinch('B', "Ann"))
-expect parse(each("pinch", "pinch b from a-b", "who", "who 7", "who bb", "set b")) is none
+
+expect parse(
+  each("pinch", "pinch b from a-b", "who", "who 7", "who bb", "cloth 0", "cloth -1", "set b")
+) is none

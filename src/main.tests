@@ -130,3 +130,24 @@ test "of those who grab one B at once, just one ends up with it" with scenarios 
     expect send("ann", "who B\n").count(" has 1 in ") == 1
   })
 }
+
+test "a latecomer reads the same cloth as those who were there" with scenarios {
+  with_server(() => {
+    expect send("ann", "ann\ncloth\n").contains("the cloth is still blank")
+    _ = send("ann", "set\n")
+    join_needing_b("bob")
+    _ = send("ann", "pull\n")
+    _ = send("bob", "pinch B\n")
+    wait(7s)
+    _ = receive("ann")
+    cloth = send("ann", "cloth\n")
+    expect cloth.contains("MAYOR OPENS FRIDGE") and cloth.contains("Blame Bob, who took the B.")
+
+    close("ann")
+    close("bob")
+    wait(1m)
+    expect join("cy").contains("The cloth already has 1 line on it.")
+    expect send("cy", "cloth 1\n") == cloth
+    expect send("cy", "cloth 2\n") == "The cloth is blank after No. 1.\n"
+  })
+}

@@ -2,6 +2,7 @@
 // state stays as it was and the other connections carry on.
 import shared_state { SharedState, Table, Tx, Visitor }
 import tasks
+import ./cloth { Cloth }
 import ./commands { Move }
 import ./room { Event, Room }
 import ./wording
@@ -18,10 +19,16 @@ pub data Outbox { messages: List<Text> = [], has_overflowed: Bool = false }
 
 pub type State {
   pub readonly room: Frozen<Room>,  // Frozen, so that emptying an outbox doesn't copy the room.
+  pub readonly cloth: Cloth = Cloth(),
   outboxes: Table<Text, Outbox> = Table(),
 }
+  // Nothing that a player or the clock does can change a cast line.
+  claim every method { cloth.is_continuation(old @cloth, @cloth) }
 
-fn State.visit_tables(edit self, edit visitor: Visitor) { @outboxes.visit(edit visitor) }
+fn State.visit_tables(edit self, edit visitor: Visitor) {
+  @cloth.visit_tables(edit visitor)
+  @outboxes.visit(edit visitor)
+}
 
 pub fn new(seed: i128) -> SharedState<State> {
   shared_state.new(State { room: Frozen.of(Room(seed)) }, State.visit_tables)
@@ -43,6 +50,7 @@ fn State.tell(edit self, edit tx: Tx, name: Str, message: Str) {
 
 fn State.announce(edit self, edit tx: Tx, events: [Event]) {
   for event in events {
+    if event is :cast(stamp) { @cloth.add(stamp) }
     for name in @outboxes.keys() {
       if wording.report(@room.value, event, name) is some(text) { @tell(edit tx, name, text) }
     }
@@ -60,6 +68,7 @@ pub fn State.join(edit self, edit tx: Tx, name: Str) -> Bool {
   if @outboxes.has(name) { return false }
   @outboxes.put(name, Outbox {})
   events = @room.edit_value(room => room.join(name))
+  if @cloth.length > 0 { @tell(edit tx, name, wording.cloth_so_far(@cloth.length)) }
   @announce(edit tx, events)
   true
 }

@@ -80,6 +80,10 @@ fn play(edit connection: listener.Connection, name: Str) {
       :who(letter) => connection.send(
         shared_state.read(Shared, shop => wording.whereabouts(shop.room.value, letter, name))
       )
+      :cloth(from) => {
+        stretch = shared_state.read(Shared, shop => shop.cloth.stretch(from))
+        connection.send(wording.unroll(stretch))
+      }
       :help => connection.send(wording.help)
       :quit => return connection.send("You hang up your apron.\n")
     }

@@ -1,4 +1,5 @@
 // Everything that the room says to a player.
+import ./cloth { Stretch }
 import ./machine { Letter, headline, missing, reading, spaced }
 import ./pratfalls
 import ./room { Event, Refusal, Room }
@@ -9,6 +10,7 @@ pub const help = """
     pull              pull the lever, and your line is cast as it stands in 6s
     look              see everyone's lines, and what's left in the machine
     who took my B     see who has a letter (or just: who B)
+    cloth             read the latest disasters (from the start: cloth 1)
     help, quit
 
   """
@@ -113,4 +115,29 @@ pub fn whereabouts(room: Room, letter: Letter, reader: Str) -> Text {
 
   spares = room.brass.spares.count(spare => spare == letter)
   "{Char(letter)}? {text}The machine has {if spares == 0 { "none" } else { "{spares}" }}.\n"
+}
+
+pub fn cloth_so_far(length: Int) -> Text {
+  "You're late. The cloth already has {length.with_noun("line", "lines")} on it. Type: cloth\n"
+}
+
+pub fn unroll(stretch: Stretch) -> Text {
+  length = stretch.cloth_length
+  if length == 0 {
+    return "The paper has run out, and the cloth is still blank. Go and spoil it.\n"
+  }
+
+  if stretch.stamps.is_empty() { return "The cloth is blank after No. {length}.\n" }
+
+  var text = ""
+  for offset, stamp in stretch.stamps {
+    text.add("No. {stretch.first + offset}, cast by {stamp.owner}: {stamp.reading}\n")
+    for line in pratfalls.story(stamp) { text.add("{line}\n") }
+  }
+
+  last = stretch.first + stretch.stamps.size - 1
+  text.add("That's up to No. {last} of {length}.")
+  if last < length { text.add(" Read on with: cloth {last + 1}") }
+  if last == length and stretch.first > 1 { text.add(" Start from the top with: cloth 1") }
+  text + "\n"
 }
