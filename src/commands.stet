@@ -1,4 +1,5 @@
 // Reads what players type. Case and extra spaces never matter.
+import ./batik { Palette }
 import ./machine { Letter }
 
 pub const max_name_size = 12
@@ -7,7 +8,14 @@ const punctuation = ascii_set("?!.")
 // A command that changes the room.
 pub type Move = set | pinch(letter: Letter, from: Text?) | pull
 
-pub type Command = move(Move) | look | who(Letter) | cloth(from: Int?) | help | quit
+pub type Command =
+  | move(Move)
+  | look
+  | who(Letter)
+  | cloth(from: Int?)
+  | show_in(Palette)
+  | help
+  | quit
 
 // Everyone sees a name, so it holds nothing that could pass for a message or move a cursor. It's
 // capitalized, so that "ANN" and "ann" are one player.
@@ -38,6 +46,8 @@ pub fn parse(typed: [u8]) -> Command? {
     } else {
       none
     }
+    ["plain"] => :show_in(:plain)
+    ["color"] | ["colour"] => :show_in(:color)
     ["help"] => :help
     ["quit"] => :quit
     else => none

@@ -139,9 +139,10 @@ test "a latecomer reads the same cloth as those who were there" with scenarios {
     _ = send("ann", "pull\n")
     _ = send("bob", "pinch B\n")
     wait(7s)
-    _ = receive("ann")
+    as_cast = receive("ann")
     cloth = send("ann", "cloth\n")
-    expect cloth.contains("MAYOR OPENS FRIDGE") and cloth.contains("Blame Bob, who took the B.")
+    expect as_cast.contains(cloth.cut_text("That's up to").0)
+    expect cloth.contains("Blame Bob, who took the B.")
 
     close("ann")
     close("bob")
@@ -149,5 +150,9 @@ test "a latecomer reads the same cloth as those who were there" with scenarios {
     expect join("cy").contains("The cloth already has 1 line on it.")
     expect send("cy", "cloth 1\n") == cloth
     expect send("cy", "cloth 2\n") == "The cloth is blank after No. 1.\n"
+
+    undyed = send("cy", "plain\ncloth\n")
+    expect undyed.contains("MAYOR OPENS FRIDGE * MAYOR OPENS FRIDGE")
+    expect cloth.contains("\u{1b}[") and not undyed.contains("\u{1b}")
   })
 }

@@ -14,8 +14,11 @@ const output_added = tasks.Notify.new()
 
 pub shared port Shared = SharedState<State>
 
+// A panel is large, and its colors are up to the reader, so their own task draws it.
+pub type Message = text(Text) | panel(number: Int)
+
 // What a player has yet to be sent. If it has overflowed, their connection ends after that.
-pub data Outbox { messages: List<Text> = [], has_overflowed: Bool = false }
+pub data Outbox { messages: List<Message> = [], has_overflowed: Bool = false }
 
 pub type State {
   pub readonly room: Frozen<Room>,  // Frozen, so that emptying an outbox doesn't copy the room.
@@ -37,7 +40,7 @@ pub fn new(seed: i128) -> SharedState<State> {
 // Wakes a player's task when there's something in their outbox.
 pub fn output_for(name: Str) -> tasks.Notify { output_added.derive_from_text(name) }
 
-fn State.tell(edit self, edit tx: Tx, name: Str, message: Str) {
+fn State.tell(edit self, edit tx: Tx, name: Str, take message: Message) {
   edit outbox = @outboxes.at_to_edit(name)
   if outbox.messages.size < max_outbox_size {
     outbox.messages.push(message)
@@ -52,7 +55,10 @@ fn State.announce(edit self, edit tx: Tx, events: [Event]) {
   for event in events {
     if event is :cast(stamp) { @cloth.add(stamp) }
     for name in @outboxes.keys() {
-      if wording.report(@room.value, event, name) is some(text) { @tell(edit tx, name, text) }
+      if event is :cast(_) { @tell(edit tx, name, :panel(@cloth.length)) }
+      if wording.report(@room.value, event, name) is some(text) {
+        @tell(edit tx, name, :text(text))
+      }
     }
   }
 }
@@ -68,7 +74,10 @@ pub fn State.join(edit self, edit tx: Tx, name: Str) -> Bool {
   if @outboxes.has(name) { return false }
   @outboxes.put(name, Outbox {})
   events = @room.edit_value(room => room.join(name))
-  if @cloth.length > 0 { @tell(edit tx, name, wording.cloth_so_far(@cloth.length)) }
+  if @cloth.length > 0 {
+    @tell(edit tx, name, :text(wording.cloth_so_far(@cloth.length)))
+  }
+
   @announce(edit tx, events)
   true
 }
@@ -86,7 +95,7 @@ pub fn State.play(edit self, edit tx: Tx, name: Str, move: Move, now: MonotonicT
     :pinch(letter, from) => room.pinch(name, letter, from, now)
     :pull => room.pull(name, now)
   }) catch reason {
-    return @tell(edit tx, name, wording.refusal(reason))
+    return @tell(edit tx, name, :text(wording.refusal(reason)))
   }
 
   @announce(edit tx, events)

@@ -3,8 +3,9 @@ import net
 import shared_state
 import tasks
 import server/listener
+import ./batik { Palette }
 import ./commands { max_name_size }
-import ./state { Shared }
+import ./state { Message, Shared }
 import ./wording
 
 const max_line_size = 256
@@ -55,9 +56,10 @@ fn clock_in(edit connection: listener.Connection) -> Member {
 }
 
 fn play(edit connection: listener.Connection, name: Str) {
+  var palette = Palette.color
   loop {
     outbox = shared_state.change(Shared, (shop, _) => shop.take_outbox(name))
-    for message in outbox.messages { connection.send(message) }
+    for message in outbox.messages { connection.send(render(message, palette)) }
     if outbox.has_overflowed { return connection.send("You've fallen too far behind.\n") }
 
     connection.mark_idle()
@@ -82,10 +84,24 @@ fn play(edit connection: listener.Connection, name: Str) {
       )
       :cloth(from) => {
         stretch = shared_state.read(Shared, shop => shop.cloth.stretch(from))
-        connection.send(wording.unroll(stretch))
+        connection.send(wording.unroll(stretch, palette))
+      }
+      :show_in(chosen) => {
+        palette = chosen
+        connection.send("You'll see the cloth in {chosen.name} text.\n")
       }
       :help => connection.send(wording.help)
       :quit => return connection.send("You hang up your apron.\n")
+    }
+  }
+}
+
+fn render(message: Message, palette: Palette) -> Text {
+  match message {
+    :text(text) => text
+    :panel(number) => {
+      stamp = shared_state.read(Shared, shop => copy shop.cloth.at(number))
+      wording.fresh_panel(stamp, number, palette)
     }
   }
 }

@@ -1,7 +1,7 @@
 // Everything that the room says to a player.
-import ./cloth { Stretch }
+import ./batik { Palette }
+import ./cloth { Stamp, Stretch }
 import ./machine { Letter, headline, missing, reading, spaced }
-import ./pratfalls
 import ./room { Event, Refusal, Room }
 
 pub const help = """
@@ -11,6 +11,7 @@ pub const help = """
     look              see everyone's lines, and what's left in the machine
     who took my B     see who has a letter (or just: who B)
     cloth             read the latest disasters (from the start: cloth 1)
+    plain, color      show the cloth without its dyes, or with them
     help, quit
 
   """
@@ -35,9 +36,7 @@ pub fn report(room: Room, event: Event, reader: Str) -> Text? {
     :pulled(name, wait) =>
       "{name} hauls on the lever! In {seconds(wait)}: {reading(room.brass.line(name))}\n"
         + temptation(room, name, reader)
-    :cast(stamp) =>
-      "\nKA-CHUNK! {stamp.owner} casts: {stamp.reading}\n{pratfalls.story(stamp).join("\n")}\n\n"
-        + windfall(room, reader)
+    :cast(_) => windfall(room, reader)  // This follows the panel.
     :dealt(_) | :was_set(_) | :pinched(_, _, _) => none
   }
 }
@@ -121,7 +120,11 @@ pub fn cloth_so_far(length: Int) -> Text {
   "You're late. The cloth already has {length.with_noun("line", "lines")} on it. Type: cloth\n"
 }
 
-pub fn unroll(stretch: Stretch) -> Text {
+pub fn fresh_panel(stamp: Stamp, number: Int, palette: Palette) -> Text {
+  "\nKA-CHUNK! {stamp.owner} casts: {stamp.reading}\n{batik.panel(stamp, number, palette)}\n"
+}
+
+pub fn unroll(stretch: Stretch, palette: Palette) -> Text {
   length = stretch.cloth_length
   if length == 0 {
     return "The paper has run out, and the cloth is still blank. Go and spoil it.\n"
@@ -131,8 +134,7 @@ pub fn unroll(stretch: Stretch) -> Text {
 
   var text = ""
   for offset, stamp in stretch.stamps {
-    text.add("No. {stretch.first + offset}, cast by {stamp.owner}: {stamp.reading}\n")
-    for line in pratfalls.story(stamp) { text.add("{line}\n") }
+    text.add(batik.panel(stamp, stretch.first + offset, palette))
   }
 
   last = stretch.first + stretch.stamps.size - 1

@@ -1,0 +1,39 @@
+    .-~~~-.
+  .'???????'.
+ /??.-----.??\
+(??:@@@@@@@:??)
+ \??'-----'??/
+  '.???????.'
+    '-~~~-'
+
+      /^\
+    //???\\
+  //??:::??\\
+<<<:@@@@@@@:>>>
+  \\??:::??//
+    \\???//
+      \v/
+
+      .^.
+  (\_(???)_/)
+ .-)??\|/??(-.
+(=?=@@@@@@@=?=)
+ '-)??/|\??(-'
+  (/~(???)~\)
+      'v'
+
+    #=#=#=#
+  ##?:?:?:?##
+ #?:+-----+:?#
+#:?|@@@@@@@|?:#
+ #?:+-----+:?#
+  ##?:?:?:?##
+    #=#=#=#
+
+     \ | /
+  *.%%???%%.*
+  %%??ooo??%%
+=-%?@@@@@@@?%-=
+  %%??ooo??%%
+  *'%%???%%'*
+     / | \
