@@ -127,12 +127,25 @@ pub fn slot_that_needs(line: [Slot], letter: Letter) -> Int? {
   line.find_where(slot => slot.wanted == letter and not slot.is_right())
 }
 
-// Puts right every slot of a line that the machine has the letter for.
+// Whether `owner` can have a letter without pinching it. It may be in the wrong slot of their line.
+pub fn Machine.is_to_hand(self, owner: Str, letter: Letter) -> Bool {
+  @spares.has(letter) or misplaced(@line(owner), letter) is not none
+}
+
+fn misplaced(line: [Slot], letter: Letter) -> Int? {
+  line.find_where(slot => slot.held == letter and not slot.is_right())
+}
+
+// Puts right every slot of a line whose letter is to hand.
 pub fn Machine.set(edit self, owner: Str) {
-  // A wrong letter that goes back may be just what an earlier slot wants, so look again each time.
-  while @line(owner).find_where(slot => not slot.is_right() and @spares.has(slot.wanted))
-      is some(at) {
-    @drop(owner, at, @line(owner)[at].wanted)
+  for at in 0..@line(owner).size {
+    slot = @line(owner)[at]
+    if slot.is_right() or not @is_to_hand(owner, slot.wanted) { continue }
+    if not @spares.has(slot.wanted) and misplaced(@line(owner), slot.wanted) is some(other) {
+      @lift(owner, other)
+    }
+
+    @drop(owner, at, slot.wanted)
   }
 }
 

@@ -34,3 +34,13 @@ test "setting moves a wrong letter to an earlier slot that wants it" {
   machine.set("Ann")
   expect reading(machine.line("Ann")) == "BAT"
 }
+
+// Nobody else has either letter, so no pinch could mend this.
+test "setting untangles two letters that are in each other's slots" {
+  var machine = Machine()
+  machine.open_line("Ann", "JAB")
+  machine.drop("Ann", 0, 'B')
+  machine.drop("Ann", 2, 'J')
+  machine.set("Ann")
+  expect reading(machine.line("Ann")) == "JAB"
+}

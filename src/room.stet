@@ -25,7 +25,7 @@ pub type Event =
 
 pub type Refusal =
   | not_needed(Letter)
-  | in_the_machine(Letter)
+  | to_hand(Letter)
   | no_such_colleague(Text)
   | not_held(letter: Letter, by: Text?)
   | hot_fingers
@@ -119,15 +119,15 @@ fn Room.pinch_refusal(
 ) -> Refusal? {
   if @is_at_lever(thief) { return :hands_on_lever }
   if machine.slot_that_needs(@brass.line(thief), letter) is none { return :not_needed(letter) }
-  if @brass.spares.has(letter) { return :in_the_machine(letter) }
+  if @brass.is_to_hand(thief, letter) { return :to_hand(letter) }
   if from is some(name) and (name == thief or not @has(name)) { return :no_such_colleague(name) }
   if now < @players[thief].next_pinch { :hot_fingers } else { none }
 }
 
-// The letters in the victim's line that the thief needs, and that the machine is out of.
+// The letters in the victim's line that the thief needs, and can only get by pinching.
 pub fn Room.pinchable(self, thief: Str, victim: Str) -> List<Letter> {
   machine.missing(@brass.line(thief)).filter(letter => {
-    not @brass.spares.has(letter) and @brass.line(victim).any(slot => slot.held == letter)
+    not @brass.is_to_hand(thief, letter) and @brass.line(victim).any(slot => slot.held == letter)
   })
 }
 

@@ -43,7 +43,7 @@ test "a pinch has to be needed, and from a colleague who has the letter" {
   now = Clock.monotonic()
   expect room.pinch("Bob", 'G', none, now) fails :not_needed('G')
   expect room.pinch("Bob", 'E', none, now) fails :not_needed('E')
-  expect room.pinch("Di", 'Z', none, now) fails :in_the_machine('Z')
+  expect room.pinch("Di", 'Z', none, now) fails :to_hand('Z')
   expect room.pinch("Bob", 'B', "Bob", now) fails :no_such_colleague("Bob")
   expect room.pinch("Bob", 'B', "Ed", now) fails :no_such_colleague("Ed")
   expect room.pinch("Bob", 'B', "Cy", now) fails :not_held('B', "Cy")

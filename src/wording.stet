@@ -61,8 +61,7 @@ fn windfall(room: Room, reader: Str) -> Text {
 pub fn refusal(reason: Refusal) -> Text {
   match reason {
     :not_needed(letter) => "Your line isn't short of {Char(letter)}. Pinch only what you need.\n"
-    :in_the_machine(letter) =>
-      "No need to steal: there's {Char(letter)} in the machine. Type: set\n"
+    :to_hand(letter) => "No need to steal: that {Char(letter)} is going spare. Type: set\n"
     :no_such_colleague(name) => "You have no colleague called {name}.\n"
     :not_held(letter, some(name)) => "{name} has no {Char(letter)}. Type: who {Char(letter)}\n"
     :not_held(letter, none) => "None of your colleagues has {Char(letter)}.\n"
@@ -82,8 +81,8 @@ fn next_step(room: Room, name: Str) -> Text {
   if room.is_at_lever(name) { return "And the lever is already down." }
   needed = missing(room.brass.line(name))
   if needed.is_empty() { return "Every letter is in place. Type: pull" }
-  if needed.any(letter => room.brass.spares.has(letter)) {
-    return "The machine has something that you need. Type: set"
+  if needed.any(letter => room.brass.is_to_hand(name, letter)) {
+    return "A letter that you need is going spare. Type: set"
   }
 
   "The machine is out of {spaced(needed)}. Type: pinch {Char(needed[0])}"
