@@ -1,12 +1,10 @@
 // Reads what players type. Case and extra spaces never matter.
 import ./batik { Palette }
 import ./machine { Letter }
+import ./room { Move }
 
 pub const max_name_size = 12
 const punctuation = ascii_set("?!.")
-
-// A command that changes the room.
-pub type Move = set | pinch(letter: Letter, from: Text?) | pull
 
 pub type Command =
   | move(Move)

@@ -43,6 +43,7 @@ test "a name has to be tidy and free, and a dropped connection frees it" with sc
     _ = join("ann")
     expect send("other", "Mr. X\n").contains("A name is a letter")
     expect send("other", "ANN\n").contains("The name Ann is taken.")
+    expect send("other", "pip\n").contains("The name Pip is taken.")
     close("ann")
     _ = receive("other")
     expect not send("other", "ANN\n").contains("is taken")
@@ -154,5 +155,19 @@ test "a latecomer reads the same cloth as those who were there" with scenarios {
     undyed = send("cy", "plain\ncloth\n")
     expect undyed.contains("MAYOR OPENS FRIDGE * MAYOR OPENS FRIDGE")
     expect cloth.contains("\u{1b}[") and not undyed.contains("\u{1b}")
+  })
+}
+
+test "a lone player is robbed by the apprentice" with scenarios {
+  with_server(() => {
+    expect send("ann", "ann\nset\n").contains("Pip the apprentice sidles in")
+    var heard = ""
+    for _ in 0..10 {
+      heard.add(send("ann", "set\npull\n"))
+      wait(8s)
+    }
+
+    expect heard.contains("Who took your") and heard.contains("Blame Pip, who took the")
+    expect join("bob").contains("Pip is sent out for buns")
   })
 }

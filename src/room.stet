@@ -1,5 +1,6 @@
 // The rules of the composing room. They use no ports, and report what happened as events.
 import random
+import ./apprentice { Apprentice }
 import ./cloth { Culprit, Stamp }
 import ./headlines
 import ./machine { Letter, Machine, Worker }
@@ -14,6 +15,8 @@ const time_to_heat = 6s
 // There's one mold, so lines that are pulled together are cast in turn.
 const time_between_casts = 1s
 
+pub type Move = set | pinch(letter: Letter, from: Text?) | pull
+
 pub type Event =
   | arrived(name: Text)
   | left(name: Text)
@@ -22,6 +25,7 @@ pub type Event =
   | pinched(thief: Text, victim: Text, letter: Letter)
   | pulled(name: Text, wait: Duration)
   | cast(Stamp)
+  | dozed_off
 
 pub type Refusal =
   | not_needed(Letter)
@@ -44,6 +48,7 @@ pub data Player {
 pub type Room {
   pub readonly brass: Machine,
   pub readonly players: Map<Text, Player> = Map(),
+  helper: Apprentice = Apprentice(),
   badges_issued: Int = 0,
   rng: random.Rng,
 }
@@ -53,17 +58,46 @@ pub fn Room.new(seed: i128) -> Room { Room { brass: Machine(), rng: random.new(s
 pub fn Room.has(self, name: Str) -> Bool { @players.has(name) }
 
 pub fn Room.join(edit self, name: Str) -> List<Event> {
-  require not @has(name)
+  require not @has(name) and name != apprentice.name
+  claim @has(name) and has_company(@players)
 
   headline: Text = if @badges_issued == 0 { headlines.lead_story } else { @next_headline() }
   @seat(name, headline)
-  [:arrived(name), :dealt(name)]
+  [Event.arrived(name)] + @staff() + [Event.dealt(name)]
 }
 
 pub fn Room.leave(edit self, name: Str) -> List<Event> {
+  require name != apprentice.name
+  claim not @has(name) and not @brass.lines.has(name)
+  claim has_company(@players)
+
+  @unseat(name)
+  [Event.left(name)] + @staff()
+}
+
+// The apprentice is there when, and only when, just one other player is.
+spec fn has_company(players: Map<Text, Player>) -> Bool {
+  if players.has(apprentice.name) { players.size == 2 } else { players.size != 1 }
+}
+
+// Calls the apprentice in or sends him away.
+fn Room.staff(edit self) -> List<Event> {
+  is_here = @has(apprentice.name)
+  is_wanted = @players.size - Int(is_here) == 1
+  if is_here == is_wanted { return [] }
+  if is_here {
+    @unseat(apprentice.name)
+    return [:left(apprentice.name)]
+  }
+
+  @seat(apprentice.name, @next_headline())
+  @helper = Apprentice()
+  [:arrived(apprentice.name)]
+}
+
+fn Room.unseat(edit self, name: Str) {
   @players.swap_remove(name)
   @brass.close_line(name)
-  [:left(name)]
 }
 
 fn Room.seat(edit self, name: Str, headline: Str) {
@@ -78,20 +112,25 @@ fn Room.next_headline(edit self) -> Text {
 
 pub fn Room.is_at_lever(self, name: Str) -> Bool { @players[name].casts_at is not none }
 
-pub fn Room.set(edit self, name: Str) -> List<Event> fails Refusal {
+pub fn Room.play(edit self, name: Str, move: Move, now: MonotonicTime) -> List<Event>
+    fails Refusal {
+  if name != apprentice.name { @helper.wake() }
+  match move {
+    :set => @set(name)
+    :pinch(letter, from) => @pinch(name, letter, from, now)
+    :pull => @pull(name, now)
+  }
+}
+
+fn Room.set(edit self, name: Str) -> List<Event> fails Refusal {
   if @is_at_lever(name) { fail Refusal.hands_on_lever }
   @brass.set(name)
   [:was_set(name)]
 }
 
 // Takes a letter from the line of the colleague named in `from`, or else from whoever has one.
-pub fn Room.pinch(
-  edit self,
-  thief: Str,
-  letter: Letter,
-  from: Str?,
-  now: MonotonicTime,
-) -> List<Event> fails Refusal {
+fn Room.pinch(edit self, thief: Str, letter: Letter, from: Str?, now: MonotonicTime) -> List<Event>
+    fails Refusal {
   // Only a letter that the thief's headline is short of can be pinched.
   claim if succeeds {
     any slot in (old @brass).line(thief) { slot.wanted == letter and slot.held != letter }
@@ -150,7 +189,7 @@ fn Room.choose_victim(edit self, thief: Str, letter: Letter, from: Str?) -> (Tex
 }
 
 // From now until the cast, the owner can't touch the line, and everyone else can.
-pub fn Room.pull(edit self, name: Str, now: MonotonicTime) -> List<Event> fails Refusal {
+fn Room.pull(edit self, name: Str, now: MonotonicTime) -> List<Event> fails Refusal {
   if @is_at_lever(name) { fail Refusal.hands_on_lever }
   if @brass.line(name).all(slot => slot.held is none) { fail Refusal.nothing_set }
   var casts_at = now + time_to_heat
@@ -162,11 +201,24 @@ pub fn Room.pull(edit self, name: Str, now: MonotonicTime) -> List<Event> fails 
   [:pulled(name, casts_at - now)]
 }
 
-// Casts the line that's next, if its time has come.
+// Casts the line that's next if its time has come, and otherwise lets the apprentice have a turn.
 pub fn Room.tick(edit self, now: MonotonicTime) -> List<Event> {
   waiting = @players.filter_map((name, player) => (try player.casts_at, copy name))
-  (casts_at, name) = waiting.min() else return []
-  if casts_at <= now { @cast(name) } else { [] }
+  if waiting.min() is some((casts_at, name)) and casts_at <= now { return @cast(name) }
+  if not @has(apprentice.name) { return [] }
+  match @helper.take_turn(now, edit @rng) {
+    :not_yet => []
+    :doze_off => [:dozed_off]
+    :act => @move_apprentice(now)
+  }
+}
+
+fn Room.move_apprentice(edit self, now: MonotonicTime) -> List<Event> {
+  player =
+    @players.keys().first_where(name => name != apprentice.name) else panic("he's never alone")
+  roll = @rng.below(100)
+  move = apprentice.choose_move(self, player, roll) else return []
+  @play(apprentice.name, move, now) catch _ { panic("the apprentice only chooses legal moves") }
 }
 
 fn Room.cast(edit self, name: Str) -> List<Event> {

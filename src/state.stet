@@ -2,9 +2,9 @@
 // state stays as it was and the other connections carry on.
 import shared_state { SharedState, Table, Tx, Visitor }
 import tasks
+import ./apprentice
 import ./cloth { Cloth }
-import ./commands { Move }
-import ./room { Event, Room }
+import ./room { Event, Move, Room }
 import ./wording
 
 // A player with more messages than this waiting to be sent is disconnected.
@@ -71,7 +71,7 @@ pub fn State.take_outbox(edit self, name: Str) -> Outbox {
 
 // Returns false if the name is taken.
 pub fn State.join(edit self, edit tx: Tx, name: Str) -> Bool {
-  if @outboxes.has(name) { return false }
+  if @outboxes.has(name) or name == apprentice.name { return false }
   @outboxes.put(name, Outbox {})
   events = @room.edit_value(room => room.join(name))
   if @cloth.length > 0 {
@@ -90,11 +90,7 @@ pub fn State.leave(edit self, edit tx: Tx, name: Str) {
 }
 
 pub fn State.play(edit self, edit tx: Tx, name: Str, move: Move, now: MonotonicTime) {
-  events = @room.edit_value(room => match move {
-    :set => room.set(name)
-    :pinch(letter, from) => room.pinch(name, letter, from, now)
-    :pull => room.pull(name, now)
-  }) catch reason {
+  events = @room.edit_value(room => room.play(name, move, now)) catch reason {
     return @tell(edit tx, name, :text(wording.refusal(reason)))
   }
 

@@ -1,4 +1,5 @@
 // Everything that the room says to a player.
+import ./apprentice
 import ./batik { Palette }
 import ./cloth { Stamp, Stretch }
 import ./machine { Letter, headline, missing, reading, spaced }
@@ -20,7 +21,11 @@ pub const help = """
 pub fn report(room: Room, event: Event, reader: Str) -> Text? {
   match event {
     :arrived(name) if name == reader => "Morning, {name}. Here's how we do things:\n{help}"
+    :arrived(name) if name == apprentice.name =>
+      "{name} the apprentice sidles in to keep you company. Count your letters.\n"
     :arrived(name) => "{name} clocks in.\n"
+    :left(name) if name == apprentice.name =>
+      "{name} is sent out for buns, and made to empty his pockets first.\n{windfall(room, reader)}"
     :left(name) =>
       "{name} clocks out, and tips a line back into the machine.\n{windfall(room, reader)}"
     :dealt(name) if name == reader =>
@@ -37,6 +42,7 @@ pub fn report(room: Room, event: Event, reader: Str) -> Text? {
       "{name} hauls on the lever! In {seconds(wait)}: {reading(room.brass.line(name))}\n"
         + temptation(room, name, reader)
     :cast(_) => windfall(room, reader)  // This follows the panel.
+    :dozed_off => "{apprentice.name} dozes off against the warm side of the pot.\n"
     :dealt(_) | :was_set(_) | :pinched(_, _, _) => none
   }
 }

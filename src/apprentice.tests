@@ -1,0 +1,51 @@
+import ./room { Event }
+
+// Runs the room's clock as the server does, and returns what happened.
+fn pass_time(edit room: Room, edit now: MonotonicTime, seconds: Int) -> List<Event> {
+  var events = List<Event>()
+  for _ in 0..seconds * 4 {
+    now += 250ms
+    events.append(room.tick(now))
+  }
+
+  events
+}
+
+test "he comes when a player is alone, and goes when they aren't" {
+  var room = Room(1)
+  expect room.join("Ann").has(:arrived(name))
+  expect room.join("Bob").has(:left(name))
+  expect room.leave("Ann").has(:arrived(name))
+  expect room.leave("Bob").has(:left(name))
+  expect room.players.is_empty() and room.brass.spares.sorted() == machine.font
+}
+
+test "he spoils some of a quick player's lines, but not all" {
+  var room = Room(each(1..4)), now = Clock.monotonic()
+  _ = room.join("Ann")
+  for _ in 0..40 {
+    _ = room.play("Ann", :set, now)
+    while room.pinchable("Ann", name).first() is some(letter) {
+      _ = room.play("Ann", :pinch(letter, none), now)
+      _ = pass_time(edit room, edit now, 2)
+      _ = room.play("Ann", :set, now)
+    }
+
+    _ = room.play("Ann", :pull, now)
+    _ = pass_time(edit room, edit now, 9)
+  }
+
+  (ann, pip) = (room.players["Ann"], room.players[name])
+  expect ann.clean >= 10 and ann.spoiled >= 10
+  expect pip.blamed == ann.spoiled
+  expect pip.clean + pip.spoiled >= 5
+}
+
+test "he naps while the player is away, and wakes when they move" {
+  var room = Room(1), now = Clock.monotonic()
+  _ = room.join("Ann")
+  expect pass_time(edit room, edit now, 130).has(:dozed_off)
+  expect pass_time(edit room, edit now, 600) == []
+  _ = room.play("Ann", :set, now)
+  expect pass_time(edit room, edit now, 60).any(event => event is :cast(_))
+}
