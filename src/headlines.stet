@@ -8,7 +8,7 @@ pub const lead_story = "MAYOR OPENS BRIDGE"
 pub const all: List<Text> = [
   "MAYOR OPENS BRIDGE",
   "BAKER WINS GOLD CUP",
-  "VICAR BLESSES NEW HALL",
+  "VICAR RINGS NEW BELL",
   "JUDGE FINES BAD DRIVER",
   "KING WAVES FROM BOAT",
   "DUKE WEDS LOCAL BRIDE",
@@ -30,14 +30,14 @@ pub const all: List<Text> = [
   "MILL PAYS BETTER WAGES",
   "TOWN HAILS BRAVE MAYOR",
   "QUEEN TAKES LONG WALK",
-  "BISHOP LEADS THE WAY",
+  "BULL LEADS THE WAY",
   "LORD SHOWS RARE BIRD",
   "MAJOR KEEPS HIS POST",
   "WIDOW MAKES PRIZE JAM",
   "GUARD LOCKS BACK GATE",
   "ACTOR TAKES FINAL BOW",
   "PILOT LANDS ON BEACH",
-  "BOXER WINS LAST FIGHT",
+  "BUTLER WINS LAST FIGHT",
   "FOX TAKES PRIZE GOOSE",
   "CLERK FILES TAX FORMS",
   "WARM WINDS BRING RAIN",
@@ -53,11 +53,12 @@ fn shortage(headline: Str, wanted: [Letter]) -> Int {
   })
 }
 
-// The editor looks at a few headlines that nobody has, and hands out the one that comes closest to
-// being two letters short. That's enough for a quarrel, and not so many that it's a chore.
-pub fn choose(in_use: [Text], edit rng: random.Rng) -> Text {
+// The editor looks at a few headlines that aren't in use or recent, and hands out the one that
+// comes closest to being two letters short. That's enough for a quarrel, and not so many that it's
+// a chore.
+pub fn choose(in_use: [Text], recent: [Text], edit rng: random.Rng) -> Text {
   wanted = in_use.flat_map(headline => letters_of(headline))
-  fresh = all.filter(headline => not in_use.has(headline))
+  fresh = all.filter(headline => not in_use.has(headline) and not recent.has(headline))
   rng.sample(if fresh.is_empty() { all } else { fresh }, 6).min_by(headline => {
     short = shortage(headline, wanted)
     (short == 0, (short - 2).abs())

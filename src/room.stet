@@ -15,6 +15,9 @@ const time_to_heat = 6s
 // There's one mold, so lines that are pulled together are cast in turn.
 const time_between_casts = 1s
 
+// The editor doesn't hand out a headline again until this many others have been cast.
+const headlines_remembered = 20
+
 pub type Move = set | pinch(letter: Letter, from: Text?) | pull
 
 pub type Event =
@@ -49,6 +52,7 @@ pub type Room {
   pub readonly brass: Machine,
   pub readonly players: Map<Text, Player> = Map(),
   helper: Apprentice = Apprentice(),
+  recent_headlines: List<Text> = [],
   badges_issued: Int = 0,
   rng: random.Rng,
 }
@@ -107,7 +111,11 @@ fn Room.seat(edit self, name: Str, headline: Str) {
 }
 
 fn Room.next_headline(edit self) -> Text {
-  headlines.choose(@brass.lines.map((_, line) => machine.headline(line)), edit @rng)
+  headlines.choose(
+    @brass.lines.map((_, line) => machine.headline(line)),
+    @recent_headlines,
+    edit @rng,
+  )
 }
 
 pub fn Room.is_at_lever(self, name: Str) -> Bool { @players[name].casts_at is not none }
@@ -229,6 +237,8 @@ fn Room.cast(edit self, name: Str) -> List<Event> {
   }
 
   @players[name].casts_at = none
+  @recent_headlines.push(stamp.headline)
+  if @recent_headlines.size > headlines_remembered { _ = @recent_headlines.remove(0) }
   headline = @next_headline()
   @brass.close_line(name)
   @brass.open_line(name, headline)

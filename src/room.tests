@@ -141,3 +141,113 @@ test "lines that are pulled together are cast in turn, unless their owner leaves
   expect room.tick(now + 7s) == []
   expect room.next_stamp(now + 8s).owner == "Ann"
 }
+
+test "a player casts twenty lines without being handed one twice" {
+  var room = bridge_and_bear(), now = Clock.monotonic(), seen = Set<Text>()
+  for _ in 0..20 {
+    _ = room.set("Ann")
+    _ = room.pull("Ann", now)
+    now += 6s
+    expect seen.add(room.next_stamp(now).headline)
+  }
+}
+
+// The rest plays long random mornings, and holds each step to the rules as a player would see them:
+// by what the lines read, and by the events.
+const word_list: [u8] = embed "words.txt"
+const real_words: Set<Text> = Set.of(word_list.utf8_lossy().words().map(word => copy word))
+const crowd: List<Text> = ["Ann", "Bob", "Cy", "Di", "Ed", "Flo", "Gus", "Hal"]
+
+// Who took the right letter from each position of each owner's line, as a witness remembers it.
+type Witness { thieves: Map<(Text, Int), Text> = Map() }
+
+fn is_real_with(line: Str, at: Int, letter: u8) -> Bool {
+  word = line[..at].count(" ")
+  real_words.has("{line[..at]}{Char(letter)}{line[at + 1..]}".words().list()[word])
+}
+
+fn Witness.see_pinch(
+  edit self,
+  before: Room,
+  after: Room,
+  thief: Str,
+  victim: Str,
+  letter: Letter,
+) {
+  (was, now) = (before.reads(victim), after.reads(victim))
+  [at] = List.filled_by(was.size, i => i).filter(i => was[i] != now[i])
+    else panic("a pinch changes one letter")
+  expect was[at] == letter
+  expect machine.missing(after.brass.line(thief)).size
+    == machine.missing(before.brass.line(thief)).size - 1
+  if now[at] == '_' { expect after.brass.spares.is_empty() }
+  if after.brass.spares.any(spare => is_real_with(now, at, spare)) {
+    expect is_real_with(now, at, now[at])
+  }
+
+  if machine.headline(before.brass.line(victim))[at] == letter { @thieves[(victim, at)] = thief }
+}
+
+fn Witness.see_cast(self, before: Room, stamp: Stamp) {
+  expect stamp.reading == before.reads(stamp.owner)
+  var seen = List<(Text, u8)>(), told = List<(Text, u8)>()
+  for at, wanted in stamp.headline.bytes {
+    if stamp.reading[at] == wanted { continue }
+    seen.push((@thieves.get((stamp.owner, at)) else stamp.owner, wanted))
+  }
+
+  for culprit in stamp.culprits {
+    for letter in culprit.letters { told.push((culprit.name, letter)) }
+  }
+
+  for letter in stamp.never_set { told.push((stamp.owner, letter)) }
+  expect told.sorted() == seen.sorted()
+}
+
+fn Witness.see(edit self, before: Room, after: Room, events: [Event]) {
+  for event in events {
+    if event is :pinched(thief, victim, letter) { @see_pinch(before, after, thief, victim, letter) }
+    if event is :cast(stamp) { @see_cast(before, stamp) }
+    if event is :dealt(name) | :left(name) { @thieves.retain((place, _) => place.0 != name) }
+  }
+
+  // A theft is forgotten once its letter has been put right.
+  @thieves.retain((place, _) => {
+    (owner, at) = place
+    after.reads(owner)[at] != machine.headline(after.brass.line(owner))[at]
+  })
+
+  in_lines = after.players.keys().flat_map(name => machine.letters_of(after.reads(name)))
+  expect (in_lines + after.brass.spares).sorted() == font
+  expect after.has("Pip") == (after.players.count((name, _) => name != "Pip") == 1)
+}
+
+fn Room.random_step(edit self, name: Str, now: MonotonicTime, edit rng: random.Rng) -> List<Event> {
+  if not @has(name) { return @join(name) }
+  move: Move = match rng.below(40) {
+    0 => return @leave(name)
+    1..=3 => :pull
+    4..=9 => :set
+    10..=24 => :pinch(rng.choice(machine.missing(@brass.line(name))) else 'B', none)
+    25..=27 => :pinch(font[rng.below(font.size)], crowd[rng.below(crowd.size)])
+    else => return @tick(now)
+  }
+
+  @play(name, move, now) catch _ { [] }
+}
+
+test "every step of a random morning keeps the rules" {
+  (seed, players) = (each(0..4), each(1, 2, 3, 8))
+  var room = Room(seed), rng = random.stream(seed, 1), now = Clock.monotonic()
+  var witness = Witness {}, pinches = 0, casts = 0
+  for _ in 0..1500 {
+    before = copy room
+    now += 500ms
+    events = room.random_step(crowd[rng.below(players)], now, edit rng)
+    witness.see(before, room, events)
+    pinches += events.count(event => event is :pinched(_, _, _))
+    casts += events.count(event => event is :cast(_))
+  }
+
+  expect pinches >= 10 and casts >= 10
+}

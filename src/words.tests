@@ -31,6 +31,8 @@ test "every headline is made of known words, and has several ways to go wrong" {
     expect makes_word(line, at, slot.wanted)
     if font.any(spare => spare != slot.wanted and makes_word(line, at, spare)) {
       slots_with_jokes += 1
+    } else {
+      expect slot.wanted != 'B'  // It's the letter that's pinched the most.
     }
   }
 
