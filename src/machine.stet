@@ -38,6 +38,18 @@ pub type Machine {
       == font.count(brass => brass == letter)
   }
 
+  // Only a pinch gets anyone blamed.
+  claim every method except [pinch] { adds_no_blame(old @lines, @lines) }
+
+// Every slot names the thief that it did before, or nobody.
+spec fn adds_no_blame(before: Map<Text, List<Slot>>, after: Map<Text, List<Slot>>) -> Bool {
+  every owner, line in after {
+    every at, slot in line {
+      slot.thief is none or slot.thief == before.get(owner)?.get(at)?.thief
+    }
+  }
+}
+
 pub fn Machine.new() -> Machine { Machine { spares: font, lines: Map() } }
 
 pub fn Machine.line(self, owner: Str) -> [Slot] {
@@ -52,7 +64,7 @@ pub fn Machine.open_line(edit self, owner: Str, headline: Str) {
 }
 
 fn empty_line(headline: Str) -> List<Slot> {
-  claim every slot in result { slot.held is none }
+  claim every slot in result { slot.held is none and slot.thief is none }
 
   var line = List<Slot>()
   for word, text in headline.words().list() {
@@ -112,6 +124,19 @@ pub fn Machine.drop(edit self, owner: Str, at: Int, letter: Letter) {
 // Moves the letter in the victim's slot `at` to the first of the thief's slots that needs it.
 pub fn Machine.pinch(edit self, thief: Worker, victim: Str, at: Int) {
   require thief.name != victim
+
+  // Nobody else is newly blamed, and the thief only for the slot that they took a right letter
+  // from.
+  claim every owner, line in @lines {
+    every index, slot in line {
+      slot.thief is none
+        or slot.thief == (old @lines)[owner][index].thief
+        or (slot.thief == thief
+          and owner == victim
+          and index == at
+          and (old @lines)[victim][at].is_right())
+    }
+  }
 
   letter = @line(victim)[at].held else panic("a gap can't be pinched")
   destination = slot_that_needs(@line(thief.name), letter) else panic("the thief has to need it")

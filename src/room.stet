@@ -63,7 +63,8 @@ pub fn Room.has(self, name: Str) -> Bool { @players.has(name) }
 
 pub fn Room.join(edit self, name: Str) -> List<Event> {
   require not @has(name) and name != apprentice.name
-  claim @has(name) and has_company(@players)
+  claim @has(name) and @brass.lines.has(name)
+  claim has_company(@players)
 
   headline: Text = if @badges_issued == 0 { headlines.lead_story } else { @next_headline() }
   @seat(name, headline)
@@ -73,10 +74,19 @@ pub fn Room.join(edit self, name: Str) -> List<Event> {
 pub fn Room.leave(edit self, name: Str) -> List<Event> {
   require name != apprentice.name
   claim not @has(name) and not @brass.lines.has(name)
+  claim has_taken_back(old @brass, @brass, name)
   claim has_company(@players)
 
   @unseat(name)
   [Event.left(name)] + @staff()
+}
+
+// The machine has all the spares that it had before, and every letter that was in the owner's line.
+spec fn has_taken_back(before: Machine, after: Machine, owner: Str) -> Bool {
+  before.lines.get(owner) is some(line) and every letter: Letter {
+    after.spares.count(spare => spare == letter)
+      >= before.spares.count(spare => spare == letter) + machine.count_in(line, letter)
+  }
 }
 
 // The apprentice is there when, and only when, just one other player is.
@@ -230,6 +240,8 @@ fn Room.move_apprentice(edit self, now: MonotonicTime) -> List<Event> {
 }
 
 fn Room.cast(edit self, name: Str) -> List<Event> {
+  claim has_taken_back(old @brass, @brass, name)
+
   stamp = @impression(name, u32.wrap(@rng.next()))
   if stamp.is_clean() { @players[name].clean += 1 } else { @players[name].spoiled += 1 }
   for culprit in stamp.culprits {
