@@ -171,3 +171,19 @@ test "a lone player is robbed by the apprentice" with scenarios {
     expect join("bob").contains("Pip is sent out for buns")
   })
 }
+
+test "a player who stops reading holds nobody up, and is dropped in the end" with scenarios {
+  with_server(() => {
+    _ = send("ann", "ann\nset\n")
+    _ = join("bob")
+    var heard = ""
+    for _ in 0..30 {
+      heard.add(send("bob", "set\npull\n"))
+      wait(7s)
+    }
+
+    heard.add(receive("bob"))
+    expect heard.count("KA-CHUNK! Bob casts") == 30
+    expect heard.contains("Ann clocks out")
+  })
+}

@@ -1,5 +1,5 @@
-// Runs the built server on real sockets. It's started in an empty folder, with the program's path
-// in PROGRAM and a free port in PORT.
+// Runs the built server on real sockets, with a full room. It's started in an empty folder, with
+// the program's path in PROGRAM and a free port in PORT.
 import exec
 import net
 import settings
@@ -27,6 +27,28 @@ fn main() {
   ann.add("ann\n".bytes)
   ann.add("set\n".bytes)
   _ = read_until(ann, "Reads:   MAYOR OPENS BRIDGE")
+
+  // Fill the room. Everyone sets a line, and the next to knock is turned away.
+  var crowd = List<net.Conn>()
+  for number in 2..=250 {
+    player = net.connect("127.0.0.1", port)
+    player.add("p{number}\nset\n".bytes)
+    _ = read_until(player, "Clatter")
+    crowd.push(player)
+  }
+
+  _ = read_until(net.connect("127.0.0.1", port), "packed to the door")
+
+  // Everyone grabs at the one B while Ann's lever is down, and everyone sees her line cast.
+  ann.add("pull\n".bytes)
+  _ = read_until(ann, "You haul on the lever.")
+  for player in crowd { player.add("pinch B\nlook\n".bytes) }
+  for player in crowd { _ = read_until(player, "who took the B.") }
+
+  // The longest line that's allowed, and then a burst of the largest replies.
+  ann.add(("cloth".pad_end(256) + "\n" + "cloth\n".repeat(200) + "quit\n").bytes)
+  heard = read_until(ann, "You hang up your apron.")
+  if heard.count("That's up to No. 1 of 1.") != 201 { panic("some of the cloth went missing") }
 
   if exec.stop(server, :term, 10s) is not :exited(0) { panic("the server didn't stop cleanly") }
 }
