@@ -1,6 +1,6 @@
 // The state that all connections share. A change runs on a draft, so if it fails or panics, the
 // state stays as it was and the other connections carry on.
-import shared_state { SharedState, Table, Tx, Visitor }
+import shared_state { Queue, SharedState, Table, Tx, Visitor }
 import tasks
 import ./apprentice
 import ./cloth { Cloth }
@@ -18,7 +18,9 @@ pub shared port Shared = SharedState<State>
 pub type Message = text(Text) | panel(number: Int)
 
 // What a player has yet to be sent. If it has overflowed, their connection ends after that.
-pub data Outbox { messages: List<Message> = [], has_overflowed: Bool = false }
+data Outbox { messages: Queue<Message> = Queue(), has_overflowed: Bool = false }
+
+fn Outbox.visit_tables(edit self, edit visitor: Visitor) { @messages.visit(edit visitor) }
 
 pub type State {
   pub readonly room: Frozen<Room>,  // Frozen, so that emptying an outbox doesn't copy the room.
@@ -30,7 +32,7 @@ pub type State {
 
 fn State.visit_tables(edit self, edit visitor: Visitor) {
   @cloth.visit_tables(edit visitor)
-  @outboxes.visit(edit visitor)
+  @outboxes.visit_with_rows(edit visitor, Outbox.visit_tables)
 }
 
 pub fn new(seed: i128) -> SharedState<State> {
@@ -42,8 +44,8 @@ pub fn output_for(name: Str) -> tasks.Notify { output_added.derive_from_text(nam
 
 fn State.tell(edit self, edit tx: Tx, name: Str, take message: Message) {
   edit outbox = @outboxes.at_to_edit(name)
-  if outbox.messages.size < max_outbox_size {
-    outbox.messages.push(message)
+  if outbox.messages.size() < max_outbox_size {
+    outbox.messages.push_back(message)
   } else {
     outbox.has_overflowed = true
   }
@@ -65,8 +67,13 @@ fn State.announce(edit self, edit tx: Tx, events: [Event]) {
 
 pub fn State.has_output(self, name: Str) -> Bool { not @outboxes.at(name).messages.is_empty() }
 
-pub fn State.take_outbox(edit self, name: Str) -> Outbox {
-  replace(edit @outboxes.at_to_edit(name), Outbox {})
+pub data Delivery { messages: List<Message>, has_overflowed: Bool }
+
+pub fn State.take_outbox(edit self, name: Str) -> Delivery {
+  edit outbox = @outboxes.at_to_edit(name)
+  var messages = List<Message>()
+  while outbox.messages.pop_front() is some(message) { messages.push(message) }
+  Delivery { messages, has_overflowed: outbox.has_overflowed }
 }
 
 // Returns false if the name is taken.
