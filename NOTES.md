@@ -15,3 +15,21 @@
 5. I'm never blamed for a letter that I didn't take.
 6. If I'm alone I have the apprentice for company, and he plays by the same rules as I do.
 7. Any headline that I'm handed can be set, if I can get the letters from the others.
+
+## Other rules
+- The morning's first player gets MAYOR OPENS BRIDGE. Later headlines are chosen to clash with those
+  in the room, and are neither in use nor among the last 20 cast, as long as any others are left.
+- A name is a letter and then letters or digits, 12 at most, in any case. Pip's name is reserved.
+- `set` leaves a gap where a letter can't be had. It also moves a letter that's in the wrong slot of
+  the same line.
+- A letter that `set` could get can't be pinched, and a player can pinch once in two seconds.
+- A pinch that names nobody favors a line at the lever, and then a slot where a real word results.
+- A real word is one in src/words.txt, which has the headlines' words and their near neighbors.
+- A victim hears of a pinch at once, but isn't told the thief's name until the cast.
+- The blame for a slot stays with whoever took its right letter, until it's put right. A gap that
+  nobody caused is the owner's fault. A thief who has left is marked "since fled".
+- A line with gaps can be cast, but an empty one can't. Casts are a second apart, in the order pulled.
+- A player who leaves with the lever down casts nothing. Their score leaves with them.
+- Pip leaves when a second player comes. He naps after about 90 seconds without a move from the player.
+- The server takes 250 connections. It drops one that's silent for five minutes before giving a name,
+  sends a line over 256 bytes, reads nothing of a backlog for a minute, or falls 1,000 messages behind.
