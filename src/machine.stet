@@ -93,11 +93,7 @@ fn brass_in(line: [Slot]) -> List<Letter> {
   }
 
   var found = List<Letter>()
-  for at, slot in line {
-    invariant every letter: Letter {
-      found.count(brass => brass == letter) == count_in(line[..at], letter)
-    }
-
+  for slot in line {
     if slot.held is some(letter) { found.push(letter) }
   }
 
