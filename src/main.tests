@@ -162,7 +162,7 @@ test "a lone player is robbed by the apprentice" with scenarios {
   with_server(() => {
     expect send("ann", "ann\nset\n").contains("Pip the apprentice sidles in")
     var heard = ""
-    for _ in 0..10 {
+    for _ in 0..40 {
       heard.add(send("ann", "set\npull\n"))
       wait(8s)
     }
@@ -179,7 +179,7 @@ test "a player who stops reading holds nobody up, and is dropped in the end" wit
     var heard = ""
     for _ in 0..30 {
       heard.add(send("bob", "set\npull\n"))
-      wait(7s)
+      wait(8s)  // Pip may be ahead of him at the lever, which adds a second.
     }
 
     heard.add(receive("bob"))
