@@ -1,7 +1,7 @@
 // These tests run the real main on a simulated network and clock, so a wait takes no time and a
 // race can be repeated.
 import tasks
-import server/scenarios { checkpoint, close, send_sigterm, wait, write_bytes }
+import server/scenarios { Reply, checkpoint, close, send_sigterm, wait, write_bytes }
 
 fn with_server(scenario: fn()) {
   scenarios.run(main, settings: ["--listen", "127.0.0.1:8090"], scenario)
@@ -185,5 +185,68 @@ test "a player who stops reading holds nobody up, and is dropped in the end" wit
     heard.add(receive("bob"))
     expect heard.count("KA-CHUNK! Bob casts") == 30
     expect heard.contains("Ann clocks out")
+  })
+}
+
+test "a player may only watch, but a caller with no name has five minutes" with scenarios {
+  with_server(() => {
+    _ = send("ann", "ann\nset\n")
+    _ = send("bob", "bob\nwho ")  // He's called away in the middle of a line.
+    expect receive("nobody").contains("What's your name?")
+    wait(299s)
+    expect not write_bytes("nobody", "", 200ms).is_closed()
+    wait(2s)
+    expect write_bytes("nobody", "", 200ms).is_closed()
+
+    wait(3h)
+    expect send("bob", "B\n") == "B? Ann has 1 in MAYOR OPENS BRIDGE. The machine has none.\n"
+    _ = join("cy")
+    expect receive("ann").ends_with("Cy clocks in.\n")
+  })
+}
+
+// Ann's connection is choked with replies that she hasn't read, while these visitors come and go.
+// Each of them leaves two messages in her outbox. Returns what she then reads.
+fn fall_behind(visitors: Int) -> Reply {
+  _ = send("ann", "ann\nset\n")
+  _ = join("bob")
+  _ = receive("ann")
+  _ = write_bytes("ann", "help\n".repeat(400), 0s)
+  for number in 1..=visitors {
+    _ = write_bytes("visitor", "v{number}\nquit\n", 10ms)
+    close("visitor")
+    _ = write_bytes("bob", "", 1ms)
+  }
+
+  write_bytes("ann", "", 5s)
+}
+
+fn comings_and_goings(heard: Reply) -> List<Text> {
+  heard.bytes().utf8_lossy().lines().filter(line => line.starts_with("V")).map(line => copy line)
+}
+
+fn visits(visitors: Int) -> List<Text> {
+  List.filled_by(visitors * 2, at => if at % 2 == 0 {
+    "V{at / 2 + 1} clocks in."
+  } else {
+    "V{at / 2 + 1} clocks out, and tips a line back into the machine."
+  })
+}
+
+test "a player who is 1,000 messages behind misses none of them" with scenarios {
+  with_server(() => {
+    heard = fall_behind(500)
+    expect comings_and_goings(heard) == visits(500)
+    expect not heard.is_closed()
+  })
+}
+
+test "a player who would miss a message is told so, and leaves the room" with scenarios {
+  with_server(() => {
+    heard = fall_behind(501)
+    expect comings_and_goings(heard) == visits(500)
+    expect heard.bytes().ends_with("You've fallen too far behind.\n") and heard.is_closed()
+    expect receive("bob").contains("Ann clocks out")
+    expect send("bob", "who B\n") == "B? The machine has 1.\n"
   })
 }
