@@ -50,6 +50,11 @@ pub data Stretch { first: Int, stamps: List<Stamp>, cloth_length: Int }
 pub fn Cloth.stretch(self, from: Int?) -> Stretch {
   require (from else 1) >= 1
 
+  // Each stamp is the one that has its number on the cloth, and none is skipped.
+  claim every offset, stamp in result.stamps { @stamps.get(result.first + offset) == stamp }
+  claim result.first == (from else max(@length - 2, 1))
+  claim result.stamps.size == max(min(@length - result.first + 1, 3), 0)
+
   first = from else max(@length - stretch_size + 1, 1)
   count = (@length - first + 1).clamp(0, stretch_size)
   Stretch { first, stamps: List.filled_by(count, i => @at(first + i)), cloth_length: @length }

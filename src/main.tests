@@ -155,6 +155,7 @@ test "a latecomer reads the same cloth as those who were there" with scenarios {
     undyed = send("cy", "plain\ncloth\n")
     expect undyed.contains("MAYOR OPENS FRIDGE * MAYOR OPENS FRIDGE")
     expect cloth.contains("\u{1b}[") and not undyed.contains("\u{1b}")
+    expect send("cy", "color\ncloth\n").ends_with(cloth)
   })
 }
 
@@ -248,5 +249,54 @@ test "a player who would miss a message is told so, and leaves the room" with sc
     expect heard.bytes().ends_with("You've fallen too far behind.\n") and heard.is_closed()
     expect receive("bob").contains("Ann clocks out")
     expect send("bob", "who B\n") == "B? The machine has 1.\n"
+  })
+}
+
+// Has a player cast their line, and returns its panel as they saw it stamped.
+fn cast_panel(name: Str) -> Text {
+  _ = send(name, "set\npull\n")
+  wait(7s)
+  announcement = receive(name).cut_text("KA-CHUNK!").1 else panic("nothing was cast")
+  rows = announcement.cut('\n').1 else panic("the cast had no panel")
+  rows.cut_text("\n\n").0 + "\n"
+}
+
+test "every line stays on the cloth as it was first stamped, under its own number" with scenarios {
+  with_server(() => {
+    palette = each("plain", "color")
+    for name in ["Ann", "Bob"] { _ = send(name, "{name}\n{palette}\n") }
+    var panels = List<Text>()
+    for number in 1..=7 {
+      name = if number % 2 == 1 { "Ann" } else { "Bob" }
+      _ = receive(name)
+      panels.push(cast_panel(name))
+      expect panels[number - 1].contains("No. {number}, cast by {name}.")
+
+      // The first line hasn't changed, and the latest ones end with this.
+      expect send(name, "cloth 1\n").starts_with(panels[0])
+      expect send(name, "cloth\n").starts_with(panels.last_items(3).join("") + "That's up to")
+    }
+
+    close("Ann")
+    close("Bob")
+    wait(1m)
+    expect send("cy", "cy\n{palette}\n").contains("The cloth already has 7 lines on it.")
+    expect send("cy", "cloth 1\n")
+      == panels[..3].join("") + "That's up to No. 3 of 7. Read on with: cloth 4\n"
+    expect send("cy", "cloth 4\n")
+      == panels[3..6].join("") + "That's up to No. 6 of 7. Read on with: cloth 7\n"
+    expect send("cy", "cloth 7\n")
+      == panels[6] + "That's up to No. 7 of 7. Start from the top with: cloth 1\n"
+  })
+}
+
+test "a slow reader is shown each line that was cast, and not just the latest" with scenarios {
+  with_server(() => {
+    for name in ["Ann", "Bob"] { _ = send(name, "{name}\nplain\n") }
+    _ = write_bytes("Ann", "help\n".repeat(400), 0s)
+    panels = List.filled_by(3, _ => cast_panel("Bob"))
+    heard = write_bytes("Ann", "", 5s).bytes().utf8_lossy().split_text("KA-CHUNK!").list()
+    expect heard.size == 4
+    for at, panel in panels { expect heard[at + 1].contains(panel) }
   })
 }
