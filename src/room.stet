@@ -199,9 +199,17 @@ fn Room.choose_victim(edit self, thief: Str, letter: Letter, from: Str?) -> (Tex
     }
   }
 
+  // The pinched letter may push a wrong one out of the thief's line, and that's a spare too.
+  var spares = copy @brass.spares
+  thiefs_line = @brass.line(thief)
+  if machine.slot_that_needs(thiefs_line, letter) is some(at)
+      and thiefs_line[at].held is some(wrong) {
+    spares.push(wrong)
+  }
+
   @rng.shuffle(edit places)
   places.max_by(((owner, at)) => {
-    is_funny = @brass.spares.any(spare => words.makes_word(@brass.line(owner), at, spare))
+    is_funny = spares.any(spare => words.makes_word(@brass.line(owner), at, spare))
     (@is_at_lever(owner), is_funny)
   })
 }

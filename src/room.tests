@@ -80,6 +80,24 @@ test "a thief goes for the slot where a spare makes a real word" {
   expect room.reads("Ann") == "VICAR POLITE"
 }
 
+test "a thief counts on the spare that their own line gives up" {
+  var room = room_with([("Ann", "VICAR POLICE"), ("Bob", "COW"), ("Cy", "TTT")])
+  room.brass.drop("Bob", 0, 'T')
+  room.rng = random.new(each(0..8))
+  _ = room.pinch("Bob", 'C', none, Clock.monotonic())
+  expect room.reads("Ann") == "VICAR POLITE"
+}
+
+test "a thief goes for a line at the lever before a joke, unless they name someone else" {
+  var room = room_with([("Ann", "POLICE"), ("Bob", "VICAR"), ("Cy", "COW")])
+  room.rng = random.new(each(0..8))
+  now = Clock.monotonic()
+  (at_lever, named, victim) = each((false, false, "Ann"), (true, false, "Bob"), (true, true, "Ann"))
+  if at_lever { _ = room.pull("Bob", now) }
+  from: Str? = if named { "Ann" } else { none }
+  expect room.pinch("Cy", 'C', from, now) == [:pinched("Cy", victim, 'C')]
+}
+
 fn Room.next_stamp(edit self, now: MonotonicTime) -> Stamp {
   [:cast(stamp), ..] = @tick(now) else panic("nothing was cast")
   stamp
