@@ -56,8 +56,20 @@ pub type Room {
   badges_issued: Int = 0,
   rng: random.Rng,
 }
+  // Every player has a line, and every line has a player.
+  claim every name: Text { @players.has(name) == @brass.lines.has(name) }
 
-pub fn Room.new(seed: i128) -> Room { Room { brass: Machine(), rng: random.new(seed) } }
+  // No move, and no tick of the clock, brings anyone in or sends them away.
+  claim every method except [join, leave, staff, seat, unseat] {
+    @players.size == (old @players).size
+      and every name: Text { @players.has(name) == (old @players).has(name) }
+  }
+
+pub fn Room.new(seed: i128) -> Room {
+  claim result.players.is_empty()
+
+  Room { brass: Machine(), rng: random.new(seed) }
+}
 
 pub fn Room.has(self, name: Str) -> Bool { @players.has(name) }
 
@@ -65,6 +77,7 @@ pub fn Room.join(edit self, name: Str) -> List<Event> {
   require not @has(name) and name != apprentice.name
   claim @has(name) and @brass.lines.has(name)
   claim has_company(@players)
+  claim keeps_the_others(old @players, @players, name)
 
   headline: Text = if @badges_issued == 0 { headlines.lead_story } else { @next_headline() }
   @seat(name, headline)
@@ -76,13 +89,14 @@ pub fn Room.leave(edit self, name: Str) -> List<Event> {
   claim not @has(name) and not @brass.lines.has(name)
   claim has_taken_back(old @brass, @brass, name)
   claim has_company(@players)
+  claim keeps_the_others(old @players, @players, name)
 
   @unseat(name)
   [Event.left(name)] + @staff()
 }
 
 // The machine has all the spares that it had before, and every letter that was in the owner's line.
-spec fn has_taken_back(before: Machine, after: Machine, owner: Str) -> Bool {
+pub spec fn has_taken_back(before: Machine, after: Machine, owner: Str) -> Bool {
   before.lines.get(owner) is some(line) and every letter: Letter {
     after.spares.count(spare => spare == letter)
       >= before.spares.count(spare => spare == letter) + machine.count_in(line, letter)
@@ -90,8 +104,15 @@ spec fn has_taken_back(before: Machine, after: Machine, owner: Str) -> Bool {
 }
 
 // The apprentice is there when, and only when, just one other player is.
-spec fn has_company(players: Map<Text, Player>) -> Bool {
+pub spec fn has_company(players: Map<Text, Player>) -> Bool {
   if players.has(apprentice.name) { players.size == 2 } else { players.size != 1 }
+}
+
+// Nobody has come or gone but `name` and the apprentice.
+spec fn keeps_the_others(before: Map<Text, Player>, after: Map<Text, Player>, name: Str) -> Bool {
+  every other: Text {
+    other == name or other == apprentice.name or after.has(other) == before.has(other)
+  }
 }
 
 // Calls the apprentice in or sends him away.

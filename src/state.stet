@@ -27,6 +27,13 @@ pub type State {
   pub readonly cloth: Cloth = Cloth(),
   outboxes: Table<Text, Outbox> = Table(),
 }
+  // Everyone in the room but the apprentice has an outbox, and nobody else has.
+  claim every name: Text {
+    @outboxes.has(name) == (@room.players.has(name) and name != apprentice.name)
+  }
+
+  claim room.has_company(@room.players)
+
   // Nothing that a player or the clock does can change a cast line.
   claim every method { cloth.is_continuation(old @cloth, @cloth) }
 
@@ -90,6 +97,11 @@ pub fn State.join(edit self, edit tx: Tx, name: Str) -> Bool {
 }
 
 pub fn State.leave(edit self, edit tx: Tx, name: Str) {
+  // Whoever is in the room is let out, and all of their letters go back in the machine.
+  claim if (old @room).players.has(name) and name != apprentice.name {
+    not @room.players.has(name) and room.has_taken_back((old @room).brass, @room.brass, name)
+  }
+
   if not @outboxes.has(name) { return }
   @outboxes.remove(name)
   events = @room.edit_value(room => room.leave(name))
