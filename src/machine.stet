@@ -53,7 +53,9 @@ spec fn adds_no_blame(before: Map<Text, List<Slot>>, after: Map<Text, List<Slot>
 pub fn Machine.new() -> Machine { Machine { spares: font, lines: Map() } }
 
 pub fn Machine.line(self, owner: Str) -> [Slot] {
-  @lines.get(owner) else panic("everyone in the room has a line")
+  require @lines.has(owner)
+
+  @lines[owner]
 }
 
 // Gives `owner` an empty line for a headline.
@@ -150,6 +152,8 @@ pub fn slot_that_needs(line: [Slot], letter: Letter) -> Int? {
 
 // Whether `owner` can have a letter without pinching it. It may be in the wrong slot of their line.
 pub fn Machine.is_to_hand(self, owner: Str, letter: Letter) -> Bool {
+  require @lines.has(owner)
+
   @spares.has(letter) or misplaced(@line(owner), letter) is not none
 }
 

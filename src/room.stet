@@ -30,6 +30,15 @@ pub type Event =
   | cast(Stamp)
   | dozed_off
 
+// Every line that a report of the event would show is there to be read.
+pub spec fn names_only_players(event: Event, room: Room) -> Bool {
+  match event {
+    :dealt(name) | :was_set(name) | :pulled(name, _) => room.players.has(name)
+    :pinched(thief, victim, _) => room.players.has(thief) and room.players.has(victim)
+    :arrived(_) | :left(_) | :cast(_) | :dozed_off => true
+  }
+}
+
 pub type Refusal =
   | not_needed(Letter)
   | to_hand(Letter)
@@ -78,6 +87,7 @@ pub fn Room.join(edit self, name: Str) -> List<Event> {
   claim @has(name) and @brass.lines.has(name)
   claim has_company(@players)
   claim keeps_the_others(old @players, @players, name)
+  claim every event in result { names_only_players(event, self) }
 
   headline: Text = if @badges_issued == 0 { headlines.lead_story } else { @next_headline() }
   @seat(name, headline)
@@ -85,11 +95,12 @@ pub fn Room.join(edit self, name: Str) -> List<Event> {
 }
 
 pub fn Room.leave(edit self, name: Str) -> List<Event> {
-  require name != apprentice.name
+  require @has(name) and name != apprentice.name
   claim not @has(name) and not @brass.lines.has(name)
   claim has_taken_back(old @brass, @brass, name)
   claim has_company(@players)
   claim keeps_the_others(old @players, @players, name)
+  claim every event in result { names_only_players(event, self) }
 
   @unseat(name)
   [Event.left(name)] + @staff()
@@ -117,6 +128,8 @@ spec fn keeps_the_others(before: Map<Text, Player>, after: Map<Text, Player>, na
 
 // Calls the apprentice in or sends him away.
 fn Room.staff(edit self) -> List<Event> {
+  claim every event in result { event is :arrived(_) | :left(_) }
+
   is_here = @has(apprentice.name)
   is_wanted = @players.size - Int(is_here) == 1
   if is_here == is_wanted { return [] }
@@ -131,15 +144,21 @@ fn Room.staff(edit self) -> List<Event> {
 }
 
 fn Room.unseat(edit self, name: Str) {
+  require @has(name)
+
   @players.swap_remove(name)
   @brass.close_line(name)
 }
 
 fn Room.seat(edit self, name: Str, headline: Str) {
-  @badges_issued += 1
+  require not @has(name)
+
+  @badges_issued = @badges_issued.checked_add(1) else out_of_badges()
   @players[name] = Player { badge: @badges_issued }
   @brass.open_line(name, headline)
 }
+
+pub fn out_of_badges() -> never { panic("there are no badges left") }
 
 fn Room.next_headline(edit self) -> Text {
   headlines.choose(
@@ -149,10 +168,18 @@ fn Room.next_headline(edit self) -> Text {
   )
 }
 
-pub fn Room.is_at_lever(self, name: Str) -> Bool { @players[name].casts_at is not none }
+pub fn Room.is_at_lever(self, name: Str) -> Bool {
+  require @has(name)
+
+  @players[name].casts_at is not none
+}
 
 pub fn Room.play(edit self, name: Str, move: Move, now: MonotonicTime) -> List<Event>
     fails Refusal {
+  claim if succeeds {
+    every event in result { names_only_players(event, self) }
+  }
+
   if name != apprentice.name { @helper.wake() }
   match move {
     :set => @set(name)
@@ -204,6 +231,8 @@ fn Room.pinch_refusal(
 
 // The letters in the victim's line that the thief needs, and can only get by pinching.
 pub fn Room.pinchable(self, thief: Str, victim: Str) -> List<Letter> {
+  require @has(thief) and @has(victim)
+
   machine.missing(@brass.line(thief)).filter(letter => {
     not @brass.is_to_hand(thief, letter) and @brass.line(victim).any(slot => slot.held == letter)
   })
@@ -250,6 +279,8 @@ fn Room.pull(edit self, name: Str, now: MonotonicTime) -> List<Event> fails Refu
 
 // Casts the line that's next if its time has come, and otherwise lets the apprentice have a turn.
 pub fn Room.tick(edit self, now: MonotonicTime) -> List<Event> {
+  claim every event in result { names_only_players(event, self) }
+
   waiting = @players.filter_map((name, player) => (try player.casts_at, copy name))
   if waiting.min() is some((casts_at, name)) and casts_at <= now { return @cast(name) }
   if not @has(apprentice.name) { return [] }

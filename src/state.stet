@@ -50,6 +50,9 @@ pub fn new(seed: i128) -> SharedState<State> {
 pub fn output_for(name: Str) -> tasks.Notify { output_added.derive_from_text(name) }
 
 fn State.tell(edit self, edit tx: Tx, name: Str, take message: Message) {
+  require @outboxes.has(name)
+  claim identical(@room, old @room)
+
   edit outbox = @outboxes.at_to_edit(name)
   if outbox.messages.size() < max_outbox_size {
     outbox.messages.push_back(message)
@@ -61,9 +64,19 @@ fn State.tell(edit self, edit tx: Tx, name: Str, take message: Message) {
 }
 
 fn State.announce(edit self, edit tx: Tx, events: [Event]) {
+  proved require every event in events { room.names_only_players(event, @room.value) }
+
+  claim identical(@room, old @room)
+
   for event in events {
+    invariant identical(@room, old @room)
+
     if event is :cast(stamp) { @cloth.add(stamp) }
-    for name in @outboxes.keys() {
+    names = @outboxes.keys()
+    prove every name in names { @outboxes.has(name) }
+    for name in names {
+      invariant identical(@room, old @room)
+
       if event is :cast(_) { @tell(edit tx, name, :panel(@cloth.length)) }
       if wording.report(@room.value, event, name) is some(text) {
         @tell(edit tx, name, :text(text))
@@ -101,6 +114,16 @@ pub fn State.leave(edit self, edit tx: Tx, name: Str) {
   claim if (old @room).players.has(name) and name != apprentice.name {
     not @room.players.has(name) and room.has_taken_back((old @room).brass, @room.brass, name)
   }
+
+  // A panic would drop the change, and strand their letters. Only a count that overflowed could
+  // cause one, here or in the library.
+  claim never panics except [
+    room.out_of_badges,
+    Cloth.add,
+    Table.put,
+    Table.remove,
+    prelude.Slice.sum,
+  ]
 
   if not @outboxes.has(name) { return }
   @outboxes.remove(name)

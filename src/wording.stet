@@ -3,7 +3,7 @@ import ./apprentice
 import ./batik { Palette }
 import ./cloth { Stamp, Stretch }
 import ./machine { Letter, headline, missing, reading, spaced }
-import ./room { Event, Refusal, Room }
+import ./room { Event, Refusal, Room, names_only_players }
 
 pub const help = """
     set               take what you can from the machine
@@ -19,6 +19,9 @@ pub const help = """
 
 // What `reader` is told of an event, if anything. `room` is as the event left it.
 pub fn report(room: Room, event: Event, reader: Str) -> Text? {
+  proved require room.has(reader) and names_only_players(event, room)
+  claim never panics
+
   match event {
     :arrived(name) if name == reader => "Morning, {name}. Here's how we do things:\n{help}"
     :arrived(name) if name == apprentice.name =>
@@ -51,6 +54,8 @@ fn seconds(wait: Duration) -> Text { wait.ms().ceil_div(1000).with_noun("second"
 
 // Points out a letter in the owner's line that the reader could only get by pinching.
 fn temptation(room: Room, owner: Str, reader: Str) -> Text {
+  require room.has(owner) and room.has(reader)
+
   if room.is_at_lever(reader) { return "" }
   letter = room.pinchable(reader, owner).first() else return ""
   "That {Char(letter)} would suit you. Type: pinch {Char(letter)}\n"
@@ -58,6 +63,8 @@ fn temptation(room: Room, owner: Str, reader: Str) -> Text {
 
 // Tells a player who is partway through a line that the machine has something for it.
 fn windfall(room: Room, reader: Str) -> Text {
+  require room.has(reader)
+
   line = room.brass.line(reader)
   if room.is_at_lever(reader) or line.all(slot => slot.held is none) { return "" }
   letter = missing(line).first_where(letter => room.brass.spares.has(letter)) else return ""
@@ -79,11 +86,15 @@ pub fn refusal(reason: Refusal) -> Text {
 
 // A player's line under their headline, and what to do next.
 fn progress(room: Room, name: Str) -> Text {
+  require room.has(name)
+
   line = room.brass.line(name)
   "  Wanted:  {headline(line)}\n  Reads:   {reading(line)}\n{next_step(room, name)}\n"
 }
 
 fn next_step(room: Room, name: Str) -> Text {
+  require room.has(name)
+
   if room.is_at_lever(name) { return "And the lever is already down." }
   needed = missing(room.brass.line(name))
   if needed.is_empty() { return "Every letter is in place. Type: pull" }
