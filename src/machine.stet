@@ -58,6 +58,14 @@ pub fn Machine.line(self, owner: Str) -> [Slot] {
   @lines[owner]
 }
 
+pub spec fn Machine.has_slot(self, owner: Str, at: Int) -> Bool {
+  @lines.get(owner) is some(line) and 0 <= at < line.size
+}
+
+pub spec fn Machine.holds(self, owner: Str, at: Int, letter: Letter) -> Bool {
+  @has_slot(owner, at) and @lines[owner][at].held == letter
+}
+
 // Gives `owner` an empty line for a headline.
 pub fn Machine.open_line(edit self, owner: Str, headline: Str) {
   require not @lines.has(owner)
@@ -104,6 +112,8 @@ fn brass_in(line: [Slot]) -> List<Letter> {
 
 // Puts a slot's letter, if it has one, back in the machine.
 fn Machine.lift(edit self, owner: Str, at: Int) {
+  require @lines.has(owner) and 0 <= at < @line(owner).size
+
   edit line = @lines.get(owner) else panic("everyone in the room has a line")
   if line[at].held is some(letter) { @spares.push(letter) }
   line[at].held = none
@@ -111,6 +121,8 @@ fn Machine.lift(edit self, owner: Str, at: Int) {
 
 // Moves a spare into a slot, and what was there back into the machine.
 pub fn Machine.drop(edit self, owner: Str, at: Int, letter: Letter) {
+  require @lines.has(owner) and 0 <= at < @line(owner).size and @spares.has(letter)
+
   @lift(owner, at)
   found = @spares.find(letter) else panic("only a spare can be dropped")
   _ = @spares.remove(found)
@@ -121,7 +133,10 @@ pub fn Machine.drop(edit self, owner: Str, at: Int, letter: Letter) {
 
 // Moves the letter in the victim's slot `at` to the first of the thief's slots that needs it.
 pub fn Machine.pinch(edit self, thief: Worker, victim: Str, at: Int) {
-  require thief.name != victim
+  require thief.name != victim and @lines.has(thief.name) and @lines.has(victim)
+  require 0 <= at < @line(victim).size
+  require @line(victim)[at].held is some(it) and slot_that_needs(@line(thief.name), it) is not none
+  claim never panics
 
   // Nobody else is newly blamed, and the thief only for the slot that they took a right letter
   // from.

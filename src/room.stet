@@ -197,11 +197,15 @@ fn Room.set(edit self, name: Str) -> List<Event> fails Refusal {
 // Takes a letter from the line of the colleague named in `from`, or else from whoever has one.
 fn Room.pinch(edit self, thief: Str, letter: Letter, from: Str?, now: MonotonicTime) -> List<Event>
     fails Refusal {
+  require @has(thief)
+
   // Only a letter that the thief's headline is short of can be pinched.
   claim if succeeds {
     any slot in (old @brass).line(thief) { slot.wanted == letter and slot.held != letter }
   }
 
+  claim succeeds == is_fair_pinch(old self, thief, letter, from, now)
+  claim never panics
   claim if fails { identical(@brass, old @brass) }
 
   if @pinch_refusal(thief, letter, from, now) is some(reason) { fail reason }
@@ -215,6 +219,31 @@ fn Room.pinch(edit self, thief: Str, letter: Letter, from: Str?, now: MonotonicT
   [:pinched(thief, victim, letter)]
 }
 
+// The thief has cool hands free, is short of the letter and can't get it honestly, and a colleague
+// has it.
+spec fn is_fair_pinch(
+  room: Room,
+  thief: Str,
+  letter: Letter,
+  from: Str?,
+  now: MonotonicTime,
+) -> Bool {
+  room.players.get(thief) is some(player)
+    and player.casts_at is none
+    and now >= player.next_pinch
+    and room.brass.lines.get(thief) is some(line)
+    and (any slot in line { slot.wanted == letter and slot.held != letter })
+    and (every slot in line { slot.held != letter or slot.wanted == letter })
+    and not room.brass.spares.has(letter)
+    and any owner, other in room.brass.lines {
+      may_lose(owner, thief, from) and any slot in other { slot.held == letter }
+    }
+}
+
+spec fn may_lose(owner: Str, thief: Str, from: Str?) -> Bool {
+  owner != thief and (from is none or from == owner)
+}
+
 fn Room.pinch_refusal(
   self,
   thief: Str,
@@ -222,6 +251,8 @@ fn Room.pinch_refusal(
   from: Str?,
   now: MonotonicTime,
 ) -> Refusal? {
+  require @has(thief)
+
   if @is_at_lever(thief) { return :hands_on_lever }
   if machine.slot_that_needs(@brass.line(thief), letter) is none { return :not_needed(letter) }
   if @brass.is_to_hand(thief, letter) { return :to_hand(letter) }
@@ -241,13 +272,22 @@ pub fn Room.pinchable(self, thief: Str, victim: Str) -> List<Letter> {
 // Finds an owner and a slot that has the letter. It favors a line that's about to be cast, and then
 // a slot where a spare would make a real word.
 fn Room.choose_victim(edit self, thief: Str, letter: Letter, from: Str?) -> (Text, Int)? {
-  var places = List<(Text, Int)>()
-  for owner, line in @brass.lines {
-    if owner == thief or (from is some(name) and name != owner) { continue }
-    for at, slot in line {
-      if slot.held == letter { places.push((owner, at)) }
+  require @has(thief)
+  claim identical(@brass, old @brass) and identical(@players, old @players)
+  claim never panics
+  claim if result is some((victim, at)) {
+    may_lose(victim, thief, from) and @brass.holds(victim, at, letter)
+  }
+
+  // If anyone has the letter there's a victim, who is at the lever if any of them is.
+  claim every owner, line in @brass.lines {
+    if may_lose(owner, thief, from) and any slot in line { slot.held == letter } {
+      result is some((victim, _))
+        and (@players[owner].casts_at is none or @players[victim].casts_at is not none)
     }
   }
+
+  var places = @places_to_pinch(thief, letter, from)
 
   // The pinched letter may push a wrong one out of the thief's line, and that's a spare too.
   var spares = copy @brass.spares
@@ -262,6 +302,28 @@ fn Room.choose_victim(edit self, thief: Str, letter: Letter, from: Str?) -> (Tex
     is_funny = spares.any(spare => words.makes_word(@brass.line(owner), at, spare))
     (@is_at_lever(owner), is_funny)
   })
+}
+
+fn Room.places_to_pinch(self, thief: Str, letter: Letter, from: Str?) -> List<(Text, Int)> {
+  claim every (owner, at) in result {
+    may_lose(owner, thief, from) and @brass.holds(owner, at, letter)
+  }
+
+  claim every owner, line in @brass.lines {
+    every at, slot in line {
+      if may_lose(owner, thief, from) and slot.held == letter { result.has((owner, at)) }
+    }
+  }
+
+  var places = List<(Text, Int)>()
+  for owner, line in @brass.lines {
+    if owner == thief or (from is some(name) and name != owner) { continue }
+    for at, slot in line {
+      if slot.held == letter { places.push((owner, at)) }
+    }
+  }
+
+  places
 }
 
 // From now until the cast, the owner can't touch the line, and everyone else can.

@@ -8,6 +8,8 @@ const dictionary: Set<List<u8>> = Set.of(word_list.words().map(word => copy word
 
 // Whether the word around slot `at` would be a real one with `letter` there.
 pub fn makes_word(line: [Slot], at: Int, letter: Letter) -> Bool {
+  require 0 <= at < line.size
+
   var word = List<u8>()
   for index, slot in line {
     if slot.word == line[at].word {
@@ -23,6 +25,7 @@ fn is_vowel(letter: Letter) -> Bool { "AEIOUY".has(letter) }
 // Chooses a spare for slot `at`: one that makes a real word, or failing that, one that can at least
 // be read aloud.
 pub fn choose_spare(line: [Slot], at: Int, spares: [Letter], edit rng: random.Rng) -> Letter? {
+  require 0 <= at < line.size
   claim (result is none) == spares.is_empty()
   claim if result is some(spare) { spares.has(spare) }
   claim if result is some(spare) and spares.any(other => makes_word(line, at, other)) {
