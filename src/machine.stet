@@ -28,6 +28,25 @@ pub spec fn count_in(line: [Slot], letter: Letter) -> Int {
   line.count(slot => slot.held == letter)
 }
 
+// The lines are the same, but for what slot `at` holds and who's to blame for it.
+pub spec fn differs_only_at(before: [Slot], after: [Slot], at: Int) -> Bool {
+  0 <= at < before.size
+    and after.size == before.size
+    and after[at].wanted == before[at].wanted
+    and after[at].word == before[at].word
+    and every index in 0..before.size { index == at or after[index] == before[index] }
+}
+
+// One slot that was short of the letter now has it.
+pub spec fn has_gained(before: [Slot], after: [Slot], letter: Letter) -> Bool {
+  any at, slot in before {
+    differs_only_at(before, after, at)
+      and slot.wanted == letter
+      and slot.held != letter
+      and after[at].held == letter
+  }
+}
+
 pub type Machine {
   pub readonly spares: List<Letter>,
   pub readonly lines: Map<Text, List<Slot>>,  // by their owners' names
@@ -122,6 +141,17 @@ fn Machine.lift(edit self, owner: Str, at: Int) {
 // Moves a spare into a slot, and what was there back into the machine.
 pub fn Machine.drop(edit self, owner: Str, at: Int, letter: Letter) {
   require @lines.has(owner) and 0 <= at < @line(owner).size and @spares.has(letter)
+  claim @lines.has(owner) and differs_only_at((old @lines)[owner], @lines[owner], at)
+  claim @lines[owner][at].held == letter
+  claim @lines[owner][at].thief
+    == if @lines[owner][at].wanted == letter { none } else { (old @lines)[owner][at].thief }
+  claim every other: Text {
+    other == owner or @lines.get(other) == (old @lines).get(other)
+  }
+
+  claim every spare in @spares {
+    (old @spares).has(spare) or (old @lines)[owner][at].held == spare
+  }
 
   @lift(owner, at)
   found = @spares.find(letter) else panic("only a spare can be dropped")
@@ -137,6 +167,18 @@ pub fn Machine.pinch(edit self, thief: Worker, victim: Str, at: Int) {
   require 0 <= at < @line(victim).size
   require @line(victim)[at].held is some(it) and slot_that_needs(@line(thief.name), it) is not none
   claim never panics
+
+  // The letter leaves a gap and arrives in the thief's line, and no other line changes.
+  claim @lines.has(victim) and differs_only_at((old @lines)[victim], @lines[victim], at)
+  claim @lines[victim][at].held is none
+  claim @lines[victim][at].thief
+    == if (old @lines)[victim][at].is_right() { thief } else { (old @lines)[victim][at].thief }
+  claim @lines.has(thief.name)
+    and (old @lines)[victim][at].held is some(letter)
+    and has_gained((old @lines)[thief.name], @lines[thief.name], letter)
+  claim every other: Text {
+    other == victim or other == thief.name or @lines.get(other) == (old @lines).get(other)
+  }
 
   // Nobody else is newly blamed, and the thief only for the slot that they took a right letter
   // from.

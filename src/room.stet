@@ -3,7 +3,7 @@ import random
 import ./apprentice { Apprentice }
 import ./cloth { Culprit, Stamp }
 import ./headlines
-import ./machine { Letter, Machine, Worker }
+import ./machine { Letter, Machine, Slot, Worker }
 import ./words
 
 // The brass is hot. This also gives a victim time to read what has happened.
@@ -204,19 +204,95 @@ fn Room.pinch(edit self, thief: Str, letter: Letter, from: Str?, now: MonotonicT
     any slot in (old @brass).line(thief) { slot.wanted == letter and slot.held != letter }
   }
 
+  // A fair pinch is always allowed, and no other is.
   claim succeeds == is_fair_pinch(old self, thief, letter, from, now)
   claim never panics
   claim if fails { identical(@brass, old @brass) }
 
+  // The thief gets the letter, the victim gets a spare, and no other line changes.
+  claim if succeeds {
+    machine.has_gained((old @brass).lines[thief], @brass.lines[thief], letter)
+  }
+
+  claim if succeeds {
+    result is [:pinched(who, victim, what)]
+      and who == thief
+      and what == letter
+      and may_lose(victim, thief, from)
+      and (any at: Int { was_robbed(old self, self, thief, victim, at, letter) })
+      and every other: Text {
+        other == thief
+          or other == victim
+          or @brass.lines.get(other) == (old @brass).lines.get(other)
+      }
+  }
+
   if @pinch_refusal(thief, letter, from, now) is some(reason) { fail reason }
   (victim, at) = @choose_victim(thief, letter, from) else fail Refusal.not_held(letter, from)
   @brass.pinch(Worker { name: thief, badge: @players[thief].badge }, victim, at)
-  if words.choose_spare(@brass.line(victim), at, @brass.spares, edit @rng) is some(spare) {
-    @brass.drop(victim, at, spare)
+  @fill_gap(victim, at)
+  @players[thief].next_pinch = now + time_between_pinches
+  prove was_robbed(old self, self, thief, victim, at, letter)
+  [:pinched(thief, victim, letter)]
+}
+
+// Drops a spare into a gap, if the machine has any.
+fn Room.fill_gap(edit self, owner: Str, at: Int) {
+  require @has(owner) and 0 <= at < @brass.line(owner).size and @brass.line(owner)[at].held is none
+  claim never panics
+  claim identical(@players, old @players)
+  claim machine.differs_only_at((old @brass).lines[owner], @brass.lines[owner], at)
+  claim has_best_spare(@brass.lines[owner], at, @brass.spares)
+  claim if @brass.lines[owner][at].held is some(spare) { (old @brass).spares.has(spare) }
+  claim @brass.lines[owner][at].thief
+    == if @brass.lines[owner][at].is_right() { none } else { (old @brass).lines[owner][at].thief }
+  claim every other: Text {
+    other == owner or @brass.lines.get(other) == (old @brass).lines.get(other)
   }
 
-  @players[thief].next_pinch = now + time_between_pinches
-  [:pinched(thief, victim, letter)]
+  spec before = @brass.lines[owner]
+  spare = words.choose_spare(@brass.line(owner), at, @brass.spares, edit @rng) else return
+  @brass.drop(owner, at, spare)
+  prove every letter: Letter {
+    words.is_word_with(before, at, letter) == words.is_word_with(@brass.lines[owner], at, letter)
+  } by {
+    words.ignores_the_slot(before, @brass.lines[owner], at, letter)
+  }
+}
+
+// The victim's slot `at` has lost the letter and gained a spare, and their line is otherwise the
+// same. If the letter was right there, the slot is marked with the thief.
+spec fn was_robbed(
+  before: Room,
+  after: Room,
+  thief: Str,
+  victim: Str,
+  at: Int,
+  letter: Letter,
+) -> Bool {
+  before.brass.lines.get(victim) is some(was)
+    and after.brass.lines.get(victim) is some(line)
+    and machine.differs_only_at(was, line, at)
+    and was[at].held == letter
+    and has_best_spare(line, at, after.brass.spares)
+    and line[at].held != letter
+    and if was[at].wanted == letter {
+      line[at].thief is some(marked)
+        and marked.name == thief
+        and marked.badge == before.players.get(thief)?.badge
+    } else {
+      line[at].thief is none or line[at].thief == was[at].thief
+    }
+}
+
+// The slot is empty only if the machine is, and it makes a real word if any spare that's left
+// would.
+spec fn has_best_spare(line: [Slot], at: Int, spares: [Letter]) -> Bool {
+  match line.get(at)?.held {
+    none => spares.is_empty()
+    some(held) => words.is_word_with(line, at, held)
+      or every spare in spares { not words.is_word_with(line, at, spare) }
+  }
 }
 
 // The thief has cool hands free, is short of the letter and can't get it honestly, and a colleague

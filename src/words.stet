@@ -9,15 +9,47 @@ const dictionary: Set<List<u8>> = Set.of(word_list.words().map(word => copy word
 // Whether the word around slot `at` would be a real one with `letter` there.
 pub fn makes_word(line: [Slot], at: Int, letter: Letter) -> Bool {
   require 0 <= at < line.size
+  claim result == is_word_with(line, at, letter)
 
   var word = List<u8>()
   for index, slot in line {
+    invariant word == letters_with(line, at, letter, index)
+
     if slot.word == line[at].word {
       word.push(if index == at { letter } else { slot.held else '_' })
     }
   }
 
   dictionary.has(word)
+}
+
+// The word around slot `at`, with `letter` there and _ for any other gap, is in the word list.
+pub spec fn is_word_with(line: [Slot], at: Int, letter: Letter) -> Bool {
+  dictionary.keys().any(word => word == letters_with(line, at, letter, line.size))
+}
+
+// What the slots before `end` show of the word around slot `at`, with `letter` there.
+spec fn letters_with(line: [Slot], at: Int, letter: Letter, end: Int) -> [u8] {
+  if not (0 <= at < line.size and 0 < end <= line.size) { return [] }
+  last = line[end - 1]
+  before = letters_with(line, at, letter, end - 1)
+  if last.word != line[at].word { return before }
+  before + [if end - 1 == at { letter } else { last.held else '_' }]
+}
+
+// What's in a slot has no bearing on which letters would make a word there.
+pub proof fn ignores_the_slot(before: [Slot], after: [Slot], at: Int, letter: Letter) {
+  require machine.differs_only_at(before, after, at)
+  claim is_word_with(before, at, letter) == is_word_with(after, at, letter)
+
+  shows_the_same(before, after, at, letter, before.size)
+}
+
+proof fn shows_the_same(before: [Slot], after: [Slot], at: Int, letter: Letter, end: Int) {
+  require machine.differs_only_at(before, after, at)
+  claim letters_with(before, at, letter, end) == letters_with(after, at, letter, end)
+
+  if end > 0 { shows_the_same(before, after, at, letter, end - 1) }
 }
 
 fn is_vowel(letter: Letter) -> Bool { "AEIOUY".has(letter) }
