@@ -232,14 +232,40 @@ pub fn Machine.set(edit self, owner: Str) {
 }
 
 // The line as it stands, with _ for a gap.
-pub fn reading(line: [Slot]) -> Text { spell(line, slot => slot.held else '_') }
+pub fn reading(line: [Slot]) -> Text {
+  claim result.bytes == as_held(line)
+
+  spell(line, slot => slot.held else '_')
+}
 
 // The line as it should be.
-pub fn headline(line: [Slot]) -> Text { spell(line, slot => slot.wanted) }
+pub fn headline(line: [Slot]) -> Text {
+  claim result.bytes == as_wanted(line)
+
+  spell(line, slot => slot.wanted)
+}
+
+pub spec fn as_held(line: [Slot]) -> [u8] {
+  in_words(line, line.map(slot => slot.held else '_'), line.size)
+}
+
+pub spec fn as_wanted(line: [Slot]) -> [u8] {
+  in_words(line, line.map(slot => slot.wanted), line.size)
+}
+
+// The characters of the slots before `end`, with a space between words.
+spec fn in_words(line: [Slot], characters: [u8], end: Int) -> [u8] {
+  if not (0 < end <= line.size and end <= characters.size) { return [] }
+  is_new_word = end > 1 and line[end - 1].word != line[end - 2].word
+  in_words(line, characters, end - 1)
+    + if is_new_word { [' ', characters[end - 1]] } else { [characters[end - 1]] }
+}
 
 fn spell(line: [Slot], character: fn(Slot) -> u8) -> Text {
   var text = ""
   for at, slot in line {
+    invariant text.bytes == in_words(line, line.map(character), at)
+
     if at > 0 and slot.word != line[at - 1].word { text.push(' ') }
     text.push(character(slot))
   }

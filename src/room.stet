@@ -455,10 +455,53 @@ fn Room.cast(edit self, name: Str) -> List<Event> {
   [:cast(stamp), :dealt(name)]
 }
 
+// The stamp reads as its owner's line does in this room. It blames each thief for just the letters
+// that the line is short of through them, and the owner for the rest.
+pub spec fn is_true_to(stamp: Stamp, room: Room) -> Bool {
+  room.brass.lines.get(stamp.owner) is some(line)
+    and stamp.reading.bytes == machine.as_held(line)
+    and stamp.headline.bytes == machine.as_wanted(line)
+    and stamp.never_set == lost_to(line, none)
+    and stamp.never_set.size + stamp.culprits.sum(culprit => culprit.letters.size)
+      == line.count(slot => slot.held != slot.wanted)
+    and (every culprit in stamp.culprits {
+      any thief: Worker { describes(culprit, thief, line, room) }
+    })
+    and every thief: Worker {
+      lost_to(line, thief).is_empty()
+        or any culprit in stamp.culprits { describes(culprit, thief, line, room) }
+    }
+}
+
+spec fn describes(culprit: Culprit, thief: Worker, line: [Slot], room: Room) -> Bool {
+  culprit.name == thief.name
+    and culprit.letters == lost_to(line, thief)
+    and not culprit.letters.is_empty()
+    and culprit.has_fled == (room.players.get(thief.name)?.badge != thief.badge)
+}
+
+// The letters that a line is short of, in the slots that are marked with `thief`, or else unmarked.
+spec fn lost_to(line: [Slot], thief: Worker?) -> [Letter] {
+  line.filter(slot => slot.held != slot.wanted and slot.thief == thief).map(slot => slot.wanted)
+}
+
 fn Room.impression(self, owner: Str, seed: u32) -> Stamp {
+  require @has(owner)
+  claim result.owner == owner and is_true_to(result, self)
+
   line = @brass.line(owner)
   var taken = Map<Worker, List<Letter>>(), never_set = List<Letter>()
-  for slot in line.filter(slot => not slot.is_right()) {
+  for at, slot in line {
+    invariant never_set == lost_to(line[..at], none)
+    invariant every thief, letters in taken {
+      letters == lost_to(line[..at], thief) and not letters.is_empty()
+    }
+
+    invariant every thief: Worker { taken.has(thief) or lost_to(line[..at], thief).is_empty() }
+    invariant never_set.size + taken.values().sum(letters => letters.size)
+      == line[..at].count(done => done.held != done.wanted)
+
+    if slot.is_right() { continue }
     match slot.thief {
       some(thief) => taken.get_or_insert(thief, []).push(slot.wanted)
       none => never_set.push(slot.wanted)
