@@ -28,6 +28,8 @@ pub spec fn is_continuation(before: Cloth, after: Cloth) -> Bool {
     and every number in 1..=before.length { after.stamps.get(number) == before.stamps.get(number) }
 }
 
+pub spec fn Cloth.latest(self) -> Stamp? { @stamps.get(@length) }
+
 pub fn Cloth.new() -> Cloth { Cloth {} }
 
 pub fn Cloth.visit_tables(edit self, edit visitor: Visitor) { @stamps.visit(edit visitor) }

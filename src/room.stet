@@ -39,6 +39,10 @@ pub spec fn names_only_players(event: Event, room: Room) -> Bool {
   }
 }
 
+pub spec fn stamps_in(events: [Event]) -> [Stamp] {
+  events.filter_map(event => if event is :cast(stamp) { stamp } else { none })
+}
+
 pub type Refusal =
   | not_needed(Letter)
   | to_hand(Letter)
@@ -88,6 +92,7 @@ pub fn Room.join(edit self, name: Str) -> List<Event> {
   claim has_company(@players)
   claim keeps_the_others(old @players, @players, name)
   claim every event in result { names_only_players(event, self) }
+  claim stamps_in(result).is_empty()
 
   headline: Text = if @badges_issued == 0 { headlines.lead_story } else { @next_headline() }
   @seat(name, headline)
@@ -101,6 +106,7 @@ pub fn Room.leave(edit self, name: Str) -> List<Event> {
   claim has_company(@players)
   claim keeps_the_others(old @players, @players, name)
   claim every event in result { names_only_players(event, self) }
+  claim stamps_in(result).is_empty()
 
   @unseat(name)
   [Event.left(name)] + @staff()
@@ -179,6 +185,8 @@ pub fn Room.play(edit self, name: Str, move: Move, now: MonotonicTime) -> List<E
   claim if succeeds {
     every event in result { names_only_players(event, self) }
   }
+
+  claim if succeeds { stamps_in(result).is_empty() }
 
   if name != apprentice.name { @helper.wake() }
   match move {
@@ -418,6 +426,11 @@ fn Room.pull(edit self, name: Str, now: MonotonicTime) -> List<Event> fails Refu
 // Casts the line that's next if its time has come, and otherwise lets the apprentice have a turn.
 pub fn Room.tick(edit self, now: MonotonicTime) -> List<Event> {
   claim every event in result { names_only_players(event, self) }
+  claim if is_cast_due(old self, now) {
+    stamps_in(result) is [stamp] and was_cast(stamp, old self, self)
+  } else {
+    stamps_in(result).is_empty()
+  }
 
   waiting = @players.filter_map((name, player) => (try player.casts_at, copy name))
   if waiting.min() is some((casts_at, name)) and casts_at <= now { return @cast(name) }
@@ -429,6 +442,18 @@ pub fn Room.tick(edit self, now: MonotonicTime) -> List<Event> {
   }
 }
 
+pub spec fn is_cast_due(room: Room, now: MonotonicTime) -> Bool {
+  any _, player in room.players { player.casts_at is some(due) and due <= now }
+}
+
+// The stamp is of the line whose turn came first, as it stood, and its letters have gone back.
+pub spec fn was_cast(stamp: Stamp, before: Room, after: Room) -> Bool {
+  before.players.get(stamp.owner)?.casts_at is some(turn)
+    and (every _, player in before.players { (player.casts_at else turn) >= turn })
+    and is_true_to(stamp, before)
+    and has_taken_back(before.brass, after.brass, stamp.owner)
+}
+
 fn Room.move_apprentice(edit self, now: MonotonicTime) -> List<Event> {
   player =
     @players.keys().first_where(name => name != apprentice.name) else panic("he's never alone")
@@ -438,7 +463,12 @@ fn Room.move_apprentice(edit self, now: MonotonicTime) -> List<Event> {
 }
 
 fn Room.cast(edit self, name: Str) -> List<Event> {
+  require @has(name)
   claim has_taken_back(old @brass, @brass, name)
+  claim result is [:cast(stamp), :dealt(owner)]
+    and owner == name
+    and stamp.owner == name
+    and is_true_to(stamp, old self)
 
   stamp = @impression(name, u32.wrap(@rng.next()))
   if stamp.is_clean() { @players[name].clean += 1 } else { @players[name].spoiled += 1 }

@@ -37,6 +37,9 @@ pub type State {
   // Nothing that a player or the clock does can change a cast line.
   claim every method { cloth.is_continuation(old @cloth, @cloth) }
 
+  // Only a cast adds to the cloth.
+  claim every method except [tick, announce] { @cloth.length == (old @cloth).length }
+
 fn State.visit_tables(edit self, edit visitor: Visitor) {
   @cloth.visit_tables(edit visitor)
   @outboxes.visit_with_rows(edit visitor, Outbox.visit_tables)
@@ -51,7 +54,7 @@ pub fn output_for(name: Str) -> tasks.Notify { output_added.derive_from_text(nam
 
 fn State.tell(edit self, edit tx: Tx, name: Str, take message: Message) {
   require @outboxes.has(name)
-  claim identical(@room, old @room)
+  claim identical(@room, old @room) and identical(@cloth, old @cloth)
 
   edit outbox = @outboxes.at_to_edit(name)
   if outbox.messages.size() < max_outbox_size {
@@ -67,8 +70,12 @@ fn State.announce(edit self, edit tx: Tx, events: [Event]) {
   proved require every event in events { room.names_only_players(event, @room.value) }
 
   claim identical(@room, old @room)
+  claim @cloth.length == (old @cloth).length + room.stamps_in(events).size
+  claim if room.stamps_in(events).last() is some(stamp) { @cloth.latest() == stamp }
 
-  for event in events {
+  for at, event in events {
+    invariant @cloth.length == (old @cloth).length + room.stamps_in(events[..at]).size
+    invariant if room.stamps_in(events[..at]).last() is some(stamp) { @cloth.latest() == stamp }
     invariant identical(@room, old @room)
 
     if event is :cast(stamp) { @cloth.add(stamp) }
@@ -140,6 +147,12 @@ pub fn State.play(edit self, edit tx: Tx, name: Str, move: Move, now: MonotonicT
 }
 
 fn State.tick(edit self, edit tx: Tx, now: MonotonicTime) {
+  // When a line's time has come, the cloth gains that line as it stood, and its letters go back.
+  claim @cloth.length == (old @cloth).length + Int(room.is_cast_due((old @room).value, now))
+  claim if room.is_cast_due((old @room).value, now) {
+    @cloth.latest() is some(stamp) and room.was_cast(stamp, (old @room).value, @room.value)
+  }
+
   events = @room.edit_value(room => room.tick(now))
   @announce(edit tx, events)
 }
