@@ -61,7 +61,7 @@ pub type Machine {
   claim every method except [pinch] { adds_no_blame(old @lines, @lines) }
 
 // Every slot names the thief that it did before, or nobody.
-spec fn adds_no_blame(before: Map<Text, List<Slot>>, after: Map<Text, List<Slot>>) -> Bool {
+pub spec fn adds_no_blame(before: Map<Text, List<Slot>>, after: Map<Text, List<Slot>>) -> Bool {
   every owner, line in after {
     every at, slot in line {
       slot.thief is none or slot.thief == before.get(owner)?.get(at)?.thief

@@ -72,10 +72,23 @@ pub type Room {
   // Every player has a line, and every line has a player.
   claim every name: Text { @players.has(name) == @brass.lines.has(name) }
 
+  // Every badge that's worn, or that marks a slot, has been issued. So the next is a new one.
+  claim every _, player in @players { player.badge <= @badges_issued }
+  claim every _, line in @brass.lines {
+    every slot in line {
+      if slot.thief is some(thief) { thief.badge <= @badges_issued }
+    }
+  }
+
+  // Only a pinch, or a method that may make one, gets anyone blamed.
+  claim every method except [pinch, play, tick, move_apprentice] {
+    machine.adds_no_blame((old @brass).lines, @brass.lines)
+  }
+
   // No move, and no tick of the clock, brings anyone in or sends them away.
   claim every method except [join, leave, staff, seat, unseat] {
     @players.size == (old @players).size
-      and every name: Text { @players.has(name) == (old @players).has(name) }
+      and every name: Text { @players.get(name)?.badge == (old @players).get(name)?.badge }
   }
 
 pub fn Room.new(seed: i128) -> Room {
@@ -93,6 +106,11 @@ pub fn Room.join(edit self, name: Str) -> List<Event> {
   claim keeps_the_others(old @players, @players, name)
   claim every event in result { names_only_players(event, self) }
   claim stamps_in(result).is_empty()
+
+  // A newcomer isn't taken for a thief who had their name.
+  claim every _, line in @brass.lines {
+    every slot in line { slot.thief?.badge != @players[name].badge }
+  }
 
   headline: Text = if @badges_issued == 0 { headlines.lead_story } else { @next_headline() }
   @seat(name, headline)
@@ -125,10 +143,10 @@ pub spec fn has_company(players: Map<Text, Player>) -> Bool {
   if players.has(apprentice.name) { players.size == 2 } else { players.size != 1 }
 }
 
-// Nobody has come or gone but `name` and the apprentice.
+// Nobody has come, gone or changed but `name` and the apprentice.
 spec fn keeps_the_others(before: Map<Text, Player>, after: Map<Text, Player>, name: Str) -> Bool {
   every other: Text {
-    other == name or other == apprentice.name or after.has(other) == before.has(other)
+    other == name or other == apprentice.name or after.get(other) == before.get(other)
   }
 }
 
@@ -187,12 +205,29 @@ pub fn Room.play(edit self, name: Str, move: Move, now: MonotonicTime) -> List<E
   }
 
   claim if succeeds { stamps_in(result).is_empty() }
+  claim blames_only(name, old self, self)
 
   if name != apprentice.name { @helper.wake() }
   match move {
     :set => @set(name)
     :pinch(letter, from) => @pinch(name, letter, from, now)
     :pull => @pull(name, now)
+  }
+}
+
+// Any slot that's newly marked has the thief's name and badge, and has just lost its right letter.
+pub spec fn blames_only(thief: Str, before: Room, after: Room) -> Bool {
+  every owner, line in after.brass.lines {
+    every at, slot in line {
+      if slot.thief is some(marked) {
+        before.brass.lines.get(owner)?.get(at) is some(was)
+          and (was.thief == marked
+            or (marked.name == thief
+              and marked.badge == before.players.get(thief)?.badge
+              and was.held == was.wanted
+              and slot.held != was.wanted))
+      }
+    }
   }
 }
 
@@ -216,6 +251,7 @@ fn Room.pinch(edit self, thief: Str, letter: Letter, from: Str?, now: MonotonicT
   claim succeeds == is_fair_pinch(old self, thief, letter, from, now)
   claim never panics
   claim if fails { identical(@brass, old @brass) }
+  claim blames_only(thief, old self, self)
 
   // The thief gets the letter, the victim gets a spare, and no other line changes.
   claim if succeeds {
@@ -431,6 +467,8 @@ pub fn Room.tick(edit self, now: MonotonicTime) -> List<Event> {
   } else {
     stamps_in(result).is_empty()
   }
+
+  claim blames_only(apprentice.name, old self, self)
 
   waiting = @players.filter_map((name, player) => (try player.casts_at, copy name))
   if waiting.min() is some((casts_at, name)) and casts_at <= now { return @cast(name) }

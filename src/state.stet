@@ -4,6 +4,7 @@ import shared_state { Queue, SharedState, Table, Tx, Visitor }
 import tasks
 import ./apprentice
 import ./cloth { Cloth }
+import ./machine
 import ./room { Event, Move, Room }
 import ./wording
 
@@ -36,6 +37,11 @@ pub type State {
 
   // Nothing that a player or the clock does can change a cast line.
   claim every method { cloth.is_continuation(old @cloth, @cloth) }
+
+  // Nobody is blamed for anything but a move of their own.
+  claim every method except [play, tick] {
+    machine.adds_no_blame((old @room).brass.lines, @room.brass.lines)
+  }
 
   // Only a cast adds to the cloth.
   claim every method except [tick, announce] { @cloth.length == (old @cloth).length }
@@ -139,6 +145,8 @@ pub fn State.leave(edit self, edit tx: Tx, name: Str) {
 }
 
 pub fn State.play(edit self, edit tx: Tx, name: Str, move: Move, now: MonotonicTime) {
+  claim room.blames_only(name, (old @room).value, @room.value)
+
   events = @room.edit_value(room => room.play(name, move, now)) catch reason {
     return @tell(edit tx, name, :text(wording.refusal(reason)))
   }
@@ -152,6 +160,8 @@ fn State.tick(edit self, edit tx: Tx, now: MonotonicTime) {
   claim if room.is_cast_due((old @room).value, now) {
     @cloth.latest() is some(stamp) and room.was_cast(stamp, (old @room).value, @room.value)
   }
+
+  claim room.blames_only(apprentice.name, (old @room).value, @room.value)
 
   events = @room.edit_value(room => room.tick(now))
   @announce(edit tx, events)
