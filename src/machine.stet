@@ -132,6 +132,11 @@ fn brass_in(line: [Slot]) -> List<Letter> {
 // Puts a slot's letter, if it has one, back in the machine.
 fn Machine.lift(edit self, owner: Str, at: Int) {
   require @lines.has(owner) and 0 <= at < @line(owner).size
+  claim @lines.has(owner) and differs_only_at((old @lines)[owner], @lines[owner], at)
+  claim @lines[owner][at].held is none
+  claim every other: Text {
+    other == owner or @lines.get(other) == (old @lines).get(other)
+  }
 
   edit line = @lines.get(owner) else panic("everyone in the room has a line")
   if line[at].held is some(letter) { @spares.push(letter) }
@@ -220,14 +225,66 @@ fn misplaced(line: [Slot], letter: Letter) -> Int? {
 
 // Puts right every slot of a line whose letter is to hand.
 pub fn Machine.set(edit self, owner: Str) {
+  require @lines.has(owner)
+  claim never panics
+  claim @lines.has(owner) and is_no_worse((old @lines)[owner], @lines[owner])
+  claim every slot in @lines[owner] { slot.held == slot.wanted or @is_out_of(owner, slot.wanted) }
+  claim every other: Text {
+    other == owner or @lines.get(other) == (old @lines).get(other)
+  }
+
   for at in 0..@line(owner).size {
-    slot = @line(owner)[at]
-    if slot.is_right() or not @is_to_hand(owner, slot.wanted) { continue }
-    if not @spares.has(slot.wanted) and misplaced(@line(owner), slot.wanted) is some(other) {
-      @lift(owner, other)
+    invariant @lines.has(owner) and is_no_worse((old @lines)[owner], @lines[owner])
+    invariant every done in 0..at {
+      @lines[owner][done].is_right() or @is_out_of(owner, @lines[owner][done].wanted)
     }
 
-    @drop(owner, at, slot.wanted)
+    invariant every other: Text {
+      other == owner or @lines.get(other) == (old @lines).get(other)
+    }
+
+    invariant adds_no_blame(old @lines, @lines)
+
+    slot = @line(owner)[at]
+    if not slot.is_right() and @is_to_hand(owner, slot.wanted) { @put_right(owner, at) }
+  }
+}
+
+fn Machine.put_right(edit self, owner: Str, at: Int) {
+  require @lines.has(owner) and 0 <= at < @line(owner).size
+  require not @line(owner)[at].is_right() and @is_to_hand(owner, @line(owner)[at].wanted)
+  claim never panics
+  claim @lines.has(owner) and is_no_worse((old @lines)[owner], @lines[owner])
+  claim @lines[owner][at].is_right()
+  claim every letter: Letter {
+    not (old self).is_out_of(owner, letter) or @is_out_of(owner, letter)
+  }
+
+  claim every other: Text {
+    other == owner or @lines.get(other) == (old @lines).get(other)
+  }
+
+  wanted = @line(owner)[at].wanted
+  if not @spares.has(wanted) and misplaced(@line(owner), wanted) is some(other) {
+    @lift(owner, other)
+  }
+
+  @drop(owner, at, wanted)
+}
+
+// The letter is neither in the machine nor in a wrong slot of the owner's line.
+pub spec fn Machine.is_out_of(self, owner: Str, letter: Letter) -> Bool {
+  not @spares.has(letter)
+    and @lines.get(owner) is some(line)
+    and every slot in line { slot.held != letter or slot.wanted == letter }
+}
+
+// It's the same headline, and every slot that was right still is.
+spec fn is_no_worse(before: [Slot], after: [Slot]) -> Bool {
+  after.size == before.size and every at, slot in before {
+    after[at].wanted == slot.wanted
+      and after[at].word == slot.word
+      and (slot.held != slot.wanted or after[at].held == slot.wanted)
   }
 }
 

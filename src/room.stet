@@ -232,6 +232,17 @@ pub spec fn blames_only(thief: Str, before: Room, after: Room) -> Bool {
 }
 
 fn Room.set(edit self, name: Str) -> List<Event> fails Refusal {
+  require @has(name)
+  claim succeeds == ((old @players)[name].casts_at is none)
+  claim if fails { identical(self, old self) }
+
+  // Whatever the line is still short of can only be had by pinching.
+  claim if succeeds {
+    every slot in @brass.lines[name] {
+      slot.held == slot.wanted or @brass.is_out_of(name, slot.wanted)
+    }
+  }
+
   if @is_at_lever(name) { fail Refusal.hands_on_lever }
   @brass.set(name)
   [:was_set(name)]
@@ -353,8 +364,7 @@ spec fn is_fair_pinch(
     and now >= player.next_pinch
     and room.brass.lines.get(thief) is some(line)
     and (any slot in line { slot.wanted == letter and slot.held != letter })
-    and (every slot in line { slot.held != letter or slot.wanted == letter })
-    and not room.brass.spares.has(letter)
+    and room.brass.is_out_of(thief, letter)
     and any owner, other in room.brass.lines {
       may_lose(owner, thief, from) and any slot in other { slot.held == letter }
     }
@@ -448,6 +458,19 @@ fn Room.places_to_pinch(self, thief: Str, letter: Letter, from: Str?) -> List<(T
 
 // From now until the cast, the owner can't touch the line, and everyone else can.
 fn Room.pull(edit self, name: Str, now: MonotonicTime) -> List<Event> fails Refusal {
+  require @has(name)
+  claim succeeds
+    == ((old @players)[name].casts_at is none
+      and any slot in (old @brass).lines[name] { slot.held is not none })
+  claim identical(@brass, old @brass)
+
+  // There are at least six seconds to pinch in, and nobody jumps the queue for the mold.
+  claim if succeeds {
+    @players[name].casts_at is some(turn) and turn >= now + 6s and every _, other in old @players {
+      if other.casts_at is some(ahead) { turn >= ahead + 1s }
+    }
+  }
+
   if @is_at_lever(name) { fail Refusal.hands_on_lever }
   if @brass.line(name).all(slot => slot.held is none) { fail Refusal.nothing_set }
   var casts_at = now + time_to_heat
