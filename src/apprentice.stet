@@ -29,6 +29,8 @@ pub fn Apprentice.take_turn(edit self, now: MonotonicTime, edit rng: random.Rng)
 
 // `roll` is a random number from 0 to 99.
 pub fn choose_move(room: Room, player: Str, roll: Int) -> Move? {
+  require room.has(name) and room.has(player) and roll >= 0
+
   if room.is_at_lever(name) { return none }
   line = room.brass.line(name)
   needed = machine.missing(line)

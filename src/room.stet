@@ -177,12 +177,13 @@ fn Room.unseat(edit self, name: Str) {
 fn Room.seat(edit self, name: Str, headline: Str) {
   require not @has(name)
 
-  @badges_issued = @badges_issued.checked_add(1) else out_of_badges()
+  tally(edit @badges_issued)
   @players[name] = Player { badge: @badges_issued }
   @brass.open_line(name, headline)
 }
 
-pub fn out_of_badges() -> never { panic("there are no badges left") }
+// Every count goes up here, so that `never panics` can allow its overflow and nothing else.
+pub fn tally(edit count: Int) { count += 1 }
 
 fn Room.next_headline(edit self) -> Text {
   headlines.choose(
@@ -200,6 +201,8 @@ pub fn Room.is_at_lever(self, name: Str) -> Bool {
 
 pub fn Room.play(edit self, name: Str, move: Move, now: MonotonicTime) -> List<Event>
     fails Refusal {
+  require @has(name)
+  claim never panics
   claim if succeeds {
     every event in result { names_only_players(event, self) }
   }
@@ -493,6 +496,9 @@ pub fn Room.tick(edit self, now: MonotonicTime) -> List<Event> {
 
   claim blames_only(apprentice.name, old self, self)
 
+  // A cast that panicked would be tried again at every tick, and jam the mold for everyone.
+  claim never panics except [Room.move_apprentice, tally, prelude.Slice.sum]
+
   waiting = @players.filter_map((name, player) => (try player.casts_at, copy name))
   if waiting.min() is some((casts_at, name)) and casts_at <= now { return @cast(name) }
   if not @has(apprentice.name) { return [] }
@@ -532,9 +538,14 @@ fn Room.cast(edit self, name: Str) -> List<Event> {
     and is_true_to(stamp, old self)
 
   stamp = @impression(name, u32.wrap(@rng.next()))
-  if stamp.is_clean() { @players[name].clean += 1 } else { @players[name].spoiled += 1 }
+  if stamp.is_clean() {
+    tally(edit @players[name].clean)
+  } else {
+    tally(edit @players[name].spoiled)
+  }
+
   for culprit in stamp.culprits {
-    if not culprit.has_fled { @players[culprit.name].blamed += 1 }
+    if not culprit.has_fled { tally(edit @players[culprit.name].blamed) }
   }
 
   @players[name].casts_at = none

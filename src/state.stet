@@ -130,13 +130,7 @@ pub fn State.leave(edit self, edit tx: Tx, name: Str) {
 
   // A panic would drop the change, and strand their letters. Only a count that overflowed could
   // cause one, here or in the library.
-  claim never panics except [
-    room.out_of_badges,
-    Cloth.add,
-    Table.put,
-    Table.remove,
-    prelude.Slice.sum,
-  ]
+  claim never panics except [room.tally, Cloth.add, Table.put, Table.remove, prelude.Slice.sum]
 
   if not @outboxes.has(name) { return }
   @outboxes.remove(name)
@@ -145,6 +139,8 @@ pub fn State.leave(edit self, edit tx: Tx, name: Str) {
 }
 
 pub fn State.play(edit self, edit tx: Tx, name: Str, move: Move, now: MonotonicTime) {
+  require @outboxes.has(name)
+  claim never panics except [Cloth.add, Table.put]
   claim room.blames_only(name, (old @room).value, @room.value)
 
   events = @room.edit_value(room => room.play(name, move, now)) catch reason {
@@ -162,6 +158,13 @@ fn State.tick(edit self, edit tx: Tx, now: MonotonicTime) {
   }
 
   claim room.blames_only(apprentice.name, (old @room).value, @room.value)
+  claim never panics except [
+    Room.move_apprentice,
+    room.tally,
+    Cloth.add,
+    Table.put,
+    prelude.Slice.sum,
+  ]
 
   events = @room.edit_value(room => room.tick(now))
   @announce(edit tx, events)
