@@ -48,3 +48,24 @@ test "every headline fits the cloth, whether it's clean or all gaps" {
 }
 
 expect medallions.all(picture => picture.size == medallion_height and picture[3].contains(center))
+
+test "a panel blames each thief for their own letters, and the owner for the rest" {
+  stamp = Stamp {
+    ..fridge(1),
+    reading: "_AJOR OVE_S FRINGE",
+    culprits: [
+      Culprit { name: "Bob", letters: ['Y', 'B'], has_fled: false },
+      Culprit { name: "Bob", letters: ['P'], has_fled: true },
+      Culprit { name: "Cy", letters: ['D'], has_fled: false },
+    ],
+    never_set: ['M', 'N'],
+  }
+
+  rows = panel(stamp, 7, :plain).lines().map(row => copy row[2..70].trim())
+  expect rows.filter(row => row.starts_with("Blame")) == [
+    "Blame Bob, who took the Y B.",
+    "Blame Bob (since fled), who took the P.",
+    "Blame Cy, who took the D.",
+    "Blame Ann, who never set the M N.",
+  ]
+}

@@ -50,6 +50,21 @@ pub fn report(room: Room, event: Event, reader: Str) -> Text? {
   }
 }
 
+// Whoever the thief is, everyone else is told the same of a pinch.
+pub proof fn pinch_names_no_thief(
+  room: Room,
+  one: Text,
+  other: Text,
+  victim: Text,
+  letter: Letter,
+  reader: Text,
+) {
+  require room.has(one) and room.has(other) and room.has(victim) and room.has(reader)
+  require reader != one and reader != other
+  claim report(room, :pinched(one, victim, letter), reader)
+    == report(room, :pinched(other, victim, letter), reader)
+}
+
 fn seconds(wait: Duration) -> Text { wait.ms().ceil_div(1000).with_noun("second", "seconds") }
 
 // Points out a letter in the owner's line that the reader could only get by pinching.

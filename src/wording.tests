@@ -1,0 +1,90 @@
+import ./room { Move }
+
+// Ann has set MAYOR OPENS BRIDGE, and Bob has set all of BAKER WINS GOLD CUP but its B.
+fn bridge_and_baker() -> Room {
+  var room = Room(1)
+  _ = room.join("Ann")
+  _ = room.join("Bob")
+  while headline(room.brass.line("Bob")) != "BAKER WINS GOLD CUP" {
+    _ = room.leave("Bob")
+    _ = room.join("Bob")
+  }
+
+  for name in ["Ann", "Bob"] { _ = room.play(name, :set, Clock.monotonic()) }
+  room
+}
+
+// Makes a move, and returns what `reader` is told of it.
+fn told(edit room: Room, name: Str, move: Move, reader: Str) -> Text {
+  events = room.play(name, move, Clock.monotonic()) catch reason { return refusal(reason) }
+  events.filter_map(event => report(room, event, reader)).join("")
+}
+
+test "a victim hears of a pinch but not of the thief, and a bystander hears nothing" {
+  var room = bridge_and_baker()
+  _ = room.join("Cy")
+  (reader, expected) = each(
+    (
+      "Ann",
+      "Clink. Who took your B?\n  Wanted:  MAYOR OPENS BRIDGE\n  Reads:   MAYOR OPENS FRIDGE\nThe machine is out of B. Type: pinch B\n",
+    ),
+    ("Cy", ""),
+  )
+  expect told(edit room, "Bob", :pinch('B', none), reader) == expected
+}
+
+test "a pull tempts a colleague who could pinch, but not one whose hands are full" {
+  var room = bridge_and_baker()
+  is_busy = each(false, true)
+  if is_busy { _ = room.play("Bob", :pull, Clock.monotonic()) }
+  heard = told(edit room, "Ann", :pull, "Bob")
+  expect heard.starts_with("Ann hauls on the lever!")
+  expect heard.ends_with("That B would suit you. Type: pinch B\n") == not is_busy
+}
+
+test "a player is told when the letter that they need comes back" {
+  var room = bridge_and_baker()
+  expect report(room, :left("Cy"), "Bob")
+    == "Cy clocks out, and tips a line back into the machine.\n"
+  _ = room.leave("Ann")
+  expect report(room, :left("Ann"), "Bob")?.ends_with("Your B is back in the machine. Type: set\n")
+    == true
+}
+
+test "look shows each line as it stands, and a score lasts as long as its player" {
+  var room = bridge_and_baker()
+  now = Clock.monotonic()
+  _ = room.play("Ann", :pull, now)
+  _ = room.play("Bob", :pinch('B', none), now)
+  expect look(room, "Bob")
+    .lines()
+    .has("  Ann          MAYOR OPENS FRIDGE       0 clean, 0 spoiled, 0 blamed, AT THE LEVER")
+
+  _ = room.tick(now + 6s)
+  expect score(room, "Ann") == "0 clean, 1 spoiled, 0 blamed"
+  expect score(room, "Bob") == "0 clean, 0 spoiled, 1 blamed"
+  _ = room.leave("Bob")
+  _ = room.join("Bob")
+  expect score(room, "Bob") == "0 clean, 0 spoiled, 0 blamed"
+}
+
+fn score(room: Room, name: Str) -> Text {
+  row = look(room, name).lines().first_where(row => row.starts_with("  {name} "))
+    else panic("{name} isn't shown")
+  row.words().list().last_items(6).join(" ")
+}
+
+test "a refused move says what stood in its way" {
+  var room = bridge_and_baker()
+  _ = room.join("Cy")
+  expect told(edit room, "Ann", :pinch('B', none), "Ann").starts_with("Your line isn't short of B.")
+  expect told(edit room, "Bob", :pinch('B', "Di"), "Bob") == "You have no colleague called Di.\n"
+  expect told(edit room, "Cy", :pull, "Cy").starts_with("There's nothing in your line")
+  _ = told(edit room, "Bob", :pinch('B', none), "Bob")
+  _ = told(edit room, "Ann", :pinch('B', none), "Ann")
+  expect told(edit room, "Bob", :pinch('B', none), "Bob").starts_with("That brass was hot.")
+  _ = told(edit room, "Ann", :pull, "Ann")
+  expect told(edit room, "Ann", :set, "Ann").starts_with("Too late.")
+  _ = room.leave("Ann")
+  expect told(edit room, "Bob", :pinch('B', none), "Bob").starts_with("No need to steal: that B")
+}
