@@ -49,3 +49,30 @@ test "he naps while the player is away, and wakes when they move" {
   _ = room.play("Ann", :set, now)
   expect pass_time(edit room, edit now, 60).any(event => event is :cast(_))
 }
+
+test "his turns are 3 to 5 seconds apart, and he naps after about 90" {
+  var pip = Apprentice(), rng = random.new(each(0..8)), turns = List<Duration>()
+  start = Clock.monotonic()
+  var elapsed = 0s
+  loop {
+    turn = pip.take_turn(start + elapsed, edit rng)
+    if turn is :doze_off { break }
+    if turn is :act {
+      expect 3s <= elapsed - (turns.last() else 0s) <= 5s
+      turns.push(elapsed)
+    }
+
+    elapsed += 250ms
+  }
+
+  expect 80s <= elapsed <= 100s
+}
+
+test "he's awake for the next lone player, though the last one left him asleep" {
+  var room = Room(1), now = Clock.monotonic()
+  _ = room.join("Ann")
+  expect pass_time(edit room, edit now, 130).has(:dozed_off)
+  _ = room.leave("Ann")
+  _ = room.join("Bob")
+  expect pass_time(edit room, edit now, 6).has(:was_set(name))
+}

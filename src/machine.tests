@@ -8,6 +8,8 @@ fn two_lines() -> Machine {
   machine
 }
 
+expect font.size == 73 and font.count(letter => letter == 'B') == 1
+
 test "setting takes what the machine has, and leaves gaps for the rest" {
   machine = two_lines()
   expect reading(machine.line("Ann")) == "MAYOR OPENS BRIDGE"

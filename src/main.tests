@@ -1,7 +1,9 @@
 // These tests run the real main on a simulated network and clock, so a wait takes no time and a
 // race can be repeated.
 import tasks
-import server/scenarios { Reply, checkpoint, close, send_sigterm, wait, write_bytes }
+import server/scenarios {
+  Reply, checkpoint, close, send_sigterm, wait, write_bytes, write_bytes_until,
+}
 
 fn with_server(scenario: fn()) {
   scenarios.run(main, settings: ["--listen", "127.0.0.1:8090"], scenario)
@@ -298,5 +300,26 @@ test "a slow reader is shown each line that was cast, and not just the latest" w
     heard = write_bytes("Ann", "", 5s).bytes().utf8_lossy().split_text("KA-CHUNK!").list()
     expect heard.size == 4
     for at, panel in panels { expect heard[at + 1].contains(panel) }
+  })
+}
+
+test "a line may have 256 bytes, and no more" with scenarios {
+  with_server(() => {
+    _ = join("ann")
+    expect send("ann", "who B".pad_end(256) + "\n") == "B? The machine has 1.\n"
+    expect send("ann", "who B".pad_end(257) + "\n").contains("too long for the machine")
+  })
+}
+
+test "the server's clock casts a line six seconds after the pull" with scenarios {
+  with_server(() => {
+    _ = send("ann", "ann\nset\n")
+    _ = join("bob")
+    wait(200ms * each(0..5))
+    pulled_at = checkpoint().at
+    _ = write_bytes_until("ann", "pull\n", 10s, reply => reply.bytes().contains("KA-CHUNK!"))
+
+    // The clock ticks every 250 ms, and the scene listens for 100 ms more.
+    expect 6100 <= checkpoint().at - pulled_at <= 6350
   })
 }

@@ -170,6 +170,30 @@ test "a player casts twenty lines without being handed one twice" {
   }
 }
 
+test "a headline is neither in use nor among the last twenty cast, and can come round again" {
+  var room = room_with([("Ann", "MAYOR OPENS BRIDGE"), ("Bob", "BULL LEADS THE WAY")])
+  var now = Clock.monotonic(), history = List<Text>(), has_returned = false
+  for _ in 0..150 {
+    _ = room.set("Ann")
+    _ = room.pull("Ann", now)
+    now += 6s
+    history.push(room.next_stamp(now).headline)
+    dealt = machine.headline(room.brass.line("Ann"))
+    expect headlines.all.has(dealt)
+    expect dealt != "BULL LEADS THE WAY" and not history.last_items(20).has(dealt)
+    has_returned = has_returned or (history.size > 20 and history[history.size - 21] == dealt)
+  }
+
+  expect has_returned
+}
+
+test "nobody shares a headline until the editor runs out" {
+  var room = Room(each(0..4))
+  for number in 1..=headlines.all.size { _ = room.join("P{number}") }
+  expect room.brass.lines.map((_, line) => machine.headline(line)).sorted()
+    == headlines.all.sorted()
+}
+
 // The rest plays long random mornings, and holds each step to the rules as a player would see them:
 // by what the lines read, and by the events.
 const word_list: [u8] = embed "words.txt"
