@@ -1,9 +1,11 @@
 // These tests run the real main on a simulated network and clock, so a wait takes no time and a
 // race can be repeated.
+import sim
 import tasks
 import server/scenarios {
   Reply, checkpoint, close, send_sigterm, wait, write_bytes, write_bytes_until,
 }
+import ./machine { font }
 
 fn with_server(scenario: fn()) {
   scenarios.run(main, settings: ["--listen", "127.0.0.1:8090"], scenario)
@@ -321,5 +323,39 @@ test "the server's clock casts a line six seconds after the pull" with scenarios
 
     // The clock ticks every 250 ms, and the scene listens for 100 ms more.
     expect 6100 <= checkpoint().at - pulled_at <= 6350
+  })
+}
+
+test "the whole font comes back when everyone pinches, pulls and leaves at once" with scenarios {
+  with_server(() => {
+    _ = join("watcher")
+    _ = join("other")
+    names = ["ann", "bob", "cy", "di"]
+    for name in names { _ = send(name, "{name}\nset\n") }
+    grab = "BEARSTONMG".bytes.map(letter => "pinch {Char(letter)}\n").join("")
+    simulate(only: [], () => {
+      _ = tasks.map(names, name => {
+        _ = send(name, grab + "pull\n")
+
+        // They go just before their line is cast, or just after.
+        wait(5s + 500ms * Sim.below(10))
+        match name {
+          "ann" => _ = send(name, "set\n" + grab + "quit\n")
+          "bob" => _ = send(name, "set\n" + "x".repeat(300))
+          "cy" => {
+            _ = write_bytes(name, "set\n" + grab, 0s)
+            close(name)
+          }
+          else => _ = write_bytes(name, "set\n" + "help\n".repeat(400), 0s)  // She never reads it.
+        }
+      })
+    })
+
+    wait(90s)
+    heard = receive("watcher")
+    expect heard.contains("hauls on the lever")
+    expect heard.count("clocks out") == 4
+    whole_font = font.map(letter => "{Char(letter)}").join("")
+    expect send("watcher", "look\n").contains("In the machine: {whole_font}\n")
   })
 }
