@@ -185,6 +185,10 @@ pub fn Machine.pinch(edit self, thief: Worker, victim: Str, at: Int) {
     other == victim or other == thief.name or @lines.get(other) == (old @lines).get(other)
   }
 
+  // It passes from line to line, so it can't come back as the spare.
+  claim (old @lines)[victim][at].held is some(letter)
+    and @spares.count(spare => spare == letter) == (old @spares).count(spare => spare == letter)
+
   // Nobody else is newly blamed, and the thief only for the slot that they took a right letter
   // from.
   claim every owner, line in @lines {

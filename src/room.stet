@@ -288,6 +288,7 @@ fn Room.pinch(edit self, thief: Str, letter: Letter, from: Str?, now: MonotonicT
   if @pinch_refusal(thief, letter, from, now) is some(reason) { fail reason }
   (victim, at) = @choose_victim(thief, letter, from) else fail Refusal.not_held(letter, from)
   @brass.pinch(Worker { name: thief, badge: @players[thief].badge }, victim, at)
+  prove not @brass.spares.has(letter)  // So the gap gets some other letter.
   @fill_gap(victim, at)
   @players[thief].next_pinch = now + time_between_pinches
   prove was_robbed(old self, self, thief, victim, at, letter)

@@ -41,15 +41,6 @@ spec fn letters_with(line: [Slot], at: Int, letter: Letter, end: Int) -> [u8] {
 pub proof fn ignores_the_slot(before: [Slot], after: [Slot], at: Int, letter: Letter) {
   require machine.differs_only_at(before, after, at)
   claim is_word_with(before, at, letter) == is_word_with(after, at, letter)
-
-  shows_the_same(before, after, at, letter, before.size)
-}
-
-proof fn shows_the_same(before: [Slot], after: [Slot], at: Int, letter: Letter, end: Int) {
-  require machine.differs_only_at(before, after, at)
-  claim letters_with(before, at, letter, end) == letters_with(after, at, letter, end)
-
-  if end > 0 { shows_the_same(before, after, at, letter, end - 1) }
 }
 
 fn is_vowel(letter: Letter) -> Bool { "AEIOUY".has(letter) }
