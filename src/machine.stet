@@ -60,6 +60,21 @@ pub type Machine {
   // Only a pinch gets anyone blamed.
   claim every method except [pinch] { adds_no_blame(old @lines, @lines) }
 
+  // A theft isn't forgotten, which would leave the line's owner with the blame.
+  claim every method { keeps_blame(old @lines, @lines) }
+
+// In each line that's still there, a slot that named a thief still names one, or has been put
+// right.
+spec fn keeps_blame(before: Map<Text, List<Slot>>, after: Map<Text, List<Slot>>) -> Bool {
+  every owner, line in after {
+    every at, slot in line {
+      before.get(owner)?.get(at)?.thief is none
+        or slot.thief is not none
+        or slot.held == slot.wanted
+    }
+  }
+}
+
 // Every slot names the thief that it did before, or nobody.
 pub spec fn adds_no_blame(before: Map<Text, List<Slot>>, after: Map<Text, List<Slot>>) -> Bool {
   every owner, line in after {
@@ -134,6 +149,7 @@ fn Machine.lift(edit self, owner: Str, at: Int) {
   require @lines.has(owner) and 0 <= at < @line(owner).size
   claim @lines.has(owner) and differs_only_at((old @lines)[owner], @lines[owner], at)
   claim @lines[owner][at].held is none
+  claim @lines[owner][at].thief == (old @lines)[owner][at].thief
   claim every other: Text {
     other == owner or @lines.get(other) == (old @lines).get(other)
   }
@@ -247,7 +263,7 @@ pub fn Machine.set(edit self, owner: Str) {
       other == owner or @lines.get(other) == (old @lines).get(other)
     }
 
-    invariant adds_no_blame(old @lines, @lines)
+    invariant adds_no_blame(old @lines, @lines) and keeps_blame(old @lines, @lines)
 
     slot = @line(owner)[at]
     if not slot.is_right() and @is_to_hand(owner, slot.wanted) { @put_right(owner, at) }
