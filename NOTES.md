@@ -24,6 +24,7 @@
   the same line.
 - A letter that `set` could get can't be pinched, and a player can pinch once in two seconds.
 - A pinch that names nobody favors a line at the lever, and then a slot where a real word results.
+  A wrong letter that it pushes out of the thief's own line counts as a spare.
 - A real word is one in src/words.txt, which has the headlines' words and their near neighbors.
 - A victim hears of a pinch at once, but isn't told the thief's name until the cast.
 - The blame for a slot stays with whoever took its right letter, until it's put right. A gap that

@@ -40,25 +40,63 @@ Every cast is stamped on the cloth. Without its dyes, a panel looks like this:
     |:/\/\/\/\/\/\/\/\/\/\/\/\/\/\/\/\/\/\/\/\/\/\/\/\/\/\/\/\/\/\/\/\/\/\:|
 
 ## What's proved
+The brass:
 - Every brass letter is in exactly one place: for each letter, those in the machine and those in
   the lines add up to the font.
 - Leaving the room or casting a line puts all of its letters back in the machine.
-- Nothing that a player or the clock does changes or removes a line on the cloth.
-- A pinch succeeds only for a letter that the thief's line is short of, and a refused pinch moves no
-  brass.
-- The choice of a spare finds one whenever there are any, and one that passes the real-word check
-  whenever any does.
-- Only a pinch marks a slot with a thief. It marks only the slot that lost its right letter, and
-  only with the thief that it was given.
-- After anyone joins or leaves, Pip is there if and only if exactly one other player is.
+- After `set`, a line is short only of letters that would have to be pinched. No slot that was
+  right goes wrong, and no other line changes.
 
-These hold for every change that completes. A change that panics is dropped whole.
+A pinch:
+- It's allowed exactly when it's fair: the thief isn't at the lever, their fingers have cooled, their
+  line is short of the letter, `set` couldn't get it, and a colleague has it (the one that they
+  name, if any). A refused pinch moves no brass.
+- The thief gets the letter in a slot that needed it, the victim loses it from one slot, and no
+  other slot's letter changes.
+- That gap gets a spare unless the machine is empty. It makes a word in the word list if any spare
+  that's left would have.
+- The choice of a victim falls on a line at the lever, if one of those that could be chosen is.
+- What anyone but the thief is told of a pinch doesn't depend on who the thief is. It's no secret,
+  though: `look` and `who` show where a letter is now.
+
+Blame:
+- A slot is only ever marked with the player whose move has just taken its right letter, or on a
+  tick of the clock, with Pip. It stays marked until it's put right or its line is broken up.
+- A stamp blames each thief for just the missing letters that are marked with them, and the owner
+  for the rest. Each is counted once.
+- A newcomer isn't taken for a thief who had their name, and that thief is stamped as fled.
+
+The cloth:
+- A line's turn is at least six seconds after the pull, and a second after any line that's waiting.
+- The cloth gains a line at a tick of the clock when a turn has come, and at no other time. It's the
+  line whose turn came first, and it reads as it did at that moment.
+- Nothing that a player or the clock does changes or removes a line on the cloth.
+- The stretch that's fetched for `cloth` has the right lines, in order.
+
+The room:
+- After every change, the players and the lines belong to the same people, and so do the outboxes,
+  but for Pip. He is there if and only if exactly one other player is.
+- A departure, a player's move and a cast can't panic, unless a count overflows, memory runs out or
+  the library's `Table` is at fault. A change that did panic would be dropped whole.
+
+The proofs stop at the shared state, in src/state.stet. They don't cover the connections, or the
+words and pictures that a player is sent, apart from the news of a pinch.
+
+## What's checked as it runs
+- That Pip chooses a legal move and has someone to play with, and that a move comes from someone
+  who is in the room. If not, the change panics and is dropped.
 
 ## What's only tested
-- That a fair pinch is allowed, that the chosen spare lands in the gap, the real-word check itself,
-  and that the cloth names the right thieves. Long random mornings check these at every step.
-- That a dropped connection counts as leaving, and what happens when players act at once or stop
-  reading.
-- That the line on the cloth is the one that was cast, and is drawn the same for every reader.
-- That every headline can be set from the font, the timing of the lever, and how Pip plays.
+- That a typed command becomes the right move, that each move reaches its rule, and that a pinch
+  warms the fingers for two seconds.
+- That a connection that ends, in whatever way, counts as leaving.
+- Who is dropped: a caller with no name, an overlong line, and a player who stops reading or would
+  miss a message, but never one who only watches.
+- That messages reach each player in order, and what happens when players act at once.
+- That a panel shows its stamp's line, number and culprits, and is the same for every reader,
+  however late.
+- That a pinch favors the slot where a real word results, how a headline is split into words, and
+  what's in the word list.
+- Which headlines are dealt, and that each can be set from the font.
+- That the clock ticks on time, the scores, and how Pip plays.
 - A full room of 250, on real sockets.
