@@ -174,6 +174,10 @@ pub fn Machine.drop(edit self, owner: Str, at: Int, letter: Letter) {
     (old @spares).has(spare) or (old @lines)[owner][at].held == spare
   }
 
+  claim if (old @lines)[owner][at].held != letter {
+    @spares.count(spare => spare == letter) == (old @spares).count(spare => spare == letter) - 1
+  }
+
   @lift(owner, at)
   found = @spares.find(letter) else panic("only a spare can be dropped")
   _ = @spares.remove(found)
@@ -222,7 +226,12 @@ pub fn Machine.pinch(edit self, thief: Worker, victim: Str, at: Int) {
   destination = slot_that_needs(@line(thief.name), letter) else panic("the thief has to need it")
   was_right = @line(victim)[at].is_right()
   @lift(victim, at)
+
+  // The letter is a spare only for a moment.
+  prove @spares.count(spare => spare == letter) == (old @spares).count(spare => spare == letter) + 1
+  prove @lines[thief.name][destination].held != letter
   @drop(thief.name, destination, letter)
+  prove @spares.count(spare => spare == letter) == (old @spares).count(spare => spare == letter)
 
   // Taking a letter that was already wrong doesn't let the first thief off.
   if was_right { @lines[victim][at].thief = thief }
