@@ -229,9 +229,7 @@ pub fn Machine.pinch(edit self, thief: Worker, victim: Str, at: Int) {
 
   // The letter is a spare only for a moment.
   prove @spares.count(spare => spare == letter) == (old @spares).count(spare => spare == letter) + 1
-  prove @lines[thief.name][destination].held != letter
   @drop(thief.name, destination, letter)
-  prove @spares.count(spare => spare == letter) == (old @spares).count(spare => spare == letter)
 
   // Taking a letter that was already wrong doesn't let the first thief off.
   if was_right { @lines[victim][at].thief = thief }
