@@ -326,6 +326,25 @@ test "the server's clock casts a line six seconds after the pull" with scenarios
   })
 }
 
+test "visitors who pull and leave don't hold up the next line" with scenarios {
+  with_server(() => {
+    _ = send("ann", "ann\nset\n")
+    _ = join("bob")
+
+    // Each visitor pulls behind the one before, who then leaves.
+    _ = send("v0", "v0\nset\npull\n")
+    for number in 1..=40 {
+      expect send("v{number}", "v{number}\nset\npull\n").contains("You haul on the lever.")
+      _ = send("v{number - 1}", "quit\n")
+    }
+
+    expect send("ann", "pull\n").contains("The lead is ready in 7 seconds.")
+    _ = send("v40", "quit\n")
+    wait(7s)
+    expect receive("ann").contains("Ann casts: MAYOR OPENS BRIDGE")
+  })
+}
+
 test "the whole font comes back when everyone pinches, pulls and leaves at once" with scenarios {
   with_server(() => {
     _ = join("watcher")

@@ -160,6 +160,15 @@ test "lines that are pulled together are cast in turn, unless their owner leaves
   expect room.next_stamp(now + 8s).owner == "Ann"
 }
 
+test "casts are a second apart even after the server has stalled" {
+  var room = bridge_and_bear()
+  now = Clock.monotonic()
+  for name in ["Ann", "Bob"] { _ = room.pull(name, now) }
+  expect room.next_stamp(now + 10s).owner == "Ann"
+  expect room.tick(now + 10999ms) == []
+  expect room.next_stamp(now + 11s).owner == "Bob"
+}
+
 test "a player casts twenty lines without being handed one twice" {
   var room = bridge_and_bear(), now = Clock.monotonic(), seen = Set<Text>()
   for _ in 0..20 {
