@@ -169,6 +169,55 @@ test "casts are a second apart even after the server has stalled" {
   expect room.next_stamp(now + 11s).owner == "Bob"
 }
 
+type Caster = ann | bob | cy
+type LeverStep = pulls(Caster) | leaves(Caster) | ticks(u8) | stalls(u8)
+
+// A line at the lever, as its owner sees it.
+data Waiting { owner: Text, pulled_at: MonotonicTime, promised_by: MonotonicTime }
+
+test "a line waits only for those ahead of it, however people come and go" (
+  steps: List<LeverStep>,
+) {
+  // The watchers keep the apprentice away.
+  var room = room_with([("Watcher", "Q"), ("Other", "Z")]), now = Clock.monotonic()
+  var queue = List<Waiting>(), last_cast = MonotonicTime.distant_past()
+  for step in steps + [LeverStep.ticks(39)] {
+    match step {
+      :pulls(caster) => {
+        name = caster.name
+        if queue.any(line => line.owner == name) { continue }
+        if not room.has(name) { _ = room.join(name) }
+        _ = room.play(name, :set, now)
+        [:pulled(_, wait)] = room.play(name, :pull, now) else panic("the pull wasn't reported")
+        expect 6s <= wait <= 6s + 1s * queue.size
+        queue.push(Waiting { owner: name, pulled_at: now, promised_by: now + wait })
+      }
+      :leaves(caster) => {
+        if room.has(caster.name) { _ = room.leave(caster.name) }
+        queue.retain(line => line.owner != caster.name)
+      }
+      :stalls(ticks) => {
+        stall = 250ms * (ticks % 40)
+        now += stall
+        for edit line in queue { line.promised_by += stall }
+      }
+      :ticks(ticks) => for _ in 0..ticks % 40 {
+        now += 250ms
+        if room.tick(now) is [:cast(stamp), ..] {
+          first = queue.remove(0)
+          expect stamp.owner == first.owner
+          expect now >= first.pulled_at + 6s and now >= last_cast + 1s
+          last_cast = now
+        }
+
+        expect queue.all(line => now <= line.promised_by)
+      }
+    }
+  }
+
+  expect queue.is_empty()
+}
+
 test "a player casts twenty lines without being handed one twice" {
   var room = bridge_and_bear(), now = Clock.monotonic(), seen = Set<Text>()
   for _ in 0..20 {
