@@ -15,6 +15,7 @@
 5. I'm never blamed for a letter that I didn't take.
 6. If I'm alone I have the apprentice for company, and he plays by the same rules as I do.
 7. Any headline that I'm handed can be set, if I can get the letters from the others.
+8. At the lever I wait six seconds, and about a second at most for each line that's ahead of mine.
 
 ## Other rules
 - The morning's first player gets MAYOR OPENS BRIDGE. Later headlines are chosen to clash with those
@@ -30,7 +31,9 @@
 - The blame for a slot stays with whoever took its right letter, until it's put right. A gap that
   nobody caused is the owner's fault. A thief who has left is marked "since fled".
 - A line with gaps can be cast, but an empty one can't. Casts are a second apart, in the order pulled.
-- A player who leaves with the lever down casts nothing. Their score leaves with them.
+- A player who leaves with the lever down casts nothing. The lines behind move up, so one may be cast
+  sooner than was announced, but never in under six seconds.
+- A player's score leaves with them.
 - Pip leaves when a second player comes. He naps after about 90 seconds without a move from the player.
 - The server takes 250 connections. It drops one that's silent for five minutes before giving a name,
   sends a line over 256 bytes, reads nothing of a backlog for a minute, or falls 1,000 messages behind.

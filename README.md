@@ -67,9 +67,11 @@ Blame:
 - A newcomer isn't taken for a thief who had their name, and that thief is stamped as fled.
 
 The cloth:
-- A line's turn is at least six seconds after the pull, and a second after any line that's waiting.
-- The cloth gains a line at a tick of the clock when a turn has come, and at no other time. It's the
-  line whose turn came first, and it reads as it did at that moment.
+- A pull puts a line at the back of the queue for the mold. It keeps its place until it's cast or
+  its owner leaves, and a line that has left holds nobody up.
+- The cloth gains a line at a tick of the clock if the first in the queue was pulled at least six
+  seconds ago and the last cast was at least a second ago, and at no other time. It's that line, and
+  it reads as it did at that moment.
 - Nothing that a player or the clock does changes or removes a line on the cloth.
 - The stretch that's fetched for `cloth` has the right lines, in order.
 
@@ -98,5 +100,5 @@ words and pictures that a player is sent, apart from the news of a pinch.
 - That a pinch favors the slot where a real word results, how a headline is split into words, and
   what's in the word list.
 - Which headlines are dealt, and that each can be set from the font.
-- That the clock ticks on time, the scores, and how Pip plays.
+- That the clock ticks on time, the wait that's announced at a pull, the scores, and how Pip plays.
 - A full room of 250, on real sockets.

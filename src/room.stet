@@ -4,16 +4,11 @@ import ./apprentice { Apprentice }
 import ./cloth { Culprit, Stamp }
 import ./headlines
 import ./machine { Letter, Machine, Slot, Worker }
+import ./mold { Mold, Pull, is_waiting }
 import ./words
 
 // The brass is hot. This also gives a victim time to read what has happened.
 const time_between_pinches = 2s
-
-// From the pull of the lever to the cast. It's long enough for a colleague to type a pinch.
-const time_to_heat = 6s
-
-// There's one mold, so lines that are pulled together are cast in turn.
-const time_between_casts = 1s
 
 // The editor doesn't hand out a headline again until this many others have been cast.
 const headlines_remembered = 20
@@ -55,7 +50,6 @@ pub type Refusal =
 pub data Player {
   badge: Int,
   next_pinch: MonotonicTime = MonotonicTime.distant_past(),
-  casts_at: MonotonicTime? = none,  // set while they hold the lever
   clean: Int = 0,
   spoiled: Int = 0,
   blamed: Int = 0,  // how many of their colleagues' lines they've spoiled
@@ -64,6 +58,7 @@ pub data Player {
 pub type Room {
   pub readonly brass: Machine,
   pub readonly players: Map<Text, Player> = Map(),
+  pub readonly mold: Mold = Mold(),
   helper: Apprentice = Apprentice(),
   recent_headlines: List<Text> = [],
   badges_issued: Int = 0,
@@ -71,6 +66,9 @@ pub type Room {
 }
   // Every player has a line, and every line has a player.
   claim every name: Text { @players.has(name) == @brass.lines.has(name) }
+
+  // Only a player's line can be waiting for the mold.
+  claim every pull in @mold.queue { @players.has(pull.owner) }
 
   // Every badge that's worn, or that marks a slot, has been issued. So the next is a new one.
   claim every _, player in @players { player.badge <= @badges_issued }
@@ -104,6 +102,7 @@ pub fn Room.join(edit self, name: Str) -> List<Event> {
   claim @has(name) and @brass.lines.has(name)
   claim has_company(@players)
   claim keeps_the_others(old @players, @players, name)
+  claim keeps_the_queue(old self, self)
   claim every event in result { names_only_players(event, self) }
   claim stamps_in(result).is_empty()
 
@@ -123,11 +122,15 @@ pub fn Room.leave(edit self, name: Str) -> List<Event> {
   claim has_taken_back(old @brass, @brass, name)
   claim has_company(@players)
   claim keeps_the_others(old @players, @players, name)
+  claim keeps_the_queue(old self, self)
   claim every event in result { names_only_players(event, self) }
   claim stamps_in(result).is_empty()
 
   @unseat(name)
-  [Event.left(name)] + @staff()
+  spec between = self
+  events = [Event.left(name)] + @staff()
+  proof queue_is_kept_twice((old @mold).queue, between.players, @players)
+  events
 }
 
 // The machine has all the spares that it had before, and every letter that was in the owner's line.
@@ -150,9 +153,22 @@ spec fn keeps_the_others(before: Map<Text, Player>, after: Map<Text, Player>, na
   }
 }
 
+// The lines of those who are still here wait for the mold as they did, and no others do.
+spec fn keeps_the_queue(before: Room, after: Room) -> Bool {
+  after.mold.queue == before.mold.queue.filter(pull => after.players.has(pull.owner))
+    and after.mold.last_cast == before.mold.last_cast
+}
+
+proof fn queue_is_kept_twice(queue: [Pull], between: Map<Text, Player>, after: Map<Text, Player>) {
+  require every pull in queue { between.has(pull.owner) or not after.has(pull.owner) }
+  claim queue.filter(pull => between.has(pull.owner)).filter(pull => after.has(pull.owner))
+    == queue.filter(pull => after.has(pull.owner))
+}
+
 // Calls the apprentice in or sends him away.
 fn Room.staff(edit self) -> List<Event> {
   claim every event in result { event is :arrived(_) | :left(_) }
+  claim keeps_the_queue(old self, self)
 
   is_here = @has(apprentice.name)
   is_wanted = @players.size - Int(is_here) == 1
@@ -169,7 +185,9 @@ fn Room.staff(edit self) -> List<Event> {
 
 fn Room.unseat(edit self, name: Str) {
   require @has(name)
+  claim keeps_the_queue(old self, self)
 
+  @mold.withdraw(name)
   @players.swap_remove(name)
   @brass.close_line(name)
 }
@@ -193,11 +211,7 @@ fn Room.next_headline(edit self) -> Text {
   )
 }
 
-pub fn Room.is_at_lever(self, name: Str) -> Bool {
-  require @has(name)
-
-  @players[name].casts_at is not none
-}
+pub fn Room.is_at_lever(self, name: Str) -> Bool { @mold.has(name) }
 
 pub fn Room.play(edit self, name: Str, move: Move, now: MonotonicTime) -> List<Event>
     fails Refusal {
@@ -209,6 +223,7 @@ pub fn Room.play(edit self, name: Str, move: Move, now: MonotonicTime) -> List<E
 
   claim if succeeds { stamps_in(result).is_empty() }
   claim blames_only(name, old self, self)
+  claim @mold == old @mold or mold.has_joined(old @mold, @mold, name, now)
 
   if name != apprentice.name { @helper.wake() }
   match move {
@@ -236,7 +251,7 @@ pub spec fn blames_only(thief: Str, before: Room, after: Room) -> Bool {
 
 fn Room.set(edit self, name: Str) -> List<Event> fails Refusal {
   require @has(name)
-  claim succeeds == ((old @players)[name].casts_at is none)
+  claim succeeds == not is_waiting(old @mold, name)
   claim if fails { identical(self, old self) }
 
   // Whatever the line is still short of can only be had by pinching.
@@ -266,6 +281,7 @@ fn Room.pinch(edit self, thief: Str, letter: Letter, from: Str?, now: MonotonicT
   claim never panics
   claim if fails { identical(@brass, old @brass) }
   claim blames_only(thief, old self, self)
+  claim @mold == old @mold
 
   // The thief gets the letter, the victim gets a spare, and no other line changes.
   claim if succeeds {
@@ -299,7 +315,7 @@ fn Room.pinch(edit self, thief: Str, letter: Letter, from: Str?, now: MonotonicT
 fn Room.fill_gap(edit self, owner: Str, at: Int) {
   require @has(owner) and 0 <= at < @brass.line(owner).size and @brass.line(owner)[at].held is none
   claim never panics
-  claim identical(@players, old @players)
+  claim identical(@players, old @players) and identical(@mold, old @mold)
   claim machine.differs_only_at((old @brass).lines[owner], @brass.lines[owner], at)
   claim has_best_spare(@brass.lines[owner], at, @brass.spares)
   claim if @brass.lines[owner][at].held is some(spare) { (old @brass).spares.has(spare) }
@@ -364,7 +380,7 @@ spec fn is_fair_pinch(
   now: MonotonicTime,
 ) -> Bool {
   room.players.get(thief) is some(player)
-    and player.casts_at is none
+    and not is_waiting(room.mold, thief)
     and now >= player.next_pinch
     and room.brass.lines.get(thief) is some(line)
     and (any slot in line { slot.wanted == letter and slot.held != letter })
@@ -408,6 +424,7 @@ pub fn Room.pinchable(self, thief: Str, victim: Str) -> List<Letter> {
 fn Room.choose_victim(edit self, thief: Str, letter: Letter, from: Str?) -> (Text, Int)? {
   require @has(thief)
   claim identical(@brass, old @brass) and identical(@players, old @players)
+  claim identical(@mold, old @mold)
   claim never panics
   claim if result is some((victim, at)) {
     may_lose(victim, thief, from) and @brass.holds(victim, at, letter)
@@ -416,8 +433,7 @@ fn Room.choose_victim(edit self, thief: Str, letter: Letter, from: Str?) -> (Tex
   // If anyone has the letter there's a victim, who is at the lever if any of them is.
   claim every owner, line in @brass.lines {
     if may_lose(owner, thief, from) and any slot in line { slot.held == letter } {
-      result is some((victim, _))
-        and (@players[owner].casts_at is none or @players[victim].casts_at is not none)
+      result is some((victim, _)) and (not is_waiting(@mold, owner) or is_waiting(@mold, victim))
     }
   }
 
@@ -464,26 +480,14 @@ fn Room.places_to_pinch(self, thief: Str, letter: Letter, from: Str?) -> List<(T
 fn Room.pull(edit self, name: Str, now: MonotonicTime) -> List<Event> fails Refusal {
   require @has(name)
   claim succeeds
-    == ((old @players)[name].casts_at is none
+    == (not is_waiting(old @mold, name)
       and any slot in (old @brass).lines[name] { slot.held is not none })
   claim identical(@brass, old @brass)
-
-  // There are at least six seconds to pinch in, and nobody jumps the queue for the mold.
-  claim if succeeds {
-    @players[name].casts_at is some(turn) and turn >= now + 6s and every _, other in old @players {
-      if other.casts_at is some(ahead) { turn >= ahead + 1s }
-    }
-  }
+  claim if succeeds { mold.has_joined(old @mold, @mold, name, now) } else { @mold == old @mold }
 
   if @is_at_lever(name) { fail Refusal.hands_on_lever }
   if @brass.line(name).all(slot => slot.held is none) { fail Refusal.nothing_set }
-  var casts_at = now + time_to_heat
-  for _, player in @players {
-    if player.casts_at is some(ahead) { casts_at = max(casts_at, ahead + time_between_casts) }
-  }
-
-  @players[name].casts_at = casts_at
-  [:pulled(name, casts_at - now)]
+  [:pulled(name, @mold.pull(name, now))]
 }
 
 // Casts the line that's next if its time has come, and otherwise lets the apprentice have a turn.
@@ -495,13 +499,18 @@ pub fn Room.tick(edit self, now: MonotonicTime) -> List<Event> {
     stamps_in(result).is_empty()
   }
 
+  claim if is_cast_due(old self, now) {
+    @mold.queue == (old @mold).queue[1..] and @mold.last_cast == now
+  } else {
+    @mold == old @mold or mold.has_joined(old @mold, @mold, apprentice.name, now)
+  }
+
   claim blames_only(apprentice.name, old self, self)
 
   // A cast that panicked would be tried again at every tick, and jam the mold for everyone.
   claim never panics except [Room.move_apprentice, tally, prelude.Slice.sum]
 
-  waiting = @players.filter_map((name, player) => (try player.casts_at, copy name))
-  if waiting.min() is some((casts_at, name)) and casts_at <= now { return @cast(name) }
+  if @mold.take_due(now) is some(name) { return @cast(name) }
   if not @has(apprentice.name) { return [] }
   match @helper.take_turn(now, edit @rng) {
     :not_yet => []
@@ -510,14 +519,16 @@ pub fn Room.tick(edit self, now: MonotonicTime) -> List<Event> {
   }
 }
 
+// The first line in the queue was pulled six seconds ago, and the last cast was a second ago.
 pub spec fn is_cast_due(room: Room, now: MonotonicTime) -> Bool {
-  any _, player in room.players { player.casts_at is some(due) and due <= now }
+  room.mold.queue.first() is some(first)
+    and now >= first.at + 6s
+    and now >= room.mold.last_cast + 1s
 }
 
-// The stamp is of the line whose turn came first, as it stood, and its letters have gone back.
+// The stamp is of the first line in the queue, as it stood, and its letters have gone back.
 pub spec fn was_cast(stamp: Stamp, before: Room, after: Room) -> Bool {
-  before.players.get(stamp.owner)?.casts_at is some(turn)
-    and (every _, player in before.players { (player.casts_at else turn) >= turn })
+  before.mold.queue.first()?.owner == stamp.owner
     and is_true_to(stamp, before)
     and has_taken_back(before.brass, after.brass, stamp.owner)
 }
@@ -533,6 +544,7 @@ fn Room.move_apprentice(edit self, now: MonotonicTime) -> List<Event> {
 fn Room.cast(edit self, name: Str) -> List<Event> {
   require @has(name)
   claim has_taken_back(old @brass, @brass, name)
+  claim @mold == old @mold
   claim result is [:cast(stamp), :dealt(owner)]
     and owner == name
     and stamp.owner == name
@@ -549,7 +561,6 @@ fn Room.cast(edit self, name: Str) -> List<Event> {
     if not culprit.has_fled { tally(edit @players[culprit.name].blamed) }
   }
 
-  @players[name].casts_at = none
   @recent_headlines.push(stamp.headline)
   if @recent_headlines.size > headlines_remembered { _ = @recent_headlines.remove(0) }
   headline = @next_headline()

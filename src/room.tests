@@ -156,8 +156,8 @@ test "lines that are pulled together are cast in turn, unless their owner leaves
   for name in ["Cy", "Bob", "Ann"] { _ = room.pull(name, now) }
   _ = room.leave("Bob")
   expect room.next_stamp(now + 6s).owner == "Cy"
-  expect room.tick(now + 7s) == []
-  expect room.next_stamp(now + 8s).owner == "Ann"
+  expect room.tick(now + 6999ms) == []
+  expect room.next_stamp(now + 7s).owner == "Ann"
 }
 
 test "casts are a second apart even after the server has stalled" {
