@@ -252,6 +252,27 @@ test "nobody shares a headline until the editor runs out" {
     == headlines.all.sorted()
 }
 
+// Whether the font has too few letters for all of the room's headlines at once.
+fn Room.has_clash(self) -> Bool {
+  wanted = @brass.lines.values().flat_map(line => line.map(slot => slot.wanted))
+  wanted.any(letter => wanted.count(it => it == letter) > font.count(it => it == letter))
+}
+
+test "the morning's first two players have a letter to fight over" {
+  var room = Room(each(0..30))
+  for name in ["Ann", "Bob"] { _ = room.join(name) }
+  expect room.has_clash()
+}
+
+test "after a cast, two players still have a letter to fight over" {
+  var room = room_with([("Ann", "MAYOR OPENS BRIDGE"), ("Bob", "JUDGE FINES BAD DRIVER")])
+  room.rng = random.new(each(0..30))
+  now = Clock.monotonic()
+  _ = room.pull("Bob", now)
+  _ = room.next_stamp(now + 6s)
+  expect room.has_clash()
+}
+
 // The rest plays long random mornings, and holds each step to the rules as a player would see them:
 // by what the lines read, and by the events.
 const word_list: [u8] = embed "words.txt"
