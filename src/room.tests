@@ -372,3 +372,35 @@ test "every step of a random morning keeps the rules" {
 
   expect pinches >= 10 and casts >= 10
 }
+
+test "whatever brings a new headline, it nearly always clashes with the one other in the room" {
+  seed = each(0..3)
+  var room = Room(seed), rng = random.stream(seed, 1), now = Clock.monotonic()
+  var deals = Map<Text, List<Bool>>()  // whether each one clashed, by what brought it
+  for _ in 0..8000 {
+    now += 4s
+    name = crowd[rng.below(2)]
+    events = match rng.below(10) {
+      _ if not room.has(name) => room.join(name)
+      0 => room.leave(name)
+      1..=3 => room.play(name, :set, now) catch _ { [] }
+      4..=6 => room.play(name, :pull, now) catch _ { [] }
+      else => room.tick(now)
+    }
+
+    if room.players.size != 2 { continue }
+    cause: Text = match events {
+      [_, :arrived("Pip"), ..] => "Pip's arrival"
+      [:arrived(_), ..] => "a player's arrival"
+      [:cast(_), ..] => "a cast"
+      else => continue
+    }
+
+    deals.get_or_insert(cause, []).push(room.has_clash())
+  }
+
+  expect deals.size == 3 and deals.all((_, clashes) => clashes.size >= 100)
+  percents =
+    deals.map((cause, clashes) => (copy cause, 100 * clashes.count(it => it) / clashes.size))
+  expect percents.filter(((_, percent)) => percent < 97) == []
+}
