@@ -111,7 +111,13 @@ pub fn Room.join(edit self, name: Str) -> List<Event> {
     every slot in line { slot.thief?.badge != @players[name].badge }
   }
 
-  headline: Text = if @badges_issued == 0 { headlines.lead_story } else { @next_headline() }
+  // If the apprentice is here, the newcomer takes his place.
+  headline: Text = if @badges_issued == 0 {
+    headlines.lead_story
+  } else {
+    @next_headline(in_place_of: apprentice.name)
+  }
+
   @seat(name, headline)
   [Event.arrived(name)] + @staff() + [Event.dealt(name)]
 }
@@ -178,7 +184,7 @@ fn Room.staff(edit self) -> List<Event> {
     return [:left(apprentice.name)]
   }
 
-  @seat(apprentice.name, @next_headline())
+  @seat(apprentice.name, @next_headline(in_place_of: none))
   @helper = Apprentice()
   [:arrived(apprentice.name)]
 }
@@ -203,12 +209,15 @@ fn Room.seat(edit self, name: Str, headline: Str) {
 // Every count goes up here, so that `never panics` can allow its overflow and nothing else.
 pub fn tally(edit count: Int) { count += 1 }
 
-fn Room.next_headline(edit self) -> Text {
-  headlines.choose(
-    @brass.lines.map((_, line) => machine.headline(line)),
-    @recent_headlines,
-    edit @rng,
-  )
+// A headline has to clash with the lines that stay, and not with one that's about to be broken up.
+fn Room.next_headline(edit self, in_place_of: Str?) -> Text {
+  staying = @brass.lines.filter_map((owner, line) => if in_place_of == owner {
+    none
+  } else {
+    machine.headline(line)
+  })
+
+  headlines.choose(staying, @recent_headlines, edit @rng)
 }
 
 pub fn Room.is_at_lever(self, name: Str) -> Bool { @mold.has(name) }
@@ -563,7 +572,7 @@ fn Room.cast(edit self, name: Str) -> List<Event> {
 
   @recent_headlines.push(stamp.headline)
   if @recent_headlines.size > headlines_remembered { _ = @recent_headlines.remove(0) }
-  headline = @next_headline()
+  headline = @next_headline(in_place_of: name)
   @brass.close_line(name)
   @brass.open_line(name, headline)
   [:cast(stamp), :dealt(name)]
