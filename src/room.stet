@@ -134,7 +134,9 @@ pub fn Room.leave(edit self, name: Str) -> List<Event> {
 
   @unseat(name)
   spec between = self
+  prove every pull in (old @mold).queue { pull.owner == name or between.players.has(pull.owner) }
   events = [Event.left(name)] + @staff()
+  prove not @players.has(name)
   proof queue_is_kept_twice((old @mold).queue, between.players, @players)
   events
 }
@@ -165,6 +167,7 @@ spec fn keeps_the_queue(before: Room, after: Room) -> Bool {
     and after.mold.last_cast == before.mold.last_cast
 }
 
+// A departure may send the apprentice away too, and so thin the queue twice.
 proof fn queue_is_kept_twice(queue: [Pull], between: Map<Text, Player>, after: Map<Text, Player>) {
   require every pull in queue { between.has(pull.owner) or not after.has(pull.owner) }
   claim queue.filter(pull => between.has(pull.owner)).filter(pull => after.has(pull.owner))
