@@ -43,7 +43,8 @@ Every cast is stamped on the cloth. Without its dyes, a panel looks like this:
 The brass:
 - Every brass letter is in exactly one place: for each letter, those in the machine and those in
   the lines add up to the font.
-- Leaving the room or casting a line puts all of its letters back in the machine.
+- Leaving the room or casting a line puts all of its letters back in the machine. Neither changes
+  another player's line, Pip's aside, and nor does an arrival.
 - After `set`, a line is short only of letters that would have to be pinched. No slot that was
   right goes wrong, and no other line changes.
 

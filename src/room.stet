@@ -102,6 +102,7 @@ pub fn Room.join(edit self, name: Str) -> List<Event> {
   claim @has(name) and @brass.lines.has(name)
   claim has_company(@players)
   claim keeps_the_others(old @players, @players, name)
+  claim keeps_other_lines(old @brass, @brass, name)
   claim keeps_the_queue(old self, self)
   claim every event in result { names_only_players(event, self) }
   claim stamps_in(result).is_empty()
@@ -128,6 +129,7 @@ pub fn Room.leave(edit self, name: Str) -> List<Event> {
   claim has_taken_back(old @brass, @brass, name)
   claim has_company(@players)
   claim keeps_the_others(old @players, @players, name)
+  claim keeps_other_lines(old @brass, @brass, name)
   claim keeps_the_queue(old self, self)
   claim every event in result { names_only_players(event, self) }
   claim stamps_in(result).is_empty()
@@ -158,6 +160,13 @@ pub spec fn has_company(players: Map<Text, Player>) -> Bool {
 spec fn keeps_the_others(before: Map<Text, Player>, after: Map<Text, Player>, name: Str) -> Bool {
   every other: Text {
     other == name or other == apprentice.name or after.get(other) == before.get(other)
+  }
+}
+
+// No line has changed but the owner's and the apprentice's.
+spec fn keeps_other_lines(before: Machine, after: Machine, owner: Str) -> Bool {
+  every other: Text {
+    other == owner or other == apprentice.name or after.lines.get(other) == before.lines.get(other)
   }
 }
 
@@ -538,11 +547,13 @@ pub spec fn is_cast_due(room: Room, now: MonotonicTime) -> Bool {
     and now >= room.mold.last_cast + 1s
 }
 
-// The stamp is of the first line in the queue, as it stood, and its letters have gone back.
+// The stamp is of the first line in the queue, as it stood. Its letters have gone back, and no
+// other player's have.
 pub spec fn was_cast(stamp: Stamp, before: Room, after: Room) -> Bool {
   before.mold.queue.first()?.owner == stamp.owner
     and is_true_to(stamp, before)
     and has_taken_back(before.brass, after.brass, stamp.owner)
+    and keeps_other_lines(before.brass, after.brass, stamp.owner)
 }
 
 fn Room.move_apprentice(edit self, now: MonotonicTime) -> List<Event> {
@@ -556,6 +567,7 @@ fn Room.move_apprentice(edit self, now: MonotonicTime) -> List<Event> {
 fn Room.cast(edit self, name: Str) -> List<Event> {
   require @has(name)
   claim has_taken_back(old @brass, @brass, name)
+  claim keeps_other_lines(old @brass, @brass, name)
   claim @mold == old @mold
   claim result is [:cast(stamp), :dealt(owner)]
     and owner == name
@@ -578,6 +590,10 @@ fn Room.cast(edit self, name: Str) -> List<Event> {
   headline = @next_headline(in_place_of: name)
   @brass.close_line(name)
   @brass.open_line(name, headline)
+  prove every other: Text {
+    other == name or @brass.lines.get(other) == (old @brass).lines.get(other)
+  }
+
   [:cast(stamp), :dealt(name)]
 }
 
