@@ -2,9 +2,19 @@
 
 ## Open questions
 - **Should the cloth outlast the server?** The spec speaks of "the morning's disasters" and never of
-  saving. So one run of the server is one morning, and a restart begins with a blank bolt.
+  saving. So one run of the server is one morning, and a restart begins with a blank bolt. Until
+  then the cloth stays in memory, and grows by about 20 MB a day if a line is cast every second.
 - **Should a crowd get more brass?** The spec has one machine with too few letters, so the supply is
   fixed. It suits one to five players. A larger crowd can play, but mostly has gaps.
+- **Will strangers be able to reach the server?** Nothing limits a player's pace or idleness. One
+  machine on the local network can take all 250 places and keep them. One that comes and goes
+  thousands of times floods the room with news, and a player on a slow link is dropped for falling
+  behind. A limit for each address would stop both, but could also turn away a party that shares one.
+- **Does someone who only watches count as company?** Today they do, so a player whose one colleague
+  has gone to lunch gets no apprentice. Pip could instead return once the others are idle.
+- **Should the machine know every real word?** Its list is made by hand, and has gaps: it lacks PUTS
+  (from CUTS), and most words that are two pinches away, such as FRINGE. So it may drop in a Z where
+  an N was to be had. A full dictionary would find those, but also rude and obscure ones.
 
 ## Rules that must always hold
 1. Every brass letter is in exactly one place: the machine, or one slot of one line.
@@ -21,6 +31,7 @@
 - The morning's first player gets MAYOR OPENS BRIDGE. Later headlines are chosen to clash with those
   in the room, and are neither in use nor among the last 20 cast, as long as any others are left.
 - A name is a letter and then letters or digits, 12 at most, in any case. Pip's name is reserved.
+  At the name prompt, `help` and `quit` are names like any other.
 - `set` leaves a gap where a letter can't be had. It also moves a letter that's in the wrong slot of
   the same line.
 - A letter that `set` could get can't be pinched, and a player can pinch once in two seconds.

@@ -95,11 +95,11 @@ words and pictures that a player is sent, apart from the news of a pinch.
 - That a connection that ends, in whatever way, counts as leaving.
 - Who is dropped: a caller with no name, an overlong line, and a player who stops reading or would
   miss a message, but never one who only watches.
-- That messages reach each player in order, and what happens when players act at once.
+- That news reaches each player in order, and what happens when players act at once.
 - That a panel shows its stamp's line, number and culprits, and is the same for every reader,
   however late.
 - That a pinch favors the slot where a real word results, how a headline is split into words, and
   what's in the word list.
-- Which headlines are dealt, and that each can be set from the font.
+- Which headlines are dealt, that they nearly always clash, and that each can be set from the font.
 - That the clock ticks on time, the wait that's announced at a pull, the scores, and how Pip plays.
 - A full room of 250, on real sockets.
