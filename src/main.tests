@@ -378,3 +378,34 @@ test "the whole font comes back when everyone pinches, pulls and leaves at once"
     expect send("watcher", "look\n").contains("In the machine: {whole_font}\n")
   })
 }
+
+// Lets time pass while these players type `set` every 20 seconds. Returns all that they heard.
+fn keep_playing(names: [Str], time: Duration) -> Text {
+  end = checkpoint().at + time.ms()
+  var heard = ""
+  while checkpoint().at < end {
+    for name in names { heard.add(send(name, "set\n")) }
+    wait(min(20s, Duration.from_ms(end - checkpoint().at)))
+  }
+
+  heard
+}
+
+test "the apprentice comes a minute after a colleague stops playing" with scenarios {
+  with_server(() => {
+    _ = join("ann")
+    bob_came = checkpoint().at
+    expect join("bob").contains("Pip is sent out for buns")
+    var heard = keep_playing(["ann"], 30s)
+    expect send("bob", "look\ncloth\nwho B\npull\n").contains("There's nothing in your line")
+    heard.add(keep_playing(["ann"], 29s))
+    expect not (heard + receive("ann") + receive("bob")).contains("sidles in")
+
+    wait(1s)
+    for name in ["ann", "bob"] {
+      expect receive(name).contains("Pip the apprentice sidles in")
+    }
+
+    expect checkpoint().at - bob_came <= 61_000
+  })
+}
