@@ -76,3 +76,60 @@ test "he's awake for the next lone player, though the last one left him asleep" 
   _ = room.join("Bob")
   expect pass_time(edit room, edit now, 6).has(:was_set(name))
 }
+
+type Person = ann | bob | cy
+type Deed = comes_or_goes | sets | pinches | pulls
+type Pause = a_tick | a_while | nearly_a_minute | a_minute
+
+// Anyone may act after a pause, before the clock has had its tick.
+type Step = does(Person, Deed) | pauses(Pause) | ticks
+
+table length(pause: Pause) -> Duration {
+  :a_tick          => 250ms
+  :a_while         => 5s
+  :nearly_a_minute => 59750ms
+  :a_minute        => 60s
+}
+
+test "he's there just when someone is and at most one is playing, whatever people do" (
+  steps: List<Step>,
+) {
+  var room = Room(1), now = Clock.monotonic(), was_heard_to_come = false
+  var last_played = Map<Text, MonotonicTime>()
+  for step in steps {
+    var events = List<Event>()
+    match step {
+      :pauses(pause) => {
+        now += length(pause)
+        continue
+      }
+      :ticks => events = room.tick(now)
+      :does(person, _) if not last_played.has(person.name) => {
+        events = room.join(person.name)
+        last_played[person.name] = now
+      }
+      :does(person, :comes_or_goes) => {
+        events = room.leave(person.name)
+        last_played.swap_remove(person.name)
+      }
+      :does(person, deed) => {
+        move: Move = match deed {
+          :sets => :set
+          :pinches => :pinch('B', none)
+          else => :pull
+        }
+
+        events = room.play(person.name, move, now) catch _ { continue }
+        last_played[person.name] = now
+      }
+    }
+
+    playing = last_played.count((_, at) => now - at < 60s)
+    expect room.has(name) == (not last_played.is_empty() and playing <= 1)
+
+    news = events.filter(event => event == :arrived(name) or event == :left(name))
+    expect news.size == Int(room.has(name) != was_heard_to_come)
+    if news is [event] { was_heard_to_come = event is :arrived(_) }
+    expect was_heard_to_come == room.has(name)
+  }
+}
