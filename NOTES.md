@@ -10,8 +10,8 @@
   machine on the local network can take all 250 places and keep them. One that comes and goes
   thousands of times floods the room with news, and a player on a slow link is dropped for falling
   behind. A limit for each address would stop both, but could also turn away a party that shares one.
-- **Does someone who only watches count as company?** Today they do, so a player whose one colleague
-  has gone to lunch gets no apprentice. Pip could instead return once the others are idle.
+- **Should a refused move wake Pip?** It doesn't count as playing, but "anybody's move wakes him".
+  Today a refused `set`, `pinch` or `pull` wakes him and puts off his nap, as it always has.
 - **Should the machine know every real word?** Its list is made by hand, and has gaps: it lacks PUTS
   (from CUTS), and most words that are two pinches away, such as FRINGE. So it may drop in a Z where
   an N was to be had. A full dictionary would find those, but also rude and obscure ones.
@@ -23,9 +23,11 @@
 4. Nobody can pinch a letter that they don't need. The gap gets a spare if the machine has any, and
    one that makes a real word if any does.
 5. I'm never blamed for a letter that I didn't take.
-6. If I'm alone I have the apprentice for company, and he plays by the same rules as I do.
+6. If I'm the only one playing I have Pip for company, however many are watching, and he plays by the
+   same rules as I do. He's never there while two people are playing.
 7. Any headline that I'm handed can be set, if I can get the letters from the others.
 8. At the lever I wait six seconds, and about a second at most for each line that's ahead of mine.
+9. Pip's coming or going changes nobody else's line or order at the lever.
 
 ## Other rules
 - The morning's first player gets MAYOR OPENS BRIDGE. Later headlines are chosen to clash with those
@@ -45,6 +47,10 @@
 - A player who leaves with the lever down casts nothing. The lines behind move up, so one may be cast
   sooner than was announced, but never in under six seconds.
 - A player's score leaves with them.
-- Pip leaves when a second player comes. He naps after about 90 seconds without a move from the player.
+- When the clock makes Pip due, he comes within a second. When a watcher's move makes two playing, the
+  move is carried out first and he's then sent out. A line that he had pulled isn't cast.
+- The hint that follows such a move allows for the letters that he has given back.
+- Pip naps about 90 seconds after his arrival or the last person's move, whichever is later.
+  Anybody's move wakes him. Clocking in doesn't, and a newcomer isn't told that he's already there.
 - The server takes 250 connections. It drops one that's silent for five minutes before giving a name,
   sends a line over 256 bytes, reads nothing of a backlog for a minute, or falls 1,000 messages behind.

@@ -2,8 +2,8 @@
 
 A TCP game for one hot-lead typesetting machine with 73 brass letters, of which one is a B. You're
 handed a headline. Set what you can, pinch the rest from your colleagues, and pull the lever. For
-six seconds you can't touch your line, and everyone else can. If you're alone, Pip the apprentice
-sees to that.
+six seconds you can't touch your line, and everyone else can. If nobody else is playing, Pip the
+apprentice sees to that.
 
     stet build
     tmp/main --listen 127.0.0.1:9000
@@ -20,6 +20,11 @@ Each player connects with a line-by-line client, such as `nc 127.0.0.1 9000`, an
 | `cloth`, `cloth 1` | read the last three lines on the cloth, or three from a number |
 | `plain`, `color` | turn the cloth's indigo and orange off or on. They need a 256-color terminal |
 | `help`, `quit` | |
+
+You're *playing* for 60 seconds after you clock in, and after each `set`, `pinch` or `pull` that's
+carried out. Otherwise you're *watching*. A watcher keeps their line, score and place at the lever,
+hears all the news, and can be robbed. Pip is in the room whenever someone is and at most one person
+is playing.
 
 Every cast is stamped on the cloth. Without its dyes, a panel looks like this:
 

@@ -13,16 +13,16 @@ fn pass_time(edit room: Room, edit now: MonotonicTime, seconds: Int) -> List<Eve
 
 test "he comes when a player is alone, and goes when they aren't" {
   var room = Room(1)
-  expect room.join("Ann").has(:arrived(name))
-  expect room.join("Bob").has(:left(name))
-  expect room.leave("Ann").has(:arrived(name))
-  expect room.leave("Bob").has(:left(name))
+  expect room.join("Ann", Clock.monotonic()).has(:arrived(name))
+  expect room.join("Bob", Clock.monotonic()).has(:left(name))
+  expect room.leave("Ann", Clock.monotonic()).has(:arrived(name))
+  expect room.leave("Bob", Clock.monotonic()).has(:left(name))
   expect room.players.is_empty() and room.brass.spares.sorted() == machine.font
 }
 
 test "he spoils some of a quick player's lines, but not all" {
   var room = Room(each(1..4)), now = Clock.monotonic()
-  _ = room.join("Ann")
+  _ = room.join("Ann", now)
   for _ in 0..40 {
     _ = room.play("Ann", :set, now)
     while room.pinchable("Ann", name).first() is some(letter) {
@@ -43,7 +43,7 @@ test "he spoils some of a quick player's lines, but not all" {
 
 test "he naps while the player is away, and wakes when they move" {
   var room = Room(1), now = Clock.monotonic()
-  _ = room.join("Ann")
+  _ = room.join("Ann", now)
   expect pass_time(edit room, edit now, 130).has(:dozed_off)
   expect pass_time(edit room, edit now, 600) == []
   _ = room.play("Ann", :set, now)
@@ -70,11 +70,43 @@ test "his turns are 3 to 5 seconds apart, and he naps after about 90" {
 
 test "he's awake for the next lone player, though the last one left him asleep" {
   var room = Room(1), now = Clock.monotonic()
-  _ = room.join("Ann")
+  _ = room.join("Ann", now)
   expect pass_time(edit room, edit now, 130).has(:dozed_off)
-  _ = room.leave("Ann")
-  _ = room.join("Bob")
+  _ = room.leave("Ann", now)
+  _ = room.join("Bob", now)
   expect pass_time(edit room, edit now, 6).has(:was_set(name))
+}
+
+test "he stays, with his line as it was, when a newcomer finds only a watcher" {
+  var room = Room(each(0..4)), now = Clock.monotonic()
+  _ = room.join("Ann", now)
+  _ = pass_time(edit room, edit now, 61)
+  line = copy room.brass.line(name)
+  expect room.join("Bob", now) == [:arrived("Bob"), :dealt("Bob")]
+  expect room.brass.line(name) == line
+}
+
+test "when a watcher's move sends him out, his line isn't cast and the others keep their order" {
+  var room = Room(each(0..4)), now = Clock.monotonic()
+  for person in ["Ann", "Bob"] { _ = room.join(person, now) }
+  while not room.is_at_lever(name) { _ = pass_time(edit room, edit now, 1) }
+  for move in [Move.set, :pull] { _ = room.play("Ann", move, now) }
+  expect room.play("Bob", :set, now) == [:was_set("Bob"), :left(name)]
+  _ = room.play("Bob", :pull, now)
+  events = pass_time(edit room, edit now, 30)
+  expect events.filter_map(event => if event is :cast(stamp) { stamp.owner } else { none })
+    == ["Ann", "Bob"]
+}
+
+test "a cast doesn't hold up his coming, and a watcher keeps their place at the lever" {
+  var room = Room(1), now = Clock.monotonic()
+  for person in ["Ann", "Bob"] {
+    _ = room.join(person, now)
+    for move in [Move.set, :pull] { _ = room.play(person, move, now) }
+  }
+
+  expect room.tick(now + 60s) is [:cast(_), :dealt("Ann"), :arrived("Pip")]
+  expect room.tick(now + 61s) is [:cast(_), :dealt("Bob")]
 }
 
 type Person = ann | bob | cy
@@ -105,11 +137,11 @@ test "he's there just when someone is and at most one is playing, whatever peopl
       }
       :ticks => events = room.tick(now)
       :does(person, _) if not last_played.has(person.name) => {
-        events = room.join(person.name)
+        events = room.join(person.name, now)
         last_played[person.name] = now
       }
       :does(person, :comes_or_goes) => {
-        events = room.leave(person.name)
+        events = room.leave(person.name, now)
         last_played.swap_remove(person.name)
       }
       :does(person, deed) => {

@@ -5,7 +5,7 @@ import tasks
 import server/scenarios {
   Reply, checkpoint, close, send_sigterm, wait, write_bytes, write_bytes_until,
 }
-import ./machine { font }
+import ./machine { font, letters_of }
 
 fn with_server(scenario: fn()) {
   scenarios.run(main, settings: ["--listen", "127.0.0.1:8090"], scenario)
@@ -29,6 +29,18 @@ fn join_needing_b(name: Str) {
     _ = send(name, "quit\n")
     close(name)
   }
+}
+
+// Lets time pass while these players type `set` every 20 seconds. Returns all that they heard.
+fn keep_playing(names: [Str], time: Duration) -> Text {
+  end = checkpoint().at + time.ms()
+  var heard = ""
+  while checkpoint().at < end {
+    for name in names { heard.add(send(name, "set\n")) }
+    wait(min(20s, Duration.from_ms(end - checkpoint().at)))
+  }
+
+  heard
 }
 
 test "the room hears who comes and goes" with scenarios {
@@ -196,14 +208,16 @@ test "a player who stops reading holds nobody up, and is dropped in the end" wit
 test "a player may only watch, but a caller with no name has five minutes" with scenarios {
   with_server(() => {
     _ = send("ann", "ann\nset\n")
-    _ = send("bob", "bob\nwho ")  // He's called away in the middle of a line.
+    _ = send("bob", "bob\nwho ")                 // He's called away in the middle of a line.
+    for name in ["di", "ed"] { _ = join(name) }  // These two keep the apprentice off Ann's line.
     expect receive("nobody").contains("What's your name?")
-    wait(299s)
+    _ = keep_playing(["di", "ed"], 299s)
     expect not write_bytes("nobody", "", 200ms).is_closed()
     wait(2s)
     expect write_bytes("nobody", "", 200ms).is_closed()
 
-    wait(3h)
+    _ = keep_playing(["di", "ed"], 3h)
+    expect receive("bob") == "Di clocks in.\nEd clocks in.\n"
     expect send("bob", "B\n") == "B? Ann has 1 in MAYOR OPENS BRIDGE. The machine has none.\n"
     _ = join("cy")
     expect receive("ann").ends_with("Cy clocks in.\n")
@@ -374,21 +388,12 @@ test "the whole font comes back when everyone pinches, pulls and leaves at once"
     heard = receive("watcher")
     expect heard.contains("hauls on the lever")
     expect heard.count("clocks out") == 4
+
+    // The apprentice has come by now, so two newcomers send him out.
+    for name in ["ed", "flo"] { _ = join(name) }
     whole_font = font.map(letter => "{Char(letter)}").join("")
     expect send("watcher", "look\n").contains("In the machine: {whole_font}\n")
   })
-}
-
-// Lets time pass while these players type `set` every 20 seconds. Returns all that they heard.
-fn keep_playing(names: [Str], time: Duration) -> Text {
-  end = checkpoint().at + time.ms()
-  var heard = ""
-  while checkpoint().at < end {
-    for name in names { heard.add(send(name, "set\n")) }
-    wait(min(20s, Duration.from_ms(end - checkpoint().at)))
-  }
-
-  heard
 }
 
 test "the apprentice comes a minute after a colleague stops playing" with scenarios {
@@ -407,5 +412,68 @@ test "the apprentice comes a minute after a colleague stops playing" with scenar
     }
 
     expect checkpoint().at - bob_came <= 61_000
+  })
+}
+
+// What the owner's line reads, in the reply to a `look`.
+fn line_in(seen: Str, owner: Str) -> Text {
+  row = seen.cut_text("  {owner.pad_end(12)} ").1 else panic("{owner} isn't shown")
+  row[..24].trim()
+}
+
+test "a watcher can pinch from the apprentice, who is then sent out" with scenarios {
+  with_server(() => {
+    _ = join("ann")
+    join_needing_b("bob")
+    _ = keep_playing(["ann"], 61s)
+
+    // A refused pinch doesn't count, so Bob is still a watcher when Pip at last has the B.
+    var heard = ""
+    while not heard.contains("You palm") {
+      _ = send("ann", "set\npull\n")
+      wait(11s)
+      _ = receive("bob")
+      heard = send("bob", "look\npinch B from Pip\nlook\n")
+    }
+
+    (before, some(after)) =
+      heard.cut_text("You palm Pip's B. That leaves: ") else panic("he took some other letter")
+    for news in [after, receive("ann")] { expect news.contains("Pip is sent out for buns") }
+    expect line_in(after, "Ann") == line_in(before, "Ann")
+    expect letters_of(line_in(after, "Bob")) == ['B']
+    expect not after.contains("  Pip ") and not after.contains(", watching")
+    spares = after.cut_text("In the machine: ").1 else panic("the machine isn't shown")
+    expect letters_of(spares.cut('\n').0 + line_in(after, "Ann") + "B").sorted() == font
+  })
+}
+
+test "the apprentice comes at once when only a watcher is left for company" with scenarios {
+  with_server(() => {
+    for name in ["ann", "bob", "cy"] { _ = join(name) }
+    _ = keep_playing(["ann", "bob"], 2m)
+    expect receive("cy") == ""
+    _ = write_bytes("bob", "quit\n", 1ms)
+    expect write_bytes("cy", "", 1ms).bytes().contains("Pip the apprentice sidles in")
+  })
+}
+
+test "one watcher's move wakes the apprentice, and a second's sends him out" with scenarios {
+  with_server(() => {
+    for name in ["ann", "bob"] { _ = send(name, "{name}\nplain\n") }
+    wait(3m)
+    idle = receive("bob")
+    expect idle.contains("Pip the apprentice sidles in") and idle.contains("Pip dozes off")
+
+    var heard = send("bob", "set\n")
+    if each(false, true) {
+      // Only someone who has woken can doze off again.
+      wait(2m)
+      heard.add(send("bob", "set\n"))
+      expect heard.contains("Pip dozes off")
+    }
+
+    wait(5s)
+    expect not (heard + receive("bob")).contains("sent out")
+    expect send("ann", "set\n").contains("Pip is sent out for buns")
   })
 }

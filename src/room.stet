@@ -10,6 +10,9 @@ import ./words
 // The brass is hot. This also gives a victim time to read what has happened.
 const time_between_pinches = 2s
 
+// A person is playing for this long after they clock in or make a move, and is then only watching.
+const time_until_watching = 60s
+
 // The editor doesn't hand out a headline again until this many others have been cast.
 const headlines_remembered = 20
 
@@ -20,7 +23,7 @@ pub type Event =
   | left(name: Text)
   | dealt(name: Text)
   | was_set(name: Text)
-  | pinched(thief: Text, victim: Text, letter: Letter)
+  | pinched(thief: Text, victim: Text, letter: Letter, leaves: Text)
   | pulled(name: Text, wait: Duration)
   | cast(Stamp)
   | dozed_off
@@ -29,7 +32,7 @@ pub type Event =
 pub spec fn names_only_players(event: Event, room: Room) -> Bool {
   match event {
     :dealt(name) | :was_set(name) | :pulled(name, _) => room.players.has(name)
-    :pinched(thief, victim, _) => room.players.has(thief) and room.players.has(victim)
+    :pinched(thief, _, _, _) => room.players.has(thief)
     :arrived(_) | :left(_) | :cast(_) | :dozed_off => true
   }
 }
@@ -49,6 +52,7 @@ pub type Refusal =
 
 pub data Player {
   badge: Int,
+  last_played: MonotonicTime,
   next_pinch: MonotonicTime = MonotonicTime.distant_past(),
   clean: Int = 0,
   spoiled: Int = 0,
@@ -79,14 +83,15 @@ pub type Room {
   }
 
   // Only a pinch, or a method that may make one, gets anyone blamed.
-  claim every method except [pinch, play, tick, move_apprentice] {
+  claim every method except [pinch, carry_out, play, move_apprentice, advance, tick] {
     machine.adds_no_blame((old @brass).lines, @brass.lines)
   }
 
-  // No move, and no tick of the clock, brings anyone in or sends them away.
-  claim every method except [join, leave, staff, seat, unseat] {
-    @players.size == (old @players).size
-      and every name: Text { @players.get(name)?.badge == (old @players).get(name)?.badge }
+  // No move, and no tick of the clock, brings anyone in or sends them away, but for the apprentice.
+  claim every method except [join, leave, seat, unseat] {
+    every name: Text {
+      name == apprentice.name or @players.get(name)?.badge == (old @players).get(name)?.badge
+    }
   }
 
 pub fn Room.new(seed: i128) -> Room {
@@ -97,10 +102,20 @@ pub fn Room.new(seed: i128) -> Room {
 
 pub fn Room.has(self, name: Str) -> Bool { @players.has(name) }
 
-pub fn Room.join(edit self, name: Str) -> List<Event> {
+pub fn Room.is_watching(self, name: Str, now: MonotonicTime) -> Bool {
+  require @has(name)
+
+  name != apprentice.name and now >= @players[name].last_played + time_until_watching
+}
+
+fn Room.people_playing(self, now: MonotonicTime) -> Int {
+  @players.count((name, _) => name != apprentice.name and not @is_watching(name, now))
+}
+
+pub fn Room.join(edit self, name: Str, now: MonotonicTime) -> List<Event> {
   require not @has(name) and name != apprentice.name
   claim @has(name) and @brass.lines.has(name)
-  claim has_company(@players)
+  claim has_company(@players, now)
   claim keeps_the_others(old @players, @players, name)
   claim keeps_other_lines(old @brass, @brass, name)
   claim keeps_the_queue(old self, self)
@@ -119,15 +134,15 @@ pub fn Room.join(edit self, name: Str) -> List<Event> {
     @next_headline(in_place_of: apprentice.name)
   }
 
-  @seat(name, headline)
-  [Event.arrived(name)] + @staff() + [Event.dealt(name)]
+  @seat(name, headline, now)
+  [Event.arrived(name)] + @staff(now) + [Event.dealt(name)]
 }
 
-pub fn Room.leave(edit self, name: Str) -> List<Event> {
+pub fn Room.leave(edit self, name: Str, now: MonotonicTime) -> List<Event> {
   require @has(name) and name != apprentice.name
   claim not @has(name) and not @brass.lines.has(name)
   claim has_taken_back(old @brass, @brass, name)
-  claim has_company(@players)
+  claim has_company(@players, now)
   claim keeps_the_others(old @players, @players, name)
   claim keeps_other_lines(old @brass, @brass, name)
   claim keeps_the_queue(old self, self)
@@ -137,7 +152,7 @@ pub fn Room.leave(edit self, name: Str) -> List<Event> {
   @unseat(name)
   spec between = self
   prove every pull in (old @mold).queue { pull.owner == name or between.players.has(pull.owner) }
-  events = [Event.left(name)] + @staff()
+  events = [Event.left(name)] + @staff(now)
   prove not @players.has(name)
   proof queue_is_kept_twice((old @mold).queue, between.players, @players)
   events
@@ -151,9 +166,12 @@ pub spec fn has_taken_back(before: Machine, after: Machine, owner: Str) -> Bool 
   }
 }
 
-// The apprentice is there when, and only when, just one other player is.
-pub spec fn has_company(players: Map<Text, Player>) -> Bool {
-  if players.has(apprentice.name) { players.size == 2 } else { players.size != 1 }
+// The apprentice is there when, and only when, some person is and at most one is playing.
+pub spec fn has_company(players: Map<Text, Player>, now: MonotonicTime) -> Bool {
+  playing =
+    players.count((name, player) => name != apprentice.name and now < player.last_played + 60s)
+  players.has(apprentice.name)
+    == (playing <= 1 and any name, _ in players { name != apprentice.name })
 }
 
 // Nobody has come, gone or changed but `name` and the apprentice.
@@ -184,19 +202,19 @@ proof fn queue_is_kept_twice(queue: [Pull], between: Map<Text, Player>, after: M
 }
 
 // Calls the apprentice in or sends him away.
-fn Room.staff(edit self) -> List<Event> {
+fn Room.staff(edit self, now: MonotonicTime) -> List<Event> {
   claim every event in result { event is :arrived(_) | :left(_) }
   claim keeps_the_queue(old self, self)
 
   is_here = @has(apprentice.name)
-  is_wanted = @players.size - Int(is_here) == 1
+  is_wanted = @players.size > Int(is_here) and @people_playing(now) <= 1
   if is_here == is_wanted { return [] }
   if is_here {
     @unseat(apprentice.name)
     return [:left(apprentice.name)]
   }
 
-  @seat(apprentice.name, @next_headline(in_place_of: none))
+  @seat(apprentice.name, @next_headline(in_place_of: none), now)
   @helper = Apprentice()
   [:arrived(apprentice.name)]
 }
@@ -210,11 +228,11 @@ fn Room.unseat(edit self, name: Str) {
   @brass.close_line(name)
 }
 
-fn Room.seat(edit self, name: Str, headline: Str) {
+fn Room.seat(edit self, name: Str, headline: Str, now: MonotonicTime) {
   require not @has(name)
 
   tally(edit @badges_issued)
-  @players[name] = Player { badge: @badges_issued }
+  @players[name] = Player { badge: @badges_issued, last_played: now }
   @brass.open_line(name, headline)
 }
 
@@ -234,7 +252,28 @@ fn Room.next_headline(edit self, in_place_of: Str?) -> Text {
 
 pub fn Room.is_at_lever(self, name: Str) -> Bool { @mold.has(name) }
 
+// A person's move. If it leaves two of them playing, the apprentice goes once it's been carried
+// out.
 pub fn Room.play(edit self, name: Str, move: Move, now: MonotonicTime) -> List<Event>
+    fails Refusal {
+  require @has(name) and name != apprentice.name
+  claim never panics except [tally, prelude.Slice.sum]
+  claim if succeeds {
+    every event in result { names_only_players(event, self) }
+  }
+
+  claim if succeeds { stamps_in(result).is_empty() }
+  claim if succeeds { has_company(@players, now) }
+  claim blames_only(name, old self, self)
+
+  @helper.wake()
+  events = @carry_out(name, move, now)
+  @players[name].last_played = now
+  events + @staff(now)
+}
+
+// The apprentice's moves go through here too, so he plays by the same rules.
+fn Room.carry_out(edit self, name: Str, move: Move, now: MonotonicTime) -> List<Event>
     fails Refusal {
   require @has(name)
   claim never panics
@@ -246,7 +285,6 @@ pub fn Room.play(edit self, name: Str, move: Move, now: MonotonicTime) -> List<E
   claim blames_only(name, old self, self)
   claim @mold == old @mold or mold.has_joined(old @mold, @mold, name, now)
 
-  if name != apprentice.name { @helper.wake() }
   match move {
     :set => @set(name)
     :pinch(letter, from) => @pinch(name, letter, from, now)
@@ -310,7 +348,7 @@ fn Room.pinch(edit self, thief: Str, letter: Letter, from: Str?, now: MonotonicT
   }
 
   claim if succeeds {
-    result is [:pinched(who, victim, what)]
+    result is [:pinched(who, victim, what, _)]
       and who == thief
       and what == letter
       and may_lose(victim, thief, from)
@@ -329,7 +367,7 @@ fn Room.pinch(edit self, thief: Str, letter: Letter, from: Str?, now: MonotonicT
   @fill_gap(victim, at)
   @players[thief].next_pinch = now + time_between_pinches
   prove was_robbed(old self, self, thief, victim, at, letter)
-  [:pinched(thief, victim, letter)]
+  [:pinched(thief, victim, letter, machine.reading(@brass.line(victim)))]
 }
 
 // Drops a spare into a gap, if the machine has any.
@@ -511,8 +549,25 @@ fn Room.pull(edit self, name: Str, now: MonotonicTime) -> List<Event> fails Refu
   [:pulled(name, @mold.pull(name, now))]
 }
 
-// Casts the line that's next if its time has come, and otherwise lets the apprentice have a turn.
+// Moves the room along, and calls the apprentice in if people have stopped playing.
 pub fn Room.tick(edit self, now: MonotonicTime) -> List<Event> {
+  claim every event in result { names_only_players(event, self) }
+  claim if is_cast_due(old self, now) {
+    stamps_in(result) is [stamp] and was_cast(stamp, old self, self)
+  } else {
+    stamps_in(result).is_empty()
+  }
+
+  claim has_company(@players, now)
+  claim blames_only(apprentice.name, old self, self)
+  claim never panics except [Room.move_apprentice, tally, prelude.Slice.sum]
+
+  events = @advance(now)
+  events + @staff(now)
+}
+
+// Casts the line that's next if its time has come, and otherwise lets the apprentice have a turn.
+fn Room.advance(edit self, now: MonotonicTime) -> List<Event> {
   claim every event in result { names_only_players(event, self) }
   claim if is_cast_due(old self, now) {
     stamps_in(result) is [stamp] and was_cast(stamp, old self, self)
@@ -561,7 +616,9 @@ fn Room.move_apprentice(edit self, now: MonotonicTime) -> List<Event> {
     @players.keys().first_where(name => name != apprentice.name) else panic("he's never alone")
   roll = @rng.below(100)
   move = apprentice.choose_move(self, player, roll) else return []
-  @play(apprentice.name, move, now) catch _ { panic("the apprentice only chooses legal moves") }
+  @carry_out(apprentice.name, move, now) catch _ {
+    panic("the apprentice only chooses legal moves")
+  }
 }
 
 fn Room.cast(edit self, name: Str) -> List<Event> {

@@ -4,7 +4,7 @@ import ./machine { font, reading }
 fn room_with(lines: [(Str, Str)]) -> Room {
   var room = Room(1)
   for (name, headline) in lines {
-    room.seat(name, headline)
+    room.seat(name, headline, Clock.monotonic())
     room.brass.set(name)
   }
 
@@ -23,7 +23,8 @@ fn Room.thieves(self, name: Str) -> List<Text> {
 
 test "MAYOR OPENS BRIDGE becomes MAYOR OPENS FRIDGE" {
   var room = bridge_and_bear()
-  expect room.pinch("Bob", 'B', none, Clock.monotonic()) == [:pinched("Bob", "Ann", 'B')]
+  expect room.pinch("Bob", 'B', none, Clock.monotonic())
+    == [:pinched("Bob", "Ann", 'B', "MAYOR OPENS FRIDGE")]
   expect room.reads("Ann") == "MAYOR OPENS FRIDGE"
   expect room.reads("Bob") == "BEAR WINS"
   expect room.thieves("Ann") == ["Bob"]
@@ -39,7 +40,7 @@ test "pinching a letter back clears the thief, and returns the spare" {
 
 test "a pinch has to be needed, and from a colleague who has the letter" {
   var room = room_with([("Ann", "BRIDGE"), ("Bob", "BEAR"), ("Cy", "JAM")])
-  room.seat("Di", "ZOO")
+  room.seat("Di", "ZOO", Clock.monotonic())
   now = Clock.monotonic()
   expect room.pinch("Bob", 'G', none, now) fails :not_needed('G')
   expect room.pinch("Bob", 'E', none, now) fails :not_needed('E')
@@ -68,7 +69,7 @@ test "an empty machine leaves a gap" {
 test "taking the spare out of a spoiled word doesn't shift the blame" {
   var room = room_with([("Ann", "BRIDGE"), ("Bob", "BEAR"), ("Cy", "FOX")])
   _ = room.pinch("Bob", 'B', none, Clock.monotonic())
-  room.seat("Di", "FAN")
+  room.seat("Di", "FAN", Clock.monotonic())
   _ = room.pinch("Di", 'F', "Ann", Clock.monotonic())
   expect room.thieves("Ann") == ["Bob"]
 }
@@ -95,7 +96,8 @@ test "a thief goes for a line at the lever before a joke, unless they name someo
   (at_lever, named, victim) = each((false, false, "Ann"), (true, false, "Bob"), (true, true, "Ann"))
   if at_lever { _ = room.pull("Bob", now) }
   from: Str? = if named { "Ann" } else { none }
-  expect room.pinch("Cy", 'C', from, now) == [:pinched("Cy", victim, 'C')]
+  events = room.pinch("Cy", 'C', from, now)
+  expect events == [:pinched("Cy", victim, 'C', room.reads(victim))]
 }
 
 fn Room.next_stamp(edit self, now: MonotonicTime) -> Stamp {
@@ -113,7 +115,7 @@ test "a line is cast six seconds after the pull, which frees its letters" {
   expect room.players["Ann"].clean == 1
   expect room.brass.spares.size == font.size - "EARWINS".size
   expect machine.headline(room.brass.line("Ann")) != "MAYOR OPENS BRIDGE"
-  expect room.tick(now + 1h) == []
+  expect room.tick(now + 1h) == [:arrived("Pip")]
 }
 
 test "a pinch at the lever can't be mended, and the thief is blamed" {
@@ -144,8 +146,8 @@ test "a newcomer isn't blamed for a thief who had the same name" {
   now = Clock.monotonic()
   _ = room.pull("Ann", now)
   _ = room.pinch("Bob", 'B', none, now)
-  _ = room.leave("Bob")
-  _ = room.join("Bob")
+  _ = room.leave("Bob", now)
+  _ = room.join("Bob", now)
   expect room.next_stamp(now + 6s).culprits[0].has_fled
   expect room.players["Bob"].blamed == 0
 }
@@ -154,7 +156,7 @@ test "lines that are pulled together are cast in turn, unless their owner leaves
   var room = room_with([("Cy", "JAM"), ("Bob", "BEAR"), ("Ann", "FOX")])
   now = Clock.monotonic()
   for name in ["Cy", "Bob", "Ann"] { _ = room.pull(name, now) }
-  _ = room.leave("Bob")
+  _ = room.leave("Bob", now)
   expect room.next_stamp(now + 6s).owner == "Cy"
   expect room.tick(now + 6999ms) == []
   expect room.next_stamp(now + 7s).owner == "Ann"
@@ -175,25 +177,30 @@ type LeverStep = pulls(Caster) | leaves(Caster) | ticks(u8) | stalls(u8)
 // A line at the lever, as its owner sees it.
 data Waiting { owner: Text, pulled_at: MonotonicTime, promised_by: MonotonicTime }
 
+// These two go on playing, which keeps the apprentice away.
+fn Room.keep_busy(edit self, now: MonotonicTime) {
+  for name in ["Di", "Ed"] { _ = @play(name, :set, now) }
+}
+
 test "a line waits only for those ahead of it, however people come and go" (
   steps: List<LeverStep>,
 ) {
-  // The watchers keep the apprentice away.
-  var room = room_with([("Watcher", "Q"), ("Other", "Z")]), now = Clock.monotonic()
+  var room = room_with([("Di", "Q"), ("Ed", "Z")]), now = Clock.monotonic()
   var queue = List<Waiting>(), last_cast = MonotonicTime.distant_past()
   for step in steps + [LeverStep.ticks(39)] {
+    room.keep_busy(now)
     match step {
       :pulls(caster) => {
         name = caster.name
         if queue.any(line => line.owner == name) { continue }
-        if not room.has(name) { _ = room.join(name) }
+        if not room.has(name) { _ = room.join(name, now) }
         _ = room.play(name, :set, now)
         [:pulled(_, wait)] = room.play(name, :pull, now) else panic("the pull wasn't reported")
         expect 6s <= wait <= 6s + 1s * queue.size
         queue.push(Waiting { owner: name, pulled_at: now, promised_by: now + wait })
       }
       :leaves(caster) => {
-        if room.has(caster.name) { _ = room.leave(caster.name) }
+        if room.has(caster.name) { _ = room.leave(caster.name, now) }
         queue.retain(line => line.owner != caster.name)
       }
       :stalls(ticks) => {
@@ -247,7 +254,7 @@ test "a headline is neither in use nor among the last twenty cast, and can come 
 
 test "nobody shares a headline until the editor runs out" {
   var room = Room(each(0..4))
-  for number in 1..=headlines.all.size { _ = room.join("P{number}") }
+  for number in 1..=headlines.all.size { _ = room.join("P{number}", Clock.monotonic()) }
   expect room.brass.lines.map((_, line) => machine.headline(line)).sorted()
     == headlines.all.sorted()
 }
@@ -260,7 +267,7 @@ fn Room.has_clash(self) -> Bool {
 
 test "the morning's first two players have a letter to fight over" {
   var room = Room(each(0..30))
-  for name in ["Ann", "Bob"] { _ = room.join(name) }
+  for name in ["Ann", "Bob"] { _ = room.join(name, Clock.monotonic()) }
   expect room.has_clash()
 }
 
@@ -279,8 +286,11 @@ const word_list: [u8] = embed "words.txt"
 const real_words: Set<Text> = Set.of(word_list.utf8_lossy().words().map(word => copy word))
 const crowd: List<Text> = ["Ann", "Bob", "Cy", "Di", "Ed", "Flo", "Gus", "Hal"]
 
-// Who took the right letter from each position of each owner's line, as a witness remembers it.
-type Witness { thieves: Map<(Text, Int), Text> = Map() }
+type Witness {
+  // Who took the right letter from each position of each owner's line.
+  thieves: Map<(Text, Int), Text> = Map(),
+  last_played: Map<Text, MonotonicTime> = Map(),
+}
 
 fn is_real_with(line: Str, at: Int, letter: u8) -> Bool {
   word = line[..at].count(" ")
@@ -294,16 +304,28 @@ fn Witness.see_pinch(
   thief: Str,
   victim: Str,
   letter: Letter,
+  leaves: Str,
 ) {
-  (was, now) = (before.reads(victim), after.reads(victim))
-  [at] = List.filled_by(was.size, i => i).filter(i => was[i] != now[i])
+  was = before.reads(victim)
+  if after.has(victim) { expect after.reads(victim) == leaves }
+  [at] = List.filled_by(was.size, i => i).filter(i => was[i] != leaves[i])
     else panic("a pinch changes one letter")
   expect was[at] == letter
   expect machine.missing(after.brass.line(thief)).size
     == machine.missing(before.brass.line(thief)).size - 1
-  if now[at] == '_' { expect after.brass.spares.is_empty() }
-  if after.brass.spares.any(spare => is_real_with(now, at, spare)) {
-    expect is_real_with(now, at, now[at])
+
+  // If the pinch sent the apprentice out, his letters came back after the gap was filled.
+  var spares = copy after.brass.spares
+  if before.has("Pip") and not after.has("Pip") {
+    pips_line: Text = if victim == "Pip" { leaves } else { before.reads("Pip") }
+    for returned in machine.letters_of(pips_line) {
+      _ = spares.remove(spares.find(returned) else panic("he kept a letter"))
+    }
+  }
+
+  if leaves[at] == '_' { expect spares.is_empty() }
+  if spares.any(spare => is_real_with(leaves, at, spare)) {
+    expect is_real_with(leaves, at, leaves[at])
   }
 
   if machine.headline(before.brass.line(victim))[at] == letter { @thieves[(victim, at)] = thief }
@@ -325,11 +347,19 @@ fn Witness.see_cast(self, before: Room, stamp: Stamp) {
   expect told.sorted() == seen.sorted()
 }
 
-fn Witness.see(edit self, before: Room, after: Room, events: [Event]) {
+fn Witness.see(edit self, before: Room, after: Room, events: [Event], now: MonotonicTime) {
   for event in events {
-    if event is :pinched(thief, victim, letter) { @see_pinch(before, after, thief, victim, letter) }
+    if event is :pinched(thief, victim, letter, leaves) {
+      @see_pinch(before, after, thief, victim, letter, leaves)
+    }
+
     if event is :cast(stamp) { @see_cast(before, stamp) }
     if event is :dealt(name) | :left(name) { @thieves.retain((place, _) => place.0 != name) }
+    if event is :arrived(name) | :was_set(name) | :pinched(name, _, _, _) | :pulled(name, _) {
+      if name != "Pip" { @last_played[name] = now }
+    }
+
+    if event is :left(name) { @last_played.swap_remove(name) }
   }
 
   // A theft is forgotten once its letter has been put right.
@@ -340,13 +370,14 @@ fn Witness.see(edit self, before: Room, after: Room, events: [Event]) {
 
   in_lines = after.players.keys().flat_map(name => machine.letters_of(after.reads(name)))
   expect (in_lines + after.brass.spares).sorted() == font
-  expect after.has("Pip") == (after.players.count((name, _) => name != "Pip") == 1)
+  playing = @last_played.count((_, at) => now - at < 60s)
+  expect after.has("Pip") == (not @last_played.is_empty() and playing <= 1)
 }
 
 fn Room.random_step(edit self, name: Str, now: MonotonicTime, edit rng: random.Rng) -> List<Event> {
-  if not @has(name) { return @join(name) }
+  if not @has(name) { return @join(name, now) }
   move: Move = match rng.below(40) {
-    0 => return @leave(name)
+    0 => return @leave(name, now)
     1..=3 => :pull
     4..=9 => :set
     10..=24 => :pinch(rng.choice(machine.missing(@brass.line(name))) else 'B', none)
@@ -354,19 +385,20 @@ fn Room.random_step(edit self, name: Str, now: MonotonicTime, edit rng: random.R
     else => return @tick(now)
   }
 
-  @play(name, move, now) catch _ { [] }
+  @play(name, move, now) catch _ { @tick(now) }
 }
 
 test "every step of a random morning keeps the rules" {
-  (seed, players) = (each(0..4), each(1, 2, 3, 8))
+  // At the slower pace, people drift between playing and watching.
+  (seed, players, pace) = (each(0..4), each(1, 2, 3, 8), each(500ms, 8s))
   var room = Room(seed), rng = random.stream(seed, 1), now = Clock.monotonic()
   var witness = Witness {}, pinches = 0, casts = 0
   for _ in 0..1500 {
     before = copy room
-    now += 500ms
+    now += pace
     events = room.random_step(crowd[rng.below(players)], now, edit rng)
-    witness.see(before, room, events)
-    pinches += events.count(event => event is :pinched(_, _, _))
+    witness.see(before, room, events, now)
+    pinches += events.count(event => event is :pinched(_, _, _, _))
     casts += events.count(event => event is :cast(_))
   }
 
@@ -381,8 +413,8 @@ test "whatever brings a new headline, it nearly always clashes with the one othe
     now += 4s
     name = crowd[rng.below(2)]
     events = match rng.below(10) {
-      _ if not room.has(name) => room.join(name)
-      0 => room.leave(name)
+      _ if not room.has(name) => room.join(name, now)
+      0 => room.leave(name, now)
       1..=3 => room.play(name, :set, now) catch _ { [] }
       4..=6 => room.play(name, :pull, now) catch _ { [] }
       else => room.tick(now)

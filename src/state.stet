@@ -33,7 +33,8 @@ pub type State {
     @outboxes.has(name) == (@room.players.has(name) and name != apprentice.name)
   }
 
-  claim room.has_company(@room.players)
+  // Each of these four claims that it leaves the apprentice where he should be.
+  claim every method except [join, leave, play, tick] { identical(@room, old @room) }
 
   // Nothing that a player or the clock does can change a cast line.
   claim every method { cloth.is_continuation(old @cloth, @cloth) }
@@ -110,10 +111,12 @@ pub fn State.take_outbox(edit self, name: Str) -> Delivery {
 }
 
 // Returns false if the name is taken.
-pub fn State.join(edit self, edit tx: Tx, name: Str) -> Bool {
+pub fn State.join(edit self, edit tx: Tx, name: Str, now: MonotonicTime) -> Bool {
+  claim if result { room.has_company(@room.players, now) } else { identical(@room, old @room) }
+
   if @outboxes.has(name) or name == apprentice.name { return false }
   @outboxes.put(name, Outbox {})
-  events = @room.edit_value(room => room.join(name))
+  events = @room.edit_value(room => room.join(name, now))
   if @cloth.length > 0 {
     @tell(edit tx, name, :text(wording.cloth_so_far(@cloth.length)))
   }
@@ -122,11 +125,13 @@ pub fn State.join(edit self, edit tx: Tx, name: Str) -> Bool {
   true
 }
 
-pub fn State.leave(edit self, edit tx: Tx, name: Str) {
+pub fn State.leave(edit self, edit tx: Tx, name: Str, now: MonotonicTime) {
   // Whoever is in the room is let out, and all of their letters go back in the machine.
   claim if (old @room).players.has(name) and name != apprentice.name {
     not @room.players.has(name) and room.has_taken_back((old @room).brass, @room.brass, name)
   }
+
+  claim room.has_company(@room.players, now) or identical(@room, old @room)
 
   // A panic would drop the change, and strand their letters. Only a count that overflowed could
   // cause one, here or in the library.
@@ -134,13 +139,14 @@ pub fn State.leave(edit self, edit tx: Tx, name: Str) {
 
   if not @outboxes.has(name) { return }
   @outboxes.remove(name)
-  events = @room.edit_value(room => room.leave(name))
+  events = @room.edit_value(room => room.leave(name, now))
   @announce(edit tx, events)
 }
 
 pub fn State.play(edit self, edit tx: Tx, name: Str, move: Move, now: MonotonicTime) {
   require @outboxes.has(name)
-  claim never panics except [Cloth.add, Table.put]
+  claim never panics except [room.tally, Cloth.add, Table.put, prelude.Slice.sum]
+  claim room.has_company(@room.players, now) or identical(@room.players, (old @room).players)
   claim room.blames_only(name, (old @room).value, @room.value)
 
   events = @room.edit_value(room => room.play(name, move, now)) catch reason {
@@ -157,6 +163,7 @@ fn State.tick(edit self, edit tx: Tx, now: MonotonicTime) {
     @cloth.latest() is some(stamp) and room.was_cast(stamp, (old @room).value, @room.value)
   }
 
+  claim room.has_company(@room.players, now)
   claim room.blames_only(apprentice.name, (old @room).value, @room.value)
   claim never panics except [
     Room.move_apprentice,

@@ -1,9 +1,10 @@
 test "an outbox that nobody empties stops growing, and the others carry on" {
   var state = State { room: Frozen.of(Room(1)) }, tx = Tx.for_test()
-  expect state.join(edit tx, "Ann") and state.join(edit tx, "Bob")
+  expect state.join(edit tx, "Ann", Clock.monotonic())
+    and state.join(edit tx, "Bob", Clock.monotonic())
   for _ in 0..max_outbox_size {
-    expect state.join(edit tx, "Cy")
-    state.leave(edit tx, "Cy")
+    expect state.join(edit tx, "Cy", Clock.monotonic())
+    state.leave(edit tx, "Cy", Clock.monotonic())
     expect not state.take_outbox("Bob").has_overflowed
   }
 

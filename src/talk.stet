@@ -29,7 +29,7 @@ const greeting = """
 unique type Member { name: Text } cleanup leave(name)
 
 fn leave(name: Str) {
-  shared_state.change(Shared, (shop, tx) => shop.leave(edit tx, name))
+  shared_state.change(Shared, (shop, tx) => shop.leave(edit tx, name, Clock.monotonic()))
 }
 
 pub fn handle_connection(edit connection: listener.Connection) {
@@ -47,7 +47,7 @@ fn clock_in(edit connection: listener.Connection) -> Member {
       continue
     }
 
-    if shared_state.change(Shared, (shop, tx) => shop.join(edit tx, name)) {
+    if shared_state.change(Shared, (shop, tx) => shop.join(edit tx, name, Clock.monotonic())) {
       return Member { name }
     }
 

@@ -17,7 +17,8 @@ pub const help = """
 
   """
 
-// What `reader` is told of an event, if anything. `room` is as the event left it.
+// What `reader` is told of an event, if anything. `room` is as the whole change left it, so the
+// apprentice may have gone since the event.
 pub fn report(room: Room, event: Event, reader: Str) -> Text? {
   proved require room.has(reader) and names_only_players(event, room)
   claim never panics
@@ -34,10 +35,9 @@ pub fn report(room: Room, event: Event, reader: Str) -> Text? {
     :dealt(name) if name == reader =>
       "The editor hands you a headline: {headline(room.brass.line(name))}\nType: set\n"
     :was_set(name) if name == reader => "Clatter, clatter.\n{progress(room, name)}"
-    :pinched(thief, victim, letter) if thief == reader =>
-      "You palm {victim}'s {Char(letter)}. That leaves: {reading(room.brass.line(victim))}\n"
-        + progress(room, thief)
-    :pinched(_, victim, letter) if victim == reader =>
+    :pinched(thief, victim, letter, leaves) if thief == reader =>
+      "You palm {victim}'s {Char(letter)}. That leaves: {leaves}\n{progress(room, thief)}"
+    :pinched(_, victim, letter, _) if victim == reader =>
       "Clink. Who took your {Char(letter)}?\n{progress(room, victim)}"
     :pulled(name, wait) if name == reader =>
       "You haul on the lever. The lead is ready in {seconds(wait)}. Hold on to your letters.\n"
@@ -46,7 +46,7 @@ pub fn report(room: Room, event: Event, reader: Str) -> Text? {
         + temptation(room, name, reader)
     :cast(_) => windfall(room, reader)  // This follows the panel.
     :dozed_off => "{apprentice.name} dozes off against the warm side of the pot.\n"
-    :dealt(_) | :was_set(_) | :pinched(_, _, _) => none
+    :dealt(_) | :was_set(_) | :pinched(_, _, _, _) => none
   }
 }
 
@@ -57,12 +57,13 @@ pub proof fn pinch_names_no_thief(
   other: Text,
   victim: Text,
   letter: Letter,
+  leaves: Text,
   reader: Text,
 ) {
-  require room.has(one) and room.has(other) and room.has(victim) and room.has(reader)
+  require room.has(one) and room.has(other) and room.has(reader)
   require reader != one and reader != other
-  claim report(room, :pinched(one, victim, letter), reader)
-    == report(room, :pinched(other, victim, letter), reader)
+  claim report(room, :pinched(one, victim, letter, leaves), reader)
+    == report(room, :pinched(other, victim, letter, leaves), reader)
 }
 
 fn seconds(wait: Duration) -> Text { wait.ms().ceil_div(1000).with_noun("second", "seconds") }

@@ -3,11 +3,11 @@ import ./room { Move }
 // Ann has set MAYOR OPENS BRIDGE, and Bob has set all of BAKER WINS GOLD CUP but its B.
 fn bridge_and_baker() -> Room {
   var room = Room(1)
-  _ = room.join("Ann")
-  _ = room.join("Bob")
+  _ = room.join("Ann", Clock.monotonic())
+  _ = room.join("Bob", Clock.monotonic())
   while headline(room.brass.line("Bob")) != "BAKER WINS GOLD CUP" {
-    _ = room.leave("Bob")
-    _ = room.join("Bob")
+    _ = room.leave("Bob", Clock.monotonic())
+    _ = room.join("Bob", Clock.monotonic())
   }
 
   for name in ["Ann", "Bob"] { _ = room.play(name, :set, Clock.monotonic()) }
@@ -22,7 +22,7 @@ fn told(edit room: Room, name: Str, move: Move, reader: Str) -> Text {
 
 test "a victim hears of a pinch but not of the thief, and a bystander hears nothing" {
   var room = bridge_and_baker()
-  _ = room.join("Cy")
+  _ = room.join("Cy", Clock.monotonic())
   (reader, expected) = each(
     (
       "Ann",
@@ -46,7 +46,7 @@ test "a player is told when the letter that they need comes back" {
   var room = bridge_and_baker()
   expect report(room, :left("Cy"), "Bob")
     == "Cy clocks out, and tips a line back into the machine.\n"
-  _ = room.leave("Ann")
+  _ = room.leave("Ann", Clock.monotonic())
   expect report(room, :left("Ann"), "Bob")?.ends_with("Your B is back in the machine. Type: set\n")
     == true
 }
@@ -63,8 +63,8 @@ test "look shows each line as it stands, and a score lasts as long as its player
   _ = room.tick(now + 6s)
   expect score(room, "Ann") == "0 clean, 1 spoiled, 0 blamed"
   expect score(room, "Bob") == "0 clean, 0 spoiled, 1 blamed"
-  _ = room.leave("Bob")
-  _ = room.join("Bob")
+  _ = room.leave("Bob", now)
+  _ = room.join("Bob", now)
   expect score(room, "Bob") == "0 clean, 0 spoiled, 0 blamed"
 }
 
@@ -76,7 +76,7 @@ fn score(room: Room, name: Str) -> Text {
 
 test "a refused move says what stood in its way" {
   var room = bridge_and_baker()
-  _ = room.join("Cy")
+  _ = room.join("Cy", Clock.monotonic())
   expect told(edit room, "Ann", :pinch('B', none), "Ann").starts_with("Your line isn't short of B.")
   expect told(edit room, "Bob", :pinch('B', "Di"), "Bob") == "You have no colleague called Di.\n"
   expect told(edit room, "Cy", :pull, "Cy").starts_with("There's nothing in your line")
@@ -85,6 +85,6 @@ test "a refused move says what stood in its way" {
   expect told(edit room, "Bob", :pinch('B', none), "Bob").starts_with("That brass was hot.")
   _ = told(edit room, "Ann", :pull, "Ann")
   expect told(edit room, "Ann", :set, "Ann").starts_with("Too late.")
-  _ = room.leave("Ann")
+  _ = room.leave("Ann", Clock.monotonic())
   expect told(edit room, "Bob", :pinch('B', none), "Bob").starts_with("No need to steal: that B")
 }
