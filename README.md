@@ -91,8 +91,8 @@ The proofs stop at the shared state, in src/state.stet. They don't cover the con
 words and pictures that a player is sent, apart from the news of a pinch.
 
 ## What's checked as it runs
-- That Pip chooses a legal move and has someone to play with, and that a move comes from someone
-  who is in the room. If not, the change panics and is dropped.
+- That Pip chooses a legal move, and that a move comes from a person who is in the room. If not,
+  the change panics and is dropped.
 
 ## What's only tested
 - That a typed command becomes the right move, that each move reaches its rule, and that a pinch

@@ -1,7 +1,7 @@
 // The apprentice, who keeps a lone player company. He only chooses moves, and the room holds them
 // to the same rules as anyone's.
 import random
-import ./machine
+import ./machine { Letter }
 import ./room { Move, Room }
 
 pub const name = "Pip"
@@ -28,8 +28,8 @@ pub fn Apprentice.take_turn(edit self, now: MonotonicTime, edit rng: random.Rng)
 }
 
 // `roll` is a random number from 0 to 99.
-pub fn choose_move(room: Room, player: Str, roll: Int) -> Move? {
-  require room.has(name) and room.has(player) and roll >= 0
+pub fn choose_move(room: Room, roll: Int) -> Move? {
+  require room.has(name) and roll >= 0
 
   if room.is_at_lever(name) { return none }
   line = room.brass.line(name)
@@ -37,11 +37,21 @@ pub fn choose_move(room: Room, player: Str, roll: Int) -> Move? {
   if needed.is_empty() { return :pull }
 
   // He likes to wait for the worst moment, but misses it often enough to leave the player hope.
-  loot = room.pinchable(name, player)
-  pinch_chance = if room.is_at_lever(player) { 50 } else { 25 }
+  at_lever = loot_from(room, room.mold.queue.map(pull => copy pull.owner))
+  people = room.players.keys().filter(person => person != name)
+  (loot, pinch_chance) = if at_lever.is_empty() {
+    (loot_from(room, people), 25)
+  } else {
+    (at_lever, 50)
+  }
+
   if not loot.is_empty() and roll < pinch_chance { return :pinch(loot[roll % loot.size], none) }
   if needed.any(letter => room.brass.is_to_hand(name, letter)) { return :set }
 
   // Now and then he doesn't check his line.
   if roll >= 85 and line.all(slot => slot.held is not none) { :pull } else { none }
+}
+
+fn loot_from(room: Room, victims: [Text]) -> List<Letter> {
+  victims.flat_map(victim => room.pinchable(name, victim))
 }

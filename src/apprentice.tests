@@ -109,6 +109,36 @@ test "a cast doesn't hold up his coming, and a watcher keeps their place at the 
   expect room.tick(now + 61s) is [:cast(_), :dealt("Bob")]
 }
 
+// Three people are watching, of whom only `holder` has any letters, and he needs one of those.
+fn short_of_a_letter(holder: Str, edit now: MonotonicTime) -> Room {
+  for seed in 0..100 {
+    var room = Room(seed)
+    for person in ["Ann", "Bob", "Cy"] { _ = room.join(person, now) }
+    _ = room.play(holder, :set, now)
+    while not pass_time(edit room, edit now, 1).has(:was_set(name)) {}
+    if not room.pinchable(name, holder).is_empty() { return room }
+  }
+
+  panic("he was never short of a letter")
+}
+
+test "he robs a watcher, wherever they came in the order of arrival" {
+  holder = each("Ann", "Bob", "Cy")
+  var now = Clock.monotonic()
+  var room = short_of_a_letter(holder, edit now)
+  events = pass_time(edit room, edit now, 90)
+  expect events.any(event => event is :pinched("Pip", victim, _, _) and victim == holder)
+}
+
+test "he's twice as likely to pinch when a line with his letter is at the lever" {
+  (holder, has_pulled) = (each("Ann", "Bob", "Cy"), each(false, true))
+  var now = Clock.monotonic()
+  var room = short_of_a_letter(holder, edit now)
+  if has_pulled { _ = room.play(holder, :pull, now) }
+  moves = List.filled_by(100, roll => choose_move(room, roll))
+  expect moves.count(move => move is some(:pinch(_, _))) == if has_pulled { 50 } else { 25 }
+}
+
 type Person = ann | bob | cy
 type Deed = comes_or_goes | sets | pinches | pulls
 type Pause = a_tick | a_while | nearly_a_minute | a_minute

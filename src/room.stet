@@ -612,10 +612,8 @@ pub spec fn was_cast(stamp: Stamp, before: Room, after: Room) -> Bool {
 }
 
 fn Room.move_apprentice(edit self, now: MonotonicTime) -> List<Event> {
-  player =
-    @players.keys().first_where(name => name != apprentice.name) else panic("he's never alone")
   roll = @rng.below(100)
-  move = apprentice.choose_move(self, player, roll) else return []
+  move = apprentice.choose_move(self, roll) else return []
   @carry_out(apprentice.name, move, now) catch _ {
     panic("the apprentice only chooses legal moves")
   }
