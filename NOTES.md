@@ -47,6 +47,7 @@
 - A player who leaves with the lever down casts nothing. The lines behind move up, so one may be cast
   sooner than was announced, but never in under six seconds.
 - A player's score leaves with them.
+- In `look`, a watcher's row ends with ", watching". Pip's never does, even while he naps.
 - When the clock makes Pip due, he comes within a second. When a watcher's move makes two playing, the
   move is carried out first and he's then sent out. A line that he had pulled isn't cast.
 - The hint that follows such a move allows for the letters that he has given back.

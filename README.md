@@ -15,7 +15,7 @@ Each player connects with a line-by-line client, such as `nc 127.0.0.1 9000`, an
 | `set` | take what your headline needs from the machine |
 | `pinch B`, `pinch B from Ann` | take a letter that the machine is out of. A spare drops into the gap |
 | `pull` | cast your line in six seconds, whatever it says by then |
-| `look`, or an empty line | see everyone's line and score, and what's in the machine |
+| `look`, or an empty line | see everyone's line and score, who's watching, and what's in the machine |
 | `who took my B?`, `who B` | find a letter |
 | `cloth`, `cloth 1` | read the last three lines on the cloth, or three from a number |
 | `plain`, `color` | turn the cloth's indigo and orange off or on. They need a 256-color terminal |

@@ -412,6 +412,11 @@ test "the apprentice comes a minute after a colleague stops playing" with scenar
     }
 
     expect checkpoint().at - bob_came <= 61_000
+
+    seen = send("ann", "look\n")
+    rows = seen.lines().filter(row => row.contains(" blamed"))
+    expect rows.map(row => (row[2..5], row.ends_with(", watching")))
+      == [("Ann", false), ("Bob", true), ("Pip", false)]
   })
 }
 

@@ -77,8 +77,9 @@ fn play(edit connection: listener.Connection, name: Str) {
     match command {
       :move(move) =>
         shared_state.change(Shared, (shop, tx) => shop.play(edit tx, name, move, Clock.monotonic()))
-      :look =>
-        connection.send(shared_state.read(Shared, shop => wording.look(shop.room.value, name)))
+      :look => connection.send(
+        shared_state.read(Shared, shop => wording.look(shop.room.value, name, Clock.monotonic()))
+      )
       :who(letter) => connection.send(
         shared_state.read(Shared, shop => wording.whereabouts(shop.room.value, letter, name))
       )

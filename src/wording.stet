@@ -121,13 +121,14 @@ fn next_step(room: Room, name: Str) -> Text {
   "The machine is out of {spaced(needed)}. Type: pinch {Char(needed[0])}"
 }
 
-pub fn look(room: Room, reader: Str) -> Text {
+pub fn look(room: Room, reader: Str, now: MonotonicTime) -> Text {
   var text = ""
   for name, line in room.brass.lines {
     player = room.players[name]
     score = "{player.clean} clean, {player.spoiled} spoiled, {player.blamed} blamed"
     lever = if room.is_at_lever(name) { ", AT THE LEVER" } else { "" }
-    text.add("  {name.pad_end(12)} {reading(line).pad_end(24)} {score}{lever}\n")
+    watching = if room.is_watching(name, now) { ", watching" } else { "" }
+    text.add("  {name.pad_end(12)} {reading(line).pad_end(24)} {score}{lever}{watching}\n")
   }
 
   spares = room.brass.spares.sorted().map(letter => "{Char(letter)}").join("")

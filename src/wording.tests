@@ -56,7 +56,7 @@ test "look shows each line as it stands, and a score lasts as long as its player
   now = Clock.monotonic()
   _ = room.play("Ann", :pull, now)
   _ = room.play("Bob", :pinch('B', none), now)
-  expect look(room, "Bob")
+  expect look(room, "Bob", now)
     .lines()
     .has("  Ann          MAYOR OPENS FRIDGE       0 clean, 0 spoiled, 0 blamed, AT THE LEVER")
 
@@ -69,9 +69,28 @@ test "look shows each line as it stands, and a score lasts as long as its player
 }
 
 fn score(room: Room, name: Str) -> Text {
-  row = look(room, name).lines().first_where(row => row.starts_with("  {name} "))
+  row = look(room, name, Clock.monotonic()).lines().first_where(row => row.starts_with("  {name} "))
     else panic("{name} isn't shown")
   row.words().list().last_items(6).join(" ")
+}
+
+fn watchers(room: Room, now: MonotonicTime) -> List<Text> {
+  seen = look(room, "Ann", now)
+  seen.lines().filter(row => row.ends_with(", watching")).map(row => copy row.trim().cut(' ').0)
+}
+
+test "look marks those who haven't played for a minute, even if they were robbed, but never Pip" {
+  var room = bridge_and_baker()
+  now = Clock.monotonic()
+  _ = room.play("Bob", :pinch('B', none), now + 30s)
+  expect watchers(room, now + 59999ms) == []
+  expect watchers(room, now + 60s) == ["Ann"]
+  expect room.tick(now + 60s) == [:arrived("Pip")]
+  expect watchers(room, now + 1h) == ["Ann", "Bob"]
+
+  _ = room.play("Ann", :pull, now + 1h)
+  expect watchers(room, now + 1h) == ["Bob"]
+  expect look(room, "Ann", now + 2h).contains("0 blamed, AT THE LEVER, watching\n")
 }
 
 test "a refused move says what stood in its way" {
