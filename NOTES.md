@@ -31,7 +31,8 @@
 
 ## Other rules
 - The morning's first player gets MAYOR OPENS BRIDGE. Later headlines are chosen to clash with those
-  in the room, and are neither in use nor among the last 20 cast, as long as any others are left.
+  of Pip and of the people who are playing. They're neither in use, even by a watcher, nor among the
+  last 20 cast, as long as any others are left, and that comes before a clash.
 - A name is a letter and then letters or digits, 12 at most, in any case. Pip's name is reserved.
   At the name prompt, `help` and `quit` are names like any other.
 - `set` leaves a gap where a letter can't be had. It also moves a letter that's in the wrong slot of

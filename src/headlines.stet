@@ -54,10 +54,10 @@ fn shortage(headline: Str, wanted: [Letter]) -> Int {
 }
 
 // The editor looks at a few headlines that aren't in use or recent, and hands out the one that
-// comes closest to being two letters short. That's enough for a quarrel, and not so many that it's
-// a chore.
-pub fn choose(in_use: [Text], recent: [Text], edit rng: random.Rng) -> Text {
-  wanted = in_use.flat_map(headline => letters_of(headline))
+// comes closest to being two letters short, given those in play. That's enough for a quarrel, and
+// not so many that it's a chore.
+pub fn choose(in_play: [Text], in_use: [Text], recent: [Text], edit rng: random.Rng) -> Text {
+  wanted = in_play.flat_map(headline => letters_of(headline))
   fresh = all.filter(headline => not in_use.has(headline) and not recent.has(headline))
   rng.sample(if fresh.is_empty() { all } else { fresh }, 6).min_by(headline => {
     short = shortage(headline, wanted)

@@ -15,7 +15,7 @@ expect shortage("BAKER WINS GOLD CUP", letters_of("BBB PP")) == 2
 test "a second player nearly always gets a headline that clashes with the first's" {
   var rng = random.new(1), clashes = 0
   for first in all {
-    second = choose([first], [], edit rng)
+    second = choose([first], [first], [], edit rng)
     expect second != first
     if shortage(second, letters_of(first)) > 0 { clashes += 1 }
   }
@@ -25,5 +25,5 @@ test "a second player nearly always gets a headline that clashes with the first'
 
 test "a crowd that has every headline is handed one again" {
   var rng = random.new(1)
-  expect all.has(choose(all, [], edit rng))
+  expect all.has(choose(all, all, [], edit rng))
 }

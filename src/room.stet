@@ -127,11 +127,11 @@ pub fn Room.join(edit self, name: Str, now: MonotonicTime) -> List<Event> {
     every slot in line { slot.thief?.badge != @players[name].badge }
   }
 
-  // If the apprentice is here, the newcomer takes his place.
+  // If someone is playing already, the newcomer takes the apprentice's place.
   headline: Text = if @badges_issued == 0 {
     headlines.lead_story
   } else {
-    @next_headline(in_place_of: apprentice.name)
+    @next_headline(now, in_place_of: if @people_playing(now) > 0 { apprentice.name } else { none })
   }
 
   @seat(name, headline, now)
@@ -214,7 +214,7 @@ fn Room.staff(edit self, now: MonotonicTime) -> List<Event> {
     return [:left(apprentice.name)]
   }
 
-  @seat(apprentice.name, @next_headline(in_place_of: none), now)
+  @seat(apprentice.name, @next_headline(now, in_place_of: none), now)
   @helper = Apprentice()
   [:arrived(apprentice.name)]
 }
@@ -239,15 +239,18 @@ fn Room.seat(edit self, name: Str, headline: Str, now: MonotonicTime) {
 // Every count goes up here, so that `never panics` can allow its overflow and nothing else.
 pub fn tally(edit count: Int) { count += 1 }
 
-// A headline has to clash with the lines that stay, and not with one that's about to be broken up.
-fn Room.next_headline(edit self, in_place_of: Str?) -> Text {
-  staying = @brass.lines.filter_map((owner, line) => if in_place_of == owner {
-    none
-  } else {
-    machine.headline(line)
-  })
+// A headline has to clash with the lines that are in play, and not with a watcher's, or one that's
+// about to be broken up.
+fn Room.next_headline(edit self, now: MonotonicTime, in_place_of: Str?) -> Text {
+  var in_play = List<Text>(), in_use = List<Text>()
+  for owner, line in @brass.lines {
+    if in_place_of == owner { continue }
+    headline = machine.headline(line)
+    if not @is_watching(owner, now) { in_play.push(headline) }
+    in_use.push(headline)
+  }
 
-  headlines.choose(staying, @recent_headlines, edit @rng)
+  headlines.choose(in_play, in_use, @recent_headlines, edit @rng)
 }
 
 pub fn Room.is_at_lever(self, name: Str) -> Bool { @mold.has(name) }
@@ -586,7 +589,7 @@ fn Room.advance(edit self, now: MonotonicTime) -> List<Event> {
   // A cast that panicked would be tried again at every tick, and jam the mold for everyone.
   claim never panics except [Room.move_apprentice, tally, prelude.Slice.sum]
 
-  if @mold.take_due(now) is some(name) { return @cast(name) }
+  if @mold.take_due(now) is some(name) { return @cast(name, now) }
   if not @has(apprentice.name) { return [] }
   match @helper.take_turn(now, edit @rng) {
     :not_yet => []
@@ -619,7 +622,7 @@ fn Room.move_apprentice(edit self, now: MonotonicTime) -> List<Event> {
   }
 }
 
-fn Room.cast(edit self, name: Str) -> List<Event> {
+fn Room.cast(edit self, name: Str, now: MonotonicTime) -> List<Event> {
   require @has(name)
   claim has_taken_back(old @brass, @brass, name)
   claim keeps_other_lines(old @brass, @brass, name)
@@ -642,7 +645,7 @@ fn Room.cast(edit self, name: Str) -> List<Event> {
 
   @recent_headlines.push(stamp.headline)
   if @recent_headlines.size > headlines_remembered { _ = @recent_headlines.remove(0) }
-  headline = @next_headline(in_place_of: name)
+  headline = @next_headline(now, in_place_of: name)
   @brass.close_line(name)
   @brass.open_line(name, headline)
   prove every other: Text {

@@ -259,9 +259,11 @@ test "nobody shares a headline until the editor runs out" {
     == headlines.all.sorted()
 }
 
-// Whether the font has too few letters for all of the room's headlines at once.
-fn Room.has_clash(self) -> Bool {
-  wanted = @brass.lines.values().flat_map(line => line.map(slot => slot.wanted))
+fn Room.has_clash(self) -> Bool { @has_clash_among(@players.keys()) }
+
+// Whether the font has too few letters for all of these players' headlines at once.
+fn Room.has_clash_among(self, names: [Text]) -> Bool {
+  wanted = names.flat_map(name => @brass.line(name).map(slot => slot.wanted))
   wanted.any(letter => wanted.count(it => it == letter) > font.count(it => it == letter))
 }
 
@@ -435,4 +437,56 @@ test "whatever brings a new headline, it nearly always clashes with the one othe
   percents =
     deals.map((cause, clashes) => (copy cause, 100 * clashes.count(it => it) / clashes.size))
   expect percents.filter(((_, percent)) => percent < 97) == []
+}
+
+// These people clocked in a minute before `now`, and have done nothing since.
+fn room_of_watchers(seed: Int, watchers: Int, now: MonotonicTime) -> Room {
+  var room = Room(seed)
+  for number in 0..watchers { _ = room.join("W{number}", now - 60s) }
+  _ = room.tick(now)
+  room
+}
+
+fn Room.has_shared_headline(self) -> Bool {
+  Set.of(@brass.lines.map((_, line) => machine.headline(line))).size < @players.size
+}
+
+test "a lone player's headlines nearly always clash with the apprentice's, watched or not" {
+  (seed, watchers) = (each(0..3), each(0, 5))
+  var now = Clock.monotonic(), room = room_of_watchers(seed, watchers, now)
+  var deals = Map<Text, List<Bool>>()  // whether each one clashed, by who got it
+  _ = room.join("Ann", now)
+  for _ in 0..4000 {
+    now += 4s
+    for move in [Move.set, :pull] {
+      _ = room.play("Ann", move, now) catch _ { [] }
+    }
+
+    if room.tick(now) is [_, :dealt(name)] {
+      deals.get_or_insert(name, []).push(room.has_clash_among(["Ann", "Pip"]))
+      expect not room.has_shared_headline()
+    }
+  }
+
+  for name in ["Ann", "Pip"] {
+    expect deals[name].size >= 100 and 100 * deals[name].count(it => it) / deals[name].size >= 97
+  }
+}
+
+test "among watchers, a newcomer's headline clashes with the apprentice's, and his when he's back" {
+  now = Clock.monotonic()
+  var on_arrival = 0, with_second = 0, on_return = 0
+  for seed in 0..200 {
+    var room = room_of_watchers(seed, 5, now)
+    _ = room.join("Ann", now)
+    on_arrival += Int(room.has_clash_among(["Ann", "Pip"]))
+    expect not room.has_shared_headline()
+    _ = room.join("Bob", now)
+    with_second += Int(room.has_clash_among(["Ann", "Bob"]))
+    _ = room.leave("Bob", now)
+    on_return += Int(room.has_clash_among(["Ann", "Pip"]))
+    expect not room.has_shared_headline()
+  }
+
+  expect on_arrival >= 194 and with_second >= 194 and on_return >= 194
 }
