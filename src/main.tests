@@ -6,6 +6,7 @@ import server/scenarios {
   Reply, checkpoint, close, send_sigterm, wait, write_bytes, write_bytes_until,
 }
 import ./machine { font, letters_of }
+import ./wording
 
 fn with_server(scenario: fn()) {
   scenarios.run(main, settings: ["--listen", "127.0.0.1:8090"], scenario)
@@ -63,6 +64,18 @@ test "a name has to be tidy and free, and a dropped connection frees it" with sc
     close("ann")
     _ = receive("other")
     expect not send("other", "ANN\n").contains("is taken")
+  })
+}
+
+test "a caller can ask for help and quit without clocking in" with scenarios {
+  with_server(() => {
+    _ = join("ann")
+    _ = receive("caller")
+    expect send("caller", "HELP\n") == wording.help + "What's your name?\n"
+    goodbye = write_bytes("caller", " Quit \n", 200ms)
+    expect goodbye.bytes().utf8_lossy() == "You hang up your apron.\n" and goodbye.is_closed()
+    expect receive("ann") == ""
+    expect send("ann", "look\n").contains("  Pip ")
   })
 }
 
