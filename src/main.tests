@@ -79,6 +79,34 @@ test "a caller can ask for help and quit without clocking in" with scenarios {
   })
 }
 
+data Spelling { capitals: [Bool; 4], is_padded: Bool, is_exclaimed: Bool, has_return: Bool }
+
+fn Spelling.of_word(self, word: Str) -> Text {
+  var line: Text = if @is_padded { " \t" } else { "" }
+  for at, letter in word.bytes {
+    line.push(if @capitals[at] { letter.upper_ascii() } else { letter })
+  }
+
+  if @is_exclaimed { line.push('!') }
+  if @is_padded { line.push(' ') }
+  line + if @has_return { "\r\n" } else { "\n" }
+}
+
+test "however a player can spell help and quit, so can a caller with no name" (spelling: Spelling)
+    with scenarios {
+  with_server(() => {
+    _ = join("ann")
+    _ = receive("caller")
+    (help, quit) = (spelling.of_word("help"), spelling.of_word("quit"))
+    expect send("caller", help) == send("ann", help) + "What's your name?\n"
+
+    // Ann's replies would also hold any news of the caller.
+    goodbye = write_bytes("caller", quit, 200ms)
+    expect goodbye.is_closed() and goodbye.bytes().utf8_lossy() == send("ann", quit)
+    expect send("other", help + "helper\n").contains("Morning, Helper.")
+  })
+}
+
 test "of those who ask for one name at once, just one gets it" with scenarios {
   with_server(() => {
     replies = simulate(only: [], () => tasks.map_index(3, i => send("client-{i}", "ann\n")))
