@@ -34,7 +34,8 @@
   of Pip and of the people who are playing. They're neither in use, even by a watcher, nor among the
   last 20 cast, as long as any others are left, and that comes before a clash.
 - A name is a letter and then letters or digits, 12 at most, in any case. Pip's name is reserved.
-  At the name prompt, `help` and `quit` are names like any other.
+  At the name prompt, `help` and `quit` work as they do in the room, which hears of neither. Any
+  other command's word, such as `look`, is a name.
 - `set` leaves a gap where a letter can't be had. It also moves a letter that's in the wrong slot of
   the same line.
 - A letter that `set` could get can't be pinched, and a player can pinch once in two seconds.

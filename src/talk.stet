@@ -21,9 +21,11 @@ pub const options: listener.Options = listener.Options {
 const greeting = """
   WHO TOOK MY B
   The composing room of the Morning Bugle. One machine, too few letters.
-  What's your name?
 
   """
+
+const name_prompt = "What's your name?\n"
+const farewell = "You hang up your apron.\n"
 
 // However the connection ends, even in a panic, its Member is dropped and the player leaves.
 unique type Member { name: Text } cleanup leave(name)
@@ -33,16 +35,25 @@ fn leave(name: Str) {
 }
 
 pub fn handle_connection(edit connection: listener.Connection) {
-  connection.send(greeting)
-  member = clock_in(edit connection)
+  connection.send(greeting + name_prompt)
+  member = clock_in(edit connection) else return connection.send(farewell)
   connection.idle_timeout = forever  // A player may only watch. TCP keepalive drops a dead one.
   play(edit connection, member.name)
 }
 
-fn clock_in(edit connection: listener.Connection) -> Member {
+// Returns none if the caller quits instead.
+fn clock_in(edit connection: listener.Connection) -> Member? {
   loop {
     connection.mark_idle()
-    name = commands.parse_name(connection.read_line(max_line_size)) else {
+    line = copy connection.read_line(max_line_size)
+    command = commands.parse(line)
+    if command == :quit { return none }
+    if command == :help {
+      connection.send(wording.help + name_prompt)
+      continue
+    }
+
+    name = commands.parse_name(line) else {
       connection.send("A name is a letter, then letters or digits, {max_name_size} at most.\n")
       continue
     }
@@ -92,7 +103,7 @@ fn play(edit connection: listener.Connection, name: Str) {
         connection.send("You'll see the cloth in {chosen.name} text.\n")
       }
       :help => connection.send(wording.help)
-      :quit => return connection.send("You hang up your apron.\n")
+      :quit => return connection.send(farewell)
     }
   }
 }
