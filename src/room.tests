@@ -30,6 +30,26 @@ test "MAYOR OPENS BRIDGE becomes MAYOR OPENS FRIDGE" {
   expect room.thieves("Ann") == ["Bob"]
 }
 
+test "MAYOR OPENS FRIDGE becomes MAYOR OPENS FRINGE, and not FRIZGE" {
+  var room = bridge_and_bear()
+  now = Clock.monotonic()
+  _ = room.pinch("Bob", 'B', none, now)
+
+  // Cy takes all but an N and a Z, and still wants a D.
+  var hoard = copy room.brass.spares
+  for letter in machine.letters_of("NZ") {
+    _ = hoard.remove(hoard.find(letter) else panic("it's spare"))
+  }
+
+  room.seat("Cy", "{machine.spaced(hoard)} D", now)
+  room.brass.set("Cy")
+  expect room.brass.spares.sorted() == ['N', 'Z']
+
+  room.rng = random.new(each(0..8))
+  _ = room.pinch("Cy", 'D', "Ann", now)
+  expect room.reads("Ann") == "MAYOR OPENS FRINGE"
+}
+
 test "pinching a letter back clears the thief, and returns the spare" {
   var room = bridge_and_bear()
   _ = room.pinch("Bob", 'B', none, Clock.monotonic())

@@ -17,6 +17,26 @@ test "a real word beats a readable one, which beats anything else" (seed: u8) {
   expect choose_spare(line, 10, [], edit rng) is none
 }
 
+test "the machine makes an everyday word, and not nonsense" (seed: u8) {
+  var rng = random.new(seed)
+  for (word, at, letter) in [
+    ("CUTS", 0, 'P'),
+    ("FRIDGE", 3, 'N'),
+    ("TAKES", 2, 'X'),
+    ("FILES", 3, 'M'),
+    ("PARTY", 4, 'S'),
+    ("BULL", 3, 'K'),
+    ("BANS", 2, 'S'),
+    ("BRAVE", 4, 'O'),
+    ("SAVES", 2, 'F'),
+    ("WEDS", 0, 'F'),
+  ] {
+    line = set_line(word)
+    spare = choose_spare(line, at, letters_of("Z{letter}"), edit rng) else panic("there are spares")
+    expect Char(spare) == letter and makes_word(line, at, spare)
+  }
+}
+
 test "a word with another gap in it isn't real" {
   var line = set_line("MAYOR OPENS BRIDGE")
   line[11].held = none
