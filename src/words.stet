@@ -2,7 +2,7 @@
 import random
 import ./machine { Letter, Slot }
 
-// The words of the headlines, and real words that are a letter away from them.
+// The words of the headlines, and real words that are a letter or two away from them.
 const word_list: [u8] = embed "words.txt"
 const dictionary: Set<List<u8>> = Set.of(word_list.words().map(word => copy word))
 
