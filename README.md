@@ -83,7 +83,12 @@ The cloth:
 
 The room:
 - After every change, the players and the lines belong to the same people, and so do the outboxes,
-  but for Pip. He is there if and only if exactly one other player is.
+  but for Pip.
+- A person's 60 seconds of playing start again when they clock in or a move of theirs is carried
+  out, and at no other time.
+- After each arrival, departure, move that's carried out and tick of the clock, Pip is there if and
+  only if some person is and at most one is playing. That assumes that the clock never runs backward.
+- Calling him in or sending him out changes nobody else's line, score or order at the lever.
 - A departure, a player's move and a cast can't panic, unless a count overflows, memory runs out or
   the library's `Table` is at fault. A change that did panic would be dropped whole.
 
@@ -106,5 +111,7 @@ words and pictures that a player is sent, apart from the news of a pinch.
 - That a pinch favors the slot where a real word results, how a headline is split into words, and
   what's in the word list.
 - Which headlines are dealt, that they nearly always clash, and that each can be set from the font.
-- That the clock ticks on time, the wait that's announced at a pull, the scores, and how Pip plays.
+- That the clock ticks on time, the wait that's announced at a pull, and the scores.
+- How Pip plays and naps, that his coming and going are announced, and who `look` shows as watching.
+- `help` and `quit` at the name prompt.
 - A full room of 250, on real sockets.

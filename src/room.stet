@@ -94,6 +94,11 @@ pub type Room {
     }
   }
 
+  // Only a move of their own keeps a person playing.
+  claim every method except [join, leave, seat, unseat, play] {
+    keeps_other_times(old @players, @players, apprentice.name)
+  }
+
 pub fn Room.new(seed: i128) -> Room {
   claim result.players.is_empty()
 
@@ -114,7 +119,7 @@ fn Room.people_playing(self, now: MonotonicTime) -> Int {
 
 pub fn Room.join(edit self, name: Str, now: MonotonicTime) -> List<Event> {
   require not @has(name) and name != apprentice.name
-  claim @has(name) and @brass.lines.has(name)
+  claim @has(name) and @brass.lines.has(name) and @players[name].last_played == now
   claim has_company(@players, now)
   claim keeps_the_others(old @players, @players, name)
   claim keeps_other_lines(old @brass, @brass, name)
@@ -174,10 +179,30 @@ pub spec fn has_company(players: Map<Text, Player>, now: MonotonicTime) -> Bool 
     == (playing <= 1 and any name, _ in players { name != apprentice.name })
 }
 
+// If the apprentice was where he should be at any earlier time, he is now.
+pub spec fn keeps_company(
+  before: Map<Text, Player>,
+  after: Map<Text, Player>,
+  now: MonotonicTime,
+) -> Bool {
+  every earlier: MonotonicTime {
+    if earlier <= now and has_company(before, earlier) { has_company(after, now) }
+  }
+}
+
 // Nobody has come, gone or changed but `name` and the apprentice.
 spec fn keeps_the_others(before: Map<Text, Player>, after: Map<Text, Player>, name: Str) -> Bool {
   every other: Text {
     other == name or other == apprentice.name or after.get(other) == before.get(other)
+  }
+}
+
+// Everyone but `name` and the apprentice last played when they had before.
+spec fn keeps_other_times(before: Map<Text, Player>, after: Map<Text, Player>, name: Str) -> Bool {
+  every other: Text {
+    other == name
+      or other == apprentice.name
+      or after.get(other)?.last_played == before.get(other)?.last_played
   }
 }
 
@@ -194,6 +219,13 @@ spec fn keeps_the_queue(before: Room, after: Room) -> Bool {
     and after.mold.last_cast == before.mold.last_cast
 }
 
+// The same, once the owner's line has gone to the back of the queue.
+spec fn extends_the_queue(before: Room, after: Room, owner: Text, now: MonotonicTime) -> Bool {
+  queue = before.mold.queue + [Pull { owner, at: now }]
+  after.mold.queue == queue.filter(pull => after.players.has(pull.owner))
+    and after.mold.last_cast == before.mold.last_cast
+}
+
 // A departure may send the apprentice away too, and so thin the queue twice.
 proof fn queue_is_kept_twice(queue: [Pull], between: Map<Text, Player>, after: Map<Text, Player>) {
   require every pull in queue { between.has(pull.owner) or not after.has(pull.owner) }
@@ -204,7 +236,15 @@ proof fn queue_is_kept_twice(queue: [Pull], between: Map<Text, Player>, after: M
 // Calls the apprentice in or sends him away.
 fn Room.staff(edit self, now: MonotonicTime) -> List<Event> {
   claim every event in result { event is :arrived(_) | :left(_) }
+  claim has_company(@players, now)
+
+  // His coming or going changes nobody else's line, or their order at the lever.
+  claim keeps_the_others(old @players, @players, apprentice.name)
+  claim keeps_other_lines(old @brass, @brass, apprentice.name)
   claim keeps_the_queue(old self, self)
+
+  // If he neither comes nor goes, nothing changes at all.
+  claim if @has(apprentice.name) == (old self).has(apprentice.name) { identical(self, old self) }
 
   is_here = @has(apprentice.name)
   is_wanted = @players.size > Int(is_here) and @people_playing(now) <= 1
@@ -266,8 +306,17 @@ pub fn Room.play(edit self, name: Str, move: Move, now: MonotonicTime) -> List<E
   }
 
   claim if succeeds { stamps_in(result).is_empty() }
-  claim if succeeds { has_company(@players, now) }
   claim blames_only(name, old self, self)
+  claim move is :pinch(_, _) or keeps_other_lines(old @brass, @brass, name)
+  claim keeps_the_queue(old self, self) or extends_the_queue(old self, self, name, now)
+
+  // A move counts as playing only if it's carried out, and only for the one who made it.
+  claim keeps_other_times(old @players, @players, name)
+  claim if succeeds {
+    @players[name].last_played == now and has_company(@players, now)
+  } else {
+    identical(@players, old @players)
+  }
 
   @helper.wake()
   events = @carry_out(name, move, now)
@@ -561,12 +610,19 @@ pub fn Room.tick(edit self, now: MonotonicTime) -> List<Event> {
     stamps_in(result).is_empty()
   }
 
-  claim has_company(@players, now)
+  claim moves_the_queue(old self, self, now)
+  claim keeps_company(old @players, @players, now)
+  claim if not (old self).has(apprentice.name) and not is_cast_due(old self, now) {
+    keeps_other_lines(old @brass, @brass, apprentice.name)
+  }
+
   claim blames_only(apprentice.name, old self, self)
   claim never panics except [Room.move_apprentice, tally, prelude.Slice.sum]
 
   events = @advance(now)
-  events + @staff(now)
+
+  // Time only turns players into watchers, so it never sends him out.
+  if @has(apprentice.name) { events } else { events + @staff(now) }
 }
 
 // Casts the line that's next if its time has come, and otherwise lets the apprentice have a turn.
@@ -578,12 +634,8 @@ fn Room.advance(edit self, now: MonotonicTime) -> List<Event> {
     stamps_in(result).is_empty()
   }
 
-  claim if is_cast_due(old self, now) {
-    @mold.queue == (old @mold).queue[1..] and @mold.last_cast == now
-  } else {
-    @mold == old @mold or mold.has_joined(old @mold, @mold, apprentice.name, now)
-  }
-
+  claim moves_the_queue(old self, self, now)
+  claim has_company(@players, now) == has_company(old @players, now)
   claim blames_only(apprentice.name, old self, self)
 
   // A cast that panicked would be tried again at every tick, and jam the mold for everyone.
@@ -603,6 +655,15 @@ pub spec fn is_cast_due(room: Room, now: MonotonicTime) -> Bool {
   room.mold.queue.first() is some(first)
     and now >= first.at + 6s
     and now >= room.mold.last_cast + 1s
+}
+
+// A line that's due has left the queue. If none was, only the apprentice's may have joined it.
+spec fn moves_the_queue(before: Room, after: Room, now: MonotonicTime) -> Bool {
+  if is_cast_due(before, now) {
+    after.mold.queue == before.mold.queue[1..] and after.mold.last_cast == now
+  } else {
+    after.mold == before.mold or mold.has_joined(before.mold, after.mold, apprentice.name, now)
+  }
 }
 
 // The stamp is of the first line in the queue, as it stood. Its letters have gone back, and no
