@@ -1,20 +1,8 @@
 # Notes
 
 ## Open questions
-- **Should the cloth outlast the server?** The spec speaks of "the morning's disasters" and never of
-  saving. So one run of the server is one morning, and a restart begins with a blank bolt. Until
-  then the cloth stays in memory, and grows by about 20 MB a day if a line is cast every second.
-- **Should a crowd get more brass?** The spec has one machine with too few letters, so the supply is
-  fixed. It suits one to five players. A larger crowd can play, but mostly has gaps.
-- **Will strangers be able to reach the server?** Nothing limits a player's pace or idleness. One
-  machine on the local network can take all 250 places and keep them. One that comes and goes
-  thousands of times floods the room with news, and a player on a slow link is dropped for falling
-  behind. A limit for each address would stop both, but could also turn away a party that shares one.
 - **Should a refused move wake Pip?** It doesn't count as playing, but "anybody's move wakes him".
   Today a refused `set`, `pinch` or `pull` wakes him and puts off his nap, as it always has.
-- **Should the machine know every real word?** Its list is made by hand, and has gaps: it lacks PUTS
-  (from CUTS), and most words that are two pinches away, such as FRINGE. So it may drop in a Z where
-  an N was to be had. A full dictionary would find those, but also rude and obscure ones.
 
 ## Rules that must always hold
 1. Every brass letter is in exactly one place: the machine, or one slot of one line.
@@ -41,7 +29,6 @@
 - A letter that `set` could get can't be pinched, and a player can pinch once in two seconds.
 - A pinch that names nobody favors a line at the lever, and then a slot where a real word results.
   A wrong letter that it pushes out of the thief's own line counts as a spare.
-- A real word is one in src/words.txt, which has the headlines' words and their near neighbors.
 - A victim hears of a pinch at once, but isn't told the thief's name until the cast.
 - The blame for a slot stays with whoever took its right letter, until it's put right. A gap that
   nobody caused is the owner's fault. A thief who has left is marked "since fled".

@@ -44,6 +44,16 @@ Every cast is stamped on the cloth. Without its dyes, a panel looks like this:
     |= Blame Bob, who took the B.                                         =|
     |:/\/\/\/\/\/\/\/\/\/\/\/\/\/\/\/\/\/\/\/\/\/\/\/\/\/\/\/\/\/\/\/\/\/\:|
 
+## Limits
+- The server is for people who trust each other, and shouldn't be opened to strangers. It has no
+  limit for each address, so one machine can take all 250 places or flood the room with news.
+- One run of the server is one morning, and begins with a blank cloth. The cloth stays in memory,
+  and grows by about 20 MB a day if a line is cast every second.
+- A crowd gets no more brass. There are 73 letters and one B, which suits one to five players.
+- Someone who only watches isn't company, so they don't keep Pip away.
+- The word list, src/words.txt, is handmade, so that nothing rude is favored. It has the headlines'
+  words and their near neighbors. A word that it lacks isn't a real word to the machine.
+
 ## What's proved
 The brass:
 - Every brass letter is in exactly one place: for each letter, those in the machine and those in
