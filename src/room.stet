@@ -335,6 +335,7 @@ fn Room.carry_out(edit self, name: Str, move: Move, now: MonotonicTime) -> List<
 
   claim if succeeds { stamps_in(result).is_empty() }
   claim blames_only(name, old self, self)
+  claim move is :pinch(_, _) or keeps_other_lines(old @brass, @brass, name)
   claim @mold == old @mold or mold.has_joined(old @mold, @mold, name, now)
 
   match move {
