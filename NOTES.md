@@ -1,12 +1,11 @@
 # Notes
 
 ## Open questions
-- **Should a refused move wake Pip?** It doesn't count as playing, but "anybody's move wakes him".
-  Today a refused `set`, `pinch` or `pull` wakes him and puts off his nap, as it always has.
+None.
 
 ## Rules that must always hold
 1. Every brass letter is in exactly one place: the machine, or one slot of one line.
-2. When I cast my line or leave, however I leave, all its letters go back in the machine.
+2. When I cast my line, or leave my stool or the room in any way, all its letters go back in the machine.
 3. A cast line never changes, and a latecomer reads the same cloth as those who were there.
 4. Nobody can pinch a letter that they don't need. The gap gets a spare if the machine has any, and
    one that makes a real word if any does.
@@ -16,6 +15,10 @@
 7. Any headline that I'm handed can be set, if I can get the letters from the others.
 8. At the lever I wait six seconds, and about a second at most for each line that's ahead of mine.
 9. Pip's coming or going changes nobody else's line or order at the lever.
+10. At most three people have lines, and no stool is free while anyone waits.
+11. Nobody behind me on the bench gets a stool before I do. Once I'm first I wait 100 seconds at most,
+    whatever the others do.
+12. However people change places, a line that I've pulled is cast unless I leave the room.
 
 ## Other rules
 - The morning's first player gets MAYOR OPENS BRIDGE. Later headlines are chosen to clash with those
@@ -31,16 +34,28 @@
   A wrong letter that it pushes out of the thief's own line counts as a spare.
 - A victim hears of a pinch at once, but isn't told the thief's name until the cast.
 - The blame for a slot stays with whoever took its right letter, until it's put right. A gap that
-  nobody caused is the owner's fault. A thief who has left is marked "since fled".
+  nobody caused is the owner's fault. A thief who has left the room is marked "since fled".
 - A line with gaps can be cast, but an empty one can't. Casts are a second apart, in the order pulled.
 - A player who leaves with the lever down casts nothing. The lines behind move up, so one may be cast
   sooner than was announced, but never in under six seconds.
-- A player's score leaves with them.
-- In `look`, a watcher's row ends with ", watching". Pip's never does, even while he naps.
+- A person keeps their name, score and blame in any place, and their score leaves the room with them.
+- Off a stool, a person hears all the news, but gets no hints to set or pinch. A refused move tells
+  them their number on the bench, or to type `sit`, and so does the end of `look`.
+- The room hears who leaves a stool, and who takes one from the bench or the gallery. It doesn't hear
+  of a move between those two. Someone with no line isn't said to tip one back.
+- A person is told their number when they join the bench and whenever it changes. Someone who is sent
+  to the gallery is told why, and to type `sit`.
+- A stool counts as free only once it's been given up. So a watcher makes way, and the editor pulls,
+  even if another line is about to be cast. Both stop as soon as the bench is empty.
+- Of two who have watched, or had their headlines, for just as long, the one who clocked in first goes
+  first. A headline's 90 seconds run from when it was handed out, even if nobody was waiting then.
+- `look` lists the lines, then the bench in order, then the gallery by name. The row of a watcher on a
+  stool ends with ", watching". No other does, nor Pip's, even while he naps.
 - When the clock makes Pip due, he comes within a second. When a watcher's move makes two playing, the
   move is carried out first and he's then sent out. A line that he had pulled isn't cast.
 - The hint that follows such a move allows for the letters that he has given back.
 - Pip naps about 90 seconds after his arrival or the last person's move, whichever is later.
-  Anybody's move wakes him. Clocking in doesn't, and a newcomer isn't told that he's already there.
+  Anybody's `set`, `pinch` or `pull` wakes him, from any place, even if it's refused. Clocking in,
+  `sit`, `stand` and the editor's pull don't. A newcomer isn't told that he's already there.
 - The server takes 250 connections. It drops one that's silent for five minutes before giving a name,
   sends a line over 256 bytes, reads nothing of a backlog for a minute, or falls 1,000 messages behind.
