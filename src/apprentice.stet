@@ -38,7 +38,7 @@ pub fn choose_move(room: Room, roll: Int) -> Move? {
 
   // He likes to wait for the worst moment, but misses it often enough to leave the player hope.
   at_lever = loot_from(room, room.mold.queue.map(pull => copy pull.owner))
-  people = room.players.keys().filter(person => person != name)
+  people = room.brass.lines.keys().filter(person => person != name)
   (loot, pinch_chance) = if at_lever.is_empty() {
     (loot_from(room, people), 25)
   } else {

@@ -27,3 +27,9 @@ test "a crowd that has every headline is handed one again" {
   var rng = random.new(1)
   expect all.has(choose(all, all, [], edit rng))
 }
+
+test "no headline is handed out twice until the editor runs out" {
+  var rng = random.new(each(0..4)), in_use = List<Text>()
+  for _ in all { in_use.push(choose(in_use, in_use, [], edit rng)) }
+  expect in_use.sorted() == all.sorted()
+}

@@ -180,10 +180,12 @@ test "of those who grab one B at once, just one ends up with it" with scenarios 
   with_server(() => {
     _ = send("ann", "ann\nset\n")
     thieves = ["bob", "cy", "di"]
-    for name in thieves { join_needing_b(name) }
+    for name in thieves[..2] { join_needing_b(name) }
+    _ = join("di")
     replies = simulate(only: [], () => tasks.map(thieves, name => send(name, "pinch B from ann\n")))
     expect replies.count(reply => reply.contains("You palm Ann's B.")) == 1
-    expect replies.count(reply => reply.contains("Ann has no B.")) == 2
+    expect replies.count(reply => reply.contains("Ann has no B.")) == 1
+    expect replies[2] == on_bench(1)
     _ = receive("ann")
     expect send("ann", "who B\n").count(" has 1 in ") == 1
   })
@@ -248,8 +250,7 @@ test "a player who stops reading holds nobody up, and is dropped in the end" wit
 
 test "a player may only watch, but a caller with no name has five minutes" with scenarios {
   with_server(() => {
-    _ = send("ann", "ann\nset\n")
-    _ = send("bob", "bob\nwho ")                 // He's called away in the middle of a line.
+    _ = send("ann", "ann\nset\nwho ")            // She's called away in the middle of a line.
     for name in ["di", "ed"] { _ = join(name) }  // These two keep the apprentice off Ann's line.
     expect receive("nobody").contains("What's your name?")
     _ = keep_playing(["di", "ed"], 299s)
@@ -258,10 +259,11 @@ test "a player may only watch, but a caller with no name has five minutes" with 
     expect write_bytes("nobody", "", 200ms).is_closed()
 
     _ = keep_playing(["di", "ed"], 3h)
-    expect receive("bob") == "Di clocks in.\nEd clocks in.\n"
-    expect send("bob", "B\n") == "B? Ann has 1 in MAYOR OPENS BRIDGE. The machine has none.\n"
+    expect receive("ann")
+      == "Di clocks in.\nPip is sent out for buns, and made to empty his pockets first.\nEd clocks in.\n"
+    expect send("ann", "B\n") == "B? You have 1 in MAYOR OPENS BRIDGE. The machine has none.\n"
     _ = join("cy")
-    expect receive("ann").ends_with("Cy clocks in.\n")
+    expect receive("ann").starts_with("Cy clocks in.\n")
   })
 }
 
@@ -384,7 +386,6 @@ test "the server's clock casts a line six seconds after the pull" with scenarios
 test "visitors who pull and leave don't hold up the next line" with scenarios {
   with_server(() => {
     _ = send("ann", "ann\nset\n")
-    _ = join("bob")
 
     // Each visitor pulls behind the one before, who then leaves.
     _ = send("v0", "v0\nset\npull\n")
@@ -394,6 +395,7 @@ test "visitors who pull and leave don't hold up the next line" with scenarios {
     }
 
     expect send("ann", "pull\n").contains("The lead is ready in 7 seconds.")
+    _ = join("bob")  // He keeps the apprentice off Ann's line.
     _ = send("v40", "quit\n")
     wait(7s)
     expect receive("ann").contains("Ann casts: MAYOR OPENS BRIDGE")
@@ -402,10 +404,9 @@ test "visitors who pull and leave don't hold up the next line" with scenarios {
 
 test "the whole font comes back when everyone pinches, pulls and leaves at once" with scenarios {
   with_server(() => {
-    _ = join("watcher")
-    _ = join("other")
     names = ["ann", "bob", "cy", "di"]
     for name in names { _ = send(name, "{name}\nset\n") }
+    _ = join("watcher")
     grab = "BEARSTONMG".bytes.map(letter => "pinch {Char(letter)}\n").join("")
     simulate(only: [], () => {
       _ = tasks.map(names, name => {
@@ -521,5 +522,54 @@ test "one watcher's move wakes the apprentice, and a second's sends him out" wit
     wait(5s)
     expect not (heard + receive("bob")).contains("sent out")
     expect send("ann", "set\n").contains("Pip is sent out for buns")
+  })
+}
+
+// Five people clock in, and have read all the news of it.
+fn join_five() {
+  names = ["ann", "bob", "cy", "di", "ed"]
+  for name in names { _ = join(name) }
+  for name in names { _ = receive(name) }
+}
+
+// The rows of people in the reply to a `look`.
+fn rows_in(seen: Str) -> List<Text> {
+  seen.lines().filter(row => row.starts_with("  ") and row.contains(" blamed")).map(row => copy row)
+}
+
+fn on_bench(number: Int) -> Text { "You're No. {number} on the bench, waiting for a stool.\n" }
+
+test "three people get stools, and the rest wait on the bench" with scenarios {
+  with_server(() => {
+    for name in ["ann", "bob", "cy"] { expect join(name).contains("hands you a headline") }
+    for at, name in ["di", "ed"] { expect join(name).ends_with(wording.help + on_bench(at + 1)) }
+    expect receive("di") == "Ed clocks in.\n"
+    for move in ["set\n", "pinch B\n", "pull\n"] { expect send("di", move) == on_bench(1) }
+    expect send("di", "who B\n") == "B? The machine has 1.\n"
+    expect send("di", "cloth\n").contains("the cloth is still blank")
+
+    seen = send("di", "look\n")
+    rows = rows_in(seen)
+    expect rows[..3].map(row => row.words().list()[0]).sorted() == ["Ann", "Bob", "Cy"]
+    expect rows[3..] == [
+      "  Di           (bench 1)                0 clean, 0 spoiled, 0 blamed",
+      "  Ed           (bench 2)                0 clean, 0 spoiled, 0 blamed",
+    ]
+    expect not seen.contains("Wanted:") and seen.ends_with(on_bench(1))
+  })
+}
+
+test "a dropped connection's stool is taken at once, and only a line is tipped back"
+    with scenarios {
+  with_server(() => {
+    join_five()
+    close("bob")
+    news = "Bob clocks out, and tips a line back into the machine.\n"
+    expect write_bytes("di", "", 1ms)
+      .bytes()
+      .starts_with(news + "You climb onto a stool.\nThe editor hands you a headline: ")
+    expect receive("ed") == news + "Di climbs onto a stool.\nYou shuffle along. " + on_bench(1)
+    _ = send("ed", "quit\n")
+    expect receive("ann") == news + "Di climbs onto a stool.\nEd clocks out.\n"
   })
 }

@@ -1,4 +1,6 @@
 // The rules of the composing room. They use no ports, and report what happened as events.
+part places
+
 import random
 import ./apprentice { Apprentice }
 import ./cloth { Culprit, Stamp }
@@ -10,7 +12,7 @@ import ./words
 // The brass is hot. This also gives a victim time to read what has happened.
 const time_between_pinches = 2s
 
-// A person is playing for this long after they clock in or make a move, and is then only watching.
+// A person is playing for this long after they take a stool or make a move, and then only watching.
 const time_until_watching = 60s
 
 // The editor doesn't hand out a headline again until this many others have been cast.
@@ -21,6 +23,10 @@ pub type Move = set | pinch(letter: Letter, from: Text?) | pull
 pub type Event =
   | arrived(name: Text)
   | left(name: Text)
+  | left_without_line(name: Text)
+  | went_to(name: Text, place: Place)
+  | moved_up(names: List<Text>, first_number: Int)
+  | took_stool(name: Text)
   | dealt(name: Text)
   | was_set(name: Text)
   | pinched(thief: Text, victim: Text, letter: Letter, leaves: Text)
@@ -31,9 +37,10 @@ pub type Event =
 // Every line that a report of the event would show is there to be read.
 pub spec fn names_only_players(event: Event, room: Room) -> Bool {
   match event {
-    :dealt(name) | :was_set(name) | :pulled(name, _) => room.players.has(name)
-    :pinched(thief, _, _, _) => room.players.has(thief)
-    :arrived(_) | :left(_) | :cast(_) | :dozed_off => true
+    :dealt(name) | :was_set(name) | :pulled(name, _) => room.brass.lines.has(name)
+    :pinched(thief, _, _, _) => room.brass.lines.has(thief)
+    :arrived(_) | :left(_) | :left_without_line(_) | :cast(_) | :dozed_off => true
+    :went_to(_, _) | :moved_up(_, _) | :took_stool(_) => true
   }
 }
 
@@ -49,30 +56,50 @@ pub type Refusal =
   | hot_fingers
   | hands_on_lever
   | nothing_set
+  | wrong_place(Place)
 
 pub data Player {
   badge: Int,
-  last_played: MonotonicTime,
+  dealt_at: MonotonicTime? = none,  // when they were handed the headline that they have, if any
+  last_played: MonotonicTime = MonotonicTime.distant_past(),
   next_pinch: MonotonicTime = MonotonicTime.distant_past(),
   clean: Int = 0,
   spoiled: Int = 0,
   blamed: Int = 0,  // how many of their colleagues' lines they've spoiled
 }
 
+// A new line starts both the headline's time and the player's.
+fn Player.take_up_line(edit self, now: MonotonicTime) {
+  @dealt_at = now
+  @last_played = now
+}
+
 pub type Room {
   pub readonly brass: Machine,
   pub readonly players: Map<Text, Player> = Map(),
+  pub readonly bench: List<Text> = [],  // in the order in which they'll get stools
   pub readonly mold: Mold = Mold(),
   helper: Apprentice = Apprentice(),
   recent_headlines: List<Text> = [],
   badges_issued: Int = 0,
   rng: random.Rng,
 }
-  // Every player has a line, and every line has a player.
-  claim every name: Text { @players.has(name) == @brass.lines.has(name) }
+  // Every line has a player, and a player has one just when they have a headline.
+  claim every name: Text {
+    @brass.lines.has(name) == (@players.get(name)?.dealt_at is not none)
+  }
+  claim @players.has(apprentice.name) == @brass.lines.has(apprentice.name)
 
-  // Only a player's line can be waiting for the mold.
-  claim every pull in @mold.queue { @players.has(pull.owner) }
+  // At most three people have lines, and no stool is free while anyone waits.
+  claim @brass.lines.size - Int(@brass.lines.has(apprentice.name)) <= 3
+  claim @bench.is_empty() or @brass.lines.size - Int(@brass.lines.has(apprentice.name)) == 3
+
+  // Whoever is on the bench is in the room, has no line, and has just one number.
+  claim every name in @bench { @players.has(name) and not @brass.lines.has(name) }
+  claim every name: Text { @bench.count(other => other == name) <= 1 }
+
+  // Only a line that's still there can be waiting for the mold.
+  claim every pull in @mold.queue { @brass.lines.has(pull.owner) }
 
   // Every badge that's worn, or that marks a slot, has been issued. So the next is a new one.
   claim every _, player in @players { player.badge <= @badges_issued }
@@ -88,14 +115,14 @@ pub type Room {
   }
 
   // No move, and no tick of the clock, brings anyone in or sends them away, but for the apprentice.
-  claim every method except [join, leave, seat, unseat] {
+  claim every method except [join, leave, seat] {
     every name: Text {
       name == apprentice.name or @players.get(name)?.badge == (old @players).get(name)?.badge
     }
   }
 
   // Only a move of their own keeps a person playing.
-  claim every method except [join, leave, seat, unseat, play] {
+  claim every method except [join, leave, seat, find_place, vacate_stool, play] {
     keeps_other_times(old @players, @players, apprentice.name)
   }
 
@@ -107,19 +134,31 @@ pub fn Room.new(seed: i128) -> Room {
 
 pub fn Room.has(self, name: Str) -> Bool { @players.has(name) }
 
+pub fn Room.has_line(self, name: Str) -> Bool { @brass.lines.has(name) }
+
+// Only a person on a stool can be playing.
+fn Room.is_playing(self, name: Str, now: MonotonicTime) -> Bool {
+  require @has(name)
+
+  player = @players[name]
+  name != apprentice.name
+    and player.dealt_at is not none
+    and now < player.last_played + time_until_watching
+}
+
 pub fn Room.is_watching(self, name: Str, now: MonotonicTime) -> Bool {
   require @has(name)
 
-  name != apprentice.name and now >= @players[name].last_played + time_until_watching
+  name != apprentice.name and not @is_playing(name, now)
 }
 
 fn Room.people_playing(self, now: MonotonicTime) -> Int {
-  @players.count((name, _) => name != apprentice.name and not @is_watching(name, now))
+  @players.count((name, _) => @is_playing(name, now))
 }
 
 pub fn Room.join(edit self, name: Str, now: MonotonicTime) -> List<Event> {
   require not @has(name) and name != apprentice.name
-  claim @has(name) and @brass.lines.has(name) and @players[name].last_played == now
+  claim @has(name) and (not @has_line(name) or @players[name].last_played == now)
   claim has_company(@players, now)
   claim keeps_the_others(old @players, @players, name)
   claim keeps_other_lines(old @brass, @brass, name)
@@ -132,15 +171,10 @@ pub fn Room.join(edit self, name: Str, now: MonotonicTime) -> List<Event> {
     every slot in line { slot.thief?.badge != @players[name].badge }
   }
 
-  // If someone is playing already, the newcomer takes the apprentice's place.
-  headline: Text = if @badges_issued == 0 {
-    headlines.lead_story
-  } else {
-    @next_headline(now, in_place_of: if @people_playing(now) > 0 { apprentice.name } else { none })
-  }
-
-  @seat(name, headline, now)
-  [Event.arrived(name)] + @staff(now) + [Event.dealt(name)]
+  tally(edit @badges_issued)
+  @players[name] = Player { badge: @badges_issued }
+  placed = @find_place(name, now)
+  [Event.arrived(name)] + @staff(now) + placed
 }
 
 pub fn Room.leave(edit self, name: Str, now: MonotonicTime) -> List<Event> {
@@ -154,13 +188,14 @@ pub fn Room.leave(edit self, name: Str, now: MonotonicTime) -> List<Event> {
   claim every event in result { names_only_players(event, self) }
   claim stamps_in(result).is_empty()
 
-  @unseat(name)
-  spec between = self
-  prove every pull in (old @mold).queue { pull.owner == name or between.players.has(pull.owner) }
-  events = [Event.left(name)] + @staff(now)
-  prove not @players.has(name)
-  proof queue_is_kept_twice((old @mold).queue, between.players, @players)
-  events
+  events = if @has_line(name) {
+    [Event.left(name)] + @vacate_stool(name, now)
+  } else {
+    [Event.left_without_line(name)] + @leave_bench(name)
+  }
+
+  @players.swap_remove(name)
+  events + @staff(now)
 }
 
 // The machine has all the spares that it had before, and every letter that was in the owner's line.
@@ -173,8 +208,10 @@ pub spec fn has_taken_back(before: Machine, after: Machine, owner: Str) -> Bool 
 
 // The apprentice is there when, and only when, some person is and at most one is playing.
 pub spec fn has_company(players: Map<Text, Player>, now: MonotonicTime) -> Bool {
-  playing =
-    players.count((name, player) => name != apprentice.name and now < player.last_played + 60s)
+  playing = players.count((name, player) => {
+    name != apprentice.name and player.dealt_at is not none and now < player.last_played + 60s
+  })
+
   players.has(apprentice.name)
     == (playing <= 1 and any name, _ in players { name != apprentice.name })
 }
@@ -226,13 +263,6 @@ spec fn extends_the_queue(before: Room, after: Room, owner: Text, now: Monotonic
     and after.mold.last_cast == before.mold.last_cast
 }
 
-// A departure may send the apprentice away too, and so thin the queue twice.
-proof fn queue_is_kept_twice(queue: [Pull], between: Map<Text, Player>, after: Map<Text, Player>) {
-  require every pull in queue { between.has(pull.owner) or not after.has(pull.owner) }
-  claim queue.filter(pull => between.has(pull.owner)).filter(pull => after.has(pull.owner))
-    == queue.filter(pull => after.has(pull.owner))
-}
-
 // Calls the apprentice in or sends him away.
 fn Room.staff(edit self, now: MonotonicTime) -> List<Event> {
   claim every event in result { event is :arrived(_) | :left(_) }
@@ -250,29 +280,23 @@ fn Room.staff(edit self, now: MonotonicTime) -> List<Event> {
   is_wanted = @players.size > Int(is_here) and @people_playing(now) <= 1
   if is_here == is_wanted { return [] }
   if is_here {
-    @unseat(apprentice.name)
+    @mold.withdraw(apprentice.name)
+    @players.swap_remove(apprentice.name)
+    @brass.close_line(apprentice.name)
     return [:left(apprentice.name)]
   }
 
-  @seat(apprentice.name, @next_headline(now, in_place_of: none), now)
+  @seat(apprentice.name, @next_headline(now, in_place_of: []), now)
   @helper = Apprentice()
   [:arrived(apprentice.name)]
 }
 
-fn Room.unseat(edit self, name: Str) {
-  require @has(name)
-  claim keeps_the_queue(old self, self)
-
-  @mold.withdraw(name)
-  @players.swap_remove(name)
-  @brass.close_line(name)
-}
-
+// Brings someone into the room with a line.
 fn Room.seat(edit self, name: Str, headline: Str, now: MonotonicTime) {
-  require not @has(name)
+  require not @has(name) and (name == apprentice.name or @has_free_stool())
 
   tally(edit @badges_issued)
-  @players[name] = Player { badge: @badges_issued, last_played: now }
+  @players[name] = Player { badge: @badges_issued, dealt_at: now, last_played: now }
   @brass.open_line(name, headline)
 }
 
@@ -281,10 +305,10 @@ pub fn tally(edit count: Int) { count += 1 }
 
 // A headline has to clash with the lines that are in play, and not with a watcher's, or one that's
 // about to be broken up.
-fn Room.next_headline(edit self, now: MonotonicTime, in_place_of: Str?) -> Text {
+fn Room.next_headline(edit self, now: MonotonicTime, in_place_of: [Str?]) -> Text {
   var in_play = List<Text>(), in_use = List<Text>()
   for owner, line in @brass.lines {
-    if in_place_of == owner { continue }
+    if in_place_of.has(owner) { continue }
     headline = machine.headline(line)
     if not @is_watching(owner, now) { in_play.push(headline) }
     in_use.push(headline)
@@ -319,6 +343,7 @@ pub fn Room.play(edit self, name: Str, move: Move, now: MonotonicTime) -> List<E
   }
 
   @helper.wake()
+  if not @has_line(name) { fail Refusal.wrong_place(@place(name)) }
   events = @carry_out(name, move, now)
   @players[name].last_played = now
   events + @staff(now)
@@ -327,7 +352,7 @@ pub fn Room.play(edit self, name: Str, move: Move, now: MonotonicTime) -> List<E
 // The apprentice's moves go through here too, so he plays by the same rules.
 fn Room.carry_out(edit self, name: Str, move: Move, now: MonotonicTime) -> List<Event>
     fails Refusal {
-  require @has(name)
+  require @has_line(name)
   claim never panics
   claim if succeeds {
     every event in result { names_only_players(event, self) }
@@ -362,7 +387,7 @@ pub spec fn blames_only(thief: Str, before: Room, after: Room) -> Bool {
 }
 
 fn Room.set(edit self, name: Str) -> List<Event> fails Refusal {
-  require @has(name)
+  require @has_line(name)
   claim succeeds == not is_waiting(old @mold, name)
   claim if fails { identical(self, old self) }
 
@@ -381,7 +406,7 @@ fn Room.set(edit self, name: Str) -> List<Event> fails Refusal {
 // Takes a letter from the line of the colleague named in `from`, or else from whoever has one.
 fn Room.pinch(edit self, thief: Str, letter: Letter, from: Str?, now: MonotonicTime) -> List<Event>
     fails Refusal {
-  require @has(thief)
+  require @has_line(thief)
 
   // Only a letter that the thief's headline is short of can be pinched.
   claim if succeeds {
@@ -425,7 +450,9 @@ fn Room.pinch(edit self, thief: Str, letter: Letter, from: Str?, now: MonotonicT
 
 // Drops a spare into a gap, if the machine has any.
 fn Room.fill_gap(edit self, owner: Str, at: Int) {
-  require @has(owner) and 0 <= at < @brass.line(owner).size and @brass.line(owner)[at].held is none
+  require @has_line(owner)
+    and 0 <= at < @brass.line(owner).size
+    and @brass.line(owner)[at].held is none
   claim never panics
   claim identical(@players, old @players) and identical(@mold, old @mold)
   claim machine.differs_only_at((old @brass).lines[owner], @brass.lines[owner], at)
@@ -513,7 +540,7 @@ fn Room.pinch_refusal(
   from: Str?,
   now: MonotonicTime,
 ) -> Refusal? {
-  require @has(thief)
+  require @has_line(thief)
 
   if @is_at_lever(thief) { return :hands_on_lever }
   if machine.slot_that_needs(@brass.line(thief), letter) is none { return :not_needed(letter) }
@@ -524,8 +551,7 @@ fn Room.pinch_refusal(
 
 // The letters in the victim's line that the thief needs, and can only get by pinching.
 pub fn Room.pinchable(self, thief: Str, victim: Str) -> List<Letter> {
-  require @has(thief) and @has(victim)
-
+  if not (@has_line(thief) and @has_line(victim)) { return [] }
   machine.missing(@brass.line(thief)).filter(letter => {
     not @brass.is_to_hand(thief, letter) and @brass.line(victim).any(slot => slot.held == letter)
   })
@@ -534,7 +560,7 @@ pub fn Room.pinchable(self, thief: Str, victim: Str) -> List<Letter> {
 // Finds an owner and a slot that has the letter. It favors a line that's about to be cast, and then
 // a slot where a spare would make a real word.
 fn Room.choose_victim(edit self, thief: Str, letter: Letter, from: Str?) -> (Text, Int)? {
-  require @has(thief)
+  require @has_line(thief)
   claim identical(@brass, old @brass) and identical(@players, old @players)
   claim identical(@mold, old @mold)
   claim never panics
@@ -590,7 +616,7 @@ fn Room.places_to_pinch(self, thief: Str, letter: Letter, from: Str?) -> List<(T
 
 // From now until the cast, the owner can't touch the line, and everyone else can.
 fn Room.pull(edit self, name: Str, now: MonotonicTime) -> List<Event> fails Refusal {
-  require @has(name)
+  require @has_line(name)
   claim succeeds
     == (not is_waiting(old @mold, name)
       and any slot in (old @brass).lines[name] { slot.held is not none })
@@ -685,7 +711,7 @@ fn Room.move_apprentice(edit self, now: MonotonicTime) -> List<Event> {
 }
 
 fn Room.cast(edit self, name: Str, now: MonotonicTime) -> List<Event> {
-  require @has(name)
+  require @has_line(name)
   claim has_taken_back(old @brass, @brass, name)
   claim keeps_other_lines(old @brass, @brass, name)
   claim @mold == old @mold
@@ -707,7 +733,8 @@ fn Room.cast(edit self, name: Str, now: MonotonicTime) -> List<Event> {
 
   @recent_headlines.push(stamp.headline)
   if @recent_headlines.size > headlines_remembered { _ = @recent_headlines.remove(0) }
-  headline = @next_headline(now, in_place_of: name)
+  headline = @next_headline(now, in_place_of: [name])
+  @players[name].dealt_at = now
   @brass.close_line(name)
   @brass.open_line(name, headline)
   prove every other: Text {
@@ -748,7 +775,7 @@ spec fn lost_to(line: [Slot], thief: Worker?) -> [Letter] {
 }
 
 fn Room.impression(self, owner: Str, seed: u32) -> Stamp {
-  require @has(owner)
+  require @has_line(owner)
   claim result.owner == owner and is_true_to(result, self)
 
   line = @brass.line(owner)

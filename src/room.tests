@@ -60,11 +60,11 @@ test "pinching a letter back clears the thief, and returns the spare" {
 
 test "a pinch has to be needed, and from a colleague who has the letter" {
   var room = room_with([("Ann", "BRIDGE"), ("Bob", "BEAR"), ("Cy", "JAM")])
-  room.seat("Di", "ZOO", Clock.monotonic())
+  room.seat("Pip", "ZOO", Clock.monotonic())
   now = Clock.monotonic()
   expect room.pinch("Bob", 'G', none, now) fails :not_needed('G')
   expect room.pinch("Bob", 'E', none, now) fails :not_needed('E')
-  expect room.pinch("Di", 'Z', none, now) fails :to_hand('Z')
+  expect room.pinch("Pip", 'Z', none, now) fails :to_hand('Z')
   expect room.pinch("Bob", 'B', "Bob", now) fails :no_such_colleague("Bob")
   expect room.pinch("Bob", 'B', "Ed", now) fails :no_such_colleague("Ed")
   expect room.pinch("Bob", 'B', "Cy", now) fails :not_held('B', "Cy")
@@ -89,8 +89,8 @@ test "an empty machine leaves a gap" {
 test "taking the spare out of a spoiled word doesn't shift the blame" {
   var room = room_with([("Ann", "BRIDGE"), ("Bob", "BEAR"), ("Cy", "FOX")])
   _ = room.pinch("Bob", 'B', none, Clock.monotonic())
-  room.seat("Di", "FAN", Clock.monotonic())
-  _ = room.pinch("Di", 'F', "Ann", Clock.monotonic())
+  room.seat("Pip", "FAN", Clock.monotonic())
+  _ = room.pinch("Pip", 'F', "Ann", Clock.monotonic())
   expect room.thieves("Ann") == ["Bob"]
 }
 
@@ -197,31 +197,24 @@ type LeverStep = pulls(Caster) | leaves(Caster) | ticks(u8) | stalls(u8)
 // A line at the lever, as its owner sees it.
 data Waiting { owner: Text, pulled_at: MonotonicTime, promised_by: MonotonicTime }
 
-// These two go on playing, which keeps the apprentice away.
-fn Room.keep_busy(edit self, now: MonotonicTime) {
-  for name in ["Di", "Ed"] { _ = @play(name, :set, now) }
-}
-
 test "a line waits only for those ahead of it, however people come and go" (
   steps: List<LeverStep>,
 ) {
-  var room = room_with([("Di", "Q"), ("Ed", "Z")]), now = Clock.monotonic()
+  var room = Room(1), now = Clock.monotonic()
   var queue = List<Waiting>(), last_cast = MonotonicTime.distant_past()
   for step in steps + [LeverStep.ticks(39)] {
-    room.keep_busy(now)
     match step {
       :pulls(caster) => {
         name = caster.name
         if queue.any(line => line.owner == name) { continue }
-        if not room.has(name) { _ = room.join(name, now) }
-        _ = room.play(name, :set, now)
-        [:pulled(_, wait)] = room.play(name, :pull, now) else panic("the pull wasn't reported")
-        expect 6s <= wait <= 6s + 1s * queue.size
-        queue.push(Waiting { owner: name, pulled_at: now, promised_by: now + wait })
+        if not room.has(name) { follow(edit queue, room.join(name, now), now) }
+        follow(edit queue, room.play(name, :set, now), now)
+        events = room.play(name, :pull, now)
+        expect events is [:pulled(_, _)]
+        follow(edit queue, events, now)
       }
-      :leaves(caster) => {
-        if room.has(caster.name) { _ = room.leave(caster.name, now) }
-        queue.retain(line => line.owner != caster.name)
+      :leaves(caster) => if room.has(caster.name) {
+        follow(edit queue, room.leave(caster.name, now), now)
       }
       :stalls(ticks) => {
         stall = 250ms * (ticks % 40)
@@ -230,19 +223,33 @@ test "a line waits only for those ahead of it, however people come and go" (
       }
       :ticks(ticks) => for _ in 0..ticks % 40 {
         now += 250ms
-        if room.tick(now) is [:cast(stamp), ..] {
+        events = room.tick(now)
+        if events is [:cast(stamp), ..] {
           first = queue.remove(0)
           expect stamp.owner == first.owner
           expect now >= first.pulled_at + 6s and now >= last_cast + 1s
           last_cast = now
         }
 
+        follow(edit queue, events, now)
         expect queue.all(line => now <= line.promised_by)
       }
     }
   }
 
-  expect queue.is_empty()
+  // The apprentice may have pulled during the last ticks.
+  expect queue.all(line => line.owner == "Pip" and line.pulled_at > now - 250ms * 39)
+}
+
+// Keeps up with the lines that join the queue or are taken out of it, the apprentice's too.
+fn follow(edit queue: List<Waiting>, events: [Event], now: MonotonicTime) {
+  for event in events {
+    if event is :left(name) { queue.retain(line => line.owner != name) }
+    if event is :pulled(name, wait) {
+      expect 6s <= wait <= 6s + 1s * queue.size
+      queue.push(Waiting { owner: name, pulled_at: now, promised_by: now + wait })
+    }
+  }
 }
 
 test "a player casts twenty lines without being handed one twice" {
@@ -272,14 +279,16 @@ test "a headline is neither in use nor among the last twenty cast, and can come 
   expect has_returned
 }
 
-test "nobody shares a headline until the editor runs out" {
+test "nobody shares a headline, however many pass over the stools" {
   var room = Room(each(0..4))
-  for number in 1..=headlines.all.size { _ = room.join("P{number}", Clock.monotonic()) }
-  expect room.brass.lines.map((_, line) => machine.headline(line)).sorted()
-    == headlines.all.sorted()
+  for number in 0..200 { _ = room.join("P{number}", Clock.monotonic()) }
+  for number in 0..200 {
+    expect not room.has_shared_headline()
+    _ = room.leave("P{number}", Clock.monotonic())
+  }
 }
 
-fn Room.has_clash(self) -> Bool { @has_clash_among(@players.keys()) }
+fn Room.has_clash(self) -> Bool { @has_clash_among(@brass.lines.keys()) }
 
 // Whether the font has too few letters for all of these players' headlines at once.
 fn Room.has_clash_among(self, names: [Text]) -> Bool {
@@ -377,11 +386,13 @@ fn Witness.see(edit self, before: Room, after: Room, events: [Event], now: Monot
 
     if event is :cast(stamp) { @see_cast(before, stamp) }
     if event is :dealt(name) | :left(name) { @thieves.retain((place, _) => place.0 != name) }
-    if event is :arrived(name) | :was_set(name) | :pinched(name, _, _, _) | :pulled(name, _) {
+    if event is :was_set(name) | :pinched(name, _, _, _) | :pulled(name, _) | :took_stool(name) {
       if name != "Pip" { @last_played[name] = now }
     }
 
-    if event is :left(name) { @last_played.swap_remove(name) }
+    if event is :arrived(name) and name != "Pip" { @last_played[name] = now }
+    if event is :went_to(name, _) { @last_played[name] = MonotonicTime.distant_past() }
+    if event is :left(name) | :left_without_line(name) { @last_played.swap_remove(name) }
   }
 
   // A theft is forgotten once its letter has been put right.
@@ -390,7 +401,7 @@ fn Witness.see(edit self, before: Room, after: Room, events: [Event], now: Monot
     after.reads(owner)[at] != machine.headline(after.brass.line(owner))[at]
   })
 
-  in_lines = after.players.keys().flat_map(name => machine.letters_of(after.reads(name)))
+  in_lines = after.brass.lines.keys().flat_map(name => machine.letters_of(after.reads(name)))
   expect (in_lines + after.brass.spares).sorted() == font
   playing = @last_played.count((_, at) => now - at < 60s)
   expect after.has("Pip") == (not @last_played.is_empty() and playing <= 1)
@@ -402,7 +413,7 @@ fn Room.random_step(edit self, name: Str, now: MonotonicTime, edit rng: random.R
     0 => return @leave(name, now)
     1..=3 => :pull
     4..=9 => :set
-    10..=24 => :pinch(rng.choice(machine.missing(@brass.line(name))) else 'B', none)
+    10..=24 => :pinch(rng.choice(machine.missing(@brass.lines.get(name) else [])) else 'B', none)
     25..=27 => :pinch(font[rng.below(font.size)], crowd[rng.below(crowd.size)])
     else => return @tick(now)
   }
@@ -468,11 +479,11 @@ fn room_of_watchers(seed: Int, watchers: Int, now: MonotonicTime) -> Room {
 }
 
 fn Room.has_shared_headline(self) -> Bool {
-  Set.of(@brass.lines.map((_, line) => machine.headline(line))).size < @players.size
+  Set.of(@brass.lines.map((_, line) => machine.headline(line))).size < @brass.lines.size
 }
 
 test "a lone player's headlines nearly always clash with the apprentice's, watched or not" {
-  (seed, watchers) = (each(0..3), each(0, 5))
+  (seed, watchers) = (each(0..3), each(0, 2))
   var now = Clock.monotonic(), room = room_of_watchers(seed, watchers, now)
   var deals = Map<Text, List<Bool>>()  // whether each one clashed, by who got it
   _ = room.join("Ann", now)
@@ -497,10 +508,11 @@ test "among watchers, a newcomer's headline clashes with the apprentice's, and h
   now = Clock.monotonic()
   var on_arrival = 0, with_second = 0, on_return = 0
   for seed in 0..200 {
-    var room = room_of_watchers(seed, 5, now)
+    var room = room_of_watchers(seed, 2, now)
     _ = room.join("Ann", now)
     on_arrival += Int(room.has_clash_among(["Ann", "Pip"]))
     expect not room.has_shared_headline()
+    _ = room.leave("W0", now)
     _ = room.join("Bob", now)
     with_second += Int(room.has_clash_among(["Ann", "Bob"]))
     _ = room.leave("Bob", now)
@@ -509,4 +521,53 @@ test "among watchers, a newcomer's headline clashes with the apprentice's, and h
   }
 
   expect on_arrival >= 194 and with_second >= 194 and on_return >= 194
+}
+
+// These people clock in, in this order.
+fn room_of(names: [Str], seed: Int = 1) -> Room {
+  var room = Room(seed)
+  for name in names { _ = room.join(name, Clock.monotonic()) }
+  room
+}
+
+test "a stool that comes free goes to the first on the bench, and the rest move up" {
+  var room = room_of(["Ann", "Bob", "Cy", "Di", "Ed", "Flo"])
+  now = Clock.monotonic()
+  expect room.join("Gus", now) == [:arrived("Gus"), :went_to("Gus", :bench(4))]
+  expect room.leave("Ed", now) == [:left_without_line("Ed"), :moved_up(["Flo", "Gus"], 2)]
+  expect room.leave("Bob", now)
+    == [:left("Bob"), :took_stool("Di"), :dealt("Di"), :moved_up(["Flo", "Gus"], 1)]
+  expect room.brass.lines.keys().sorted() == ["Ann", "Cy", "Di"]
+}
+
+test "nobody on the bench is playing, and taking a stool starts their minute" {
+  var room = room_of(["Ann", "Bob", "Cy"])
+  now = Clock.monotonic()
+  _ = room.play("Ann", :set, now + 60s)
+  for name in ["Di", "Ed"] { _ = room.join(name, now + 60s) }
+  expect room.has("Pip")
+  expect room.leave("Bob", now + 70s).last() == :left("Pip")
+  expect room.is_playing("Di", now + 129999ms) and not room.is_playing("Di", now + 130s)
+}
+
+test "nobody on the bench has a letter to pinch" {
+  var room = room_with([("Ann", "BRIDGE"), ("Bob", "BEAR"), ("Cy", "JAM")])
+  _ = room.join("Di", Clock.monotonic())
+  expect room.play("Bob", :pinch('B', "Di"), Clock.monotonic()) fails :not_held('B', "Di")
+}
+
+test "a headline for the next on the bench clashes with the one other that's in play" {
+  now = Clock.monotonic() + 60s
+  var clashes = 0
+  for seed in 0..200 {
+    var room = room_of(["Ann", "Bob", "Cy", "Di"], seed)
+    _ = room.play("Ann", :set, now)
+
+    // If Ann goes, Di has the apprentice for company. If Bob does, she has Ann.
+    (leaver, rival) = if seed % 2 == 0 { ("Ann", "Pip") } else { ("Bob", "Ann") }
+    _ = room.leave(leaver, now)
+    clashes += Int(room.has_clash_among(["Di", rival]))
+  }
+
+  expect clashes >= 194
 }

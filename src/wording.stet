@@ -3,7 +3,7 @@ import ./apprentice
 import ./batik { Palette }
 import ./cloth { Stamp, Stretch }
 import ./machine { Letter, headline, missing, reading, spaced }
-import ./room { Event, Refusal, Room, names_only_players }
+import ./room { Event, Place, Refusal, Room, names_only_players }
 
 pub const help = """
     set               take what you can from the machine
@@ -32,6 +32,12 @@ pub fn report(room: Room, event: Event, reader: Str) -> Text? {
       "{name} is sent out for buns, and made to empty his pockets first.\n{windfall(room, reader)}"
     :left(name) =>
       "{name} clocks out, and tips a line back into the machine.\n{windfall(room, reader)}"
+    :left_without_line(name) => "{name} clocks out.\n"
+    :went_to(name, place) if name == reader => where_you_are(place)
+    :moved_up(names, first_number) =>
+      "You shuffle along. {where_you_are(:bench(first_number + try names.find(reader)))}"
+    :took_stool(name) if name == reader => "You climb onto a stool.\n"
+    :took_stool(name) => "{name} climbs onto a stool.\n"
     :dealt(name) if name == reader =>
       "The editor hands you a headline: {headline(room.brass.line(name))}\nType: set\n"
     :was_set(name) if name == reader => "Clatter, clatter.\n{progress(room, name)}"
@@ -46,7 +52,7 @@ pub fn report(room: Room, event: Event, reader: Str) -> Text? {
         + temptation(room, name, reader)
     :cast(_) => windfall(room, reader)  // This follows the panel.
     :dozed_off => "{apprentice.name} dozes off against the warm side of the pot.\n"
-    :dealt(_) | :was_set(_) | :pinched(_, _, _, _) => none
+    :went_to(_, _) | :dealt(_) | :was_set(_) | :pinched(_, _, _, _) => none
   }
 }
 
@@ -66,12 +72,17 @@ pub proof fn pinch_names_no_thief(
     == report(room, :pinched(other, victim, letter, leaves), reader)
 }
 
+fn where_you_are(place: Place) -> Text {
+  match place {
+    :stool => "You're on a stool.\n"
+    :bench(number) => "You're No. {number} on the bench, waiting for a stool.\n"
+  }
+}
+
 fn seconds(wait: Duration) -> Text { wait.ms().ceil_div(1000).with_noun("second", "seconds") }
 
 // Points out a letter in the owner's line that the reader could only get by pinching.
 fn temptation(room: Room, owner: Str, reader: Str) -> Text {
-  require room.has(owner) and room.has(reader)
-
   if room.is_at_lever(reader) { return "" }
   letter = room.pinchable(reader, owner).first() else return ""
   "That {Char(letter)} would suit you. Type: pinch {Char(letter)}\n"
@@ -79,9 +90,7 @@ fn temptation(room: Room, owner: Str, reader: Str) -> Text {
 
 // Tells a player who is partway through a line that the machine has something for it.
 fn windfall(room: Room, reader: Str) -> Text {
-  require room.has(reader)
-
-  line = room.brass.line(reader)
+  line = room.brass.lines.get(reader) else return ""
   if room.is_at_lever(reader) or line.all(slot => slot.held is none) { return "" }
   letter = missing(line).first_where(letter => room.brass.spares.has(letter)) else return ""
   "Your {Char(letter)} is back in the machine. Type: set\n"
@@ -97,19 +106,20 @@ pub fn refusal(reason: Refusal) -> Text {
     :hot_fingers => "That brass was hot. Blow on your fingers for a moment.\n"
     :hands_on_lever => "Too late. It takes both hands to hold the lever.\n"
     :nothing_set => "There's nothing in your line to cast yet. Type: set\n"
+    :wrong_place(place) => where_you_are(place)
   }
 }
 
-// A player's line under their headline, and what to do next.
+// A player's line under their headline, and what to do next. Off a stool, it's where they are.
 fn progress(room: Room, name: Str) -> Text {
   require room.has(name)
 
-  line = room.brass.line(name)
+  line = room.brass.lines.get(name) else return where_you_are(room.place(name))
   "  Wanted:  {headline(line)}\n  Reads:   {reading(line)}\n{next_step(room, name)}\n"
 }
 
 fn next_step(room: Room, name: Str) -> Text {
-  require room.has(name)
+  require room.has_line(name)
 
   if room.is_at_lever(name) { return "And the lever is already down." }
   needed = missing(room.brass.line(name))
@@ -124,16 +134,22 @@ fn next_step(room: Room, name: Str) -> Text {
 pub fn look(room: Room, reader: Str, now: MonotonicTime) -> Text {
   var text = ""
   for name, line in room.brass.lines {
-    player = room.players[name]
-    score = "{player.clean} clean, {player.spoiled} spoiled, {player.blamed} blamed"
     lever = if room.is_at_lever(name) { ", AT THE LEVER" } else { "" }
     watching = if room.is_watching(name, now) { ", watching" } else { "" }
-    text.add("  {name.pad_end(12)} {reading(line).pad_end(24)} {score}{lever}{watching}\n")
+    text.add("{look_row(room, name, reading(line))}{lever}{watching}\n")
   }
+
+  for at, name in room.bench { text.add("{look_row(room, name, "(bench {at + 1})")}\n") }
 
   spares = room.brass.spares.sorted().map(letter => "{Char(letter)}").join("")
   text.add("In the machine: {if spares.is_empty() { "nothing but fluff" } else { spares }}\n")
   text + progress(room, reader)
+}
+
+fn look_row(room: Room, name: Str, line_or_place: Str) -> Text {
+  player = room.players[name]
+  score = "{player.clean} clean, {player.spoiled} spoiled, {player.blamed} blamed"
+  "  {name.pad_end(12)} {line_or_place.pad_end(24)} {score}"
 }
 
 // Says where every brass copy of a letter is.

@@ -28,12 +28,12 @@ fn main() {
   ann.add("set\n".bytes)
   _ = read_until(ann, "Reads:   MAYOR OPENS BRIDGE")
 
-  // Fill the room. Everyone sets a line, and the next to knock is turned away.
+  // Fill the room. Two more set a line, the rest wait, and the next to knock is turned away.
   var crowd = List<net.Conn>()
   for number in 2..=250 {
     player = net.connect("127.0.0.1", port)
     player.add("p{number}\nset\n".bytes)
-    _ = read_until(player, "Clatter")
+    _ = read_until(player, if number <= 3 { "Clatter" } else { "No. {number - 3} on the bench" })
     crowd.push(player)
   }
 

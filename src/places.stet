@@ -1,0 +1,69 @@
+// Where people are: on one of the stools, which come with a line, or waiting for one on the bench.
+part of room
+
+const stools = 3
+
+// Numbers on the bench begin at 1.
+pub type Place = stool | bench(number: Int)
+
+pub fn Room.place(self, name: Str) -> Place {
+  require @has(name)
+
+  if @bench.find(name) is some(at) { :bench(at + 1) } else { :stool }
+}
+
+// The apprentice has a line, but needs no stool.
+fn Room.has_free_stool(self) -> Bool { @brass.lines.size - Int(@has(apprentice.name)) < stools }
+
+// Gives a person a free stool, or else puts them at the back of the bench.
+fn Room.find_place(edit self, name: Str, now: MonotonicTime) -> List<Event> {
+  require @has(name) and name != apprentice.name and not @has_line(name) and not @bench.has(name)
+
+  if not @has_free_stool() {
+    @bench.push(name)
+    return [:went_to(name, :bench(@bench.size))]
+  }
+
+  headline = @headline_for_stool(now, leaver: none)
+  @players[name].take_up_line(now)
+  @brass.open_line(name, headline)
+  [:dealt(name)]
+}
+
+// Breaks up a person's line, and gives their stool to the first on the bench.
+fn Room.vacate_stool(edit self, name: Str, now: MonotonicTime) -> List<Event> {
+  require @has_line(name) and name != apprentice.name
+
+  if @bench.is_empty() {
+    @mold.withdraw(name)
+    @players[name].dealt_at = none
+    @brass.close_line(name)
+    return []
+  }
+
+  headline = @headline_for_stool(now, leaver: name)
+  @mold.withdraw(name)
+  @players[name].dealt_at = none
+  @brass.close_line(name)
+  next = @bench.remove(0)
+  @players[next].take_up_line(now)
+  @brass.open_line(next, headline)
+  [:took_stool(next), :dealt(next), :moved_up(@bench, 1)]
+}
+
+// Takes a person off the bench, if they're on it.
+fn Room.leave_bench(edit self, name: Str) -> List<Event> {
+  at = @bench.find(name) else return []
+  _ = @bench.remove(at)
+  [:moved_up(@bench[at..], at + 1)]
+}
+
+// The headline for someone who is about to take a stool, which may be the leaver's.
+fn Room.headline_for_stool(edit self, now: MonotonicTime, leaver: Str?) -> Text {
+  // The morning's first player gets their stool before even the apprentice has a badge.
+  if @badges_issued == 1 { return headlines.lead_story }
+
+  // If someone else is playing already, the apprentice's line is about to go too.
+  has_rival = @brass.lines.any((owner, _) => leaver != owner and @is_playing(owner, now))
+  @next_headline(now, in_place_of: [leaver, if has_rival { apprentice.name } else { none }])
+}
