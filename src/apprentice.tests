@@ -195,3 +195,18 @@ test "he's there just when someone is and at most one is playing, whatever peopl
     expect was_heard_to_come == room.has(name)
   }
 }
+
+test "he stays for someone in the gallery, whose refused move wakes him as sit and stand don't" {
+  var room = Room(1), now = Clock.monotonic()
+  _ = room.join("Ann", now)
+  expect pass_time(edit room, edit now, 130).has(:dozed_off)
+  expect room.stand("Ann", now) == [:left_stool("Ann")]
+  expect room.stand("Ann", now) fails :wrong_place(:gallery)
+  _ = room.sit("Ann", now)
+  _ = room.stand("Ann", now)
+  expect pass_time(edit room, edit now, 130) == []
+  expect room.play("Ann", each(Move.set, :pinch('B', none), :pull), now) fails :wrong_place(
+    :gallery
+  )
+  expect pass_time(edit room, edit now, 130).has(:dozed_off)
+}

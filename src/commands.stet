@@ -8,6 +8,8 @@ const punctuation = ascii_set("?!.")
 
 pub type Command =
   | move(Move)
+  | sit
+  | stand
   | look
   | who(Letter)
   | cloth(from: Int?)
@@ -36,6 +38,8 @@ pub fn parse(typed: [u8]) -> Command? {
     ["pinch", letter, "from", name] | ["pinch", letter, name] =>
       :move(:pinch(try parse_letter(letter), try parse_name(name)))
     ["pull"] | ["pull", "lever"] | ["cast"] => :move(:pull)
+    ["sit"] => :sit
+    ["stand"] => :stand
     [] | ["look"] => :look
     ["who", letter] | ["who", "took", "my", letter] => :who(try parse_letter(letter))
     ["cloth"] => :cloth(none)
@@ -56,6 +60,7 @@ expect parse_name(" aNN2 ") == "Ann2"
 expect parse_name("abcdefghijkl") == "Abcdefghijkl"
 expect parse_name(each("", "abcdefghijklm", "2ann", "a b", "é", "a\rb")) is none
 expect parse("  QUIT ") == :quit
+expect parse("Sit") == :sit and parse(" STAND! ") == :stand
 expect parse("Who took my B?!") == :who('B')
 expect parse("pinch b from ANN") == :move(:pinch('B', "Ann"))
 

@@ -573,3 +573,53 @@ test "a dropped connection's stool is taken at once, and only a line is tipped b
     expect receive("ann") == news + "Di climbs onto a stool.\nEd clocks out.\n"
   })
 }
+
+const in_gallery = "You're in the gallery. Type: sit\n"
+
+test "a thief who stands up is still blamed, and nobody can stand at the lever" with scenarios {
+  with_server(() => {
+    _ = send("ann", "ann\nset\n")
+    join_needing_b("bob")
+    expect send("bob", "set\npinch B\n").contains("You palm Ann's B.")
+    _ = receive("ann")
+    expect send("bob", "stand\n")
+      .starts_with("You tip your line back into the machine. " + in_gallery)
+    expect receive("ann").lines() == [
+      "Bob leaves a stool for the gallery, and tips a line back into the machine.",
+      "Your B is back in the machine. Type: set",
+      "Pip the apprentice sidles in to keep you company. Count your letters.",
+    ]
+
+    seen = send("bob", "look\n")
+    spares = seen.cut_text("In the machine: ").1 else panic("the machine isn't shown")
+    expect letters_of(spares.cut('\n').0 + line_in(seen, "Ann")).sorted() == font
+    for command in ["set\n", "pinch B\n", "pull\n", "stand\n"] {
+      expect send("bob", command) == in_gallery
+    }
+
+    expect send("ann", "pull\nstand\n").ends_with("It takes both hands to hold the lever.\n")
+    wait(6s)
+    heard = send("ann", "look\n")
+    expect heard.contains("Blame Bob, who took the B.") and not heard.contains("since fled")
+    expect heard.contains("The editor hands you a headline")
+    expect rows_in(heard).last()
+      == "  Bob          (gallery)                0 clean, 0 spoiled, 1 blamed"
+  })
+}
+
+test "someone who stands up from the bench sits down at its back" with scenarios {
+  with_server(() => {
+    join_five()
+    lines = copy rows_in(send("ann", "set\nlook\n"))[..3]
+    expect send("ann", "sit\n") == "You're on a stool.\n"
+    expect send("di", "sit\n") == on_bench(1)
+    expect send("di", "stand\n") == in_gallery
+    expect receive("ed") == "You shuffle along. " + on_bench(1)
+    expect send("di", "sit\n") == on_bench(2)
+    _ = send("ed", "quit\n")
+    expect receive("di") == "Ed clocks out.\nYou shuffle along. " + on_bench(1)
+    expect receive("ann") == "Ed clocks out.\n"
+    expect rows_in(send("ann", "look\n"))[..3] == lines
+    expect ["\n  sit ", "\n  stand "].all(command => send("di", "help\n").contains(command))
+  })
+}

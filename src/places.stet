@@ -1,15 +1,41 @@
-// Where people are: on one of the stools, which come with a line, or waiting for one on the bench.
+// Where people are: on a stool, which comes with a line, waiting on the bench, or in the gallery.
 part of room
 
 const stools = 3
 
 // Numbers on the bench begin at 1.
-pub type Place = stool | bench(number: Int)
+pub type Place = stool | bench(number: Int) | gallery
 
 pub fn Room.place(self, name: Str) -> Place {
   require @has(name)
 
-  if @bench.find(name) is some(at) { :bench(at + 1) } else { :stool }
+  if @has_line(name) { return :stool }
+  if @bench.find(name) is some(at) { :bench(at + 1) } else { :gallery }
+}
+
+// Takes a person from the gallery to a stool or the bench.
+pub fn Room.sit(edit self, name: Str, now: MonotonicTime) -> List<Event> fails Refusal {
+  require @has(name) and name != apprentice.name
+
+  place = @place(name)
+  if place is not :gallery { fail Refusal.wrong_place(place) }
+  placed = @find_place(name, now)
+  if not @has_line(name) { return placed + @staff(now) }
+  [Event.took_stool(name)] + @staff(now) + placed
+}
+
+// Takes a person from a stool or the bench to the gallery.
+pub fn Room.stand(edit self, name: Str, now: MonotonicTime) -> List<Event> fails Refusal {
+  require @has(name) and name != apprentice.name
+
+  if @is_at_lever(name) { fail Refusal.hands_on_lever }
+  events = match @place(name) {
+    :stool => [Event.left_stool(name)] + @vacate_stool(name, now)
+    :bench(_) => [Event.went_to(name, :gallery)] + @leave_bench(name)
+    :gallery => fail Refusal.wrong_place(:gallery)
+  }
+
+  events + @staff(now)
 }
 
 // The apprentice has a line, but needs no stool.

@@ -27,6 +27,7 @@ pub type Event =
   | went_to(name: Text, place: Place)
   | moved_up(names: List<Text>, first_number: Int)
   | took_stool(name: Text)
+  | left_stool(name: Text)
   | dealt(name: Text)
   | was_set(name: Text)
   | pinched(thief: Text, victim: Text, letter: Letter, leaves: Text)
@@ -40,7 +41,7 @@ pub spec fn names_only_players(event: Event, room: Room) -> Bool {
     :dealt(name) | :was_set(name) | :pulled(name, _) => room.brass.lines.has(name)
     :pinched(thief, _, _, _) => room.brass.lines.has(thief)
     :arrived(_) | :left(_) | :left_without_line(_) | :cast(_) | :dozed_off => true
-    :went_to(_, _) | :moved_up(_, _) | :took_stool(_) => true
+    :went_to(_, _) | :moved_up(_, _) | :took_stool(_) | :left_stool(_) => true
   }
 }
 
@@ -122,7 +123,7 @@ pub type Room {
   }
 
   // Only a move of their own keeps a person playing.
-  claim every method except [join, leave, seat, find_place, vacate_stool, play] {
+  claim every method except [join, leave, seat, sit, stand, find_place, vacate_stool, play] {
     keeps_other_times(old @players, @players, apprentice.name)
   }
 

@@ -571,3 +571,33 @@ test "a headline for the next on the bench clashes with the one other that's in 
 
   expect clashes >= 194
 }
+
+test "someone from the gallery takes a free stool, or else joins the back of the bench" {
+  var room = room_of(["Ann", "Bob", "Cy"])
+  now = Clock.monotonic()
+  expect room.stand("Ann", now) == [:left_stool("Ann")]
+  expect room.sit("Ann", now) == [:took_stool("Ann"), :dealt("Ann")]
+  for name in ["Di", "Ed"] { _ = room.join(name, now) }
+  expect room.stand("Ann", now)
+    == [:left_stool("Ann"), :took_stool("Di"), :dealt("Di"), :moved_up(["Ed"], 1)]
+  expect room.sit("Ann", now) == [:went_to("Ann", :bench(2))]
+}
+
+test "sitting on a stool that's already theirs doesn't keep anyone playing" {
+  var room = room_of(["Ann", "Bob"])
+  now = Clock.monotonic()
+  expect room.sit("Ann", now + 30s) fails :wrong_place(:stool)
+  expect room.is_watching("Ann", now + 60s)
+}
+
+test "standing and sitting again sheds neither a theft nor hot fingers" {
+  var room = room_with([("Ann", "MAYOR OPENS BRIDGE"), ("Bob", "BEAR WINS"), ("Cy", "JAM")])
+  now = Clock.monotonic()
+  _ = room.pull("Ann", now)
+  _ = room.pinch("Bob", 'B', none, now)
+  _ = room.stand("Bob", now)
+  _ = room.sit("Bob", now)
+  expect room.players["Bob"].next_pinch == now + 2s
+  expect room.next_stamp(now + 6s).culprits
+    == [Culprit { name: "Bob", letters: ['B'], has_fled: false }]
+}

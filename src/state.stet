@@ -33,8 +33,8 @@ pub type State {
     @outboxes.has(name) == (@room.players.has(name) and name != apprentice.name)
   }
 
-  // Each of these four claims that it leaves the apprentice where he should be.
-  claim every method except [join, leave, play, tick] { identical(@room, old @room) }
+  // Each of these claims that it leaves the apprentice where he should be.
+  claim every method except [join, leave, play, sit, stand, tick] { identical(@room, old @room) }
 
   // Nothing that a player or the clock does can change a cast line.
   claim every method { cloth.is_continuation(old @cloth, @cloth) }
@@ -150,6 +150,26 @@ pub fn State.play(edit self, edit tx: Tx, name: Str, move: Move, now: MonotonicT
   claim room.blames_only(name, (old @room).value, @room.value)
 
   events = @room.edit_value(room => room.play(name, move, now)) catch reason {
+    return @tell(edit tx, name, :text(wording.refusal(reason)))
+  }
+
+  @announce(edit tx, events)
+}
+
+pub fn State.sit(edit self, edit tx: Tx, name: Str, now: MonotonicTime) {
+  require @outboxes.has(name)
+
+  events = @room.edit_value(room => room.sit(name, now)) catch reason {
+    return @tell(edit tx, name, :text(wording.refusal(reason)))
+  }
+
+  @announce(edit tx, events)
+}
+
+pub fn State.stand(edit self, edit tx: Tx, name: Str, now: MonotonicTime) {
+  require @outboxes.has(name)
+
+  events = @room.edit_value(room => room.stand(name, now)) catch reason {
     return @tell(edit tx, name, :text(wording.refusal(reason)))
   }
 

@@ -88,6 +88,9 @@ fn play(edit connection: listener.Connection, name: Str) {
     match command {
       :move(move) =>
         shared_state.change(Shared, (shop, tx) => shop.play(edit tx, name, move, Clock.monotonic()))
+      :sit => shared_state.change(Shared, (shop, tx) => shop.sit(edit tx, name, Clock.monotonic()))
+      :stand =>
+        shared_state.change(Shared, (shop, tx) => shop.stand(edit tx, name, Clock.monotonic()))
       :look => connection.send(
         shared_state.read(Shared, shop => wording.look(shop.room.value, name, Clock.monotonic()))
       )

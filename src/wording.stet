@@ -9,6 +9,8 @@ pub const help = """
     set               take what you can from the machine
     pinch B           take a letter that it's out of (or: pinch B from Ann)
     pull              pull the lever, and your line is cast as it stands in 6s
+    stand             give up your stool or your turn, and watch from the gallery
+    sit               leave the gallery for a stool, or wait for one on the bench
     look              see everyone's lines, and what's left in the machine
     who took my B     see who has a letter (or just: who B)
     cloth             read the latest disasters (from the start: cloth 1)
@@ -38,6 +40,11 @@ pub fn report(room: Room, event: Event, reader: Str) -> Text? {
       "You shuffle along. {where_you_are(:bench(first_number + try names.find(reader)))}"
     :took_stool(name) if name == reader => "You climb onto a stool.\n"
     :took_stool(name) => "{name} climbs onto a stool.\n"
+    :left_stool(name) if name == reader =>
+      "You tip your line back into the machine. {where_you_are(:gallery)}"
+    :left_stool(name) =>
+      "{name} leaves a stool for the gallery, and tips a line back into the machine.\n"
+        + windfall(room, reader)
     :dealt(name) if name == reader =>
       "The editor hands you a headline: {headline(room.brass.line(name))}\nType: set\n"
     :was_set(name) if name == reader => "Clatter, clatter.\n{progress(room, name)}"
@@ -76,6 +83,7 @@ fn where_you_are(place: Place) -> Text {
   match place {
     :stool => "You're on a stool.\n"
     :bench(number) => "You're No. {number} on the bench, waiting for a stool.\n"
+    :gallery => "You're in the gallery. Type: sit\n"
   }
 }
 
@@ -140,6 +148,9 @@ pub fn look(room: Room, reader: Str, now: MonotonicTime) -> Text {
   }
 
   for at, name in room.bench { text.add("{look_row(room, name, "(bench {at + 1})")}\n") }
+  for name in room.players.keys().sorted() {
+    if room.place(name) is :gallery { text.add("{look_row(room, name, "(gallery)")}\n") }
+  }
 
   spares = room.brass.spares.sorted().map(letter => "{Char(letter)}").join("")
   text.add("In the machine: {if spares.is_empty() { "nothing but fluff" } else { spares }}\n")

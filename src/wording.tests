@@ -107,3 +107,28 @@ test "a refused move says what stood in its way" {
   _ = room.leave("Ann", Clock.monotonic())
   expect told(edit room, "Bob", :pinch('B', none), "Bob").starts_with("No need to steal: that B")
 }
+
+test "look lists the lines, the bench in order and the gallery by name, and only lines watch" {
+  var room = Room(1)
+  now = Clock.monotonic()
+  for name in ["Ann", "Bob", "Cy", "Zoe", "Max", "Flo", "Di"] { _ = room.join(name, now) }
+  for name in ["Max", "Di"] { _ = room.stand(name, now) }
+  seen = look(room, "Max", now + 1h).lines().map(row => copy row)
+  expect watchers(room, now + 1h).sorted() == ["Ann", "Bob", "Cy"]
+  expect seen[3..7] == [
+    "  Zoe          (bench 1)                0 clean, 0 spoiled, 0 blamed",
+    "  Flo          (bench 2)                0 clean, 0 spoiled, 0 blamed",
+    "  Di           (gallery)                0 clean, 0 spoiled, 0 blamed",
+    "  Max          (gallery)                0 clean, 0 spoiled, 0 blamed",
+  ]
+  expect seen[8..] == ["You're in the gallery. Type: sit"]
+}
+
+test "someone off a stool hears the news without its hints" {
+  var room = bridge_and_baker()
+  _ = room.stand("Bob", Clock.monotonic())
+  expect told(edit room, "Ann", :pull, "Bob")
+    == "Ann hauls on the lever! In 6 seconds: MAYOR OPENS BRIDGE\n"
+  expect report(room, :left("Cy"), "Bob")
+    == "Cy clocks out, and tips a line back into the machine.\n"
+}
