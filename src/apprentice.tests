@@ -200,7 +200,7 @@ test "he stays for someone in the gallery, whose refused move wakes him as sit a
   var room = Room(1), now = Clock.monotonic()
   _ = room.join("Ann", now)
   expect pass_time(edit room, edit now, 130).has(:dozed_off)
-  expect room.stand("Ann", now) == [:left_stool("Ann")]
+  expect room.stand("Ann", now) == [:left_stool("Ann", :stood)]
   expect room.stand("Ann", now) fails :wrong_place(:gallery)
   _ = room.sit("Ann", now)
   _ = room.stand("Ann", now)

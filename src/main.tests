@@ -623,3 +623,29 @@ test "someone who stands up from the bench sits down at its back" with scenarios
     expect ["\n  sit ", "\n  stand "].all(command => send("di", "help\n").contains(command))
   })
 }
+
+test "a cast passes the stool to the first on the bench" with scenarios {
+  with_server(() => {
+    join_five()
+    _ = send("ann", "set\npull\n")
+    wait(6s)
+    expect receive("ann").ends_with(
+      "You've had your turn, and someone is waiting for your stool.\nDi climbs onto a stool.\n"
+        + on_bench(2)
+    )
+    expect receive("ed").ends_with(
+      "Ann leaves a stool for the bench.\nDi climbs onto a stool.\nYou shuffle along. "
+        + on_bench(1)
+    )
+
+    seen = send("di", "look\n")
+    expect seen.contains("The editor hands you a headline: ")
+    expect letters_of(line_in(seen, "Di")) == []
+    expect rows_in(seen).last()
+      == "  Ann          (bench 2)                1 clean, 0 spoiled, 0 blamed"
+
+    close("bob")
+    expect write_bytes("ed", "", 1ms).bytes().contains("The editor hands you a headline: ")
+    expect receive("ann").ends_with("Ed climbs onto a stool.\nYou shuffle along. " + on_bench(1))
+  })
+}

@@ -6,6 +6,9 @@ const stools = 3
 // Numbers on the bench begin at 1.
 pub type Place = stool | bench(number: Int) | gallery
 
+// Why a person has left their stool, though they're still in the room.
+pub type Reason = stood | cast | cast_while_watching
+
 pub fn Room.place(self, name: Str) -> Place {
   require @has(name)
 
@@ -30,7 +33,7 @@ pub fn Room.stand(edit self, name: Str, now: MonotonicTime) -> List<Event> fails
 
   if @is_at_lever(name) { fail Refusal.hands_on_lever }
   events = match @place(name) {
-    :stool => [Event.left_stool(name)] + @vacate_stool(name, now)
+    :stool => @send_to_gallery(name, :stood, now)
     :bench(_) => [Event.went_to(name, :gallery)] + @leave_bench(name)
     :gallery => fail Refusal.wrong_place(:gallery)
   }
@@ -54,6 +57,20 @@ fn Room.find_place(edit self, name: Str, now: MonotonicTime) -> List<Event> {
   @players[name].take_up_line(now)
   @brass.open_line(name, headline)
   [:dealt(name)]
+}
+
+// A person's line has been cast while someone is waiting, so their turn is over.
+fn Room.end_turn(edit self, name: Str, now: MonotonicTime) -> List<Event> {
+  require @has_line(name) and name != apprentice.name and not @bench.is_empty()
+
+  if @is_watching(name, now) { return @send_to_gallery(name, :cast_while_watching, now) }
+  [Event.left_stool(name, :cast)] + @vacate_stool(name, now) + @find_place(name, now)
+}
+
+fn Room.send_to_gallery(edit self, name: Str, why: Reason, now: MonotonicTime) -> List<Event> {
+  require @has_line(name) and name != apprentice.name
+
+  [Event.left_stool(name, why)] + @vacate_stool(name, now)
 }
 
 // Breaks up a person's line, and gives their stool to the first on the bench.

@@ -27,7 +27,7 @@ pub type Event =
   | went_to(name: Text, place: Place)
   | moved_up(names: List<Text>, first_number: Int)
   | took_stool(name: Text)
-  | left_stool(name: Text)
+  | left_stool(name: Text, why: Reason)
   | dealt(name: Text)
   | was_set(name: Text)
   | pinched(thief: Text, victim: Text, letter: Letter, leaves: Text)
@@ -41,7 +41,7 @@ pub spec fn names_only_players(event: Event, room: Room) -> Bool {
     :dealt(name) | :was_set(name) | :pulled(name, _) => room.brass.lines.has(name)
     :pinched(thief, _, _, _) => room.brass.lines.has(thief)
     :arrived(_) | :left(_) | :left_without_line(_) | :cast(_) | :dozed_off => true
-    :went_to(_, _) | :moved_up(_, _) | :took_stool(_) | :left_stool(_) => true
+    :went_to(_, _) | :moved_up(_, _) | :took_stool(_) | :left_stool(_, _) => true
   }
 }
 
@@ -111,7 +111,7 @@ pub type Room {
   }
 
   // Only a pinch, or a method that may make one, gets anyone blamed.
-  claim every method except [pinch, carry_out, play, move_apprentice, advance, tick] {
+  claim every method except [pinch, carry_out, play, move_apprentice, run_apprentice, tick] {
     machine.adds_no_blame((old @brass).lines, @brass.lines)
   }
 
@@ -215,17 +215,6 @@ pub spec fn has_company(players: Map<Text, Player>, now: MonotonicTime) -> Bool 
 
   players.has(apprentice.name)
     == (playing <= 1 and any name, _ in players { name != apprentice.name })
-}
-
-// If the apprentice was where he should be at any earlier time, he is now.
-pub spec fn keeps_company(
-  before: Map<Text, Player>,
-  after: Map<Text, Player>,
-  now: MonotonicTime,
-) -> Bool {
-  every earlier: MonotonicTime {
-    if earlier <= now and has_company(before, earlier) { has_company(after, now) }
-  }
 }
 
 // Nobody has come, gone or changed but `name` and the apprentice.
@@ -629,7 +618,7 @@ fn Room.pull(edit self, name: Str, now: MonotonicTime) -> List<Event> fails Refu
   [:pulled(name, @mold.pull(name, now))]
 }
 
-// Moves the room along, and calls the apprentice in if people have stopped playing.
+// Moves the room along. The apprentice has his turn only at a tick when nothing else happens.
 pub fn Room.tick(edit self, now: MonotonicTime) -> List<Event> {
   claim every event in result { names_only_players(event, self) }
   claim if is_cast_due(old self, now) {
@@ -639,37 +628,23 @@ pub fn Room.tick(edit self, now: MonotonicTime) -> List<Event> {
   }
 
   claim moves_the_queue(old self, self, now)
-  claim keeps_company(old @players, @players, now)
+  claim has_company(@players, now)
   claim if not (old self).has(apprentice.name) and not is_cast_due(old self, now) {
     keeps_other_lines(old @brass, @brass, apprentice.name)
   }
 
   claim blames_only(apprentice.name, old self, self)
-  claim never panics except [Room.move_apprentice, tally, prelude.Slice.sum]
-
-  events = @advance(now)
-
-  // Time only turns players into watchers, so it never sends him out.
-  if @has(apprentice.name) { events } else { events + @staff(now) }
-}
-
-// Casts the line that's next if its time has come, and otherwise lets the apprentice have a turn.
-fn Room.advance(edit self, now: MonotonicTime) -> List<Event> {
-  claim every event in result { names_only_players(event, self) }
-  claim if is_cast_due(old self, now) {
-    stamps_in(result) is [stamp] and was_cast(stamp, old self, self)
-  } else {
-    stamps_in(result).is_empty()
-  }
-
-  claim moves_the_queue(old self, self, now)
-  claim has_company(@players, now) == has_company(old @players, now)
-  claim blames_only(apprentice.name, old self, self)
 
   // A cast that panicked would be tried again at every tick, and jam the mold for everyone.
   claim never panics except [Room.move_apprentice, tally, prelude.Slice.sum]
 
-  if @mold.take_due(now) is some(name) { return @cast(name, now) }
+  var events = List<Event>()
+  if @mold.take_due(now) is some(name) { events = @cast(name, now) }
+  events += @staff(now)
+  if events.is_empty() { @run_apprentice(now) } else { events }
+}
+
+fn Room.run_apprentice(edit self, now: MonotonicTime) -> List<Event> {
   if not @has(apprentice.name) { return [] }
   match @helper.take_turn(now, edit @rng) {
     :not_yet => []
@@ -716,10 +691,7 @@ fn Room.cast(edit self, name: Str, now: MonotonicTime) -> List<Event> {
   claim has_taken_back(old @brass, @brass, name)
   claim keeps_other_lines(old @brass, @brass, name)
   claim @mold == old @mold
-  claim result is [:cast(stamp), :dealt(owner)]
-    and owner == name
-    and stamp.owner == name
-    and is_true_to(stamp, old self)
+  claim stamps_in(result) is [stamp] and stamp.owner == name and is_true_to(stamp, old self)
 
   stamp = @impression(name, u32.wrap(@rng.next()))
   if stamp.is_clean() {
@@ -734,6 +706,10 @@ fn Room.cast(edit self, name: Str, now: MonotonicTime) -> List<Event> {
 
   @recent_headlines.push(stamp.headline)
   if @recent_headlines.size > headlines_remembered { _ = @recent_headlines.remove(0) }
+  if name != apprentice.name and not @bench.is_empty() {
+    return [Event.cast(stamp)] + @end_turn(name, now)
+  }
+
   headline = @next_headline(now, in_place_of: [name])
   @players[name].dealt_at = now
   @brass.close_line(name)

@@ -385,13 +385,19 @@ fn Witness.see(edit self, before: Room, after: Room, events: [Event], now: Monot
     }
 
     if event is :cast(stamp) { @see_cast(before, stamp) }
-    if event is :dealt(name) | :left(name) { @thieves.retain((place, _) => place.0 != name) }
+    if event is :dealt(name) | :left(name) | :left_stool(name, _) {
+      @thieves.retain((place, _) => place.0 != name)
+    }
+
     if event is :was_set(name) | :pinched(name, _, _, _) | :pulled(name, _) | :took_stool(name) {
       if name != "Pip" { @last_played[name] = now }
     }
 
     if event is :arrived(name) and name != "Pip" { @last_played[name] = now }
-    if event is :went_to(name, _) { @last_played[name] = MonotonicTime.distant_past() }
+    if event is :went_to(name, _) | :left_stool(name, _) {
+      @last_played[name] = MonotonicTime.distant_past()
+    }
+
     if event is :left(name) | :left_without_line(name) { @last_played.swap_remove(name) }
   }
 
@@ -575,11 +581,11 @@ test "a headline for the next on the bench clashes with the one other that's in 
 test "someone from the gallery takes a free stool, or else joins the back of the bench" {
   var room = room_of(["Ann", "Bob", "Cy"])
   now = Clock.monotonic()
-  expect room.stand("Ann", now) == [:left_stool("Ann")]
+  expect room.stand("Ann", now) == [:left_stool("Ann", :stood)]
   expect room.sit("Ann", now) == [:took_stool("Ann"), :dealt("Ann")]
   for name in ["Di", "Ed"] { _ = room.join(name, now) }
   expect room.stand("Ann", now)
-    == [:left_stool("Ann"), :took_stool("Di"), :dealt("Di"), :moved_up(["Ed"], 1)]
+    == [:left_stool("Ann", :stood), :took_stool("Di"), :dealt("Di"), :moved_up(["Ed"], 1)]
   expect room.sit("Ann", now) == [:went_to("Ann", :bench(2))]
 }
 
@@ -600,4 +606,38 @@ test "standing and sitting again sheds neither a theft nor hot fingers" {
   expect room.players["Bob"].next_pinch == now + 2s
   expect room.next_stamp(now + 6s).culprits
     == [Culprit { name: "Bob", letters: ['B'], has_fled: false }]
+}
+
+test "while someone waits, a cast sends its owner to the bench, or to the gallery if watching" {
+  var room = room_of(["Ann", "Bob", "Cy", "Di", "Ed"])
+  now = Clock.monotonic()
+  for move in [Move.set, :pull] { _ = room.play("Ann", move, now) }
+  for name in ["Bob", "Cy"] { _ = room.play(name, :set, now + 30s) }
+  handover: List<Event> = [:took_stool("Di"), :dealt("Di"), :moved_up(["Ed"], 1)]
+  if each(false, true) {
+    expect room.tick(now + 59999ms)[1..]
+      == [Event.left_stool("Ann", :cast)] + handover + [Event.went_to("Ann", :bench(2))]
+  } else {
+    expect room.tick(now + 60s)[1..] == [Event.left_stool("Ann", :cast_while_watching)] + handover
+    expect room.place("Ann") == :gallery
+  }
+
+  expect room.brass.spares.has('B')
+}
+
+test "the apprentice's cast frees no stool" {
+  var room = room_of(["Ann", "Bob", "Cy"])
+  now = Clock.monotonic() + 60s
+  _ = room.join("Di", now)
+  room.brass.set("Pip")
+  _ = room.pull("Pip", now)
+  expect room.tick(now + 6s) is [:cast(_), :dealt("Pip"), ..]
+}
+
+test "the apprentice is sent out when a cast gives a watcher's stool to a second player" {
+  var room = room_of(["Ann", "Bob", "Cy", "Di"])
+  now = Clock.monotonic()
+  for move in [Move.set, :pull] { _ = room.play("Ann", move, now) }
+  expect room.play("Bob", :set, now + 60s).last() == :arrived("Pip")
+  expect room.tick(now + 60s).last() == :left("Pip")
 }

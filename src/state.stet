@@ -183,7 +183,7 @@ fn State.tick(edit self, edit tx: Tx, now: MonotonicTime) {
     @cloth.latest() is some(stamp) and room.was_cast(stamp, (old @room).value, @room.value)
   }
 
-  claim room.keeps_company((old @room).players, @room.players, now)
+  claim room.has_company(@room.players, now)
   claim room.blames_only(apprentice.name, (old @room).value, @room.value)
   claim never panics except [
     Room.move_apprentice,

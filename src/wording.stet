@@ -3,7 +3,7 @@ import ./apprentice
 import ./batik { Palette }
 import ./cloth { Stamp, Stretch }
 import ./machine { Letter, headline, missing, reading, spaced }
-import ./room { Event, Place, Refusal, Room, names_only_players }
+import ./room { Event, Place, Reason, Refusal, Room, names_only_players }
 
 pub const help = """
     set               take what you can from the machine
@@ -40,9 +40,10 @@ pub fn report(room: Room, event: Event, reader: Str) -> Text? {
       "You shuffle along. {where_you_are(:bench(first_number + try names.find(reader)))}"
     :took_stool(name) if name == reader => "You climb onto a stool.\n"
     :took_stool(name) => "{name} climbs onto a stool.\n"
-    :left_stool(name) if name == reader =>
-      "You tip your line back into the machine. {where_you_are(:gallery)}"
-    :left_stool(name) =>
+    :left_stool(name, why) if name == reader => why_you_left(why)
+    :left_stool(name, :cast) => "{name} leaves a stool for the bench.\n"
+    :left_stool(name, :cast_while_watching) => "{name} leaves a stool for the gallery.\n"
+    :left_stool(name, :stood) =>
       "{name} leaves a stool for the gallery, and tips a line back into the machine.\n"
         + windfall(room, reader)
     :dealt(name) if name == reader =>
@@ -84,6 +85,15 @@ fn where_you_are(place: Place) -> Text {
     :stool => "You're on a stool.\n"
     :bench(number) => "You're No. {number} on the bench, waiting for a stool.\n"
     :gallery => "You're in the gallery. Type: sit\n"
+  }
+}
+
+fn why_you_left(why: Reason) -> Text {
+  gallery = where_you_are(:gallery)
+  match why {
+    :stood => "You tip your line back into the machine. {gallery}"
+    :cast => "You've had your turn, and someone is waiting for your stool.\n"
+    :cast_while_watching => "You've had your turn and were only watching, and someone is waiting for your stool.\n{gallery}"
   }
 }
 
