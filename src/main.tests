@@ -649,3 +649,36 @@ test "a cast passes the stool to the first on the bench" with scenarios {
     expect receive("ann").ends_with("Ed climbs onto a stool.\nYou shuffle along. " + on_bench(1))
   })
 }
+
+test "watchers keep their stools until someone is waiting" with scenarios {
+  with_server(() => {
+    for name in ["ann", "bob", "cy"] {
+      _ = send(name, "{name}\nplain\nset\n")
+      wait(800ms)
+    }
+
+    wait(2m)
+    var seen = send("cy", "look\n")
+    expect rows_in(seen).size == 4 and seen.count(", watching\n") == 3 and seen.contains("  Pip ")
+    cys_line = line_in(seen, "Cy")
+    for name in ["ann", "bob"] { _ = receive(name) }
+
+    var heard = join("di")
+    wait(600ms)
+    heard.add(receive("di"))
+    expect heard.contains("Ann leaves a stool for the gallery, and tips a line back")
+    expect heard.contains("The editor hands you a headline: ")
+    expect not heard.contains("sent out") and not heard.contains("hauls on")
+    expect receive("ann").contains(
+      "You were only watching, and someone is waiting for your stool. Your letters go back.\n"
+        + in_gallery
+    )
+
+    expect send("ann", "sit\n").starts_with(on_bench(1))
+    wait(600ms)
+    seen = send("ann", "look\n")
+    expect line_in(seen, "Bob") == "(gallery)" and line_in(seen, "Cy") == cys_line
+    expect line_in(seen, "Ann").bytes.all(byte => byte is '_' | ' ')
+    expect receive("cy").contains("Pip is sent out for buns")
+  })
+}

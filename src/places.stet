@@ -7,7 +7,7 @@ const stools = 3
 pub type Place = stool | bench(number: Int) | gallery
 
 // Why a person has left their stool, though they're still in the room.
-pub type Reason = stood | cast | cast_while_watching
+pub type Reason = stood | cast | cast_while_watching | watching
 
 pub fn Room.place(self, name: Str) -> Place {
   require @has(name)
@@ -57,6 +57,27 @@ fn Room.find_place(edit self, name: Str, now: MonotonicTime) -> List<Event> {
   @players[name].take_up_line(now)
   @brass.open_line(name, headline)
   [:dealt(name)]
+}
+
+// Moves watchers to the gallery, for as long as anyone is waiting.
+fn Room.clear_watchers(edit self, now: MonotonicTime) -> List<Event> {
+  var events = List<Event>()
+  while not @bench.is_empty() and @longest_watcher(now) is some(name) {
+    events += @send_to_gallery(name, :watching, now)
+  }
+
+  events
+}
+
+fn Room.longest_watcher(self, now: MonotonicTime) -> Text? {
+  @yet_to_pull()
+    .filter(name => @is_watching(name, now))
+    .min_by(name => (@players[name].last_played, @players[name].badge))
+}
+
+// The people who are on stools, and not at the lever.
+fn Room.yet_to_pull(self) -> List<Text> {
+  @brass.lines.keys().filter(name => name != apprentice.name and not @is_at_lever(name))
 }
 
 // A person's line has been cast while someone is waiting, so their turn is over.

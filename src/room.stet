@@ -640,6 +640,7 @@ pub fn Room.tick(edit self, now: MonotonicTime) -> List<Event> {
 
   var events = List<Event>()
   if @mold.take_due(now) is some(name) { events = @cast(name, now) }
+  events += @clear_watchers(now)
   events += @staff(now)
   if events.is_empty() { @run_apprentice(now) } else { events }
 }

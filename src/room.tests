@@ -476,11 +476,11 @@ test "whatever brings a new headline, it nearly always clashes with the one othe
   expect percents.filter(((_, percent)) => percent < 97) == []
 }
 
-// These people clocked in a minute before `now`, and have done nothing since.
+// These people have done nothing for a minute or more. Any beyond three are in the gallery.
 fn room_of_watchers(seed: Int, watchers: Int, now: MonotonicTime) -> Room {
   var room = Room(seed)
-  for number in 0..watchers { _ = room.join("W{number}", now - 60s) }
-  _ = room.tick(now)
+  for number in 0..watchers { _ = room.join("W{number}", now - 120s) }
+  for time in [now - 60s, now] { _ = room.tick(time) }
   room
 }
 
@@ -489,10 +489,11 @@ fn Room.has_shared_headline(self) -> Bool {
 }
 
 test "a lone player's headlines nearly always clash with the apprentice's, watched or not" {
-  (seed, watchers) = (each(0..3), each(0, 2))
+  (seed, watchers) = (each(0..3), each(0, 2, 5))
   var now = Clock.monotonic(), room = room_of_watchers(seed, watchers, now)
   var deals = Map<Text, List<Bool>>()  // whether each one clashed, by who got it
   _ = room.join("Ann", now)
+  _ = room.tick(now)
   for _ in 0..4000 {
     now += 4s
     for move in [Move.set, :pull] {
@@ -514,12 +515,13 @@ test "among watchers, a newcomer's headline clashes with the apprentice's, and h
   now = Clock.monotonic()
   var on_arrival = 0, with_second = 0, on_return = 0
   for seed in 0..200 {
-    var room = room_of_watchers(seed, 2, now)
+    var room = room_of_watchers(seed, 5, now)
     _ = room.join("Ann", now)
+    _ = room.tick(now)
     on_arrival += Int(room.has_clash_among(["Ann", "Pip"]))
     expect not room.has_shared_headline()
-    _ = room.leave("W0", now)
     _ = room.join("Bob", now)
+    _ = room.tick(now)
     with_second += Int(room.has_clash_among(["Ann", "Bob"]))
     _ = room.leave("Bob", now)
     on_return += Int(room.has_clash_among(["Ann", "Pip"]))
@@ -640,4 +642,30 @@ test "the apprentice is sent out when a cast gives a watcher's stool to a second
   for move in [Move.set, :pull] { _ = room.play("Ann", move, now) }
   expect room.play("Bob", :set, now + 60s).last() == :arrived("Pip")
   expect room.tick(now + 60s).last() == :left("Pip")
+}
+
+fn sent_away(events: [Event]) -> List<(Text, Reason)> {
+  events.filter_map(event => if event is :left_stool(name, why) { (name, why) } else { none })
+}
+
+test "the longest watchers make way, and no more of them than are needed" {
+  var room = room_of(["Ann", "Bob", "Cy"])
+  now = Clock.monotonic()
+  _ = room.play("Ann", :set, now + 1s)
+  expect sent_away(room.tick(now + 1h)) == []
+  waiting = each(1..=4)
+  for number in 1..=waiting { _ = room.join("P{number}", now + 1h) }
+  expect sent_away(room.tick(now + 1h))
+    == ["Bob", "Cy", "Ann"].first_items(waiting).map(name => (copy name, Reason.watching))
+  expect room.bench.size == max(waiting - 3, 0)
+}
+
+test "a watcher makes way after a full minute, but not from the lever" {
+  var room = room_of(["Ann", "Bob", "Cy", "Di", "Ed", "Flo"])
+  now = Clock.monotonic()
+  room.brass.set("Ann")
+  _ = room.pull("Ann", now + 59s)
+  expect room.tick(now + 59999ms) == []
+  expect sent_away(room.tick(now + 60s)) == [("Bob", :watching), ("Cy", :watching)]
+  expect room.is_at_lever("Ann") and not room.has("Pip")
 }

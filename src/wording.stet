@@ -43,7 +43,7 @@ pub fn report(room: Room, event: Event, reader: Str) -> Text? {
     :left_stool(name, why) if name == reader => why_you_left(why)
     :left_stool(name, :cast) => "{name} leaves a stool for the bench.\n"
     :left_stool(name, :cast_while_watching) => "{name} leaves a stool for the gallery.\n"
-    :left_stool(name, :stood) =>
+    :left_stool(name, :stood | :watching) =>
       "{name} leaves a stool for the gallery, and tips a line back into the machine.\n"
         + windfall(room, reader)
     :dealt(name) if name == reader =>
@@ -92,6 +92,7 @@ fn why_you_left(why: Reason) -> Text {
   gallery = where_you_are(:gallery)
   match why {
     :stood => "You tip your line back into the machine. {gallery}"
+    :watching => "You were only watching, and someone is waiting for your stool. Your letters go back.\n{gallery}"
     :cast => "You've had your turn, and someone is waiting for your stool.\n"
     :cast_while_watching => "You've had your turn and were only watching, and someone is waiting for your stool.\n{gallery}"
   }
