@@ -682,3 +682,71 @@ test "watchers keep their stools until someone is waiting" with scenarios {
     expect receive("cy").contains("Pip is sent out for buns")
   })
 }
+
+// Follows a script of who types what, at so many seconds after `start`.
+fn act_out(start: Int, script: [(Int, Str, Str)]) {
+  for (second, name, text) in script.sorted_by(step => step.0) {
+    wait_until(start, second)
+    _ = write_bytes(name, text, 1ms)
+  }
+}
+
+fn wait_until(start: Int, second: Int) {
+  wait(Duration.from_ms(max(start + second * 1000 - checkpoint().at, 0)))
+}
+
+// Ann, Bob and Cy clock in ten seconds apart, and Di may follow. Ann's `set`s are at the times
+// given, and the other two keep playing. Returns when Ann came.
+fn dawdle(anns_sets: [Int], does_di_come: Bool) -> Int {
+  _ = send("ann", "ann\nset\n")
+  start = checkpoint().at - 100  // The scene has listened for this long since the reply.
+  var script: List<(Int, Str, Str)> = [(10, "bob", "bob\n"), (20, "cy", "cy\n")]
+  if does_di_come { script.push((30, "di", "di\n")) }
+  for second in anns_sets { script.push((second, "ann", "set\n")) }
+  for second in [21, 41, 61, 81] {
+    script.extend([(second, "bob", "set\n"), (second, "cy", "set\n")])
+  }
+
+  act_out(start, script)
+  start
+}
+
+test "the editor pulls the lever at 90 seconds, if someone is waiting" with scenarios {
+  with_server(() => {
+    does_di_come = each(true, false)
+    start = dawdle([20, 40, 60, 80], does_di_come)
+    wait_until(start, 89)
+    expect not send("cy", "look\n").contains("AT THE LEVER")
+    wait_until(start, 91)
+    expect receive("cy").contains("The editor pulls Ann's lever! In 6 seconds: ") == does_di_come
+    expect receive("ann").contains("The editor pulls your lever") == does_di_come
+    if not does_di_come {
+      wait_until(start, 130)
+      expect receive("cy") == ""
+      return
+    }
+
+    expect send("ann", "set\n").starts_with("Too late.")
+    wait_until(start, 97)
+    seen = send("di", "look\n")
+    expect seen.contains("KA-CHUNK! Ann casts") and seen.contains("hands you a headline")
+    expect line_in(seen, "Ann") == "(bench 1)" and not seen.contains("Bob's lever")
+    wait_until(start, 101)
+    expect receive("di").contains("The editor pulls Bob's lever!")
+  })
+}
+
+test "the editor's pull isn't a move, so its owner may end up in the gallery" with scenarios {
+  with_server(() => {
+    start = dawdle([20, 33], true)
+    wait_until(start, 95)
+    expect rows_in(send("di", "look\n"))
+      .any(row => row.starts_with("  Ann ") and row.ends_with(", AT THE LEVER, watching"))
+    wait_until(start, 105)
+    seen = send("di", "look\n")
+    expect seen.contains("KA-CHUNK! Ann casts") and seen.contains("hands you a headline")
+    expect line_in(seen, "Ann") == "(gallery)" and not seen.contains("Bob's lever")
+    expect receive("ann")
+      .contains("only watching, and someone is waiting for your stool.\n" + in_gallery)
+  })
+}

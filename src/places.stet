@@ -3,11 +3,14 @@ part of room
 
 const stools = 3
 
+// If someone is waiting, the editor pulls the lever for a person who has had a headline this long.
+const time_until_deadline = 90s
+
 // Numbers on the bench begin at 1.
 pub type Place = stool | bench(number: Int) | gallery
 
 // Why a person has left their stool, though they're still in the room.
-pub type Reason = stood | cast | cast_while_watching | watching
+pub type Reason = stood | cast | cast_while_watching | watching | nothing_to_cast
 
 pub fn Room.place(self, name: Str) -> Place {
   require @has(name)
@@ -73,6 +76,33 @@ fn Room.longest_watcher(self, now: MonotonicTime) -> Text? {
   @yet_to_pull()
     .filter(name => @is_watching(name, now))
     .min_by(name => (@players[name].last_played, @players[name].badge))
+}
+
+// The editor pulls the lever for those who are past their deadline, for as long as anyone is
+// waiting. It isn't their move, so it neither keeps them playing nor wakes the apprentice.
+fn Room.enforce_deadlines(edit self, now: MonotonicTime) -> List<Event> {
+  var events = List<Event>()
+  while not @bench.is_empty() and @most_overdue(now) is some(name) {
+    if @brass.line(name).all(slot => slot.held is none) {
+      events += @send_to_gallery(name, :nothing_to_cast, now)
+    } else {
+      events.push(:editor_pulled(name, @mold.pull(name, now)))
+    }
+  }
+
+  events
+}
+
+fn Room.most_overdue(self, now: MonotonicTime) -> Text? {
+  @yet_to_pull()
+    .filter(name => now >= @dealt_at(name) + time_until_deadline)
+    .min_by(name => (@dealt_at(name), @players[name].badge))
+}
+
+fn Room.dealt_at(self, name: Str) -> MonotonicTime {
+  require @has_line(name)
+
+  @players[name].dealt_at else panic("every line was dealt")
 }
 
 // The people who are on stools, and not at the lever.

@@ -32,13 +32,15 @@ pub type Event =
   | was_set(name: Text)
   | pinched(thief: Text, victim: Text, letter: Letter, leaves: Text)
   | pulled(name: Text, wait: Duration)
+  | editor_pulled(name: Text, wait: Duration)
   | cast(Stamp)
   | dozed_off
 
 // Every line that a report of the event would show is there to be read.
 pub spec fn names_only_players(event: Event, room: Room) -> Bool {
   match event {
-    :dealt(name) | :was_set(name) | :pulled(name, _) => room.brass.lines.has(name)
+    :dealt(name) | :was_set(name) | :pulled(name, _) | :editor_pulled(name, _) =>
+      room.brass.lines.has(name)
     :pinched(thief, _, _, _) => room.brass.lines.has(thief)
     :arrived(_) | :left(_) | :left_without_line(_) | :cast(_) | :dozed_off => true
     :went_to(_, _) | :moved_up(_, _) | :took_stool(_) | :left_stool(_, _) => true
@@ -641,6 +643,7 @@ pub fn Room.tick(edit self, now: MonotonicTime) -> List<Event> {
   var events = List<Event>()
   if @mold.take_due(now) is some(name) { events = @cast(name, now) }
   events += @clear_watchers(now)
+  events += @enforce_deadlines(now)
   events += @staff(now)
   if events.is_empty() { @run_apprentice(now) } else { events }
 }

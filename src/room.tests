@@ -669,3 +669,71 @@ test "a watcher makes way after a full minute, but not from the lever" {
   expect sent_away(room.tick(now + 60s)) == [("Bob", :watching), ("Cy", :watching)]
   expect room.is_at_lever("Ann") and not room.has("Pip")
 }
+
+// Everyone on a stool types `set`, and so goes on playing.
+fn Room.all_set(edit self, now: MonotonicTime) {
+  for name in @yet_to_pull() { _ = @play(name, :set, now) }
+}
+
+test "the editor pulls for each overdue headline, oldest first, but only while someone waits" {
+  var room = Room(1)
+  now = Clock.monotonic()
+  for at, name in ["Ann", "Bob", "Cy"] { _ = room.join(name, now + 1s * at) }
+
+  // A cast starts Ann's time again.
+  for move in [Move.set, :pull] { _ = room.play("Ann", move, now + 4s) }
+  _ = room.next_stamp(now + 10s)
+  room.all_set(now + 95s)
+  expect room.tick(now + 95s) == []
+
+  _ = room.join("Di", now + 95s)
+  expect room.tick(now + 96s) == [:editor_pulled("Bob", 6s), :editor_pulled("Cy", 7s)]
+  expect room.tick(now + 99999ms) == []
+  expect room.tick(now + 100s) == [:editor_pulled("Ann", 6s)]
+  expect room.players.all((name, player) => name == "Di" or player.last_played == now + 95s)
+}
+
+test "an empty line goes to the gallery at its deadline, and the editor stops if nobody's left" {
+  var room = room_with([("Ann", "JOB"), ("Bob", "B"), ("Cy", "FOX")])
+  now = Clock.monotonic()
+  room.all_set(now + 80s)
+  _ = room.join("Di", now + 80s)
+  expect room.tick(now + 90s) == [
+    :editor_pulled("Ann", 6s),
+    :left_stool("Bob", :nothing_to_cast),
+    :took_stool("Di"),
+    :dealt("Di"),
+    :moved_up([], 1),
+  ]
+}
+
+test "a line that the editor has pulled can be pinched from as usual" {
+  var room = room_with([("Ann", "MAYOR OPENS BRIDGE"), ("Bob", "BEAR WINS"), ("Cy", "JAM")])
+  now = Clock.monotonic()
+  for name in ["Bob", "Cy"] { room.players[name].dealt_at = now + 10s }
+  room.all_set(now + 80s)
+  _ = room.join("Di", now + 80s)
+  expect room.tick(now + 90s) == [:editor_pulled("Ann", 6s)]
+  _ = room.play("Bob", :pinch('B', none), now + 95s)
+  expect room.next_stamp(now + 96s).reading == "MAYOR OPENS FRIDGE"
+}
+
+test "the editor pulls nothing if a watcher's stool is enough" {
+  var room = room_with([("Ann", "JOB"), ("Bob", "CAT"), ("Cy", "FOX")])
+  now = Clock.monotonic()
+  for name in ["Ann", "Bob"] { _ = room.play(name, :set, now + 80s) }
+  _ = room.join("Di", now + 90s)
+  expect sent_away(room.tick(now + 90s)) == [("Cy", :watching)]
+  expect room.mold.queue.is_empty()
+}
+
+test "the editor's pull stands even if the bench empties, and then its owner keeps the stool" {
+  var room = room_with([("Ann", "JOB"), ("Bob", "CAT"), ("Cy", "FOX")])
+  now = Clock.monotonic()
+  room.all_set(now + 80s)
+  _ = room.join("Di", now + 80s)
+  _ = room.tick(now + 90s)
+  expect room.stand("Ann", now + 90s) fails :hands_on_lever
+  _ = room.stand("Di", now + 90s)
+  expect room.tick(now + 96s) is [:cast(_), :dealt("Ann")]
+}

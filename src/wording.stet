@@ -43,7 +43,7 @@ pub fn report(room: Room, event: Event, reader: Str) -> Text? {
     :left_stool(name, why) if name == reader => why_you_left(why)
     :left_stool(name, :cast) => "{name} leaves a stool for the bench.\n"
     :left_stool(name, :cast_while_watching) => "{name} leaves a stool for the gallery.\n"
-    :left_stool(name, :stood | :watching) =>
+    :left_stool(name, :stood | :watching | :nothing_to_cast) =>
       "{name} leaves a stool for the gallery, and tips a line back into the machine.\n"
         + windfall(room, reader)
     :dealt(name) if name == reader =>
@@ -57,6 +57,11 @@ pub fn report(room: Room, event: Event, reader: Str) -> Text? {
       "You haul on the lever. The lead is ready in {seconds(wait)}. Hold on to your letters.\n"
     :pulled(name, wait) =>
       "{name} hauls on the lever! In {seconds(wait)}: {reading(room.brass.line(name))}\n"
+        + temptation(room, name, reader)
+    :editor_pulled(name, wait) if name == reader =>
+      "Time's up. The editor pulls your lever, and the lead is ready in {seconds(wait)}.\n"
+    :editor_pulled(name, wait) =>
+      "The editor pulls {name}'s lever! In {seconds(wait)}: {reading(room.brass.line(name))}\n"
         + temptation(room, name, reader)
     :cast(_) => windfall(room, reader)  // This follows the panel.
     :dozed_off => "{apprentice.name} dozes off against the warm side of the pot.\n"
@@ -93,6 +98,8 @@ fn why_you_left(why: Reason) -> Text {
   match why {
     :stood => "You tip your line back into the machine. {gallery}"
     :watching => "You were only watching, and someone is waiting for your stool. Your letters go back.\n{gallery}"
+    :nothing_to_cast =>
+      "Time's up, your line is empty, and someone is waiting for your stool.\n{gallery}"
     :cast => "You've had your turn, and someone is waiting for your stool.\n"
     :cast_while_watching => "You've had your turn and were only watching, and someone is waiting for your stool.\n{gallery}"
   }

@@ -132,3 +132,11 @@ test "someone off a stool hears the news without its hints" {
   expect report(room, :left("Cy"), "Bob")
     == "Cy clocks out, and tips a line back into the machine.\n"
 }
+
+test "the editor's pull tempts a colleague as any other does, and an empty line is told why it goes" {
+  room = bridge_and_baker()
+  expect report(room, :editor_pulled("Ann", 6s), "Bob")
+    == "The editor pulls Ann's lever! In 6 seconds: MAYOR OPENS BRIDGE\nThat B would suit you. Type: pinch B\n"
+  expect report(room, :left_stool("Ann", :nothing_to_cast), "Ann")
+    == "Time's up, your line is empty, and someone is waiting for your stool.\nYou're in the gallery. Type: sit\n"
+}
