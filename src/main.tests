@@ -750,3 +750,80 @@ test "the editor's pull isn't a move, so its owner may end up in the gallery" wi
       .contains("only watching, and someone is waiting for your stool.\n" + in_gallery)
   })
 }
+
+// A player who does what the latest hint says, and pulls by their tenth move on a headline.
+type Follower { name: Text, hint: Text = "", moves: Int = 0 }
+
+fn Follower.make_move(edit self) {
+  for line in write_bytes(@name, "", 1ms).bytes().utf8_lossy().lines() { @hear(line) }
+  if @hint.is_empty() { return }
+  @moves += 1
+  command = if @moves >= 10 { "pull" } else { @hint[..] }
+  for line in write_bytes(@name, "{command}\n", 1ms).bytes().utf8_lossy().lines() { @hear(line) }
+}
+
+fn Follower.hear(edit self, line: Str) {
+  if line.starts_with("The editor hands you a headline") { @moves = 0 }
+  if line.starts_with("You haul on the lever") { @hint = "" }
+  if line.cut_text("Type: ").1 is some(hint) and hint != "cloth" { @hint = hint }
+}
+
+test "twelve people who follow the hints take turns, and all cast a line" with scenarios {
+  set_time_limit(120s)
+  with_server(() => {
+    _ = send("critic", "critic\nplain\nstand\n")
+    var crowd = List.filled_by(12, number => Follower { name: "P{number}" })
+    for edit player in crowd {
+      for line in send(player.name, "{player.name}\nplain\n").lines() { player.hear(line) }
+    }
+
+    start = checkpoint().at
+    var bench = crowd[3..].map(player => copy player.name), casters = Set<Text>()
+    for round in 0..200 {
+      wait_until(start, 3 * round)
+      for edit player in crowd { player.make_move() }
+      heard = send("critic", "look\n")
+      expect rows_in(heard).count(row => not row.contains("(") and not row.contains("Pip")) == 3
+      for line in heard.lines() {
+        if line.strip_suffix(" leaves a stool for the bench.") is some(name) { bench.push(name) }
+        if line.strip_suffix(" climbs onto a stool.") is some(name) {
+          expect bench.remove(0) == name
+        }
+
+        if line.strip_prefix("KA-CHUNK! ") is some(cast) { casters.add(cast.cut(' ').0) }
+      }
+    }
+
+    expect crowd.all(player => casters.has(player.name))
+  })
+}
+
+test "of those who sit at once, one gets the free stool and the rest a number each" with scenarios {
+  with_server(() => {
+    for name in ["ann", "bob"] { _ = join(name) }
+    rivals = ["cy", "di", "ed"]
+    for name in rivals { _ = send(name, "{name}\nstand\n") }
+    for name in rivals { _ = receive(name) }
+    replies = simulate(only: [], () => tasks.map(rivals, name => send(name, "sit\n")))
+    for news in ["You climb onto a stool.", on_bench(1), on_bench(2)] {
+      expect replies.count(reply => reply.contains(news)) == 1
+    }
+  })
+}
+
+test "stools that are given up at once go to the bench in order" with scenarios {
+  with_server(() => {
+    join_five()
+    _ = send("ann", "set\n")
+    _ = simulate(only: [], () => tasks.map(["ann", "bob", "cy"], name => match name {
+      "ann" => send(name, "stand\nsit\n")
+      "bob" => send(name, "quit\n")
+      else => send(name, "set\nlook\n")
+    }))
+
+    expect send("ann", "sit\n").ends_with(on_bench(1))
+    seen = send("di", "look\n")
+    expect seen.cut_text("Ed climbs onto a stool.").0.contains("You climb onto a stool.")
+    expect rows_in(seen).map(row => row.words().list()[0]).sorted() == ["Ann", "Cy", "Di", "Ed"]
+  })
+}

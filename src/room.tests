@@ -415,12 +415,14 @@ fn Witness.see(edit self, before: Room, after: Room, events: [Event], now: Monot
 
 fn Room.random_step(edit self, name: Str, now: MonotonicTime, edit rng: random.Rng) -> List<Event> {
   if not @has(name) { return @join(name, now) }
-  move: Move = match rng.below(40) {
+  move: Move = match rng.below(44) {
     0 => return @leave(name, now)
     1..=3 => :pull
     4..=9 => :set
     10..=24 => :pinch(rng.choice(machine.missing(@brass.lines.get(name) else [])) else 'B', none)
     25..=27 => :pinch(font[rng.below(font.size)], crowd[rng.below(crowd.size)])
+    28 => return @stand(name, now) catch _ { @tick(now) }
+    29..=31 => return @sit(name, now) catch _ { @tick(now) }
     else => return @tick(now)
   }
 

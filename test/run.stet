@@ -45,6 +45,13 @@ fn main() {
   for player in crowd { player.add("pinch B\nlook\n".bytes) }
   for player in crowd { _ = read_until(player, "who took the B.") }
 
+  // Everyone stands up and sits down again, which moves the whole bench each time.
+  for player in crowd { player.add("stand\nsit\nwho Z\n".bytes) }
+  for player in crowd { _ = read_until(player, "Z? ") }
+  ann.add("look\n".bytes)
+  seen = read_until(ann, "In the machine: ")
+  if seen.count(" (bench ") != 247 { panic("the bench has the wrong number of people") }
+
   // The longest line that's allowed, and then a burst of the largest replies.
   ann.add(("cloth".pad_end(256) + "\n" + "cloth\n".repeat(200) + "quit\n").bytes)
   heard = read_until(ann, "You hang up your apron.")
