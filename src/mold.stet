@@ -13,6 +13,8 @@ pub type Mold {
   pub readonly queue: List<Pull> = [],  // in the order pulled
   pub readonly last_cast: MonotonicTime = MonotonicTime.distant_past(),
 }
+  // No line is in the queue twice.
+  claim every owner: Text { @queue.count(pull => pull.owner == owner) <= 1 }
 
 pub fn Mold.new() -> Mold { Mold {} }
 
@@ -33,6 +35,7 @@ pub spec fn has_joined(before: Mold, after: Mold, owner: Text, now: MonotonicTim
 
 // Puts a line at the back of the queue, and returns how long it will wait if nobody ahead leaves.
 pub fn Mold.pull(edit self, owner: Str, now: MonotonicTime) -> Duration {
+  require not @has(owner)
   claim has_joined(old self, self, owner, now)
 
   @queue.push(Pull { owner, at: now })
@@ -49,8 +52,13 @@ pub fn Mold.withdraw(edit self, owner: Str) { @queue.retain(pull => pull.owner !
 
 // If the first line's turn has come, takes it out of the queue and returns its owner.
 pub fn Mold.take_due(edit self, now: MonotonicTime) -> Text? {
+  claim if result is some(owner) { not is_waiting(self, owner) }
+
   first = try @queue.first()
   if now < first.at + time_to_heat or now < @last_cast + time_to_cool { return none }
   @last_cast = now
+  proof count_join(@queue[..1], @queue[1..], pull => pull.owner == first.owner)
+  proof count_range(@queue[1..], pull => pull.owner == first.owner)
+  proof count_range(@queue[..1], pull => pull.owner == first.owner)
   @queue.remove(0).owner
 }

@@ -22,6 +22,17 @@ pub fn Room.place(self, name: Str) -> Place {
 // Takes a person from the gallery to a stool or the bench.
 pub fn Room.sit(edit self, name: Str, now: MonotonicTime) -> List<Event> fails Refusal {
   require @has(name) and name != apprentice.name
+  claim succeeds == (not (old @brass).lines.has(name) and not (old @bench).has(name))
+  claim if fails { identical(self, old self) }
+  claim if succeeds { serves_in_order(old @bench + [name], old self, self, now) }
+  claim if succeeds { has_company(@players, now) }
+  claim disturbs_nobody(old self, self, name)
+  claim keeps_the_queue(old self, self)
+  claim if succeeds {
+    every event in result { names_only_players(event, self) }
+  }
+
+  claim if succeeds { stamps_in(result).is_empty() }
 
   place = @place(name)
   if place is not :gallery { fail Refusal.wrong_place(place) }
@@ -33,6 +44,23 @@ pub fn Room.sit(edit self, name: Str, now: MonotonicTime) -> List<Event> fails R
 // Takes a person from a stool or the bench to the gallery.
 pub fn Room.stand(edit self, name: Str, now: MonotonicTime) -> List<Event> fails Refusal {
   require @has(name) and name != apprentice.name
+  claim succeeds
+    == (not is_waiting(old @mold, name)
+      and ((old @brass).lines.has(name) or (old @bench).has(name)))
+  claim if fails { identical(self, old self) }
+  claim if succeeds { not @brass.lines.has(name) and has_company(@players, now) }
+  claim if succeeds {
+    serves_in_order(without(old @bench, name), old self, self, now)
+  }
+
+  claim if succeeds and (old @brass).lines.has(name) { has_taken_back(old @brass, @brass, name) }
+  claim disturbs_nobody(old self, self, name)
+  claim keeps_the_queue(old self, self)
+  claim if succeeds {
+    every event in result { names_only_players(event, self) }
+  }
+
+  claim if succeeds { stamps_in(result).is_empty() }
 
   if @is_at_lever(name) { fail Refusal.hands_on_lever }
   events = match @place(name) {
@@ -44,12 +72,32 @@ pub fn Room.stand(edit self, name: Str, now: MonotonicTime) -> List<Event> fails
   events + @staff(now)
 }
 
+pub spec fn without(names: [Text], name: Str) -> [Text] {
+  if names.find(name) is some(at) { names[..at] + names[at + 1..] } else { names }
+}
+
 // The apprentice has a line, but needs no stool.
 fn Room.has_free_stool(self) -> Bool { @brass.lines.size - Int(@has(apprentice.name)) < stools }
 
 // Gives a person a free stool, or else puts them at the back of the bench.
 fn Room.find_place(edit self, name: Str, now: MonotonicTime) -> List<Event> {
   require @has(name) and name != apprentice.name and not @has_line(name) and not @bench.has(name)
+  claim serves_in_order(old @bench + [name], old self, self, now)
+  claim if (old self).has_free_stool() {
+    is_just_seated(self, name, now) and @bench.is_empty()
+  } else {
+    @bench == old @bench + [name]
+      and identical(@players, old @players)
+      and identical(@brass, old @brass)
+  }
+
+  claim every other: Text {
+    other == name
+      or (@players.get(other) == (old @players).get(other)
+        and @brass.lines.get(other) == (old @brass).lines.get(other))
+  }
+
+  claim every event in result { is_news_of_places(event, self, now) }
 
   if not @has_free_stool() {
     @bench.push(name)
@@ -62,10 +110,74 @@ fn Room.find_place(edit self, name: Str, now: MonotonicTime) -> List<Event> {
   [:dealt(name)]
 }
 
+// Makes room for those who are waiting, and then sees whether the apprentice is wanted.
+fn Room.take_turns(edit self, now: MonotonicTime) -> List<Event> {
+  claim serves_in_order(old @bench, old self, self, now)
+  claim keeps_fair_stools(old self, self, none, now)
+  claim keeps_spares(old @brass, @brass)
+  claim if result.is_empty() { identical(self, old self) }
+  claim nobody_dawdles(self, now) and has_company(@players, now)
+  claim @mold.last_cast == (old @mold).last_cast
+  claim any added: List<Pull> { has_queue((old @mold).queue, added, old self, self, now) }
+  claim every event in result { names_only_players(event, self) and event is not :cast(_) }
+
+  cleared = @clear_watchers(now)
+  spec first = self
+  enforced = @enforce_deadlines(now)
+  spec second = self
+  spec added = @mold.queue[(old @mold).queue.size..]
+  prove @mold.queue == (old @mold).queue + added
+  proof serves_twice(old @bench, old self, first, self, now)
+  proof is_fair_twice(old self, first, self, none, now)
+  prove every name: Text {
+    not is_overdue(first, name, now) or name == apprentice.name or is_overdue(old self, name, now)
+  } by {
+    overdue_before(old self, first, name, now)
+  }
+
+  prove every pull in added {
+    pull.owner == apprentice.name or is_overdue(old self, pull.owner, now)
+  }
+
+  prove nobody_dawdles(self, now)
+  prove machine.adds_no_blame((old @brass).lines, @brass.lines)
+  prove every event in cleared { is_news_of_places(event, self, now) }
+  staffing = @staff(now)
+  prove every name: Text {
+    name == apprentice.name
+      or is_in_good_time(second, name, now) == is_in_good_time(self, name, now)
+  }
+
+  prove every pull in second.mold.queue { pull.owner == apprentice.name or @mold.queue.has(pull) }
+  prove every name: Text {
+    name == apprentice.name or not is_waiting(second.mold, name) or is_waiting(@mold, name)
+  }
+
+  prove every event in cleared { names_only_players(event, self) }
+  prove every event in enforced { names_only_players(event, self) }
+  prove has_queue((old @mold).queue, added, old self, self, now)
+  cleared + enforced + staffing
+}
+
 // Moves watchers to the gallery, for as long as anyone is waiting.
 fn Room.clear_watchers(edit self, now: MonotonicTime) -> List<Event> {
+  claim serves_in_order(old @bench, old self, self, now)
+  claim keeps_fair_stools(old self, self, none, now)
+  claim keeps_spares(old @brass, @brass)
+  claim if result.is_empty() { identical(self, old self) }
+  claim every event in result { is_news_of_places(event, self, now) }
+  claim @bench.is_empty() or every name, _ in @brass.lines {
+    name == apprentice.name or is_waiting(@mold, name) or now - @players[name].last_played < 60s
+  }
+
   var events = List<Event>()
   while not @bench.is_empty() and @longest_watcher(now) is some(name) {
+    invariant serves_in_order(old @bench, old self, self, now)
+    invariant keeps_fair_stools(old self, self, none, now)
+    invariant keeps_spares(old @brass, @brass)
+    invariant if events.is_empty() { identical(self, old self) }
+    invariant every event in events { is_news_of_places(event, self, now) }
+
     events += @send_to_gallery(name, :watching, now)
   }
 
@@ -73,6 +185,16 @@ fn Room.clear_watchers(edit self, now: MonotonicTime) -> List<Event> {
 }
 
 fn Room.longest_watcher(self, now: MonotonicTime) -> Text? {
+  claim if result is some(name) {
+    is_yet_to_pull(self, name) and now - @players[name].last_played >= 60s
+  }
+
+  claim every other, player in @players {
+    if is_yet_to_pull(self, other) and now - player.last_played >= 60s {
+      result is some(name) and @players[name].last_played <= player.last_played
+    }
+  }
+
   @yet_to_pull()
     .filter(name => @is_watching(name, now))
     .min_by(name => (@players[name].last_played, @players[name].badge))
@@ -81,8 +203,26 @@ fn Room.longest_watcher(self, now: MonotonicTime) -> Text? {
 // The editor pulls the lever for those who are past their deadline, for as long as anyone is
 // waiting. It isn't their move, so it neither keeps them playing nor wakes the apprentice.
 fn Room.enforce_deadlines(edit self, now: MonotonicTime) -> List<Event> {
+  claim serves_in_order(old @bench, old self, self, now)
+  claim keeps_fair_stools(old self, self, none, now)
+  claim keeps_spares(old @brass, @brass)
+  claim if result.is_empty() { identical(self, old self) }
+  claim adds_overdue_pulls(old self, self, now)
+  claim every event in result { is_news_of_places(event, self, now) }
+  claim every name: Text {
+    not (is_yet_to_pull(self, name) and is_overdue(self, name, now))
+  }
+
   var events = List<Event>()
   while not @bench.is_empty() and @most_overdue(now) is some(name) {
+    invariant serves_in_order(old @bench, old self, self, now)
+    invariant keeps_fair_stools(old self, self, none, now)
+    invariant keeps_spares(old @brass, @brass)
+    invariant if events.is_empty() { identical(self, old self) }
+    invariant adds_overdue_pulls(old self, self, now)
+    invariant machine.adds_no_blame((old @brass).lines, @brass.lines)
+    invariant every event in events { is_news_of_places(event, self, now) }
+
     if @brass.line(name).all(slot => slot.held is none) {
       events += @send_to_gallery(name, :nothing_to_cast, now)
     } else {
@@ -94,8 +234,15 @@ fn Room.enforce_deadlines(edit self, now: MonotonicTime) -> List<Event> {
 }
 
 fn Room.most_overdue(self, now: MonotonicTime) -> Text? {
+  claim if result is some(name) { is_yet_to_pull(self, name) and now - @dealt_at(name) >= 90s }
+  claim every other, player in @players {
+    if is_yet_to_pull(self, other) and player.dealt_at is some(at) and now - at >= 90s {
+      result is some(name) and @dealt_at(name) <= at
+    }
+  }
+
   @yet_to_pull()
-    .filter(name => now >= @dealt_at(name) + time_until_deadline)
+    .filter(name => now - @dealt_at(name) >= time_until_deadline)
     .min_by(name => (@dealt_at(name), @players[name].badge))
 }
 
@@ -107,36 +254,51 @@ fn Room.dealt_at(self, name: Str) -> MonotonicTime {
 
 // The people who are on stools, and not at the lever.
 fn Room.yet_to_pull(self) -> List<Text> {
+  claim every name: Text { result.has(name) == is_yet_to_pull(self, name) }
+
   @brass.lines.keys().filter(name => name != apprentice.name and not @is_at_lever(name))
+}
+
+spec fn is_yet_to_pull(room: Room, name: Str) -> Bool {
+  room.brass.lines.has(name) and name != apprentice.name and not is_waiting(room.mold, name)
 }
 
 // A person's line has been cast while someone is waiting, so their turn is over.
 fn Room.end_turn(edit self, name: Str, now: MonotonicTime) -> List<Event> {
-  require @has_line(name) and name != apprentice.name and not @bench.is_empty()
+  require @has_line(name) and name != apprentice.name and not @is_at_lever(name)
+  require not @bench.is_empty()
+  claim serves_in_order(queue_after_cast(old self, name, now), old self, self, now)
+  claim is_just_seated(self, (old @bench)[0], now) and not @brass.lines.has(name)
+  claim has_taken_back(old @brass, @brass, name)
+  claim disturbs_nobody(old self, self, name)
+  claim every event in result { is_news_of_places(event, self, now) }
 
   if @is_watching(name, now) { return @send_to_gallery(name, :cast_while_watching, now) }
   [Event.left_stool(name, :cast)] + @vacate_stool(name, now) + @find_place(name, now)
 }
 
 fn Room.send_to_gallery(edit self, name: Str, why: Reason, now: MonotonicTime) -> List<Event> {
-  require @has_line(name) and name != apprentice.name
+  require @has_line(name) and name != apprentice.name and not @is_at_lever(name)
+  claim has_vacated(old self, self, name, now)
+  claim every event in result { is_news_of_places(event, self, now) }
+  claim not result.is_empty()
 
   [Event.left_stool(name, why)] + @vacate_stool(name, now)
 }
 
 // Breaks up a person's line, and gives their stool to the first on the bench.
 fn Room.vacate_stool(edit self, name: Str, now: MonotonicTime) -> List<Event> {
-  require @has_line(name) and name != apprentice.name
+  require @has_line(name) and name != apprentice.name and not @is_at_lever(name)
+  claim has_vacated(old self, self, name, now)
+  claim every event in result { is_news_of_places(event, self, now) }
 
   if @bench.is_empty() {
-    @mold.withdraw(name)
     @players[name].dealt_at = none
     @brass.close_line(name)
     return []
   }
 
   headline = @headline_for_stool(now, leaver: name)
-  @mold.withdraw(name)
   @players[name].dealt_at = none
   @brass.close_line(name)
   next = @bench.remove(0)
@@ -145,8 +307,25 @@ fn Room.vacate_stool(edit self, name: Str, now: MonotonicTime) -> List<Event> {
   [:took_stool(next), :dealt(next), :moved_up(@bench, 1)]
 }
 
+// The person's letters are back in the machine, and the first on the bench has their stool.
+spec fn has_vacated(before: Room, after: Room, name: Str, now: MonotonicTime) -> Bool {
+  not after.brass.lines.has(name)
+    and has_taken_back(before.brass, after.brass, name)
+    and disturbs_nobody(before, after, name)
+    and after.players.has(apprentice.name) == before.players.has(apprentice.name)
+    and match before.bench.first() {
+      some(next) => is_just_seated(after, next, now)
+        and after.bench == before.bench[1..]
+        and after.brass.lines.size == before.brass.lines.size
+      none => after.bench.is_empty()
+    }
+}
+
 // Takes a person off the bench, if they're on it.
 fn Room.leave_bench(edit self, name: Str) -> List<Event> {
+  claim @bench == without(old @bench, name) and not @bench.has(name)
+  claim every event in result { event is :moved_up(_, _) }
+
   at = @bench.find(name) else return []
   _ = @bench.remove(at)
   [:moved_up(@bench[at..], at + 1)]
@@ -160,4 +339,155 @@ fn Room.headline_for_stool(edit self, now: MonotonicTime, leaver: Str?) -> Text 
   // If someone else is playing already, the apprentice's line is about to go too.
   has_rival = @brass.lines.any((owner, _) => leaver != owner and @is_playing(owner, now))
   @next_headline(now, in_place_of: [leaver, if has_rival { apprentice.name } else { none }])
+}
+
+// The first few in the queue have just taken stools, and the rest are the bench, in that order.
+// Nobody else has been given a stool, or a new 60 seconds.
+pub spec fn serves_in_order(queue: [Text], before: Room, after: Room, now: MonotonicTime) -> Bool {
+  served = queue.size - after.bench.size
+  served >= 0
+    and after.bench == queue[served..]
+    and (every name in queue[..served] { is_just_seated(after, name, now) })
+    and every name: Text {
+      name == apprentice.name
+        or not after.brass.lines.has(name)
+        or queue[..served].has(name)
+        or (before.brass.lines.has(name)
+          and after.players.get(name)?.last_played == before.players.get(name)?.last_played)
+    }
+}
+
+spec fn is_just_seated(room: Room, name: Str, now: MonotonicTime) -> Bool {
+  name != apprentice.name
+    and room.players.get(name) is some(player)
+    and player.dealt_at == now
+    and player.last_played == now
+}
+
+// Nobody's place, line or score has changed but `name`'s, the apprentice's, and that of whoever
+// gets `name`'s stool.
+spec fn disturbs_nobody(before: Room, after: Room, name: Str) -> Bool {
+  every other: Text {
+    other == name
+      or other == apprentice.name
+      or (before.brass.lines.has(name) and before.bench.first() == other)
+      or (after.players.get(other) == before.players.get(other)
+        and after.brass.lines.get(other) == before.brass.lines.get(other))
+  }
+}
+
+// The person is on a stool, is playing, and has had their headline for under 90 seconds.
+spec fn is_in_good_time(room: Room, name: Str, now: MonotonicTime) -> Bool {
+  room.players.get(name) is some(player)
+    and now - player.last_played < 60s
+    and player.dealt_at is some(dealt_at)
+    and now - dealt_at < 90s
+}
+
+// If anyone is waiting, each person on a stool is at the lever or in good time.
+pub spec fn nobody_dawdles(room: Room, now: MonotonicTime) -> Bool {
+  room.bench.is_empty() or every name, _ in room.brass.lines {
+    name == apprentice.name or is_waiting(room.mold, name) or is_in_good_time(room, name, now)
+  }
+}
+
+// A person has lost their line only if someone was waiting, they weren't at the lever, and they
+// were either watching or out of time with nothing to cast. Every other line is as it was, and as
+// old. That leaves aside the apprentice, and the owner of a line that was cast.
+spec fn keeps_fair_stools(before: Room, after: Room, caster: Text?, now: MonotonicTime) -> Bool {
+  every name, line in before.brass.lines {
+    name == apprentice.name
+      or caster == name
+      or (after.brass.lines.get(name) == line
+        and after.players.get(name)?.dealt_at == before.players.get(name)?.dealt_at
+        and after.players.get(name)?.last_played == before.players.get(name)?.last_played)
+      or (not after.brass.lines.has(name) and may_be_moved(before, name, now))
+  }
+}
+
+spec fn may_be_moved(room: Room, name: Str, now: MonotonicTime) -> Bool {
+  not room.bench.is_empty()
+    and not is_waiting(room.mold, name)
+    and room.players.get(name) is some(player)
+    and room.brass.lines.get(name) is some(line)
+    and (now - player.last_played >= 60s
+      or (is_overdue(room, name, now) and every slot in line { slot.held is none }))
+}
+
+spec fn is_overdue(room: Room, name: Str, now: MonotonicTime) -> Bool {
+  not room.bench.is_empty() and room.players.get(name)?.dealt_at is some(at) and now - at >= 90s
+}
+
+// The queue for the mold has gained nothing but pulls that the editor had a right to make.
+spec fn adds_overdue_pulls(before: Room, after: Room, now: MonotonicTime) -> Bool {
+  kept = before.mold.queue.size
+  after.mold.last_cast == before.mold.last_cast
+    and after.mold.queue.size >= kept
+    and after.mold.queue[..kept] == before.mold.queue
+    and every pull in after.mold.queue[kept..] {
+      pull.at == now and is_overdue(before, pull.owner, now)
+    }
+}
+
+spec fn keeps_spares(before: Machine, after: Machine) -> Bool {
+  every letter: Letter {
+    after.spares.count(spare => spare == letter) >= before.spares.count(spare => spare == letter)
+  }
+}
+
+spec fn is_news_of_places(event: Event, room: Room, now: MonotonicTime) -> Bool {
+  match event {
+    :dealt(name) => is_just_seated(room, name, now)
+    :editor_pulled(name, _) => name != apprentice.name and is_waiting(room.mold, name)
+    else => event is :went_to(_, _) | :moved_up(_, _) | :took_stool(_) | :left_stool(_, _)
+  }
+}
+
+// Those who are served in one round keep their stools through the next.
+proof fn serves_twice(queue: [Text], before: Room, between: Room, after: Room, now: MonotonicTime) {
+  require serves_in_order(queue, before, between, now)
+  require serves_in_order(between.bench, between, after, now)
+  require keeps_fair_stools(between, after, none, now)
+  claim serves_in_order(queue, before, after, now)
+
+  first = queue.size - between.bench.size
+  second = between.bench.size - after.bench.size
+  prove queue[..first + second] == queue[..first] + between.bench[..second]
+  prove every name in queue[..first] {
+    between.brass.lines.has(name) and not may_be_moved(between, name, now)
+  }
+
+  prove every name in queue[..first] { is_just_seated(after, name, now) }
+}
+
+// Whoever may be moved in the second round could have been in the first.
+proof fn is_fair_twice(
+  before: Room,
+  between: Room,
+  after: Room,
+  caster: Text?,
+  now: MonotonicTime,
+) {
+  require keeps_fair_stools(before, between, caster, now)
+  require keeps_fair_stools(between, after, none, now)
+  require between.bench.is_empty() or not before.bench.is_empty()
+  require every pull in before.mold.queue {
+    caster == pull.owner or is_waiting(between.mold, pull.owner)
+  }
+
+  require every name, _ in after.brass.lines {
+    name == apprentice.name or between.brass.lines.has(name) or between.bench.has(name)
+  }
+
+  require every name in between.bench { caster == name or before.bench.has(name) }
+  claim keeps_fair_stools(before, after, caster, now)
+}
+
+// A round of taking turns makes nobody overdue.
+proof fn overdue_before(before: Room, after: Room, name: Text, now: MonotonicTime) {
+  require serves_in_order(before.bench, before, after, now)
+  require keeps_fair_stools(before, after, none, now)
+  claim not is_overdue(after, name, now) or name == apprentice.name or is_overdue(before, name, now)
+
+  prove after.brass.lines.has(name) == (after.players.get(name)?.dealt_at is not none)
 }

@@ -25,7 +25,7 @@ pub type Event =
   | left(name: Text)
   | left_without_line(name: Text)
   | went_to(name: Text, place: Place)
-  | moved_up(names: List<Text>, first_number: Int)
+  | moved_up(names: List<Text>, first_number: Size)
   | took_stool(name: Text)
   | left_stool(name: Text, why: Reason)
   | dealt(name: Text)
@@ -39,8 +39,8 @@ pub type Event =
 // Every line that a report of the event would show is there to be read.
 pub spec fn names_only_players(event: Event, room: Room) -> Bool {
   match event {
-    :dealt(name) | :was_set(name) | :pulled(name, _) | :editor_pulled(name, _) =>
-      room.brass.lines.has(name)
+    :dealt(name) => name == apprentice.name or room.brass.lines.has(name)
+    :was_set(name) | :pulled(name, _) | :editor_pulled(name, _) => room.brass.lines.has(name)
     :pinched(thief, _, _, _) => room.brass.lines.has(thief)
     :arrived(_) | :left(_) | :left_without_line(_) | :cast(_) | :dozed_off => true
     :went_to(_, _) | :moved_up(_, _) | :took_stool(_) | :left_stool(_, _) => true
@@ -124,10 +124,27 @@ pub type Room {
     }
   }
 
-  // Only a move of their own keeps a person playing.
-  claim every method except [join, leave, seat, sit, stand, find_place, vacate_stool, play] {
-    keeps_other_times(old @players, @players, apprentice.name)
-  }
+  // Only a move of their own or a change of places starts a person's time again. The methods that
+  // are left out say for whom.
+  claim every method except [
+    join,
+    leave,
+    seat,
+    play,
+    sit,
+    stand,
+    find_place,
+    vacate_stool,
+    send_to_gallery,
+    end_turn,
+    take_turns,
+    clear_watchers,
+    enforce_deadlines,
+    cast,
+    cast_if_due,
+    advance,
+    tick,
+  ] { keeps_other_times(old @players, @players, apprentice.name) }
 
 pub fn Room.new(seed: i128) -> Room {
   claim result.players.is_empty()
@@ -146,7 +163,7 @@ fn Room.is_playing(self, name: Str, now: MonotonicTime) -> Bool {
   player = @players[name]
   name != apprentice.name
     and player.dealt_at is not none
-    and now < player.last_played + time_until_watching
+    and now - player.last_played < time_until_watching
 }
 
 pub fn Room.is_watching(self, name: Str, now: MonotonicTime) -> Bool {
@@ -161,7 +178,7 @@ fn Room.people_playing(self, now: MonotonicTime) -> Int {
 
 pub fn Room.join(edit self, name: Str, now: MonotonicTime) -> List<Event> {
   require not @has(name) and name != apprentice.name
-  claim @has(name) and (not @has_line(name) or @players[name].last_played == now)
+  claim @has(name) and serves_in_order(old @bench + [name], old self, self, now)
   claim has_company(@players, now)
   claim keeps_the_others(old @players, @players, name)
   claim keeps_other_lines(old @brass, @brass, name)
@@ -183,14 +200,15 @@ pub fn Room.join(edit self, name: Str, now: MonotonicTime) -> List<Event> {
 pub fn Room.leave(edit self, name: Str, now: MonotonicTime) -> List<Event> {
   require @has(name) and name != apprentice.name
   claim not @has(name) and not @brass.lines.has(name)
-  claim has_taken_back(old @brass, @brass, name)
+  claim if (old @brass).lines.has(name) { has_taken_back(old @brass, @brass, name) }
   claim has_company(@players, now)
-  claim keeps_the_others(old @players, @players, name)
-  claim keeps_other_lines(old @brass, @brass, name)
+  claim serves_in_order(without(old @bench, name), old self, self, now)
+  claim disturbs_nobody(old self, self, name)
   claim keeps_the_queue(old self, self)
   claim every event in result { names_only_players(event, self) }
   claim stamps_in(result).is_empty()
 
+  @mold.withdraw(name)
   events = if @has_line(name) {
     [Event.left(name)] + @vacate_stool(name, now)
   } else {
@@ -198,7 +216,12 @@ pub fn Room.leave(edit self, name: Str, now: MonotonicTime) -> List<Event> {
   }
 
   @players.swap_remove(name)
-  events + @staff(now)
+  spec between = self
+  prove every pull in (old @mold).queue { (pull.owner != name) == between.players.has(pull.owner) }
+  staffing = @staff(now)
+  prove not @players.has(name)
+  proof queue_is_kept_twice((old @mold).queue, between.players, @players)
+  events + staffing
 }
 
 // The machine has all the spares that it had before, and every letter that was in the owner's line.
@@ -212,7 +235,7 @@ pub spec fn has_taken_back(before: Machine, after: Machine, owner: Str) -> Bool 
 // The apprentice is there when, and only when, some person is and at most one is playing.
 pub spec fn has_company(players: Map<Text, Player>, now: MonotonicTime) -> Bool {
   playing = players.count((name, player) => {
-    name != apprentice.name and player.dealt_at is not none and now < player.last_played + 60s
+    name != apprentice.name and player.dealt_at is not none and now - player.last_played < 60s
   })
 
   players.has(apprentice.name)
@@ -226,12 +249,13 @@ spec fn keeps_the_others(before: Map<Text, Player>, after: Map<Text, Player>, na
   }
 }
 
-// Everyone but `name` and the apprentice last played when they had before.
+// Everyone but `name` and the apprentice last played, and was last dealt to, when they were before.
 spec fn keeps_other_times(before: Map<Text, Player>, after: Map<Text, Player>, name: Str) -> Bool {
   every other: Text {
     other == name
       or other == apprentice.name
-      or after.get(other)?.last_played == before.get(other)?.last_played
+      or (after.get(other)?.last_played == before.get(other)?.last_played
+        and after.get(other)?.dealt_at == before.get(other)?.dealt_at)
   }
 }
 
@@ -255,6 +279,13 @@ spec fn extends_the_queue(before: Room, after: Room, owner: Text, now: Monotonic
     and after.mold.last_cast == before.mold.last_cast
 }
 
+// A departure may send the apprentice away too, and so thin the queue twice.
+proof fn queue_is_kept_twice(queue: [Pull], between: Map<Text, Player>, after: Map<Text, Player>) {
+  require every pull in queue { between.has(pull.owner) or not after.has(pull.owner) }
+  claim queue.filter(pull => between.has(pull.owner)).filter(pull => after.has(pull.owner))
+    == queue.filter(pull => after.has(pull.owner))
+}
+
 // Calls the apprentice in or sends him away.
 fn Room.staff(edit self, now: MonotonicTime) -> List<Event> {
   claim every event in result { event is :arrived(_) | :left(_) }
@@ -265,7 +296,10 @@ fn Room.staff(edit self, now: MonotonicTime) -> List<Event> {
   claim keeps_other_lines(old @brass, @brass, apprentice.name)
   claim keeps_the_queue(old self, self)
 
+  claim keeps_spares(old @brass, @brass)
+
   // If he neither comes nor goes, nothing changes at all.
+  claim result.is_empty() == (@has(apprentice.name) == (old self).has(apprentice.name))
   claim if @has(apprentice.name) == (old self).has(apprentice.name) { identical(self, old self) }
 
   is_here = @has(apprentice.name)
@@ -325,6 +359,10 @@ pub fn Room.play(edit self, name: Str, move: Move, now: MonotonicTime) -> List<E
   claim blames_only(name, old self, self)
   claim move is :pinch(_, _) or keeps_other_lines(old @brass, @brass, name)
   claim keeps_the_queue(old self, self) or extends_the_queue(old self, self, name, now)
+
+  // Nobody can move without a stool, and no move changes a place or puts off a deadline.
+  claim if succeeds { (old @brass).lines.has(name) }
+  claim @bench == old @bench and @players[name].dealt_at == (old @players)[name].dealt_at
 
   // A move counts as playing only if it's carried out, and only for the one who made it.
   claim keeps_other_times(old @players, @players, name)
@@ -631,8 +669,21 @@ pub fn Room.tick(edit self, now: MonotonicTime) -> List<Event> {
 
   claim moves_the_queue(old self, self, now)
   claim has_company(@players, now)
-  claim if not (old self).has(apprentice.name) and not is_cast_due(old self, now) {
-    keeps_other_lines(old @brass, @brass, apprentice.name)
+  claim serves_in_order(queue_for_stools(old self, now), old self, self, now)
+  claim passes_the_stool(old self, self, now)
+  claim nobody_dawdles(self, now)
+
+  // No person's line changes but by the rules of taking turns, or by a move of the apprentice's.
+  claim if not (old self).has(apprentice.name) or is_cast_due(old self, now) {
+    keeps_fair_stools(old self, self, caster(old self, now), now)
+  }
+
+  // Nobody who is at the lever or in good time loses their stool, except by their own cast.
+  claim every name, _ in (old @brass).lines {
+    name == apprentice.name
+      or name == caster(old self, now)
+      or may_be_moved(old self, name, now)
+      or @players.get(name)?.dealt_at == (old @players).get(name)?.dealt_at
   }
 
   claim blames_only(apprentice.name, old self, self)
@@ -640,15 +691,123 @@ pub fn Room.tick(edit self, now: MonotonicTime) -> List<Event> {
   // A cast that panicked would be tried again at every tick, and jam the mold for everyone.
   claim never panics except [Room.move_apprentice, tally, prelude.Slice.sum]
 
-  var events = List<Event>()
-  if @mold.take_due(now) is some(name) { events = @cast(name, now) }
-  events += @clear_watchers(now)
-  events += @enforce_deadlines(now)
-  events += @staff(now)
-  if events.is_empty() { @run_apprentice(now) } else { events }
+  events = @advance(now)
+  if not events.is_empty() { return events }
+  moves = @run_apprentice(now)
+  spec added = @mold.queue[(old @mold).queue.size..]
+  prove @mold.queue == (old @mold).queue + added
+  proof filter_all((old @mold).queue + added, pull => @players.has(pull.owner))
+  prove has_queue((old @mold).queue, added, old self, self, now)
+  moves
+}
+
+fn Room.advance(edit self, now: MonotonicTime) -> List<Event> {
+  claim every event in result { names_only_players(event, self) }
+  claim if is_cast_due(old self, now) {
+    stamps_in(result) is [stamp] and was_cast(stamp, old self, self)
+  } else {
+    stamps_in(result).is_empty()
+  }
+
+  claim moves_the_queue(old self, self, now)
+  claim has_company(@players, now) and nobody_dawdles(self, now)
+  claim serves_in_order(queue_for_stools(old self, now), old self, self, now)
+  claim passes_the_stool(old self, self, now)
+  claim keeps_fair_stools(old self, self, caster(old self, now), now)
+  claim if result.is_empty() { identical(self, old self) }
+
+  cast = @cast_if_due(now)
+  spec between = self
+  prove between.bench.is_empty() or not (old @bench).is_empty()
+  prove every name: Text {
+    name == caster(old self, now) or not is_waiting(old @mold, name) or is_waiting(@mold, name)
+  }
+
+  prove every name: Text {
+    not is_overdue(between, name, now) or is_overdue(old self, name, now) or name == apprentice.name
+  }
+
+  turns = @take_turns(now)
+  proof serves_twice(queue_for_stools(old self, now), old self, between, self, now)
+  proof is_fair_twice(old self, between, self, caster(old self, now), now)
+  prove every added: List<Pull> {
+    if has_queue(between.mold.queue, added, between, self, now) {
+      has_queue(between.mold.queue, added, old self, self, now)
+    }
+  }
+
+  prove every event in cast { names_only_players(event, between) }
+  prove every event in cast { names_only_players(event, self) }
+  proof first_is_the_only_stamp(cast + turns)
+  cast + turns
+}
+
+proof fn first_is_the_only_stamp(events: [Event]) {
+  require every at, event in events { at == 0 or event is not :cast(_) }
+  claim stamps_in(events) == if events is [:cast(stamp), ..] { [stamp] } else { [] }
+
+  if events.size > 1 { first_is_the_only_stamp(events[..events.size - 1]) }
+}
+
+fn Room.cast_if_due(edit self, now: MonotonicTime) -> List<Event> {
+  claim if is_cast_due(old self, now) {
+    result is [:cast(stamp), ..]
+      and was_cast(stamp, old self, self)
+      and (every event in result[1..] {
+        is_news_of_places(event, self, now)
+          or (event == :dealt(stamp.owner)
+            and (stamp.owner == apprentice.name
+              or (@bench.is_empty() and @brass.lines.has(stamp.owner))))
+      })
+      and @mold.queue == (old @mold).queue[1..]
+      and @mold.last_cast == now
+  } else {
+    result.is_empty() and identical(self, old self)
+  }
+
+  claim serves_in_order(queue_for_stools(old self, now), old self, self, now)
+  claim passes_the_stool(old self, self, now)
+  claim keeps_fair_stools(old self, self, caster(old self, now), now)
+
+  name = @mold.take_due(now) else return []
+  @cast(name, now)
+}
+
+spec fn caster(room: Room, now: MonotonicTime) -> Text? {
+  if is_cast_due(room, now) { room.mold.queue.first()?.owner } else { none }
+}
+
+// If a person's line is cast while anyone waits, the first on the bench gets a stool.
+spec fn passes_the_stool(before: Room, after: Room, now: MonotonicTime) -> Bool {
+  if caster(before, now) is some(name)
+      and name != apprentice.name
+      and before.bench.first() is some(next) {
+    is_just_seated(after, next, now)
+  }
+}
+
+spec fn queue_for_stools(room: Room, now: MonotonicTime) -> [Text] {
+  if caster(room, now) is some(name) { queue_after_cast(room, name, now) } else { room.bench }
+}
+
+// The bench, and behind it the owner of a cast line, if they're playing and others are waiting.
+spec fn queue_after_cast(room: Room, owner: Text, now: MonotonicTime) -> [Text] {
+  is_playing = room.players.get(owner) is some(player) and now - player.last_played < 60s
+  if owner != apprentice.name and is_playing and not room.bench.is_empty() {
+    room.bench + [owner]
+  } else {
+    room.bench
+  }
 }
 
 fn Room.run_apprentice(edit self, now: MonotonicTime) -> List<Event> {
+  claim every event in result { names_only_players(event, self) }
+  claim stamps_in(result).is_empty()
+  claim has_company(@players, now) == has_company(old @players, now)
+  claim blames_only(apprentice.name, old self, self)
+  claim @mold == old @mold or mold.has_joined(old @mold, @mold, apprentice.name, now)
+  claim (old self).has(apprentice.name) or identical(self, old self)
+
   if not @has(apprentice.name) { return [] }
   match @helper.take_turn(now, edit @rng) {
     :not_yet => []
@@ -664,22 +823,33 @@ pub spec fn is_cast_due(room: Room, now: MonotonicTime) -> Bool {
     and now >= room.mold.last_cast + 1s
 }
 
-// A line that's due has left the queue. If none was, only the apprentice's may have joined it.
+// A line that's due has left the queue. The rest keep their order, unless the apprentice has gone,
+// and the only pulls behind them are his and the editor's.
 spec fn moves_the_queue(before: Room, after: Room, now: MonotonicTime) -> Bool {
-  if is_cast_due(before, now) {
-    after.mold.queue == before.mold.queue[1..] and after.mold.last_cast == now
-  } else {
-    after.mold == before.mold or mold.has_joined(before.mold, after.mold, apprentice.name, now)
-  }
+  is_due = is_cast_due(before, now)
+  rest = if is_due { before.mold.queue[1..] } else { before.mold.queue }
+  after.mold.last_cast == (if is_due { now } else { before.mold.last_cast })
+    and any added: List<Pull> { has_queue(rest, added, before, after, now) }
 }
 
-// The stamp is of the first line in the queue, as it stood. Its letters have gone back, and no
-// other player's have.
+spec fn has_queue(
+  rest: [Pull],
+  added: [Pull],
+  before: Room,
+  after: Room,
+  now: MonotonicTime,
+) -> Bool {
+  after.mold.queue == (rest + added).filter(pull => after.players.has(pull.owner))
+    and every pull in added {
+      pull.at == now and (pull.owner == apprentice.name or is_overdue(before, pull.owner, now))
+    }
+}
+
+// The stamp is of the first line in the queue, as it stood. Its letters have gone back.
 pub spec fn was_cast(stamp: Stamp, before: Room, after: Room) -> Bool {
   before.mold.queue.first()?.owner == stamp.owner
     and is_true_to(stamp, before)
     and has_taken_back(before.brass, after.brass, stamp.owner)
-    and keeps_other_lines(before.brass, after.brass, stamp.owner)
 }
 
 fn Room.move_apprentice(edit self, now: MonotonicTime) -> List<Event> {
@@ -691,25 +861,25 @@ fn Room.move_apprentice(edit self, now: MonotonicTime) -> List<Event> {
 }
 
 fn Room.cast(edit self, name: Str, now: MonotonicTime) -> List<Event> {
-  require @has_line(name)
+  require @has_line(name) and not @is_at_lever(name)
   claim has_taken_back(old @brass, @brass, name)
-  claim keeps_other_lines(old @brass, @brass, name)
   claim @mold == old @mold
-  claim stamps_in(result) is [stamp] and stamp.owner == name and is_true_to(stamp, old self)
+  claim result is [:cast(stamp), ..] and stamp.owner == name and is_true_to(stamp, old self)
+  claim every event in result[1..] { is_news_of_places(event, self, now) or event == :dealt(name) }
+  claim keeps_fair_stools(old self, self, name, now)
+
+  // Its owner gets a new headline, unless they're a person and someone is waiting.
+  claim if name == apprentice.name or (old @bench).is_empty() {
+    @players.get(name)?.dealt_at == now and serves_in_order(old @bench, old self, self, now)
+  } else {
+    not @brass.lines.has(name)
+      and is_just_seated(self, (old @bench)[0], now)
+      and (every event in result[1..] { is_news_of_places(event, self, now) })
+      and serves_in_order(queue_after_cast(old self, name, now), old self, self, now)
+  }
 
   stamp = @impression(name, u32.wrap(@rng.next()))
-  if stamp.is_clean() {
-    tally(edit @players[name].clean)
-  } else {
-    tally(edit @players[name].spoiled)
-  }
-
-  for culprit in stamp.culprits {
-    if not culprit.has_fled { tally(edit @players[culprit.name].blamed) }
-  }
-
-  @recent_headlines.push(stamp.headline)
-  if @recent_headlines.size > headlines_remembered { _ = @recent_headlines.remove(0) }
+  @record(stamp)
   if name != apprentice.name and not @bench.is_empty() {
     return [Event.cast(stamp)] + @end_turn(name, now)
   }
@@ -723,6 +893,24 @@ fn Room.cast(edit self, name: Str, now: MonotonicTime) -> List<Event> {
   }
 
   [:cast(stamp), :dealt(name)]
+}
+
+// Adds a cast to the scores, and to the headlines that the editor remembers.
+fn Room.record(edit self, stamp: Stamp) {
+  require @has(stamp.owner) and stamp.culprits.all(it => it.has_fled or @has(it.name))
+
+  if stamp.is_clean() {
+    tally(edit @players[stamp.owner].clean)
+  } else {
+    tally(edit @players[stamp.owner].spoiled)
+  }
+
+  for culprit in stamp.culprits {
+    if not culprit.has_fled { tally(edit @players[culprit.name].blamed) }
+  }
+
+  @recent_headlines.push(stamp.headline)
+  if @recent_headlines.size > headlines_remembered { _ = @recent_headlines.remove(0) }
 }
 
 // The stamp reads as its owner's line does in this room. It blames each thief for just the letters

@@ -128,7 +128,9 @@ pub fn State.join(edit self, edit tx: Tx, name: Str, now: MonotonicTime) -> Bool
 pub fn State.leave(edit self, edit tx: Tx, name: Str, now: MonotonicTime) {
   // Whoever is in the room is let out, and all of their letters go back in the machine.
   claim if (old @room).players.has(name) and name != apprentice.name {
-    not @room.players.has(name) and room.has_taken_back((old @room).brass, @room.brass, name)
+    not @room.players.has(name)
+      and (not (old @room).brass.lines.has(name)
+        or room.has_taken_back((old @room).brass, @room.brass, name))
   }
 
   claim room.has_company(@room.players, now) or identical(@room, old @room)
@@ -158,6 +160,7 @@ pub fn State.play(edit self, edit tx: Tx, name: Str, move: Move, now: MonotonicT
 
 pub fn State.sit(edit self, edit tx: Tx, name: Str, now: MonotonicTime) {
   require @outboxes.has(name)
+  claim room.has_company(@room.players, now) or identical(@room.players, (old @room).players)
 
   events = @room.edit_value(room => room.sit(name, now)) catch reason {
     return @tell(edit tx, name, :text(wording.refusal(reason)))
@@ -168,6 +171,7 @@ pub fn State.sit(edit self, edit tx: Tx, name: Str, now: MonotonicTime) {
 
 pub fn State.stand(edit self, edit tx: Tx, name: Str, now: MonotonicTime) {
   require @outboxes.has(name)
+  claim room.has_company(@room.players, now) or identical(@room.players, (old @room).players)
 
   events = @room.edit_value(room => room.stand(name, now)) catch reason {
     return @tell(edit tx, name, :text(wording.refusal(reason)))

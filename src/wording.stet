@@ -22,7 +22,8 @@ pub const help = """
 // What `reader` is told of an event, if anything. `room` is as the whole change left it, so the
 // apprentice may have gone since the event.
 pub fn report(room: Room, event: Event, reader: Str) -> Text? {
-  proved require room.has(reader) and names_only_players(event, room)
+  proved require room.has(reader) and reader != apprentice.name
+  proved require names_only_players(event, room)
   claim never panics
 
   match event {
@@ -79,8 +80,8 @@ pub proof fn pinch_names_no_thief(
   leaves: Text,
   reader: Text,
 ) {
-  require room.has(one) and room.has(other) and room.has(reader)
-  require reader != one and reader != other
+  require room.has_line(one) and room.has_line(other) and room.has(reader)
+  require reader != one and reader != other and reader != apprentice.name
   claim report(room, :pinched(one, victim, letter, leaves), reader)
     == report(room, :pinched(other, victim, letter, leaves), reader)
 }
