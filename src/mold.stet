@@ -58,7 +58,5 @@ pub fn Mold.take_due(edit self, now: MonotonicTime) -> Text? {
   if now < first.at + time_to_heat or now < @last_cast + time_to_cool { return none }
   @last_cast = now
   proof count_join(@queue[..1], @queue[1..], pull => pull.owner == first.owner)
-  proof count_range(@queue[1..], pull => pull.owner == first.owner)
-  proof count_range(@queue[..1], pull => pull.owner == first.owner)
   @queue.remove(0).owner
 }

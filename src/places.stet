@@ -135,10 +135,6 @@ fn Room.take_turns(edit self, now: MonotonicTime) -> List<Event> {
     overdue_before(old self, first, name, now)
   }
 
-  prove every pull in added {
-    pull.owner == apprentice.name or is_overdue(old self, pull.owner, now)
-  }
-
   prove nobody_dawdles(self, now)
   prove machine.adds_no_blame((old @brass).lines, @brass.lines)
   prove every event in cleared { is_news_of_places(event, self, now) }
@@ -148,14 +144,12 @@ fn Room.take_turns(edit self, now: MonotonicTime) -> List<Event> {
       or is_in_good_time(second, name, now) == is_in_good_time(self, name, now)
   }
 
-  prove every pull in second.mold.queue { pull.owner == apprentice.name or @mold.queue.has(pull) }
   prove every name: Text {
     name == apprentice.name or not is_waiting(second.mold, name) or is_waiting(@mold, name)
   }
 
   prove every event in cleared { names_only_players(event, self) }
   prove every event in enforced { names_only_players(event, self) }
-  prove has_queue((old @mold).queue, added, old self, self, now)
   cleared + enforced + staffing
 }
 
@@ -173,10 +167,6 @@ fn Room.clear_watchers(edit self, now: MonotonicTime) -> List<Event> {
   var events = List<Event>()
   while not @bench.is_empty() and @longest_watcher(now) is some(name) {
     invariant serves_in_order(old @bench, old self, self, now)
-    invariant keeps_fair_stools(old self, self, none, now)
-    invariant keeps_spares(old @brass, @brass)
-    invariant if events.is_empty() { identical(self, old self) }
-    invariant every event in events { is_news_of_places(event, self, now) }
 
     events += @send_to_gallery(name, :watching, now)
   }
@@ -451,13 +441,9 @@ proof fn serves_twice(queue: [Text], before: Room, between: Room, after: Room, n
   claim serves_in_order(queue, before, after, now)
 
   first = queue.size - between.bench.size
-  second = between.bench.size - after.bench.size
-  prove queue[..first + second] == queue[..first] + between.bench[..second]
   prove every name in queue[..first] {
     between.brass.lines.has(name) and not may_be_moved(between, name, now)
   }
-
-  prove every name in queue[..first] { is_just_seated(after, name, now) }
 }
 
 // Whoever may be moved in the second round could have been in the first.

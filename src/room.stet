@@ -697,7 +697,6 @@ pub fn Room.tick(edit self, now: MonotonicTime) -> List<Event> {
   spec added = @mold.queue[(old @mold).queue.size..]
   prove @mold.queue == (old @mold).queue + added
   proof filter_all((old @mold).queue + added, pull => @players.has(pull.owner))
-  prove has_queue((old @mold).queue, added, old self, self, now)
   moves
 }
 
@@ -719,9 +718,6 @@ fn Room.advance(edit self, now: MonotonicTime) -> List<Event> {
   cast = @cast_if_due(now)
   spec between = self
   prove between.bench.is_empty() or not (old @bench).is_empty()
-  prove every name: Text {
-    name == caster(old self, now) or not is_waiting(old @mold, name) or is_waiting(@mold, name)
-  }
 
   prove every name: Text {
     not is_overdue(between, name, now) or is_overdue(old self, name, now) or name == apprentice.name
@@ -730,11 +726,6 @@ fn Room.advance(edit self, now: MonotonicTime) -> List<Event> {
   turns = @take_turns(now)
   proof serves_twice(queue_for_stools(old self, now), old self, between, self, now)
   proof is_fair_twice(old self, between, self, caster(old self, now), now)
-  prove every added: List<Pull> {
-    if has_queue(between.mold.queue, added, between, self, now) {
-      has_queue(between.mold.queue, added, old self, self, now)
-    }
-  }
 
   prove every event in cast { names_only_players(event, between) }
   prove every event in cast { names_only_players(event, self) }
