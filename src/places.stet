@@ -354,7 +354,7 @@ spec fn is_just_seated(room: Room, name: Str, now: MonotonicTime) -> Bool {
     and player.last_played == now
 }
 
-// Nobody's place, line or score has changed but `name`'s, the apprentice's, and that of whoever
+// Nobody's line, times or score have changed but `name`'s, the apprentice's, and those of whoever
 // gets `name`'s stool.
 spec fn disturbs_nobody(before: Room, after: Room, name: Str) -> Bool {
   every other: Text {

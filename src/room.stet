@@ -858,6 +858,9 @@ fn Room.cast(edit self, name: Str, now: MonotonicTime) -> List<Event> {
   claim result is [:cast(stamp), ..] and stamp.owner == name and is_true_to(stamp, old self)
   claim every event in result[1..] { is_news_of_places(event, self, now) or event == :dealt(name) }
   claim keeps_fair_stools(old self, self, name, now)
+  claim every other, line in (old @brass).lines {
+    other == name or other == apprentice.name or @brass.lines.get(other) == line
+  }
 
   // Its owner gets a new headline, unless they're a person and someone is waiting.
   claim if name == apprentice.name or (old @bench).is_empty() {
