@@ -15,16 +15,18 @@ Each player connects with a line-by-line client, such as `nc 127.0.0.1 9000`, an
 | `set` | take what your headline needs from the machine |
 | `pinch B`, `pinch B from Ann` | take a letter that the machine is out of. A spare drops into the gap |
 | `pull` | cast your line in six seconds, whatever it says by then |
-| `look`, or an empty line | see everyone's line and score, who's watching, and what's in the machine |
+| `stand` | give up your stool or your place on the bench, and go to the gallery |
+| `sit` | leave the gallery for a free stool, or the back of the bench |
+| `look`, or an empty line | see everyone's line or place, their score, who's watching, and what's in the machine |
 | `who took my B?`, `who B` | find a letter |
 | `cloth`, `cloth 1` | read the last three lines on the cloth, or three from a number |
 | `plain`, `color` | turn the cloth's indigo and orange off or on. They need a 256-color terminal |
 | `help`, `quit` | |
 
-You're *playing* for 60 seconds after you clock in, and after each `set`, `pinch` or `pull` that's
-carried out. Otherwise you're *watching*. A watcher keeps their line, score and place at the lever,
-hears all the news, and can be robbed. Pip is in the room whenever someone is and at most one person
-is playing.
+You're *playing* for 60 seconds after you take a stool, and after each `set`, `pinch` or `pull` that's
+carried out, for as long as you stay on it. Otherwise you're *watching*. A watcher on a stool keeps
+their score and place at the lever, hears all the news, and can be robbed. Pip is in the room
+whenever someone is, in any place, and at most one person is playing.
 
 Every cast is stamped on the cloth. Without its dyes, a panel looks like this:
 
@@ -44,12 +46,30 @@ Every cast is stamped on the cloth. Without its dyes, a panel looks like this:
     |= Blame Bob, who took the B.                                         =|
     |:/\/\/\/\/\/\/\/\/\/\/\/\/\/\/\/\/\/\/\/\/\/\/\/\/\/\/\/\/\/\/\/\/\/\:|
 
+## Taking turns
+There are three *stools*, and only a person on one has a headline and a line. Pip needs none. A
+newcomer takes a free stool, or else waits on the *bench*, and a stool that comes free goes at once to
+the first who's waiting. `stand` takes you to the *gallery*, unless you're at the lever, and `sit`
+brings you back as a newcomer would come. Whoever leaves a stool tips their letters back into the
+machine. Off a stool you keep your name and score and hear all the news, and every command works but
+`set`, `pinch` and `pull`.
+
+While the bench is empty, everyone keeps their stool. While someone is on it:
+1. When your line is cast, you go to the back of the bench, or to the gallery if you're watching.
+2. A watcher who isn't at the lever goes to the gallery within a second. Whoever has watched longest
+   goes first, and no more go than are needed.
+3. If someone is still waiting, the editor pulls the lever for everyone who has had their headline for
+   90 seconds, oldest first. That isn't a move of theirs. If their line is empty, they go to the
+   gallery instead.
+
+So once you're first on the bench, you wait 100 seconds at most.
+
 ## Limits
 - The server is for people who trust each other, and shouldn't be opened to strangers. It has no
   limit for each address, so one machine can take all 250 places or flood the room with news.
 - One run of the server is one morning, and begins with a blank cloth. The cloth stays in memory,
   and grows by about 20 MB a day if a line is cast every second.
-- A crowd gets no more brass. There are 73 letters and one B, which suits one to five players.
+- A crowd gets no more brass. There are 73 letters and one B, which is why it takes turns.
 - Someone who only watches isn't company, so they don't keep Pip away.
 - The word list, src/words.txt, is handmade, so that nothing rude is favored. It has the headlines'
   words and their near neighbors. A word that it lacks isn't a real word to the machine.
@@ -58,15 +78,16 @@ Every cast is stamped on the cloth. Without its dyes, a panel looks like this:
 The brass:
 - Every brass letter is in exactly one place: for each letter, those in the machine and those in
   the lines add up to the font.
-- Leaving the room or casting a line puts all of its letters back in the machine. Neither changes
-  another player's line, Pip's aside, and nor does an arrival.
+- Leaving the room, standing up or casting a line puts all of its letters back in the machine. None
+  of those changes another person's line, except to give one to the first on the bench. Nor does an
+  arrival or a `sit`.
 - After `set`, a line is short only of letters that would have to be pinched. No slot that was
   right goes wrong, and no other line changes.
 
 A pinch:
-- It's allowed exactly when it's fair: the thief isn't at the lever, their fingers have cooled, their
-  line is short of the letter, `set` couldn't get it, and a colleague has it (the one that they
-  name, if any). A refused pinch moves no brass.
+- From a stool, it's allowed exactly when it's fair: the thief isn't at the lever, their fingers have
+  cooled, their line is short of the letter, `set` couldn't get it, and a colleague has it (the one
+  that they name, if any). A refused pinch moves no brass.
 - The thief gets the letter in a slot that needed it, the victim loses it from one slot, and no
   other slot's letter changes.
 - That gap gets a spare unless the machine is empty. It makes a word in the word list if any spare
@@ -84,20 +105,35 @@ Blame:
 
 The cloth:
 - A pull puts a line at the back of the queue for the mold. It keeps its place until it's cast or
-  its owner leaves, and a line that has left holds nobody up.
+  its owner leaves the room, however people change places. A line that has left holds nobody up.
 - The cloth gains a line at a tick of the clock if the first in the queue was pulled at least six
   seconds ago and the last cast was at least a second ago, and at no other time. It's that line, and
   it reads as it did at that moment.
 - Nothing that a player or the clock does changes or removes a line on the cloth.
 - The stretch that's fetched for `cloth` has the right lines, in order.
 
+Taking turns:
+- At most three people have lines, and no stool is free while anyone waits. Nobody is on the bench
+  twice, or on it with a line, and no move is carried out for someone with no line.
+- Stools go to the bench in order. People join it only at the back, and leave it only for a stool, by
+  standing or by leaving the room. Nobody else gets a stool ahead of them.
+- `sit` works exactly from the gallery, and `stand` exactly from the bench or a stool that isn't at the
+  lever. Otherwise they change nothing.
+- If a person's line is cast while anyone waits, the first on the bench gets a stool, and the
+  line's owner joins the queue just if they're playing.
+- After each tick of the clock, if anyone is waiting, each person on a stool is either at the lever, or
+  is playing and has had their headline for under 90 seconds. No move puts off those 90 seconds.
+- Apart from their own cast, the clock takes a person's stool only if someone is waiting, they're not
+  at the lever, and they're watching or have an empty line after 90 seconds. It pulls a person's lever
+  only if someone is waiting and their 90 seconds are up.
+
 The room:
-- After every change, the players and the lines belong to the same people, and so do the outboxes,
-  but for Pip.
-- A person's 60 seconds of playing start again when they clock in or a move of theirs is carried
+- After every change, each line belongs to someone in the room, and everyone there but Pip has an
+  outbox, as nobody else has.
+- A person's 60 seconds of playing start again when they take a stool or a move of theirs is carried
   out, and at no other time.
-- After each arrival, departure, move that's carried out and tick of the clock, Pip is there if and
-  only if some person is and at most one is playing. That assumes that the clock never runs backward.
+- After each arrival, departure and tick of the clock, and each move, `sit` or `stand` that's carried
+  out, Pip is there if and only if some person is and at most one is playing.
 - Calling him in or sending him out changes nobody else's line, score or order at the lever.
 - A departure, a player's move and a cast can't panic, unless a count overflows, memory runs out or
   the library's `Table` is at fault. A change that did panic would be dropped whole.
@@ -121,7 +157,11 @@ words and pictures that a player is sent, apart from the news of a pinch.
 - That a pinch favors the slot where a real word results, how a headline is split into words, and
   what's in the word list.
 - Which headlines are dealt, that they nearly always clash, and that each can be set from the font.
+- That the first on the bench waits 100 seconds at most, the order in which watchers go and the editor
+  pulls, and that no more go than are needed. A plain model of the places checks these.
+- That people are told their numbers and why they were moved, and get no hints off a stool.
 - That the clock ticks on time, the wait that's announced at a pull, and the scores.
-- How Pip plays and naps, that his coming and going are announced, and who `look` shows as watching.
+- How Pip plays and naps, that his coming and going are announced, and where `look` shows people, and who as
+  watching.
 - `help` and `quit` at the name prompt.
 - A full room of 250, on real sockets.
