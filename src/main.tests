@@ -660,7 +660,7 @@ test "watchers keep their stools until someone is waiting" with scenarios {
     wait(2m)
     var seen = send("cy", "look\n")
     expect rows_in(seen).size == 4 and seen.count(", watching\n") == 3 and seen.contains("  Pip ")
-    cys_line = line_in(seen, "Cy")
+    cys_headline = headline_in(seen)
     for name in ["ann", "bob"] { _ = receive(name) }
 
     var heard = join("di")
@@ -668,7 +668,7 @@ test "watchers keep their stools until someone is waiting" with scenarios {
     heard.add(receive("di"))
     expect heard.contains("Ann leaves a stool for the gallery, and tips a line back")
     expect heard.contains("The editor hands you a headline: ")
-    expect not heard.contains("sent out") and not heard.contains("hauls on")
+    expect not heard.contains("sent out") and not heard.contains("The editor pulls")
     expect receive("ann").contains(
       "You were only watching, and someone is waiting for your stool. Your letters go back.\n"
         + in_gallery
@@ -677,10 +677,18 @@ test "watchers keep their stools until someone is waiting" with scenarios {
     expect send("ann", "sit\n").starts_with(on_bench(1))
     wait(600ms)
     seen = send("ann", "look\n")
-    expect line_in(seen, "Bob") == "(gallery)" and line_in(seen, "Cy") == cys_line
+    expect line_in(seen, "Bob") == "(gallery)"
     expect line_in(seen, "Ann").bytes.all(byte => byte is '_' | ' ')
-    expect receive("cy").contains("Pip is sent out for buns")
+    seen = send("cy", "look\n")
+    expect seen.contains("Pip is sent out for buns") and headline_in(seen) == cys_headline
+    expect not letters_of(line_in(seen, "Cy")).is_empty()
   })
+}
+
+// The reader's own headline, in the reply to a `look`.
+fn headline_in(seen: Str) -> Text {
+  rest = seen.cut_text("Wanted:  ").1 else panic("the reader has no headline")
+  rest.cut('\n').0
 }
 
 // Follows a script of who types what, at so many seconds after `start`.
