@@ -1,7 +1,12 @@
 # Notes
 
 ## Open questions
-None.
+- Should a spike start a new 90 seconds while someone is waiting? The ticket calls it a fresh start,
+  but then three people who kept spiking would keep the bench waiting for ever, against rule 11. So
+  it does start them, and rule 11 wins just where they clash: once the first on the bench has been
+  first for 90 seconds and no person is at the lever, the oldest headline's time is up, however new
+  it is. One player who keeps spiking can still keep a stool while the other two change hands. If
+  that's unwanted, a spike should leave the old 90 seconds running whenever someone is waiting.
 
 ## Rules that must always hold
 1. Every brass letter is in exactly one place: the machine, or one slot of one line.
@@ -19,11 +24,15 @@ None.
 11. Nobody behind me on the bench gets a stool before I do. Once I'm first I wait 100 seconds at most,
     whatever the others do.
 12. However people change places, a line that I've pulled is cast unless I leave the room.
+13. When I spike, all my letters go back in the machine, and no other person's line changes.
+14. A spike never changes the cloth or anyone's score.
 
 ## Other rules
 - The morning's first player gets MAYOR OPENS BRIDGE. Later headlines are chosen to clash with those
   of Pip and of the people who are playing. They're neither in use, even by a watcher, nor among the
   last 20 cast, as long as any others are left, and that comes before a clash.
+- A spiked headline is kept from its owner for just that one deal, so a second spike may bring it back.
+- A spike is heard by the whole room, on a stool or off, and in the same words even if the line was empty.
 - A name is a letter and then letters or digits, 12 at most, in any case. Pip's name is reserved.
   At the name prompt, `help` and `quit` work as they do in the room, which hears of neither. Any
   other command's word, such as `look`, is a name.
@@ -55,7 +64,7 @@ None.
   move is carried out first and he's then sent out. A line that he had pulled isn't cast.
 - The hint that follows such a move allows for the letters that he has given back.
 - Pip naps about 90 seconds after his arrival or the last person's move, whichever is later.
-  Anybody's `set`, `pinch` or `pull` wakes him, from any place, even if it's refused. Clocking in,
-  `sit`, `stand` and the editor's pull don't. A newcomer isn't told that he's already there.
+  Anybody's `set`, `pinch`, `pull` or `spike` wakes him, from any place, even if it's refused. Clocking
+  in, `sit`, `stand` and the editor's pull don't. A newcomer isn't told that he's already there.
 - The server takes 250 connections. It drops one that's silent for five minutes before giving a name,
   sends a line over 256 bytes, reads nothing of a backlog for a minute, or falls 1,000 messages behind.
