@@ -46,7 +46,7 @@ test "he naps while the player is away, and wakes when they move" {
   _ = room.join("Ann", now)
   expect pass_time(edit room, edit now, 130).has(:dozed_off)
   expect pass_time(edit room, edit now, 600) == []
-  _ = room.play("Ann", :set, now)
+  _ = room.play("Ann", each(Move.set, :spike), now)
   expect pass_time(edit room, edit now, 60).any(event => event is :cast(_))
 }
 
@@ -140,7 +140,7 @@ test "he's twice as likely to pinch when a line with his letter is at the lever"
 }
 
 type Person = ann | bob | cy
-type Deed = comes_or_goes | sets | pinches | pulls
+type Deed = comes_or_goes | sets | pinches | pulls | spikes
 type Pause = a_tick | a_while | nearly_a_minute | a_minute
 
 // Anyone may act after a pause, before the clock has had its tick.
@@ -178,6 +178,7 @@ test "he's there just when someone is and at most one is playing, whatever peopl
         move: Move = match deed {
           :sets => :set
           :pinches => :pinch('B', none)
+          :spikes => :spike
           else => :pull
         }
 
@@ -205,8 +206,7 @@ test "he stays for someone in the gallery, whose refused move wakes him as sit a
   _ = room.sit("Ann", now)
   _ = room.stand("Ann", now)
   expect pass_time(edit room, edit now, 130) == []
-  expect room.play("Ann", each(Move.set, :pinch('B', none), :pull), now) fails :wrong_place(
-    :gallery
-  )
+  move = each(Move.set, :pinch('B', none), :pull, :spike)
+  expect room.play("Ann", move, now) fails :wrong_place(:gallery)
   expect pass_time(edit room, edit now, 130).has(:dozed_off)
 }

@@ -325,10 +325,19 @@ fn Room.leave_bench(edit self, name: Str) -> List<Event> {
 fn Room.headline_for_stool(edit self, now: MonotonicTime, leaver: Str?) -> Text {
   // The morning's first player gets their stool before even the apprentice has a badge.
   if @badges_issued == 1 { return headlines.lead_story }
+  @headline_for_player(now, in_place_of: leaver, spiked: none)
+}
 
+// The headline for someone who is about to count as playing, whether or not they do yet.
+fn Room.headline_for_player(
+  edit self,
+  now: MonotonicTime,
+  in_place_of: Str?,
+  spiked: Str?,
+) -> Text {
   // If someone else is playing already, the apprentice's line is about to go too.
-  has_rival = @brass.lines.any((owner, _) => leaver != owner and @is_playing(owner, now))
-  @next_headline(now, in_place_of: [leaver, if has_rival { apprentice.name } else { none }])
+  has_rival = @brass.lines.any((owner, _) => in_place_of != owner and @is_playing(owner, now))
+  @next_headline(now, [in_place_of, if has_rival { apprentice.name } else { none }], spiked)
 }
 
 // The first few in the queue have just taken stools, and the rest are the bench, in that order.

@@ -18,7 +18,7 @@ const time_until_watching = 60s
 // The editor doesn't hand out a headline again until this many others have been cast.
 const headlines_remembered = 20
 
-pub type Move = set | pinch(letter: Letter, from: Text?) | pull
+pub type Move = set | pinch(letter: Letter, from: Text?) | pull | spike
 
 pub type Event =
   | arrived(name: Text)
@@ -33,6 +33,7 @@ pub type Event =
   | pinched(thief: Text, victim: Text, letter: Letter, leaves: Text)
   | pulled(name: Text, wait: Duration)
   | editor_pulled(name: Text, wait: Duration)
+  | spiked(name: Text, headline: Text)
   | cast(Stamp)
   | dozed_off
 
@@ -42,7 +43,7 @@ pub spec fn names_only_players(event: Event, room: Room) -> Bool {
     :dealt(name) => name == apprentice.name or room.brass.lines.has(name)
     :was_set(name) | :pulled(name, _) | :editor_pulled(name, _) => room.brass.lines.has(name)
     :pinched(thief, _, _, _) => room.brass.lines.has(thief)
-    :arrived(_) | :left(_) | :left_without_line(_) | :cast(_) | :dozed_off => true
+    :arrived(_) | :left(_) | :left_without_line(_) | :spiked(_, _) | :cast(_) | :dozed_off => true
     :went_to(_, _) | :moved_up(_, _) | :took_stool(_) | :left_stool(_, _) => true
   }
 }
@@ -330,9 +331,15 @@ fn Room.seat(edit self, name: Str, headline: Str, now: MonotonicTime) {
 pub fn tally(edit count: Int) { count += 1 }
 
 // A headline has to clash with the lines that are in play, and not with a watcher's, or one that's
-// about to be broken up.
-fn Room.next_headline(edit self, now: MonotonicTime, in_place_of: [Str?]) -> Text {
+// about to be broken up. One that's being spiked still counts as in use.
+fn Room.next_headline(
+  edit self,
+  now: MonotonicTime,
+  in_place_of: [Str?],
+  spiked: Str? = none,
+) -> Text {
   var in_play = List<Text>(), in_use = List<Text>()
+  if spiked is some(headline) { in_use.push(headline) }
   for owner, line in @brass.lines {
     if in_place_of.has(owner) { continue }
     headline = machine.headline(line)
@@ -397,6 +404,7 @@ fn Room.carry_out(edit self, name: Str, move: Move, now: MonotonicTime) -> List<
     :set => @set(name)
     :pinch(letter, from) => @pinch(name, letter, from, now)
     :pull => @pull(name, now)
+    :spike => @spike(name, now)
   }
 }
 
@@ -658,6 +666,26 @@ fn Room.pull(edit self, name: Str, now: MonotonicTime) -> List<Event> fails Refu
   [:pulled(name, @mold.pull(name, now))]
 }
 
+// Breaks up a line without casting it, and hands its owner another headline.
+fn Room.spike(edit self, name: Str, now: MonotonicTime) -> List<Event> fails Refusal {
+  require @has_line(name)
+
+  if @is_at_lever(name) { fail Refusal.hands_on_lever }
+  spiked = machine.headline(@brass.line(name))
+  headline = @headline_for_player(now, in_place_of: name, spiked: spiked)
+  @replace_line(name, headline, now)
+  [:spiked(name, spiked), :dealt(name)]
+}
+
+// Puts a line's letters back in the machine, and starts its owner on an empty one.
+fn Room.replace_line(edit self, name: Str, headline: Str, now: MonotonicTime) {
+  require @has_line(name)
+
+  @players[name].dealt_at = now
+  @brass.close_line(name)
+  @brass.open_line(name, headline)
+}
+
 // Moves the room along. The apprentice has his turn only at a tick when nothing else happens.
 pub fn Room.tick(edit self, now: MonotonicTime) -> List<Event> {
   claim every event in result { names_only_players(event, self) }
@@ -879,9 +907,7 @@ fn Room.cast(edit self, name: Str, now: MonotonicTime) -> List<Event> {
   }
 
   headline = @next_headline(now, in_place_of: [name])
-  @players[name].dealt_at = now
-  @brass.close_line(name)
-  @brass.open_line(name, headline)
+  @replace_line(name, headline, now)
   prove every other: Text {
     other == name or @brass.lines.get(other) == (old @brass).lines.get(other)
   }

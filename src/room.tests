@@ -17,6 +17,8 @@ fn bridge_and_bear() -> Room {
 
 fn Room.reads(self, name: Str) -> Text { reading(@brass.line(name)) }
 
+fn Room.headline(self, name: Str) -> Text { machine.headline(@brass.line(name)) }
+
 fn Room.thieves(self, name: Str) -> List<Text> {
   @brass.line(name).filter_map(slot => slot.thief?.name)
 }
@@ -378,6 +380,18 @@ fn Witness.see_cast(self, before: Room, stamp: Stamp) {
   expect told.sorted() == seen.sorted()
 }
 
+fn see_spike(before: Room, after: Room, name: Str, headline: Str) {
+  expect name != "Pip" and headline == before.headline(name) and headline != after.headline(name)
+  expect after.brass.line(name).all(slot => slot.held is none and slot.thief is none)
+  expect not after.has_shared_headline() and not after.recent_headlines.has(after.headline(name))
+  for person, was in before.players {
+    if person == "Pip" { continue }
+    player = after.players[person]
+    expect (player.clean, player.spoiled, player.blamed) == (was.clean, was.spoiled, was.blamed)
+    expect person == name or after.brass.lines.get(person) == before.brass.lines.get(person)
+  }
+}
+
 fn Witness.see(edit self, before: Room, after: Room, events: [Event], now: MonotonicTime) {
   for event in events {
     if event is :pinched(thief, victim, letter, leaves) {
@@ -385,6 +399,7 @@ fn Witness.see(edit self, before: Room, after: Room, events: [Event], now: Monot
     }
 
     if event is :cast(stamp) { @see_cast(before, stamp) }
+    if event is :spiked(name, headline) { see_spike(before, after, name, headline) }
     if event is :dealt(name) | :left(name) | :left_stool(name, _) {
       @thieves.retain((place, _) => place.0 != name)
     }
@@ -393,7 +408,7 @@ fn Witness.see(edit self, before: Room, after: Room, events: [Event], now: Monot
       if name != "Pip" { @last_played[name] = now }
     }
 
-    if event is :arrived(name) and name != "Pip" { @last_played[name] = now }
+    if event is :arrived(name) | :spiked(name, _) and name != "Pip" { @last_played[name] = now }
     if event is :went_to(name, _) | :left_stool(name, _) {
       @last_played[name] = MonotonicTime.distant_past()
     }
@@ -415,7 +430,7 @@ fn Witness.see(edit self, before: Room, after: Room, events: [Event], now: Monot
 
 fn Room.random_step(edit self, name: Str, now: MonotonicTime, edit rng: random.Rng) -> List<Event> {
   if not @has(name) { return @join(name, now) }
-  move: Move = match rng.below(44) {
+  move: Move = match rng.below(45) {
     0 => return @leave(name, now)
     1..=3 => :pull
     4..=9 => :set
@@ -423,6 +438,7 @@ fn Room.random_step(edit self, name: Str, now: MonotonicTime, edit rng: random.R
     25..=27 => :pinch(font[rng.below(font.size)], crowd[rng.below(crowd.size)])
     28 => return @stand(name, now) catch _ { @tick(now) }
     29..=31 => return @sit(name, now) catch _ { @tick(now) }
+    32 => :spike
     else => return @tick(now)
   }
 
@@ -738,4 +754,65 @@ test "the editor's pull stands even if the bench empties, and then its owner kee
   expect room.stand("Ann", now + 90s) fails :hands_on_lever
   _ = room.stand("Di", now + 90s)
   expect room.tick(now + 96s) is [:cast(_), :dealt("Ann")]
+}
+
+test "a line can be spiked whether it's full, partly set or empty" {
+  var room = room_with([("Ann", "BRIDGE"), ("Bob", "BEAR"), ("Cy", "B")])
+  (name, headline, returned) =
+    each(("Ann", "BRIDGE", "BRIDGE"), ("Bob", "BEAR", "EAR"), ("Cy", "B", ""))
+  before = copy room
+  expect room.play(name, :spike, Clock.monotonic()) == [:spiked(name, headline), :dealt(name)]
+  expect room.brass.spares.sorted() == (before.brass.spares + machine.letters_of(returned)).sorted()
+  see_spike(before, room, name, headline)
+}
+
+// The editor never runs out, which is the only time that he'd hand back the headline just spiked.
+expect Set.of(headlines.all).size > headlines_remembered + stools + 1
+
+test "a spiked headline isn't handed straight back but can come round, even when few are left" {
+  var room = room_of(["Ann", "Bob", "Cy"], each(0..3)), now = Clock.monotonic()
+  for _ in 0..each(0, 20) {
+    for move in [Move.set, :pull] { _ = room.play("Ann", move, now) }
+    now += 6s
+    _ = room.next_stamp(now)
+  }
+
+  var spiked = List<Text>()
+  for _ in 0..100 {
+    before = copy room
+    spiked.push(room.headline("Ann"))
+    _ = room.play("Ann", :spike, now)
+    see_spike(before, room, "Ann", before.headline("Ann"))
+    expect room.recent_headlines == before.recent_headlines
+  }
+
+  expect spiked.chunks(20).any(run => Set.of(run).size < run.size)
+}
+
+test "a watcher's spike brings a headline that clashes with the one other that's then in play" {
+  now = Clock.monotonic()
+  rival = each("Pip", "W1")
+  var clashes = 0
+  for seed in 0..200 {
+    var room = room_of_watchers(seed, 3, now)
+    if rival != "Pip" { _ = room.play(rival, :set, now) }
+    _ = room.play("W0", :spike, now)
+    expect room.has("Pip") == (rival == "Pip")
+    clashes += Int(room.has_clash_among(["W0", rival]))
+  }
+
+  expect clashes >= 194
+}
+
+test "a spike sheds neither a theft nor hot fingers" {
+  var room = bridge_and_bear()
+  now = Clock.monotonic()
+  _ = room.play("Bob", :pinch('B', none), now)
+  _ = room.play("Bob", :spike, now)
+  expect room.thieves("Ann") == ["Bob"]
+
+  _ = room.play("Ann", :set, now)
+  while not room.headline("Bob").has('B') { _ = room.play("Bob", :spike, now) }
+  expect room.play("Bob", :pinch('B', none), now + 1999ms) fails :hot_fingers
+  _ = room.play("Bob", :pinch('B', none), now + 2s)
 }

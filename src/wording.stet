@@ -64,6 +64,10 @@ pub fn report(room: Room, event: Event, reader: Str) -> Text? {
     :editor_pulled(name, wait) =>
       "The editor pulls {name}'s lever! In {seconds(wait)}: {reading(room.brass.line(name))}\n"
         + temptation(room, name, reader)
+    :spiked(name, story) if name == reader =>
+      "You spike {story}, and tip your line back into the machine.\n"
+    :spiked(name, story) =>
+      "{name} spikes {story}, and tips a line back into the machine.\n{windfall(room, reader)}"
     :cast(_) => windfall(room, reader)  // This follows the panel.
     :dozed_off => "{apprentice.name} dozes off against the warm side of the pot.\n"
     :went_to(_, _) | :dealt(_) | :was_set(_) | :pinched(_, _, _, _) => none
