@@ -65,7 +65,7 @@ pub fn Room.stand(edit self, name: Str, now: MonotonicTime) -> List<Event> fails
   if @is_at_lever(name) { fail Refusal.hands_on_lever }
   events = match @place(name) {
     :stool => @send_to_gallery(name, :stood, now)
-    :bench(_) => [Event.went_to(name, :gallery)] + @leave_bench(name)
+    :bench(_) => [Event.went_to(name, :gallery)] + @leave_bench(name, now)
     :gallery => fail Refusal.wrong_place(:gallery)
   }
 
@@ -100,6 +100,7 @@ fn Room.find_place(edit self, name: Str, now: MonotonicTime) -> List<Event> {
   claim every event in result { is_news_of_places(event, self, now) }
 
   if not @has_free_stool() {
+    if @bench.is_empty() { @first_since = now }
     @bench.push(name)
     return [:went_to(name, :bench(@bench.size))]
   }
@@ -232,8 +233,15 @@ fn Room.most_overdue(self, now: MonotonicTime) -> Text? {
   }
 
   @yet_to_pull()
-    .filter(name => now - @dealt_at(name) >= time_until_deadline)
+    .filter(name => now - @dealt_at(name) >= time_until_deadline or @is_bench_stuck(now))
     .min_by(name => (@dealt_at(name), @players[name].badge))
+}
+
+// Spikes can put off every deadline for ever. So once the first on the bench has waited as long as
+// a headline may take, with no stool about to come free, the oldest headline's time is up.
+fn Room.is_bench_stuck(self, now: MonotonicTime) -> Bool {
+  now - @first_since >= time_until_deadline
+    and @mold.queue.all(pull => pull.owner == apprentice.name)
 }
 
 fn Room.dealt_at(self, name: Str) -> MonotonicTime {
@@ -292,6 +300,7 @@ fn Room.vacate_stool(edit self, name: Str, now: MonotonicTime) -> List<Event> {
   @players[name].dealt_at = none
   @brass.close_line(name)
   next = @bench.remove(0)
+  @first_since = now
   @players[next].take_up_line(now)
   @brass.open_line(next, headline)
   [:took_stool(next), :dealt(next), :moved_up(@bench, 1)]
@@ -312,12 +321,13 @@ spec fn has_vacated(before: Room, after: Room, name: Str, now: MonotonicTime) ->
 }
 
 // Takes a person off the bench, if they're on it.
-fn Room.leave_bench(edit self, name: Str) -> List<Event> {
+fn Room.leave_bench(edit self, name: Str, now: MonotonicTime) -> List<Event> {
   claim @bench == without(old @bench, name) and not @bench.has(name)
   claim every event in result { event is :moved_up(_, _) }
 
   at = @bench.find(name) else return []
   _ = @bench.remove(at)
+  if at == 0 { @first_since = now }
   [:moved_up(@bench[at..], at + 1)]
 }
 

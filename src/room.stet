@@ -82,6 +82,7 @@ pub type Room {
   pub readonly brass: Machine,
   pub readonly players: Map<Text, Player> = Map(),
   pub readonly bench: List<Text> = [],  // in the order in which they'll get stools
+  first_since: MonotonicTime = MonotonicTime.distant_past(),  // when the bench's first became first
   pub readonly mold: Mold = Mold(),
   helper: Apprentice = Apprentice(),
   recent_headlines: List<Text> = [],
@@ -213,7 +214,7 @@ pub fn Room.leave(edit self, name: Str, now: MonotonicTime) -> List<Event> {
   events = if @has_line(name) {
     [Event.left(name)] + @vacate_stool(name, now)
   } else {
-    [Event.left_without_line(name)] + @leave_bench(name)
+    [Event.left_without_line(name)] + @leave_bench(name, now)
   }
 
   @players.swap_remove(name)

@@ -816,3 +816,54 @@ test "a spike sheds neither a theft nor hot fingers" {
   expect room.play("Bob", :pinch('B', none), now + 1999ms) fails :hot_fingers
   _ = room.play("Bob", :pinch('B', none), now + 2s)
 }
+
+// Di waits from the start, while these people spike in this order, 50 seconds later.
+fn spiked_while_di_waits(spikers: [Str]) -> Room {
+  var room = room_of(["Ann", "Bob", "Cy", "Di"])
+  for at, name in spikers {
+    _ = room.play(name, :spike, Clock.monotonic() + 50s + 1s * at)
+  }
+
+  room
+}
+
+test "a spike starts a new 90 seconds while someone waits, if another stool will do for them" {
+  var room = spiked_while_di_waits(["Ann", "Bob"])
+  now = Clock.monotonic()
+  room.all_set(now + 85s)
+  expect room.tick(now + 90s) == [:editor_pulled("Cy", 6s)]
+  expect room.tick(now + 96s).has(:took_stool("Di"))
+  expect room.tick(now + 139999ms) == []
+  expect room.tick(now + 140s) == [:editor_pulled("Ann", 6s)]
+}
+
+test "if everyone spikes, the oldest headline's time is up when the first has waited 90 seconds" {
+  var room = spiked_while_di_waits(["Bob", "Cy", "Ann"])
+  now = Clock.monotonic()
+  has_letters = each(true, false)
+  if has_letters { room.all_set(now + 60s) }
+
+  // What happens behind Di doesn't start her wait again.
+  _ = room.join("Ed", now + 70s)
+  _ = room.stand("Ed", now + 70s)
+  _ = room.sit("Ed", now + 70s)
+  expect room.tick(now + 89999ms) == []
+  if has_letters {
+    expect room.tick(now + 90s) == [:editor_pulled("Bob", 6s)]
+    expect room.tick(now + 96s).has(:took_stool("Di"))
+  } else {
+    expect sent_away(room.tick(now + 90s)) == [("Bob", :nothing_to_cast)]
+  }
+
+  expect room.tick(now + 100s) == [] and room.yet_to_pull().sorted() == ["Ann", "Cy", "Di"]
+}
+
+test "nobody's fresh start is cut short for someone who has left the bench" {
+  var room = spiked_while_di_waits(["Bob", "Cy", "Ann"])
+  now = Clock.monotonic()
+  _ = room.join("Ed", now + 60s)
+  _ = if each(true, false) { room.stand("Di", now + 70s) } else { room.leave("Di", now + 70s) }
+  room.all_set(now + 85s)
+  expect room.tick(now + 139999ms) == []
+  expect room.tick(now + 140s) == [:editor_pulled("Bob", 6s)]
+}

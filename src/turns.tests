@@ -4,7 +4,13 @@ import random
 import ./machine { font, letters_of, reading }
 import ./room { Event, Move, Place, Room }
 
-data Sitter { name: Text, dealt: MonotonicTime, moved: MonotonicTime, has_pulled: Bool = false }
+data Sitter {
+  name: Text,
+  dealt: MonotonicTime,
+  moved: MonotonicTime,
+  has_letters: Bool = false,
+  has_pulled: Bool = false,
+}
 
 type Model {
   people: List<Text> = [],  // in the order in which they clocked in
@@ -36,8 +42,13 @@ fn Model.get_up(edit self, name: Str, now: MonotonicTime) {
   @fill_stools(now)
 }
 
-// Returns those for whom the editor pulls.
-fn Model.tick(edit self, cast: Text?, now: MonotonicTime) -> List<Text> {
+// Returns those for whom the editor pulls. `first` is who was first on the bench, and since when.
+fn Model.tick(
+  edit self,
+  cast: Text?,
+  first: (Text, MonotonicTime)?,
+  now: MonotonicTime,
+) -> List<Text> {
   if cast is some(name) and @sitter(name) is some(was) {
     expect was.has_pulled
     moved = was.moved
@@ -56,11 +67,13 @@ fn Model.tick(edit self, cast: Text?, now: MonotonicTime) -> List<Text> {
     }
   }
 
-  // Nobody's line is empty at 90 seconds unless they're watching, as there's always brass to set.
   var pulled = List<Text>()
   for sitter in @stools.sorted_by(it => (it.dealt, @people.find(it.name) else 0)) {
-    if now - sitter.dealt >= 90s and not sitter.has_pulled and not @bench.is_empty() {
-      pulled.push(sitter.name)
+    if sitter.has_pulled or @bench.is_empty() { continue }
+    is_cast_coming = not pulled.is_empty() or @stools.any(it => it.has_pulled)
+    has_waited = first is some((name, since)) and name == @bench[0] and now - since >= 90s
+    if now - sitter.dealt >= 90s or (has_waited and not is_cast_coming) {
+      if sitter.has_letters { pulled.push(sitter.name) } else { @get_up(sitter.name, now) }
     }
   }
 
@@ -71,7 +84,7 @@ fn Model.tick(edit self, cast: Text?, now: MonotonicTime) -> List<Text> {
   pulled
 }
 
-type Deed = comes_or_goes | sits | stands | sets | pinches | pulls
+type Deed = comes_or_goes | sits | stands | sets | pinches | pulls | spikes
 
 // A room, its model, and what its people have been promised.
 type Morning {
@@ -114,6 +127,7 @@ fn Morning.act(edit self, name: Str, deed: Deed) {
     :sets => @move(name, :set)
     :pinches => @move(name, :pinch('B', none))
     :pulls => @move(name, :pull)
+    :spikes => @move(name, :spike)
   }
 }
 
@@ -127,6 +141,8 @@ fn Morning.move(edit self, name: Str, move: Move) {
   edit sitter = @model.sitter(name) else panic("{name} moved without a stool")
   sitter.moved = @now
   sitter.has_pulled = move == :pull
+  sitter.has_letters = move != :spike  // There's always some brass to set.
+  if move == :spike { sitter.dealt = @now }
   @check(events)
 }
 
@@ -135,7 +151,7 @@ fn Morning.tick(edit self) {
   events = @room.tick(@now)
   cast: Text? = if events is [:cast(stamp), ..] { stamp.owner } else { none }
   expect events.filter_map(event => if event is :editor_pulled(name, _) { copy name } else { none })
-    == @model.tick(cast, @now)
+    == @model.tick(cast, @first, @now)
   if not events.is_empty() { @check(events) }
   expect @room.bench == @model.bench
 
@@ -174,7 +190,7 @@ fn Morning.check(edit self, events: [Event]) {
 }
 
 type Person = ann | bob | cy | di | ed
-type Step = does(Person, Deed) | all_set | seconds_pass(u8)
+type Step = does(Person, Deed) | all_set | all_spike | seconds_pass(u8)
 
 test "people are where the model has them, whatever they do" (steps: List<Step>) {
   var morning = Morning { room: Room(1), now: Clock.monotonic() }
@@ -183,6 +199,7 @@ test "people are where the model has them, whatever they do" (steps: List<Step>)
     match step {
       :does(person, deed) => morning.act(person.name, deed)
       :all_set => for person in Person.all { morning.act(person.name, :sets) }
+      :all_spike => for person in Person.all { morning.act(person.name, :spikes) }
       :seconds_pass(seconds) => for _ in 0..seconds % 64 * 4 { morning.tick() }
     }
   }
@@ -191,11 +208,14 @@ test "people are where the model has them, whatever they do" (steps: List<Step>)
 test "the first on the bench waits 100 seconds at most, in an hour of any sort of crowd" {
   (seed, people) = (each(0..3), each(4, 5, 9))
 
-  // The last sort never give up a stool unless they're made to.
+  // The last three sorts never give up a stool unless they're made to.
   sorts: List<(List<Deed>, Int)> = [
     ([:comes_or_goes, :sits, :stands, :sets, :pinches, :pulls], 4),
     ([:sits, :sits, :sets, :pinches, :pulls], 30),
+    (Deed.all.map(deed => deed), 30),
     ([:sits, :sets, :sets, :sets], 4),
+    ([:sits, :sets, :sets, :spikes], 12),
+    ([:sits, :spikes], 12),
   ]
 
   (deeds, ticks_per_deed) = sorts[each(0..sorts.size)]
