@@ -38,6 +38,7 @@ pub fn parse(typed: [u8]) -> Command? {
     ["pinch", letter, "from", name] | ["pinch", letter, name] =>
       :move(:pinch(try parse_letter(letter), try parse_name(name)))
     ["pull"] | ["pull", "lever"] | ["cast"] => :move(:pull)
+    ["spike"] => :move(:spike)
     ["sit"] => :sit
     ["stand"] => :stand
     [] | ["look"] => :look
@@ -61,6 +62,7 @@ expect parse_name("abcdefghijkl") == "Abcdefghijkl"
 expect parse_name(each("", "abcdefghijklm", "2ann", "a b", "é", "a\rb")) is none
 expect parse("  QUIT ") == :quit
 expect parse("Sit") == :sit and parse(" STAND! ") == :stand
+expect parse("SPIKE!") == :move(:spike)
 expect parse("Who took my B?!") == :who('B')
 expect parse("pinch b from ANN") == :move(:pinch('B', "Ann"))
 

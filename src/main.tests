@@ -544,7 +544,10 @@ test "three people get stools, and the rest wait on the bench" with scenarios {
     for name in ["ann", "bob", "cy"] { expect join(name).contains("hands you a headline") }
     for at, name in ["di", "ed"] { expect join(name).ends_with(wording.help + on_bench(at + 1)) }
     expect receive("di") == "Ed clocks in.\n"
-    for move in ["set\n", "pinch B\n", "pull\n"] { expect send("di", move) == on_bench(1) }
+    for move in ["set\n", "pinch B\n", "pull\n", "spike\n"] {
+      expect send("di", move) == on_bench(1)
+    }
+
     expect send("di", "who B\n") == "B? The machine has 1.\n"
     expect send("di", "cloth\n").contains("the cloth is still blank")
 
@@ -620,7 +623,9 @@ test "someone who stands up from the bench sits down at its back" with scenarios
     expect receive("di") == "Ed clocks out.\nYou shuffle along. " + on_bench(1)
     expect receive("ann") == "Ed clocks out.\n"
     expect rows_in(send("ann", "look\n"))[..3] == lines
-    expect ["\n  sit ", "\n  stand "].all(command => send("di", "help\n").contains(command))
+    expect ["\n  sit ", "\n  stand ", "\n  spike "].all(
+      command => send("di", "help\n").contains(command)
+    )
   })
 }
 
@@ -833,5 +838,179 @@ test "stools that are given up at once go to the bench in order" with scenarios 
     seen = send("di", "look\n")
     expect seen.cut_text("Ed climbs onto a stool.").0.contains("You climb onto a stool.")
     expect rows_in(seen).map(row => row.words().list()[0]).sorted() == ["Ann", "Cy", "Di", "Ed"]
+  })
+}
+
+// The first headline that a reply hands out.
+fn headline_dealt(heard: Str) -> Text {
+  rest = heard.cut_text("hands you a headline: ").1 else panic("no headline was handed out")
+  rest.cut('\n').0
+}
+
+// A person's row, in the reply to a `look`.
+fn row_in(seen: Str, name: Str) -> Text {
+  rows_in(seen).first_where(row => row.starts_with("  {name} ")) else panic("{name} isn't shown")
+}
+
+// The machine's letters, in the reply to a `look`.
+fn spares_in(seen: Str) -> Text {
+  rest = seen.cut_text("In the machine: ").1 else panic("the machine isn't shown")
+  rest.cut('\n').0
+}
+
+const no_score = "0 clean, 0 spoiled, 0 blamed"
+
+test "a spike brings a new headline, and the room hears that the letters are back" with scenarios {
+  with_server(() => {
+    _ = send("ann", "ann\nset\n")
+    join_needing_b("bob")
+    _ = send("cy", "cy\nstand\n")
+    before = send("bob", "set\nlook\n")
+    _ = receive("ann")
+
+    heard = send("ann", "spike\n")
+    expect heard.starts_with("You spike MAYOR OPENS BRIDGE,") and heard.ends_with("\nType: set\n")
+    expect headline_dealt(heard) != "MAYOR OPENS BRIDGE"
+    expect headline_dealt(heard) != headline_in(before)
+    news = "Ann spikes MAYOR OPENS BRIDGE, and tips a line back into the machine.\n"
+    expect receive("cy") == news
+
+    // The hint names the first letter that he's short of.
+    gap = line_in(before, "Bob").find('_') else panic("Bob has all his letters")
+    letter = Char(headline_in(before)[gap])
+    expect receive("bob") == news + "Your {letter} is back in the machine. Type: set\n"
+
+    seen = send("bob", "look\ncloth\n")
+    expect letters_of(line_in(seen, "Ann")) == [] and line_in(seen, "Bob") == line_in(before, "Bob")
+    expect seen.count(no_score) == 3 and seen.contains("the cloth is still blank")
+  })
+}
+
+test "a player may spike again and again" with scenarios {
+  with_server(() => {
+    var anns = headline_dealt(join("ann"))
+    bobs = headline_dealt(join("bob"))
+    for _ in 0..50 {
+      next = headline_dealt(send("ann", "SPIKE!\n"))
+      expect next != anns and next != bobs
+      anns = next
+    }
+
+    expect letters_of(spares_in(send("ann", "look\n"))) == font
+  })
+}
+
+fn bob_pinches_anns_b() {
+  _ = send("ann", "ann\nplain\nset\n")
+  join_needing_b("bob")
+  expect send("bob", "set\npinch B\n").contains("You palm Ann's B.")
+}
+
+test "a thief who spikes is still blamed" with scenarios {
+  with_server(() => {
+    bob_pinches_anns_b()
+    _ = send("bob", "spike\n")
+    expect receive("ann").ends_with("Your B is back in the machine. Type: set\n")
+    _ = send("ann", "pull\n")
+    wait(7s)
+    heard = send("ann", "look\n")
+    expect heard.contains("Blame Bob, who took the B.") and not heard.contains("since fled")
+    expect row_in(heard, "Bob").ends_with("0 clean, 0 spoiled, 1 blamed")
+  })
+}
+
+test "nobody is blamed for a spiked line" with scenarios {
+  with_server(() => {
+    bob_pinches_anns_b()
+    _ = send("ann", "spike\n")
+    seen = send("bob", "stand\nlook\n")
+    for name in ["Ann", "Bob"] { expect row_in(seen, name).ends_with(no_score) }
+    panel = cast_panel("ann")
+    expect panel.contains("No. 1, cast by Ann.") and not panel.contains("Bob")
+    expect row_in(send("bob", "look\n"), "Bob").ends_with(no_score)
+  })
+}
+
+test "a spike is refused as a set is, at the lever or off a stool" with scenarios {
+  with_server(() => {
+    for name in ["ann", "bob"] { _ = join(name) }
+    _ = send("ann", "set\npull\n")
+    expect send("ann", "spike\n") == "Too late. It takes both hands to hold the lever.\n"
+    wait(6s)
+    expect receive("ann").contains("Ann casts: MAYOR OPENS BRIDGE")
+    _ = send("bob", "stand\n")
+    expect send("bob", "spike\n") == in_gallery
+  })
+}
+
+test "a watcher who spikes is playing, and so sends the apprentice out" with scenarios {
+  with_server(() => {
+    _ = join("ann")
+    first = headline_dealt(join("bob"))
+    _ = keep_playing(["ann"], 70s)
+    before = send("bob", "look\n")
+    expect row_in(before, "Bob").ends_with(", watching") and before.contains("\n  Pip ")
+
+    after = send("bob", "spike\nlook\n")
+    expect headline_dealt(after) != first and headline_in(after) == headline_dealt(after)
+    expect after.contains("Pip is sent out for buns") and not after.contains(", watching")
+  })
+}
+
+test "a spike starts a headline's 90 seconds again" with scenarios {
+  with_server(() => {
+    _ = send("ann", "ann\nset\n")
+    start = checkpoint().at - 100  // The scene has listened for this long since the reply.
+    var script: List<(Int, Str, Str)> = [
+      (10, "bob", "bob\n"),
+      (20, "cy", "cy\n"),
+      (50, "ann", "spike\n"),
+      (65, "di", "di\n"),
+    ]
+    for (name, from) in [("ann", 20), ("bob", 10), ("cy", 20)] {
+      for second in from..95 by 20 { script.push((second, name, "set\n")) }
+    }
+
+    act_out(start, script)
+    wait_until(start, 95)
+    expect not send("di", "look\n").contains("AT THE LEVER")
+    act_out(start, [(100, "ann", "set\n"), (100, "cy", "set\n")])
+    wait_until(start, 101)
+    heard = receive("di")
+    expect heard.contains("The editor pulls Bob's lever!") and not heard.contains("Ann's lever")
+  })
+}
+
+test "three who keep spiking can't keep the first on the bench for 100 seconds" with scenarios {
+  with_server(() => {
+    hogs = ["ann", "bob", "cy"]
+    for name in hogs { _ = join(name) }
+    start = checkpoint().at
+    expect join("di").ends_with(on_bench(1))
+    stalling = each("spike\n", "spike\nset\n")
+    var heard = ""
+    for second in 2..100 by 4 {
+      act_out(start, hogs.map(name => (second, name, stalling)))
+      heard.add(receive("di"))
+      if second < 90 { expect not heard.contains("You climb onto a stool.") }
+    }
+
+    expect heard.contains("You climb onto a stool.") and checkpoint().at - start < 100_000
+  })
+}
+
+test "no letter is lost when people spike, set and pinch at once" with scenarios {
+  with_server(() => {
+    _ = send("ann", "ann\nset\n")
+    join_needing_b("bob")
+    _ = join("cy")
+    _ = simulate(only: [], () => tasks.map(["ann", "bob", "cy"], name => {
+      send(name, "pinch B\n") + send(name, "spike\n") + send(name, "set\n")
+    }))
+
+    seen = send("di", "di\nlook\ncloth\n")
+    in_lines = ["Ann", "Bob", "Cy"].map(name => line_in(seen, name)).join("")
+    expect letters_of(in_lines + spares_in(seen)).sorted() == font
+    expect seen.count(no_score) == 4 and seen.contains("the cloth is still blank")
   })
 }

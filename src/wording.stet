@@ -9,6 +9,7 @@ pub const help = """
     set               take what you can from the machine
     pinch B           take a letter that it's out of (or: pinch B from Ann)
     pull              pull the lever, and your line is cast as it stands in 6s
+    spike             tip your letters back, and ask for another headline
     stand             give up your stool or your turn, and watch from the gallery
     sit               leave the gallery for a stool, or wait for one on the bench
     look              see everyone's lines, and what's left in the machine

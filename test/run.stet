@@ -52,6 +52,12 @@ fn main() {
   seen = read_until(ann, "In the machine: ")
   if seen.count(" (bench ") != 247 { panic("the bench has the wrong number of people") }
 
+  // Everyone spikes again and again, which works for the two on the stools beside Ann's.
+  for player in crowd { player.add(("spike\n".repeat(50) + "who Q\n").bytes) }
+  var spikes = 0
+  for player in crowd { spikes += read_until(player, "Q? ").count("You spike ") }
+  if spikes != 100 { panic("the wrong number of headlines were spiked") }
+
   // The longest line that's allowed, and then a burst of the largest replies.
   ann.add(("cloth".pad_end(256) + "\n" + "cloth\n".repeat(200) + "quit\n").bytes)
   heard = read_until(ann, "You hang up your apron.")
