@@ -133,6 +133,9 @@ pub type Room {
     leave,
     seat,
     play,
+    carry_out,
+    spike,
+    replace_line,
     sit,
     stand,
     find_place,
@@ -368,9 +371,22 @@ pub fn Room.play(edit self, name: Str, move: Move, now: MonotonicTime) -> List<E
   claim move is :pinch(_, _) or keeps_other_lines(old @brass, @brass, name)
   claim keeps_the_queue(old self, self) or extends_the_queue(old self, self, name, now)
 
-  // Nobody can move without a stool, and no move changes a place or puts off a deadline.
+  // Nobody can move without a stool, and no move changes a place or starts the bench's wait again.
   claim if succeeds { (old @brass).lines.has(name) }
-  claim @bench == old @bench and @players[name].dealt_at == (old @players)[name].dealt_at
+  claim @bench == old @bench and @first_since == old @first_since
+
+  // A spike works just when a `set` would. No other move puts off a deadline.
+  claim if move is :spike {
+    succeeds == ((old @brass).lines.has(name) and not is_waiting(old @mold, name))
+  }
+
+  claim if succeeds and move is :spike {
+    has_started_afresh(old self, self, name, now)
+  } else {
+    @players[name].dealt_at == (old @players)[name].dealt_at
+  }
+
+  claim if move is :spike { is_harmless(old self, self, name) }
 
   // A move counts as playing only if it's carried out, and only for the one who made it.
   claim keeps_other_times(old @players, @players, name)
@@ -391,7 +407,7 @@ pub fn Room.play(edit self, name: Str, move: Move, now: MonotonicTime) -> List<E
 fn Room.carry_out(edit self, name: Str, move: Move, now: MonotonicTime) -> List<Event>
     fails Refusal {
   require @has_line(name)
-  claim never panics
+  claim never panics except [prelude.Slice.sum]
   claim if succeeds {
     every event in result { names_only_players(event, self) }
   }
@@ -400,6 +416,16 @@ fn Room.carry_out(edit self, name: Str, move: Move, now: MonotonicTime) -> List<
   claim blames_only(name, old self, self)
   claim move is :pinch(_, _) or keeps_other_lines(old @brass, @brass, name)
   claim @mold == old @mold or mold.has_joined(old @mold, @mold, name, now)
+  claim keeps_other_times(old @players, @players, name)
+  claim if move is :spike {
+    succeeds == not is_waiting(old @mold, name) and is_harmless(old self, self, name)
+  }
+
+  claim if succeeds and move is :spike {
+    has_started_afresh(old self, self, name, now)
+  } else {
+    @players[name].dealt_at == (old @players)[name].dealt_at
+  }
 
   match move {
     :set => @set(name)
@@ -670,12 +696,43 @@ fn Room.pull(edit self, name: Str, now: MonotonicTime) -> List<Event> fails Refu
 // Breaks up a line without casting it, and hands its owner another headline.
 fn Room.spike(edit self, name: Str, now: MonotonicTime) -> List<Event> fails Refusal {
   require @has_line(name)
+  claim succeeds == not is_waiting(old @mold, name)
+  claim if succeeds {
+    has_started_afresh(old self, self, name, now)
+  } else {
+    identical(self, old self)
+  }
+
+  claim is_harmless(old self, self, name)
+  claim keeps_the_others(old @players, @players, name)
 
   if @is_at_lever(name) { fail Refusal.hands_on_lever }
   spiked = machine.headline(@brass.line(name))
   headline = @headline_for_player(now, in_place_of: name, spiked: spiked)
   @replace_line(name, headline, now)
   [:spiked(name, spiked), :dealt(name)]
+}
+
+// All the owner's letters are back in the machine, and they've just been handed an empty line, for
+// which nobody is to blame.
+pub spec fn has_started_afresh(before: Room, after: Room, owner: Str, now: MonotonicTime) -> Bool {
+  has_taken_back(before.brass, after.brass, owner)
+    and after.players.get(owner)?.dealt_at == now
+    and after.brass.lines.get(owner) is some(line)
+    and every slot in line { slot.held is none and slot.thief is none }
+}
+
+// No person's score has changed or fingers have cooled. Nor has any person's line but the spiker's,
+// or the blame that's marked on it.
+pub spec fn is_harmless(before: Room, after: Room, spiker: Str) -> Bool {
+  keeps_other_lines(before.brass, after.brass, spiker) and every name, was in before.players {
+    name == apprentice.name
+      or (after.players.get(name) is some(player)
+        and player.clean == was.clean
+        and player.spoiled == was.spoiled
+        and player.blamed == was.blamed
+        and player.next_pinch == was.next_pinch)
+  }
 }
 
 // Puts a line's letters back in the machine, and starts its owner on an empty one.
@@ -701,6 +758,7 @@ pub fn Room.tick(edit self, now: MonotonicTime) -> List<Event> {
   claim serves_in_order(queue_for_stools(old self, now), old self, self, now)
   claim passes_the_stool(old self, self, now)
   claim nobody_dawdles(self, now)
+  claim not waits_in_vain(self, now)
 
   // No person's line changes but by the rules of taking turns, or by a move of the apprentice's.
   claim if not (old self).has(apprentice.name) or is_cast_due(old self, now) {
@@ -739,6 +797,7 @@ fn Room.advance(edit self, now: MonotonicTime) -> List<Event> {
 
   claim moves_the_queue(old self, self, now)
   claim has_company(@players, now) and nobody_dawdles(self, now)
+  claim not waits_in_vain(self, now)
   claim serves_in_order(queue_for_stools(old self, now), old self, self, now)
   claim passes_the_stool(old self, self, now)
   claim keeps_fair_stools(old self, self, caster(old self, now), now)
@@ -788,6 +847,7 @@ fn Room.cast_if_due(edit self, now: MonotonicTime) -> List<Event> {
   claim serves_in_order(queue_for_stools(old self, now), old self, self, now)
   claim passes_the_stool(old self, self, now)
   claim keeps_fair_stools(old self, self, caster(old self, now), now)
+  claim waits_in_vain(old self, now) or not waits_in_vain(self, now)
 
   name = @mold.take_due(now) else return []
   @cast(name, now)
@@ -893,10 +953,13 @@ fn Room.cast(edit self, name: Str, now: MonotonicTime) -> List<Event> {
 
   // Its owner gets a new headline, unless they're a person and someone is waiting.
   claim if name == apprentice.name or (old @bench).is_empty() {
-    @players.get(name)?.dealt_at == now and serves_in_order(old @bench, old self, self, now)
+    @players.get(name)?.dealt_at == now
+      and @first_since == old @first_since
+      and serves_in_order(old @bench, old self, self, now)
   } else {
     not @brass.lines.has(name)
       and is_just_seated(self, (old @bench)[0], now)
+      and @first_since == now
       and (every event in result[1..] { is_news_of_places(event, self, now) })
       and serves_in_order(queue_after_cast(old self, name, now), old self, self, now)
   }

@@ -150,6 +150,12 @@ pub fn State.play(edit self, edit tx: Tx, name: Str, move: Move, now: MonotonicT
   claim never panics except [room.tally, Cloth.add, Table.put, prelude.Slice.sum]
   claim room.has_company(@room.players, now) or identical(@room.players, (old @room).players)
   claim room.blames_only(name, (old @room).value, @room.value)
+  claim if move is :spike { room.is_harmless((old @room).value, @room.value, name) }
+  claim if move is :spike
+      and (old @room).value.has_line(name)
+      and not (old @room).value.is_at_lever(name) {
+    room.has_started_afresh((old @room).value, @room.value, name, now)
+  }
 
   events = @room.edit_value(room => room.play(name, move, now)) catch reason {
     return @tell(edit tx, name, :text(wording.refusal(reason)))
