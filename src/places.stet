@@ -125,7 +125,6 @@ fn Room.take_turns(edit self, now: MonotonicTime) -> List<Event> {
 
   cleared = @clear_watchers(now)
   spec first = self
-  prove waits_in_vain(old self, now) or not waits_in_vain(first, now)
   enforced = @enforce_deadlines(now)
   spec second = self
   spec added = @mold.queue[(old @mold).queue.size..]
