@@ -15,6 +15,7 @@ Each player connects with a line-by-line client, such as `nc 127.0.0.1 9000`, an
 | `set` | take what your headline needs from the machine |
 | `pinch B`, `pinch B from Ann` | take a letter that the machine is out of. A spare drops into the gap |
 | `pull` | cast your line in six seconds, whatever it says by then |
+| `spike` | tip your letters back into the machine, and get another headline |
 | `stand` | give up your stool or your place on the bench, and go to the gallery |
 | `sit` | leave the gallery for a free stool, or the back of the bench |
 | `look`, or an empty line | see everyone's line or place, their score, who's watching, and what's in the machine |
@@ -23,9 +24,14 @@ Each player connects with a line-by-line client, such as `nc 127.0.0.1 9000`, an
 | `plain`, `color` | turn the cloth's indigo and orange off or on. They need a 256-color terminal |
 | `help`, `quit` | |
 
-You're *playing* for 60 seconds after you take a stool, and after each `set`, `pinch` or `pull` that's
-carried out, for as long as you stay on it. Otherwise you're *watching*. A watcher on a stool keeps
-their score and place at the lever, hears all the news, and can be robbed. Pip is in the room
+You can spike any line of yours that isn't at the lever, as often as you like. You keep your stool,
+nothing is cast, and nobody scores or is blamed for that line. The new headline is never the one just
+spiked, though that may come round again. Hot fingers stay hot, and you're still to blame for what
+you pinched. Pip never spikes.
+
+You're *playing* for 60 seconds after you take a stool, and after each `set`, `pinch`, `pull` or `spike`
+that's carried out, for as long as you stay on it. Otherwise you're *watching*. A watcher on a stool
+keeps their score and place at the lever, hears all the news, and can be robbed. Pip is in the room
 whenever someone is, in any place, and at most one person is playing.
 
 Every cast is stamped on the cloth. Without its dyes, a panel looks like this:
@@ -52,7 +58,7 @@ newcomer takes a free stool, or else waits on the *bench*, and a stool that come
 the first who's waiting. `stand` takes you to the *gallery*, unless you're at the lever, and `sit`
 brings you back as a newcomer would come. Whoever leaves a stool tips their letters back into the
 machine. Off a stool you keep your name and score and hear all the news, and every command works but
-`set`, `pinch` and `pull`.
+`set`, `pinch`, `pull` and `spike`.
 
 While the bench is empty, everyone keeps their stool. While someone is on it:
 1. When your line is cast, you go to the back of the bench, or to the gallery if you're watching.
@@ -61,6 +67,8 @@ While the bench is empty, everyone keeps their stool. While someone is on it:
 3. If someone is still waiting, the editor pulls the lever for everyone who has had their headline for
    90 seconds, oldest first. That isn't a move of theirs. If their line is empty, they go to the
    gallery instead.
+4. A spike starts a new 90 seconds. But once someone has been first on the bench for 90 seconds and no
+   person is at the lever, the editor treats the oldest headline as in rule 3, however new it is.
 
 So once you're first on the bench, you wait 100 seconds at most.
 
@@ -96,6 +104,14 @@ A pinch:
 - What anyone but the thief is told of a pinch doesn't depend on who the thief is. It's no secret,
   though: `look` and `who` show where a letter is now.
 
+A spike:
+- It works exactly from a stool that isn't at the lever.
+- All its owner's letters go back in the machine. They keep their stool, with a new 90 seconds and an
+  empty line on which nobody is blamed.
+- It changes no other person's line or the blame that's marked on it, no person's score or hot fingers,
+  and nothing on the cloth. Like any move it may send Pip out, and his line and score go with him.
+- Pip never chooses to spike.
+
 Blame:
 - A slot is only ever marked with the player whose move has just taken its right letter, or on a
   tick of the clock, with Pip. It stays marked until it's put right or its line is broken up.
@@ -122,10 +138,13 @@ Taking turns:
 - If a person's line is cast while anyone waits, the first on the bench gets a stool, and the
   line's owner joins the queue just if they're playing.
 - After each tick of the clock, if anyone is waiting, each person on a stool is either at the lever, or
-  is playing and has had their headline for under 90 seconds. No move puts off those 90 seconds.
+  is playing and has had their headline for under 90 seconds. No move but a spike puts those off.
+- After each tick, if someone has been first on the bench for 90 seconds, a person is at the lever.
+  That time runs from when they became first, and nothing that the others do starts it again.
 - Apart from their own cast, the clock takes a person's stool only if someone is waiting, they're not
-  at the lever, and they're watching or have an empty line after 90 seconds. It pulls a person's lever
-  only if someone is waiting and their 90 seconds are up.
+  at the lever, and they're watching or out of time with an empty line. It pulls a person's
+  lever only if someone is waiting and they're out of time. That means that their 90 seconds are up, or
+  that the first on the bench has been first for 90 seconds with no person at the lever.
 
 The room:
 - After every change, each line belongs to someone in the room, and everyone there but Pip has an
@@ -157,8 +176,10 @@ words and pictures that a player is sent, apart from the news of a pinch.
 - That a pinch favors the slot where a real word results, how a headline is split into words, and
   what's in the word list.
 - Which headlines are dealt, that they nearly always clash, and that each can be set from the font.
+- That a spike never brings the same headline and doesn't count it as cast, and what the room hears of it.
 - That the first on the bench waits 100 seconds at most, the order in which watchers go and the editor
-  pulls, and that no more go than are needed. A plain model of the places checks these.
+  pulls, that no more go than are needed, and that rule 4 falls on the oldest headline alone. A plain
+  model of the places checks these.
 - That people are told their numbers and why they were moved, and get no hints off a stool.
 - That the clock ticks on time, the wait that's announced at a pull, and the scores.
 - How Pip plays and naps, that his coming and going are announced, and where `look` shows people, and who as
