@@ -83,9 +83,16 @@ So once you're first on the bench, you wait 100 seconds at most.
   words and their near neighbors. A word that it lacks isn't a real word to the machine.
 
 ## What's proved
+The proofs are about the game's rules. The connections, that a typed command or the clock reaches the
+right rule, and the words and pictures that a player is sent are only tested.
+
+A *move* is a `set`, `pinch`, `pull` or `spike`. A *slot* is the place for one letter in a line. The
+clock *ticks* four times a second. The rules for a move say what the move itself does. If it leaves
+two people playing, Pip is then sent out: his letters go back in the machine, and his score is lost.
+
 The brass:
 - Every brass letter is in exactly one place: for each letter, those in the machine and those in
-  the lines add up to the font.
+  the lines add up to what the machine began with.
 - Leaving the room, standing up or casting a line puts all of its letters back in the machine. None
   of those changes another person's line, except to give one to the first on the bench. Nor does an
   arrival or a `sit`.
@@ -98,84 +105,81 @@ A pinch:
   that they name, if any). A refused pinch moves no brass.
 - The thief gets the letter in a slot that needed it, the victim loses it from one slot, and no
   other slot's letter changes.
-- That gap gets a spare unless the machine is empty. It makes a word in the word list if any spare
-  that's left would have.
-- The choice of a victim falls on a line at the lever, if one of those that could be chosen is.
-- What anyone but the thief is told of a pinch doesn't depend on who the thief is. It's no secret,
-  though: `look` and `who` show where a letter is now.
+- The victim's gap gets a spare unless the machine is empty. If any spare would make a word that's in
+  the word list, it gets one that does.
+- If several colleagues could be robbed and any of them is at the lever, one at the lever is chosen.
 
 A spike:
-- It works exactly from a stool that isn't at the lever.
-- All its owner's letters go back in the machine. They keep their stool, with a new 90 seconds and an
-  empty line on which nobody is blamed.
+- You can spike whenever you're on a stool and not at the lever, and at no other time.
+- All your letters go back in the machine. You keep your stool, and get an empty line on which nobody
+  is blamed. Your 90 seconds start again, though rule 4 of "Taking turns" may cut them short.
 - It changes no other person's line or the blame that's marked on it, no person's score or hot fingers,
-  and nothing on the cloth. Like any move it may send Pip out, and his line and score go with him.
+  and nothing on the cloth.
 - Pip never chooses to spike.
 
 Blame:
-- A slot is only ever marked with the player whose move has just taken its right letter, or on a
-  tick of the clock, with Pip. It stays marked until it's put right or its line is broken up.
-- A stamp blames each thief for just the missing letters that are marked with them, and the owner
-  for the rest. Each is counted once.
-- A newcomer isn't taken for a thief who had their name, and that thief is stamped as fled.
+- A slot is marked with a thief's name, even Pip's, only when that thief takes its right letter. It
+  stays marked until it's put right or its line's letters go back in the machine.
+- A cast blames each thief for just the missing letters that are marked with their name, and the owner
+  for the rest. Each letter is counted once.
+- A newcomer isn't taken for a thief who had their name. That thief is recorded as having fled.
 
 The cloth:
-- A pull puts a line at the back of the queue for the mold. It keeps its place until it's cast or
+- A pull puts a line at the back of the queue to be cast. It keeps its place until it's cast or
   its owner leaves the room, however people change places. A line that has left holds nobody up.
 - The cloth gains a line at a tick of the clock if the first in the queue was pulled at least six
   seconds ago and the last cast was at least a second ago, and at no other time. It's that line, and
   it reads as it did at that moment.
 - Nothing that a player or the clock does changes or removes a line on the cloth.
-- The stretch that's fetched for `cloth` has the right lines, in order.
+- The lines that are fetched for `cloth` are the right ones, in order.
 
 Taking turns:
 - At most three people have lines, and no stool is free while anyone waits. Nobody is on the bench
   twice, or on it with a line, and no move is carried out for someone with no line.
 - Stools go to the bench in order. People join it only at the back, and leave it only for a stool, by
   standing or by leaving the room. Nobody else gets a stool ahead of them.
-- `sit` works exactly from the gallery, and `stand` exactly from the bench or a stool that isn't at the
+- `sit` always works from the gallery, and `stand` from the bench, or from a stool if you're not at the
   lever. Otherwise they change nothing.
-- If a person's line is cast while anyone waits, the first on the bench gets a stool, and the
-  line's owner joins the queue just if they're playing.
+- If a person's line is cast while anyone waits, the first on the bench gets a stool. The line's owner
+  goes to the back of the bench if they're playing, and otherwise to the gallery.
 - After each tick of the clock, if anyone is waiting, each person on a stool is either at the lever, or
-  is playing and has had their headline for under 90 seconds. No move but a spike puts those off.
+  is playing and has had their headline for under 90 seconds. The only move that starts the 90
+  seconds again is a spike.
 - After each tick, if someone has been first on the bench for 90 seconds, a person is at the lever.
   That time runs from when they became first, and nothing that the others do starts it again.
-- Apart from their own cast, the clock takes a person's stool only if someone is waiting, they're not
-  at the lever, and they're watching or out of time with an empty line. It pulls a person's
-  lever only if someone is waiting and they're out of time. That means that their 90 seconds are up, or
-  that the first on the bench has been first for 90 seconds with no person at the lever.
+- The editor pulls your lever only if someone is waiting and you're *out of time*: your 90 seconds are
+  up, or the first on the bench has been first for 90 seconds with no person at the lever.
+- Apart from your own cast, your stool is taken only if someone is waiting and you're not at the lever.
+  Even then, you have to be watching, or else out of time with an empty line.
 
 The room:
-- After every change, each line belongs to someone in the room, and everyone there but Pip has an
-  outbox, as nobody else has.
+- Every line belongs to someone in the room. News is kept for each person there, and for nobody else.
 - A person's 60 seconds of playing start again when they take a stool or a move of theirs is carried
   out, and at no other time.
 - After each arrival, departure and tick of the clock, and each move, `sit` or `stand` that's carried
   out, Pip is there if and only if some person is and at most one is playing.
 - Calling him in or sending him out changes nobody else's line, score or order at the lever.
-- A departure, a player's move and a cast can't panic, unless a count overflows, memory runs out or
-  the library's `Table` is at fault. A change that did panic would be dropped whole.
-
-The proofs stop at the shared state, in src/state.stet. They don't cover the connections, or the
-words and pictures that a player is sent, apart from the news of a pinch.
+- A departure, a person's move and a cast can't *panic*, or stop on an internal error, unless a count
+  overflows, memory runs out or Stet's library is at fault.
 
 ## What's checked as it runs
 - That Pip chooses a legal move, and that a move comes from a person who is in the room. If not,
-  the change panics and is dropped.
+  the change panics. Any change that panics is dropped whole.
 
 ## What's only tested
-- That a typed command becomes the right move, that each move reaches its rule, and that a pinch
-  warms the fingers for two seconds.
+- That each typed command, including `sit` and `stand`, reaches its rule, and that a pinch warms the
+  fingers for two seconds.
+- That the news of a pinch doesn't name the thief. The proof about this leaves out the name that's
+  marked on the victim's line. It's no secret, though: `look` and `who` show where a letter is now.
 - That a connection that ends, in whatever way, counts as leaving.
 - Who is dropped: a caller with no name, an overlong line, and a player who stops reading or would
   miss a message, but never one who only watches.
 - That news reaches each player in order, and what happens when players act at once.
-- That a panel shows its stamp's line, number and culprits, and is the same for every reader,
+- That a panel shows its cast line, its number and who's to blame, and is the same for every reader,
   however late.
 - That a pinch favors the slot where a real word results, how a headline is split into words, and
   what's in the word list.
-- Which headlines are dealt, that they nearly always clash, and that each can be set from the font.
+- Which headlines are dealt, that they nearly always clash, and that each can be set from the 73 letters.
 - That a spike never brings the same headline and doesn't count it as cast, and what the room hears of it.
 - That the first on the bench waits 100 seconds at most, the order in which watchers go and the editor
   pulls, that no more go than are needed, and that rule 4 falls on the oldest headline alone. A plain
