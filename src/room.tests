@@ -23,6 +23,18 @@ fn Room.thieves(self, name: Str) -> List<Text> {
   @brass.line(name).filter_map(slot => slot.thief?.name)
 }
 
+// Cy takes every spare but these, and still wants another letter.
+fn Room.seat_hoarder(edit self, leaving: Str, wanting: Str) {
+  var hoard = copy @brass.spares
+  for letter in machine.letters_of(leaving) {
+    _ = hoard.remove(hoard.find(letter) else panic("it's spare"))
+  }
+
+  @seat("Cy", "{machine.spaced(hoard)} {wanting}", Clock.monotonic())
+  @brass.set("Cy")
+  expect @brass.spares.sorted() == machine.letters_of(leaving)
+}
+
 test "MAYOR OPENS BRIDGE becomes MAYOR OPENS FRIDGE" {
   var room = bridge_and_bear()
   expect room.pinch("Bob", 'B', none, Clock.monotonic())
@@ -36,20 +48,39 @@ test "MAYOR OPENS FRIDGE becomes MAYOR OPENS FRINGE, and not FRIZGE" {
   var room = bridge_and_bear()
   now = Clock.monotonic()
   _ = room.pinch("Bob", 'B', none, now)
-
-  // Cy takes all but an N and a Z, and still wants a D.
-  var hoard = copy room.brass.spares
-  for letter in machine.letters_of("NZ") {
-    _ = hoard.remove(hoard.find(letter) else panic("it's spare"))
-  }
-
-  room.seat("Cy", "{machine.spaced(hoard)} D", now)
-  room.brass.set("Cy")
-  expect room.brass.spares.sorted() == ['N', 'Z']
-
+  room.seat_hoarder(leaving: "NZ", wanting: "D")
   room.rng = random.new(each(0..8))
   _ = room.pinch("Cy", 'D', "Ann", now)
   expect room.reads("Ann") == "MAYOR OPENS FRINGE"
+}
+
+test "some vowel drops in for DUKE's U, but never the Y" {
+  var room = room_with([("Ann", "DUKE WEDS LOCAL BRIDE")])
+  room.seat_hoarder(leaving: "AEOTYYZ", wanting: "U")
+  room.rng = random.new(each(0..96))
+  _ = room.pinch("Cy", 'U', none, Clock.monotonic())
+  expect "AEO".has(room.reads("Ann")[1])
+}
+
+test "if no spare will do, the gap stays empty and the thief is still blamed" {
+  var room = room_with([("Ann", "DUKE WEDS LOCAL BRIDE")])
+  now = Clock.monotonic()
+  room.seat_hoarder(leaving: "YY", wanting: "U")
+  expect room.pinch("Cy", 'U', none, now) == [:pinched("Cy", "Ann", 'U', "D_KE WEDS LOCAL BRIDE")]
+  expect room.reads("Cy") == room.headline("Cy")
+  _ = room.pull("Ann", now)
+  stamp = room.next_stamp(now + 6s)
+  expect stamp.reading == "D_KE WEDS LOCAL BRIDE" and stamp.never_set == []
+  expect stamp.culprits == [Culprit { name: "Cy", letters: ['U'], has_fled: false }]
+}
+
+test "a real word is passed over if a set could turn it into a barred one" {
+  var room = room_with([("Ann", "BANK")])
+  room.brass.drop("Ann", 3, 'D')
+  room.seat_hoarder(leaving: "WZ", wanting: "B")
+  room.rng = random.new(each(0..8))
+  _ = room.pinch("Cy", 'B', none, Clock.monotonic())
+  expect room.reads("Ann") == "ZAND"
 }
 
 test "pinching a letter back clears the thief, and returns the spare" {
