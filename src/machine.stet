@@ -1,4 +1,5 @@
 // The brass. Only this module can move a letter, and it's proved never to lose or copy one.
+import ./barred
 
 pub type Letter = u8 where 'A' <= it <= 'Z'
 
@@ -56,6 +57,9 @@ pub type Machine {
     @spares.count(spare => spare == letter) + @lines.values().sum(line => count_in(line, letter))
       == font.count(brass => brass == letter)
   }
+
+  // No line shows a barred word, or can be brought to by a `set`.
+  claim every _, line in @lines { barred.is_decent(line) }
 
   // Only a pinch gets anyone blamed.
   claim every method except [pinch] { adds_no_blame(old @lines, @lines) }
