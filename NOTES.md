@@ -12,8 +12,8 @@
 1. Every brass letter is in exactly one place: the machine, or one slot of one line.
 2. When I cast my line, or leave my stool or the room in any way, all its letters go back in the machine.
 3. A cast line never changes, and a latecomer reads the same cloth as those who were there.
-4. Nobody can pinch a letter that they don't need. The gap gets a spare if the machine has any, and
-   one that makes a real word if any does.
+4. Nobody can pinch a letter that they don't need. The gap gets a spare if the machine has any that
+   rule 15 allows, and of those, one that makes a real word if any does.
 5. I'm never blamed for a letter that I didn't take.
 6. If I'm the only one playing I have Pip for company, however many are watching, and he plays by the
    same rules as I do. He's never there while two people are playing.
@@ -26,6 +26,8 @@
 12. However people change places, a line that I've pulled is cast unless I leave the room.
 13. When I spike, all my letters go back in the machine, and no other person's line changes.
 14. A spike never changes the cloth or anyone's score.
+15. No word of any line, in the room or on the cloth, is ever a barred word. So a spare never drops in
+    if it makes one, or would once any of that word's other slots were put right.
 
 ## Other rules
 - The morning's first player gets MAYOR OPENS BRIDGE. Later headlines are chosen to clash with those

@@ -81,6 +81,10 @@ So once you're first on the bench, you wait 100 seconds at most.
 - Someone who only watches isn't company, so they don't keep Pip away.
 - The word list, src/words.txt, is handmade, so that nothing rude is favored. It has the headlines'
   words and their near neighbors. A word that it lacks isn't a real word to the machine.
+- The list of *barred* words, src/barred.txt, is handmade too. It has slurs and obscenities, above all
+  those within two letters of a headline's word. A spare is *ruled out* if it would make one, at once
+  or when other slots of that word were put right. If every spare is, the gap stays empty. A rude word
+  that the list lacks can still appear, and so can one that's only part of a word, or a player's name.
 
 ## What's proved
 The proofs are about the game's rules. The connections, that a typed command or the clock reaches the
@@ -98,6 +102,8 @@ The brass:
   arrival or a `sit`.
 - After `set`, a line is short only of letters that would have to be pinched. No slot that was
   right goes wrong, and no other line changes.
+- No line ever has a barred word, unless its headline has that word there. So none is cast either.
+  That no headline has one is only tested.
 
 A pinch:
 - From a stool, it's allowed exactly when it's fair: the thief isn't at the lever, their fingers have
@@ -105,8 +111,8 @@ A pinch:
   that they name, if any). A refused pinch moves no brass.
 - The thief gets the letter in a slot that needed it, the victim loses it from one slot, and no
   other slot's letter changes.
-- The victim's gap gets a spare unless the machine is empty. If any spare would make a word that's in
-  the word list, it gets one that does.
+- The victim's gap gets a spare that isn't ruled out, and stays empty only if there's none. If any such
+  spare would make a word that's in the word list, it gets one that does.
 - If several colleagues could be robbed and any of them is at the lever, one at the lever is chosen.
 
 A spike:
@@ -178,7 +184,7 @@ The room:
 - That a panel shows its cast line, its number and who's to blame, and is the same for every reader,
   however late.
 - That a pinch favors the slot where a real word results, how a headline is split into words, and
-  what's in the word list.
+  what's in the two lists of words.
 - Which headlines are dealt, that they nearly always clash, and that each can be set from the 73 letters.
 - That a spike never brings the same headline and doesn't count it as cast, and what the room hears of it.
 - That the first on the bench waits 100 seconds at most, the order in which watchers go and the editor

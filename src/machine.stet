@@ -113,6 +113,7 @@ pub fn Machine.open_line(edit self, owner: Str, headline: Str) {
 
 fn empty_line(headline: Str) -> List<Slot> {
   claim every slot in result { slot.held is none and slot.thief is none }
+  claim barred.is_decent(result)
 
   var line = List<Slot>()
   for word, text in headline.words().list() {
@@ -161,11 +162,14 @@ fn Machine.lift(edit self, owner: Str, at: Int) {
   edit line = @lines.get(owner) else panic("everyone in the room has a line")
   if line[at].held is some(letter) { @spares.push(letter) }
   line[at].held = none
+  proof barred.stays_decent((old @lines)[owner], line, at)
 }
 
 // Moves a spare into a slot, and what was there back into the machine.
 pub fn Machine.drop(edit self, owner: Str, at: Int, letter: Letter) {
   require @lines.has(owner) and 0 <= at < @line(owner).size and @spares.has(letter)
+  proved require letter == @lines[owner][at].wanted
+    or not barred.is_ruled_out(@lines[owner], at, letter)
   claim @lines.has(owner) and differs_only_at((old @lines)[owner], @lines[owner], at)
   claim @lines[owner][at].held == letter
   claim @lines[owner][at].thief
@@ -188,6 +192,7 @@ pub fn Machine.drop(edit self, owner: Str, at: Int, letter: Letter) {
   edit line = @lines.get(owner) else panic("everyone in the room has a line")
   line[at].held = letter
   if line[at].is_right() { line[at].thief = none }
+  proof barred.stays_decent((old @lines)[owner], line, at)
 }
 
 // Moves the letter in the victim's slot `at` to the first of the thief's slots that needs it.

@@ -3,6 +3,7 @@ part places
 
 import random
 import ./apprentice { Apprentice }
+import ./barred
 import ./cloth { Culprit, Stamp }
 import ./headlines
 import ./machine { Letter, Machine, Slot, Worker }
@@ -513,7 +514,7 @@ fn Room.pinch(edit self, thief: Str, letter: Letter, from: Str?, now: MonotonicT
   [:pinched(thief, victim, letter, machine.reading(@brass.line(victim)))]
 }
 
-// Drops a spare into a gap, if the machine has any.
+// Drops a spare into a gap, if the machine has one that will do.
 fn Room.fill_gap(edit self, owner: Str, at: Int) {
   require @has_line(owner)
     and 0 <= at < @brass.line(owner).size
@@ -536,6 +537,12 @@ fn Room.fill_gap(edit self, owner: Str, at: Int) {
     words.is_word_with(before, at, letter) == words.is_word_with(@brass.lines[owner], at, letter)
   } by {
     words.ignores_the_slot(before, @brass.lines[owner], at, letter)
+  }
+
+  prove every letter: Letter {
+    barred.is_ruled_out(before, at, letter) == barred.is_ruled_out(@brass.lines[owner], at, letter)
+  } by {
+    barred.ignores_the_slot(before, @brass.lines[owner], at, letter)
   }
 }
 
@@ -564,14 +571,8 @@ spec fn was_robbed(
     }
 }
 
-// The slot is empty only if the machine is, and it makes a real word if any spare that's left
-// would.
 spec fn has_best_spare(line: [Slot], at: Int, spares: [Letter]) -> Bool {
-  match line.get(at)?.held {
-    none => spares.is_empty()
-    some(held) => words.is_word_with(line, at, held)
-      or every spare in spares { not words.is_word_with(line, at, spare) }
-  }
+  words.is_best_spare(line, at, line.get(at)?.held, spares)
 }
 
 // The thief has cool hands free, is short of the letter and can't get it honestly, and a colleague
@@ -623,7 +624,7 @@ pub fn Room.pinchable(self, thief: Str, victim: Str) -> List<Letter> {
 }
 
 // Finds an owner and a slot that has the letter. It favors a line that's about to be cast, and then
-// a slot where a spare would make a real word.
+// a slot where the spare that drops in would make a real word.
 fn Room.choose_victim(edit self, thief: Str, letter: Letter, from: Str?) -> (Text, Int)? {
   require @has_line(thief)
   claim identical(@brass, old @brass) and identical(@players, old @players)
@@ -652,7 +653,10 @@ fn Room.choose_victim(edit self, thief: Str, letter: Letter, from: Str?) -> (Tex
 
   @rng.shuffle(edit places)
   places.max_by(((owner, at)) => {
-    is_funny = spares.any(spare => words.makes_word(@brass.line(owner), at, spare))
+    line = @brass.line(owner)
+    is_funny = spares.any(
+      spare => words.makes_word(line, at, spare) and not barred.rules_out(line, at, spare)
+    )
     (@is_at_lever(owner), is_funny)
   })
 }

@@ -134,6 +134,15 @@ test "a thief goes for the slot where a spare makes a real word" {
   expect room.reads("Ann") == "VICAR POLITE"
 }
 
+test "a thief doesn't count on a real word that the machine would pass over" {
+  var room = room_with([("Ann", "RARE FORMS")])
+  room.brass.drop("Ann", 0, 'C')  // CARE could become CAPE, but not while its R may come back.
+  room.seat_hoarder(leaving: "AP", wanting: "R")
+  room.rng = random.new(each(0..8))
+  _ = room.pinch("Cy", 'R', none, Clock.monotonic())
+  expect room.reads("Ann") == "CARE FOAMS"
+}
+
 test "a thief counts on the spare that their own line gives up" {
   var room = room_with([("Ann", "VICAR POLICE"), ("Bob", "COW"), ("Cy", "TTT")])
   room.brass.drop("Bob", 0, 'T')
@@ -348,6 +357,8 @@ test "after a cast, two players still have a letter to fight over" {
 // by what the lines read, and by the events.
 const word_list: [u8] = embed "words.txt"
 const real_words: Set<Text> = Set.of(word_list.utf8_lossy().words().map(word => copy word))
+const barred_list: [u8] = embed "barred.txt"
+const barred_words: Set<Text> = Set.of(barred_list.utf8_lossy().words().map(word => copy word))
 const crowd: List<Text> = ["Ann", "Bob", "Cy", "Di", "Ed", "Flo", "Gus", "Hal"]
 
 type Witness {
@@ -359,6 +370,17 @@ type Witness {
 fn is_real_with(line: Str, at: Int, letter: u8) -> Bool {
   word = line[..at].count(" ")
   real_words.has("{line[..at]}{Char(letter)}{line[at + 1..]}".words().list()[word])
+}
+
+// Tries every way of putting right the other letters of the word around `at`.
+fn could_be_barred_with(line: Str, headline: Str, at: Int, letter: u8) -> Bool {
+  var spellings: List<Text> = [""]
+  for index in (line[..at].find_last(' ') else -1) + 1..at + line[at..].find_or_end(' ') {
+    choices = Set.of(if index == at { [letter, letter] } else { [line[index], headline[index]] })
+    spellings = spellings.flat_map(start => choices.map(next => "{start}{Char(next)}"))
+  }
+
+  spellings.any(word => barred_words.has(word))
 }
 
 fn Witness.see_pinch(
@@ -387,6 +409,7 @@ fn Witness.see_pinch(
     }
   }
 
+  spares.retain(spare => not could_be_barred_with(leaves, before.headline(victim), at, spare))
   if leaves[at] == '_' { expect spares.is_empty() }
   if spares.any(spare => is_real_with(leaves, at, spare)) {
     expect is_real_with(leaves, at, leaves[at])
@@ -455,6 +478,10 @@ fn Witness.see(edit self, before: Room, after: Room, events: [Event], now: Monot
 
   in_lines = after.brass.lines.keys().flat_map(name => machine.letters_of(after.reads(name)))
   expect (in_lines + after.brass.spares).sorted() == font
+  for name, _ in after.brass.lines {
+    expect not after.reads(name).words().any(word => barred_words.has(word))
+  }
+
   playing = @last_played.count((_, at) => now - at < 60s)
   expect after.has("Pip") == (not @last_played.is_empty() and playing <= 1)
 }

@@ -1,5 +1,6 @@
 // The machine's sense of humor: which spare it drops into a gap.
 import random
+import ./barred
 import ./machine { Letter, Slot }
 
 // The words of the headlines, and real words that are a letter or two away from them.
@@ -45,19 +46,29 @@ pub proof fn ignores_the_slot(before: [Slot], after: [Slot], at: Int, letter: Le
 
 fn is_vowel(letter: Letter) -> Bool { "AEIOUY".has(letter) }
 
-// Chooses a spare for slot `at`: one that makes a real word, or failing that, one that can at least
-// be read aloud.
+// Chooses a spare for slot `at`, from those that can't lead to a barred word: one that makes a real
+// word, or failing that, one that can at least be read aloud.
 pub fn choose_spare(line: [Slot], at: Int, spares: [Letter], edit rng: random.Rng) -> Letter? {
   require 0 <= at < line.size
-  claim (result is none) == spares.is_empty()
   claim if result is some(spare) { spares.has(spare) }
-  claim if result is some(spare) and spares.any(other => makes_word(line, at, other)) {
-    makes_word(line, at, spare)
-  }
+  claim is_best_spare(line, at, result, spares)
 
-  real = spares.filter(spare => makes_word(line, at, spare))
+  allowed = spares.filter(spare => not barred.rules_out(line, at, spare))
+  real = allowed.filter(spare => makes_word(line, at, spare))
   if not real.is_empty() { return real[rng.below(real.size)] }
-  readable = spares.filter(spare => is_vowel(spare) == is_vowel(line[at].wanted))
+  readable = allowed.filter(spare => is_vowel(spare) == is_vowel(line[at].wanted))
   if not readable.is_empty() { return readable[rng.below(readable.size)] }
-  if spares.is_empty() { none } else { spares[rng.below(spares.size)] }
+  if allowed.is_empty() { none } else { allowed[rng.below(allowed.size)] }
+}
+
+// Nothing is chosen only if every spare is ruled out. What's chosen isn't ruled out, and it makes a
+// real word if any other such spare would.
+pub spec fn is_best_spare(line: [Slot], at: Int, chosen: Letter?, spares: [Letter]) -> Bool {
+  match chosen {
+    none => every spare in spares { barred.is_ruled_out(line, at, spare) }
+    some(letter) => not barred.is_ruled_out(line, at, letter)
+      and (is_word_with(line, at, letter) or every spare in spares {
+        barred.is_ruled_out(line, at, spare) or not is_word_with(line, at, spare)
+      })
+  }
 }
