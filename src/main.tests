@@ -981,6 +981,21 @@ test "a spike starts a headline's 90 seconds again" with scenarios {
   })
 }
 
+test "someone who spikes every 45 seconds loses their stool like the rest" with scenarios {
+  with_server(() => {
+    start = checkpoint().at
+    join_five()
+    var script: List<(Int, Str, Str)> = [(45, "cy", "spike\nset\n"), (90, "cy", "spike\nset\n")]
+    for name in ["ann", "bob", "cy"] {
+      for second in 5..90 by 20 { script.push((second, name, "set\n")) }
+    }
+
+    act_out(start, script)
+    wait_until(start, 101)
+    expect line_in(send("cy", "look\n"), "Cy") == "(bench 2)"
+  })
+}
+
 test "three who keep spiking can't keep the first on the bench for 100 seconds" with scenarios {
   with_server(() => {
     hogs = ["ann", "bob", "cy"]
