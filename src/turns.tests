@@ -95,6 +95,7 @@ type Morning {
   first: (Text, MonotonicTime)? = none,         // who's first on the bench, and since when
   pulled_at: Map<Text, MonotonicTime> = Map(),  // the people whose lines have yet to be cast
   longest_wait: Duration = 0s,
+  wanted_since: Map<Text, MonotonicTime> = Map(),  // since when each has sat while others waited
 }
 
 fn Morning.act(edit self, name: Str, deed: Deed) {
@@ -155,10 +156,11 @@ fn Morning.tick(edit self) {
   if not events.is_empty() { @check(events) }
   expect @room.bench == @model.bench
 
-  // These two promises are held to the clock, and not to the model.
+  // These promises are held to the clock, and not to the model.
   if @first is some((_, since)) { @longest_wait = max(@longest_wait, @now - since) }
   expect @longest_wait <= 100s
   expect @pulled_at.all((_, at) => @now - at <= 9s)
+  expect @wanted_since.all((_, since) => @now - since <= 100s)
 }
 
 fn Morning.check(edit self, events: [Event]) {
@@ -182,6 +184,9 @@ fn Morning.check(edit self, events: [Event]) {
   if @first?.0 != @room.bench.first() {
     @first = @room.bench.first().map(name => (copy name, @now))
   }
+
+  wanted = @model.people.filter(name => @room.has_line(name) and not @room.bench.is_empty())
+  @wanted_since = Map.of(wanted, name => (copy name, @wanted_since.get(name) else @now))
 
   playing = @model.stools.count(sitter => @now - sitter.moved < 60s)
   expect @room.has("Pip") == (not @model.people.is_empty() and playing <= 1)
