@@ -1,12 +1,7 @@
 # Notes
 
 ## Open questions
-- Should a spike start a new 90 seconds while someone is waiting? The ticket calls it a fresh start,
-  but then three people who kept spiking would keep the bench waiting for ever, against rule 11. So
-  it does start them, and rule 11 wins just where they clash: once the first on the bench has been
-  first for 90 seconds and no person is at the lever, the oldest headline's time is up, however new
-  it is. One player who keeps spiking can still keep a stool while the other two change hands. If
-  that's unwanted, a spike should leave the old 90 seconds running whenever someone is waiting.
+None.
 
 ## Rules that must always hold
 1. Every brass letter is in exactly one place: the machine, or one slot of one line.
@@ -58,8 +53,8 @@
   to the gallery is told why, and to type `sit`.
 - A stool counts as free only once it's been given up. So a watcher makes way, and the editor pulls,
   even if another line is about to be cast. Both stop as soon as the bench is empty.
-- Of two who have watched, or had their headlines, for just as long, the one who clocked in first goes
-  first. A headline's 90 seconds run from when it was handed out, even if nobody was waiting then.
+- Of two who have watched, or had their turns, for just as long, the one who clocked in first goes
+  first. A turn's 90 seconds run even while nobody is waiting.
 - `look` lists the lines, then the bench in order, then the gallery by name. The row of a watcher on a
   stool ends with ", watching". No other does, nor Pip's, even while he naps.
 - When the clock makes Pip due, he comes within a second. When a watcher's move makes two playing, the

@@ -60,15 +60,15 @@ brings you back as a newcomer would come. Whoever leaves a stool tips their lett
 machine. Off a stool you keep your name and score and hear all the news, and every command works but
 `set`, `pinch`, `pull` and `spike`.
 
-While the bench is empty, everyone keeps their stool. While someone is on it:
+Your *turn* begins when you take a stool. While the bench is empty, everyone keeps their stool, and a
+cast or a spike begins a new turn. While someone is on it:
 1. When your line is cast, you go to the back of the bench, or to the gallery if you're watching.
 2. A watcher who isn't at the lever goes to the gallery within a second. Whoever has watched longest
    goes first, and no more go than are needed.
-3. If someone is still waiting, the editor pulls the lever for everyone who has had their headline for
-   90 seconds, oldest first. That isn't a move of theirs. If their line is empty, they go to the
-   gallery instead.
-4. A spike starts a new 90 seconds. But once someone has been first on the bench for 90 seconds and no
-   person is at the lever, the editor treats the oldest headline as in rule 3, however new it is.
+3. If someone is still waiting, the editor pulls the lever for everyone whose turn has lasted 90
+   seconds, oldest first. That isn't a move of theirs. If their line is empty, they go to the gallery
+   instead.
+4. A spike gives you a new headline, but leaves your 90 seconds running.
 
 So once you're first on the bench, you wait 100 seconds at most.
 
@@ -118,7 +118,7 @@ A pinch:
 A spike:
 - You can spike whenever you're on a stool and not at the lever, and at no other time.
 - All your letters go back in the machine. You keep your stool, and get an empty line on which nobody
-  is blamed. Your 90 seconds start again, though rule 4 of "Taking turns" may cut them short.
+  is blamed. Your 90 seconds start again if the bench is empty, and otherwise run on.
 - It changes no other person's line or the blame that's marked on it, no person's score or hot fingers,
   and nothing on the cloth.
 - Pip never chooses to spike.
@@ -149,12 +149,10 @@ Taking turns:
 - If a person's line is cast while anyone waits, the first on the bench gets a stool. The line's owner
   goes to the back of the bench if they're playing, and otherwise to the gallery.
 - After each tick of the clock, if anyone is waiting, each person on a stool is either at the lever, or
-  is playing and has had their headline for under 90 seconds. The only move that starts the 90
-  seconds again is a spike.
-- After each tick, if someone has been first on the bench for 90 seconds, a person is at the lever.
-  That time runs from when they became first, and nothing that the others do starts it again.
+  is playing and has had their turn for under 90 seconds. While anyone is waiting, no move starts
+  those 90 seconds again.
 - The editor pulls your lever only if someone is waiting and you're *out of time*: your 90 seconds are
-  up, or the first on the bench has been first for 90 seconds with no person at the lever.
+  up.
 - Apart from your own cast, your stool is taken only if someone is waiting and you're not at the lever.
   Even then, you have to be watching, or else out of time with an empty line.
 
@@ -188,8 +186,8 @@ The room:
 - Which headlines are dealt, that they nearly always clash, and that each can be set from the 73 letters.
 - That a spike never brings the same headline and doesn't count it as cast, and what the room hears of it.
 - That the first on the bench waits 100 seconds at most, the order in which watchers go and the editor
-  pulls, that no more go than are needed, and that rule 4 falls on the oldest headline alone. A plain
-  model of the places checks these.
+  pulls, that no more go than are needed, and that nobody keeps a stool for over 100 seconds while
+  others wait. A plain model of the places checks these.
 - That people are told their numbers and why they were moved, and get no hints off a stool.
 - That the clock ticks on time, the wait that's announced at a pull, and the scores.
 - How Pip plays and naps, that his coming and going are announced, and where `look` shows people, and who as

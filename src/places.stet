@@ -65,7 +65,7 @@ pub fn Room.stand(edit self, name: Str, now: MonotonicTime) -> List<Event> fails
   if @is_at_lever(name) { fail Refusal.hands_on_lever }
   events = match @place(name) {
     :stool => @send_to_gallery(name, :stood, now)
-    :bench(_) => [Event.went_to(name, :gallery)] + @leave_bench(name, now)
+    :bench(_) => [Event.went_to(name, :gallery)] + @leave_bench(name)
     :gallery => fail Refusal.wrong_place(:gallery)
   }
 
@@ -100,7 +100,6 @@ fn Room.find_place(edit self, name: Str, now: MonotonicTime) -> List<Event> {
   claim every event in result { is_news_of_places(event, self, now) }
 
   if not @has_free_stool() {
-    if @bench.is_empty() { @first_since = now }
     @bench.push(name)
     return [:went_to(name, :bench(@bench.size))]
   }
@@ -118,7 +117,6 @@ fn Room.take_turns(edit self, now: MonotonicTime) -> List<Event> {
   claim keeps_spares(old @brass, @brass)
   claim if result.is_empty() { identical(self, old self) }
   claim nobody_dawdles(self, now) and has_company(@players, now)
-  claim not waits_in_vain(self, now)
   claim @mold.last_cast == (old @mold).last_cast
   claim any added: List<Pull> { has_queue((old @mold).queue, added, old self, self, now) }
   claim every event in result { names_only_players(event, self) and event is not :cast(_) }
@@ -200,7 +198,6 @@ fn Room.enforce_deadlines(edit self, now: MonotonicTime) -> List<Event> {
   claim keeps_spares(old @brass, @brass)
   claim if result.is_empty() { identical(self, old self) }
   claim adds_overdue_pulls(old self, self, now)
-  claim not waits_in_vain(self, now)
   claim every event in result { is_news_of_places(event, self, now) }
   claim every name: Text {
     not (is_yet_to_pull(self, name) and is_overdue(self, name, now))
@@ -213,7 +210,6 @@ fn Room.enforce_deadlines(edit self, now: MonotonicTime) -> List<Event> {
     invariant keeps_spares(old @brass, @brass)
     invariant if events.is_empty() { identical(self, old self) }
     invariant adds_overdue_pulls(old self, self, now)
-    invariant waits_in_vain(old self, now) or not waits_in_vain(self, now)
     invariant machine.adds_no_blame((old @brass).lines, @brass.lines)
     invariant every event in events { is_news_of_places(event, self, now) }
 
@@ -230,7 +226,6 @@ fn Room.enforce_deadlines(edit self, now: MonotonicTime) -> List<Event> {
 fn Room.most_overdue(self, now: MonotonicTime) -> Text? {
   require not @bench.is_empty()
   claim if result is some(name) { is_yet_to_pull(self, name) and is_overdue(self, name, now) }
-  claim if waits_in_vain(self, now) { result is not none }
   claim every other, player in @players {
     if is_yet_to_pull(self, other)
         and player.dealt_at is some(at)
@@ -240,15 +235,8 @@ fn Room.most_overdue(self, now: MonotonicTime) -> Text? {
   }
 
   @yet_to_pull()
-    .filter(name => now - @dealt_at(name) >= time_until_deadline or @is_bench_stuck(now))
+    .filter(name => now - @dealt_at(name) >= time_until_deadline)
     .min_by(name => (@dealt_at(name), @players[name].badge))
-}
-
-// Spikes can put off every deadline for ever. So once the first on the bench has waited as long as
-// a headline may take, with no stool about to come free, the oldest headline's time is up.
-fn Room.is_bench_stuck(self, now: MonotonicTime) -> Bool {
-  now - @first_since >= time_until_deadline
-    and @mold.queue.all(pull => pull.owner == apprentice.name)
 }
 
 fn Room.dealt_at(self, name: Str) -> MonotonicTime {
@@ -274,7 +262,6 @@ fn Room.end_turn(edit self, name: Str, now: MonotonicTime) -> List<Event> {
   require not @bench.is_empty()
   claim serves_in_order(queue_after_cast(old self, name, now), old self, self, now)
   claim is_just_seated(self, (old @bench)[0], now) and not @brass.lines.has(name)
-  claim @first_since == now
   claim has_taken_back(old @brass, @brass, name)
   claim disturbs_nobody(old self, self, name)
   claim every event in result { is_news_of_places(event, self, now) }
@@ -308,7 +295,6 @@ fn Room.vacate_stool(edit self, name: Str, now: MonotonicTime) -> List<Event> {
   @players[name].dealt_at = none
   @brass.close_line(name)
   next = @bench.remove(0)
-  @first_since = now
   @players[next].take_up_line(now)
   @brass.open_line(next, headline)
   [:took_stool(next), :dealt(next), :moved_up(@bench, 1)]
@@ -323,21 +309,18 @@ spec fn has_vacated(before: Room, after: Room, name: Str, now: MonotonicTime) ->
     and match before.bench.first() {
       some(next) => is_just_seated(after, next, now)
         and after.bench == before.bench[1..]
-        and after.first_since == now
         and after.brass.lines.size == before.brass.lines.size
       none => after.bench.is_empty()
     }
 }
 
 // Takes a person off the bench, if they're on it.
-fn Room.leave_bench(edit self, name: Str, now: MonotonicTime) -> List<Event> {
+fn Room.leave_bench(edit self, name: Str) -> List<Event> {
   claim @bench == without(old @bench, name) and not @bench.has(name)
-  claim @first_since == if (old @bench).first() == name { now } else { old @first_since }
   claim every event in result { event is :moved_up(_, _) }
 
   at = @bench.find(name) else return []
   _ = @bench.remove(at)
-  if at == 0 { @first_since = now }
   [:moved_up(@bench[at..], at + 1)]
 }
 
@@ -361,15 +344,11 @@ fn Room.headline_for_player(
 }
 
 // The first few in the queue have just taken stools, and the rest are the bench, in that order.
-// Nobody else has been given a stool, or a new 60 seconds. The first's wait starts again just when
-// there's a new first.
+// Nobody else has been given a stool, or a new 60 seconds.
 pub spec fn serves_in_order(queue: [Text], before: Room, after: Room, now: MonotonicTime) -> Bool {
   served = queue.size - after.bench.size
-  has_same_first = served == 0 and queue.first() == before.bench.first()
   served >= 0
     and after.bench == queue[served..]
-    and (after.bench.is_empty()
-      or after.first_since == if has_same_first { before.first_since } else { now })
     and (every name in queue[..served] { is_just_seated(after, name, now) })
     and every name: Text {
       name == apprentice.name
@@ -385,7 +364,6 @@ spec fn is_just_seated(room: Room, name: Str, now: MonotonicTime) -> Bool {
     and room.players.get(name) is some(player)
     and player.dealt_at == now
     and player.last_played == now
-    and (room.bench.is_empty() or room.first_since == now)
 }
 
 // Nobody's line, times or score have changed but `name`'s, the apprentice's, and those of whoever
@@ -439,16 +417,7 @@ spec fn may_be_moved(room: Room, name: Str, now: MonotonicTime) -> Bool {
 }
 
 spec fn is_overdue(room: Room, name: Str, now: MonotonicTime) -> Bool {
-  not room.bench.is_empty()
-    and room.players.get(name)?.dealt_at is some(at)
-    and (now - at >= 90s or waits_in_vain(room, now))
-}
-
-// Someone has been first on the bench for 90 seconds, and no person is at the lever.
-spec fn waits_in_vain(room: Room, now: MonotonicTime) -> Bool {
-  not room.bench.is_empty()
-    and now - room.first_since >= 90s
-    and every pull in room.mold.queue { pull.owner == apprentice.name }
+  not room.bench.is_empty() and room.players.get(name)?.dealt_at is some(at) and now - at >= 90s
 }
 
 // The queue for the mold has gained nothing but pulls that the editor had a right to make.
@@ -500,7 +469,6 @@ proof fn is_fair_twice(
   require keeps_fair_stools(before, between, caster, now)
   require keeps_fair_stools(between, after, none, now)
   require between.bench.is_empty() or not before.bench.is_empty()
-  require waits_in_vain(before, now) or not waits_in_vain(between, now)
   require every pull in before.mold.queue {
     caster == pull.owner or is_waiting(between.mold, pull.owner)
   }
@@ -517,7 +485,6 @@ proof fn is_fair_twice(
 proof fn overdue_before(before: Room, after: Room, name: Text, now: MonotonicTime) {
   require serves_in_order(before.bench, before, after, now)
   require keeps_fair_stools(before, after, none, now)
-  require waits_in_vain(before, now) or not waits_in_vain(after, now)
   claim not is_overdue(after, name, now) or name == apprentice.name or is_overdue(before, name, now)
 
   prove after.brass.lines.has(name) == (after.players.get(name)?.dealt_at is not none)

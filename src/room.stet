@@ -83,7 +83,6 @@ pub type Room {
   pub readonly brass: Machine,
   pub readonly players: Map<Text, Player> = Map(),
   pub readonly bench: List<Text> = [],  // in the order in which they'll get stools
-  first_since: MonotonicTime = MonotonicTime.distant_past(),  // when the bench's first became first
   pub readonly mold: Mold = Mold(),
   helper: Apprentice = Apprentice(),
   recent_headlines: List<Text> = [],
@@ -136,7 +135,6 @@ pub type Room {
     play,
     carry_out,
     spike,
-    replace_line,
     sit,
     stand,
     find_place,
@@ -218,7 +216,7 @@ pub fn Room.leave(edit self, name: Str, now: MonotonicTime) -> List<Event> {
   events = if @has_line(name) {
     [Event.left(name)] + @vacate_stool(name, now)
   } else {
-    [Event.left_without_line(name)] + @leave_bench(name, now)
+    [Event.left_without_line(name)] + @leave_bench(name)
   }
 
   @players.swap_remove(name)
@@ -372,21 +370,24 @@ pub fn Room.play(edit self, name: Str, move: Move, now: MonotonicTime) -> List<E
   claim move is :pinch(_, _) or keeps_other_lines(old @brass, @brass, name)
   claim keeps_the_queue(old self, self) or extends_the_queue(old self, self, name, now)
 
-  // Nobody can move without a stool, and no move changes a place or starts the bench's wait again.
+  // Nobody can move without a stool, and no move changes a place.
   claim if succeeds { (old @brass).lines.has(name) }
-  claim @bench == old @bench and @first_since == old @first_since
+  claim @bench == old @bench
 
-  // A spike works just when a `set` would. No other move puts off a deadline.
+  // No move puts off a deadline, except a spike while nobody is waiting.
+  claim @players[name].dealt_at
+    == if succeeds and move is :spike and @bench.is_empty() {
+      now
+    } else {
+      (old @players)[name].dealt_at
+    }
+
+  // A spike works just when a `set` would.
   claim if move is :spike {
     succeeds == ((old @brass).lines.has(name) and not is_waiting(old @mold, name))
   }
 
-  claim if succeeds and move is :spike {
-    has_started_afresh(old self, self, name, now)
-  } else {
-    @players[name].dealt_at == (old @players)[name].dealt_at
-  }
-
+  claim if succeeds and move is :spike { has_started_afresh(old self, self, name) }
   claim if move is :spike { is_harmless(old self, self, name) }
 
   // A move counts as playing only if it's carried out, and only for the one who made it.
@@ -422,11 +423,13 @@ fn Room.carry_out(edit self, name: Str, move: Move, now: MonotonicTime) -> List<
     succeeds == not is_waiting(old @mold, name) and is_harmless(old self, self, name)
   }
 
-  claim if succeeds and move is :spike {
-    has_started_afresh(old self, self, name, now)
-  } else {
-    @players[name].dealt_at == (old @players)[name].dealt_at
-  }
+  claim if succeeds and move is :spike { has_started_afresh(old self, self, name) }
+  claim @players[name].dealt_at
+    == if succeeds and move is :spike and @bench.is_empty() {
+      now
+    } else {
+      (old @players)[name].dealt_at
+    }
 
   match move {
     :set => @set(name)
@@ -701,27 +704,25 @@ fn Room.pull(edit self, name: Str, now: MonotonicTime) -> List<Event> fails Refu
 fn Room.spike(edit self, name: Str, now: MonotonicTime) -> List<Event> fails Refusal {
   require @has_line(name)
   claim succeeds == not is_waiting(old @mold, name)
-  claim if succeeds {
-    has_started_afresh(old self, self, name, now)
-  } else {
-    identical(self, old self)
-  }
+  claim if succeeds { has_started_afresh(old self, self, name) } else { identical(self, old self) }
 
+  claim @players[name].dealt_at
+    == if succeeds and @bench.is_empty() { now } else { (old @players)[name].dealt_at }
   claim is_harmless(old self, self, name)
   claim keeps_the_others(old @players, @players, name)
 
   if @is_at_lever(name) { fail Refusal.hands_on_lever }
   spiked = machine.headline(@brass.line(name))
   headline = @headline_for_player(now, in_place_of: name, spiked: spiked)
-  @replace_line(name, headline, now)
+  @replace_line(name, headline)
+  if @bench.is_empty() { @players[name].dealt_at = now }
   [:spiked(name, spiked), :dealt(name)]
 }
 
 // All the owner's letters are back in the machine, and they've just been handed an empty line, for
 // which nobody is to blame.
-pub spec fn has_started_afresh(before: Room, after: Room, owner: Str, now: MonotonicTime) -> Bool {
+pub spec fn has_started_afresh(before: Room, after: Room, owner: Str) -> Bool {
   has_taken_back(before.brass, after.brass, owner)
-    and after.players.get(owner)?.dealt_at == now
     and after.brass.lines.get(owner) is some(line)
     and every slot in line { slot.held is none and slot.thief is none }
 }
@@ -740,10 +741,9 @@ pub spec fn is_harmless(before: Room, after: Room, spiker: Str) -> Bool {
 }
 
 // Puts a line's letters back in the machine, and starts its owner on an empty one.
-fn Room.replace_line(edit self, name: Str, headline: Str, now: MonotonicTime) {
+fn Room.replace_line(edit self, name: Str, headline: Str) {
   require @has_line(name)
 
-  @players[name].dealt_at = now
   @brass.close_line(name)
   @brass.open_line(name, headline)
 }
@@ -762,7 +762,6 @@ pub fn Room.tick(edit self, now: MonotonicTime) -> List<Event> {
   claim serves_in_order(queue_for_stools(old self, now), old self, self, now)
   claim passes_the_stool(old self, self, now)
   claim nobody_dawdles(self, now)
-  claim not waits_in_vain(self, now)
 
   // No person's line changes but by the rules of taking turns, or by a move of the apprentice's.
   claim if not (old self).has(apprentice.name) or is_cast_due(old self, now) {
@@ -801,7 +800,6 @@ fn Room.advance(edit self, now: MonotonicTime) -> List<Event> {
 
   claim moves_the_queue(old self, self, now)
   claim has_company(@players, now) and nobody_dawdles(self, now)
-  claim not waits_in_vain(self, now)
   claim serves_in_order(queue_for_stools(old self, now), old self, self, now)
   claim passes_the_stool(old self, self, now)
   claim keeps_fair_stools(old self, self, caster(old self, now), now)
@@ -851,7 +849,6 @@ fn Room.cast_if_due(edit self, now: MonotonicTime) -> List<Event> {
   claim serves_in_order(queue_for_stools(old self, now), old self, self, now)
   claim passes_the_stool(old self, self, now)
   claim keeps_fair_stools(old self, self, caster(old self, now), now)
-  claim waits_in_vain(old self, now) or not waits_in_vain(self, now)
 
   name = @mold.take_due(now) else return []
   @cast(name, now)
@@ -957,13 +954,10 @@ fn Room.cast(edit self, name: Str, now: MonotonicTime) -> List<Event> {
 
   // Its owner gets a new headline, unless they're a person and someone is waiting.
   claim if name == apprentice.name or (old @bench).is_empty() {
-    @players.get(name)?.dealt_at == now
-      and @first_since == old @first_since
-      and serves_in_order(old @bench, old self, self, now)
+    @players.get(name)?.dealt_at == now and serves_in_order(old @bench, old self, self, now)
   } else {
     not @brass.lines.has(name)
       and is_just_seated(self, (old @bench)[0], now)
-      and @first_since == now
       and (every event in result[1..] { is_news_of_places(event, self, now) })
       and serves_in_order(queue_after_cast(old self, name, now), old self, self, now)
   }
@@ -975,7 +969,8 @@ fn Room.cast(edit self, name: Str, now: MonotonicTime) -> List<Event> {
   }
 
   headline = @next_headline(now, in_place_of: [name])
-  @replace_line(name, headline, now)
+  @replace_line(name, headline)
+  @players[name].dealt_at = now
   prove every other: Text {
     other == name or @brass.lines.get(other) == (old @brass).lines.get(other)
   }

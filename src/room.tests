@@ -885,43 +885,20 @@ fn spiked_while_di_waits(spikers: [Str]) -> Room {
   room
 }
 
-test "a spike starts a new 90 seconds while someone waits, if another stool will do for them" {
-  var room = spiked_while_di_waits(["Ann", "Bob"])
+test "while someone waits, a spike leaves the 90 seconds running" {
+  var room = spiked_while_di_waits(["Bob", "Cy", "Ann"].first_items(each(1..=3)))
   now = Clock.monotonic()
   room.all_set(now + 85s)
-  expect room.tick(now + 90s) == [:editor_pulled("Cy", 6s)]
-  expect room.tick(now + 96s).has(:took_stool("Di"))
-  expect room.tick(now + 139999ms) == []
-  expect room.tick(now + 140s) == [:editor_pulled("Ann", 6s)]
-}
-
-test "if everyone spikes, the oldest headline's time is up when the first has waited 90 seconds" {
-  var room = spiked_while_di_waits(["Bob", "Cy", "Ann"])
-  now = Clock.monotonic()
-  has_letters = each(true, false)
-  if has_letters { room.all_set(now + 60s) }
-
-  // What happens behind Di doesn't start her wait again.
-  _ = room.join("Ed", now + 70s)
-  _ = room.stand("Ed", now + 70s)
-  _ = room.sit("Ed", now + 70s)
   expect room.tick(now + 89999ms) == []
-  if has_letters {
-    expect room.tick(now + 90s) == [:editor_pulled("Bob", 6s)]
-    expect room.tick(now + 96s).has(:took_stool("Di"))
-  } else {
-    expect sent_away(room.tick(now + 90s)) == [("Bob", :nothing_to_cast)]
-  }
-
-  expect room.tick(now + 100s) == [] and room.yet_to_pull().sorted() == ["Ann", "Cy", "Di"]
+  expect room.tick(now + 90s)
+    == [:editor_pulled("Ann", 6s), :editor_pulled("Bob", 7s), :editor_pulled("Cy", 8s)]
+  expect room.tick(now + 96s).has(:took_stool("Di"))
 }
 
-test "nobody's fresh start is cut short for someone who has left the bench" {
+test "if everyone has spiked and set nothing, one goes to the gallery for the one who waits" {
   var room = spiked_while_di_waits(["Bob", "Cy", "Ann"])
   now = Clock.monotonic()
-  _ = room.join("Ed", now + 60s)
-  _ = if each(true, false) { room.stand("Di", now + 70s) } else { room.leave("Di", now + 70s) }
-  room.all_set(now + 85s)
-  expect room.tick(now + 139999ms) == []
-  expect room.tick(now + 140s) == [:editor_pulled("Bob", 6s)]
+  expect room.tick(now + 89999ms) == []
+  expect sent_away(room.tick(now + 90s)) == [("Ann", :nothing_to_cast)]
+  expect room.tick(now + 100s) == [] and room.yet_to_pull().sorted() == ["Bob", "Cy", "Di"]
 }

@@ -154,7 +154,7 @@ pub fn State.play(edit self, edit tx: Tx, name: Str, move: Move, now: MonotonicT
   claim if move is :spike
       and (old @room).value.has_line(name)
       and not (old @room).value.is_at_lever(name) {
-    room.has_started_afresh((old @room).value, @room.value, name, now)
+    room.has_started_afresh((old @room).value, @room.value, name)
   }
 
   events = @room.edit_value(room => room.play(name, move, now)) catch reason {

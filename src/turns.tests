@@ -42,13 +42,8 @@ fn Model.get_up(edit self, name: Str, now: MonotonicTime) {
   @fill_stools(now)
 }
 
-// Returns those for whom the editor pulls. `first` is who was first on the bench, and since when.
-fn Model.tick(
-  edit self,
-  cast: Text?,
-  first: (Text, MonotonicTime)?,
-  now: MonotonicTime,
-) -> List<Text> {
+// Returns those for whom the editor pulls.
+fn Model.tick(edit self, cast: Text?, now: MonotonicTime) -> List<Text> {
   if cast is some(name) and @sitter(name) is some(was) {
     expect was.has_pulled
     moved = was.moved
@@ -70,9 +65,7 @@ fn Model.tick(
   var pulled = List<Text>()
   for sitter in @stools.sorted_by(it => (it.dealt, @people.find(it.name) else 0)) {
     if sitter.has_pulled or @bench.is_empty() { continue }
-    is_cast_coming = not pulled.is_empty() or @stools.any(it => it.has_pulled)
-    has_waited = first is some((name, since)) and name == @bench[0] and now - since >= 90s
-    if now - sitter.dealt >= 90s or (has_waited and not is_cast_coming) {
+    if now - sitter.dealt >= 90s {
       if sitter.has_letters { pulled.push(sitter.name) } else { @get_up(sitter.name, now) }
     }
   }
@@ -143,7 +136,7 @@ fn Morning.move(edit self, name: Str, move: Move) {
   sitter.moved = @now
   sitter.has_pulled = move == :pull
   sitter.has_letters = move != :spike  // There's always some brass to set.
-  if move == :spike { sitter.dealt = @now }
+  if move == :spike and @model.bench.is_empty() { sitter.dealt = @now }
   @check(events)
 }
 
@@ -152,7 +145,7 @@ fn Morning.tick(edit self) {
   events = @room.tick(@now)
   cast: Text? = if events is [:cast(stamp), ..] { stamp.owner } else { none }
   expect events.filter_map(event => if event is :editor_pulled(name, _) { copy name } else { none })
-    == @model.tick(cast, @first, @now)
+    == @model.tick(cast, @now)
   if not events.is_empty() { @check(events) }
   expect @room.bench == @model.bench
 
@@ -218,12 +211,15 @@ test "the first on the bench waits 100 seconds at most, in an hour of any sort o
     ([:comes_or_goes, :sits, :stands, :sets, :pinches, :pulls], 4),
     ([:sits, :sits, :sets, :pinches, :pulls], 30),
     (Deed.all.map(deed => deed), 30),
-    ([:sits, :sets, :sets, :sets], 4),
-    ([:sits, :sets, :sets, :spikes], 12),
+    ([:sits, :sets, :sets, :spikes], 12),  // At this pace, people often lapse into watching.
     ([:sits, :spikes], 12),
+    ([:sits, :sets, :sets, :sets], 4),
+    ([:sits, :sets, :sets, :spikes], 4),
+    ([:sits, :spikes], 2),
   ]
 
-  (deeds, ticks_per_deed) = sorts[each(0..sorts.size)]
+  sort = each(0..sorts.size)
+  (deeds, ticks_per_deed) = sorts[sort]
 
   var morning = Morning { room: Room(seed), now: Clock.monotonic() }, rng = random.stream(seed, 1)
   for _ in 0..14_400 {
@@ -234,5 +230,5 @@ test "the first on the bench waits 100 seconds at most, in an hour of any sort o
     morning.tick()
   }
 
-  if not deeds.has(:pulls) { expect morning.longest_wait >= 80s }
+  if sort >= sorts.size - 3 { expect morning.longest_wait >= 80s }
 }
