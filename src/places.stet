@@ -3,7 +3,7 @@ part of room
 
 const stools = 3
 
-// If someone is waiting, the editor pulls the lever for a person who has had a headline this long.
+// If someone is waiting, the editor pulls the lever for a person whose turn has lasted this long.
 const time_until_deadline = 90s
 
 // Numbers on the bench begin at 1.
@@ -228,21 +228,21 @@ fn Room.most_overdue(self, now: MonotonicTime) -> Text? {
   claim if result is some(name) { is_yet_to_pull(self, name) and is_overdue(self, name, now) }
   claim every other, player in @players {
     if is_yet_to_pull(self, other)
-        and player.dealt_at is some(at)
+        and player.turn_began is some(at)
         and is_overdue(self, other, now) {
-      result is some(name) and @dealt_at(name) <= at
+      result is some(name) and @turn_began(name) <= at
     }
   }
 
   @yet_to_pull()
-    .filter(name => now - @dealt_at(name) >= time_until_deadline)
-    .min_by(name => (@dealt_at(name), @players[name].badge))
+    .filter(name => now - @turn_began(name) >= time_until_deadline)
+    .min_by(name => (@turn_began(name), @players[name].badge))
 }
 
-fn Room.dealt_at(self, name: Str) -> MonotonicTime {
+fn Room.turn_began(self, name: Str) -> MonotonicTime {
   require @has_line(name)
 
-  @players[name].dealt_at else panic("every line was dealt")
+  @players[name].turn_began else panic("every line was dealt")
 }
 
 // The people who are on stools, and not at the lever.
@@ -286,13 +286,13 @@ fn Room.vacate_stool(edit self, name: Str, now: MonotonicTime) -> List<Event> {
   claim every event in result { is_news_of_places(event, self, now) }
 
   if @bench.is_empty() {
-    @players[name].dealt_at = none
+    @players[name].turn_began = none
     @brass.close_line(name)
     return []
   }
 
   headline = @headline_for_stool(now, leaver: name)
-  @players[name].dealt_at = none
+  @players[name].turn_began = none
   @brass.close_line(name)
   next = @bench.remove(0)
   @players[next].take_up_line(now)
@@ -362,7 +362,7 @@ pub spec fn serves_in_order(queue: [Text], before: Room, after: Room, now: Monot
 spec fn is_just_seated(room: Room, name: Str, now: MonotonicTime) -> Bool {
   name != apprentice.name
     and room.players.get(name) is some(player)
-    and player.dealt_at == now
+    and player.turn_began == now
     and player.last_played == now
 }
 
@@ -378,12 +378,12 @@ spec fn disturbs_nobody(before: Room, after: Room, name: Str) -> Bool {
   }
 }
 
-// The person is on a stool, is playing, and has had their headline for under 90 seconds.
+// The person is on a stool, is playing, and has had their turn for under 90 seconds.
 spec fn is_in_good_time(room: Room, name: Str, now: MonotonicTime) -> Bool {
   room.players.get(name) is some(player)
     and now - player.last_played < 60s
-    and player.dealt_at is some(dealt_at)
-    and now - dealt_at < 90s
+    and player.turn_began is some(turn_began)
+    and now - turn_began < 90s
 }
 
 // If anyone is waiting, each person on a stool is at the lever or in good time.
@@ -401,7 +401,7 @@ spec fn keeps_fair_stools(before: Room, after: Room, caster: Text?, now: Monoton
     name == apprentice.name
       or caster == name
       or (after.brass.lines.get(name) == line
-        and after.players.get(name)?.dealt_at == before.players.get(name)?.dealt_at
+        and after.players.get(name)?.turn_began == before.players.get(name)?.turn_began
         and after.players.get(name)?.last_played == before.players.get(name)?.last_played)
       or (not after.brass.lines.has(name) and may_be_moved(before, name, now))
   }
@@ -417,7 +417,7 @@ spec fn may_be_moved(room: Room, name: Str, now: MonotonicTime) -> Bool {
 }
 
 spec fn is_overdue(room: Room, name: Str, now: MonotonicTime) -> Bool {
-  not room.bench.is_empty() and room.players.get(name)?.dealt_at is some(at) and now - at >= 90s
+  not room.bench.is_empty() and room.players.get(name)?.turn_began is some(at) and now - at >= 90s
 }
 
 // The queue for the mold has gained nothing but pulls that the editor had a right to make.
@@ -487,5 +487,5 @@ proof fn overdue_before(before: Room, after: Room, name: Text, now: MonotonicTim
   require keeps_fair_stools(before, after, none, now)
   claim not is_overdue(after, name, now) or name == apprentice.name or is_overdue(before, name, now)
 
-  prove after.brass.lines.has(name) == (after.players.get(name)?.dealt_at is not none)
+  prove after.brass.lines.has(name) == (after.players.get(name)?.turn_began is not none)
 }

@@ -65,7 +65,7 @@ pub type Refusal =
 
 pub data Player {
   badge: Int,
-  dealt_at: MonotonicTime? = none,  // when they were handed the headline that they have, if any
+  turn_began: MonotonicTime? = none,  // when their 90 seconds started, if they have a line
   last_played: MonotonicTime = MonotonicTime.distant_past(),
   next_pinch: MonotonicTime = MonotonicTime.distant_past(),
   clean: Int = 0,
@@ -73,9 +73,9 @@ pub data Player {
   blamed: Int = 0,  // how many of their colleagues' lines they've spoiled
 }
 
-// A new line starts both the headline's time and the player's.
+// A new line starts both the player's turn and their time of playing.
 fn Player.take_up_line(edit self, now: MonotonicTime) {
-  @dealt_at = now
+  @turn_began = now
   @last_played = now
 }
 
@@ -89,9 +89,9 @@ pub type Room {
   badges_issued: Int = 0,
   rng: random.Rng,
 }
-  // Every line has a player, and a player has one just when they have a headline.
+  // Every line has a player, and a player has one just when they're having a turn.
   claim every name: Text {
-    @brass.lines.has(name) == (@players.get(name)?.dealt_at is not none)
+    @brass.lines.has(name) == (@players.get(name)?.turn_began is not none)
   }
   claim @players.has(apprentice.name) == @brass.lines.has(apprentice.name)
 
@@ -166,7 +166,7 @@ fn Room.is_playing(self, name: Str, now: MonotonicTime) -> Bool {
 
   player = @players[name]
   name != apprentice.name
-    and player.dealt_at is not none
+    and player.turn_began is not none
     and now - player.last_played < time_until_watching
 }
 
@@ -239,7 +239,7 @@ pub spec fn has_taken_back(before: Machine, after: Machine, owner: Str) -> Bool 
 // The apprentice is there when, and only when, some person is and at most one is playing.
 pub spec fn has_company(players: Map<Text, Player>, now: MonotonicTime) -> Bool {
   playing = players.count((name, player) => {
-    name != apprentice.name and player.dealt_at is not none and now - player.last_played < 60s
+    name != apprentice.name and player.turn_began is not none and now - player.last_played < 60s
   })
 
   players.has(apprentice.name)
@@ -253,13 +253,13 @@ spec fn keeps_the_others(before: Map<Text, Player>, after: Map<Text, Player>, na
   }
 }
 
-// Everyone but `name` and the apprentice last played, and was last dealt to, when they were before.
+// Everyone but `name` and the apprentice last played, and began their turn, when they were before.
 spec fn keeps_other_times(before: Map<Text, Player>, after: Map<Text, Player>, name: Str) -> Bool {
   every other: Text {
     other == name
       or other == apprentice.name
       or (after.get(other)?.last_played == before.get(other)?.last_played
-        and after.get(other)?.dealt_at == before.get(other)?.dealt_at)
+        and after.get(other)?.turn_began == before.get(other)?.turn_began)
   }
 }
 
@@ -326,7 +326,7 @@ fn Room.seat(edit self, name: Str, headline: Str, now: MonotonicTime) {
   require not @has(name) and (name == apprentice.name or @has_free_stool())
 
   tally(edit @badges_issued)
-  @players[name] = Player { badge: @badges_issued, dealt_at: now, last_played: now }
+  @players[name] = Player { badge: @badges_issued, turn_began: now, last_played: now }
   @brass.open_line(name, headline)
 }
 
@@ -375,11 +375,11 @@ pub fn Room.play(edit self, name: Str, move: Move, now: MonotonicTime) -> List<E
   claim @bench == old @bench
 
   // No move puts off a deadline, except a spike while nobody is waiting.
-  claim @players[name].dealt_at
+  claim @players[name].turn_began
     == if succeeds and move is :spike and @bench.is_empty() {
       now
     } else {
-      (old @players)[name].dealt_at
+      (old @players)[name].turn_began
     }
 
   // A spike works just when a `set` would.
@@ -424,11 +424,11 @@ fn Room.carry_out(edit self, name: Str, move: Move, now: MonotonicTime) -> List<
   }
 
   claim if succeeds and move is :spike { has_started_afresh(old self, self, name) }
-  claim @players[name].dealt_at
+  claim @players[name].turn_began
     == if succeeds and move is :spike and @bench.is_empty() {
       now
     } else {
-      (old @players)[name].dealt_at
+      (old @players)[name].turn_began
     }
 
   match move {
@@ -706,8 +706,8 @@ fn Room.spike(edit self, name: Str, now: MonotonicTime) -> List<Event> fails Ref
   claim succeeds == not is_waiting(old @mold, name)
   claim if succeeds { has_started_afresh(old self, self, name) } else { identical(self, old self) }
 
-  claim @players[name].dealt_at
-    == if succeeds and @bench.is_empty() { now } else { (old @players)[name].dealt_at }
+  claim @players[name].turn_began
+    == if succeeds and @bench.is_empty() { now } else { (old @players)[name].turn_began }
   claim is_harmless(old self, self, name)
   claim keeps_the_others(old @players, @players, name)
 
@@ -715,7 +715,7 @@ fn Room.spike(edit self, name: Str, now: MonotonicTime) -> List<Event> fails Ref
   spiked = machine.headline(@brass.line(name))
   headline = @headline_for_player(now, in_place_of: name, spiked: spiked)
   @replace_line(name, headline)
-  if @bench.is_empty() { @players[name].dealt_at = now }
+  if @bench.is_empty() { @players[name].turn_began = now }
   [:spiked(name, spiked), :dealt(name)]
 }
 
@@ -773,7 +773,7 @@ pub fn Room.tick(edit self, now: MonotonicTime) -> List<Event> {
     name == apprentice.name
       or name == caster(old self, now)
       or may_be_moved(old self, name, now)
-      or @players.get(name)?.dealt_at == (old @players).get(name)?.dealt_at
+      or @players.get(name)?.turn_began == (old @players).get(name)?.turn_began
   }
 
   claim blames_only(apprentice.name, old self, self)
@@ -954,7 +954,7 @@ fn Room.cast(edit self, name: Str, now: MonotonicTime) -> List<Event> {
 
   // Its owner gets a new headline, unless they're a person and someone is waiting.
   claim if name == apprentice.name or (old @bench).is_empty() {
-    @players.get(name)?.dealt_at == now and serves_in_order(old @bench, old self, self, now)
+    @players.get(name)?.turn_began == now and serves_in_order(old @bench, old self, self, now)
   } else {
     not @brass.lines.has(name)
       and is_just_seated(self, (old @bench)[0], now)
@@ -970,7 +970,7 @@ fn Room.cast(edit self, name: Str, now: MonotonicTime) -> List<Event> {
 
   headline = @next_headline(now, in_place_of: [name])
   @replace_line(name, headline)
-  @players[name].dealt_at = now
+  @players[name].turn_began = now
   prove every other: Text {
     other == name or @brass.lines.get(other) == (old @brass).lines.get(other)
   }

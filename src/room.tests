@@ -786,7 +786,7 @@ test "an empty line goes to the gallery at its deadline, and the editor stops if
 test "a line that the editor has pulled can be pinched from as usual" {
   var room = room_with([("Ann", "MAYOR OPENS BRIDGE"), ("Bob", "BEAR WINS"), ("Cy", "JAM")])
   now = Clock.monotonic()
-  for name in ["Bob", "Cy"] { room.players[name].dealt_at = now + 10s }
+  for name in ["Bob", "Cy"] { room.players[name].turn_began = now + 10s }
   room.all_set(now + 80s)
   _ = room.join("Di", now + 80s)
   expect room.tick(now + 90s) == [:editor_pulled("Ann", 6s)]
