@@ -1029,3 +1029,80 @@ test "no letter is lost when people spike, set and pinch at once" with scenarios
     expect seen.count(no_score) == 4 and seen.contains("the cloth is still blank")
   })
 }
+
+const trio = ["ann", "bob", "cy"]
+
+// A line that a player had heard by this second, and not by the one before.
+data Heard { second: Int, name: Text, line: Text }
+
+// Ann, Bob and Cy clock in at these seconds and keep playing, while a script is acted out. Returns
+// all that those three hear.
+fn play_on(arrivals: [Int], script: [(Int, Str, Str)], until: Int) -> List<Heard> {
+  start = checkpoint().at
+  var heard = List<Heard>()
+  for second in 0..=until {
+    wait_until(start, second)
+    var typed = List<(Text, Text)>()
+    for (when, name, text) in script {
+      if when == second { typed.push((name, text)) }
+    }
+
+    for at, name in trio {
+      if second < arrivals[at] { continue }
+      if second == arrivals[at] { typed.push((name, "{name}\nplain\n")) }
+      typed.push((name, if (second - arrivals[at]) % 20 == 0 { "set\n" } else { "" }))
+    }
+
+    for (name, text) in typed {
+      for line in write_bytes(name, text, 1ms).bytes().utf8_lossy().lines() {
+        heard.push(Heard { second, name, line })
+      }
+    }
+  }
+
+  heard
+}
+
+// Whether a player heard this within a second of each of these times, and at no other.
+fn is_told_at(heard: [Heard], name: Str, news: Str, seconds: [Int]) -> Bool {
+  told = heard.filter(it => it.name == name and it.line.starts_with(news))
+  told.size == seconds.size and every at, it in told { 0 <= it.second - seconds[at] <= 1 }
+}
+
+const warning = "Someone is waiting for your stool. You have 15 seconds."
+const time_is_up = "Time's up. The editor pulls your lever"
+
+test "a passer-by has no lever pulled, and a later wait needs a new warning" with scenarios {
+  with_server(() => {
+    heard =
+      play_on([0, 0, 0], [(95, "di", "di\n"), (100, "di", "quit\n"), (125, "ed", "ed\n")], 141)
+    for name in trio {
+      expect is_told_at(heard, name, time_is_up, [140])
+      expect is_told_at(heard, name, warning, [95, 125])
+      expect is_told_at(heard, name, "KA-CHUNK!", [])
+    }
+  })
+}
+
+test "a spike puts off neither the warning nor the pull, while someone waits" with scenarios {
+  with_server(() => {
+    script = [(10, "di", "di\n"), (45, "cy", "spike\nset\n"), (80, "cy", "spike\nset\n")]
+    heard = play_on([0, 0, 0], script, 100)
+    for name in trio {
+      expect is_told_at(heard, name, warning, [75]) and is_told_at(heard, name, time_is_up, [90])
+    }
+
+    expect is_told_at(heard, "cy", "Di climbs onto a stool.", [96])
+  })
+}
+
+test "a warning runs on when a caster swaps places with the only one waiting" with scenarios {
+  with_server(() => {
+    heard = play_on([0, 10, 20], [(50, "ann", "spike\n"), (65, "di", "di\n")], 126)
+    expect is_told_at(heard, "bob", warning, [85]) and is_told_at(heard, "bob", time_is_up, [100])
+    expect is_told_at(heard, "bob", "Di climbs onto a stool.", [106])
+    expect is_told_at(heard, "bob", on_bench(1).trim(), [106])
+    expect is_told_at(heard, "cy", warning, [95]) and is_told_at(heard, "cy", time_is_up, [110])
+    expect is_told_at(heard, "ann", warning, [125])
+  })
+}
