@@ -3,6 +3,7 @@
 import random
 import ./machine { font, letters_of, reading }
 import ./room { Event, Move, Place, Room }
+import ./wording
 
 data Sitter {
   name: Text,
@@ -88,6 +89,7 @@ type Morning {
   first: (Text, MonotonicTime)? = none,         // who's first on the bench, and since when
   pulled_at: Map<Text, MonotonicTime> = Map(),  // the people whose lines have yet to be cast
   longest_wait: Duration = 0s,
+  warned_at: Map<Text, MonotonicTime> = Map(),     // the warnings that haven't lapsed
   wanted_since: Map<Text, MonotonicTime> = Map(),  // since when each has sat while others waited
 }
 
@@ -170,8 +172,10 @@ fn Morning.check(edit self, events: [Event]) {
     }
 
     if event is :cast(stamp) { @pulled_at.swap_remove(stamp.owner) }
+    @check_warnings(event)
   }
 
+  if @room.bench.is_empty() { @warned_at.clear() }
   for name in @model.people { expect @room.place(name) == @model.place(name) }
   for at, name in @model.bench { expect @numbers_told[name] == at + 1 }
   if @first?.0 != @room.bench.first() {
@@ -185,6 +189,21 @@ fn Morning.check(edit self, events: [Event]) {
   expect @room.has("Pip") == (not @model.people.is_empty() and playing <= 1)
   in_lines = @room.brass.lines.values().flat_map(line => letters_of(reading(line)))
   expect (in_lines + @room.brass.spares).sorted() == font
+}
+
+// Nobody is warned twice in a wait, or has time called on them without 15 seconds' warning.
+fn Morning.check_warnings(edit self, event: Event) {
+  for name in @model.people {
+    if wording.report(@room, event, name)?.ends_with("You have 15 seconds.\n") == true {
+      expect @warned_at.put(name, @now) is none
+    }
+  }
+
+  if event is :editor_pulled(name, _) | :left_stool(name, :nothing_to_cast) {
+    expect @warned_at.get(name) is some(at) and @now - at >= 15s
+  }
+
+  if event is :left(name) | :left_stool(name, _) { @warned_at.swap_remove(name) }
 }
 
 type Person = ann | bob | cy | di | ed
