@@ -23,6 +23,7 @@ None.
 14. A spike never changes the cloth or anyone's score.
 15. No word of any line, in the room or on the cloth, is ever a barred word. So a spare never drops in
     if it makes one, or would once any of that word's other slots were put right.
+16. The editor never calls time on me without 15 seconds' warning.
 
 ## Other rules
 - The morning's first player gets MAYOR OPENS BRIDGE. Later headlines are chosen to clash with those
@@ -53,6 +54,8 @@ None.
   to the gallery is told why, and to type `sit`.
 - A stool counts as free only once it's been given up. So a watcher makes way, and the editor pulls,
   even if another line is about to be cast. Both stop as soon as the bench is empty.
+- The 15 seconds run from the warning itself, so a stalled server doesn't shorten them. Someone who has
+  been warned and then lapses into watching makes way at once, like any watcher.
 - Of two who have watched, or had their turns, for just as long, the one who clocked in first goes
   first. A turn's 90 seconds run even while nobody is waiting.
 - `look` lists the lines, then the bench in order, then the gallery by name. The row of a watcher on a

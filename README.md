@@ -65,10 +65,12 @@ cast or a spike begins a new turn. While someone is on it:
 1. When your line is cast, you go to the back of the bench, or to the gallery if you're watching.
 2. A watcher who isn't at the lever goes to the gallery within a second. Whoever has watched longest
    goes first, and no more go than are needed.
-3. If someone is still waiting, the editor pulls the lever for everyone whose turn has lasted 90
-   seconds, oldest first. That isn't a move of theirs. If their line is empty, they go to the gallery
-   instead.
-4. A spike gives you a new headline, but leaves your 90 seconds running.
+3. Once your turn has lasted 75 seconds, you're warned that you have 15 more, unless you're at the
+   lever. If the bench empties, the warning lapses, and a later wait needs a new one. A caster who
+   swaps places with the only one waiting doesn't empty it.
+4. If someone is still waiting 15 seconds after your warning, the editor pulls your lever, taking the
+   oldest turn first. That isn't a move of yours. If your line is empty, you go to the gallery instead.
+5. A spike gives you a new headline, but leaves your 90 seconds, and any warning, running.
 
 So once you're first on the bench, you wait 100 seconds at most.
 
@@ -148,11 +150,15 @@ Taking turns:
   lever. Otherwise they change nothing.
 - If a person's line is cast while anyone waits, the first on the bench gets a stool. The line's owner
   goes to the back of the bench if they're playing, and otherwise to the gallery.
+- The editor pulls your lever only if you're *out of time*: someone is waiting, your 90 seconds have
+  run, and you were warned at least 15 seconds ago.
+- A warning counts only from the tick whose news included it. It ends when you leave your stool, and
+  doesn't outlast a change that leaves the bench empty.
+- You're warned only if someone is waiting, your turn has lasted 75 seconds and you're not at the lever.
+  After each tick, all such people have been warned.
 - After each tick of the clock, if anyone is waiting, each person on a stool is either at the lever, or
-  is playing and has had their turn for under 90 seconds. While anyone is waiting, no move starts
-  those 90 seconds again.
-- The editor pulls your lever only if someone is waiting and you're *out of time*: your 90 seconds are
-  up.
+  is playing and isn't out of time. While anyone is waiting, no move starts their 90 seconds again or
+  changes a warning.
 - Apart from your own cast, your stool is taken only if someone is waiting and you're not at the lever.
   Even then, you have to be watching, or else out of time with an empty line.
 
@@ -188,6 +194,7 @@ The room:
 - That the first on the bench waits 100 seconds at most, the order in which watchers go and the editor
   pulls, that no more go than are needed, and that nobody keeps a stool for over 100 seconds while
   others wait. A plain model of the places checks these.
+- That a warning is given just once in a wait, and runs on while the bench changes hands.
 - That people are told their numbers and why they were moved, and get no hints off a stool.
 - That the clock ticks on time, the wait that's announced at a pull, and the scores.
 - How Pip plays and naps, that his coming and going are announced, and where `look` shows people, and who as

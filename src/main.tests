@@ -1101,7 +1101,7 @@ test "a warning runs on when a caster swaps places with the only one waiting" wi
     heard = play_on([0, 10, 20], [(50, "ann", "spike\n"), (65, "di", "di\n")], 126)
     expect is_told_at(heard, "bob", warning, [85]) and is_told_at(heard, "bob", time_is_up, [100])
     expect is_told_at(heard, "bob", "Di climbs onto a stool.", [106])
-    expect is_told_at(heard, "bob", on_bench(1).trim(), [106])
+    expect is_told_at(heard, "bob", on_bench(1).trim(), [106, 110])  // He types `set` at 110.
     expect is_told_at(heard, "cy", warning, [95]) and is_told_at(heard, "cy", time_is_up, [110])
     expect is_told_at(heard, "ann", warning, [125])
   })

@@ -6,6 +6,9 @@ const stools = 3
 // If someone is waiting, the editor pulls the lever for a person whose turn has lasted this long.
 const time_until_deadline = 90s
 
+// He gives this much warning first.
+const notice = 15s
+
 // Numbers on the bench begin at 1.
 pub type Place = stool | bench(number: Int) | gallery
 
@@ -100,6 +103,7 @@ fn Room.find_place(edit self, name: Str, now: MonotonicTime) -> List<Event> {
   claim every event in result { is_news_of_places(event, self, now) }
 
   if not @has_free_stool() {
+    if @bench.is_empty() { @warnings.clear() }  // They were for an earlier wait.
     @bench.push(name)
     return [:went_to(name, :bench(@bench.size))]
   }
@@ -236,7 +240,26 @@ fn Room.most_overdue(self, now: MonotonicTime) -> Text? {
 
   @yet_to_pull()
     .filter(name => now - @turn_began(name) >= time_until_deadline)
+    .filter(name => @warnings.get(name) is some(at) and now - at >= notice)
     .min_by(name => (@turn_began(name), @players[name].badge))
+}
+
+// If someone is waiting, warns those whose time is nearly up. The notice runs from the warning
+// itself, so that a late tick can't shorten it.
+fn Room.warn(edit self, now: MonotonicTime) -> List<Event> {
+  claim identical(self, Room { ..old self, warnings: @warnings })
+  claim if result.is_empty() { identical(self, old self) }
+  claim every event in result { event is :warned(_) }
+  claim warns_fairly(old self, self, result, now)
+  claim nobody_is_unwarned(self, now)
+
+  if @bench.is_empty() { return [] }
+  due = @yet_to_pull().filter(name => {
+    not @warnings.has(name) and now - @turn_began(name) >= time_until_deadline - notice
+  })
+
+  for name in due { @warnings[name] = now }
+  due.map(name => Event.warned(name))
 }
 
 fn Room.turn_began(self, name: Str) -> MonotonicTime {
@@ -267,7 +290,11 @@ fn Room.end_turn(edit self, name: Str, now: MonotonicTime) -> List<Event> {
   claim every event in result { is_news_of_places(event, self, now) }
 
   if @is_watching(name, now) { return @send_to_gallery(name, :cast_while_watching, now) }
-  [Event.left_stool(name, :cast)] + @vacate_stool(name, now) + @find_place(name, now)
+
+  // This isn't a new wait, even if they swap with the only one waiting, so the warnings run on.
+  handover = @vacate_stool(name, now)
+  @bench.push(name)
+  [Event.left_stool(name, :cast)] + handover + [Event.went_to(name, :bench(@bench.size))]
 }
 
 fn Room.send_to_gallery(edit self, name: Str, why: Reason, now: MonotonicTime) -> List<Event> {
@@ -285,6 +312,7 @@ fn Room.vacate_stool(edit self, name: Str, now: MonotonicTime) -> List<Event> {
   claim has_vacated(old self, self, name, now)
   claim every event in result { is_news_of_places(event, self, now) }
 
+  @warnings.swap_remove(name)
   if @bench.is_empty() {
     @players[name].turn_began = none
     @brass.close_line(name)
@@ -378,12 +406,38 @@ spec fn disturbs_nobody(before: Room, after: Room, name: Str) -> Bool {
   }
 }
 
-// The person is on a stool, is playing, and has had their turn for under 90 seconds.
+// The person is on a stool, is playing, and isn't out of time.
 spec fn is_in_good_time(room: Room, name: Str, now: MonotonicTime) -> Bool {
   room.players.get(name) is some(player)
     and now - player.last_played < 60s
-    and player.turn_began is some(turn_began)
-    and now - turn_began < 90s
+    and player.turn_began is not none
+    and not is_overdue(room, name, now)
+}
+
+// If anyone is waiting, each person who is 75 seconds into their turn is at the lever or warned.
+pub spec fn nobody_is_unwarned(room: Room, now: MonotonicTime) -> Bool {
+  every name: Text {
+    not is_near_deadline(room, name, now) or room.warnings.has(name)
+  }
+}
+
+spec fn is_near_deadline(room: Room, name: Str, now: MonotonicTime) -> Bool {
+  not room.bench.is_empty()
+    and is_yet_to_pull(room, name)
+    and room.players.get(name)?.turn_began is some(at)
+    and now - at >= 75s
+}
+
+// Any new warning is among the events, and is for someone who is near their deadline.
+pub spec fn warns_fairly(before: Room, after: Room, events: [Event], now: MonotonicTime) -> Bool {
+  every name, at in after.warnings {
+    before.warnings.get(name) == at
+      or (at == now and events.has(:warned(name)) and is_near_deadline(after, name, now))
+  }
+}
+
+spec fn adds_no_warning(before: Room, after: Room) -> Bool {
+  every name, at in after.warnings { before.warnings.get(name) == at }
 }
 
 // If anyone is waiting, each person on a stool is at the lever or in good time.
@@ -416,8 +470,13 @@ spec fn may_be_moved(room: Room, name: Str, now: MonotonicTime) -> Bool {
       or (is_overdue(room, name, now) and every slot in line { slot.held is none }))
 }
 
+// Someone is waiting, the person's 90 seconds have run, and they were warned 15 seconds ago.
 spec fn is_overdue(room: Room, name: Str, now: MonotonicTime) -> Bool {
-  not room.bench.is_empty() and room.players.get(name)?.turn_began is some(at) and now - at >= 90s
+  not room.bench.is_empty()
+    and room.players.get(name)?.turn_began is some(at)
+    and now - at >= 90s
+    and room.warnings.get(name) is some(warned_at)
+    and now - warned_at >= 15s
 }
 
 // The queue for the mold has gained nothing but pulls that the editor had a right to make.

@@ -33,6 +33,7 @@ pub type Event =
   | was_set(name: Text)
   | pinched(thief: Text, victim: Text, letter: Letter, leaves: Text)
   | pulled(name: Text, wait: Duration)
+  | warned(name: Text)
   | editor_pulled(name: Text, wait: Duration)
   | spiked(name: Text, headline: Text)
   | cast(Stamp)
@@ -45,7 +46,7 @@ pub spec fn names_only_players(event: Event, room: Room) -> Bool {
     :was_set(name) | :pulled(name, _) | :editor_pulled(name, _) => room.brass.lines.has(name)
     :pinched(thief, _, _, _) => room.brass.lines.has(thief)
     :arrived(_) | :left(_) | :left_without_line(_) | :spiked(_, _) | :cast(_) | :dozed_off => true
-    :went_to(_, _) | :moved_up(_, _) | :took_stool(_) | :left_stool(_, _) => true
+    :went_to(_, _) | :moved_up(_, _) | :took_stool(_) | :left_stool(_, _) | :warned(_) => true
   }
 }
 
@@ -82,7 +83,8 @@ fn Player.take_up_line(edit self, now: MonotonicTime) {
 pub type Room {
   pub readonly brass: Machine,
   pub readonly players: Map<Text, Player> = Map(),
-  pub readonly bench: List<Text> = [],  // in the order in which they'll get stools
+  pub readonly bench: List<Text> = [],         // in the order in which they'll get stools
+  warnings: Map<Text, MonotonicTime> = Map(),  // who was warned in the latest wait, and when
   pub readonly mold: Mold = Mold(),
   helper: Apprentice = Apprentice(),
   recent_headlines: List<Text> = [],
@@ -102,6 +104,15 @@ pub type Room {
   // Whoever is on the bench is in the room, has no line, and has just one number.
   claim every name in @bench { @players.has(name) and not @brass.lines.has(name) }
   claim every name: Text { @bench.count(other => other == name) <= 1 }
+
+  // A warning ends with its person's stool, and doesn't carry over to a later wait.
+  claim every name, _ in @warnings { @brass.lines.has(name) and name != apprentice.name }
+  claim every method {
+    if (old @bench).is_empty() and not @bench.is_empty() { @warnings.is_empty() }
+  }
+
+  // Only the clock gives a warning.
+  claim every method except [warn, advance, tick] { adds_no_warning(old self, self) }
 
   // Only a line that's still there can be waiting for the mold.
   claim every pull in @mold.queue { @brass.lines.has(pull.owner) }
@@ -370,9 +381,9 @@ pub fn Room.play(edit self, name: Str, move: Move, now: MonotonicTime) -> List<E
   claim move is :pinch(_, _) or keeps_other_lines(old @brass, @brass, name)
   claim keeps_the_queue(old self, self) or extends_the_queue(old self, self, name, now)
 
-  // Nobody can move without a stool, and no move changes a place.
+  // Nobody can move without a stool, and no move changes a place or a warning.
   claim if succeeds { (old @brass).lines.has(name) }
-  claim @bench == old @bench
+  claim @bench == old @bench and identical(@warnings, old @warnings)
 
   // No move puts off a deadline, except a spike while nobody is waiting.
   claim @players[name].turn_began
@@ -762,6 +773,7 @@ pub fn Room.tick(edit self, now: MonotonicTime) -> List<Event> {
   claim serves_in_order(queue_for_stools(old self, now), old self, self, now)
   claim passes_the_stool(old self, self, now)
   claim nobody_dawdles(self, now)
+  claim warns_fairly(old self, self, result, now) and nobody_is_unwarned(self, now)
 
   // No person's line changes but by the rules of taking turns, or by a move of the apprentice's.
   claim if not (old self).has(apprentice.name) or is_cast_due(old self, now) {
@@ -800,6 +812,7 @@ fn Room.advance(edit self, now: MonotonicTime) -> List<Event> {
 
   claim moves_the_queue(old self, self, now)
   claim has_company(@players, now) and nobody_dawdles(self, now)
+  claim warns_fairly(old self, self, result, now) and nobody_is_unwarned(self, now)
   claim serves_in_order(queue_for_stools(old self, now), old self, self, now)
   claim passes_the_stool(old self, self, now)
   claim keeps_fair_stools(old self, self, caster(old self, now), now)
@@ -819,8 +832,9 @@ fn Room.advance(edit self, now: MonotonicTime) -> List<Event> {
 
   prove every event in cast { names_only_players(event, between) }
   prove every event in cast { names_only_players(event, self) }
-  proof first_is_the_only_stamp(cast + turns)
-  cast + turns
+  warned = @warn(now)
+  proof first_is_the_only_stamp(cast + turns + warned)
+  cast + turns + warned
 }
 
 proof fn first_is_the_only_stamp(events: [Event]) {

@@ -751,6 +751,13 @@ fn Room.all_set(edit self, now: MonotonicTime) {
   for name in @yet_to_pull() { _ = @play(name, :set, now) }
 }
 
+// Who is warned at a tick at which nothing else happens, by name.
+fn Room.warned_at(edit self, now: MonotonicTime) -> List<Text> {
+  @tick(now)
+    .map(event => if event is :warned(name) { copy name } else { panic("it's no warning") })
+    .sorted()
+}
+
 test "the editor pulls for each overdue headline, oldest first, but only while someone waits" {
   var room = Room(1)
   now = Clock.monotonic()
@@ -758,22 +765,26 @@ test "the editor pulls for each overdue headline, oldest first, but only while s
 
   // A cast starts Ann's time again.
   for move in [Move.set, :pull] { _ = room.play("Ann", move, now + 4s) }
-  _ = room.next_stamp(now + 10s)
+  _ = room.next_stamp(now + 25s)
   room.all_set(now + 95s)
   expect room.tick(now + 95s) == []
 
   _ = room.join("Di", now + 95s)
-  expect room.tick(now + 96s) == [:editor_pulled("Bob", 6s), :editor_pulled("Cy", 7s)]
+  expect room.warned_at(now + 96s) == ["Bob", "Cy"]
   expect room.tick(now + 99999ms) == []
-  expect room.tick(now + 100s) == [:editor_pulled("Ann", 6s)]
+  expect room.warned_at(now + 100s) == ["Ann"]
+  expect room.tick(now + 111s) == [:editor_pulled("Bob", 6s), :editor_pulled("Cy", 7s)]
+  expect room.tick(now + 114999ms) == []
+  expect room.tick(now + 115s) == [:editor_pulled("Ann", 6s)]
   expect room.players.all((name, player) => name == "Di" or player.last_played == now + 95s)
 }
 
 test "an empty line goes to the gallery at its deadline, and the editor stops if nobody's left" {
   var room = room_with([("Ann", "JOB"), ("Bob", "B"), ("Cy", "FOX")])
   now = Clock.monotonic()
-  room.all_set(now + 80s)
-  _ = room.join("Di", now + 80s)
+  room.all_set(now + 75s)
+  _ = room.join("Di", now + 75s)
+  expect room.warned_at(now + 75s) == ["Ann", "Bob", "Cy"]
   expect room.tick(now + 90s) == [
     :editor_pulled("Ann", 6s),
     :left_stool("Bob", :nothing_to_cast),
@@ -787,8 +798,10 @@ test "a line that the editor has pulled can be pinched from as usual" {
   var room = room_with([("Ann", "MAYOR OPENS BRIDGE"), ("Bob", "BEAR WINS"), ("Cy", "JAM")])
   now = Clock.monotonic()
   for name in ["Bob", "Cy"] { room.players[name].turn_began = now + 10s }
-  room.all_set(now + 80s)
-  _ = room.join("Di", now + 80s)
+  room.all_set(now + 75s)
+  _ = room.join("Di", now + 75s)
+  expect room.warned_at(now + 75s) == ["Ann"]
+  expect room.warned_at(now + 85s) == ["Bob", "Cy"]
   expect room.tick(now + 90s) == [:editor_pulled("Ann", 6s)]
   _ = room.play("Bob", :pinch('B', none), now + 95s)
   expect room.next_stamp(now + 96s).reading == "MAYOR OPENS FRIDGE"
@@ -797,8 +810,10 @@ test "a line that the editor has pulled can be pinched from as usual" {
 test "the editor pulls nothing if a watcher's stool is enough" {
   var room = room_with([("Ann", "JOB"), ("Bob", "CAT"), ("Cy", "FOX")])
   now = Clock.monotonic()
-  for name in ["Ann", "Bob"] { _ = room.play(name, :set, now + 80s) }
-  _ = room.join("Di", now + 90s)
+  _ = room.play("Cy", :set, now + 30s)
+  for name in ["Ann", "Bob"] { _ = room.play(name, :set, now + 75s) }
+  _ = room.join("Di", now + 75s)
+  expect room.warned_at(now + 75s) == ["Ann", "Bob", "Cy"]
   expect sent_away(room.tick(now + 90s)) == [("Cy", :watching)]
   expect room.mold.queue.is_empty()
 }
@@ -806,8 +821,9 @@ test "the editor pulls nothing if a watcher's stool is enough" {
 test "the editor's pull stands even if the bench empties, and then its owner keeps the stool" {
   var room = room_with([("Ann", "JOB"), ("Bob", "CAT"), ("Cy", "FOX")])
   now = Clock.monotonic()
-  room.all_set(now + 80s)
-  _ = room.join("Di", now + 80s)
+  room.all_set(now + 75s)
+  _ = room.join("Di", now + 75s)
+  expect room.warned_at(now + 75s) == ["Ann", "Bob", "Cy"]
   _ = room.tick(now + 90s)
   expect room.stand("Ann", now + 90s) fails :hands_on_lever
   _ = room.stand("Di", now + 90s)
@@ -875,13 +891,16 @@ test "a spike sheds neither a theft nor hot fingers" {
   _ = room.play("Bob", :pinch('B', none), now + 2s)
 }
 
-// Di waits from the start, while these people spike in this order, 50 seconds later.
+// Di waits from the start, while these people spike in this order, 50 seconds later. All three
+// on stools are then warned.
 fn spiked_while_di_waits(spikers: [Str]) -> Room {
   var room = room_of(["Ann", "Bob", "Cy", "Di"])
+  room.all_set(Clock.monotonic() + 40s)
   for at, name in spikers {
     _ = room.play(name, :spike, Clock.monotonic() + 50s + 1s * at)
   }
 
+  expect room.warned_at(Clock.monotonic() + 75s) == ["Ann", "Bob", "Cy"]
   room
 }
 
@@ -901,4 +920,25 @@ test "if everyone has spiked and set nothing, one goes to the gallery for the on
   expect room.tick(now + 89999ms) == []
   expect sent_away(room.tick(now + 90s)) == [("Ann", :nothing_to_cast)]
   expect room.tick(now + 100s) == [] and room.yet_to_pull().sorted() == ["Bob", "Cy", "Di"]
+}
+
+test "a warning gives its full 15 seconds, even after the server has stalled" {
+  var room = room_of(["Ann", "Bob", "Cy", "Di"])
+  now = Clock.monotonic()
+  room.all_set(now + 59s)
+  expect room.warned_at(now + 95s) == ["Ann", "Bob", "Cy"]
+  expect room.tick(now + 109999ms) == []
+  expect room.tick(now + 110s).first() == :editor_pulled("Ann", 6s)
+}
+
+test "a warning lapses if the bench empties even between ticks, but not if it only changes hands" {
+  var room = spiked_while_di_waits(["Ann", "Bob", "Cy"])
+  now = Clock.monotonic() + 75s
+  room.all_set(now)
+  is_break = each(false, true)
+  if is_break { _ = room.leave("Di", now) }
+  _ = room.join("Ed", now)
+  if not is_break { _ = room.leave("Di", now) }
+  expect room.warned_at(now + 1s).size == if is_break { 3 } else { 0 }
+  expect room.tick(now + 15s).is_empty() == is_break
 }

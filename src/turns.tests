@@ -3,7 +3,6 @@
 import random
 import ./machine { font, letters_of, reading }
 import ./room { Event, Move, Place, Room }
-import ./wording
 
 data Sitter {
   name: Text,
@@ -17,6 +16,7 @@ type Model {
   people: List<Text> = [],  // in the order in which they clocked in
   stools: List<Sitter> = [],
   bench: List<Text> = [],
+  waited_since: MonotonicTime? = none,  // the first tick since the bench was last empty
 }
 
 fn Model.place(self, name: Str) -> Place {
@@ -63,10 +63,11 @@ fn Model.tick(edit self, cast: Text?, now: MonotonicTime) -> List<Text> {
     }
   }
 
+  @waited_since = @waited_since else now
   var pulled = List<Text>()
   for sitter in @stools.sorted_by(it => (it.dealt, @people.find(it.name) else 0)) {
     if sitter.has_pulled or @bench.is_empty() { continue }
-    if now - sitter.dealt >= 90s {
+    if @deadline(sitter) is some(deadline) and now >= deadline {
       if sitter.has_letters { pulled.push(sitter.name) } else { @get_up(sitter.name, now) }
     }
   }
@@ -76,6 +77,16 @@ fn Model.tick(edit self, cast: Text?, now: MonotonicTime) -> List<Text> {
   }
 
   pulled
+}
+
+// When a sitter's time will be up, if the bench doesn't empty first.
+fn Model.deadline(self, sitter: Sitter) -> MonotonicTime? {
+  if @bench.is_empty() { return none }
+  max(sitter.dealt + 90s, (try @waited_since) + 15s)
+}
+
+fn Model.due_a_warning(self, now: MonotonicTime) -> List<Text> {
+  @stools.filter(it => not it.has_pulled and @deadline(it) == now + 15s).map(it => copy it.name)
 }
 
 type Deed = comes_or_goes | sits | stands | sets | pinches | pulls | spikes
@@ -94,6 +105,7 @@ type Morning {
 }
 
 fn Morning.act(edit self, name: Str, deed: Deed) {
+  if @model.bench.is_empty() { @model.waited_since = none }
   now = @now
   was = @model.place(name)
   is_at_lever = @model.sitter(name)?.has_pulled == true
@@ -148,6 +160,8 @@ fn Morning.tick(edit self) {
   cast: Text? = if events is [:cast(stamp), ..] { stamp.owner } else { none }
   expect events.filter_map(event => if event is :editor_pulled(name, _) { copy name } else { none })
     == @model.tick(cast, @now)
+  warned = events.filter_map(event => if event is :warned(name) { copy name } else { none })
+  expect warned.sorted() == @model.due_a_warning(@now).sorted()
   if not events.is_empty() { @check(events) }
   expect @room.bench == @model.bench
 
@@ -193,12 +207,7 @@ fn Morning.check(edit self, events: [Event]) {
 
 // Nobody is warned twice in a wait, or has time called on them without 15 seconds' warning.
 fn Morning.check_warnings(edit self, event: Event) {
-  for name in @model.people {
-    if wording.report(@room, event, name)?.ends_with("You have 15 seconds.\n") == true {
-      expect @warned_at.put(name, @now) is none
-    }
-  }
-
+  if event is :warned(name) { expect @warned_at.put(name, @now) is none }
   if event is :editor_pulled(name, _) | :left_stool(name, :nothing_to_cast) {
     expect @warned_at.get(name) is some(at) and @now - at >= 15s
   }

@@ -60,6 +60,7 @@ pub fn report(room: Room, event: Event, reader: Str) -> Text? {
     :pulled(name, wait) =>
       "{name} hauls on the lever! In {seconds(wait)}: {reading(room.brass.line(name))}\n"
         + temptation(room, name, reader)
+    :warned(name) if name == reader => "Someone is waiting for your stool. You have 15 seconds.\n"
     :editor_pulled(name, wait) if name == reader =>
       "Time's up. The editor pulls your lever, and the lead is ready in {seconds(wait)}.\n"
     :editor_pulled(name, wait) =>
@@ -71,7 +72,7 @@ pub fn report(room: Room, event: Event, reader: Str) -> Text? {
       "{name} spikes {story}, and tips a line back into the machine.\n{windfall(room, reader)}"
     :cast(_) => windfall(room, reader)  // This follows the panel.
     :dozed_off => "{apprentice.name} dozes off against the warm side of the pot.\n"
-    :went_to(_, _) | :dealt(_) | :was_set(_) | :pinched(_, _, _, _) => none
+    :went_to(_, _) | :dealt(_) | :was_set(_) | :pinched(_, _, _, _) | :warned(_) => none
   }
 }
 
