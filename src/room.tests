@@ -942,3 +942,33 @@ test "a warning lapses if the bench empties even between ticks, but not if it on
   expect room.warned_at(now + 1s).size == if is_break { 3 } else { 0 }
   expect room.tick(now + 15s).is_empty() == is_break
 }
+
+// Hands the apprentice a headline that needs one of Ann's letters, and has him take it.
+fn Room.pip_pinches(edit self, letter: Letter) {
+  @replace_line("Pip", "{Char(letter)}")
+  _ = @pinch("Pip", letter, "Ann", Clock.monotonic())
+}
+
+test "the apprentice is blamed once for what he took on two visits, and has fled only if he's out" {
+  var room = room_with([("Ann", "JOB")])
+  now = Clock.monotonic()
+  _ = room.join("Bob", now)
+  _ = room.stand("Bob", now)
+  room.pip_pinches('B')
+  expect room.sit("Bob", now).has(:left("Pip")) and room.stand("Bob", now).has(:arrived("Pip"))
+  room.pip_pinches('J')
+
+  has_fled = each(false, true)
+  if has_fled { _ = room.sit("Bob", now) }
+  _ = room.pull("Ann", now)
+  expect room.next_stamp(now + 6s).culprits
+    == [Culprit { name: "Pip", letters: ['J', 'B'], has_fled }]
+  if not has_fled {
+    expect room.players["Pip"].blamed == 1
+    _ = room.sit("Bob", now + 6s)
+  }
+
+  // His score still starts again when he's back.
+  _ = room.stand("Bob", now + 6s)
+  expect room.players["Pip"].blamed == 0
+}
