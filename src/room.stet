@@ -1016,6 +1016,7 @@ pub spec fn is_true_to(stamp: Stamp, room: Room) -> Bool {
   room.brass.lines.get(stamp.owner) is some(line)
     and stamp.reading.bytes == machine.as_held(line)
     and stamp.headline.bytes == machine.as_wanted(line)
+    and has_one_apprentice(stamp.culprits, room)
     and stamp.never_set == lost_to(line, none)
     and stamp.never_set.size + stamp.culprits.sum(culprit => culprit.letters.size)
       == line.count(slot => slot.held != slot.wanted)
@@ -1026,6 +1027,16 @@ pub spec fn is_true_to(stamp: Stamp, room: Room) -> Bool {
       lost_to(line, thief).is_empty()
         or any culprit in stamp.culprits { describes(culprit, thief, line, room) }
     }
+}
+
+// The apprentice is named once at most, and as having fled just if he's out of the room.
+spec fn has_one_apprentice(culprits: [Culprit], room: Room) -> Bool {
+  every at, culprit in culprits {
+    if culprit.name == apprentice.name {
+      culprit.has_fled != room.players.has(apprentice.name)
+        and every earlier in 0..at { culprits[earlier].name != apprentice.name }
+    }
+  }
 }
 
 spec fn describes(culprit: Culprit, thief: Worker, line: [Slot], room: Room) -> Bool {
