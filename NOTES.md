@@ -41,7 +41,10 @@ None.
   A wrong letter that it pushes out of the thief's own line counts as a spare.
 - A victim hears of a pinch at once, but isn't told the thief's name until the cast.
 - The blame for a slot stays with whoever took its right letter, until it's put right. A gap that
-  nobody caused is the owner's fault. A thief who has left the room is marked "since fled".
+  nobody caused is the owner's fault. A thief who has left the room is marked "since fled", and a
+  person who returns is a newcomer.
+- Pip is the same Pip at every visit. A panel names him once, and as fled only if he's out at the cast.
+  If he's in, it counts as 1 blamed. His score starts again when he returns.
 - A line with gaps can be cast, but an empty one can't. Casts are a second apart, in the order pulled.
 - A player who leaves with the lever down casts nothing. The lines behind move up, so one may be cast
   sooner than was announced, but never in under six seconds.

@@ -131,6 +131,7 @@ Blame:
 - A cast blames each thief for just the missing letters that are marked with their name, and the owner
   for the rest. Each letter is counted once.
 - A newcomer isn't taken for a thief who had their name. That thief is recorded as having fled.
+- A cast names Pip once at most, however often he has come and gone, and as having fled just if he's out.
 
 The cloth:
 - A pull puts a line at the back of the queue to be cast. It keeps its place until it's cast or

@@ -6,6 +6,9 @@ import ./room { Move, Room }
 
 pub const name = "Pip"
 
+// He's the same Pip at every visit. People's badges begin at 1.
+pub const badge = 0
+
 // About a minute and a half. Without naps he'd fill the cloth while a player was away at lunch.
 const turns_before_nap = 22
 

@@ -12,7 +12,7 @@ pub fn letters_of(text: Str) -> List<Letter> { text.bytes.filter_map(byte => Let
 
 pub fn spaced(letters: [Letter]) -> Text { letters.map(letter => "{Char(letter)}").join(" ") }
 
-// A name can be used again once its owner has left, but a badge can't.
+// Someone else can have a name once its owner has left, but nobody else can have their badge.
 pub data Worker { name: Text, badge: Int }
 
 // The place for one letter of a headline.

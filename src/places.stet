@@ -354,8 +354,8 @@ fn Room.leave_bench(edit self, name: Str) -> List<Event> {
 
 // The headline for someone who is about to take a stool, which may be the leaver's.
 fn Room.headline_for_stool(edit self, now: MonotonicTime, leaver: Str?) -> Text {
-  // The morning's first player gets their stool before even the apprentice has a badge.
-  if @badges_issued == 1 { return headlines.lead_story }
+  // The morning's first player gets their stool before the apprentice comes in.
+  if @badges_issued == 1 and not @has(apprentice.name) { return headlines.lead_story }
   @headline_for_player(now, in_place_of: leaver, spiked: none)
 }
 

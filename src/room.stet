@@ -125,6 +125,17 @@ pub type Room {
     }
   }
 
+  // The apprentice has only ever had one badge.
+  claim apprentice.badge <= @badges_issued
+  claim if @players.get(apprentice.name) is some(player) { player.badge == apprentice.badge }
+  claim every _, line in @brass.lines {
+    every slot in line {
+      if slot.thief is some(thief) and thief.name == apprentice.name {
+        thief.badge == apprentice.badge
+      }
+    }
+  }
+
   // Only a pinch, or a method that may make one, gets anyone blamed.
   claim every method except [pinch, carry_out, play, move_apprentice, run_apprentice, tick] {
     machine.adds_no_blame((old @brass).lines, @brass.lines)
@@ -336,8 +347,9 @@ fn Room.staff(edit self, now: MonotonicTime) -> List<Event> {
 fn Room.seat(edit self, name: Str, headline: Str, now: MonotonicTime) {
   require not @has(name) and (name == apprentice.name or @has_free_stool())
 
-  tally(edit @badges_issued)
-  @players[name] = Player { badge: @badges_issued, turn_began: now, last_played: now }
+  if name != apprentice.name { tally(edit @badges_issued) }
+  badge = if name == apprentice.name { apprentice.badge } else { @badges_issued }
+  @players[name] = Player { badge, turn_began: now, last_played: now }
   @brass.open_line(name, headline)
 }
 

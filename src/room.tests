@@ -972,3 +972,14 @@ test "the apprentice is blamed once for what he took on two visits, and has fled
   _ = room.stand("Bob", now + 6s)
   expect room.players["Pip"].blamed == 0
 }
+
+test "the morning's first player isn't handed the lead story each time that they sit" {
+  var room = room_of(["Ann"]), dealt = Set<Text>()
+  for _ in 0..10 {
+    _ = room.stand("Ann", Clock.monotonic())
+    _ = room.sit("Ann", Clock.monotonic())
+    dealt.add(room.headline("Ann"))
+  }
+
+  expect dealt.size > 1
+}
