@@ -1106,3 +1106,42 @@ test "a warning runs on when a caster swaps places with the only one waiting" wi
     expect is_told_at(heard, "ann", warning, [125])
   })
 }
+
+// This player spikes until they've set a line that's short of just the B.
+fn set_all_but_b(name: Str) {
+  while not send(name, "spike\nset\n").contains("The machine is out of B. ") {}
+}
+
+const b_is_back = "Your B is back in the machine. Type: set\n"
+
+test "a spike of an empty line brings nobody's letter back" with scenarios {
+  with_server(() => {
+    _ = send("ann", "ann\nset\n")
+    _ = join("bob")
+    set_all_but_b("bob")
+    for is_first in [true, false, false] {
+      _ = send("ann", "spike\n")
+      heard = receive("bob")
+      expect heard.starts_with("Ann spikes ")
+      expect heard.cut('\n').1 == if is_first { b_is_back } else { "" }
+    }
+  })
+}
+
+test "a player hears once that their letter is back, when two lines go back together"
+    with scenarios {
+  with_server(() => {
+    for name in ["ann", "bob", "cy"] { _ = join(name) }
+    for name in ["ann", "bob"] { _ = send(name, "set\n") }
+    set_all_but_b("cy")
+
+    // Ann and Bob make their last moves at the same moment.
+    for name in ["ann", "bob"] { _ = write_bytes(name, "set\n", 0s) }
+    for name in ["di", "ed"] { _ = join(name) }
+    heard = keep_playing(["cy"], 59s)
+    wait(2s)
+    news = receive("cy")
+    expect not heard.contains("is back") and news.count("leaves a stool for the gallery") == 2
+    expect news.count("is back") == 1 and news.contains(b_is_back)
+  })
+}
