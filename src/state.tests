@@ -1,3 +1,6 @@
+import random
+import ./machine { Letter }
+
 test "an outbox that nobody empties stops growing, and the others carry on" {
   var state = State { room: Frozen.of(Room(1)) }, tx = Tx.for_test()
   expect state.join(edit tx, "Ann", Clock.monotonic())
@@ -10,4 +13,72 @@ test "an outbox that nobody empties stops growing, and the others carry on" {
 
   outbox = state.take_outbox("Ann")
   expect outbox.has_overflowed and outbox.messages.size == max_outbox_size
+}
+
+type Deed = comes_or_goes | sits | stands | sets | pinches | pulls | spikes | waits
+
+fn State.act(edit self, name: Str, deed: Deed, now: MonotonicTime) {
+  var tx = Tx.for_test()
+  match deed {
+    _ if not @room.has(name) => _ = @join(edit tx, name, now)
+    :comes_or_goes => @leave(edit tx, name, now)
+    :sits => @sit(edit tx, name, now)
+    :stands => @stand(edit tx, name, now)
+    :sets => @play(edit tx, name, :set, now)
+    :pinches => @play(edit tx, name, :pinch('B', none), now)
+    :pulls => @play(edit tx, name, :pull, now)
+    :spikes => @play(edit tx, name, :spike, now)
+    :waits => @tick(edit tx, now)
+  }
+}
+
+fn State.take_news(edit self, name: Str) -> Text {
+  @take_outbox(name).messages
+    .map(message => match message {
+      :text(text) => text
+      :panel(number) => "Panel {number}\n"
+    })
+    .join("")
+}
+
+fn gains(before: [Letter], after: [Letter]) -> List<Letter> {
+  after.filter(letter => after.count(it => it == letter) > before.count(it => it == letter))
+}
+
+// The first of these letters that a player is short of, if they're partway through a line.
+fn first_needed(room: Room, name: Str, letters: [Letter]) -> Letter? {
+  line = try room.brass.lines.get(name)
+  if room.is_at_lever(name) or line.all(slot => slot.held is none) { return none }
+  line.first_where(slot => slot.held != slot.wanted and letters.has(slot.wanted))?.wanted
+}
+
+test "when lines go back, a player hears once of the first letter that the machine has gained for them" {
+  (seed, people, pace) = (each(0..3), each(2, 3, 6), each(2s, 9s))
+  var state = State { room: Frozen.of(Room(seed)) }, rng = random.stream(seed, 1)
+  var now = Clock.monotonic(), hints = 0
+  deeds = Deed.all.map(deed => deed) + [Deed.sits, :sets, :sets, :sets, :waits, :waits]
+  for _ in 0..1000 {
+    now += pace
+    (actor, deed) = ("P{rng.below(people)}", deeds[rng.below(deeds.size)])
+    var brass = copy state.room.brass
+    state.act(actor, deed, now)
+    var gained = gains(brass.spares, state.room.brass.spares)
+
+    // A `set` may take a letter just before the apprentice gives back another like it.
+    if deed is :sets and brass.lines.has(actor) {
+      brass.set(actor)
+      gained += gains(brass.spares, state.room.brass.spares)
+    }
+
+    for name in state.outboxes.keys() {
+      news = state.take_news(name)
+      is_occasion = ["Panel ", "tips a line back", "empty his pockets"].any(it => news.contains(it))
+      letter = if is_occasion { first_needed(state.room.value, name, gained) } else { none }
+      expect news.count(" is back in the machine.") == Int(letter is not none)
+      if letter is some(it) { expect news.contains("Your {Char(it)} is back") }
+      hints += Int(letter is not none)
+    }
+  }
+
+  expect hints >= 10
 }
