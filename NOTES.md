@@ -31,6 +31,9 @@ None.
   last 20 cast, as long as any others are left, and that comes before a clash.
 - A spiked headline is kept from its owner for just that one deal, so a second spike may bring it back.
 - A spike is heard by the whole room, on a stool or off, and in the same words even if the line was empty.
+- When lines go back in the machine, someone who is partway through a line and not at the lever is told
+  of the first letter that they're short of and that it has just gained, if any. That's said once, after
+  the last of those lines.
 - A name is a letter and then letters or digits, 12 at most, in any case. Pip's name is reserved.
   At the name prompt, `help` and `quit` work as they do in the room, which hears of neither. Any
   other command's word, such as `look`, is a name.

@@ -196,6 +196,7 @@ The room:
   pulls, that no more go than are needed, and that nobody keeps a stool for over 100 seconds while
   others wait. A plain model of the places checks these.
 - That a warning is given just once in a wait, and runs on while the bench changes hands.
+- That a player hears that a letter is back just when the machine has gained it, and only once.
 - That people are told their numbers and why they were moved, and get no hints off a stool.
 - That the clock ticks on time, the wait that's announced at a pull, and the scores.
 - How Pip plays and naps, that his coming and going are announced, and where `look` shows people, and who as

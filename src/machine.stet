@@ -255,6 +255,14 @@ pub fn Machine.is_to_hand(self, owner: Str, letter: Letter) -> Bool {
   @spares.has(letter) or misplaced(@line(owner), letter) is not none
 }
 
+// Whether a line has given up the letter, and the machine now has it.
+pub fn Machine.has_regained(self, letter: Letter, since: Machine) -> Bool {
+  @spares.has(letter) and since.lines.any((owner, was) => {
+    left = @lines.get(owner)?.count(slot => slot.held == letter) else 0
+    left < was.count(slot => slot.held == letter)
+  })
+}
+
 fn misplaced(line: [Slot], letter: Letter) -> Int? {
   line.find_where(slot => slot.held == letter and not slot.is_right())
 }

@@ -73,13 +73,16 @@ fn State.tell(edit self, edit tx: Tx, name: Str, take message: Message) {
   tx.wake_all(output_for(name))
 }
 
-fn State.announce(edit self, edit tx: Tx, events: [Event]) {
+// Tells everyone of one change. `before` is the room as that found it.
+fn State.announce(edit self, edit tx: Tx, before: Room, events: [Event]) {
   proved require every event in events { room.names_only_players(event, @room.value) }
 
   claim identical(@room, old @room)
   claim @cloth.length == (old @cloth).length + room.stamps_in(events).size
   claim if room.stamps_in(events).last() is some(stamp) { @cloth.latest() == stamp }
 
+  // However many lines went back, a player hears of a windfall once, after the last.
+  last_return = events.find_last_where(event => wording.returns_a_line(event))
   for at, event in events {
     invariant @cloth.length == (old @cloth).length + room.stamps_in(events[..at]).size
     invariant if room.stamps_in(events[..at]).last() is some(stamp) { @cloth.latest() == stamp }
@@ -93,7 +96,13 @@ fn State.announce(edit self, edit tx: Tx, events: [Event]) {
 
       if event is :cast(_) { @tell(edit tx, name, :panel(@cloth.length)) }
       if wording.report(@room.value, event, name) is some(text) {
-        @tell(edit tx, name, :text(text))
+        hint: Text = if at == last_return {
+          wording.windfall(before.brass, @room.value, name)
+        } else {
+          ""
+        }
+
+        @tell(edit tx, name, :text(text + hint))
       }
     }
   }
@@ -116,12 +125,13 @@ pub fn State.join(edit self, edit tx: Tx, name: Str, now: MonotonicTime) -> Bool
 
   if @outboxes.has(name) or name == apprentice.name { return false }
   @outboxes.put(name, Outbox {})
+  before = @room
   events = @room.edit_value(room => room.join(name, now))
   if @cloth.length > 0 {
     @tell(edit tx, name, :text(wording.cloth_so_far(@cloth.length)))
   }
 
-  @announce(edit tx, events)
+  @announce(edit tx, before.value, events)
   true
 }
 
@@ -141,8 +151,9 @@ pub fn State.leave(edit self, edit tx: Tx, name: Str, now: MonotonicTime) {
 
   if not @outboxes.has(name) { return }
   @outboxes.remove(name)
+  before = @room
   events = @room.edit_value(room => room.leave(name, now))
-  @announce(edit tx, events)
+  @announce(edit tx, before.value, events)
 }
 
 pub fn State.play(edit self, edit tx: Tx, name: Str, move: Move, now: MonotonicTime) {
@@ -157,33 +168,36 @@ pub fn State.play(edit self, edit tx: Tx, name: Str, move: Move, now: MonotonicT
     room.has_started_afresh((old @room).value, @room.value, name)
   }
 
+  before = @room
   events = @room.edit_value(room => room.play(name, move, now)) catch reason {
     return @tell(edit tx, name, :text(wording.refusal(reason)))
   }
 
-  @announce(edit tx, events)
+  @announce(edit tx, before.value, events)
 }
 
 pub fn State.sit(edit self, edit tx: Tx, name: Str, now: MonotonicTime) {
   require @outboxes.has(name)
   claim room.has_company(@room.players, now) or identical(@room.players, (old @room).players)
 
+  before = @room
   events = @room.edit_value(room => room.sit(name, now)) catch reason {
     return @tell(edit tx, name, :text(wording.refusal(reason)))
   }
 
-  @announce(edit tx, events)
+  @announce(edit tx, before.value, events)
 }
 
 pub fn State.stand(edit self, edit tx: Tx, name: Str, now: MonotonicTime) {
   require @outboxes.has(name)
   claim room.has_company(@room.players, now) or identical(@room.players, (old @room).players)
 
+  before = @room
   events = @room.edit_value(room => room.stand(name, now)) catch reason {
     return @tell(edit tx, name, :text(wording.refusal(reason)))
   }
 
-  @announce(edit tx, events)
+  @announce(edit tx, before.value, events)
 }
 
 fn State.tick(edit self, edit tx: Tx, now: MonotonicTime) {
@@ -203,8 +217,9 @@ fn State.tick(edit self, edit tx: Tx, now: MonotonicTime) {
     prelude.Slice.sum,
   ]
 
+  before = @room
   events = @room.edit_value(room => room.tick(now))
-  @announce(edit tx, events)
+  @announce(edit tx, before.value, events)
 }
 
 // Moves the room along for as long as the server runs.

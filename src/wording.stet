@@ -2,7 +2,7 @@
 import ./apprentice
 import ./batik { Palette }
 import ./cloth { Stamp, Stretch }
-import ./machine { Letter, headline, missing, reading, spaced }
+import ./machine { Letter, Machine, headline, missing, reading, spaced }
 import ./room { Event, Place, Reason, Refusal, Room, names_only_players }
 
 pub const help = """
@@ -33,9 +33,8 @@ pub fn report(room: Room, event: Event, reader: Str) -> Text? {
       "{name} the apprentice sidles in to keep you company. Count your letters.\n"
     :arrived(name) => "{name} clocks in.\n"
     :left(name) if name == apprentice.name =>
-      "{name} is sent out for buns, and made to empty his pockets first.\n{windfall(room, reader)}"
-    :left(name) =>
-      "{name} clocks out, and tips a line back into the machine.\n{windfall(room, reader)}"
+      "{name} is sent out for buns, and made to empty his pockets first.\n"
+    :left(name) => "{name} clocks out, and tips a line back into the machine.\n"
     :left_without_line(name) => "{name} clocks out.\n"
     :went_to(name, place) if name == reader => where_you_are(place)
     :moved_up(names, first_number) =>
@@ -47,7 +46,6 @@ pub fn report(room: Room, event: Event, reader: Str) -> Text? {
     :left_stool(name, :cast_while_watching) => "{name} leaves a stool for the gallery.\n"
     :left_stool(name, :stood | :watching | :nothing_to_cast) =>
       "{name} leaves a stool for the gallery, and tips a line back into the machine.\n"
-        + windfall(room, reader)
     :dealt(name) if name == reader =>
       "The editor hands you a headline: {headline(room.brass.line(name))}\nType: set\n"
     :was_set(name) if name == reader => "Clatter, clatter.\n{progress(room, name)}"
@@ -68,9 +66,8 @@ pub fn report(room: Room, event: Event, reader: Str) -> Text? {
         + temptation(room, name, reader)
     :spiked(name, story) if name == reader =>
       "You spike {story}, and tip your line back into the machine.\n"
-    :spiked(name, story) =>
-      "{name} spikes {story}, and tips a line back into the machine.\n{windfall(room, reader)}"
-    :cast(_) => windfall(room, reader)  // This follows the panel.
+    :spiked(name, story) => "{name} spikes {story}, and tips a line back into the machine.\n"
+    :cast(_) => ""  // The panel tells it, and only a windfall may follow.
     :dozed_off => "{apprentice.name} dozes off against the warm side of the pot.\n"
     :went_to(_, _) | :dealt(_) | :was_set(_) | :pinched(_, _, _, _) | :warned(_) => none
   }
@@ -121,11 +118,20 @@ fn temptation(room: Room, owner: Str, reader: Str) -> Text {
   "That {Char(letter)} would suit you. Type: pinch {Char(letter)}\n"
 }
 
-// Tells a player who is partway through a line that the machine has something for it.
-fn windfall(room: Room, reader: Str) -> Text {
+// Whether the news of an event is that a line has gone back in the machine.
+pub fn returns_a_line(event: Event) -> Bool {
+  event is :left(_)
+    | :left_stool(_, :stood | :watching | :nothing_to_cast)
+    | :spiked(_, _)
+    | :cast(_)
+}
+
+// Tells a player who is partway through a line that a change has brought back something for it.
+pub fn windfall(before: Machine, room: Room, reader: Str) -> Text {
   line = room.brass.lines.get(reader) else return ""
   if room.is_at_lever(reader) or line.all(slot => slot.held is none) { return "" }
-  letter = missing(line).first_where(letter => room.brass.spares.has(letter)) else return ""
+  letter = missing(line).first_where(letter => room.brass.has_regained(letter, since: before))
+    else return ""
   "Your {Char(letter)} is back in the machine. Type: set\n"
 }
 

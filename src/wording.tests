@@ -44,11 +44,11 @@ test "a pull tempts a colleague who could pinch, but not one whose hands are ful
 
 test "a player is told when the letter that they need comes back" {
   var room = bridge_and_baker()
-  expect report(room, :left("Cy"), "Bob")
-    == "Cy clocks out, and tips a line back into the machine.\n"
+  before = copy room.brass
+  expect windfall(before, room, "Bob") == ""
   _ = room.leave("Ann", Clock.monotonic())
-  expect report(room, :left("Ann"), "Bob")?.ends_with("Your B is back in the machine. Type: set\n")
-    == true
+  expect windfall(before, room, "Bob") == "Your B is back in the machine. Type: set\n"
+  expect windfall(room.brass, room, "Bob") == ""
 }
 
 test "look shows each line as it stands, and a score lasts as long as its player" {
@@ -131,6 +131,9 @@ test "someone off a stool hears the news without its hints" {
     == "Ann hauls on the lever! In 6 seconds: MAYOR OPENS BRIDGE\n"
   expect report(room, :left("Cy"), "Bob")
     == "Cy clocks out, and tips a line back into the machine.\n"
+  before = copy room.brass
+  _ = room.leave("Ann", Clock.monotonic())
+  expect windfall(before, room, "Bob") == ""
 }
 
 test "the editor's pull tempts a colleague as any other does, and an empty line is told why it goes" {
