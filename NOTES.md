@@ -20,7 +20,7 @@ None.
     whatever the others do.
 12. However people change places, a line that I've pulled is cast unless I leave the room.
 13. When I spike, all my letters go back in the machine, and no other person's line changes.
-14. A spike never changes the cloth or anyone's score.
+14. A spike never changes the cloth or any person's score.
 15. No word of any line, in the room or on the cloth, is ever a barred word. So a spare never drops in
     if it makes one, or would once any of that word's other slots were put right.
 16. The editor never calls time on me without 15 seconds' warning.
