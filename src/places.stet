@@ -527,6 +527,7 @@ proof fn is_fair_twice(
 ) {
   require keeps_fair_stools(before, between, caster, now)
   require keeps_fair_stools(between, after, none, now)
+  require adds_no_warning(before, between)
   require between.bench.is_empty() or not before.bench.is_empty()
   require every pull in before.mold.queue {
     caster == pull.owner or is_waiting(between.mold, pull.owner)
@@ -543,7 +544,7 @@ proof fn is_fair_twice(
 // A round of taking turns makes nobody overdue.
 proof fn overdue_before(before: Room, after: Room, name: Text, now: MonotonicTime) {
   require serves_in_order(before.bench, before, after, now)
-  require keeps_fair_stools(before, after, none, now)
+  require keeps_fair_stools(before, after, none, now) and adds_no_warning(before, after)
   claim not is_overdue(after, name, now) or name == apprentice.name or is_overdue(before, name, now)
 
   prove after.brass.lines.has(name) == (after.players.get(name)?.turn_began is not none)

@@ -1043,6 +1043,7 @@ pub spec fn is_true_to(stamp: Stamp, room: Room) -> Bool {
 
 // The apprentice is named once at most, and as having fled just if he's out of the room.
 spec fn has_one_apprentice(culprits: [Culprit], room: Room) -> Bool {
+  opaque
   every at, culprit in culprits {
     if culprit.name == apprentice.name {
       culprit.has_fled != room.players.has(apprentice.name)
@@ -1091,6 +1092,23 @@ fn Room.impression(self, owner: Str, seed: u32) -> Stamp {
     letters,
     has_fled: @players.get(thief.name)?.badge != thief.badge,
   })
+
+  spec thieves = taken.keys()
+  prove culprits.size == thieves.size
+  prove every at, culprit in culprits { describes(culprit, thieves[at], line, self) }
+  prove every thief in thieves {
+    thief.name != apprentice.name or thief.badge == apprentice.badge
+  }
+
+  prove has_one_apprentice(culprits, self)
+  prove every culprit in culprits {
+    any thief: Worker { describes(culprit, thief, line, self) }
+  }
+
+  prove every thief: Worker {
+    lost_to(line, thief).is_empty()
+      or any culprit in culprits { describes(culprit, thief, line, self) }
+  }
 
   Stamp {
     owner,
