@@ -123,7 +123,9 @@ fn Room.take_turns(edit self, now: MonotonicTime) -> List<Event> {
   claim nobody_dawdles(self, now) and has_company(@players, now)
   claim @mold.last_cast == (old @mold).last_cast
   claim any added: List<Pull> { has_queue((old @mold).queue, added, old self, self, now) }
-  claim every event in result { names_only_players(event, self) and event is not :cast(_) }
+  claim every event in result {
+    names_only_players(event, self) and event is not :cast(_) | :warned(_)
+  }
 
   cleared = @clear_watchers(now)
   spec first = self
@@ -428,12 +430,14 @@ spec fn is_near_deadline(room: Room, name: Str, now: MonotonicTime) -> Bool {
     and now - at >= 75s
 }
 
-// Any new warning is among the events, and is for someone who is near their deadline.
+// Any new warning is among the events, and any among them is for someone near their deadline.
 pub spec fn warns_fairly(before: Room, after: Room, events: [Event], now: MonotonicTime) -> Bool {
-  every name, at in after.warnings {
-    before.warnings.get(name) == at
-      or (at == now and events.has(:warned(name)) and is_near_deadline(after, name, now))
-  }
+  (every name, at in after.warnings {
+    before.warnings.get(name) == at or (at == now and events.has(:warned(name)))
+  })
+    and every event in events {
+      if event is :warned(name) { is_near_deadline(after, name, now) }
+    }
 }
 
 spec fn adds_no_warning(before: Room, after: Room) -> Bool {

@@ -434,7 +434,7 @@ fn Room.carry_out(edit self, name: Str, move: Move, now: MonotonicTime) -> List<
   require @has_line(name)
   claim never panics except [prelude.Slice.sum]
   claim if succeeds {
-    every event in result { names_only_players(event, self) }
+    every event in result { names_only_players(event, self) and event is not :warned(_) }
   }
 
   claim if succeeds { stamps_in(result).is_empty() }
@@ -908,7 +908,7 @@ spec fn queue_after_cast(room: Room, owner: Text, now: MonotonicTime) -> [Text] 
 }
 
 fn Room.run_apprentice(edit self, now: MonotonicTime) -> List<Event> {
-  claim every event in result { names_only_players(event, self) }
+  claim every event in result { names_only_players(event, self) and event is not :warned(_) }
   claim stamps_in(result).is_empty()
   claim has_company(@players, now) == has_company(old @players, now)
   claim blames_only(apprentice.name, old self, self)
