@@ -135,10 +135,10 @@ fn Room.take_turns(edit self, now: MonotonicTime) -> List<Event> {
   prove @mold.queue == (old @mold).queue + added
   proof serves_twice(old @bench, old self, first, self, now)
   proof is_fair_twice(old self, first, self, none, now)
+
+  // Clearing the watchers makes nobody overdue.
   prove every name: Text {
     not is_overdue(first, name, now) or name == apprentice.name or is_overdue(old self, name, now)
-  } by {
-    overdue_before(old self, first, name, now)
   }
 
   prove nobody_dawdles(self, now)
@@ -543,13 +543,4 @@ proof fn is_fair_twice(
 
   require every name in between.bench { caster == name or before.bench.has(name) }
   claim keeps_fair_stools(before, after, caster, now)
-}
-
-// A round of taking turns makes nobody overdue.
-proof fn overdue_before(before: Room, after: Room, name: Text, now: MonotonicTime) {
-  require serves_in_order(before.bench, before, after, now)
-  require keeps_fair_stools(before, after, none, now) and adds_no_warning(before, after)
-  claim not is_overdue(after, name, now) or name == apprentice.name or is_overdue(before, name, now)
-
-  prove after.brass.lines.has(name) == (after.players.get(name)?.turn_began is not none)
 }

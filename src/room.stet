@@ -245,7 +245,6 @@ pub fn Room.leave(edit self, name: Str, now: MonotonicTime) -> List<Event> {
   spec between = self
   prove every pull in (old @mold).queue { (pull.owner != name) == between.players.has(pull.owner) }
   staffing = @staff(now)
-  prove not @players.has(name)
   proof queue_is_kept_twice((old @mold).queue, between.players, @players)
   events + staffing
 }
@@ -832,8 +831,6 @@ fn Room.advance(edit self, now: MonotonicTime) -> List<Event> {
 
   cast = @cast_if_due(now)
   spec between = self
-  prove between.bench.is_empty() or not (old @bench).is_empty()
-
   prove every name: Text {
     not is_overdue(between, name, now) or is_overdue(old self, name, now) or name == apprentice.name
   }
