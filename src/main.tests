@@ -1145,3 +1145,85 @@ test "a player hears once that their letter is back, when two lines go back toge
     expect news.count("is back") == 1 and news.contains(b_is_back)
   })
 }
+
+// Ann has set MAYOR OPENS BRIDGE, and Bob all of BAKER WINS GOLD CUP but its B. Neither has any
+// news left to read.
+fn bridge_and_baker() {
+  _ = send("ann", "ann\nset\n")
+  _ = join("bob")
+  while not send("bob", "spike\nset\n").contains("Reads:   _AKER WINS GOLD CUP") {
+    _ = send("ann", "set\n")  // She keeps playing, however long he takes.
+  }
+
+  _ = receive("ann")
+}
+
+test "cast and pull lever are other ways to say pull" with scenarios {
+  with_server(() => {
+    bridge_and_baker()
+    expect send("ann", each("cast\n", "pull lever\n"))
+      == "You haul on the lever. The lead is ready in 6 seconds. Hold on to your letters.\n"
+  })
+}
+
+test "someone who is robbed at the lever gets no hint to type anything" with scenarios {
+  with_server(() => {
+    bridge_and_baker()
+    _ = send("ann", "pull\n")
+    _ = receive("bob")
+    expect send("bob", "pinch b ann\n")
+      .starts_with("You palm Ann's B. That leaves: MAYOR OPENS FRIDGE\n")
+    expect receive("ann").lines() == [
+      "Clink. Who took your B?",
+      "  Wanted:  MAYOR OPENS BRIDGE",
+      "  Reads:   MAYOR OPENS FRIDGE",
+      "And the lever is already down.",
+    ]
+  })
+}
+
+test "an empty line is a look, and a choice of plain or color is confirmed" with scenarios {
+  with_server(() => {
+    bridge_and_baker()
+    seen = send("ann", "look\n")
+    expect line_in(seen, "Bob") == "_AKER WINS GOLD CUP" and send("ann", "\n") == seen
+    expect send("ann", "plain\n") == "You'll see the cloth in plain text.\n"
+    expect send("ann", "colour\n") == "You'll see the cloth in color text.\n"
+  })
+}
+
+test "who counts a letter in each line, and in the machine" with scenarios {
+  with_server(() => {
+    bridge_and_baker()
+    expect send("ann", "who E\n")
+      == "E? You have 2 in MAYOR OPENS BRIDGE. Bob has 1 in _AKER WINS GOLD CUP. The machine has 4.\n"
+  })
+}
+
+test "a pinch from someone who is out or on the bench is refused, and warms no fingers"
+    with scenarios {
+  with_server(() => {
+    bridge_and_baker()
+    first_refused_at = checkpoint().at
+    expect send("bob", "pinch B from Pip\n") == "You have no colleague called Pip.\n"
+    _ = join("cy")
+    expect join("di").ends_with(on_bench(1))
+    _ = receive("bob")
+    expect send("bob", "pinch B from Di\n") == "Di has no B. Type: who B\n"
+    expect send("bob", "pinch B\n").starts_with("You palm Ann's B.")
+    expect checkpoint().at - first_refused_at < 2000  // So they've had no time to cool.
+  })
+}
+
+test "bytes that aren't text are neither a name nor a command, and look is a name" with scenarios {
+  with_server(() => {
+    _ = receive("caller")
+    expect write_bytes("caller", [0xFF, 0xFE, '\n'], 200ms).bytes().utf8_lossy()
+      == "A name is a letter, then letters or digits, 12 at most.\n"
+    expect send("caller", "look\n").starts_with("Morning, Look.")
+    reply = write_bytes("caller", concat(["set", [0xFF, '\n']]), 200ms)
+    expect reply.bytes().utf8_lossy() == "Can't hear you over the machine. Type: help\n"
+    expect not reply.is_closed()
+    expect line_in(send("caller", "look\n"), "Look") == "_____ _____ ______"
+  })
+}

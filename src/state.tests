@@ -82,3 +82,24 @@ test "when lines go back, a player hears once of the first letter that the machi
 
   expect hints >= 10
 }
+
+test "in an outbox a cast counts as two messages, and the hint that follows it as none" {
+  var state = State { room: Frozen.of(Room(1)) }, tx = Tx.for_test()
+  now = Clock.monotonic()
+  for name in ["Ann", "Bob"] { state.act(name, :comes_or_goes, now) }
+  while not machine.headline(state.room.brass.line("Bob")).has('B') {
+    state.act("Bob", :spikes, now)
+  }
+
+  for name in ["Ann", "Bob"] { state.act(name, :sets, now) }
+  state.act("Ann", :pulls, now)
+  _ = state.take_outbox("Bob")
+
+  backlog = each(998, 999, 1000)
+  for _ in 0..backlog { state.tell(edit tx, "Bob", :text("")) }
+  state.act("Ann", :waits, now + 6s)
+  expect state.outboxes.at("Bob").has_overflowed == (backlog > 998)
+  news = state.take_news("Bob")
+  expect news.starts_with("Panel 1\n") == (backlog < 1000)
+  expect news.contains(" is back in the machine.") == (backlog == 998)
+}
