@@ -1,0 +1,49 @@
+// People clocking in and out.
+part of room
+
+pub fn Room.join(edit self, name: Str, now: MonotonicTime) -> List<Event> {
+  require not @has(name) and name != apprentice.name
+  claim @has(name) and serves_in_order(old @bench + [name], old self, self, now)
+  claim has_company(@players, now)
+  claim keeps_the_others(old @players, @players, name)
+  claim keeps_other_lines(old @brass, @brass, name)
+  claim keeps_the_queue(old self, self)
+  claim every event in result { names_only_players(event, self) }
+  claim stamps_in(result).is_empty()
+
+  // A newcomer isn't taken for a thief who had their name.
+  claim every _, line in @brass.lines {
+    every slot in line { slot.thief?.badge != @players[name].badge }
+  }
+
+  tally(edit @badges_issued)
+  @players[name] = Player { badge: @badges_issued }
+  placed = @find_place(name, now)
+  [Event.arrived(name)] + @staff(now) + placed
+}
+
+pub fn Room.leave(edit self, name: Str, now: MonotonicTime) -> List<Event> {
+  require @has(name) and name != apprentice.name
+  claim not @has(name) and not @brass.lines.has(name)
+  claim if (old @brass).lines.has(name) { has_taken_back(old @brass, @brass, name) }
+  claim has_company(@players, now)
+  claim serves_in_order(without(old @bench, name), old self, self, now)
+  claim disturbs_nobody(old self, self, name)
+  claim keeps_the_queue(old self, self)
+  claim every event in result { names_only_players(event, self) }
+  claim stamps_in(result).is_empty()
+
+  @mold.withdraw(name)
+  events = if @has_line(name) {
+    [Event.left(name)] + @vacate_stool(name, now)
+  } else {
+    [Event.left_without_line(name)] + @leave_bench(name)
+  }
+
+  @players.swap_remove(name)
+  spec between = self
+  prove every pull in (old @mold).queue { (pull.owner != name) == between.players.has(pull.owner) }
+  staffing = @staff(now)
+  proof queue_is_kept_twice((old @mold).queue, between.players, @players)
+  events + staffing
+}

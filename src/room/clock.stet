@@ -1,0 +1,119 @@
+// What happens at each tick of the clock, and in what order.
+part of room
+
+// Moves the room along. The apprentice has his turn only at a tick when nothing else happens.
+pub fn Room.tick(edit self, now: MonotonicTime) -> List<Event> {
+  claim every event in result { names_only_players(event, self) }
+  claim if is_cast_due(old self, now) {
+    stamps_in(result) is [stamp] and was_cast(stamp, old self, self)
+  } else {
+    stamps_in(result).is_empty()
+  }
+
+  claim moves_the_queue(old self, self, now)
+  claim has_company(@players, now)
+  claim serves_in_order(queue_for_stools(old self, now), old self, self, now)
+  claim passes_the_stool(old self, self, now)
+  claim nobody_dawdles(self, now)
+  claim warns_fairly(old self, self, result, now) and nobody_is_unwarned(self, now)
+
+  // No person's line changes but by the rules of taking turns, or by a move of the apprentice's.
+  claim if not (old self).has(apprentice.name) or is_cast_due(old self, now) {
+    keeps_fair_stools(old self, self, caster(old self, now), now)
+  }
+
+  // Nobody who is at the lever or in good time loses their stool, except by their own cast.
+  claim every name, _ in (old @brass).lines {
+    name == apprentice.name
+      or name == caster(old self, now)
+      or may_be_moved(old self, name, now)
+      or @players.get(name)?.turn_began == (old @players).get(name)?.turn_began
+  }
+
+  claim blames_only(apprentice.name, old self, self)
+
+  // A cast that panicked would be tried again at every tick, and jam the mold for everyone.
+  claim never panics except [Room.move_apprentice, tally, prelude.Slice.sum]
+
+  events = @advance(now)
+  if not events.is_empty() { return events }
+  moves = @run_apprentice(now)
+  spec added = @mold.queue[(old @mold).queue.size..]
+  prove @mold.queue == (old @mold).queue + added
+  proof filter_all((old @mold).queue + added, pull => @players.has(pull.owner))
+  moves
+}
+
+fn Room.advance(edit self, now: MonotonicTime) -> List<Event> {
+  claim every event in result { names_only_players(event, self) }
+  claim if is_cast_due(old self, now) {
+    stamps_in(result) is [stamp] and was_cast(stamp, old self, self)
+  } else {
+    stamps_in(result).is_empty()
+  }
+
+  claim moves_the_queue(old self, self, now)
+  claim has_company(@players, now) and nobody_dawdles(self, now)
+  claim warns_fairly(old self, self, result, now) and nobody_is_unwarned(self, now)
+  claim serves_in_order(queue_for_stools(old self, now), old self, self, now)
+  claim passes_the_stool(old self, self, now)
+  claim keeps_fair_stools(old self, self, caster(old self, now), now)
+  claim if result.is_empty() { identical(self, old self) }
+
+  cast = @cast_if_due(now)
+  spec between = self
+  prove every name: Text {
+    not is_overdue(between, name, now) or is_overdue(old self, name, now) or name == apprentice.name
+  }
+
+  turns = @take_turns(now)
+  proof serves_twice(queue_for_stools(old self, now), old self, between, self, now)
+  proof is_fair_twice(old self, between, self, caster(old self, now), now)
+
+  prove every event in cast { names_only_players(event, between) }
+  prove every event in cast { names_only_players(event, self) }
+  warned = @warn(now)
+  proof first_is_the_only_stamp(cast + turns + warned)
+  cast + turns + warned
+}
+
+// ---- The terms of the claims above ----
+
+spec fn caster(room: Room, now: MonotonicTime) -> Text? {
+  if is_cast_due(room, now) { room.mold.queue.first()?.owner } else { none }
+}
+
+// If a person's line is cast while anyone waits, the first on the bench gets a stool.
+spec fn passes_the_stool(before: Room, after: Room, now: MonotonicTime) -> Bool {
+  if caster(before, now) is some(name)
+      and name != apprentice.name
+      and before.bench.first() is some(next) {
+    is_just_seated(after, next, now)
+  }
+}
+
+spec fn queue_for_stools(room: Room, now: MonotonicTime) -> [Text] {
+  if caster(room, now) is some(name) { queue_after_cast(room, name, now) } else { room.bench }
+}
+
+// A line that's due has left the queue. The rest keep their order, unless the apprentice has gone,
+// and the only pulls behind them are his and the editor's.
+spec fn moves_the_queue(before: Room, after: Room, now: MonotonicTime) -> Bool {
+  is_due = is_cast_due(before, now)
+  rest = if is_due { before.mold.queue[1..] } else { before.mold.queue }
+  after.mold.last_cast == (if is_due { now } else { before.mold.last_cast })
+    and any added: List<Pull> { has_queue(rest, added, before, after, now) }
+}
+
+spec fn has_queue(
+  rest: [Pull],
+  added: [Pull],
+  before: Room,
+  after: Room,
+  now: MonotonicTime,
+) -> Bool {
+  after.mold.queue == (rest + added).filter(pull => after.players.has(pull.owner))
+    and every pull in added {
+      pull.at == now and (pull.owner == apprentice.name or is_overdue(before, pull.owner, now))
+    }
+}

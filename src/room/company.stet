@@ -1,0 +1,79 @@
+// The apprentice's comings, goings and moves. src/apprentice.stet chooses the moves.
+part of room
+
+// Calls the apprentice in or sends him away.
+fn Room.staff(edit self, now: MonotonicTime) -> List<Event> {
+  claim every event in result { event is :arrived(_) | :left(_) }
+  claim has_company(@players, now)
+
+  // His coming or going changes nobody else's line, or their order at the lever.
+  claim keeps_the_others(old @players, @players, apprentice.name)
+  claim keeps_other_lines(old @brass, @brass, apprentice.name)
+  claim keeps_the_queue(old self, self)
+
+  claim keeps_spares(old @brass, @brass)
+
+  // If he neither comes nor goes, nothing changes at all.
+  claim result.is_empty() == (@has(apprentice.name) == (old self).has(apprentice.name))
+  claim if @has(apprentice.name) == (old self).has(apprentice.name) { identical(self, old self) }
+
+  is_here = @has(apprentice.name)
+  is_wanted = @players.size > Int(is_here) and @people_playing(now) <= 1
+  if is_here == is_wanted { return [] }
+  if is_here {
+    @mold.withdraw(apprentice.name)
+    @players.swap_remove(apprentice.name)
+    @brass.close_line(apprentice.name)
+    return [:left(apprentice.name)]
+  }
+
+  @seat(apprentice.name, @next_headline(now, in_place_of: []), now)
+  @helper = Apprentice()
+  [:arrived(apprentice.name)]
+}
+
+// Brings someone into the room with a line.
+fn Room.seat(edit self, name: Str, headline: Str, now: MonotonicTime) {
+  require not @has(name) and (name == apprentice.name or @has_free_stool())
+
+  if name != apprentice.name { tally(edit @badges_issued) }
+  badge = if name == apprentice.name { apprentice.badge } else { @badges_issued }
+  @players[name] = Player { badge, turn_began: now, last_played: now }
+  @brass.open_line(name, headline)
+}
+
+fn Room.run_apprentice(edit self, now: MonotonicTime) -> List<Event> {
+  claim every event in result { names_only_players(event, self) and event is not :warned(_) }
+  claim stamps_in(result).is_empty()
+  claim has_company(@players, now) == has_company(old @players, now)
+  claim blames_only(apprentice.name, old self, self)
+  claim @mold == old @mold or mold.has_joined(old @mold, @mold, apprentice.name, now)
+  claim (old self).has(apprentice.name) or identical(self, old self)
+
+  if not @has(apprentice.name) { return [] }
+  match @helper.take_turn(now, edit @rng) {
+    :not_yet => []
+    :doze_off => [:dozed_off]
+    :act => @move_apprentice(now)
+  }
+}
+
+fn Room.move_apprentice(edit self, now: MonotonicTime) -> List<Event> {
+  roll = @rng.below(100)
+  move = apprentice.choose_move(self, roll) else return []
+  @carry_out(apprentice.name, move, now) catch _ {
+    panic("the apprentice only chooses legal moves")
+  }
+}
+
+// ---- The terms of the claims above ----
+
+// The apprentice is there when, and only when, some person is and at most one is playing.
+pub spec fn has_company(players: Map<Text, Player>, now: MonotonicTime) -> Bool {
+  playing = players.count((name, player) => {
+    name != apprentice.name and player.turn_began is not none and now - player.last_played < 60s
+  })
+
+  players.has(apprentice.name)
+    == (playing <= 1 and any name, _ in players { name != apprentice.name })
+}

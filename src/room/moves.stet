@@ -1,0 +1,168 @@
+// The four moves. A pinch has a part of its own.
+part of room
+
+pub type Move = set | pinch(letter: Letter, from: Text?) | pull | spike
+
+// A person's move. If it leaves two of them playing, the apprentice goes once it's been carried
+// out.
+pub fn Room.play(edit self, name: Str, move: Move, now: MonotonicTime) -> List<Event>
+    fails Refusal {
+  require @has(name) and name != apprentice.name
+  claim never panics except [tally, prelude.Slice.sum]
+  claim if succeeds {
+    every event in result { names_only_players(event, self) }
+  }
+
+  claim if succeeds { stamps_in(result).is_empty() }
+  claim blames_only(name, old self, self)
+  claim move is :pinch(_, _) or keeps_other_lines(old @brass, @brass, name)
+  claim keeps_the_queue(old self, self) or extends_the_queue(old self, self, name, now)
+
+  // Nobody can move without a stool, and no move changes a place or a warning.
+  claim if succeeds { (old @brass).lines.has(name) }
+  claim @bench == old @bench and identical(@warnings, old @warnings)
+
+  // No move puts off a deadline, except a spike while nobody is waiting.
+  claim @players[name].turn_began
+    == if succeeds and move is :spike and @bench.is_empty() {
+      now
+    } else {
+      (old @players)[name].turn_began
+    }
+
+  // A spike works just when a `set` would.
+  claim if move is :spike {
+    succeeds == ((old @brass).lines.has(name) and not is_waiting(old @mold, name))
+  }
+
+  claim if succeeds and move is :spike { has_started_afresh(old self, self, name) }
+  claim if move is :spike { is_harmless(old self, self, name) }
+
+  // A move counts as playing only if it's carried out, and only for the one who made it.
+  claim keeps_other_times(old @players, @players, name)
+  claim if succeeds {
+    @players[name].last_played == now and has_company(@players, now)
+  } else {
+    identical(@players, old @players)
+  }
+
+  @helper.wake()
+  if not @has_line(name) { fail Refusal.wrong_place(@place(name)) }
+  events = @carry_out(name, move, now)
+  @players[name].last_played = now
+  events + @staff(now)
+}
+
+// The apprentice's moves go through here too, so he plays by the same rules.
+fn Room.carry_out(edit self, name: Str, move: Move, now: MonotonicTime) -> List<Event>
+    fails Refusal {
+  require @has_line(name)
+  claim never panics except [prelude.Slice.sum]
+  claim if succeeds {
+    every event in result { names_only_players(event, self) and event is not :warned(_) }
+  }
+
+  claim if succeeds { stamps_in(result).is_empty() }
+  claim blames_only(name, old self, self)
+  claim move is :pinch(_, _) or keeps_other_lines(old @brass, @brass, name)
+  claim @mold == old @mold or mold.has_joined(old @mold, @mold, name, now)
+  claim keeps_other_times(old @players, @players, name)
+  claim if move is :spike {
+    succeeds == not is_waiting(old @mold, name) and is_harmless(old self, self, name)
+  }
+
+  claim if succeeds and move is :spike { has_started_afresh(old self, self, name) }
+  claim @players[name].turn_began
+    == if succeeds and move is :spike and @bench.is_empty() {
+      now
+    } else {
+      (old @players)[name].turn_began
+    }
+
+  match move {
+    :set => @set(name)
+    :pinch(letter, from) => @pinch(name, letter, from, now)
+    :pull => @pull(name, now)
+    :spike => @spike(name, now)
+  }
+}
+
+fn Room.set(edit self, name: Str) -> List<Event> fails Refusal {
+  require @has_line(name)
+  claim succeeds == not is_waiting(old @mold, name)
+  claim if fails { identical(self, old self) }
+
+  // Whatever the line is still short of can only be had by pinching.
+  claim if succeeds {
+    every slot in @brass.lines[name] {
+      slot.held == slot.wanted or @brass.is_out_of(name, slot.wanted)
+    }
+  }
+
+  if @is_at_lever(name) { fail Refusal.hands_on_lever }
+  @brass.set(name)
+  [:was_set(name)]
+}
+
+// From now until the cast, the owner can't touch the line, and everyone else can.
+fn Room.pull(edit self, name: Str, now: MonotonicTime) -> List<Event> fails Refusal {
+  require @has_line(name)
+  claim succeeds
+    == (not is_waiting(old @mold, name)
+      and any slot in (old @brass).lines[name] { slot.held is not none })
+  claim identical(@brass, old @brass)
+  claim if succeeds { mold.has_joined(old @mold, @mold, name, now) } else { @mold == old @mold }
+
+  if @is_at_lever(name) { fail Refusal.hands_on_lever }
+  if @brass.line(name).all(slot => slot.held is none) { fail Refusal.nothing_set }
+  [:pulled(name, @mold.pull(name, now))]
+}
+
+// Breaks up a line without casting it, and hands its owner another headline.
+fn Room.spike(edit self, name: Str, now: MonotonicTime) -> List<Event> fails Refusal {
+  require @has_line(name)
+  claim succeeds == not is_waiting(old @mold, name)
+  claim if succeeds { has_started_afresh(old self, self, name) } else { identical(self, old self) }
+
+  claim @players[name].turn_began
+    == if succeeds and @bench.is_empty() { now } else { (old @players)[name].turn_began }
+  claim is_harmless(old self, self, name)
+  claim keeps_the_others(old @players, @players, name)
+
+  if @is_at_lever(name) { fail Refusal.hands_on_lever }
+  spiked = machine.headline(@brass.line(name))
+  headline = @headline_for_player(now, in_place_of: name, spiked: spiked)
+  @replace_line(name, headline)
+  if @bench.is_empty() { @players[name].turn_began = now }
+  [:spiked(name, spiked), :dealt(name)]
+}
+
+// ---- The terms of the claims above ----
+
+// The same, once the owner's line has gone to the back of the queue.
+spec fn extends_the_queue(before: Room, after: Room, owner: Text, now: MonotonicTime) -> Bool {
+  queue = before.mold.queue + [Pull { owner, at: now }]
+  after.mold.queue == queue.filter(pull => after.players.has(pull.owner))
+    and after.mold.last_cast == before.mold.last_cast
+}
+
+// All the owner's letters are back in the machine, and they've just been handed an empty line, for
+// which nobody is to blame.
+pub spec fn has_started_afresh(before: Room, after: Room, owner: Str) -> Bool {
+  has_taken_back(before.brass, after.brass, owner)
+    and after.brass.lines.get(owner) is some(line)
+    and every slot in line { slot.held is none and slot.thief is none }
+}
+
+// No person's score has changed or fingers have cooled. Nor has any person's line but the spiker's,
+// or the blame that's marked on it.
+pub spec fn is_harmless(before: Room, after: Room, spiker: Str) -> Bool {
+  keeps_other_lines(before.brass, after.brass, spiker) and every name, was in before.players {
+    name == apprentice.name
+      or (after.players.get(name) is some(player)
+        and player.clean == was.clean
+        and player.spoiled == was.spoiled
+        and player.blamed == was.blamed
+        and player.next_pinch == was.next_pinch)
+  }
+}
