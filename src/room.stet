@@ -57,6 +57,7 @@ pub type Room {
   warnings: Map<Text, MonotonicTime> = Map(),  // who was warned in the latest wait, and when
   pub readonly mold: Mold = Mold(),
   helper: Apprentice = Apprentice(),
+  lead_story: Text? = headlines.lead_story,  // until it has been dealt
   recent_headlines: List<Text> = [],
   badges_issued: Int = 0,
   rng: random.Rng,
@@ -112,7 +113,7 @@ pub type Room {
   }
 
   // No move, and no tick of the clock, brings anyone in or sends them away, but for the apprentice.
-  claim every method except [join, leave, seat] {
+  claim every method except [join, leave] {
     every name: Text {
       name == apprentice.name or @players.get(name)?.badge == (old @players).get(name)?.badge
     }
@@ -123,7 +124,6 @@ pub type Room {
   claim every method except [
     join,
     leave,
-    seat,
     play,
     carry_out,
     spike,

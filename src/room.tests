@@ -3,12 +3,22 @@ import ./machine { font, reading }
 // A room in which these players have these headlines, and have set them in this order.
 fn room_with(lines: [(Str, Str)]) -> Room {
   var room = Room(1)
-  for (name, headline) in lines {
-    room.seat(name, headline, Clock.monotonic())
-    room.brass.set(name)
-  }
-
+  for (name, headline) in lines { room.join_and_set(name, headline) }
   room
+}
+
+// A person clocks in and takes a free stool. Their headline is swapped for this one, which they
+// set.
+fn Room.join_and_set(edit self, name: Str, headline: Str) {
+  _ = @join(name, Clock.monotonic())
+  @replace_line(name, headline)
+  _ = @play(name, :set, Clock.monotonic())
+}
+
+// A minute passes with nobody playing, so the apprentice comes. He's given this headline.
+fn Room.wait_for_pip(edit self, headline: Str) {
+  expect @tick(Clock.monotonic() + 60s) == [:arrived("Pip")]
+  @replace_line("Pip", headline)
 }
 
 fn bridge_and_bear() -> Room {
@@ -30,8 +40,7 @@ fn Room.seat_hoarder(edit self, leaving: Str, wanting: Str) {
     _ = hoard.remove(hoard.find(letter) else panic("it's spare"))
   }
 
-  @seat("Cy", "{machine.spaced(hoard)} {wanting}", Clock.monotonic())
-  @brass.set("Cy")
+  @join_and_set("Cy", "{machine.spaced(hoard)} {wanting}")
   expect @brass.spares.sorted() == machine.letters_of(leaving)
 }
 
@@ -93,7 +102,7 @@ test "pinching a letter back clears the thief, and returns the spare" {
 
 test "a pinch has to be needed, and from a colleague who has the letter" {
   var room = room_with([("Ann", "BRIDGE"), ("Bob", "BEAR"), ("Cy", "JAM")])
-  room.seat("Pip", "ZOO", Clock.monotonic())
+  room.wait_for_pip("ZOO")
   now = Clock.monotonic()
   expect room.pinch("Bob", 'G', none, now) fails :not_needed('G')
   expect room.pinch("Bob", 'E', none, now) fails :not_needed('E')
@@ -122,7 +131,7 @@ test "an empty machine leaves a gap" {
 test "taking the spare out of a spoiled word doesn't shift the blame" {
   var room = room_with([("Ann", "BRIDGE"), ("Bob", "BEAR"), ("Cy", "FOX")])
   _ = room.pinch("Bob", 'B', none, Clock.monotonic())
-  room.seat("Pip", "FAN", Clock.monotonic())
+  room.wait_for_pip("FAN")
   _ = room.pinch("Pip", 'F', "Ann", Clock.monotonic())
   expect room.thieves("Ann") == ["Bob"]
 }

@@ -47,12 +47,13 @@ fn Room.cast(edit self, name: Str, now: MonotonicTime) -> List<Event> {
   }
 
   stamp = @impression(name, u32.wrap(@rng.next()))
-  @record(stamp)
+  @add_to_scores(stamp)
+  @remember_headline(stamp.headline)
   if name != apprentice.name and not @bench.is_empty() {
     return [Event.cast(stamp)] + @end_turn(name, now)
   }
 
-  headline = @next_headline(now, in_place_of: [name])
+  headline = @next_headline(:line_is_cast(name), now)
   @replace_line(name, headline)
   @players[name].turn_began = now
   prove every other: Text {
@@ -118,8 +119,7 @@ fn Room.impression(self, owner: Str, seed: u32) -> Stamp {
   }
 }
 
-// Adds a cast to the scores, and to the headlines that the editor remembers.
-fn Room.record(edit self, stamp: Stamp) {
+fn Room.add_to_scores(edit self, stamp: Stamp) {
   require @has(stamp.owner) and stamp.culprits.all(it => it.has_fled or @has(it.name))
 
   if stamp.is_clean() {
@@ -131,9 +131,6 @@ fn Room.record(edit self, stamp: Stamp) {
   for culprit in stamp.culprits {
     if not culprit.has_fled { tally(edit @players[culprit.name].blamed) }
   }
-
-  @recent_headlines.push(stamp.headline)
-  if @recent_headlines.size > headlines_remembered { _ = @recent_headlines.remove(0) }
 }
 
 // ---- The terms of the claims above ----

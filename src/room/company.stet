@@ -27,19 +27,11 @@ fn Room.staff(edit self, now: MonotonicTime) -> List<Event> {
     return [:left(apprentice.name)]
   }
 
-  @seat(apprentice.name, @next_headline(now, in_place_of: []), now)
+  headline = @next_headline(:apprentice_arrives, now)
+  @players[apprentice.name] = Player { badge: apprentice.badge, turn_began: now, last_played: now }
+  @brass.open_line(apprentice.name, headline)
   @helper = Apprentice()
   [:arrived(apprentice.name)]
-}
-
-// Brings someone into the room with a line.
-fn Room.seat(edit self, name: Str, headline: Str, now: MonotonicTime) {
-  require not @has(name) and (name == apprentice.name or @has_free_stool())
-
-  if name != apprentice.name { tally(edit @badges_issued) }
-  badge = if name == apprentice.name { apprentice.badge } else { @badges_issued }
-  @players[name] = Player { badge, turn_began: now, last_played: now }
-  @brass.open_line(name, headline)
 }
 
 fn Room.run_apprentice(edit self, now: MonotonicTime) -> List<Event> {

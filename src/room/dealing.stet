@@ -1,46 +1,50 @@
 // Which headline the editor hands out.
 part of room
 
-// The editor doesn't hand out a headline again until this many others have been cast.
+// He doesn't hand out a headline again until this many others have been cast.
 const headlines_remembered = 20
 
-// The headline for someone who is about to take a stool, which may be the leaver's.
-fn Room.headline_for_stool(edit self, now: MonotonicTime, leaver: Str?) -> Text {
-  // The morning's first player gets their stool before the apprentice comes in.
-  if @badges_issued == 1 and not @has(apprentice.name) { return headlines.lead_story }
-  @headline_for_player(now, in_place_of: leaver, spiked: none)
-}
+// Why someone needs a headline.
+type Occasion =
+  | apprentice_arrives
+  | stool_was_free
+  | stool_is_left(leaver: Str)
+  | line_is_cast(owner: Str)
+  | line_is_spiked(owner: Str)
 
-// The headline for someone who is about to count as playing, whether or not they do yet.
-fn Room.headline_for_player(
-  edit self,
-  now: MonotonicTime,
-  in_place_of: Str?,
-  spiked: Str?,
-) -> Text {
-  // If someone else is playing already, the apprentice's line is about to go too.
-  has_rival = @brass.lines.any((owner, _) => in_place_of != owner and @is_playing(owner, now))
-  @next_headline(now, [in_place_of, if has_rival { apprentice.name } else { none }], spiked)
-}
+// The morning's first headline is the lead story. Any other has to clash with the lines that will
+// be in play, so not with a watcher's. One that's being spiked still counts as in use.
+fn Room.next_headline(edit self, occasion: Occasion, now: MonotonicTime) -> Text {
+  if @lead_story.take() is some(headline) { return headline }
 
-// A headline has to clash with the lines that are in play, and not with a watcher's, or one that's
-// about to be broken up. One that's being spiked still counts as in use.
-fn Room.next_headline(
-  edit self,
-  now: MonotonicTime,
-  in_place_of: [Str?],
-  spiked: Str? = none,
-) -> Text {
   var in_play = List<Text>(), in_use = List<Text>()
-  if spiked is some(headline) { in_use.push(headline) }
   for owner, line in @brass.lines {
-    if in_place_of.has(owner) { continue }
-    headline = machine.headline(line)
-    if not @is_watching(owner, now) { in_play.push(headline) }
-    in_use.push(headline)
+    if not @is_line_going(owner, occasion, now) {
+      headline = machine.headline(line)
+      if not @is_watching(owner, now) { in_play.push(headline) }
+      in_use.push(headline)
+    } else if occasion == :line_is_spiked(owner) {
+      in_use.push(machine.headline(line))
+    }
   }
 
   headlines.choose(in_play, in_use, @recent_headlines, edit @rng)
+}
+
+// Whether the owner's line is about to be broken up. Whoever takes a stool or spikes is then
+// playing, so the apprentice's line goes if anyone else will be.
+fn Room.is_line_going(self, owner: Str, occasion: Occasion, now: MonotonicTime) -> Bool {
+  match occasion {
+    :apprentice_arrives => false
+    :line_is_cast(name) => owner == name
+    :stool_was_free => owner == apprentice.name and @is_anyone_playing(now, besides: none)
+    :stool_is_left(name) | :line_is_spiked(name) =>
+      owner == name or (owner == apprentice.name and @is_anyone_playing(now, besides: name))
+  }
+}
+
+fn Room.is_anyone_playing(self, now: MonotonicTime, besides: Str?) -> Bool {
+  @brass.lines.any((owner, _) => besides != owner and @is_playing(owner, now))
 }
 
 // Puts a line's letters back in the machine, and starts its owner on an empty one.
@@ -49,4 +53,9 @@ fn Room.replace_line(edit self, name: Str, headline: Str) {
 
   @brass.close_line(name)
   @brass.open_line(name, headline)
+}
+
+fn Room.remember_headline(edit self, headline: Str) {
+  @recent_headlines.push(headline)
+  if @recent_headlines.size > headlines_remembered { _ = @recent_headlines.remove(0) }
 }

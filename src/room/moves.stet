@@ -131,7 +131,7 @@ fn Room.spike(edit self, name: Str, now: MonotonicTime) -> List<Event> fails Ref
 
   if @is_at_lever(name) { fail Refusal.hands_on_lever }
   spiked = machine.headline(@brass.line(name))
-  headline = @headline_for_player(now, in_place_of: name, spiked: spiked)
+  headline = @next_headline(:line_is_spiked(name), now)
   @replace_line(name, headline)
   if @bench.is_empty() { @players[name].turn_began = now }
   [:spiked(name, spiked), :dealt(name)]

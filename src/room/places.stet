@@ -98,7 +98,7 @@ fn Room.find_place(edit self, name: Str, now: MonotonicTime) -> List<Event> {
     return [:went_to(name, :bench(@bench.size))]
   }
 
-  headline = @headline_for_stool(now, leaver: none)
+  headline = @next_headline(:stool_was_free, now)
   @players[name].take_up_line(now)
   @brass.open_line(name, headline)
   [:dealt(name)]
@@ -144,7 +144,7 @@ fn Room.vacate_stool(edit self, name: Str, now: MonotonicTime) -> List<Event> {
     return []
   }
 
-  headline = @headline_for_stool(now, leaver: name)
+  headline = @next_headline(:stool_is_left(name), now)
   @players[name].turn_began = none
   @brass.close_line(name)
   next = @bench.remove(0)
