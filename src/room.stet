@@ -40,10 +40,9 @@ pub type Refusal =
   | nothing_set
   | wrong_place(Place)
 
+// What a player keeps for as long as they're in the room, in whatever place.
 pub data Player {
   badge: Int,
-  turn_began: MonotonicTime? = none,  // when their 90 seconds started, if they have a line
-  last_played: MonotonicTime = MonotonicTime.distant_past(),
   next_pinch: MonotonicTime = MonotonicTime.distant_past(),
   clean: Int = 0,
   spoiled: Int = 0,
@@ -53,8 +52,8 @@ pub data Player {
 pub type Room {
   pub readonly brass: Machine,
   pub readonly players: Map<Text, Player> = Map(),
-  pub readonly bench: List<Text> = [],         // in the order in which they'll get stools
-  warnings: Map<Text, MonotonicTime> = Map(),  // who was warned in the latest wait, and when
+  pub readonly turns: Map<Text, Turn> = Map(),  // one for each person on a stool
+  pub readonly bench: List<Text> = [],          // in the order in which they'll get stools
   pub readonly mold: Mold = Mold(),
   helper: Apprentice = Apprentice(),
   lead_story: Text? = headlines.lead_story,  // until it has been dealt
@@ -62,25 +61,23 @@ pub type Room {
   badges_issued: Int = 0,
   rng: random.Rng,
 }
-  // Every line has a player, and a player has one just when they're having a turn.
+  // The lines are those of the people on stools, and the apprentice's if he's in. He needs no
+  // stool.
   claim every name: Text {
-    @brass.lines.has(name) == (@players.get(name)?.turn_began is not none)
+    @brass.lines.has(name) == (@turns.has(name) or (name == apprentice.name and @players.has(name)))
   }
-  claim @players.has(apprentice.name) == @brass.lines.has(apprentice.name)
+  claim every name, _ in @turns { @players.has(name) and name != apprentice.name }
 
-  // At most three people have lines, and no stool is free while anyone waits.
-  claim @brass.lines.size - Int(@brass.lines.has(apprentice.name)) <= 3
-  claim @bench.is_empty() or @brass.lines.size - Int(@brass.lines.has(apprentice.name)) == 3
+  // At most three people have stools, and none is free while anyone waits.
+  claim @turns.size <= 3
+  claim @bench.is_empty() or @turns.size == 3
 
   // Whoever is on the bench is in the room, has no line, and has just one number.
   claim every name in @bench { @players.has(name) and not @brass.lines.has(name) }
   claim every name: Text { @bench.count(other => other == name) <= 1 }
 
-  // A warning ends with its person's stool, and doesn't carry over to a later wait.
-  claim every name, _ in @warnings { @brass.lines.has(name) and name != apprentice.name }
-  claim every method {
-    if (old @bench).is_empty() and not @bench.is_empty() { @warnings.is_empty() }
-  }
+  // No warning outlasts the wait that it was for.
+  claim every _, turn in @turns { turn.warned_at is none or not @bench.is_empty() }
 
   // Only the clock gives a warning.
   claim every method except [warn, advance, tick] { adds_no_warning(old self, self) }
@@ -119,28 +116,10 @@ pub type Room {
     }
   }
 
-  // Only a move of their own or a change of places starts a person's time again. The methods that
-  // are left out say for whom.
-  claim every method except [
-    join,
-    leave,
-    play,
-    carry_out,
-    spike,
-    sit,
-    stand,
-    find_place,
-    vacate_stool,
-    send_to_gallery,
-    end_turn,
-    take_turns,
-    clear_watchers,
-    enforce_deadlines,
-    cast,
-    cast_if_due,
-    advance,
-    tick,
-  ] { keeps_other_times(old @players, @players, apprentice.name) }
+  // Whoever keeps their stool keeps their times. `play` and `tick` say whose they start again.
+  claim every pub method except [play, tick] {
+    every name, _ in old @turns { not @turns.has(name) or has_same_times(old self, self, name) }
+  }
 
 pub fn Room.new(seed: i128) -> Room {
   claim result.players.is_empty()

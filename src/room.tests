@@ -11,14 +11,14 @@ fn room_with(lines: [(Str, Str)]) -> Room {
 // set.
 fn Room.join_and_set(edit self, name: Str, headline: Str) {
   _ = @join(name, Clock.monotonic())
-  @replace_line(name, headline)
+  @replace_line(name, headline, Clock.monotonic())
   _ = @play(name, :set, Clock.monotonic())
 }
 
 // A minute passes with nobody playing, so the apprentice comes. He's given this headline.
 fn Room.wait_for_pip(edit self, headline: Str) {
   expect @tick(Clock.monotonic() + 60s) == [:arrived("Pip")]
-  @replace_line("Pip", headline)
+  @replace_line("Pip", headline, Clock.monotonic())
 }
 
 fn bridge_and_bear() -> Room {
@@ -640,7 +640,7 @@ test "nobody on the bench is playing, and taking a stool starts their minute" {
   for name in ["Di", "Ed"] { _ = room.join(name, now + 60s) }
   expect room.has("Pip")
   expect room.leave("Bob", now + 70s).last() == :left("Pip")
-  expect room.is_playing("Di", now + 129999ms) and not room.is_playing("Di", now + 130s)
+  expect not room.is_watching("Di", now + 129999ms) and room.is_watching("Di", now + 130s)
 }
 
 test "nobody on the bench has a letter to pinch" {
@@ -785,7 +785,7 @@ test "the editor pulls for each overdue headline, oldest first, but only while s
   expect room.tick(now + 111s) == [:editor_pulled("Bob", 6s), :editor_pulled("Cy", 7s)]
   expect room.tick(now + 114999ms) == []
   expect room.tick(now + 115s) == [:editor_pulled("Ann", 6s)]
-  expect room.players.all((name, player) => name == "Di" or player.last_played == now + 95s)
+  expect ["Ann", "Bob", "Cy"].all(name => room.turns[name].last_played == now + 95s)
 }
 
 test "an empty line goes to the gallery at its deadline, and the editor stops if nobody's left" {
@@ -806,7 +806,7 @@ test "an empty line goes to the gallery at its deadline, and the editor stops if
 test "a line that the editor has pulled can be pinched from as usual" {
   var room = room_with([("Ann", "MAYOR OPENS BRIDGE"), ("Bob", "BEAR WINS"), ("Cy", "JAM")])
   now = Clock.monotonic()
-  for name in ["Bob", "Cy"] { room.players[name].turn_began = now + 10s }
+  for name in ["Bob", "Cy"] { room.turns[name].began = now + 10s }
   room.all_set(now + 75s)
   _ = room.join("Di", now + 75s)
   expect room.warned_at(now + 75s) == ["Ann"]
@@ -954,7 +954,7 @@ test "a warning lapses if the bench empties even between ticks, but not if it on
 
 // Hands the apprentice a headline that needs one of Ann's letters, and has him take it.
 fn Room.pip_pinches(edit self, letter: Letter) {
-  @replace_line("Pip", "{Char(letter)}")
+  @replace_line("Pip", "{Char(letter)}", Clock.monotonic())
   _ = @pinch("Pip", letter, "Ann", Clock.monotonic())
 }
 

@@ -121,7 +121,7 @@ pub fn State.take_outbox(edit self, name: Str) -> Delivery {
 
 // Returns false if the name is taken.
 pub fn State.join(edit self, edit tx: Tx, name: Str, now: MonotonicTime) -> Bool {
-  claim if result { room.has_company(@room.players, now) } else { identical(@room, old @room) }
+  claim if result { room.has_company(@room.value, now) } else { identical(@room, old @room) }
 
   if @outboxes.has(name) or name == apprentice.name { return false }
   @outboxes.put(name, Outbox {})
@@ -143,7 +143,7 @@ pub fn State.leave(edit self, edit tx: Tx, name: Str, now: MonotonicTime) {
         or room.has_taken_back((old @room).brass, @room.brass, name))
   }
 
-  claim room.has_company(@room.players, now) or identical(@room, old @room)
+  claim room.has_company(@room.value, now) or identical(@room, old @room)
 
   // A panic would drop the change, and strand their letters. Only a count that overflowed could
   // cause one, here or in the library.
@@ -159,7 +159,8 @@ pub fn State.leave(edit self, edit tx: Tx, name: Str, now: MonotonicTime) {
 pub fn State.play(edit self, edit tx: Tx, name: Str, move: Move, now: MonotonicTime) {
   require @outboxes.has(name)
   claim never panics except [room.tally, Cloth.add, Table.put, prelude.Slice.sum]
-  claim room.has_company(@room.players, now) or identical(@room.players, (old @room).players)
+  claim room.has_company(@room.value, now)
+    or (identical(@room.players, (old @room).players) and identical(@room.turns, (old @room).turns))
   claim room.blames_only(name, (old @room).value, @room.value)
   claim if move is :spike { room.is_harmless((old @room).value, @room.value, name) }
   claim if move is :spike
@@ -178,7 +179,8 @@ pub fn State.play(edit self, edit tx: Tx, name: Str, move: Move, now: MonotonicT
 
 pub fn State.sit(edit self, edit tx: Tx, name: Str, now: MonotonicTime) {
   require @outboxes.has(name)
-  claim room.has_company(@room.players, now) or identical(@room.players, (old @room).players)
+  claim room.has_company(@room.value, now)
+    or (identical(@room.players, (old @room).players) and identical(@room.turns, (old @room).turns))
 
   before = @room
   events = @room.edit_value(room => room.sit(name, now)) catch reason {
@@ -190,7 +192,8 @@ pub fn State.sit(edit self, edit tx: Tx, name: Str, now: MonotonicTime) {
 
 pub fn State.stand(edit self, edit tx: Tx, name: Str, now: MonotonicTime) {
   require @outboxes.has(name)
-  claim room.has_company(@room.players, now) or identical(@room.players, (old @room).players)
+  claim room.has_company(@room.value, now)
+    or (identical(@room.players, (old @room).players) and identical(@room.turns, (old @room).turns))
 
   before = @room
   events = @room.edit_value(room => room.stand(name, now)) catch reason {
@@ -207,7 +210,7 @@ fn State.tick(edit self, edit tx: Tx, now: MonotonicTime) {
     @cloth.latest() is some(stamp) and room.was_cast(stamp, (old @room).value, @room.value)
   }
 
-  claim room.has_company(@room.players, now)
+  claim room.has_company(@room.value, now)
   claim room.blames_only(apprentice.name, (old @room).value, @room.value)
   claim never panics except [
     Room.move_apprentice,

@@ -4,8 +4,8 @@ part of room
 pub fn Room.join(edit self, name: Str, now: MonotonicTime) -> List<Event> {
   require not @has(name) and name != apprentice.name
   claim @has(name) and serves_in_order(old @bench + [name], old self, self, now)
-  claim has_company(@players, now)
-  claim keeps_the_others(old @players, @players, name)
+  claim has_company(self, now)
+  claim keeps_the_others(old @players, @players, name) and keeps_other_times(old self, self, name)
   claim keeps_other_lines(old @brass, @brass, name)
   claim keeps_the_queue(old self, self)
   claim every event in result { names_only_players(event, self) }
@@ -26,7 +26,7 @@ pub fn Room.leave(edit self, name: Str, now: MonotonicTime) -> List<Event> {
   require @has(name) and name != apprentice.name
   claim not @has(name) and not @brass.lines.has(name)
   claim if (old @brass).lines.has(name) { has_taken_back(old @brass, @brass, name) }
-  claim has_company(@players, now)
+  claim has_company(self, now)
   claim serves_in_order(without(old @bench, name), old self, self, now)
   claim disturbs_nobody(old self, self, name)
   claim keeps_the_queue(old self, self)

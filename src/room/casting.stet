@@ -38,7 +38,8 @@ fn Room.cast(edit self, name: Str, now: MonotonicTime) -> List<Event> {
 
   // Its owner gets a new headline, unless they're a person and someone is waiting.
   claim if name == apprentice.name or (old @bench).is_empty() {
-    @players.get(name)?.turn_began == now and serves_in_order(old @bench, old self, self, now)
+    (name == apprentice.name or @turns.get(name)?.began == now)
+      and serves_in_order(old @bench, old self, self, now)
   } else {
     not @brass.lines.has(name)
       and is_just_seated(self, (old @bench)[0], now)
@@ -49,13 +50,12 @@ fn Room.cast(edit self, name: Str, now: MonotonicTime) -> List<Event> {
   stamp = @impression(name, u32.wrap(@rng.next()))
   @add_to_scores(stamp)
   @remember_headline(stamp.headline)
-  if name != apprentice.name and not @bench.is_empty() {
+  if @turns.has(name) and not @bench.is_empty() {
     return [Event.cast(stamp)] + @end_turn(name, now)
   }
 
   headline = @next_headline(:line_is_cast(name), now)
-  @replace_line(name, headline)
-  @players[name].turn_began = now
+  @replace_line(name, headline, now)
   prove every other: Text {
     other == name or @brass.lines.get(other) == (old @brass).lines.get(other)
   }

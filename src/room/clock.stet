@@ -11,7 +11,7 @@ pub fn Room.tick(edit self, now: MonotonicTime) -> List<Event> {
   }
 
   claim moves_the_queue(old self, self, now)
-  claim has_company(@players, now)
+  claim has_company(self, now)
   claim serves_in_order(queue_for_stools(old self, now), old self, self, now)
   claim passes_the_stool(old self, self, now)
   claim nobody_dawdles(self, now)
@@ -23,11 +23,10 @@ pub fn Room.tick(edit self, now: MonotonicTime) -> List<Event> {
   }
 
   // Nobody who is at the lever or in good time loses their stool, except by their own cast.
-  claim every name, _ in (old @brass).lines {
-    name == apprentice.name
-      or name == caster(old self, now)
+  claim every name, turn in old @turns {
+    name == caster(old self, now)
       or may_be_moved(old self, name, now)
-      or @players.get(name)?.turn_began == (old @players).get(name)?.turn_began
+      or @turns.get(name)?.began == turn.began
   }
 
   claim blames_only(apprentice.name, old self, self)
@@ -53,7 +52,7 @@ fn Room.advance(edit self, now: MonotonicTime) -> List<Event> {
   }
 
   claim moves_the_queue(old self, self, now)
-  claim has_company(@players, now) and nobody_dawdles(self, now)
+  claim has_company(self, now) and nobody_dawdles(self, now)
   claim warns_fairly(old self, self, result, now) and nobody_is_unwarned(self, now)
   claim serves_in_order(queue_for_stools(old self, now), old self, self, now)
   claim passes_the_stool(old self, self, now)

@@ -4,10 +4,10 @@ part of room
 // Calls the apprentice in or sends him away.
 fn Room.staff(edit self, now: MonotonicTime) -> List<Event> {
   claim every event in result { event is :arrived(_) | :left(_) }
-  claim has_company(@players, now)
+  claim has_company(self, now)
 
   // His coming or going changes nobody else's line, or their order at the lever.
-  claim keeps_the_others(old @players, @players, apprentice.name)
+  claim keeps_the_others(old @players, @players, apprentice.name) and identical(@turns, old @turns)
   claim keeps_other_lines(old @brass, @brass, apprentice.name)
   claim keeps_the_queue(old self, self)
 
@@ -28,7 +28,7 @@ fn Room.staff(edit self, now: MonotonicTime) -> List<Event> {
   }
 
   headline = @next_headline(:apprentice_arrives, now)
-  @players[apprentice.name] = Player { badge: apprentice.badge, turn_began: now, last_played: now }
+  @players[apprentice.name] = Player { badge: apprentice.badge }
   @brass.open_line(apprentice.name, headline)
   @helper = Apprentice()
   [:arrived(apprentice.name)]
@@ -37,7 +37,8 @@ fn Room.staff(edit self, now: MonotonicTime) -> List<Event> {
 fn Room.run_apprentice(edit self, now: MonotonicTime) -> List<Event> {
   claim every event in result { names_only_players(event, self) and event is not :warned(_) }
   claim stamps_in(result).is_empty()
-  claim has_company(@players, now) == has_company(old @players, now)
+  claim has_company(self, now) == has_company(old self, now)
+  claim identical(@turns, old @turns)
   claim blames_only(apprentice.name, old self, self)
   claim @mold == old @mold or mold.has_joined(old @mold, @mold, apprentice.name, now)
   claim (old self).has(apprentice.name) or identical(self, old self)
@@ -61,11 +62,8 @@ fn Room.move_apprentice(edit self, now: MonotonicTime) -> List<Event> {
 // ---- The terms of the claims above ----
 
 // The apprentice is there when, and only when, some person is and at most one is playing.
-pub spec fn has_company(players: Map<Text, Player>, now: MonotonicTime) -> Bool {
-  playing = players.count((name, player) => {
-    name != apprentice.name and player.turn_began is not none and now - player.last_played < 60s
-  })
-
-  players.has(apprentice.name)
-    == (playing <= 1 and any name, _ in players { name != apprentice.name })
+pub spec fn has_company(room: Room, now: MonotonicTime) -> Bool {
+  playing = room.turns.count((_, turn) => now - turn.last_played < 60s)
+  room.players.has(apprentice.name)
+    == (playing <= 1 and any name, _ in room.players { name != apprentice.name })
 }

@@ -44,15 +44,17 @@ fn Room.is_line_going(self, owner: Str, occasion: Occasion, now: MonotonicTime) 
 }
 
 fn Room.is_anyone_playing(self, now: MonotonicTime, besides: Str?) -> Bool {
-  @brass.lines.any((owner, _) => besides != owner and @is_playing(owner, now))
+  @turns.any((name, turn) => besides != name and turn.is_playing(now))
 }
 
-// Puts a line's letters back in the machine, and starts its owner on an empty one.
-fn Room.replace_line(edit self, name: Str, headline: Str) {
+// Puts a line's letters back in the machine, and starts its owner on an empty one. For a person
+// that begins a new turn, unless someone is waiting.
+fn Room.replace_line(edit self, name: Str, headline: Str, now: MonotonicTime) {
   require @has_line(name)
 
   @brass.close_line(name)
   @brass.open_line(name, headline)
+  if @bench.is_empty() and edit @turns.get(name) is some(turn) { turn.began = now }
 }
 
 fn Room.remember_headline(edit self, headline: Str) {

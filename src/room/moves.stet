@@ -20,15 +20,15 @@ pub fn Room.play(edit self, name: Str, move: Move, now: MonotonicTime) -> List<E
 
   // Nobody can move without a stool, and no move changes a place or a warning.
   claim if succeeds { (old @brass).lines.has(name) }
-  claim @bench == old @bench and identical(@warnings, old @warnings)
+  claim @bench == old @bench
+  claim every other: Text {
+    @turns.get(other)?.warned_at == (old @turns).get(other)?.warned_at
+  }
 
   // No move puts off a deadline, except a spike while nobody is waiting.
-  claim @players[name].turn_began
-    == if succeeds and move is :spike and @bench.is_empty() {
-      now
-    } else {
-      (old @players)[name].turn_began
-    }
+  claim @turns.get(name)?.began
+    == (old @turns).get(name)
+      .map(turn => if succeeds and move is :spike and @bench.is_empty() { now } else { turn.began })
 
   // A spike works just when a `set` would.
   claim if move is :spike {
@@ -39,17 +39,17 @@ pub fn Room.play(edit self, name: Str, move: Move, now: MonotonicTime) -> List<E
   claim if move is :spike { is_harmless(old self, self, name) }
 
   // A move counts as playing only if it's carried out, and only for the one who made it.
-  claim keeps_other_times(old @players, @players, name)
+  claim keeps_other_times(old self, self, name)
   claim if succeeds {
-    @players[name].last_played == now and has_company(@players, now)
+    @turns[name].last_played == now and has_company(self, now)
   } else {
-    identical(@players, old @players)
+    identical(@players, old @players) and identical(@turns, old @turns)
   }
 
   @helper.wake()
   if not @has_line(name) { fail Refusal.wrong_place(@place(name)) }
   events = @carry_out(name, move, now)
-  @players[name].last_played = now
+  @turns[name].last_played = now
   events + @staff(now)
 }
 
@@ -66,18 +66,15 @@ fn Room.carry_out(edit self, name: Str, move: Move, now: MonotonicTime) -> List<
   claim blames_only(name, old self, self)
   claim move is :pinch(_, _) or keeps_other_lines(old @brass, @brass, name)
   claim @mold == old @mold or mold.has_joined(old @mold, @mold, name, now)
-  claim keeps_other_times(old @players, @players, name)
+  claim keeps_other_times(old self, self, name)
   claim if move is :spike {
     succeeds == not is_waiting(old @mold, name) and is_harmless(old self, self, name)
   }
 
   claim if succeeds and move is :spike { has_started_afresh(old self, self, name) }
-  claim @players[name].turn_began
-    == if succeeds and move is :spike and @bench.is_empty() {
-      now
-    } else {
-      (old @players)[name].turn_began
-    }
+  claim @turns.get(name)?.began
+    == (old @turns).get(name)
+      .map(turn => if succeeds and move is :spike and @bench.is_empty() { now } else { turn.began })
 
   match move {
     :set => @set(name)
@@ -124,16 +121,17 @@ fn Room.spike(edit self, name: Str, now: MonotonicTime) -> List<Event> fails Ref
   claim succeeds == not is_waiting(old @mold, name)
   claim if succeeds { has_started_afresh(old self, self, name) } else { identical(self, old self) }
 
-  claim @players[name].turn_began
-    == if succeeds and @bench.is_empty() { now } else { (old @players)[name].turn_began }
+  claim @turns.get(name)?.began
+    == (old @turns).get(name)
+      .map(turn => if succeeds and @bench.is_empty() { now } else { turn.began })
+  claim keeps_other_times(old self, self, name)
   claim is_harmless(old self, self, name)
   claim keeps_the_others(old @players, @players, name)
 
   if @is_at_lever(name) { fail Refusal.hands_on_lever }
   spiked = machine.headline(@brass.line(name))
   headline = @next_headline(:line_is_spiked(name), now)
-  @replace_line(name, headline)
-  if @bench.is_empty() { @players[name].turn_began = now }
+  @replace_line(name, headline, now)
   [:spiked(name, spiked), :dealt(name)]
 }
 

@@ -16,8 +16,7 @@ pub fn Room.place(self, name: Str) -> Place {
   if @bench.find(name) is some(at) { :bench(at + 1) } else { :gallery }
 }
 
-// The apprentice has a line, but needs no stool.
-fn Room.has_free_stool(self) -> Bool { @brass.lines.size - Int(@has(apprentice.name)) < stools }
+fn Room.has_free_stool(self) -> Bool { @turns.size < stools }
 
 // Takes a person from the gallery to a stool or the bench.
 pub fn Room.sit(edit self, name: Str, now: MonotonicTime) -> List<Event> fails Refusal {
@@ -25,7 +24,7 @@ pub fn Room.sit(edit self, name: Str, now: MonotonicTime) -> List<Event> fails R
   claim succeeds == (not (old @brass).lines.has(name) and not (old @bench).has(name))
   claim if fails { identical(self, old self) }
   claim if succeeds { serves_in_order(old @bench + [name], old self, self, now) }
-  claim if succeeds { has_company(@players, now) }
+  claim if succeeds { has_company(self, now) }
   claim disturbs_nobody(old self, self, name)
   claim keeps_the_queue(old self, self)
   claim if succeeds {
@@ -48,7 +47,7 @@ pub fn Room.stand(edit self, name: Str, now: MonotonicTime) -> List<Event> fails
     == (not is_waiting(old @mold, name)
       and ((old @brass).lines.has(name) or (old @bench).has(name)))
   claim if fails { identical(self, old self) }
-  claim if succeeds { not @brass.lines.has(name) and has_company(@players, now) }
+  claim if succeeds { not @brass.lines.has(name) and has_company(self, now) }
   claim if succeeds {
     serves_in_order(without(old @bench, name), old self, self, now)
   }
@@ -80,33 +79,33 @@ fn Room.find_place(edit self, name: Str, now: MonotonicTime) -> List<Event> {
     is_just_seated(self, name, now) and @bench.is_empty()
   } else {
     @bench == old @bench + [name]
-      and identical(@players, old @players)
+      and identical(@turns, old @turns)
       and identical(@brass, old @brass)
   }
 
+  claim identical(@players, old @players)
   claim every other: Text {
     other == name
-      or (@players.get(other) == (old @players).get(other)
+      or (@turns.get(other) == (old @turns).get(other)
         and @brass.lines.get(other) == (old @brass).lines.get(other))
   }
 
   claim every event in result { is_news_of_places(event, self, now) }
 
   if not @has_free_stool() {
-    if @bench.is_empty() { @warnings.clear() }  // They were for an earlier wait.
     @bench.push(name)
     return [:went_to(name, :bench(@bench.size))]
   }
 
   headline = @next_headline(:stool_was_free, now)
-  @players[name].take_up_line(now)
+  @turns[name] = Turn(now)
   @brass.open_line(name, headline)
   [:dealt(name)]
 }
 
 // A person's line has been cast while someone is waiting, so their turn is over.
 fn Room.end_turn(edit self, name: Str, now: MonotonicTime) -> List<Event> {
-  require @has_line(name) and name != apprentice.name and not @is_at_lever(name)
+  require @turns.has(name) and not @is_at_lever(name)
   require not @bench.is_empty()
   claim serves_in_order(queue_after_cast(old self, name, now), old self, self, now)
   claim is_just_seated(self, (old @bench)[0], now) and not @brass.lines.has(name)
@@ -115,42 +114,50 @@ fn Room.end_turn(edit self, name: Str, now: MonotonicTime) -> List<Event> {
   claim every event in result { is_news_of_places(event, self, now) }
 
   if @is_watching(name, now) { return @send_to_gallery(name, :cast_while_watching, now) }
-
-  // This isn't a new wait, even if they swap with the only one waiting, so the warnings run on.
-  handover = @vacate_stool(name, now)
-  @bench.push(name)
-  [Event.left_stool(name, :cast)] + handover + [Event.went_to(name, :bench(@bench.size))]
+  [Event.left_stool(name, :cast)] + @vacate_stool(name, now, waits_again: true)
 }
 
 fn Room.send_to_gallery(edit self, name: Str, why: Reason, now: MonotonicTime) -> List<Event> {
-  require @has_line(name) and name != apprentice.name and not @is_at_lever(name)
-  claim has_vacated(old self, self, name, now)
+  require @turns.has(name) and not @is_at_lever(name)
+  claim has_vacated(old self, self, name, waits_again: false, now)
   claim every event in result { is_news_of_places(event, self, now) }
   claim not result.is_empty()
 
   [Event.left_stool(name, why)] + @vacate_stool(name, now)
 }
 
-// Breaks up a person's line, and gives their stool to the first on the bench.
-fn Room.vacate_stool(edit self, name: Str, now: MonotonicTime) -> List<Event> {
-  require @has_line(name) and name != apprentice.name and not @is_at_lever(name)
-  claim has_vacated(old self, self, name, now)
+// Breaks up a person's line, and gives their stool to the first on the bench. If they wait again,
+// it's at the back, and the bench doesn't count as having emptied even if they're then alone on it.
+fn Room.vacate_stool(
+  edit self,
+  name: Str,
+  now: MonotonicTime,
+  waits_again: Bool = false,
+) -> List<Event> {
+  require @turns.has(name) and not @is_at_lever(name) and not (waits_again and @bench.is_empty())
+  claim has_vacated(old self, self, name, waits_again, now)
   claim every event in result { is_news_of_places(event, self, now) }
 
-  @warnings.swap_remove(name)
   if @bench.is_empty() {
-    @players[name].turn_began = none
+    @turns.swap_remove(name)
     @brass.close_line(name)
     return []
   }
 
   headline = @next_headline(:stool_is_left(name), now)
-  @players[name].turn_began = none
+  @turns.swap_remove(name)
   @brass.close_line(name)
   next = @bench.remove(0)
-  @players[next].take_up_line(now)
+  @turns[next] = Turn(now)
   @brass.open_line(next, headline)
-  [:took_stool(next), :dealt(next), :moved_up(@bench, 1)]
+  handover: List<Event> = [:took_stool(next), :dealt(next), :moved_up(@bench, 1)]
+  if waits_again {
+    @bench.push(name)
+    return handover + [Event.went_to(name, :bench(@bench.size))]
+  }
+
+  if @bench.is_empty() { withdraw_warnings(edit @turns) }
+  handover
 }
 
 // Takes a person off the bench, if they're on it.
@@ -160,6 +167,7 @@ fn Room.leave_bench(edit self, name: Str) -> List<Event> {
 
   at = @bench.find(name) else return []
   _ = @bench.remove(at)
+  if @bench.is_empty() { withdraw_warnings(edit @turns) }
   [:moved_up(@bench[at..], at + 1)]
 }
 
@@ -172,32 +180,30 @@ pub spec fn serves_in_order(queue: [Text], before: Room, after: Room, now: Monot
   served >= 0
     and after.bench == queue[served..]
     and (every name in queue[..served] { is_just_seated(after, name, now) })
-    and every name: Text {
-      name == apprentice.name
-        or not after.brass.lines.has(name)
-        or queue[..served].has(name)
-        or (before.brass.lines.has(name)
-          and after.players.get(name)?.last_played == before.players.get(name)?.last_played)
+    and every name, turn in after.turns {
+      queue[..served].has(name) or before.turns.get(name)?.last_played == turn.last_played
     }
 }
 
 spec fn is_just_seated(room: Room, name: Str, now: MonotonicTime) -> Bool {
-  name != apprentice.name
-    and room.players.get(name) is some(player)
-    and player.turn_began == now
-    and player.last_played == now
+  room.turns.get(name) is some(turn) and turn.began == now and turn.last_played == now
 }
 
 // The person's letters are back in the machine, and the first on the bench has their stool.
-spec fn has_vacated(before: Room, after: Room, name: Str, now: MonotonicTime) -> Bool {
+spec fn has_vacated(
+  before: Room,
+  after: Room,
+  name: Text,
+  waits_again: Bool,
+  now: MonotonicTime,
+) -> Bool {
   not after.brass.lines.has(name)
     and has_taken_back(before.brass, after.brass, name)
     and disturbs_nobody(before, after, name)
     and after.players.has(apprentice.name) == before.players.has(apprentice.name)
     and match before.bench.first() {
       some(next) => is_just_seated(after, next, now)
-        and after.bench == before.bench[1..]
-        and after.brass.lines.size == before.brass.lines.size
+        and after.bench == if waits_again { before.bench[1..] + [name] } else { before.bench[1..] }
       none => after.bench.is_empty()
     }
 }
@@ -208,12 +214,8 @@ pub spec fn without(names: [Text], name: Str) -> [Text] {
 
 // The bench, and behind it the owner of a cast line, if they're playing and others are waiting.
 spec fn queue_after_cast(room: Room, owner: Text, now: MonotonicTime) -> [Text] {
-  is_playing = room.players.get(owner) is some(player) and now - player.last_played < 60s
-  if owner != apprentice.name and is_playing and not room.bench.is_empty() {
-    room.bench + [owner]
-  } else {
-    room.bench
-  }
+  is_playing = room.turns.get(owner) is some(turn) and now - turn.last_played < 60s
+  if is_playing and not room.bench.is_empty() { room.bench + [owner] } else { room.bench }
 }
 
 spec fn is_news_of_places(event: Event, room: Room, now: MonotonicTime) -> Bool {

@@ -22,14 +22,14 @@ spec fn keeps_the_others(before: Map<Text, Player>, after: Map<Text, Player>, na
   }
 }
 
-// Everyone but `name` and the apprentice last played, and began their turn, when they were before.
-spec fn keeps_other_times(before: Map<Text, Player>, after: Map<Text, Player>, name: Str) -> Bool {
-  every other: Text {
-    other == name
-      or other == apprentice.name
-      or (after.get(other)?.last_played == before.get(other)?.last_played
-        and after.get(other)?.turn_began == before.get(other)?.turn_began)
-  }
+// The person's turn began, and they last played, just when they did before.
+spec fn has_same_times(before: Room, after: Room, name: Str) -> Bool {
+  after.turns.get(name)?.began == before.turns.get(name)?.began
+    and after.turns.get(name)?.last_played == before.turns.get(name)?.last_played
+}
+
+spec fn keeps_other_times(before: Room, after: Room, name: Str) -> Bool {
+  every other: Text { other == name or has_same_times(before, after, other) }
 }
 
 // No line has changed but the owner's and the apprentice's.
@@ -47,6 +47,7 @@ spec fn disturbs_nobody(before: Room, after: Room, name: Str) -> Bool {
       or other == apprentice.name
       or (before.brass.lines.has(name) and before.bench.first() == other)
       or (after.players.get(other) == before.players.get(other)
+        and has_same_times(before, after, other)
         and after.brass.lines.get(other) == before.brass.lines.get(other))
   }
 }

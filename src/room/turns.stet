@@ -10,43 +10,37 @@ const time_until_deadline = 90s
 // He gives this much warning first.
 const notice = 15s
 
-// A new line starts both the player's turn and their time of playing.
-fn Player.take_up_line(edit self, now: MonotonicTime) {
-  @turn_began = now
-  @last_played = now
+// A person's time on a stool.
+pub data Turn { began: MonotonicTime, last_played: MonotonicTime, warned_at: MonotonicTime? = none }
+
+// Taking a stool counts as playing.
+fn Turn.new(now: MonotonicTime) -> Turn { Turn { began: now, last_played: now } }
+
+fn Turn.is_playing(self, now: MonotonicTime) -> Bool { now - @last_played < time_until_watching }
+
+fn Turn.needs_warning(self, now: MonotonicTime) -> Bool {
+  @warned_at is none and now - @began >= time_until_deadline - notice
 }
 
-fn Room.turn_began(self, name: Str) -> MonotonicTime {
-  require @has_line(name)
-
-  @players[name].turn_began else panic("every line was dealt")
+// The notice runs from the warning itself, so that a late tick can't shorten it.
+fn Turn.has_run_out(self, now: MonotonicTime) -> Bool {
+  now - @began >= time_until_deadline and @warned_at is some(at) and now - at >= notice
 }
 
-// Only a person on a stool can be playing.
-fn Room.is_playing(self, name: Str, now: MonotonicTime) -> Bool {
-  require @has(name)
-
-  player = @players[name]
-  name != apprentice.name
-    and player.turn_began is not none
-    and now - player.last_played < time_until_watching
-}
-
+// The apprentice never is, and a person off a stool always is.
 pub fn Room.is_watching(self, name: Str, now: MonotonicTime) -> Bool {
-  require @has(name)
-
-  name != apprentice.name and not @is_playing(name, now)
+  name != apprentice.name and not (@turns.get(name) is some(turn) and turn.is_playing(now))
 }
 
 fn Room.people_playing(self, now: MonotonicTime) -> Int {
-  @players.count((name, _) => @is_playing(name, now))
+  @turns.count((_, turn) => turn.is_playing(now))
 }
 
 // The people who are on stools, and not at the lever.
 fn Room.yet_to_pull(self) -> List<Text> {
   claim every name: Text { result.has(name) == is_yet_to_pull(self, name) }
 
-  @brass.lines.keys().filter(name => name != apprentice.name and not @is_at_lever(name))
+  @turns.keys().filter(name => not @is_at_lever(name))
 }
 
 // Makes room for those who are waiting, and then sees whether the apprentice is wanted.
@@ -55,7 +49,7 @@ fn Room.take_turns(edit self, now: MonotonicTime) -> List<Event> {
   claim keeps_fair_stools(old self, self, none, now)
   claim keeps_spares(old @brass, @brass)
   claim if result.is_empty() { identical(self, old self) }
-  claim nobody_dawdles(self, now) and has_company(@players, now)
+  claim nobody_dawdles(self, now) and has_company(self, now)
   claim @mold.last_cast == (old @mold).last_cast
   claim any added: List<Pull> { has_queue((old @mold).queue, added, old self, self, now) }
   claim every event in result {
@@ -101,9 +95,8 @@ fn Room.clear_watchers(edit self, now: MonotonicTime) -> List<Event> {
   claim keeps_spares(old @brass, @brass)
   claim if result.is_empty() { identical(self, old self) }
   claim every event in result { is_news_of_places(event, self, now) }
-  claim @bench.is_empty() or every name, _ in @brass.lines {
-    name == apprentice.name or is_waiting(@mold, name) or now - @players[name].last_played < 60s
-  }
+  claim @bench.is_empty()
+    or every name, turn in @turns { is_waiting(@mold, name) or now - turn.last_played < 60s }
 
   var events = List<Event>()
   while not @bench.is_empty() and @longest_watcher(now) is some(name) {
@@ -117,18 +110,18 @@ fn Room.clear_watchers(edit self, now: MonotonicTime) -> List<Event> {
 
 fn Room.longest_watcher(self, now: MonotonicTime) -> Text? {
   claim if result is some(name) {
-    is_yet_to_pull(self, name) and now - @players[name].last_played >= 60s
+    is_yet_to_pull(self, name) and now - @turns[name].last_played >= 60s
   }
 
-  claim every other, player in @players {
-    if is_yet_to_pull(self, other) and now - player.last_played >= 60s {
-      result is some(name) and @players[name].last_played <= player.last_played
+  claim every other, turn in @turns {
+    if is_yet_to_pull(self, other) and now - turn.last_played >= 60s {
+      result is some(name) and @turns[name].last_played <= turn.last_played
     }
   }
 
   @yet_to_pull()
-    .filter(name => @is_watching(name, now))
-    .min_by(name => (@players[name].last_played, @players[name].badge))
+    .filter(name => not @turns[name].is_playing(now))
+    .min_by(name => (@turns[name].last_played, @players[name].badge))
 }
 
 // The editor pulls the lever for those who are past their deadline, for as long as anyone is
@@ -167,81 +160,79 @@ fn Room.enforce_deadlines(edit self, now: MonotonicTime) -> List<Event> {
 fn Room.most_overdue(self, now: MonotonicTime) -> Text? {
   require not @bench.is_empty()
   claim if result is some(name) { is_yet_to_pull(self, name) and is_overdue(self, name, now) }
-  claim every other, player in @players {
-    if is_yet_to_pull(self, other)
-        and player.turn_began is some(at)
-        and is_overdue(self, other, now) {
-      result is some(name) and @turn_began(name) <= at
+  claim every other, turn in @turns {
+    if is_yet_to_pull(self, other) and is_overdue(self, other, now) {
+      result is some(name) and @turns[name].began <= turn.began
     }
   }
 
   @yet_to_pull()
-    .filter(name => now - @turn_began(name) >= time_until_deadline)
-    .filter(name => @warnings.get(name) is some(at) and now - at >= notice)
-    .min_by(name => (@turn_began(name), @players[name].badge))
+    .filter(name => @turns[name].has_run_out(now))
+    .min_by(name => (@turns[name].began, @players[name].badge))
 }
 
-// If someone is waiting, warns those whose time is nearly up. The notice runs from the warning
-// itself, so that a late tick can't shorten it.
+// If someone is waiting, warns those whose time is nearly up.
 fn Room.warn(edit self, now: MonotonicTime) -> List<Event> {
-  claim identical(self, Room { ..old self, warnings: @warnings })
+  claim identical(self, Room { ..old self, turns: @turns })
+  claim every name: Text { has_same_times(old self, self, name) }
   claim if result.is_empty() { identical(self, old self) }
   claim every event in result { event is :warned(_) }
   claim warns_fairly(old self, self, result, now)
   claim nobody_is_unwarned(self, now)
 
   if @bench.is_empty() { return [] }
-  due = @yet_to_pull().filter(name => {
-    not @warnings.has(name) and now - @turn_began(name) >= time_until_deadline - notice
-  })
-
-  for name in due { @warnings[name] = now }
+  due = @yet_to_pull().filter(name => @turns[name].needs_warning(now))
+  for name in due { @turns[name].warned_at = now }
   due.map(name => Event.warned(name))
+}
+
+// The bench has emptied, so a later wait needs new warnings.
+fn withdraw_warnings(edit turns: Map<Text, Turn>) {
+  for _, edit turn in turns { turn.warned_at = none }
 }
 
 // ---- The terms of the claims above ----
 
 spec fn is_yet_to_pull(room: Room, name: Str) -> Bool {
-  room.brass.lines.has(name) and name != apprentice.name and not is_waiting(room.mold, name)
+  room.turns.has(name) and not is_waiting(room.mold, name)
 }
 
 spec fn is_near_deadline(room: Room, name: Str, now: MonotonicTime) -> Bool {
   not room.bench.is_empty()
     and is_yet_to_pull(room, name)
-    and room.players.get(name)?.turn_began is some(at)
-    and now - at >= 75s
+    and room.turns.get(name) is some(turn)
+    and now - turn.began >= 75s
 }
 
 // Someone is waiting, the person's 90 seconds have run, and they were warned 15 seconds ago.
 spec fn is_overdue(room: Room, name: Str, now: MonotonicTime) -> Bool {
   not room.bench.is_empty()
-    and room.players.get(name)?.turn_began is some(at)
-    and now - at >= 90s
-    and room.warnings.get(name) is some(warned_at)
+    and room.turns.get(name) is some(turn)
+    and now - turn.began >= 90s
+    and turn.warned_at is some(warned_at)
     and now - warned_at >= 15s
 }
 
 // The person is on a stool, is playing, and isn't out of time.
 spec fn is_in_good_time(room: Room, name: Str, now: MonotonicTime) -> Bool {
-  room.players.get(name) is some(player)
-    and now - player.last_played < 60s
-    and player.turn_began is not none
+  room.turns.get(name) is some(turn)
+    and now - turn.last_played < 60s
     and not is_overdue(room, name, now)
 }
 
 spec fn may_be_moved(room: Room, name: Str, now: MonotonicTime) -> Bool {
   not room.bench.is_empty()
     and not is_waiting(room.mold, name)
-    and room.players.get(name) is some(player)
+    and room.turns.get(name) is some(turn)
     and room.brass.lines.get(name) is some(line)
-    and (now - player.last_played >= 60s
+    and (now - turn.last_played >= 60s
       or (is_overdue(room, name, now) and every slot in line { slot.held is none }))
 }
 
 // If anyone is waiting, each person on a stool is at the lever or in good time.
 pub spec fn nobody_dawdles(room: Room, now: MonotonicTime) -> Bool {
-  room.bench.is_empty() or every name, _ in room.brass.lines {
-    name == apprentice.name or is_waiting(room.mold, name) or is_in_good_time(room, name, now)
+  room.bench.is_empty() or every name, _ in room.turns {
+    is_waiting(room.mold, name) or is_in_good_time(room, name, now)
   }
 }
 
@@ -252,9 +243,7 @@ spec fn keeps_fair_stools(before: Room, after: Room, caster: Text?, now: Monoton
   every name, line in before.brass.lines {
     name == apprentice.name
       or caster == name
-      or (after.brass.lines.get(name) == line
-        and after.players.get(name)?.turn_began == before.players.get(name)?.turn_began
-        and after.players.get(name)?.last_played == before.players.get(name)?.last_played)
+      or (after.brass.lines.get(name) == line and has_same_times(before, after, name))
       or (not after.brass.lines.has(name) and may_be_moved(before, name, now))
   }
 }
@@ -262,14 +251,16 @@ spec fn keeps_fair_stools(before: Room, after: Room, caster: Text?, now: Monoton
 // If anyone is waiting, each person who is 75 seconds into their turn is at the lever or warned.
 pub spec fn nobody_is_unwarned(room: Room, now: MonotonicTime) -> Bool {
   every name: Text {
-    not is_near_deadline(room, name, now) or room.warnings.has(name)
+    not is_near_deadline(room, name, now) or room.turns.get(name)?.warned_at is not none
   }
 }
 
 // Any new warning is among the events, and any among them is for someone near their deadline.
 pub spec fn warns_fairly(before: Room, after: Room, events: [Event], now: MonotonicTime) -> Bool {
-  (every name, at in after.warnings {
-    before.warnings.get(name) == at or (at == now and events.has(:warned(name)))
+  (every name, turn in after.turns {
+    turn.warned_at is none
+      or turn.warned_at == before.turns.get(name)?.warned_at
+      or (turn.warned_at == now and events.has(:warned(name)))
   })
     and every event in events {
       if event is :warned(name) { is_near_deadline(after, name, now) }
@@ -277,7 +268,9 @@ pub spec fn warns_fairly(before: Room, after: Room, events: [Event], now: Monoto
 }
 
 spec fn adds_no_warning(before: Room, after: Room) -> Bool {
-  every name, at in after.warnings { before.warnings.get(name) == at }
+  every name, turn in after.turns {
+    turn.warned_at is none or turn.warned_at == before.turns.get(name)?.warned_at
+  }
 }
 
 // The queue for the mold has gained nothing but pulls that the editor had a right to make.
