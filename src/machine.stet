@@ -255,17 +255,6 @@ pub fn Machine.is_to_hand(self, owner: Str, letter: Letter) -> Bool {
   @spares.has(letter) or misplaced(@line(owner), letter) is not none
 }
 
-// Whether the machine has more of a letter than it had, or has one from a line that's gone. A `set`
-// may have taken another just before.
-pub fn Machine.has_regained(self, letter: Letter, since: Machine) -> Bool {
-  count = @spares.count(spare => spare == letter)
-  is_from_a_line = since.lines.any((owner, line) => {
-    not @lines.has(owner) and line.any(slot => slot.held == letter)
-  })
-
-  count > since.spares.count(spare => spare == letter) or (count > 0 and is_from_a_line)
-}
-
 fn misplaced(line: [Slot], letter: Letter) -> Int? {
   line.find_where(slot => slot.held == letter and not slot.is_right())
 }

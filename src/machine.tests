@@ -1,5 +1,5 @@
 // Ann has the only B, and Bob wants it.
-fn two_lines() -> Machine {
+pub fn two_lines() -> Machine {
   var machine = Machine()
   machine.open_line("Ann", "MAYOR OPENS BRIDGE")
   machine.open_line("Bob", "BEAR WINS")
@@ -45,23 +45,4 @@ test "setting untangles two letters that are in each other's slots" {
   machine.drop("Ann", 2, 'J')
   machine.set("Ann")
   expect reading(machine.line("Ann")) == "JAB"
-}
-
-test "a wrong letter that a pinch pushes out is regained only if it stays in the machine" {
-  var machine = two_lines()
-  machine.drop("Bob", 0, 'T')
-  before = copy machine
-  machine.pinch(Worker { name: "Bob", badge: 2 }, "Ann", 10)
-  spare = each(letters_of("TF"))
-  machine.drop("Ann", 10, spare)
-  expect machine.has_regained('T', since: before) == (spare != 'T')
-}
-
-test "a letter that comes back with a line is regained, even if a set has just taken one like it" {
-  var machine = two_lines()
-  machine.open_line("Cy", "Y")
-  before = copy machine
-  machine.set("Cy")
-  machine.close_line("Ann")
-  expect machine.has_regained('Y', since: before) and not machine.has_regained('T', since: before)
 }

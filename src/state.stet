@@ -5,21 +5,35 @@ import tasks
 import ./apprentice
 import ./cloth { Cloth }
 import ./machine
+import ./news { Message }
 import ./room { Event, Move, Room }
 import ./wording
 
 // A player with more messages than this waiting to be sent is disconnected.
-const max_outbox_size = 1000
+const max_backlog = 1000
 
 const output_added = tasks.Notify.new()
 
 pub shared port Shared = SharedState<State>
 
-// A panel is large, and its colors are up to the reader, so their own task draws it.
-pub type Message = text(Text) | panel(number: Int)
+// How many messages each counts as, toward that limit.
+table weight(message: Message) -> Size {
+  :text(_)        => 1
+  :panel(_)       => 2
+  :letter_back(_) => 0
+}
 
 // What a player has yet to be sent. If it has overflowed, their connection ends after that.
-data Outbox { messages: Queue<Message> = Queue(), has_overflowed: Bool = false }
+data Outbox { messages: Queue<Message> = Queue(), backlog: Size = 0 }
+
+fn Outbox.has_overflowed(self) -> Bool { @backlog > max_backlog }
+
+fn Outbox.add(edit self, take message: Message) {
+  if @has_overflowed() { return }
+  fits = @backlog < max_backlog or weight(message) == 0
+  @backlog += weight(message)
+  if fits { @messages.push_back(message) }
+}
 
 fn Outbox.visit_tables(edit self, edit visitor: Visitor) { @messages.visit(edit visitor) }
 
@@ -63,47 +77,37 @@ fn State.tell(edit self, edit tx: Tx, name: Str, take message: Message) {
   require @outboxes.has(name)
   claim identical(@room, old @room) and identical(@cloth, old @cloth)
 
-  edit outbox = @outboxes.at_to_edit(name)
-  if outbox.messages.size() < max_outbox_size {
-    outbox.messages.push_back(message)
-  } else {
-    outbox.has_overflowed = true
-  }
-
+  @outboxes.at_to_edit(name).add(message)
   tx.wake_all(output_for(name))
 }
 
-// Tells everyone of one change. `before` is the room as that found it.
+// Stamps any cast on the cloth, and tells everyone of one change. `before` is the room as that
+// found it.
 fn State.announce(edit self, edit tx: Tx, before: Room, events: [Event]) {
   proved require every event in events { room.names_only_players(event, @room.value) }
+  proved require room.stamps_in(events).size <= 1
 
   claim identical(@room, old @room)
   claim @cloth.length == (old @cloth).length + room.stamps_in(events).size
   claim if room.stamps_in(events).last() is some(stamp) { @cloth.latest() == stamp }
 
-  // However many lines went back, a player hears of a windfall once, after the last.
-  last_return = events.find_last_where(event => wording.returns_a_line(event))
+  if events.is_empty() { return }
   for at, event in events {
     invariant @cloth.length == (old @cloth).length + room.stamps_in(events[..at]).size
     invariant if room.stamps_in(events[..at]).last() is some(stamp) { @cloth.latest() == stamp }
-    invariant identical(@room, old @room)
 
     if event is :cast(stamp) { @cloth.add(stamp) }
-    names = @outboxes.keys()
-    prove every name in names { @outboxes.has(name) }
-    for name in names {
+  }
+
+  names = @outboxes.keys()
+  prove every name in names { @outboxes.has(name) }
+  for name in names {
+    invariant identical(@room, old @room)
+
+    for message in news.of_change(before.brass, @room.value, events, @cloth.length, name) {
       invariant identical(@room, old @room)
 
-      if event is :cast(_) { @tell(edit tx, name, :panel(@cloth.length)) }
-      if wording.report(@room.value, event, name) is some(text) {
-        hint: Text = if at == last_return {
-          wording.windfall(before.brass, @room.value, name)
-        } else {
-          ""
-        }
-
-        @tell(edit tx, name, :text(text + hint))
-      }
+      @tell(edit tx, name, message)
     }
   }
 }
@@ -116,7 +120,9 @@ pub fn State.take_outbox(edit self, name: Str) -> Delivery {
   edit outbox = @outboxes.at_to_edit(name)
   var messages = List<Message>()
   while outbox.messages.pop_front() is some(message) { messages.push(message) }
-  Delivery { messages, has_overflowed: outbox.has_overflowed }
+  has_overflowed = outbox.has_overflowed()
+  outbox.backlog = 0
+  Delivery { messages, has_overflowed }
 }
 
 // Returns false if the name is taken.

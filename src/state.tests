@@ -5,14 +5,14 @@ test "an outbox that nobody empties stops growing, and the others carry on" {
   var state = State { room: Frozen.of(Room(1)) }, tx = Tx.for_test()
   expect state.join(edit tx, "Ann", Clock.monotonic())
     and state.join(edit tx, "Bob", Clock.monotonic())
-  for _ in 0..max_outbox_size {
+  for _ in 0..max_backlog {
     expect state.join(edit tx, "Cy", Clock.monotonic())
     state.leave(edit tx, "Cy", Clock.monotonic())
     expect not state.take_outbox("Bob").has_overflowed
   }
 
   outbox = state.take_outbox("Ann")
-  expect outbox.has_overflowed and outbox.messages.size == max_outbox_size
+  expect outbox.has_overflowed and outbox.messages.size == max_backlog
 }
 
 type Deed = comes_or_goes | sits | stands | sets | pinches | pulls | spikes | waits
@@ -37,6 +37,7 @@ fn State.take_news(edit self, name: Str) -> Text {
     .map(message => match message {
       :text(text) => text
       :panel(number) => "Panel {number}\n"
+      :letter_back(letter) => wording.letter_back(letter)
     })
     .join("")
 }
@@ -71,11 +72,12 @@ test "when lines go back, a player hears once of the first letter that the machi
     }
 
     for name in state.outboxes.keys() {
-      news = state.take_news(name)
-      is_occasion = ["Panel ", "tips a line back", "empty his pockets"].any(it => news.contains(it))
+      heard = state.take_news(name)
+      is_occasion =
+        ["Panel ", "tips a line back", "empty his pockets"].any(it => heard.contains(it))
       letter = if is_occasion { first_needed(state.room.value, name, gained) } else { none }
-      expect news.count(" is back in the machine.") == Int(letter is not none)
-      if letter is some(it) { expect news.contains("Your {Char(it)} is back") }
+      expect heard.count(" is back in the machine.") == Int(letter is not none)
+      if letter is some(it) { expect heard.contains("Your {Char(it)} is back") }
       hints += Int(letter is not none)
     }
   }
@@ -98,8 +100,8 @@ test "in an outbox a cast counts as two messages, and the hint that follows it a
   backlog = each(998, 999, 1000)
   for _ in 0..backlog { state.tell(edit tx, "Bob", :text("")) }
   state.act("Ann", :waits, now + 6s)
-  expect state.outboxes.at("Bob").has_overflowed == (backlog > 998)
-  news = state.take_news("Bob")
-  expect news.starts_with("Panel 1\n") == (backlog < 1000)
-  expect news.contains(" is back in the machine.") == (backlog == 998)
+  expect state.outboxes.at("Bob").has_overflowed() == (backlog > 998)
+  heard = state.take_news("Bob")
+  expect heard.starts_with("Panel 1\n") == (backlog < 1000)
+  expect heard.contains(" is back in the machine.") == (backlog == 998)
 }

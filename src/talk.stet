@@ -5,7 +5,8 @@ import tasks
 import server/listener
 import ./batik { Palette }
 import ./commands { max_name_size }
-import ./state { Message, Shared }
+import ./news { Message }
+import ./state { Shared }
 import ./wording
 
 const max_line_size = 256
@@ -118,6 +119,7 @@ fn render(message: Message, palette: Palette) -> Text {
       stamp = shared_state.read(Shared, shop => copy shop.cloth.at(number))
       wording.fresh_panel(stamp, number, palette)
     }
+    :letter_back(letter) => wording.letter_back(letter)
   }
 }
 

@@ -2,7 +2,7 @@
 import ./apprentice
 import ./batik { Palette }
 import ./cloth { Stamp, Stretch }
-import ./machine { Letter, Machine, headline, missing, reading, spaced }
+import ./machine { Letter, headline, missing, reading, spaced }
 import ./room { Event, Place, Reason, Refusal, Room, names_only_players }
 
 pub const help = """
@@ -20,56 +20,66 @@ pub const help = """
 
   """
 
-// What `reader` is told of an event, if anything. `room` is as the whole change left it, so the
-// apprentice may have gone since the event.
-pub fn report(room: Room, event: Event, reader: Str) -> Text? {
+// How an event is told to one player. Hearing that a line is cast, or has gone back in the machine
+// in some other way, may be followed by news of a letter: see src/news.stet.
+pub type Report = nothing | words(Text) | line_returned(Text) | line_cast
+
+// `room` is as the whole change left it, so the apprentice may have gone since the event.
+pub fn report(room: Room, event: Event, reader: Str) -> Report {
   proved require room.has(reader) and reader != apprentice.name
   proved require names_only_players(event, room)
   claim never panics
 
   match event {
-    :arrived(name) if name == reader => "Morning, {name}. Here's how we do things:\n{help}"
+    :arrived(name) if name == reader => :words("Morning, {name}. Here's how we do things:\n{help}")
     :arrived(name) if name == apprentice.name =>
-      "{name} the apprentice sidles in to keep you company. Count your letters.\n"
-    :arrived(name) => "{name} clocks in.\n"
+      :words("{name} the apprentice sidles in to keep you company. Count your letters.\n")
+    :arrived(name) => :words("{name} clocks in.\n")
     :left(name) if name == apprentice.name =>
-      "{name} is sent out for buns, and made to empty his pockets first.\n"
-    :left(name) => "{name} clocks out, and tips a line back into the machine.\n"
-    :left_without_line(name) => "{name} clocks out.\n"
-    :went_to(name, place) if name == reader => where_you_are(place)
-    :moved_up(names, first_number) =>
-      "You shuffle along. {where_you_are(:bench(first_number + try names.find(reader)))}"
-    :took_stool(name) if name == reader => "You climb onto a stool.\n"
-    :took_stool(name) => "{name} climbs onto a stool.\n"
+      :line_returned("{name} is sent out for buns, and made to empty his pockets first.\n")
+    :left(name) => :line_returned("{name} clocks out, and tips a line back into the machine.\n")
+    :left_without_line(name) => :words("{name} clocks out.\n")
+    :went_to(name, place) if name == reader => :words(where_you_are(place))
+    :moved_up(names, first_number) if names.find(reader) is some(at) =>
+      :words("You shuffle along. {where_you_are(:bench(first_number + at))}")
+    :took_stool(name) if name == reader => :words("You climb onto a stool.\n")
+    :took_stool(name) => :words("{name} climbs onto a stool.\n")
     :left_stool(name, why) if name == reader => why_you_left(why)
-    :left_stool(name, :cast) => "{name} leaves a stool for the bench.\n"
-    :left_stool(name, :cast_while_watching) => "{name} leaves a stool for the gallery.\n"
-    :left_stool(name, :stood | :watching | :nothing_to_cast) =>
+    :left_stool(name, :cast) => :words("{name} leaves a stool for the bench.\n")
+    :left_stool(name, :cast_while_watching) => :words("{name} leaves a stool for the gallery.\n")
+    :left_stool(name, :stood | :watching | :nothing_to_cast) => :line_returned(
       "{name} leaves a stool for the gallery, and tips a line back into the machine.\n"
+    )
     :dealt(name) if name == reader =>
-      "The editor hands you a headline: {headline(room.brass.line(name))}\nType: set\n"
-    :was_set(name) if name == reader => "Clatter, clatter.\n{progress(room, name)}"
+      :words("The editor hands you a headline: {headline(room.brass.line(name))}\nType: set\n")
+    :was_set(name) if name == reader => :words("Clatter, clatter.\n{progress(room, name)}")
     :pinched(thief, victim, letter, leaves) if thief == reader =>
-      "You palm {victim}'s {Char(letter)}. That leaves: {leaves}\n{progress(room, thief)}"
+      :words("You palm {victim}'s {Char(letter)}. That leaves: {leaves}\n{progress(room, thief)}")
     :pinched(_, victim, letter, _) if victim == reader =>
-      "Clink. Who took your {Char(letter)}?\n{progress(room, victim)}"
-    :pulled(name, wait) if name == reader =>
+      :words("Clink. Who took your {Char(letter)}?\n{progress(room, victim)}")
+    :pulled(name, wait) if name == reader => :words(
       "You haul on the lever. The lead is ready in {seconds(wait)}. Hold on to your letters.\n"
+    )
     :pulled(name, wait) =>
-      "{name} hauls on the lever! In {seconds(wait)}: {reading(room.brass.line(name))}\n"
-        + temptation(room, name, reader)
-    :warned(name) if name == reader => "Someone is waiting for your stool. You have 15 seconds.\n"
+      :words("{name} hauls on the lever! {countdown(room, name, wait, reader)}")
+    :warned(name) if name == reader =>
+      :words("Someone is waiting for your stool. You have 15 seconds.\n")
     :editor_pulled(name, wait) if name == reader =>
-      "Time's up. The editor pulls your lever, and the lead is ready in {seconds(wait)}.\n"
+      :words("Time's up. The editor pulls your lever, and the lead is ready in {seconds(wait)}.\n")
     :editor_pulled(name, wait) =>
-      "The editor pulls {name}'s lever! In {seconds(wait)}: {reading(room.brass.line(name))}\n"
-        + temptation(room, name, reader)
+      :words("The editor pulls {name}'s lever! {countdown(room, name, wait, reader)}")
     :spiked(name, story) if name == reader =>
-      "You spike {story}, and tip your line back into the machine.\n"
-    :spiked(name, story) => "{name} spikes {story}, and tips a line back into the machine.\n"
-    :cast(_) => ""  // The panel tells it, and only a windfall may follow.
-    :dozed_off => "{apprentice.name} dozes off against the warm side of the pot.\n"
-    :went_to(_, _) | :dealt(_) | :was_set(_) | :pinched(_, _, _, _) | :warned(_) => none
+      :line_returned("You spike {story}, and tip your line back into the machine.\n")
+    :spiked(name, story) =>
+      :line_returned("{name} spikes {story}, and tips a line back into the machine.\n")
+    :cast(_) => :line_cast
+    :dozed_off => :words("{apprentice.name} dozes off against the warm side of the pot.\n")
+    :went_to(_, _)
+      | :moved_up(_, _)
+      | :dealt(_)
+      | :was_set(_)
+      | :pinched(_, _, _, _)
+      | :warned(_) => :nothing
   }
 }
 
@@ -97,19 +107,26 @@ fn where_you_are(place: Place) -> Text {
   }
 }
 
-fn why_you_left(why: Reason) -> Text {
+fn why_you_left(why: Reason) -> Report {
   gallery = where_you_are(:gallery)
+  wanted = "someone is waiting for your stool"
   match why {
-    :stood => "You tip your line back into the machine. {gallery}"
-    :watching => "You were only watching, and someone is waiting for your stool. Your letters go back.\n{gallery}"
-    :nothing_to_cast =>
-      "Time's up, your line is empty, and someone is waiting for your stool.\n{gallery}"
-    :cast => "You've had your turn, and someone is waiting for your stool.\n"
-    :cast_while_watching => "You've had your turn and were only watching, and someone is waiting for your stool.\n{gallery}"
+    :stood => :line_returned("You tip your line back into the machine. {gallery}")
+    :watching =>
+      :line_returned("You were only watching, and {wanted}. Your letters go back.\n{gallery}")
+    :nothing_to_cast => :line_returned("Time's up, your line is empty, and {wanted}.\n{gallery}")
+    :cast => :words("You've had your turn, and {wanted}.\n")
+    :cast_while_watching =>
+      :words("You've had your turn and were only watching, and {wanted}.\n{gallery}")
   }
 }
 
 fn seconds(wait: Duration) -> Text { wait.ms().ceil_div(1000).with_noun("second", "seconds") }
+
+// What the others hear of a line at the lever.
+fn countdown(room: Room, owner: Str, wait: Duration, reader: Str) -> Text {
+  "In {seconds(wait)}: {reading(room.brass.line(owner))}\n{temptation(room, owner, reader)}"
+}
 
 // Points out a letter in the owner's line that the reader could only get by pinching.
 fn temptation(room: Room, owner: Str, reader: Str) -> Text {
@@ -118,20 +135,7 @@ fn temptation(room: Room, owner: Str, reader: Str) -> Text {
   "That {Char(letter)} would suit you. Type: pinch {Char(letter)}\n"
 }
 
-// Whether the news of an event is that a line has gone back in the machine.
-pub fn returns_a_line(event: Event) -> Bool {
-  event is :left(_)
-    | :left_stool(_, :stood | :watching | :nothing_to_cast)
-    | :spiked(_, _)
-    | :cast(_)
-}
-
-// Tells a player who is partway through a line that a change has brought back something for it.
-pub fn windfall(before: Machine, room: Room, reader: Str) -> Text {
-  line = room.brass.lines.get(reader) else return ""
-  if room.is_at_lever(reader) or line.all(slot => slot.held is none) { return "" }
-  letter = missing(line).first_where(letter => room.brass.has_regained(letter, since: before))
-    else return ""
+pub fn letter_back(letter: Letter) -> Text {
   "Your {Char(letter)} is back in the machine. Type: set\n"
 }
 

@@ -1,7 +1,7 @@
 import ./room { Move }
 
 // Ann has set MAYOR OPENS BRIDGE, and Bob has set all of BAKER WINS GOLD CUP but its B.
-fn bridge_and_baker() -> Room {
+pub fn bridge_and_baker() -> Room {
   var room = Room(1)
   _ = room.join("Ann", Clock.monotonic())
   _ = room.join("Bob", Clock.monotonic())
@@ -17,7 +17,14 @@ fn bridge_and_baker() -> Room {
 // Makes a move, and returns what `reader` is told of it.
 fn told(edit room: Room, name: Str, move: Move, reader: Str) -> Text {
   events = room.play(name, move, Clock.monotonic()) catch reason { return refusal(reason) }
-  events.filter_map(event => report(room, event, reader)).join("")
+  events.map(event => words_of(report(room, event, reader))).join("")
+}
+
+fn words_of(report: Report) -> Text {
+  match report {
+    :words(text) | :line_returned(text) => text
+    :nothing | :line_cast => ""
+  }
 }
 
 test "a victim hears of a pinch but not of the thief, and a bystander hears nothing" {
@@ -40,15 +47,6 @@ test "a pull tempts a colleague who could pinch, but not one whose hands are ful
   heard = told(edit room, "Ann", :pull, "Bob")
   expect heard.starts_with("Ann hauls on the lever!")
   expect heard.ends_with("That B would suit you. Type: pinch B\n") == not is_busy
-}
-
-test "a player is told when the letter that they need comes back" {
-  var room = bridge_and_baker()
-  before = copy room.brass
-  expect windfall(before, room, "Bob") == ""
-  _ = room.leave("Ann", Clock.monotonic())
-  expect windfall(before, room, "Bob") == "Your B is back in the machine. Type: set\n"
-  expect windfall(room.brass, room, "Bob") == ""
 }
 
 test "look shows each line as it stands, and a score lasts as long as its player" {
@@ -130,16 +128,13 @@ test "someone off a stool hears the news without its hints" {
   expect told(edit room, "Ann", :pull, "Bob")
     == "Ann hauls on the lever! In 6 seconds: MAYOR OPENS BRIDGE\n"
   expect report(room, :left("Cy"), "Bob")
-    == "Cy clocks out, and tips a line back into the machine.\n"
-  before = copy room.brass
-  _ = room.leave("Ann", Clock.monotonic())
-  expect windfall(before, room, "Bob") == ""
+    == :line_returned("Cy clocks out, and tips a line back into the machine.\n")
 }
 
 test "the editor's pull tempts a colleague as any other does, and an empty line is told why it goes" {
   room = bridge_and_baker()
-  expect report(room, :editor_pulled("Ann", 6s), "Bob")
+  expect words_of(report(room, :editor_pulled("Ann", 6s), "Bob"))
     == "The editor pulls Ann's lever! In 6 seconds: MAYOR OPENS BRIDGE\nThat B would suit you. Type: pinch B\n"
-  expect report(room, :left_stool("Ann", :nothing_to_cast), "Ann")
+  expect words_of(report(room, :left_stool("Ann", :nothing_to_cast), "Ann"))
     == "Time's up, your line is empty, and someone is waiting for your stool.\nYou're in the gallery. Type: sit\n"
 }
