@@ -48,18 +48,18 @@ pub type State {
   }
 
   // Each of these claims that it leaves the apprentice where he should be.
-  claim every method except [join, leave, play, sit, stand, tick] { identical(@room, old @room) }
+  claim every method except [join, leave, act, tick, apply] { identical(@room, old @room) }
 
   // Nothing that a player or the clock does can change a cast line.
   claim every method { cloth.is_continuation(old @cloth, @cloth) }
 
   // Nobody is blamed for anything but a move of their own.
-  claim every method except [play, tick] {
+  claim every method except [act, tick, apply] {
     machine.adds_no_blame((old @room).brass.lines, @room.brass.lines)
   }
 
   // Only a cast adds to the cloth.
-  claim every method except [tick, announce] { @cloth.length == (old @cloth).length }
+  claim every method except [tick, apply, announce] { @cloth.length == (old @cloth).length }
 
 fn State.visit_tables(edit self, edit visitor: Visitor) {
   @cloth.visit_tables(edit visitor)
@@ -125,19 +125,17 @@ pub fn State.take_outbox(edit self, name: Str) -> Delivery {
   Delivery { messages, has_overflowed }
 }
 
+// What someone in the room can do to it, short of leaving.
+pub type Action = move(Move) | sit | stand
+
+type Change = join(name: Str) | leave(name: Str) | act(name: Str, action: Action) | tick
+
 // Returns false if the name is taken.
 pub fn State.join(edit self, edit tx: Tx, name: Str, now: MonotonicTime) -> Bool {
   claim if result { room.has_company(@room.value, now) } else { identical(@room, old @room) }
 
   if @outboxes.has(name) or name == apprentice.name { return false }
-  @outboxes.put(name, Outbox {})
-  before = @room
-  events = @room.edit_value(room => room.join(name, now))
-  if @cloth.length > 0 {
-    @tell(edit tx, name, :text(wording.cloth_so_far(@cloth.length)))
-  }
-
-  @announce(edit tx, before.value, events)
+  @apply(edit tx, :join(name), now)
   true
 }
 
@@ -155,58 +153,24 @@ pub fn State.leave(edit self, edit tx: Tx, name: Str, now: MonotonicTime) {
   // cause one, here or in the library.
   claim never panics except [room.tally, Cloth.add, Table.put, Table.remove, prelude.Slice.sum]
 
-  if not @outboxes.has(name) { return }
-  @outboxes.remove(name)
-  before = @room
-  events = @room.edit_value(room => room.leave(name, now))
-  @announce(edit tx, before.value, events)
+  if @outboxes.has(name) { @apply(edit tx, :leave(name), now) }
 }
 
-pub fn State.play(edit self, edit tx: Tx, name: Str, move: Move, now: MonotonicTime) {
+pub fn State.act(edit self, edit tx: Tx, name: Str, action: Action, now: MonotonicTime) {
   require @outboxes.has(name)
   claim never panics except [room.tally, Cloth.add, Table.put, prelude.Slice.sum]
   claim room.has_company(@room.value, now)
     or (identical(@room.players, (old @room).players) and identical(@room.turns, (old @room).turns))
   claim room.blames_only(name, (old @room).value, @room.value)
-  claim if move is :spike { room.is_harmless((old @room).value, @room.value, name) }
-  claim if move is :spike
+  claim action is :move(_) or machine.adds_no_blame((old @room).brass.lines, @room.brass.lines)
+  claim if action is :move(:spike) { room.is_harmless((old @room).value, @room.value, name) }
+  claim if action is :move(:spike)
       and (old @room).value.has_line(name)
       and not (old @room).value.is_at_lever(name) {
     room.has_started_afresh((old @room).value, @room.value, name)
   }
 
-  before = @room
-  events = @room.edit_value(room => room.play(name, move, now)) catch reason {
-    return @tell(edit tx, name, :text(wording.refusal(reason)))
-  }
-
-  @announce(edit tx, before.value, events)
-}
-
-pub fn State.sit(edit self, edit tx: Tx, name: Str, now: MonotonicTime) {
-  require @outboxes.has(name)
-  claim room.has_company(@room.value, now)
-    or (identical(@room.players, (old @room).players) and identical(@room.turns, (old @room).turns))
-
-  before = @room
-  events = @room.edit_value(room => room.sit(name, now)) catch reason {
-    return @tell(edit tx, name, :text(wording.refusal(reason)))
-  }
-
-  @announce(edit tx, before.value, events)
-}
-
-pub fn State.stand(edit self, edit tx: Tx, name: Str, now: MonotonicTime) {
-  require @outboxes.has(name)
-  claim room.has_company(@room.value, now)
-    or (identical(@room.players, (old @room).players) and identical(@room.turns, (old @room).turns))
-
-  before = @room
-  events = @room.edit_value(room => room.stand(name, now)) catch reason {
-    return @tell(edit tx, name, :text(wording.refusal(reason)))
-  }
-
-  @announce(edit tx, before.value, events)
+  @apply(edit tx, :act(name, action), now)
 }
 
 fn State.tick(edit self, edit tx: Tx, now: MonotonicTime) {
@@ -226,8 +190,36 @@ fn State.tick(edit self, edit tx: Tx, now: MonotonicTime) {
     prelude.Slice.sum,
   ]
 
+  @apply(edit tx, :tick, now)
+}
+
+// Every change to the room is made and announced here. A refusal is told only to whoever asked.
+fn State.apply(edit self, edit tx: Tx, change: Change, now: MonotonicTime) {
   before = @room
-  events = @room.edit_value(room => room.tick(now))
+  events = match change {
+    :join(name) => {
+      @outboxes.put(name, Outbox {})
+      joined = @room.edit_value(room => room.join(name, now))
+      if @cloth.length > 0 {
+        @tell(edit tx, name, :text(wording.cloth_so_far(@cloth.length)))
+      }
+
+      joined
+    }
+    :leave(name) => {
+      @outboxes.remove(name)
+      @room.edit_value(room => room.leave(name, now))
+    }
+    :act(name, action) => @room.edit_value(room => match action {
+      :move(move) => room.play(name, move, now)
+      :sit => room.sit(name, now)
+      :stand => room.stand(name, now)
+    }) catch reason {
+      return @tell(edit tx, name, :text(wording.refusal(reason)))
+    }
+    :tick => @room.edit_value(room => room.tick(now))
+  }
+
   @announce(edit tx, before.value, events)
 }
 
@@ -235,7 +227,7 @@ fn State.tick(edit self, edit tx: Tx, now: MonotonicTime) {
 pub fn run_clock() {
   while tasks.sleep(250ms) is :woke {
     tasks.isolated(
-      () => shared_state.change(Shared, (shop, tx) => shop.tick(edit tx, Clock.monotonic()))
+      () => shared_state.change(Shared, (state, tx) => state.tick(edit tx, Clock.monotonic()))
     ) catch why {
       Log.line("the room's clock missed a tick: {why}")
     }

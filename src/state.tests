@@ -17,17 +17,17 @@ test "an outbox that nobody empties stops growing, and the others carry on" {
 
 type Deed = comes_or_goes | sits | stands | sets | pinches | pulls | spikes | waits
 
-fn State.act(edit self, name: Str, deed: Deed, now: MonotonicTime) {
+fn State.perform(edit self, name: Str, deed: Deed, now: MonotonicTime) {
   var tx = Tx.for_test()
   match deed {
     _ if not @room.has(name) => _ = @join(edit tx, name, now)
     :comes_or_goes => @leave(edit tx, name, now)
-    :sits => @sit(edit tx, name, now)
-    :stands => @stand(edit tx, name, now)
-    :sets => @play(edit tx, name, :set, now)
-    :pinches => @play(edit tx, name, :pinch('B', none), now)
-    :pulls => @play(edit tx, name, :pull, now)
-    :spikes => @play(edit tx, name, :spike, now)
+    :sits => @act(edit tx, name, :sit, now)
+    :stands => @act(edit tx, name, :stand, now)
+    :sets => @act(edit tx, name, :move(:set), now)
+    :pinches => @act(edit tx, name, :move(:pinch('B', none)), now)
+    :pulls => @act(edit tx, name, :move(:pull), now)
+    :spikes => @act(edit tx, name, :move(:spike), now)
     :waits => @tick(edit tx, now)
   }
 }
@@ -62,7 +62,7 @@ test "when lines go back, a player hears once of the first letter that the machi
     now += pace
     (actor, deed) = ("P{rng.below(people)}", deeds[rng.below(deeds.size)])
     var brass = copy state.room.brass
-    state.act(actor, deed, now)
+    state.perform(actor, deed, now)
     var gained = gains(brass.spares, state.room.brass.spares)
 
     // A `set` may take a letter just before the apprentice gives back another like it.
@@ -88,18 +88,18 @@ test "when lines go back, a player hears once of the first letter that the machi
 test "in an outbox a cast counts as two messages, and the hint that follows it as none" {
   var state = State { room: Frozen.of(Room(1)) }, tx = Tx.for_test()
   now = Clock.monotonic()
-  for name in ["Ann", "Bob"] { state.act(name, :comes_or_goes, now) }
+  for name in ["Ann", "Bob"] { state.perform(name, :comes_or_goes, now) }
   while not machine.headline(state.room.brass.line("Bob")).has('B') {
-    state.act("Bob", :spikes, now)
+    state.perform("Bob", :spikes, now)
   }
 
-  for name in ["Ann", "Bob"] { state.act(name, :sets, now) }
-  state.act("Ann", :pulls, now)
+  for name in ["Ann", "Bob"] { state.perform(name, :sets, now) }
+  state.perform("Ann", :pulls, now)
   _ = state.take_outbox("Bob")
 
   backlog = each(998, 999, 1000)
   for _ in 0..backlog { state.tell(edit tx, "Bob", :text("")) }
-  state.act("Ann", :waits, now + 6s)
+  state.perform("Ann", :waits, now + 6s)
   expect state.outboxes.at("Bob").has_overflowed() == (backlog > 998)
   heard = state.take_news("Bob")
   expect heard.starts_with("Panel 1\n") == (backlog < 1000)

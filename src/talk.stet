@@ -6,7 +6,7 @@ import server/listener
 import ./batik { Palette }
 import ./commands { max_name_size }
 import ./news { Message }
-import ./state { Shared }
+import ./state { Action, Shared, output_for }
 import ./wording
 
 const max_line_size = 256
@@ -32,7 +32,7 @@ const farewell = "You hang up your apron.\n"
 unique type Member { name: Text } cleanup leave(name)
 
 fn leave(name: Str) {
-  shared_state.change(Shared, (shop, tx) => shop.leave(edit tx, name, Clock.monotonic()))
+  shared_state.change(Shared, (state, tx) => state.leave(edit tx, name, Clock.monotonic()))
 }
 
 pub fn handle_connection(edit connection: listener.Connection) {
@@ -59,7 +59,7 @@ fn clock_in(edit connection: listener.Connection) -> Member? {
       continue
     }
 
-    if shared_state.change(Shared, (shop, tx) => shop.join(edit tx, name, Clock.monotonic())) {
+    if shared_state.change(Shared, (state, tx) => state.join(edit tx, name, Clock.monotonic())) {
       return Member { name }
     }
 
@@ -70,15 +70,15 @@ fn clock_in(edit connection: listener.Connection) -> Member? {
 fn play(edit connection: listener.Connection, name: Str) {
   var palette = Palette.color
   loop {
-    outbox = shared_state.change(Shared, (shop, _) => shop.take_outbox(name))
+    outbox = shared_state.change(Shared, (state, _) => state.take_outbox(name))
     for message in outbox.messages { connection.send(render(message, palette)) }
     if outbox.has_overflowed { return connection.send("You've fallen too far behind.\n") }
 
     connection.mark_idle()
     line = connection.read_line_or(
       max_line_size,
-      state.output_for(name),
-      () => shared_state.read(Shared, shop => shop.has_output(name)),
+      output_for(name),
+      () => shared_state.read(Shared, state => state.has_output(name)),
     ) else continue
 
     command = commands.parse(line) else {
@@ -87,19 +87,17 @@ fn play(edit connection: listener.Connection, name: Str) {
     }
 
     match command {
-      :move(move) =>
-        shared_state.change(Shared, (shop, tx) => shop.play(edit tx, name, move, Clock.monotonic()))
-      :sit => shared_state.change(Shared, (shop, tx) => shop.sit(edit tx, name, Clock.monotonic()))
-      :stand =>
-        shared_state.change(Shared, (shop, tx) => shop.stand(edit tx, name, Clock.monotonic()))
+      :move(move) => act(name, :move(move))
+      :sit => act(name, :sit)
+      :stand => act(name, :stand)
       :look => connection.send(
-        shared_state.read(Shared, shop => wording.look(shop.room.value, name, Clock.monotonic()))
+        shared_state.read(Shared, state => wording.look(state.room.value, name, Clock.monotonic()))
       )
       :who(letter) => connection.send(
-        shared_state.read(Shared, shop => wording.whereabouts(shop.room.value, letter, name))
+        shared_state.read(Shared, state => wording.whereabouts(state.room.value, letter, name))
       )
       :cloth(from) => {
-        stretch = shared_state.read(Shared, shop => shop.cloth.stretch(from))
+        stretch = shared_state.read(Shared, state => state.cloth.stretch(from))
         connection.send(wording.unroll(stretch, palette))
       }
       :show_in(chosen) => {
@@ -112,11 +110,15 @@ fn play(edit connection: listener.Connection, name: Str) {
   }
 }
 
+fn act(name: Str, action: Action) {
+  shared_state.change(Shared, (state, tx) => state.act(edit tx, name, action, Clock.monotonic()))
+}
+
 fn render(message: Message, palette: Palette) -> Text {
   match message {
     :text(text) => text
     :panel(number) => {
-      stamp = shared_state.read(Shared, shop => copy shop.cloth.at(number))
+      stamp = shared_state.read(Shared, state => copy state.cloth.at(number))
       wording.fresh_panel(stamp, number, palette)
     }
     :letter_back(letter) => wording.letter_back(letter)
