@@ -159,7 +159,7 @@ fn Machine.lift(edit self, owner: Str, at: Int) {
     other == owner or @lines.get(other) == (old @lines).get(other)
   }
 
-  edit line = @lines.get(owner) else panic("everyone in the room has a line")
+  edit line = @lines[owner]
   if line[at].held is some(letter) { @spares.push(letter) }
   line[at].held = none
   proof barred.stays_decent((old @lines)[owner], line, at)
@@ -189,7 +189,7 @@ pub fn Machine.drop(edit self, owner: Str, at: Int, letter: Letter) {
   @lift(owner, at)
   found = @spares.find(letter) else panic("only a spare can be dropped")
   _ = @spares.remove(found)
-  edit line = @lines.get(owner) else panic("everyone in the room has a line")
+  edit line = @lines[owner]
   line[at].held = letter
   if line[at].is_right() { line[at].thief = none }
   proof barred.stays_decent((old @lines)[owner], line, at)

@@ -957,7 +957,7 @@ test "a watcher who spikes is playing, and so sends the apprentice out" with sce
   })
 }
 
-test "a spike starts a headline's 90 seconds again" with scenarios {
+test "while nobody waits, a spike begins a new turn of 90 seconds" with scenarios {
   with_server(() => {
     _ = send("ann", "ann\nset\n")
     start = checkpoint().at - 100  // The scene has listened for this long since the reply.

@@ -2,7 +2,7 @@
 // time of its own, so it never waits for one that has gone.
 
 // From the pull of the lever to the cast. It's long enough for a colleague to type a pinch.
-const time_to_heat = 6s
+pub const time_to_heat = 6s
 
 // Lines that are pulled together are cast in turn.
 const time_to_cool = 1s

@@ -362,8 +362,8 @@ test "after a cast, two players still have a letter to fight over" {
   expect room.has_clash()
 }
 
-// The rest plays long random mornings, and holds each step to the rules as a player would see them:
-// by what the lines read, and by the events.
+// A Witness holds each step of a random morning to the rules as a player would see them: by what
+// the lines read, and by the events.
 const word_list: [u8] = embed "words.txt"
 const real_words: Set<Text> = Set.of(word_list.utf8_lossy().words().map(word => copy word))
 const barred_list: [u8] = embed "barred.txt"
@@ -767,7 +767,7 @@ fn Room.warned_at(edit self, now: MonotonicTime) -> List<Text> {
     .sorted()
 }
 
-test "the editor pulls for each overdue headline, oldest first, but only while someone waits" {
+test "the editor pulls for each overdue turn, oldest first, but only while someone waits" {
   var room = Room(1)
   now = Clock.monotonic()
   for at, name in ["Ann", "Bob", "Cy"] { _ = room.join(name, now + 1s * at) }

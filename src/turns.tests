@@ -6,7 +6,7 @@ import ./room { Event, Move, Place, Room }
 
 data Sitter {
   name: Text,
-  dealt: MonotonicTime,
+  turn_began: MonotonicTime,
   moved: MonotonicTime,
   has_letters: Bool = false,
   has_pulled: Bool = false,
@@ -28,7 +28,7 @@ fn Model.sitter(self, name: Str) -> edit Sitter? { @stools.first_where(it => it.
 
 fn Model.fill_stools(edit self, now: MonotonicTime) {
   while @stools.size < 3 and not @bench.is_empty() {
-    @stools.push(Sitter { name: @bench.remove(0), dealt: now, moved: now })
+    @stools.push(Sitter { name: @bench.remove(0), turn_began: now, moved: now })
   }
 }
 
@@ -50,7 +50,7 @@ fn Model.tick(edit self, cast: Text?, now: MonotonicTime) -> List<Text> {
     moved = was.moved
     if @bench.is_empty() {
       @stools.retain(sitter => sitter.name != name)
-      @stools.push(Sitter { name, dealt: now, moved })
+      @stools.push(Sitter { name, turn_began: now, moved })
     } else {
       @get_up(name, now)
       if now - moved < 60s { @queue_up(name, now) }
@@ -65,7 +65,7 @@ fn Model.tick(edit self, cast: Text?, now: MonotonicTime) -> List<Text> {
 
   @waited_since = @waited_since else now
   var pulled = List<Text>()
-  for sitter in @stools.sorted_by(it => (it.dealt, @people.find(it.name) else 0)) {
+  for sitter in @stools.sorted_by(it => (it.turn_began, @people.find(it.name) else 0)) {
     if sitter.has_pulled or @bench.is_empty() { continue }
     if @deadline(sitter) is some(deadline) and now >= deadline {
       if sitter.has_letters { pulled.push(sitter.name) } else { @get_up(sitter.name, now) }
@@ -82,7 +82,7 @@ fn Model.tick(edit self, cast: Text?, now: MonotonicTime) -> List<Text> {
 // When a sitter's time will be up, if the bench doesn't empty first.
 fn Model.deadline(self, sitter: Sitter) -> MonotonicTime? {
   if @bench.is_empty() { return none }
-  max(sitter.dealt + 90s, (try @waited_since) + 15s)
+  max(sitter.turn_began + 90s, (try @waited_since) + 15s)
 }
 
 fn Model.due_a_warning(self, now: MonotonicTime) -> List<Text> {
@@ -150,7 +150,7 @@ fn Morning.move(edit self, name: Str, move: Move) {
   sitter.moved = @now
   sitter.has_pulled = move == :pull
   sitter.has_letters = move != :spike  // There's always some brass to set.
-  if move == :spike and @model.bench.is_empty() { sitter.dealt = @now }
+  if move == :spike and @model.bench.is_empty() { sitter.turn_began = @now }
   @check(events)
 }
 

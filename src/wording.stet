@@ -3,12 +3,13 @@ import ./apprentice
 import ./batik { Palette }
 import ./cloth { Stamp, Stretch }
 import ./machine { Letter, headline, missing, reading, spaced }
-import ./room { Event, Place, Reason, Refusal, Room, names_only_players }
+import ./mold { time_to_heat }
+import ./room { Event, Place, Reason, Refusal, Room, names_only_players, notice }
 
 pub const help = """
     set               take what you can from the machine
     pinch B           take a letter that it's out of (or: pinch B from Ann)
-    pull              pull the lever, and your line is cast as it stands in 6s
+    pull              pull the lever, and your line is cast as it stands in {time_to_heat}
     spike             tip your letters back, and ask for another headline
     stand             give up your stool or your turn, and watch from the gallery
     sit               leave the gallery for a stool, or wait for one on the bench
@@ -63,7 +64,7 @@ pub fn report(room: Room, event: Event, reader: Str) -> Report {
     :pulled(name, wait) =>
       :words("{name} hauls on the lever! {countdown(room, name, wait, reader)}")
     :warned(name) if name == reader =>
-      :words("Someone is waiting for your stool. You have 15 seconds.\n")
+      :words("Someone is waiting for your stool. You have {seconds(notice)}.\n")
     :editor_pulled(name, wait) if name == reader =>
       :words("Time's up. The editor pulls your lever, and the lead is ready in {seconds(wait)}.\n")
     :editor_pulled(name, wait) =>

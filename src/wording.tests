@@ -27,6 +27,8 @@ fn words_of(report: Report) -> Text {
   }
 }
 
+expect help.contains("your line is cast as it stands in 6s\n")
+
 test "a victim hears of a pinch but not of the thief, and a bystander hears nothing" {
   var room = bridge_and_baker()
   _ = room.join("Cy", Clock.monotonic())

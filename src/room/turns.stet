@@ -8,7 +8,7 @@ const time_until_watching = 60s
 const time_until_deadline = 90s
 
 // He gives this much warning first.
-const notice = 15s
+pub const notice = 15s
 
 // A person's time on a stool.
 pub data Turn { began: MonotonicTime, last_played: MonotonicTime, warned_at: MonotonicTime? = none }
