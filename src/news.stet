@@ -1,7 +1,7 @@
 // What each player is sent when the room changes, and when they hear that a letter is back.
 import ./apprentice
 import ./machine { Letter, Machine }
-import ./room { Event, Room, names_only_players, stamps_in }
+import ./room { Event, Room, can_be_reported, stamps_in }
 import ./wording
 
 // A panel is large, and its colors are up to the reader, so their own task draws it.
@@ -17,7 +17,7 @@ pub fn of_change(
   reader: Str,
 ) -> List<Message> {
   proved require room.has(reader) and reader != apprentice.name
-  proved require every event in events { names_only_players(event, room) }
+  proved require every event in events { can_be_reported(event, room) }
   proved require stamps_in(events).size <= 1
   claim never panics
 

@@ -84,7 +84,7 @@ fn State.tell(edit self, edit tx: Tx, name: Str, take message: Message) {
 // Stamps any cast on the cloth, and tells everyone of one change. `before` is the room as that
 // found it.
 fn State.announce(edit self, edit tx: Tx, before: Room, events: [Event]) {
-  proved require every event in events { room.names_only_players(event, @room.value) }
+  proved require every event in events { room.can_be_reported(event, @room.value) }
   proved require room.stamps_in(events).size <= 1
 
   claim identical(@room, old @room)
@@ -163,7 +163,11 @@ pub fn State.act(edit self, edit tx: Tx, name: Str, action: Action, now: Monoton
     or (identical(@room.players, (old @room).players) and identical(@room.turns, (old @room).turns))
   claim room.blames_only(name, (old @room).value, @room.value)
   claim action is :move(_) or machine.adds_no_blame((old @room).brass.lines, @room.brass.lines)
-  claim if action is :move(:spike) { room.is_harmless((old @room).value, @room.value, name) }
+  claim if action is :move(:spike) {
+    room.lines_are_unchanged((old @room).value, @room.value, but_for: name)
+      and room.scores_are_unchanged((old @room).value, @room.value, but_for: none)
+  }
+
   claim if action is :move(:spike)
       and (old @room).value.has_line(name)
       and not (old @room).value.is_at_lever(name) {

@@ -4,7 +4,7 @@ import ./batik { Palette }
 import ./cloth { Stamp, Stretch }
 import ./machine { Letter, headline, missing, reading, spaced }
 import ./mold { time_to_heat }
-import ./room { Event, Place, Reason, Refusal, Room, names_only_players, notice }
+import ./room { Event, Place, Reason, Refusal, Room, can_be_reported, notice }
 
 pub const help = """
     set               take what you can from the machine
@@ -28,7 +28,7 @@ pub type Report = nothing | words(Text) | line_returned(Text) | line_cast
 // `room` is as the whole change left it, so the apprentice may have gone since the event.
 pub fn report(room: Room, event: Event, reader: Str) -> Report {
   proved require room.has(reader) and reader != apprentice.name
-  proved require names_only_players(event, room)
+  proved require can_be_reported(event, room)
   claim never panics
 
   match event {

@@ -5,10 +5,11 @@ pub fn Room.join(edit self, name: Str, now: MonotonicTime) -> List<Event> {
   require not @has(name) and name != apprentice.name
   claim @has(name) and serves_in_order(old @bench + [name], old self, self, now)
   claim has_company(self, now)
-  claim keeps_the_others(old @players, @players, name) and keeps_other_times(old self, self, name)
-  claim keeps_other_lines(old @brass, @brass, name)
-  claim keeps_the_queue(old self, self)
-  claim every event in result { names_only_players(event, self) }
+  claim scores_are_unchanged(old self, self, but_for: name)
+    and times_are_unchanged(old self, self, but_for: name)
+  claim lines_are_unchanged(old self, self, but_for: name)
+  claim keeps_order_at_lever(old self, self)
+  claim every event in result { can_be_reported(event, self) }
   claim stamps_in(result).is_empty()
 
   // A newcomer isn't taken for a thief who had their name.
@@ -28,9 +29,9 @@ pub fn Room.leave(edit self, name: Str, now: MonotonicTime) -> List<Event> {
   claim if (old @brass).lines.has(name) { has_taken_back(old @brass, @brass, name) }
   claim has_company(self, now)
   claim serves_in_order(without(old @bench, name), old self, self, now)
-  claim disturbs_nobody(old self, self, name)
-  claim keeps_the_queue(old self, self)
-  claim every event in result { names_only_players(event, self) }
+  claim affects_only_mover_and_successor(old self, self, name)
+  claim keeps_order_at_lever(old self, self)
+  claim every event in result { can_be_reported(event, self) }
   claim stamps_in(result).is_empty()
 
   @mold.withdraw(name)

@@ -19,7 +19,7 @@ fn Room.cast_if_due(edit self, now: MonotonicTime) -> List<Event> {
 
   claim serves_in_order(queue_for_stools(old self, now), old self, self, now)
   claim passes_the_stool(old self, self, now)
-  claim keeps_fair_stools(old self, self, caster(old self, now), now)
+  claim unseats_only_by_the_rules(old self, self, caster(old self, now), now)
 
   name = @mold.take_due(now) else return []
   @cast(name, now)
@@ -31,7 +31,7 @@ fn Room.cast(edit self, name: Str, now: MonotonicTime) -> List<Event> {
   claim @mold == old @mold
   claim result is [:cast(stamp), ..] and stamp.owner == name and is_true_to(stamp, old self)
   claim every event in result[1..] { is_news_of_places(event, self, now) or event == :dealt(name) }
-  claim keeps_fair_stools(old self, self, name, now)
+  claim unseats_only_by_the_rules(old self, self, name, now)
   claim every other, line in (old @brass).lines {
     other == name or other == apprentice.name or @brass.lines.get(other) == line
   }

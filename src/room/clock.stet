@@ -3,7 +3,7 @@ part of room
 
 // Moves the room along. The apprentice has his turn only at a tick when nothing else happens.
 pub fn Room.tick(edit self, now: MonotonicTime) -> List<Event> {
-  claim every event in result { names_only_players(event, self) }
+  claim every event in result { can_be_reported(event, self) }
   claim if is_cast_due(old self, now) {
     stamps_in(result) is [stamp] and was_cast(stamp, old self, self)
   } else {
@@ -19,7 +19,7 @@ pub fn Room.tick(edit self, now: MonotonicTime) -> List<Event> {
 
   // No person's line changes but by the rules of taking turns, or by a move of the apprentice's.
   claim if not (old self).has(apprentice.name) or is_cast_due(old self, now) {
-    keeps_fair_stools(old self, self, caster(old self, now), now)
+    unseats_only_by_the_rules(old self, self, caster(old self, now), now)
   }
 
   // Nobody who is at the lever or in good time loses their stool, except by their own cast.
@@ -44,7 +44,7 @@ pub fn Room.tick(edit self, now: MonotonicTime) -> List<Event> {
 }
 
 fn Room.advance(edit self, now: MonotonicTime) -> List<Event> {
-  claim every event in result { names_only_players(event, self) }
+  claim every event in result { can_be_reported(event, self) }
   claim if is_cast_due(old self, now) {
     stamps_in(result) is [stamp] and was_cast(stamp, old self, self)
   } else {
@@ -56,7 +56,7 @@ fn Room.advance(edit self, now: MonotonicTime) -> List<Event> {
   claim warns_fairly(old self, self, result, now) and nobody_is_unwarned(self, now)
   claim serves_in_order(queue_for_stools(old self, now), old self, self, now)
   claim passes_the_stool(old self, self, now)
-  claim keeps_fair_stools(old self, self, caster(old self, now), now)
+  claim unseats_only_by_the_rules(old self, self, caster(old self, now), now)
   claim if result.is_empty() { identical(self, old self) }
 
   cast = @cast_if_due(now)
@@ -69,8 +69,8 @@ fn Room.advance(edit self, now: MonotonicTime) -> List<Event> {
   proof serves_twice(queue_for_stools(old self, now), old self, between, self, now)
   proof is_fair_twice(old self, between, self, caster(old self, now), now)
 
-  prove every event in cast { names_only_players(event, between) }
-  prove every event in cast { names_only_players(event, self) }
+  prove every event in cast { can_be_reported(event, between) }
+  prove every event in cast { can_be_reported(event, self) }
   warned = @warn(now)
   proof first_is_the_only_stamp(cast + turns + warned)
   cast + turns + warned

@@ -7,11 +7,11 @@ fn Room.staff(edit self, now: MonotonicTime) -> List<Event> {
   claim has_company(self, now)
 
   // His coming or going changes nobody else's line, or their order at the lever.
-  claim keeps_the_others(old @players, @players, apprentice.name) and identical(@turns, old @turns)
-  claim keeps_other_lines(old @brass, @brass, apprentice.name)
-  claim keeps_the_queue(old self, self)
+  claim scores_are_unchanged(old self, self, but_for: none) and identical(@turns, old @turns)
+  claim lines_are_unchanged(old self, self, but_for: none)
+  claim keeps_order_at_lever(old self, self)
 
-  claim keeps_spares(old @brass, @brass)
+  claim loses_no_spares(old @brass, @brass)
 
   // If he neither comes nor goes, nothing changes at all.
   claim result.is_empty() == (@has(apprentice.name) == (old self).has(apprentice.name))
@@ -35,7 +35,7 @@ fn Room.staff(edit self, now: MonotonicTime) -> List<Event> {
 }
 
 fn Room.run_apprentice(edit self, now: MonotonicTime) -> List<Event> {
-  claim every event in result { names_only_players(event, self) and event is not :warned(_) }
+  claim every event in result { can_be_reported(event, self) and event is not :warned(_) }
   claim stamps_in(result).is_empty()
   claim has_company(self, now) == has_company(old self, now)
   claim identical(@turns, old @turns)

@@ -19,7 +19,7 @@ proof fn first_is_the_only_stamp(events: [Event]) {
 proof fn serves_twice(queue: [Text], before: Room, between: Room, after: Room, now: MonotonicTime) {
   require serves_in_order(queue, before, between, now)
   require serves_in_order(between.bench, between, after, now)
-  require keeps_fair_stools(between, after, none, now)
+  require unseats_only_by_the_rules(between, after, none, now)
   claim serves_in_order(queue, before, after, now)
 
   first = queue.size - between.bench.size
@@ -36,8 +36,8 @@ proof fn is_fair_twice(
   caster: Text?,
   now: MonotonicTime,
 ) {
-  require keeps_fair_stools(before, between, caster, now)
-  require keeps_fair_stools(between, after, none, now)
+  require unseats_only_by_the_rules(before, between, caster, now)
+  require unseats_only_by_the_rules(between, after, none, now)
   require adds_no_warning(before, between)
   require between.bench.is_empty() or not before.bench.is_empty()
   require every pull in before.mold.queue {
@@ -49,5 +49,5 @@ proof fn is_fair_twice(
   }
 
   require every name in between.bench { caster == name or before.bench.has(name) }
-  claim keeps_fair_stools(before, after, caster, now)
+  claim unseats_only_by_the_rules(before, after, caster, now)
 }

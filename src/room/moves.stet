@@ -10,13 +10,13 @@ pub fn Room.play(edit self, name: Str, move: Move, now: MonotonicTime) -> List<E
   require @has(name) and name != apprentice.name
   claim never panics except [tally, prelude.Slice.sum]
   claim if succeeds {
-    every event in result { names_only_players(event, self) }
+    every event in result { can_be_reported(event, self) }
   }
 
   claim if succeeds { stamps_in(result).is_empty() }
   claim blames_only(name, old self, self)
-  claim move is :pinch(_, _) or keeps_other_lines(old @brass, @brass, name)
-  claim keeps_the_queue(old self, self) or extends_the_queue(old self, self, name, now)
+  claim move is :pinch(_, _) or lines_are_unchanged(old self, self, but_for: name)
+  claim keeps_order_at_lever(old self, self) or joins_queue_at_lever(old self, self, name, now)
 
   // Nobody can move without a stool, and no move changes a place or a warning.
   claim if succeeds { (old @brass).lines.has(name) }
@@ -36,10 +36,13 @@ pub fn Room.play(edit self, name: Str, move: Move, now: MonotonicTime) -> List<E
   }
 
   claim if succeeds and move is :spike { has_started_afresh(old self, self, name) }
-  claim if move is :spike { is_harmless(old self, self, name) }
+  claim if move is :spike {
+    lines_are_unchanged(old self, self, but_for: name)
+      and scores_are_unchanged(old self, self, but_for: none)
+  }
 
   // A move counts as playing only if it's carried out, and only for the one who made it.
-  claim keeps_other_times(old self, self, name)
+  claim times_are_unchanged(old self, self, but_for: name)
   claim if succeeds {
     @turns[name].last_played == now and has_company(self, now)
   } else {
@@ -59,16 +62,18 @@ fn Room.carry_out(edit self, name: Str, move: Move, now: MonotonicTime) -> List<
   require @has_line(name)
   claim never panics except [prelude.Slice.sum]
   claim if succeeds {
-    every event in result { names_only_players(event, self) and event is not :warned(_) }
+    every event in result { can_be_reported(event, self) and event is not :warned(_) }
   }
 
   claim if succeeds { stamps_in(result).is_empty() }
   claim blames_only(name, old self, self)
-  claim move is :pinch(_, _) or keeps_other_lines(old @brass, @brass, name)
+  claim move is :pinch(_, _) or lines_are_unchanged(old self, self, but_for: name)
   claim @mold == old @mold or mold.has_joined(old @mold, @mold, name, now)
-  claim keeps_other_times(old self, self, name)
+  claim times_are_unchanged(old self, self, but_for: name)
   claim if move is :spike {
-    succeeds == not is_waiting(old @mold, name) and is_harmless(old self, self, name)
+    succeeds == not is_waiting(old @mold, name)
+      and lines_are_unchanged(old self, self, but_for: name)
+      and scores_are_unchanged(old self, self, but_for: none)
   }
 
   claim if succeeds and move is :spike { has_started_afresh(old self, self, name) }
@@ -124,9 +129,10 @@ fn Room.spike(edit self, name: Str, now: MonotonicTime) -> List<Event> fails Ref
   claim @turns.get(name)?.began
     == (old @turns).get(name)
       .map(turn => if succeeds and @bench.is_empty() { now } else { turn.began })
-  claim keeps_other_times(old self, self, name)
-  claim is_harmless(old self, self, name)
-  claim keeps_the_others(old @players, @players, name)
+  claim times_are_unchanged(old self, self, but_for: name)
+  claim lines_are_unchanged(old self, self, but_for: name)
+    and scores_are_unchanged(old self, self, but_for: none)
+  claim scores_are_unchanged(old self, self, but_for: name)
 
   if @is_at_lever(name) { fail Refusal.hands_on_lever }
   spiked = machine.headline(@brass.line(name))
@@ -137,8 +143,9 @@ fn Room.spike(edit self, name: Str, now: MonotonicTime) -> List<Event> fails Ref
 
 // ---- The terms of the claims above ----
 
-// The same, once the owner's line has gone to the back of the queue.
-spec fn extends_the_queue(before: Room, after: Room, owner: Text, now: MonotonicTime) -> Bool {
+// The owner's line has gone to the back of the queue, and the others that are still here keep their
+// order.
+spec fn joins_queue_at_lever(before: Room, after: Room, owner: Text, now: MonotonicTime) -> Bool {
   queue = before.mold.queue + [Pull { owner, at: now }]
   after.mold.queue == queue.filter(pull => after.players.has(pull.owner))
     and after.mold.last_cast == before.mold.last_cast
@@ -150,17 +157,4 @@ pub spec fn has_started_afresh(before: Room, after: Room, owner: Str) -> Bool {
   has_taken_back(before.brass, after.brass, owner)
     and after.brass.lines.get(owner) is some(line)
     and every slot in line { slot.held is none and slot.thief is none }
-}
-
-// No person's score has changed or fingers have cooled. Nor has any person's line but the spiker's,
-// or the blame that's marked on it.
-pub spec fn is_harmless(before: Room, after: Room, spiker: Str) -> Bool {
-  keeps_other_lines(before.brass, after.brass, spiker) and every name, was in before.players {
-    name == apprentice.name
-      or (after.players.get(name) is some(player)
-        and player.clean == was.clean
-        and player.spoiled == was.spoiled
-        and player.blamed == was.blamed
-        and player.next_pinch == was.next_pinch)
-  }
 }

@@ -25,10 +25,10 @@ pub fn Room.sit(edit self, name: Str, now: MonotonicTime) -> List<Event> fails R
   claim if fails { identical(self, old self) }
   claim if succeeds { serves_in_order(old @bench + [name], old self, self, now) }
   claim if succeeds { has_company(self, now) }
-  claim disturbs_nobody(old self, self, name)
-  claim keeps_the_queue(old self, self)
+  claim affects_only_mover_and_successor(old self, self, name)
+  claim keeps_order_at_lever(old self, self)
   claim if succeeds {
-    every event in result { names_only_players(event, self) }
+    every event in result { can_be_reported(event, self) }
   }
 
   claim if succeeds { stamps_in(result).is_empty() }
@@ -53,10 +53,10 @@ pub fn Room.stand(edit self, name: Str, now: MonotonicTime) -> List<Event> fails
   }
 
   claim if succeeds and (old @brass).lines.has(name) { has_taken_back(old @brass, @brass, name) }
-  claim disturbs_nobody(old self, self, name)
-  claim keeps_the_queue(old self, self)
+  claim affects_only_mover_and_successor(old self, self, name)
+  claim keeps_order_at_lever(old self, self)
   claim if succeeds {
-    every event in result { names_only_players(event, self) }
+    every event in result { can_be_reported(event, self) }
   }
 
   claim if succeeds { stamps_in(result).is_empty() }
@@ -110,7 +110,7 @@ fn Room.end_turn(edit self, name: Str, now: MonotonicTime) -> List<Event> {
   claim serves_in_order(queue_after_cast(old self, name, now), old self, self, now)
   claim is_just_seated(self, (old @bench)[0], now) and not @brass.lines.has(name)
   claim has_taken_back(old @brass, @brass, name)
-  claim disturbs_nobody(old self, self, name)
+  claim affects_only_mover_and_successor(old self, self, name)
   claim every event in result { is_news_of_places(event, self, now) }
 
   if @is_watching(name, now) { return @send_to_gallery(name, :cast_while_watching, now) }
@@ -199,7 +199,7 @@ spec fn has_vacated(
 ) -> Bool {
   not after.brass.lines.has(name)
     and has_taken_back(before.brass, after.brass, name)
-    and disturbs_nobody(before, after, name)
+    and affects_only_mover_and_successor(before, after, name)
     and after.players.has(apprentice.name) == before.players.has(apprentice.name)
     and match before.bench.first() {
       some(next) => is_just_seated(after, next, now)

@@ -9,39 +9,45 @@ pub spec fn has_taken_back(before: Machine, after: Machine, owner: Str) -> Bool 
   }
 }
 
-spec fn keeps_spares(before: Machine, after: Machine) -> Bool {
+spec fn loses_no_spares(before: Machine, after: Machine) -> Bool {
   every letter: Letter {
     after.spares.count(spare => spare == letter) >= before.spares.count(spare => spare == letter)
   }
 }
 
-// Nobody has come, gone or changed but `name` and the apprentice.
-spec fn keeps_the_others(before: Map<Text, Player>, after: Map<Text, Player>, name: Str) -> Bool {
-  every other: Text {
-    other == name or other == apprentice.name or after.get(other) == before.get(other)
+// The next three each say that one thing is unchanged for every person but one, if any is named.
+// None says anything of the apprentice.
+
+// Their lines, with the blame that's marked on them.
+pub spec fn lines_are_unchanged(before: Room, after: Room, but_for: Str?) -> Bool {
+  every name: Text {
+    but_for == name
+      or name == apprentice.name
+      or after.brass.lines.get(name) == before.brass.lines.get(name)
   }
 }
 
-// The person's turn began, and they last played, just when they did before.
+// Who's in the room, and their scores, badges and hot fingers.
+pub spec fn scores_are_unchanged(before: Room, after: Room, but_for: Str?) -> Bool {
+  every name: Text {
+    but_for == name
+      or name == apprentice.name
+      or after.players.get(name) == before.players.get(name)
+  }
+}
+
+// Who has a stool, when their turns began and when they last played.
+spec fn times_are_unchanged(before: Room, after: Room, but_for: Str?) -> Bool {
+  every name: Text { but_for == name or has_same_times(before, after, name) }
+}
+
 spec fn has_same_times(before: Room, after: Room, name: Str) -> Bool {
   after.turns.get(name)?.began == before.turns.get(name)?.began
     and after.turns.get(name)?.last_played == before.turns.get(name)?.last_played
 }
 
-spec fn keeps_other_times(before: Room, after: Room, name: Str) -> Bool {
-  every other: Text { other == name or has_same_times(before, after, other) }
-}
-
-// No line has changed but the owner's and the apprentice's.
-spec fn keeps_other_lines(before: Machine, after: Machine, owner: Str) -> Bool {
-  every other: Text {
-    other == owner or other == apprentice.name or after.lines.get(other) == before.lines.get(other)
-  }
-}
-
-// Nobody's line, times or score have changed but `name`'s, the apprentice's, and those of whoever
-// gets `name`'s stool.
-spec fn disturbs_nobody(before: Room, after: Room, name: Str) -> Bool {
+// All three are unchanged, but for someone who changes places and whoever gets their stool.
+spec fn affects_only_mover_and_successor(before: Room, after: Room, name: Str) -> Bool {
   every other: Text {
     other == name
       or other == apprentice.name
@@ -53,13 +59,13 @@ spec fn disturbs_nobody(before: Room, after: Room, name: Str) -> Bool {
 }
 
 // The lines of those who are still here wait for the mold as they did, and no others do.
-spec fn keeps_the_queue(before: Room, after: Room) -> Bool {
+spec fn keeps_order_at_lever(before: Room, after: Room) -> Bool {
   after.mold.queue == before.mold.queue.filter(pull => after.players.has(pull.owner))
     and after.mold.last_cast == before.mold.last_cast
 }
 
 // Every line that a report of the event would show is there to be read.
-pub spec fn names_only_players(event: Event, room: Room) -> Bool {
+pub spec fn can_be_reported(event: Event, room: Room) -> Bool {
   match event {
     :dealt(name) => name == apprentice.name or room.brass.lines.has(name)
     :was_set(name) | :pulled(name, _) | :editor_pulled(name, _) => room.brass.lines.has(name)

@@ -46,14 +46,14 @@ fn Room.yet_to_pull(self) -> List<Text> {
 // Makes room for those who are waiting, and then sees whether the apprentice is wanted.
 fn Room.take_turns(edit self, now: MonotonicTime) -> List<Event> {
   claim serves_in_order(old @bench, old self, self, now)
-  claim keeps_fair_stools(old self, self, none, now)
-  claim keeps_spares(old @brass, @brass)
+  claim unseats_only_by_the_rules(old self, self, none, now)
+  claim loses_no_spares(old @brass, @brass)
   claim if result.is_empty() { identical(self, old self) }
   claim nobody_dawdles(self, now) and has_company(self, now)
   claim @mold.last_cast == (old @mold).last_cast
   claim any added: List<Pull> { has_queue((old @mold).queue, added, old self, self, now) }
   claim every event in result {
-    names_only_players(event, self) and event is not :cast(_) | :warned(_)
+    can_be_reported(event, self) and event is not :cast(_) | :warned(_)
   }
 
   cleared = @clear_watchers(now)
@@ -83,16 +83,16 @@ fn Room.take_turns(edit self, now: MonotonicTime) -> List<Event> {
     name == apprentice.name or not is_waiting(second.mold, name) or is_waiting(@mold, name)
   }
 
-  prove every event in cleared { names_only_players(event, self) }
-  prove every event in enforced { names_only_players(event, self) }
+  prove every event in cleared { can_be_reported(event, self) }
+  prove every event in enforced { can_be_reported(event, self) }
   cleared + enforced + staffing
 }
 
 // Moves watchers to the gallery, for as long as anyone is waiting.
 fn Room.clear_watchers(edit self, now: MonotonicTime) -> List<Event> {
   claim serves_in_order(old @bench, old self, self, now)
-  claim keeps_fair_stools(old self, self, none, now)
-  claim keeps_spares(old @brass, @brass)
+  claim unseats_only_by_the_rules(old self, self, none, now)
+  claim loses_no_spares(old @brass, @brass)
   claim if result.is_empty() { identical(self, old self) }
   claim every event in result { is_news_of_places(event, self, now) }
   claim @bench.is_empty()
@@ -128,8 +128,8 @@ fn Room.longest_watcher(self, now: MonotonicTime) -> Text? {
 // waiting. It isn't their move, so it neither keeps them playing nor wakes the apprentice.
 fn Room.enforce_deadlines(edit self, now: MonotonicTime) -> List<Event> {
   claim serves_in_order(old @bench, old self, self, now)
-  claim keeps_fair_stools(old self, self, none, now)
-  claim keeps_spares(old @brass, @brass)
+  claim unseats_only_by_the_rules(old self, self, none, now)
+  claim loses_no_spares(old @brass, @brass)
   claim if result.is_empty() { identical(self, old self) }
   claim adds_overdue_pulls(old self, self, now)
   claim every event in result { is_news_of_places(event, self, now) }
@@ -140,8 +140,8 @@ fn Room.enforce_deadlines(edit self, now: MonotonicTime) -> List<Event> {
   var events = List<Event>()
   while not @bench.is_empty() and @most_overdue(now) is some(name) {
     invariant serves_in_order(old @bench, old self, self, now)
-    invariant keeps_fair_stools(old self, self, none, now)
-    invariant keeps_spares(old @brass, @brass)
+    invariant unseats_only_by_the_rules(old self, self, none, now)
+    invariant loses_no_spares(old @brass, @brass)
     invariant if events.is_empty() { identical(self, old self) }
     invariant adds_overdue_pulls(old self, self, now)
     invariant machine.adds_no_blame((old @brass).lines, @brass.lines)
@@ -239,7 +239,12 @@ pub spec fn nobody_dawdles(room: Room, now: MonotonicTime) -> Bool {
 // A person has lost their line only if someone was waiting, they weren't at the lever, and they
 // were either watching or out of time with nothing to cast. Every other line is as it was, and as
 // old. That leaves aside the apprentice, and the owner of a line that was cast.
-spec fn keeps_fair_stools(before: Room, after: Room, caster: Text?, now: MonotonicTime) -> Bool {
+spec fn unseats_only_by_the_rules(
+  before: Room,
+  after: Room,
+  caster: Text?,
+  now: MonotonicTime,
+) -> Bool {
   every name, line in before.brass.lines {
     name == apprentice.name
       or caster == name
