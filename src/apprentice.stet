@@ -33,6 +33,8 @@ pub fn Apprentice.take_turn(edit self, now: MonotonicTime, edit rng: random.Rng)
 // `roll` is a random number from 0 to 99.
 pub fn choose_move(room: Room, roll: Int) -> Move? {
   require room.has(name) and roll >= 0
+
+  // Promise: he never spikes.
   claim result is not some(:spike)
 
   if room.is_at_lever(name) { return none }

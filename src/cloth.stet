@@ -20,9 +20,9 @@ pub type Cloth {
   stamps: Table<Int, Stamp> = Table(),  // numbered from 1
   pub readonly length: Size = 0,
 }
+  // Promise: a cast line is never changed or removed.
   claim every method { is_continuation(old self, self) }
 
-// A cast line is never changed or removed.
 pub spec fn is_continuation(before: Cloth, after: Cloth) -> Bool {
   after.length >= before.length
     and every number in 1..=before.length { after.stamps.get(number) == before.stamps.get(number) }
@@ -52,7 +52,7 @@ pub data Stretch { first: Int, stamps: List<Stamp>, cloth_length: Int }
 pub fn Cloth.stretch(self, from: Int?) -> Stretch {
   require (from else 1) >= 1
 
-  // Each stamp is the one that has its number on the cloth, and none is skipped.
+  // Promise: each stamp is the one that has its number on the cloth, and none is skipped.
   claim every offset, stamp in result.stamps { @stamps.get(result.first + offset) == stamp }
   claim result.first == (from else max(@length - 2, 1))
   claim result.stamps.size == max(min(@length - result.first + 1, 3), 0)

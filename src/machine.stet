@@ -52,19 +52,19 @@ pub type Machine {
   pub readonly spares: List<Letter>,
   pub readonly lines: Map<Text, List<Slot>>,  // by their owners' names
 }
-  // Every brass letter is in exactly one place.
+  // Promise: every brass letter is in exactly one place.
   claim every letter: Letter {
     @spares.count(spare => spare == letter) + @lines.values().sum(line => count_in(line, letter))
       == font.count(brass => brass == letter)
   }
 
-  // No line shows a barred word, or can be brought to by a `set`.
+  // Promise: no line shows a barred word, or can be brought to by a `set`.
   claim every _, line in @lines { barred.is_decent(line) }
 
-  // Only a pinch gets anyone blamed.
+  // Promise: only a pinch gets anyone blamed.
   claim every method except [pinch] { adds_no_blame(old @lines, @lines) }
 
-  // A theft isn't forgotten, which would leave the line's owner with the blame.
+  // Promise: a theft isn't forgotten, which would leave the line's owner with the blame.
   claim every method { keeps_blame(old @lines, @lines) }
 
 // In each line that's still there, a slot that named a thief still names one, or has been put
@@ -262,12 +262,16 @@ fn misplaced(line: [Slot], letter: Letter) -> Int? {
 // Puts right every slot of a line whose letter is to hand.
 pub fn Machine.set(edit self, owner: Str) {
   require @lines.has(owner)
-  claim never panics
+
+  // Promise: it's then short only of what would have to be pinched, and nothing is made worse.
   claim @lines.has(owner) and is_no_worse((old @lines)[owner], @lines[owner])
   claim every slot in @lines[owner] { slot.held == slot.wanted or @is_out_of(owner, slot.wanted) }
   claim every other: Text {
     other == owner or @lines.get(other) == (old @lines).get(other)
   }
+
+  // Steps.
+  claim never panics
 
   for at in 0..@line(owner).size {
     invariant @lines.has(owner) and is_no_worse((old @lines)[owner], @lines[owner])

@@ -13,7 +13,7 @@ pub type Mold {
   pub readonly queue: List<Pull> = [],  // in the order pulled
   pub readonly last_cast: MonotonicTime = MonotonicTime.distant_past(),
 }
-  // No line is in the queue twice.
+  // Promise: no line is in the queue twice.
   claim every owner: Text { @queue.count(pull => pull.owner == owner) <= 1 }
 
 pub fn Mold.new() -> Mold { Mold {} }

@@ -1,5 +1,8 @@
 // The rules of the composing room. They use no ports, and report what happened as events. This file
 // has the room's state, and each part in src/room/ has one subject.
+//
+// The claims under a comment that begins "Promise:" are what players rely on. Any other claim is a
+// step toward proving one, and may be reworded or dropped as the proofs allow.
 part room/arrivals, room/places, room/turns, room/company, room/dealing
 part room/moves, room/pinching, room/casting, room/clock, room/terms, room/lemmas
 
@@ -61,31 +64,46 @@ pub type Room {
   badges_issued: Int = 0,
   rng: random.Rng,
 }
-  // The lines are those of the people on stools, and the apprentice's if he's in. He needs no
-  // stool.
+  // Promise: the lines are those of the people on stools, and the apprentice's if he's in.
   claim every name: Text {
     @brass.lines.has(name) == (@turns.has(name) or (name == apprentice.name and @players.has(name)))
   }
   claim every name, _ in @turns { @players.has(name) and name != apprentice.name }
 
-  // At most three people have stools, and none is free while anyone waits.
+  // Promise: at most three people have stools, and none is free while anyone waits.
   claim @turns.size <= 3
   claim @bench.is_empty() or @turns.size == 3
 
-  // Whoever is on the bench is in the room, has no line, and has just one number.
+  // Promise: whoever is on the bench is in the room, has no line, and has just one number.
   claim every name in @bench { @players.has(name) and not @brass.lines.has(name) }
   claim every name: Text { @bench.count(other => other == name) <= 1 }
 
-  // No warning outlasts the wait that it was for.
+  // Promise: only the clock gives a warning, and none outlasts the wait that it was for.
+  claim every method except [warn, tick] { adds_no_warning(old self, self) }
   claim every _, turn in @turns { turn.warned_at is none or not @bench.is_empty() }
 
-  // Only the clock gives a warning.
-  claim every method except [warn, advance, tick] { adds_no_warning(old self, self) }
+  // Promise: whoever keeps their stool keeps their times, except as `play` and `tick` say.
+  claim every pub method except [play, tick] {
+    every name, _ in old @turns { not @turns.has(name) or has_same_times(old self, self, name) }
+  }
 
-  // Only a line that's still there can be waiting for the mold.
+  // Promise: a line that has gone holds nobody up at the lever.
   claim every pull in @mold.queue { @brass.lines.has(pull.owner) }
 
-  // Every badge that's worn, or that marks a slot, has been issued. So the next is a new one.
+  // Promise: only a pinch, or a method that may make one, gets anyone blamed.
+  claim every method except [pinch, carry_out, play, move_apprentice, run_apprentice, tick] {
+    machine.adds_no_blame((old @brass).lines, @brass.lines)
+  }
+
+  // Promise: no move, and no tick of the clock, brings a person in or sends them away.
+  claim every method except [join, leave] {
+    every name: Text {
+      name == apprentice.name or @players.get(name)?.badge == (old @players).get(name)?.badge
+    }
+  }
+
+  // Steps: every badge that's worn, or that marks a slot, has been issued. So the next is a new
+  // one.
   claim every _, player in @players { player.badge <= @badges_issued }
   claim every _, line in @brass.lines {
     every slot in line {
@@ -93,7 +111,7 @@ pub type Room {
     }
   }
 
-  // The apprentice has only ever had one badge.
+  // Steps: the apprentice has only ever had one badge.
   claim apprentice.badge <= @badges_issued
   claim if @players.get(apprentice.name) is some(player) { player.badge == apprentice.badge }
   claim every _, line in @brass.lines {
@@ -102,23 +120,6 @@ pub type Room {
         thief.badge == apprentice.badge
       }
     }
-  }
-
-  // Only a pinch, or a method that may make one, gets anyone blamed.
-  claim every method except [pinch, carry_out, play, move_apprentice, run_apprentice, tick] {
-    machine.adds_no_blame((old @brass).lines, @brass.lines)
-  }
-
-  // No move, and no tick of the clock, brings anyone in or sends them away, but for the apprentice.
-  claim every method except [join, leave] {
-    every name: Text {
-      name == apprentice.name or @players.get(name)?.badge == (old @players).get(name)?.badge
-    }
-  }
-
-  // Whoever keeps their stool keeps their times. `play` and `tick` say whose they start again.
-  claim every pub method except [play, tick] {
-    every name, _ in old @turns { not @turns.has(name) or has_same_times(old self, self, name) }
   }
 
 pub fn Room.new(seed: i128) -> Room {

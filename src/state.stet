@@ -42,24 +42,22 @@ pub type State {
   pub readonly cloth: Cloth = Cloth(),
   outboxes: Table<Text, Outbox> = Table(),
 }
-  // Everyone in the room but the apprentice has an outbox, and nobody else has.
+  // Promise: everyone in the room but the apprentice has an outbox, and nobody else has.
   claim every name: Text {
     @outboxes.has(name) == (@room.players.has(name) and name != apprentice.name)
   }
 
-  // Each of these claims that it leaves the apprentice where he should be.
+  // Steps: only these change the room, and they leave the apprentice where he should be.
   claim every method except [join, leave, act, tick, apply] { identical(@room, old @room) }
 
-  // Nothing that a player or the clock does can change a cast line.
+  // Promise: nothing can change a cast line, and only a cast adds to the cloth.
   claim every method { cloth.is_continuation(old @cloth, @cloth) }
+  claim every method except [tick, apply, announce] { @cloth.length == (old @cloth).length }
 
-  // Nobody is blamed for anything but a move of their own.
+  // Promise: nobody is blamed for anything but a move of their own.
   claim every method except [act, tick, apply] {
     machine.adds_no_blame((old @room).brass.lines, @room.brass.lines)
   }
-
-  // Only a cast adds to the cloth.
-  claim every method except [tick, apply, announce] { @cloth.length == (old @cloth).length }
 
 fn State.visit_tables(edit self, edit visitor: Visitor) {
   @cloth.visit_tables(edit visitor)
@@ -132,6 +130,7 @@ type Change = join(name: Str) | leave(name: Str) | act(name: Str, action: Action
 
 // Returns false if the name is taken.
 pub fn State.join(edit self, edit tx: Tx, name: Str, now: MonotonicTime) -> Bool {
+  // Promise: the apprentice is in just if he's wanted, and a refused name changes nothing.
   claim if result { room.has_company(@room.value, now) } else { identical(@room, old @room) }
 
   if @outboxes.has(name) or name == apprentice.name { return false }
@@ -140,17 +139,18 @@ pub fn State.join(edit self, edit tx: Tx, name: Str, now: MonotonicTime) -> Bool
 }
 
 pub fn State.leave(edit self, edit tx: Tx, name: Str, now: MonotonicTime) {
-  // Whoever is in the room is let out, and all of their letters go back in the machine.
+  // Promise: whoever is in the room is let out, and all of their letters go back in the machine.
   claim if (old @room).players.has(name) and name != apprentice.name {
     not @room.players.has(name)
       and (not (old @room).brass.lines.has(name)
         or room.has_taken_back((old @room).brass, @room.brass, name))
   }
 
+  // Promise: the apprentice is in just if he's wanted.
   claim room.has_company(@room.value, now) or identical(@room, old @room)
 
-  // A panic would drop the change, and strand their letters. Only a count that overflowed could
-  // cause one, here or in the library.
+  // Promise: it doesn't panic, which would drop the change and strand their letters. Only a count
+  // that overflowed could cause that, here or in the library.
   claim never panics except [room.tally, Cloth.add, Table.put, Table.remove, prelude.Slice.sum]
 
   if @outboxes.has(name) { @apply(edit tx, :leave(name), now) }
@@ -158,34 +158,45 @@ pub fn State.leave(edit self, edit tx: Tx, name: Str, now: MonotonicTime) {
 
 pub fn State.act(edit self, edit tx: Tx, name: Str, action: Action, now: MonotonicTime) {
   require @outboxes.has(name)
-  claim never panics except [room.tally, Cloth.add, Table.put, prelude.Slice.sum]
-  claim room.has_company(@room.value, now)
-    or (identical(@room.players, (old @room).players) and identical(@room.turns, (old @room).turns))
+
+  // Promise: only a move gets anyone blamed, and then only the one who made it.
   claim room.blames_only(name, (old @room).value, @room.value)
   claim action is :move(_) or machine.adds_no_blame((old @room).brass.lines, @room.brass.lines)
-  claim if action is :move(:spike) {
-    room.lines_are_unchanged((old @room).value, @room.value, but_for: name)
-      and room.scores_are_unchanged((old @room).value, @room.value, but_for: none)
-  }
 
+  // Promise: a spike that's allowed brings an empty line, and none changes another line or a score.
   claim if action is :move(:spike)
       and (old @room).value.has_line(name)
       and not (old @room).value.is_at_lever(name) {
     room.has_started_afresh((old @room).value, @room.value, name)
   }
 
+  claim if action is :move(:spike) {
+    room.lines_are_unchanged((old @room).value, @room.value, but_for: name)
+      and room.scores_are_unchanged((old @room).value, @room.value, but_for: none)
+  }
+
+  // Promise: the apprentice is in just if he's wanted, unless the action was refused.
+  claim room.has_company(@room.value, now)
+    or (identical(@room.players, (old @room).players) and identical(@room.turns, (old @room).turns))
+
+  // Promise: it doesn't panic, unless a count overflows.
+  claim never panics except [room.tally, Cloth.add, Table.put, prelude.Slice.sum]
+
   @apply(edit tx, :act(name, action), now)
 }
 
 fn State.tick(edit self, edit tx: Tx, now: MonotonicTime) {
-  // When a line's time has come, the cloth gains that line as it stood, and its letters go back.
+  // Promise: when a line is due, the cloth gains it as it stood, and its letters go back.
   claim @cloth.length == (old @cloth).length + Int(room.is_cast_due((old @room).value, now))
   claim if room.is_cast_due((old @room).value, now) {
     @cloth.latest() is some(stamp) and room.was_cast(stamp, (old @room).value, @room.value)
   }
 
+  // Promise: the apprentice is in just if he's wanted, and nobody else is newly blamed.
   claim room.has_company(@room.value, now)
   claim room.blames_only(apprentice.name, (old @room).value, @room.value)
+
+  // Promise: a cast doesn't panic, which it would do again at every tick, and so jam the mold.
   claim never panics except [
     Room.move_apprentice,
     room.tally,
@@ -198,7 +209,7 @@ fn State.tick(edit self, edit tx: Tx, now: MonotonicTime) {
 }
 
 // Every change to the room is made and announced here. A refusal is told only to whoever asked.
-fn State.apply(edit self, edit tx: Tx, change: Change, now: MonotonicTime) {
+inline fn State.apply(edit self, edit tx: Tx, change: Change, now: MonotonicTime) {
   before = @room
   events = match change {
     :join(name) => {

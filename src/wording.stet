@@ -84,7 +84,7 @@ pub fn report(room: Room, event: Event, reader: Str) -> Report {
   }
 }
 
-// Whoever the thief is, everyone else is told the same of a pinch.
+// Promise: whoever the thief is, everyone else is told the same of a pinch.
 pub proof fn pinch_names_no_thief(
   room: Room,
   one: Text,

@@ -1,51 +1,32 @@
 // Casting a line: what its stamp says, who is blamed, and the scores.
 part of room
 
-fn Room.cast_if_due(edit self, now: MonotonicTime) -> List<Event> {
-  claim if is_cast_due(old self, now) {
-    result is [:cast(stamp), ..]
-      and was_cast(stamp, old self, self)
-      and (every event in result[1..] {
-        is_news_of_places(event, self, now)
-          or (event == :dealt(stamp.owner)
-            and (stamp.owner == apprentice.name
-              or (@bench.is_empty() and @brass.lines.has(stamp.owner))))
-      })
-      and @mold.queue == (old @mold).queue[1..]
-      and @mold.last_cast == now
-  } else {
-    result.is_empty() and identical(self, old self)
-  }
-
-  claim serves_in_order(queue_for_stools(old self, now), old self, self, now)
-  claim passes_the_stool(old self, self, now)
-  claim unseats_only_by_the_rules(old self, self, caster(old self, now), now)
-
-  name = @mold.take_due(now) else return []
-  @cast(name, now)
-}
-
+// Casts a line that has just been taken from the queue.
 fn Room.cast(edit self, name: Str, now: MonotonicTime) -> List<Event> {
   require @has_line(name) and not @is_at_lever(name)
-  claim has_taken_back(old @brass, @brass, name)
-  claim @mold == old @mold
-  claim result is [:cast(stamp), ..] and stamp.owner == name and is_true_to(stamp, old self)
-  claim every event in result[1..] { is_news_of_places(event, self, now) or event == :dealt(name) }
-  claim unseats_only_by_the_rules(old self, self, name, now)
+
+  // Promise: no other person's line changes.
   claim every other, line in (old @brass).lines {
     other == name or other == apprentice.name or @brass.lines.get(other) == line
   }
 
-  // Its owner gets a new headline, unless they're a person and someone is waiting.
-  claim if name == apprentice.name or (old @bench).is_empty() {
-    (name == apprentice.name or @turns.get(name)?.began == now)
-      and serves_in_order(old @bench, old self, self, now)
-  } else {
-    not @brass.lines.has(name)
-      and is_just_seated(self, (old @bench)[0], now)
-      and (every event in result[1..] { is_news_of_places(event, self, now) })
-      and serves_in_order(queue_after_cast(old self, name, now), old self, self, now)
+  // Promise: its owner begins a new turn, unless someone is waiting, who then gets the stool.
+  claim if (old @turns).has(name) and (old @bench).is_empty() { @turns.get(name)?.began == now }
+  claim if (old @turns).has(name) and not (old @bench).is_empty() {
+    not @brass.lines.has(name) and is_just_seated(self, (old @bench)[0], now)
   }
+
+  // Steps.
+  claim result is [:cast(stamp), ..] and stamp.owner == name and is_true_to(stamp, old self)
+  claim every event in result[1..] {
+    is_news_of_places(event, self, now)
+      or (event == :dealt(name)
+        and (name == apprentice.name or (@bench.is_empty() and @brass.lines.has(name))))
+  }
+
+  claim has_taken_back(old @brass, @brass, name) and @mold == old @mold
+  claim serves_in_order(queue_after_cast(old self, name, now), old self, self, now)
+  claim unseats_only_by_the_rules(old self, self, name, now)
 
   stamp = @impression(name, u32.wrap(@rng.next()))
   @add_to_scores(stamp)

@@ -1,79 +1,71 @@
 // What happens at each tick of the clock, and in what order.
 part of room
 
-// Moves the room along. The apprentice has his turn only at a tick when nothing else happens.
+// Moves the room along. The apprentice gets to move only at a tick when nothing else happens.
 pub fn Room.tick(edit self, now: MonotonicTime) -> List<Event> {
-  claim every event in result { can_be_reported(event, self) }
+  // Promise: the first line in the queue is cast when it's due, as it stands, and no other is.
   claim if is_cast_due(old self, now) {
     stamps_in(result) is [stamp] and was_cast(stamp, old self, self)
   } else {
     stamps_in(result).is_empty()
   }
 
+  // Promise: the other lines keep their order, and the editor pulls only for those out of time.
   claim moves_the_queue(old self, self, now)
-  claim has_company(self, now)
+
+  // Promise: stools go to the bench in order, and a person's cast frees one if anyone is waiting.
   claim serves_in_order(queue_for_stools(old self, now), old self, self, now)
   claim passes_the_stool(old self, self, now)
+
+  // Promise: nobody outstays their turn while someone waits, and each is warned first.
   claim nobody_dawdles(self, now)
   claim warns_fairly(old self, self, result, now) and nobody_is_unwarned(self, now)
 
-  // No person's line changes but by the rules of taking turns, or by a move of the apprentice's.
-  claim if not (old self).has(apprentice.name) or is_cast_due(old self, now) {
-    unseats_only_by_the_rules(old self, self, caster(old self, now), now)
-  }
-
-  // Nobody who is at the lever or in good time loses their stool, except by their own cast.
+  // Promise: nobody who is at the lever or in good time loses their turn, except by their own cast.
   claim every name, turn in old @turns {
     name == caster(old self, now)
       or may_be_moved(old self, name, now)
       or @turns.get(name)?.began == turn.began
   }
 
+  // Promise: nor does their line change, unless the apprentice pinches, and then only he is blamed.
+  claim unseats_only_by_the_rules(old self, self, caster(old self, now), now)
+    or (result is [:pinched(_, _, _, _)] and (old self).has(apprentice.name))
   claim blames_only(apprentice.name, old self, self)
 
-  // A cast that panicked would be tried again at every tick, and jam the mold for everyone.
+  // Promise: the apprentice is in just if he's wanted.
+  claim has_company(self, now)
+
+  // Steps.
+  claim every event in result { can_be_reported(event, self) }
   claim never panics except [Room.move_apprentice, tally, prelude.Slice.sum]
 
-  events = @advance(now)
+  spec queue = queue_for_stools(self, now)
+  cast: List<Event> = if @mold.take_due(now) is some(name) { @cast(name, now) } else { [] }
+  spec between = self
+  prove serves_in_order(queue, old self, self, now) and passes_the_stool(old self, self, now)
+  prove unseats_only_by_the_rules(old self, self, caster(old self, now), now)
+  prove every name: Text {
+    not is_overdue(between, name, now) or is_overdue(old self, name, now)
+  }
+
+  turns = @take_turns(now)
+  proof serves_twice(queue, old self, between, self, now)
+  proof is_fair_twice(old self, between, self, caster(old self, now), now)
+  prove every event in cast { can_be_reported(event, between) }
+  prove every event in cast { can_be_reported(event, self) }
+
+  warned = @warn(now)
+  events = cast + turns + warned
+  proof first_is_the_only_stamp(events)
   if not events.is_empty() { return events }
+
+  prove identical(self, old self)
   moves = @run_apprentice(now)
   spec added = @mold.queue[(old @mold).queue.size..]
   prove @mold.queue == (old @mold).queue + added
   proof filter_all((old @mold).queue + added, pull => @players.has(pull.owner))
   moves
-}
-
-fn Room.advance(edit self, now: MonotonicTime) -> List<Event> {
-  claim every event in result { can_be_reported(event, self) }
-  claim if is_cast_due(old self, now) {
-    stamps_in(result) is [stamp] and was_cast(stamp, old self, self)
-  } else {
-    stamps_in(result).is_empty()
-  }
-
-  claim moves_the_queue(old self, self, now)
-  claim has_company(self, now) and nobody_dawdles(self, now)
-  claim warns_fairly(old self, self, result, now) and nobody_is_unwarned(self, now)
-  claim serves_in_order(queue_for_stools(old self, now), old self, self, now)
-  claim passes_the_stool(old self, self, now)
-  claim unseats_only_by_the_rules(old self, self, caster(old self, now), now)
-  claim if result.is_empty() { identical(self, old self) }
-
-  cast = @cast_if_due(now)
-  spec between = self
-  prove every name: Text {
-    not is_overdue(between, name, now) or is_overdue(old self, name, now) or name == apprentice.name
-  }
-
-  turns = @take_turns(now)
-  proof serves_twice(queue_for_stools(old self, now), old self, between, self, now)
-  proof is_fair_twice(old self, between, self, caster(old self, now), now)
-
-  prove every event in cast { can_be_reported(event, between) }
-  prove every event in cast { can_be_reported(event, self) }
-  warned = @warn(now)
-  proof first_is_the_only_stamp(cast + turns + warned)
-  cast + turns + warned
 }
 
 // ---- The terms of the claims above ----

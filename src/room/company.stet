@@ -3,19 +3,19 @@ part of room
 
 // Calls the apprentice in or sends him away.
 fn Room.staff(edit self, now: MonotonicTime) -> List<Event> {
-  claim every event in result { event is :arrived(_) | :left(_) }
+  // Promise: he's in just when some person is, and at most one is playing.
   claim has_company(self, now)
 
-  // His coming or going changes nobody else's line, or their order at the lever.
-  claim scores_are_unchanged(old self, self, but_for: none) and identical(@turns, old @turns)
+  // Promise: his coming or going changes nobody else's line, score, turn or order at the lever.
   claim lines_are_unchanged(old self, self, but_for: none)
-  claim keeps_order_at_lever(old self, self)
+  claim scores_are_unchanged(old self, self, but_for: none)
+  claim identical(@turns, old @turns) and keeps_order_at_lever(old self, self)
 
+  // Steps.
+  claim every event in result { event is :arrived(_) | :left(_) }
   claim loses_no_spares(old @brass, @brass)
-
-  // If he neither comes nor goes, nothing changes at all.
   claim result.is_empty() == (@has(apprentice.name) == (old self).has(apprentice.name))
-  claim if @has(apprentice.name) == (old self).has(apprentice.name) { identical(self, old self) }
+  claim if result.is_empty() { identical(self, old self) }
 
   is_here = @has(apprentice.name)
   is_wanted = @players.size > Int(is_here) and @people_playing(now) <= 1
@@ -35,11 +35,11 @@ fn Room.staff(edit self, now: MonotonicTime) -> List<Event> {
 }
 
 fn Room.run_apprentice(edit self, now: MonotonicTime) -> List<Event> {
-  claim every event in result { can_be_reported(event, self) and event is not :warned(_) }
-  claim stamps_in(result).is_empty()
+  claim is_news_without_a_cast(result, self) and every event in result { event is not :warned(_) }
   claim has_company(self, now) == has_company(old self, now)
   claim identical(@turns, old @turns)
   claim blames_only(apprentice.name, old self, self)
+  claim result is [:pinched(_, _, _, _)] or lines_are_unchanged(old self, self, but_for: none)
   claim @mold == old @mold or mold.has_joined(old @mold, @mold, apprentice.name, now)
   claim (old self).has(apprentice.name) or identical(self, old self)
 
@@ -63,7 +63,7 @@ fn Room.move_apprentice(edit self, now: MonotonicTime) -> List<Event> {
 
 // The apprentice is there when, and only when, some person is and at most one is playing.
 pub spec fn has_company(room: Room, now: MonotonicTime) -> Bool {
-  playing = room.turns.count((_, turn) => now - turn.last_played < 60s)
   room.players.has(apprentice.name)
-    == (playing <= 1 and any name, _ in room.players { name != apprentice.name })
+    == (count_playing(room.turns, now) <= 1
+      and any name, _ in room.players { name != apprentice.name })
 }

@@ -51,3 +51,13 @@ proof fn is_fair_twice(
   require every name in between.bench { caster == name or before.bench.has(name) }
   claim unseats_only_by_the_rules(before, after, caster, now)
 }
+
+proof fn makes_way_twice(before: Room, between: Room, after: Room, now: MonotonicTime) {
+  require makes_way_fairly(before, between, now) and makes_way_fairly(between, after, now)
+  require adds_no_warning(before, between)
+  require every pull in before.mold.queue { is_waiting(between.mold, pull.owner) }
+  claim makes_way_fairly(before, after, now)
+
+  serves_twice(before.bench, before, between, after, now)
+  is_fair_twice(before, between, after, none, now)
+}

@@ -8,46 +8,48 @@ pub type Move = set | pinch(letter: Letter, from: Text?) | pull | spike
 pub fn Room.play(edit self, name: Str, move: Move, now: MonotonicTime) -> List<Event>
     fails Refusal {
   require @has(name) and name != apprentice.name
-  claim never panics except [tally, prelude.Slice.sum]
-  claim if succeeds {
-    every event in result { can_be_reported(event, self) }
-  }
 
-  claim if succeeds { stamps_in(result).is_empty() }
-  claim blames_only(name, old self, self)
-  claim move is :pinch(_, _) or lines_are_unchanged(old self, self, but_for: name)
-  claim keeps_order_at_lever(old self, self) or joins_queue_at_lever(old self, self, name, now)
-
-  // Nobody can move without a stool, and no move changes a place or a warning.
+  // Promise: nobody can move without a stool, and no move changes a place or a warning.
   claim if succeeds { (old @brass).lines.has(name) }
   claim @bench == old @bench
   claim every other: Text {
     @turns.get(other)?.warned_at == (old @turns).get(other)?.warned_at
   }
 
-  // No move puts off a deadline, except a spike while nobody is waiting.
-  claim @turns.get(name)?.began
-    == (old @turns).get(name)
-      .map(turn => if succeeds and move is :spike and @bench.is_empty() { now } else { turn.began })
-
-  // A spike works just when a `set` would.
-  claim if move is :spike {
-    succeeds == ((old @brass).lines.has(name) and not is_waiting(old @mold, name))
-  }
-
-  claim if succeeds and move is :spike { has_started_afresh(old self, self, name) }
-  claim if move is :spike {
-    lines_are_unchanged(old self, self, but_for: name)
-      and scores_are_unchanged(old self, self, but_for: none)
-  }
-
-  // A move counts as playing only if it's carried out, and only for the one who made it.
+  // Promise: a move counts as playing only if it's carried out, and only for the one who made it.
   claim times_are_unchanged(old self, self, but_for: name)
   claim if succeeds {
     @turns[name].last_played == now and has_company(self, now)
   } else {
     identical(@players, old @players) and identical(@turns, old @turns)
   }
+
+  // Promise: no move puts off a deadline, except a spike while nobody is waiting.
+  claim @turns.get(name)?.began
+    == if succeeds and move is :spike and @bench.is_empty() {
+      now
+    } else {
+      (old @turns).get(name)?.began
+    }
+
+  // Promise: only a pinch changes another person's line, and it gets only the thief blamed.
+  claim move is :pinch(_, _) or lines_are_unchanged(old self, self, but_for: name)
+  claim blames_only(name, old self, self)
+
+  // Promise: nobody is overtaken at the lever.
+  claim keeps_order_at_lever(old self, self) or joins_queue_at_lever(old self, self, name, now)
+
+  // Promise: a spike works just when a `set` would, brings an empty line and changes no score.
+  claim if move is :spike {
+    succeeds == ((old @brass).lines.has(name) and not is_waiting(old @mold, name))
+      and scores_are_unchanged(old self, self, but_for: none)
+  }
+
+  claim if succeeds and move is :spike { has_started_afresh(old self, self, name) }
+
+  // Steps.
+  claim never panics except [tally, prelude.Slice.sum]
+  claim if succeeds { is_news_without_a_cast(result, self) }
 
   @helper.wake()
   if not @has_line(name) { fail Refusal.wrong_place(@place(name)) }
@@ -61,25 +63,6 @@ fn Room.carry_out(edit self, name: Str, move: Move, now: MonotonicTime) -> List<
     fails Refusal {
   require @has_line(name)
   claim never panics except [prelude.Slice.sum]
-  claim if succeeds {
-    every event in result { can_be_reported(event, self) and event is not :warned(_) }
-  }
-
-  claim if succeeds { stamps_in(result).is_empty() }
-  claim blames_only(name, old self, self)
-  claim move is :pinch(_, _) or lines_are_unchanged(old self, self, but_for: name)
-  claim @mold == old @mold or mold.has_joined(old @mold, @mold, name, now)
-  claim times_are_unchanged(old self, self, but_for: name)
-  claim if move is :spike {
-    succeeds == not is_waiting(old @mold, name)
-      and lines_are_unchanged(old self, self, but_for: name)
-      and scores_are_unchanged(old self, self, but_for: none)
-  }
-
-  claim if succeeds and move is :spike { has_started_afresh(old self, self, name) }
-  claim @turns.get(name)?.began
-    == (old @turns).get(name)
-      .map(turn => if succeeds and move is :spike and @bench.is_empty() { now } else { turn.began })
 
   match move {
     :set => @set(name)
@@ -91,10 +74,12 @@ fn Room.carry_out(edit self, name: Str, move: Move, now: MonotonicTime) -> List<
 
 fn Room.set(edit self, name: Str) -> List<Event> fails Refusal {
   require @has_line(name)
+
+  // Promise: it works unless they're at the lever, and then changes nothing.
   claim succeeds == not is_waiting(old @mold, name)
   claim if fails { identical(self, old self) }
 
-  // Whatever the line is still short of can only be had by pinching.
+  // Promise: whatever the line is still short of can only be had by pinching.
   claim if succeeds {
     every slot in @brass.lines[name] {
       slot.held == slot.wanted or @brass.is_out_of(name, slot.wanted)
@@ -109,6 +94,8 @@ fn Room.set(edit self, name: Str) -> List<Event> fails Refusal {
 // From now until the cast, the owner can't touch the line, and everyone else can.
 fn Room.pull(edit self, name: Str, now: MonotonicTime) -> List<Event> fails Refusal {
   require @has_line(name)
+
+  // Promise: any line with a letter in it goes to the back of the queue, once, just as it is.
   claim succeeds
     == (not is_waiting(old @mold, name)
       and any slot in (old @brass).lines[name] { slot.held is not none })
@@ -125,14 +112,7 @@ fn Room.spike(edit self, name: Str, now: MonotonicTime) -> List<Event> fails Ref
   require @has_line(name)
   claim succeeds == not is_waiting(old @mold, name)
   claim if succeeds { has_started_afresh(old self, self, name) } else { identical(self, old self) }
-
-  claim @turns.get(name)?.began
-    == (old @turns).get(name)
-      .map(turn => if succeeds and @bench.is_empty() { now } else { turn.began })
-  claim times_are_unchanged(old self, self, but_for: name)
-  claim lines_are_unchanged(old self, self, but_for: name)
-    and scores_are_unchanged(old self, self, but_for: none)
-  claim scores_are_unchanged(old self, self, but_for: name)
+  claim identical(@players, old @players)
 
   if @is_at_lever(name) { fail Refusal.hands_on_lever }
   spiked = machine.headline(@brass.line(name))

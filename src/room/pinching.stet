@@ -9,19 +9,16 @@ fn Room.pinch(edit self, thief: Str, letter: Letter, from: Str?, now: MonotonicT
     fails Refusal {
   require @has_line(thief)
 
-  // Only a letter that the thief's headline is short of can be pinched.
+  // Promise: only a letter that the thief's headline is short of can be pinched.
   claim if succeeds {
     any slot in (old @brass).line(thief) { slot.wanted == letter and slot.held != letter }
   }
 
-  // A fair pinch is always allowed, and no other is.
+  // Promise: a fair pinch is always allowed, and any other is refused and moves no brass.
   claim succeeds == is_fair_pinch(old self, thief, letter, from, now)
-  claim never panics
   claim if fails { identical(@brass, old @brass) }
-  claim blames_only(thief, old self, self)
-  claim @mold == old @mold
 
-  // The thief gets the letter, the victim gets a spare, and no other line changes.
+  // Promise: the thief gets the letter, the victim gets a spare, and no other line changes.
   claim if succeeds {
     machine.has_gained((old @brass).lines[thief], @brass.lines[thief], letter)
   }
@@ -38,6 +35,11 @@ fn Room.pinch(edit self, thief: Str, letter: Letter, from: Str?, now: MonotonicT
           or @brass.lines.get(other) == (old @brass).lines.get(other)
       }
   }
+
+  // Steps.
+  claim never panics
+  claim blames_only(thief, old self, self)
+  claim @mold == old @mold
 
   if @pinch_refusal(thief, letter, from, now) is some(reason) { fail reason }
   (victim, at) = @choose_victim(thief, letter, from) else fail Refusal.not_held(letter, from)
@@ -77,18 +79,20 @@ pub fn Room.pinchable(self, thief: Str, victim: Str) -> List<Letter> {
 // a slot where the spare that drops in would make a real word.
 fn Room.choose_victim(edit self, thief: Str, letter: Letter, from: Str?) -> (Text, Int)? {
   require @has_line(thief)
+
+  // Promise: if anyone has the letter there's a victim, who is at the lever if any of them is.
+  claim every owner, line in @brass.lines {
+    if may_lose(owner, thief, from) and any slot in line { slot.held == letter } {
+      result is some((victim, _)) and (not is_waiting(@mold, owner) or is_waiting(@mold, victim))
+    }
+  }
+
+  // Steps.
   claim identical(@brass, old @brass) and identical(@players, old @players)
   claim identical(@mold, old @mold)
   claim never panics
   claim if result is some((victim, at)) {
     may_lose(victim, thief, from) and @brass.holds(victim, at, letter)
-  }
-
-  // If anyone has the letter there's a victim, who is at the lever if any of them is.
-  claim every owner, line in @brass.lines {
-    if may_lose(owner, thief, from) and any slot in line { slot.held == letter } {
-      result is some((victim, _)) and (not is_waiting(@mold, owner) or is_waiting(@mold, victim))
-    }
   }
 
   var places = @places_to_pinch(thief, letter, from)

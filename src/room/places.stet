@@ -21,17 +21,22 @@ fn Room.has_free_stool(self) -> Bool { @turns.size < stools }
 // Takes a person from the gallery to a stool or the bench.
 pub fn Room.sit(edit self, name: Str, now: MonotonicTime) -> List<Event> fails Refusal {
   require @has(name) and name != apprentice.name
+
+  // Promise: it always works from the gallery, and otherwise changes nothing.
   claim succeeds == (not (old @brass).lines.has(name) and not (old @bench).has(name))
   claim if fails { identical(self, old self) }
-  claim if succeeds { serves_in_order(old @bench + [name], old self, self, now) }
-  claim if succeeds { has_company(self, now) }
-  claim affects_only_mover_and_successor(old self, self, name)
-  claim keeps_order_at_lever(old self, self)
+
+  // Promise: they come as a newcomer would, and the apprentice is in just if he's wanted.
   claim if succeeds {
-    every event in result { can_be_reported(event, self) }
+    serves_in_order(old @bench + [name], old self, self, now) and has_company(self, now)
   }
 
-  claim if succeeds { stamps_in(result).is_empty() }
+  // Promise: no other person is affected.
+  claim affects_only_mover_and_successor(old self, self, name)
+  claim keeps_order_at_lever(old self, self)
+
+  // Steps.
+  claim if succeeds { is_news_without_a_cast(result, self) }
 
   place = @place(name)
   if place is not :gallery { fail Refusal.wrong_place(place) }
@@ -43,23 +48,29 @@ pub fn Room.sit(edit self, name: Str, now: MonotonicTime) -> List<Event> fails R
 // Takes a person from a stool or the bench to the gallery.
 pub fn Room.stand(edit self, name: Str, now: MonotonicTime) -> List<Event> fails Refusal {
   require @has(name) and name != apprentice.name
+
+  // Promise: it works from the bench, or a stool unless at the lever, and otherwise changes
+  // nothing.
   claim succeeds
     == (not is_waiting(old @mold, name)
       and ((old @brass).lines.has(name) or (old @bench).has(name)))
   claim if fails { identical(self, old self) }
-  claim if succeeds { not @brass.lines.has(name) and has_company(self, now) }
+
+  // Promise: all of their letters go back in the machine.
+  claim if succeeds { not @brass.lines.has(name) }
+  claim if succeeds and (old @brass).lines.has(name) { has_taken_back(old @brass, @brass, name) }
+
+  // Promise: the bench moves up in order, and the apprentice is in just if he's wanted.
   claim if succeeds {
-    serves_in_order(without(old @bench, name), old self, self, now)
+    serves_in_order(without(old @bench, name), old self, self, now) and has_company(self, now)
   }
 
-  claim if succeeds and (old @brass).lines.has(name) { has_taken_back(old @brass, @brass, name) }
+  // Promise: no other person is affected.
   claim affects_only_mover_and_successor(old self, self, name)
   claim keeps_order_at_lever(old self, self)
-  claim if succeeds {
-    every event in result { can_be_reported(event, self) }
-  }
 
-  claim if succeeds { stamps_in(result).is_empty() }
+  // Steps.
+  claim if succeeds { is_news_without_a_cast(result, self) }
 
   if @is_at_lever(name) { fail Refusal.hands_on_lever }
   events = match @place(name) {
@@ -122,6 +133,7 @@ fn Room.send_to_gallery(edit self, name: Str, why: Reason, now: MonotonicTime) -
   claim has_vacated(old self, self, name, waits_again: false, now)
   claim every event in result { is_news_of_places(event, self, now) }
   claim not result.is_empty()
+  claim if may_be_moved(old self, name, now) { makes_way_fairly(old self, self, now) }
 
   [Event.left_stool(name, why)] + @vacate_stool(name, now)
 }

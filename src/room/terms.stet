@@ -75,6 +75,10 @@ pub spec fn can_be_reported(event: Event, room: Room) -> Bool {
   }
 }
 
+spec fn is_news_without_a_cast(events: [Event], room: Room) -> Bool {
+  stamps_in(events).is_empty() and every event in events { can_be_reported(event, room) }
+}
+
 pub spec fn stamps_in(events: [Event]) -> [Stamp] {
   events.filter_map(event => if event is :cast(stamp) { stamp } else { none })
 }

@@ -33,6 +33,8 @@ pub fn Room.is_watching(self, name: Str, now: MonotonicTime) -> Bool {
 }
 
 fn Room.people_playing(self, now: MonotonicTime) -> Int {
+  claim result == count_playing(@turns, now)
+
   @turns.count((_, turn) => turn.is_playing(now))
 }
 
@@ -45,9 +47,7 @@ fn Room.yet_to_pull(self) -> List<Text> {
 
 // Makes room for those who are waiting, and then sees whether the apprentice is wanted.
 fn Room.take_turns(edit self, now: MonotonicTime) -> List<Event> {
-  claim serves_in_order(old @bench, old self, self, now)
-  claim unseats_only_by_the_rules(old self, self, none, now)
-  claim loses_no_spares(old @brass, @brass)
+  claim makes_way_fairly(old self, self, now)
   claim if result.is_empty() { identical(self, old self) }
   claim nobody_dawdles(self, now) and has_company(self, now)
   claim @mold.last_cast == (old @mold).last_cast
@@ -62,8 +62,7 @@ fn Room.take_turns(edit self, now: MonotonicTime) -> List<Event> {
   spec second = self
   spec added = @mold.queue[(old @mold).queue.size..]
   prove @mold.queue == (old @mold).queue + added
-  proof serves_twice(old @bench, old self, first, self, now)
-  proof is_fair_twice(old self, first, self, none, now)
+  proof makes_way_twice(old self, first, self, now)
 
   // Clearing the watchers makes nobody overdue.
   prove every name: Text {
@@ -90,9 +89,7 @@ fn Room.take_turns(edit self, now: MonotonicTime) -> List<Event> {
 
 // Moves watchers to the gallery, for as long as anyone is waiting.
 fn Room.clear_watchers(edit self, now: MonotonicTime) -> List<Event> {
-  claim serves_in_order(old @bench, old self, self, now)
-  claim unseats_only_by_the_rules(old self, self, none, now)
-  claim loses_no_spares(old @brass, @brass)
+  claim makes_way_fairly(old self, self, now)
   claim if result.is_empty() { identical(self, old self) }
   claim every event in result { is_news_of_places(event, self, now) }
   claim @bench.is_empty()
@@ -100,9 +97,11 @@ fn Room.clear_watchers(edit self, now: MonotonicTime) -> List<Event> {
 
   var events = List<Event>()
   while not @bench.is_empty() and @longest_watcher(now) is some(name) {
-    invariant serves_in_order(old @bench, old self, self, now)
+    invariant makes_way_fairly(old self, self, now) and adds_no_warning(old self, self)
 
+    spec between = self
     events += @send_to_gallery(name, :watching, now)
+    proof makes_way_twice(old self, between, self, now)
   }
 
   events
@@ -127,9 +126,7 @@ fn Room.longest_watcher(self, now: MonotonicTime) -> Text? {
 // The editor pulls the lever for those who are past their deadline, for as long as anyone is
 // waiting. It isn't their move, so it neither keeps them playing nor wakes the apprentice.
 fn Room.enforce_deadlines(edit self, now: MonotonicTime) -> List<Event> {
-  claim serves_in_order(old @bench, old self, self, now)
-  claim unseats_only_by_the_rules(old self, self, none, now)
-  claim loses_no_spares(old @brass, @brass)
+  claim makes_way_fairly(old self, self, now)
   claim if result.is_empty() { identical(self, old self) }
   claim adds_overdue_pulls(old self, self, now)
   claim every event in result { is_news_of_places(event, self, now) }
@@ -139,16 +136,17 @@ fn Room.enforce_deadlines(edit self, now: MonotonicTime) -> List<Event> {
 
   var events = List<Event>()
   while not @bench.is_empty() and @most_overdue(now) is some(name) {
-    invariant serves_in_order(old @bench, old self, self, now)
-    invariant unseats_only_by_the_rules(old self, self, none, now)
-    invariant loses_no_spares(old @brass, @brass)
+    invariant makes_way_fairly(old self, self, now) and adds_no_warning(old self, self)
     invariant if events.is_empty() { identical(self, old self) }
     invariant adds_overdue_pulls(old self, self, now)
     invariant machine.adds_no_blame((old @brass).lines, @brass.lines)
     invariant every event in events { is_news_of_places(event, self, now) }
 
+    prove is_overdue(old self, name, now)
     if @brass.line(name).all(slot => slot.held is none) {
+      spec between = self
       events += @send_to_gallery(name, :nothing_to_cast, now)
+      proof makes_way_twice(old self, between, self, now)
     } else {
       events.push(:editor_pulled(name, @mold.pull(name, now)))
     }
@@ -174,7 +172,12 @@ fn Room.most_overdue(self, now: MonotonicTime) -> Text? {
 // If someone is waiting, warns those whose time is nearly up.
 fn Room.warn(edit self, now: MonotonicTime) -> List<Event> {
   claim identical(self, Room { ..old self, turns: @turns })
-  claim every name: Text { has_same_times(old self, self, name) }
+  claim times_are_unchanged(old self, self, but_for: none)
+  claim count_playing(@turns, now) == count_playing(old @turns, now)
+  claim every name: Text {
+    is_overdue(self, name, now) == is_overdue(old self, name, now)
+  }
+
   claim if result.is_empty() { identical(self, old self) }
   claim every event in result { event is :warned(_) }
   claim warns_fairly(old self, self, result, now)
@@ -182,16 +185,39 @@ fn Room.warn(edit self, now: MonotonicTime) -> List<Event> {
 
   if @bench.is_empty() { return [] }
   due = @yet_to_pull().filter(name => @turns[name].needs_warning(now))
-  for name in due { @turns[name].warned_at = now }
+  for at, name in due {
+    invariant identical(self, Room { ..old self, turns: @turns })
+      and @turns.size == (old @turns).size
+    invariant times_are_unchanged(old self, self, but_for: none)
+    invariant count_playing(@turns, now) == count_playing(old @turns, now)
+    invariant every other: Text {
+      @turns.get(other)?.warned_at
+        == if due[..at].has(other) { now } else { (old @turns).get(other)?.warned_at }
+    }
+
+    @turns[name].warned_at = now
+  }
+
   due.map(name => Event.warned(name))
 }
 
 // The bench has emptied, so a later wait needs new warnings.
 fn withdraw_warnings(edit turns: Map<Text, Turn>) {
+  claim turns.size == (old turns).size
+  claim every name: Text {
+    turns.get(name)?.began == (old turns).get(name)?.began
+      and turns.get(name)?.last_played == (old turns).get(name)?.last_played
+      and turns.get(name)?.warned_at is none
+  }
+
   for _, edit turn in turns { turn.warned_at = none }
 }
 
 // ---- The terms of the claims above ----
+
+spec fn count_playing(turns: Map<Text, Turn>, now: MonotonicTime) -> Int {
+  turns.count((_, turn) => now - turn.last_played < 60s)
+}
 
 spec fn is_yet_to_pull(room: Room, name: Str) -> Bool {
   room.turns.has(name) and not is_waiting(room.mold, name)
@@ -251,6 +277,13 @@ spec fn unseats_only_by_the_rules(
       or (after.brass.lines.get(name) == line and has_same_times(before, after, name))
       or (not after.brass.lines.has(name) and may_be_moved(before, name, now))
   }
+}
+
+// Stools have gone to the bench in order, and only from those who may be moved.
+spec fn makes_way_fairly(before: Room, after: Room, now: MonotonicTime) -> Bool {
+  serves_in_order(before.bench, before, after, now)
+    and unseats_only_by_the_rules(before, after, none, now)
+    and loses_no_spares(before.brass, after.brass)
 }
 
 // If anyone is waiting, each person who is 75 seconds into their turn is at the lever or warned.
