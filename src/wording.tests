@@ -1,17 +1,8 @@
-import ./room { Move }
+import ./room { Move, room_with }
 
 // Ann has set MAYOR OPENS BRIDGE, and Bob has set all of BAKER WINS GOLD CUP but its B.
 pub fn bridge_and_baker() -> Room {
-  var room = Room(1)
-  _ = room.join("Ann", Clock.monotonic())
-  _ = room.join("Bob", Clock.monotonic())
-  while headline(room.brass.line("Bob")) != "BAKER WINS GOLD CUP" {
-    _ = room.leave("Bob", Clock.monotonic())
-    _ = room.join("Bob", Clock.monotonic())
-  }
-
-  for name in ["Ann", "Bob"] { _ = room.play(name, :set, Clock.monotonic()) }
-  room
+  room_with([("Ann", "MAYOR OPENS BRIDGE"), ("Bob", "BAKER WINS GOLD CUP")])
 }
 
 // Makes a move, and returns what `reader` is told of it.
