@@ -1,3 +1,4 @@
+import ./deeds { Deed }
 import ./room { Event }
 
 // Runs the room's clock as the server does, and returns what happened.
@@ -140,7 +141,6 @@ test "he's twice as likely to pinch when a line with his letter is at the lever"
 }
 
 type Person = ann | bob | cy
-type Deed = comes_or_goes | sets | pinches | pulls | spikes
 type Pause = a_tick | a_while | nearly_a_minute | a_minute
 
 // Anyone may act after a pause, before the clock has had its tick.
@@ -174,15 +174,16 @@ test "he's there just when someone is and at most one is playing, whatever peopl
         events = room.leave(person.name, now)
         last_played.swap_remove(person.name)
       }
+      :does(person, :sits) => {
+        events = room.sit(person.name, now) catch _ { continue }
+        last_played[person.name] = now  // There's a stool for each of the three.
+      }
+      :does(person, :stands) => {
+        events = room.stand(person.name, now) catch _ { continue }
+        last_played[person.name] = MonotonicTime.distant_past()
+      }
       :does(person, deed) => {
-        move: Move = match deed {
-          :sets => :set
-          :pinches => :pinch('B', none)
-          :spikes => :spike
-          else => :pull
-        }
-
-        events = room.play(person.name, move, now) catch _ { continue }
+        events = room.play(person.name, deed.move(), now) catch _ { continue }
         last_played[person.name] = now
       }
     }

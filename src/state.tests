@@ -1,5 +1,29 @@
 import random
+import ./deeds { Deed }
 import ./machine { Letter }
+
+// With no deed, the clock ticks instead.
+fn State.perform(edit self, name: Str, deed: Deed?, now: MonotonicTime) {
+  var tx = Tx.for_test()
+  match deed {
+    _ if not @room.has(name) => _ = @join(edit tx, name, now)
+    none => @tick(edit tx, now)
+    some(:comes_or_goes) => @leave(edit tx, name, now)
+    some(:sits) => @act(edit tx, name, :sit, now)
+    some(:stands) => @act(edit tx, name, :stand, now)
+    some(other) => @act(edit tx, name, :move(other.move()), now)
+  }
+}
+
+fn State.take_news(edit self, name: Str) -> Text {
+  @take_outbox(name).messages
+    .map(message => match message {
+      :text(text) => text
+      :panel(number) => "Panel {number}\n"
+      :letter_back(letter) => wording.letter_back(letter)
+    })
+    .join("")
+}
 
 test "an outbox that nobody empties stops growing, and the others carry on" {
   var state = State { room: Frozen.of(Room(1)) }, tx = Tx.for_test()
@@ -15,31 +39,25 @@ test "an outbox that nobody empties stops growing, and the others carry on" {
   expect outbox.has_overflowed and outbox.messages.size == max_backlog
 }
 
-type Deed = comes_or_goes | sits | stands | sets | pinches | pulls | spikes | waits
-
-fn State.perform(edit self, name: Str, deed: Deed, now: MonotonicTime) {
-  var tx = Tx.for_test()
-  match deed {
-    _ if not @room.has(name) => _ = @join(edit tx, name, now)
-    :comes_or_goes => @leave(edit tx, name, now)
-    :sits => @act(edit tx, name, :sit, now)
-    :stands => @act(edit tx, name, :stand, now)
-    :sets => @act(edit tx, name, :move(:set), now)
-    :pinches => @act(edit tx, name, :move(:pinch('B', none)), now)
-    :pulls => @act(edit tx, name, :move(:pull), now)
-    :spikes => @act(edit tx, name, :move(:spike), now)
-    :waits => @tick(edit tx, now)
+test "in an outbox a cast counts as two messages, and the hint that follows it as none" {
+  var state = State { room: Frozen.of(Room(1)) }, tx = Tx.for_test()
+  now = Clock.monotonic()
+  for name in ["Ann", "Bob"] { state.perform(name, :comes_or_goes, now) }
+  while not machine.headline(state.room.brass.line("Bob")).has('B') {
+    state.perform("Bob", :spikes, now)
   }
-}
 
-fn State.take_news(edit self, name: Str) -> Text {
-  @take_outbox(name).messages
-    .map(message => match message {
-      :text(text) => text
-      :panel(number) => "Panel {number}\n"
-      :letter_back(letter) => wording.letter_back(letter)
-    })
-    .join("")
+  for name in ["Ann", "Bob"] { state.perform(name, :sets, now) }
+  state.perform("Ann", :pulls, now)
+  _ = state.take_outbox("Bob")
+
+  backlog = each(998, 999, 1000)
+  for _ in 0..backlog { state.tell(edit tx, "Bob", :text("")) }
+  state.perform("Ann", none, now + 6s)
+  expect state.outboxes.at("Bob").has_overflowed() == (backlog > 998)
+  heard = state.take_news("Bob")
+  expect heard.starts_with("Panel 1\n") == (backlog < 1000)
+  expect heard.contains(" is back in the machine.") == (backlog == 998)
 }
 
 fn gains(before: [Letter], after: [Letter]) -> List<Letter> {
@@ -57,16 +75,18 @@ test "when lines go back, a player hears once of the first letter that the machi
   (seed, people, pace) = (each(0..3), each(2, 3, 6), each(2s, 9s))
   var state = State { room: Frozen.of(Room(seed)) }, rng = random.stream(seed, 1)
   var now = Clock.monotonic(), hints = 0
-  deeds = Deed.all.map(deed => deed) + [Deed.sits, :sets, :sets, :sets, :waits, :waits]
+  var habits = List<Deed?>()
+  for deed in Deed.all { habits.push(deed) }
+  habits.extend([none, :sits, :sets, :sets, :sets, none, none])
   for _ in 0..1000 {
     now += pace
-    (actor, deed) = ("P{rng.below(people)}", deeds[rng.below(deeds.size)])
+    (actor, deed) = ("P{rng.below(people)}", habits[rng.below(habits.size)])
     var brass = copy state.room.brass
     state.perform(actor, deed, now)
     var gained = gains(brass.spares, state.room.brass.spares)
 
     // A `set` may take a letter just before the apprentice gives back another like it.
-    if deed is :sets and brass.lines.has(actor) {
+    if deed == :sets and brass.lines.has(actor) {
       brass.set(actor)
       gained += gains(brass.spares, state.room.brass.spares)
     }
@@ -83,25 +103,4 @@ test "when lines go back, a player hears once of the first letter that the machi
   }
 
   expect hints >= 10
-}
-
-test "in an outbox a cast counts as two messages, and the hint that follows it as none" {
-  var state = State { room: Frozen.of(Room(1)) }, tx = Tx.for_test()
-  now = Clock.monotonic()
-  for name in ["Ann", "Bob"] { state.perform(name, :comes_or_goes, now) }
-  while not machine.headline(state.room.brass.line("Bob")).has('B') {
-    state.perform("Bob", :spikes, now)
-  }
-
-  for name in ["Ann", "Bob"] { state.perform(name, :sets, now) }
-  state.perform("Ann", :pulls, now)
-  _ = state.take_outbox("Bob")
-
-  backlog = each(998, 999, 1000)
-  for _ in 0..backlog { state.tell(edit tx, "Bob", :text("")) }
-  state.perform("Ann", :waits, now + 6s)
-  expect state.outboxes.at("Bob").has_overflowed() == (backlog > 998)
-  heard = state.take_news("Bob")
-  expect heard.starts_with("Panel 1\n") == (backlog < 1000)
-  expect heard.contains(" is back in the machine.") == (backlog == 998)
 }

@@ -1,6 +1,7 @@
 // Holds the room to a plain model of taking turns. The model is told who moved and whose line was
 // cast, and works out for itself where everyone should be.
 import random
+import ./deeds { Deed }
 import ./machine { font, letters_of, reading }
 import ./room { Event, Move, Place, Room }
 
@@ -89,8 +90,6 @@ fn Model.due_a_warning(self, now: MonotonicTime) -> List<Text> {
   @stools.filter(it => not it.has_pulled and @deadline(it) == now + 15s).map(it => copy it.name)
 }
 
-type Deed = comes_or_goes | sits | stands | sets | pinches | pulls | spikes
-
 // A room, its model, and what its people have been promised.
 type Morning {
   room: Room,
@@ -132,10 +131,7 @@ fn Morning.act(edit self, name: Str, deed: Deed) {
       @model.get_up(name, now)
       @check(@room.stand(name, now))
     }
-    :sets => @move(name, :set)
-    :pinches => @move(name, :pinch('B', none))
-    :pulls => @move(name, :pull)
-    :spikes => @move(name, :spike)
+    :sets | :pinches | :pulls | :spikes => @move(name, deed.move())
   }
 }
 
@@ -247,12 +243,12 @@ test "the first on the bench waits 100 seconds at most, in an hour of any sort o
   ]
 
   sort = each(0..sorts.size)
-  (deeds, ticks_per_deed) = sorts[sort]
+  (habits, ticks_per_deed) = sorts[sort]
 
   var morning = Morning { room: Room(seed), now: Clock.monotonic() }, rng = random.stream(seed, 1)
   for _ in 0..14_400 {
     if rng.below(ticks_per_deed) == 0 {
-      morning.act("P{rng.below(people)}", deeds[rng.below(deeds.size)])
+      morning.act("P{rng.below(people)}", habits[rng.below(habits.size)])
     }
 
     morning.tick()
