@@ -1,6 +1,7 @@
 // The scenes in src/scenes/ run the real main on a simulated network and clock, so a wait takes no
 // time and a race can be repeated. This is how they start it, talk to it and set the stage.
-import server/scenarios { checkpoint, close, wait, write_bytes }
+import server/scenarios { checkpoint, wait, write_bytes }
+import ./scenes/replies { Look, headline_dealt }
 
 pub fn with_server(scenario: fn()) {
   scenarios.run(main, settings: ["--listen", "127.0.0.1:8090"], scenario)
@@ -13,6 +14,9 @@ pub fn send(connection: Str, text: Str) -> Text {
 
 pub fn receive(connection: Str) -> Text { send(connection, "") }
 
+// Any news that was waiting is passed over.
+pub fn look(name: Str) -> Look { Look(send(name, "look\n")) }
+
 // Connects a player under the connection's name.
 pub fn join(name: Str) -> Text { send(name, "{name}\n") }
 
@@ -23,19 +27,14 @@ pub fn join_five() {
   for name in names { _ = receive(name) }
 }
 
-// Headlines are dealt at random, so this player comes and goes until theirs has a B in it.
-pub fn join_needing_b(name: Str) {
-  loop {
-    headline = join(name).cut_text("hands you a headline: ").1 else panic("{name} got no headline")
-    if headline.lines()[0].has('B') { return }
-    _ = send(name, "quit\n")
-    close(name)
-  }
+// Headlines are dealt at random, so this player spikes until they're handed one that will do.
+pub fn spike_until(name: Str, will_do: fn(Str) -> Bool) {
+  while not will_do(headline_dealt(send(name, "spike\n"))) {}
 }
 
-// This player spikes until they've set a line that's short of just the B.
-pub fn set_all_but_b(name: Str) {
-  while not send(name, "spike\nset\n").contains("The machine is out of B. ") {}
+pub fn join_needing_b(name: Str) {
+  _ = join(name)
+  spike_until(name, headline => headline.has('B'))
 }
 
 // Ann has set MAYOR OPENS BRIDGE, and Bob all of BAKER WINS GOLD CUP but its B. Neither has any
@@ -43,17 +42,15 @@ pub fn set_all_but_b(name: Str) {
 pub fn bridge_and_baker() {
   _ = send("ann", "ann\nset\n")
   _ = join("bob")
-  while not send("bob", "spike\nset\n").contains("Reads:   _AKER WINS GOLD CUP") {
-    _ = send("ann", "set\n")  // She keeps playing, however long he takes.
-  }
-
+  spike_until("bob", headline => headline == "BAKER WINS GOLD CUP")
+  expect send("bob", "set\n").contains("The machine is out of B. ")
   _ = receive("ann")
 }
 
 pub fn bob_pinches_anns_b() {
-  _ = send("ann", "ann\nplain\nset\n")
-  join_needing_b("bob")
-  expect send("bob", "set\npinch B\n").contains("You palm Ann's B.")
+  bridge_and_baker()
+  _ = send("ann", "plain\n")
+  expect send("bob", "pinch B\n").contains("You palm Ann's B.")
 }
 
 // Lets time pass while these players type `set` every 20 seconds. Returns all that they heard.

@@ -1,4 +1,5 @@
 import ./room { Move, room_with }
+import ./scenes/replies { Look }
 
 // Ann has set MAYOR OPENS BRIDGE, and Bob has set all of BAKER WINS GOLD CUP but its B.
 pub fn bridge_and_baker() -> Room {
@@ -52,22 +53,17 @@ test "look shows each line as it stands, and a score lasts as long as its player
     .has("  Ann          MAYOR OPENS FRIDGE       0 clean, 0 spoiled, 0 blamed, AT THE LEVER")
 
   _ = room.tick(now + 6s)
-  expect score(room, "Ann") == "0 clean, 1 spoiled, 0 blamed"
-  expect score(room, "Bob") == "0 clean, 0 spoiled, 1 blamed"
+  expect Look(look(room, "Ann", now)).row("Ann").score == "0 clean, 1 spoiled, 0 blamed"
+  expect Look(look(room, "Bob", now)).row("Bob").score == "0 clean, 0 spoiled, 1 blamed"
   _ = room.leave("Bob", now)
   _ = room.join("Bob", now)
-  expect score(room, "Bob") == "0 clean, 0 spoiled, 0 blamed"
-}
-
-fn score(room: Room, name: Str) -> Text {
-  row = look(room, name, Clock.monotonic()).lines().first_where(row => row.starts_with("  {name} "))
-    else panic("{name} isn't shown")
-  row.words().list().last_items(6).join(" ")
+  expect Look(look(room, "Bob", now)).row("Bob").score == "0 clean, 0 spoiled, 0 blamed"
 }
 
 fn watchers(room: Room, now: MonotonicTime) -> List<Text> {
-  seen = look(room, "Ann", now)
-  seen.lines().filter(row => row.ends_with(", watching")).map(row => copy row.trim().cut(' ').0)
+  Look(look(room, "Ann", now)).rows
+    .filter(row => row.score.ends_with(", watching"))
+    .map(row => copy row.name)
 }
 
 test "look marks those who haven't played for a minute, even if they were robbed, but never Pip" {

@@ -1,13 +1,13 @@
 // The cloth, and how it is shown.
 import server/scenarios { close, wait, write_bytes }
 import ../main { bridge_and_baker, cast_panel, join, join_needing_b, receive, send, with_server }
-import ./replies { line_in }
+import ./replies { Look }
 
 test "an empty line is a look, and a choice of plain or color is confirmed" with scenarios {
   with_server(() => {
     bridge_and_baker()
     seen = send("ann", "look\n")
-    expect line_in(seen, "Bob") == "_AKER WINS GOLD CUP" and send("ann", "\n") == seen
+    expect Look(seen).row("Bob").shows == "_AKER WINS GOLD CUP" and send("ann", "\n") == seen
     expect send("ann", "plain\n") == "You'll see the cloth in plain text.\n"
     expect send("ann", "colour\n") == "You'll see the cloth in color text.\n"
   })

@@ -1,8 +1,8 @@
 // The apprentice's comings and goings.
 import server/scenarios { checkpoint, wait, write_bytes }
-import ../machine { font, letters_of }
-import ../main { join, join_needing_b, keep_playing, receive, send, with_server }
-import ./replies { headline_dealt, headline_in, line_in, row_in }
+import ../machine { font }
+import ../main { join, join_needing_b, keep_playing, look, receive, send, with_server }
+import ./replies { Look, headline_dealt }
 
 test "a lone player is robbed by the apprentice" with scenarios {
   with_server(() => {
@@ -35,9 +35,7 @@ test "the apprentice comes a minute after a colleague stops playing" with scenar
 
     expect checkpoint().at - bob_came <= 61_000
 
-    seen = send("ann", "look\n")
-    rows = seen.lines().filter(row => row.contains(" blamed"))
-    expect rows.map(row => (row[2..5], row.ends_with(", watching")))
+    expect look("ann").rows.map(row => (copy row.name, row.score.ends_with(", watching")))
       == [("Ann", false), ("Bob", true), ("Pip", false)]
   })
 }
@@ -67,14 +65,13 @@ test "a watcher can pinch from the apprentice, who is then sent out" with scenar
       heard = send("bob", "look\npinch B from Pip\nlook\n")
     }
 
-    (before, some(after)) =
+    (_, some(later)) =
       heard.cut_text("You palm Pip's B. That leaves: ") else panic("he took some other letter")
-    for news in [after, receive("ann")] { expect news.contains("Pip is sent out for buns") }
-    expect line_in(after, "Ann") == line_in(before, "Ann")
-    expect letters_of(line_in(after, "Bob")) == ['B']
-    expect not after.contains("  Pip ") and not after.contains(", watching")
-    spares = after.cut_text("In the machine: ").1 else panic("the machine isn't shown")
-    expect letters_of(spares.cut('\n').0 + line_in(after, "Ann") + "B").sorted() == font
+    for news in [later, receive("ann")] { expect news.contains("Pip is sent out for buns") }
+    (before, after) = (Look(heard), Look(later))
+    expect after.row("Ann").shows == before.row("Ann").shows and after.letters_in("Bob") == ['B']
+    expect not after.names().has("Pip") and not later.contains(", watching")
+    expect after.all_letters() == font
   })
 }
 
@@ -83,11 +80,11 @@ test "a watcher who spikes is playing, and so sends the apprentice out" with sce
     _ = join("ann")
     first = headline_dealt(join("bob"))
     _ = keep_playing(["ann"], 70s)
-    before = send("bob", "look\n")
-    expect row_in(before, "Bob").ends_with(", watching") and before.contains("\n  Pip ")
+    before = look("bob")
+    expect before.row("Bob").score.ends_with(", watching") and before.names().has("Pip")
 
     after = send("bob", "spike\nlook\n")
-    expect headline_dealt(after) != first and headline_in(after) == headline_dealt(after)
+    expect headline_dealt(after) != first and Look(after).own_headline == headline_dealt(after)
     expect after.contains("Pip is sent out for buns") and not after.contains(", watching")
   })
 }

@@ -3,9 +3,8 @@ import sim
 import tasks
 import server/scenarios { Reply, checkpoint, close, send_sigterm, wait, write_bytes }
 import ../machine { font }
-import ../main { join, keep_playing, receive, send, with_server }
+import ../main { join, keep_playing, look, receive, send, with_server }
 import ../wording
-import ./replies { line_in }
 
 data Spelling { capitals: [Bool; 4], is_padded: Bool, is_exclaimed: Bool, has_return: Bool }
 
@@ -77,7 +76,7 @@ test "a caller can ask for help and quit without clocking in" with scenarios {
     goodbye = write_bytes("caller", " Quit \n", 200ms)
     expect goodbye.bytes().utf8_lossy() == "You hang up your apron.\n" and goodbye.is_closed()
     expect receive("ann") == ""
-    expect send("ann", "look\n").contains("  Pip ")
+    expect look("ann").names().has("Pip")
   })
 }
 
@@ -105,7 +104,7 @@ test "bytes that aren't text are neither a name nor a command, and look is a nam
     reply = write_bytes("caller", concat(["set", [0xFF, '\n']]), 200ms)
     expect reply.bytes().utf8_lossy() == "Can't hear you over the machine. Type: help\n"
     expect not reply.is_closed()
-    expect line_in(send("caller", "look\n"), "Look") == "_____ _____ ______"
+    expect look("caller").row("Look").shows == "_____ _____ ______"
   })
 }
 
@@ -169,8 +168,7 @@ test "the whole font comes back when everyone pinches, pulls and leaves at once"
 
     // The apprentice has come by now, so two newcomers send him out.
     for name in ["ed", "flo"] { _ = join(name) }
-    whole_font = font.map(letter => "{Char(letter)}").join("")
-    expect send("watcher", "look\n").contains("In the machine: {whole_font}\n")
+    expect look("watcher").spares.bytes == font
   })
 }
 

@@ -1,7 +1,7 @@
 // The editor's warnings and pulls.
 import server/scenarios { checkpoint }
-import ../main { join, join_five, receive, send, with_server }
-import ./replies { in_gallery, line_in, on_bench, rows_in }
+import ../main { join, join_five, look, receive, send, with_server }
+import ./replies { Look, in_gallery, on_bench }
 import ./script { act_out, dawdle, is_told_at, play_on, trio, wait_until }
 
 const warning = "Someone is waiting for your stool. You have 15 seconds."
@@ -26,7 +26,7 @@ test "the editor pulls the lever at 90 seconds, if someone is waiting" with scen
     wait_until(start, 97)
     seen = send("di", "look\n")
     expect seen.contains("KA-CHUNK! Ann casts") and seen.contains("hands you a headline")
-    expect line_in(seen, "Ann") == "(bench 1)" and not seen.contains("Bob's lever")
+    expect Look(seen).row("Ann").shows == "(bench 1)" and not seen.contains("Bob's lever")
     wait_until(start, 101)
     expect receive("di").contains("The editor pulls Bob's lever!")
   })
@@ -36,12 +36,11 @@ test "the editor's pull isn't a move, so its owner may end up in the gallery" wi
   with_server(() => {
     start = dawdle([20, 33], true)
     wait_until(start, 95)
-    expect rows_in(send("di", "look\n"))
-      .any(row => row.starts_with("  Ann ") and row.ends_with(", AT THE LEVER, watching"))
+    expect look("di").row("Ann").score.ends_with(", AT THE LEVER, watching")
     wait_until(start, 105)
     seen = send("di", "look\n")
     expect seen.contains("KA-CHUNK! Ann casts") and seen.contains("hands you a headline")
-    expect line_in(seen, "Ann") == "(gallery)" and not seen.contains("Bob's lever")
+    expect Look(seen).row("Ann").shows == "(gallery)" and not seen.contains("Bob's lever")
     expect receive("ann")
       .contains("only watching, and someone is waiting for your stool.\n" + in_gallery)
   })
@@ -117,7 +116,7 @@ test "someone who spikes every 45 seconds loses their stool like the rest" with 
 
     act_out(start, script)
     wait_until(start, 101)
-    expect line_in(send("cy", "look\n"), "Cy") == "(bench 2)"
+    expect look("cy").row("Cy").shows == "(bench 2)"
   })
 }
 

@@ -1,10 +1,10 @@
 // The stools, the bench and the gallery.
 import tasks
 import server/scenarios { checkpoint, close, wait, write_bytes }
-import ../machine { font, letters_of }
-import ../main { join, join_five, join_needing_b, receive, send, with_server }
+import ../machine { font }
+import ../main { bob_pinches_anns_b, join, join_five, look, receive, send, with_server }
 import ../wording
-import ./replies { headline_in, in_gallery, line_in, on_bench, rows_in }
+import ./replies { Look, in_gallery, on_bench }
 import ./script { wait_until }
 
 test "three people get stools, and the rest wait on the bench" with scenarios {
@@ -20,9 +20,8 @@ test "three people get stools, and the rest wait on the bench" with scenarios {
     expect send("di", "cloth\n").contains("the cloth is still blank")
 
     seen = send("di", "look\n")
-    rows = rows_in(seen)
-    expect rows[..3].map(row => row.words().list()[0]).sorted() == ["Ann", "Bob", "Cy"]
-    expect rows[3..] == [
+    expect Look(seen).names()[..3].sorted() == ["Ann", "Bob", "Cy"]
+    expect Look(seen).rows[3..].map(row => copy row.text) == [
       "  Di           (bench 1)                0 clean, 0 spoiled, 0 blamed",
       "  Ed           (bench 2)                0 clean, 0 spoiled, 0 blamed",
     ]
@@ -47,9 +46,7 @@ test "a dropped connection's stool is taken at once, and only a line is tipped b
 
 test "a thief who stands up is still blamed, and nobody can stand at the lever" with scenarios {
   with_server(() => {
-    _ = send("ann", "ann\nset\n")
-    join_needing_b("bob")
-    expect send("bob", "set\npinch B\n").contains("You palm Ann's B.")
+    bob_pinches_anns_b()
     _ = receive("ann")
     expect send("bob", "stand\n")
       .starts_with("You tip your line back into the machine. " + in_gallery)
@@ -59,9 +56,8 @@ test "a thief who stands up is still blamed, and nobody can stand at the lever" 
       "Pip the apprentice sidles in to keep you company. Count your letters.",
     ]
 
-    seen = send("bob", "look\n")
-    spares = seen.cut_text("In the machine: ").1 else panic("the machine isn't shown")
-    expect letters_of(spares.cut('\n').0 + line_in(seen, "Ann")).sorted() == font
+    seen = look("bob")
+    expect seen.all_letters() == font and seen.letters_in("Pip") == []
     for command in ["set\n", "pinch B\n", "pull\n", "stand\n"] {
       expect send("bob", command) == in_gallery
     }
@@ -71,7 +67,7 @@ test "a thief who stands up is still blamed, and nobody can stand at the lever" 
     heard = send("ann", "look\n")
     expect heard.contains("Blame Bob, who took the B.") and not heard.contains("since fled")
     expect heard.contains("The editor hands you a headline")
-    expect rows_in(heard).last()
+    expect Look(heard).rows.last()?.text
       == "  Bob          (gallery)                0 clean, 0 spoiled, 1 blamed"
   })
 }
@@ -79,7 +75,7 @@ test "a thief who stands up is still blamed, and nobody can stand at the lever" 
 test "someone who stands up from the bench sits down at its back" with scenarios {
   with_server(() => {
     join_five()
-    lines = copy rows_in(send("ann", "set\nlook\n"))[..3]
+    before = Look(send("ann", "set\nlook\n"))
     expect send("ann", "sit\n") == "You're on a stool.\n"
     expect send("di", "sit\n") == on_bench(1)
     expect send("di", "stand\n") == in_gallery
@@ -88,7 +84,7 @@ test "someone who stands up from the bench sits down at its back" with scenarios
     _ = send("ed", "quit\n")
     expect receive("di") == "Ed clocks out.\nYou shuffle along. " + on_bench(1)
     expect receive("ann") == "Ed clocks out.\n"
-    expect rows_in(send("ann", "look\n"))[..3] == lines
+    expect look("ann").rows[..3] == before.rows[..3]
     expect ["\n  sit ", "\n  stand ", "\n  spike "].all(
       command => send("di", "help\n").contains(command)
     )
@@ -111,8 +107,8 @@ test "a cast passes the stool to the first on the bench" with scenarios {
 
     seen = send("di", "look\n")
     expect seen.contains("The editor hands you a headline: ")
-    expect letters_of(line_in(seen, "Di")) == []
-    expect rows_in(seen).last()
+    expect Look(seen).letters_in("Di") == []
+    expect Look(seen).rows.last()?.text
       == "  Ann          (bench 2)                1 clean, 0 spoiled, 0 blamed"
 
     close("bob")
@@ -129,9 +125,9 @@ test "watchers keep their stools until someone is waiting" with scenarios {
     }
 
     wait(2m)
-    var seen = send("cy", "look\n")
-    expect rows_in(seen).size == 4 and seen.count(", watching\n") == 3 and seen.contains("  Pip ")
-    cys_headline = headline_in(seen)
+    before = look("cy")
+    expect before.rows.size == 4 and before.names().has("Pip")
+    expect before.rows.count(row => row.score.ends_with(", watching")) == 3
     for name in ["ann", "bob"] { _ = receive(name) }
 
     var heard = join("di")
@@ -147,12 +143,12 @@ test "watchers keep their stools until someone is waiting" with scenarios {
 
     expect send("ann", "sit\n").starts_with(on_bench(1))
     wait(600ms)
-    seen = send("ann", "look\n")
-    expect line_in(seen, "Bob") == "(gallery)"
-    expect line_in(seen, "Ann").bytes.all(byte => byte is '_' | ' ')
-    seen = send("cy", "look\n")
-    expect seen.contains("Pip is sent out for buns") and headline_in(seen) == cys_headline
-    expect not letters_of(line_in(seen, "Cy")).is_empty()
+    after = look("ann")
+    expect after.row("Bob").shows == "(gallery)"
+    expect after.row("Ann").shows.bytes.all(byte => byte is '_' | ' ')
+    expect receive("cy").contains("Pip is sent out for buns")
+    expect look("cy").own_headline == (before.own_headline else panic("Cy had no headline"))
+    expect not after.letters_in("Cy").is_empty()
   })
 }
 
@@ -182,7 +178,7 @@ test "stools that are given up at once go to the bench in order" with scenarios 
     expect send("ann", "sit\n").ends_with(on_bench(1))
     seen = send("di", "look\n")
     expect seen.cut_text("Ed climbs onto a stool.").0.contains("You climb onto a stool.")
-    expect rows_in(seen).map(row => row.words().list()[0]).sorted() == ["Ann", "Cy", "Di", "Ed"]
+    expect Look(seen).names().sorted() == ["Ann", "Cy", "Di", "Ed"]
   })
 }
 
@@ -220,7 +216,8 @@ test "twelve people who follow the hints take turns, and all cast a line" with s
       wait_until(start, 3 * round)
       for edit player in crowd { player.make_move() }
       heard = send("critic", "look\n")
-      expect rows_in(heard).count(row => not row.contains("(") and not row.contains("Pip")) == 3
+      expect Look(heard).rows.count(row => not row.shows.starts_with("(") and row.name != "Pip")
+        == 3
       for line in heard.lines() {
         if line.strip_suffix(" leaves a stool for the bench.") is some(name) { bench.push(name) }
         if line.strip_suffix(" climbs onto a stool.") is some(name) {

@@ -1,37 +1,34 @@
 // Spiking a headline, and hearing that a letter is back.
 import tasks
 import server/scenarios { wait, write_bytes }
-import ../machine { font, letters_of }
+import ../machine { font }
 import ../main {
-  bob_pinches_anns_b, cast_panel, join, join_needing_b, keep_playing, receive, send, set_all_but_b,
-  with_server,
+  bob_pinches_anns_b, bridge_and_baker, cast_panel, join, join_needing_b, keep_playing, look,
+  receive, send, spike_until, with_server,
 }
-import ./replies {
-  b_is_back, headline_dealt, headline_in, in_gallery, line_in, no_score, row_in, spares_in,
-}
+import ./replies { Look, b_is_back, headline_dealt, in_gallery, no_score }
 
 test "a spike brings a new headline, and the room hears that the letters are back" with scenarios {
   with_server(() => {
     _ = send("ann", "ann\nset\n")
     join_needing_b("bob")
     _ = send("cy", "cy\nstand\n")
-    before = send("bob", "set\nlook\n")
+    before = Look(send("bob", "set\nlook\n"))
     _ = receive("ann")
 
     heard = send("ann", "spike\n")
     expect heard.starts_with("You spike MAYOR OPENS BRIDGE,") and heard.ends_with("\nType: set\n")
     expect headline_dealt(heard) != "MAYOR OPENS BRIDGE"
-    expect headline_dealt(heard) != headline_in(before)
+    expect before.own_headline != headline_dealt(heard)
     news = "Ann spikes MAYOR OPENS BRIDGE, and tips a line back into the machine.\n"
     expect receive("cy") == news
 
     // The hint names the first letter that he's short of.
-    gap = line_in(before, "Bob").find('_') else panic("Bob has all his letters")
-    letter = Char(headline_in(before)[gap])
-    expect receive("bob") == news + "Your {letter} is back in the machine. Type: set\n"
+    expect receive("bob")
+      == news + "Your {before.first_gap("Bob")} is back in the machine. Type: set\n"
 
     seen = send("bob", "look\ncloth\n")
-    expect letters_of(line_in(seen, "Ann")) == [] and line_in(seen, "Bob") == line_in(before, "Bob")
+    expect Look(seen).letters_in("Ann") == [] and Look(seen).row("Bob") == before.row("Bob")
     expect seen.count(no_score) == 3 and seen.contains("the cloth is still blank")
   })
 }
@@ -46,7 +43,7 @@ test "a player may spike again and again" with scenarios {
       anns = next
     }
 
-    expect letters_of(spares_in(send("ann", "look\n"))) == font
+    expect look("ann").spares.bytes == font
   })
 }
 
@@ -59,7 +56,7 @@ test "a thief who spikes is still blamed" with scenarios {
     wait(7s)
     heard = send("ann", "look\n")
     expect heard.contains("Blame Bob, who took the B.") and not heard.contains("since fled")
-    expect row_in(heard, "Bob").ends_with("0 clean, 0 spoiled, 1 blamed")
+    expect Look(heard).row("Bob").score == "0 clean, 0 spoiled, 1 blamed"
   })
 }
 
@@ -67,11 +64,11 @@ test "nobody is blamed for a spiked line" with scenarios {
   with_server(() => {
     bob_pinches_anns_b()
     _ = send("ann", "spike\n")
-    seen = send("bob", "stand\nlook\n")
-    for name in ["Ann", "Bob"] { expect row_in(seen, name).ends_with(no_score) }
+    seen = Look(send("bob", "stand\nlook\n"))
+    for name in ["Ann", "Bob"] { expect seen.row(name).score == no_score }
     panel = cast_panel("ann")
     expect panel.contains("No. 1, cast by Ann.") and not panel.contains("Bob")
-    expect row_in(send("bob", "look\n"), "Bob").ends_with(no_score)
+    expect look("bob").row("Bob").score == no_score
   })
 }
 
@@ -97,17 +94,14 @@ test "no letter is lost when people spike, set and pinch at once" with scenarios
     }))
 
     seen = send("di", "di\nlook\ncloth\n")
-    in_lines = ["Ann", "Bob", "Cy"].map(name => line_in(seen, name)).join("")
-    expect letters_of(in_lines + spares_in(seen)).sorted() == font
+    expect Look(seen).lines().size == 3 and Look(seen).all_letters() == font
     expect seen.count(no_score) == 4 and seen.contains("the cloth is still blank")
   })
 }
 
 test "a spike of an empty line brings nobody's letter back" with scenarios {
   with_server(() => {
-    _ = send("ann", "ann\nset\n")
-    _ = join("bob")
-    set_all_but_b("bob")
+    bridge_and_baker()
     for is_first in [true, false, false] {
       _ = send("ann", "spike\n")
       heard = receive("bob")
@@ -122,7 +116,8 @@ test "a player hears once that their letter is back, when two lines go back toge
   with_server(() => {
     for name in ["ann", "bob", "cy"] { _ = join(name) }
     for name in ["ann", "bob"] { _ = send(name, "set\n") }
-    set_all_but_b("cy")
+    spike_until("cy", headline => headline.starts_with("B"))
+    _ = send("cy", "set\n")
 
     // Ann and Bob make their last moves at the same moment.
     for name in ["ann", "bob"] { _ = write_bytes(name, "set\n", 0s) }
