@@ -7,9 +7,9 @@ pub fn with_server(scenario: fn()) {
   scenarios.run(main, settings: ["--listen", "127.0.0.1:8090"], scenario)
 }
 
-// Sends text on the named connection, which stays open, and returns the reply.
-pub fn send(connection: Str, text: Str) -> Text {
-  write_bytes(connection, text, 200ms).bytes().utf8_lossy()
+// Sends text on the named connection, which stays open, and returns the reply if it begins in time.
+pub fn send(connection: Str, text: Str, patience: Duration = 200ms) -> Text {
+  write_bytes(connection, text, patience).bytes().utf8_lossy()
 }
 
 pub fn receive(connection: Str) -> Text { send(connection, "") }

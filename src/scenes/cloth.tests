@@ -74,7 +74,7 @@ test "a slow reader is shown each line that was cast, and not just the latest" w
     for name in ["Ann", "Bob"] { _ = send(name, "{name}\nplain\n") }
     _ = write_bytes("Ann", "help\n".repeat(400), 0s)
     panels = List.filled_by(3, _ => cast_panel("Bob"))
-    heard = write_bytes("Ann", "", 5s).bytes().utf8_lossy().split_text("KA-CHUNK!").list()
+    heard = send("Ann", "", 5s).split_text("KA-CHUNK!").list()
     expect heard.size == 4
     for at, panel in panels { expect heard[at + 1].contains(panel) }
   })

@@ -46,7 +46,7 @@ test "the apprentice comes at once when only a watcher is left for company" with
     _ = keep_playing(["ann", "bob"], 2m)
     expect receive("cy") == ""
     _ = write_bytes("bob", "quit\n", 1ms)
-    expect write_bytes("cy", "", 1ms).bytes().contains("Pip the apprentice sidles in")
+    expect send("cy", "", 1ms).contains("Pip the apprentice sidles in")
   })
 }
 

@@ -1,11 +1,11 @@
 // The stools, the bench and the gallery.
 import tasks
-import server/scenarios { checkpoint, close, wait, write_bytes }
+import server/scenarios { close, wait }
 import ../machine { font }
 import ../main { bob_pinches_anns_b, join, join_five, look, receive, send, with_server }
 import ../wording
 import ./replies { Look, in_gallery, on_bench }
-import ./script { wait_until }
+import ./script { Script }
 
 test "three people get stools, and the rest wait on the bench" with scenarios {
   with_server(() => {
@@ -35,8 +35,7 @@ test "a dropped connection's stool is taken at once, and only a line is tipped b
     join_five()
     close("bob")
     news = "Bob clocks out, and tips a line back into the machine.\n"
-    expect write_bytes("di", "", 1ms)
-      .bytes()
+    expect send("di", "", 1ms)
       .starts_with(news + "You climb onto a stool.\nThe editor hands you a headline: ")
     expect receive("ed") == news + "Di climbs onto a stool.\nYou shuffle along. " + on_bench(1)
     _ = send("ed", "quit\n")
@@ -112,7 +111,7 @@ test "a cast passes the stool to the first on the bench" with scenarios {
       == "  Ann          (bench 2)                1 clean, 0 spoiled, 0 blamed"
 
     close("bob")
-    expect write_bytes("ed", "", 1ms).bytes().contains("The editor hands you a headline: ")
+    expect send("ed", "", 1ms).contains("The editor hands you a headline: ")
     expect receive("ann").ends_with("Ed climbs onto a stool.\nYou shuffle along. " + on_bench(1))
   })
 }
@@ -188,11 +187,11 @@ test "stools that are given up at once go to the bench in order" with scenarios 
 type Follower { name: Text, hint: Text = "", moves: Int = 0 }
 
 fn Follower.make_move(edit self) {
-  for line in write_bytes(@name, "", 1ms).bytes().utf8_lossy().lines() { @hear(line) }
+  for line in send(@name, "", 1ms).lines() { @hear(line) }
   if @hint.is_empty() { return }
   @moves += 1
   command = if @moves >= 10 { "pull" } else { @hint[..] }
-  for line in write_bytes(@name, "{command}\n", 1ms).bytes().utf8_lossy().lines() { @hear(line) }
+  for line in send(@name, "{command}\n", 1ms).lines() { @hear(line) }
 }
 
 fn Follower.hear(edit self, line: Str) {
@@ -210,10 +209,10 @@ test "twelve people who follow the hints take turns, and all cast a line" with s
       for line in send(player.name, "{player.name}\nplain\n").lines() { player.hear(line) }
     }
 
-    start = checkpoint().at
+    var script = Script()
     var bench = crowd[3..].map(player => copy player.name), casters = Set<Text>()
     for round in 0..200 {
-      wait_until(start, 3 * round)
+      script.run_to(3 * round)
       for edit player in crowd { player.make_move() }
       heard = send("critic", "look\n")
       expect Look(heard).rows.count(row => not row.shows.starts_with("(") and row.name != "Pip")
