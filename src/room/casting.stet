@@ -80,7 +80,7 @@ fn Room.impression(self, owner: Str, seed: u32) -> Stamp {
     thief.name != apprentice.name or thief.badge == apprentice.badge
   }
 
-  prove has_one_apprentice(culprits, self)
+  prove has_one_apprentice(culprits, @players.has(apprentice.name))
   prove every culprit in culprits {
     any thief: Worker { describes(culprit, thief, line, self) }
   }
@@ -136,7 +136,7 @@ pub spec fn is_true_to(stamp: Stamp, room: Room) -> Bool {
   room.brass.lines.get(stamp.owner) is some(line)
     and stamp.reading.bytes == machine.as_held(line)
     and stamp.headline.bytes == machine.as_wanted(line)
-    and has_one_apprentice(stamp.culprits, room)
+    and has_one_apprentice(stamp.culprits, room.players.has(apprentice.name))
     and stamp.never_set == lost_to(line, none)
     and stamp.never_set.size + stamp.culprits.sum(culprit => culprit.letters.size)
       == line.count(slot => slot.held != slot.wanted)
@@ -150,11 +150,11 @@ pub spec fn is_true_to(stamp: Stamp, room: Room) -> Bool {
 }
 
 // The apprentice is named once at most, and as having fled just if he's out of the room.
-spec fn has_one_apprentice(culprits: [Culprit], room: Room) -> Bool {
+spec fn has_one_apprentice(culprits: [Culprit], is_in: Bool) -> Bool {
   opaque
   every at, culprit in culprits {
     if culprit.name == apprentice.name {
-      culprit.has_fled != room.players.has(apprentice.name)
+      culprit.has_fled != is_in
         and every earlier in 0..at { culprits[earlier].name != apprentice.name }
     }
   }

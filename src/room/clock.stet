@@ -43,6 +43,7 @@ pub fn Room.tick(edit self, now: MonotonicTime) -> List<Event> {
   spec queue = queue_for_stools(self, now)
   cast: List<Event> = if @mold.take_due(now) is some(name) { @cast(name, now) } else { [] }
   spec between = self
+  prove if cast is [:cast(stamp), ..] { was_cast(stamp, old self, self) }
   prove serves_in_order(queue, old self, self, now) and passes_the_stool(old self, self, now)
   prove unseats_only_by_the_rules(old self, self, caster(old self, now), now)
   prove every name: Text {
@@ -55,7 +56,10 @@ pub fn Room.tick(edit self, now: MonotonicTime) -> List<Event> {
   prove every event in cast { can_be_reported(event, between) }
   prove every event in cast { can_be_reported(event, self) }
 
+  prove if cast is [:cast(stamp), ..] { was_cast(stamp, old self, self) }
+  spec unwarned = self
   warned = @warn(now)
+  proof warning_keeps_places(queue, old self, unwarned, self, caster(old self, now), now)
   events = cast + turns + warned
   proof first_is_the_only_stamp(events)
   if not events.is_empty() { return events }

@@ -61,3 +61,22 @@ proof fn makes_way_twice(before: Room, between: Room, after: Room, now: Monotoni
   serves_twice(before.bench, before, between, after, now)
   is_fair_twice(before, between, after, none, now)
 }
+
+proof fn warning_keeps_places(
+  queue: [Text],
+  before: Room,
+  unwarned: Room,
+  after: Room,
+  caster: Text?,
+  now: MonotonicTime,
+) {
+  require serves_in_order(queue, before, unwarned, now)
+  require unseats_only_by_the_rules(before, unwarned, caster, now)
+  require identical(after.brass, unwarned.brass) and after.bench == unwarned.bench
+  require times_are_unchanged(unwarned, after, but_for: none)
+  claim serves_in_order(queue, before, after, now)
+  claim unseats_only_by_the_rules(before, after, caster, now)
+  claim every name, turn in before.turns {
+    name == caster or may_be_moved(before, name, now) or after.turns.get(name)?.began == turn.began
+  }
+}

@@ -16,36 +16,24 @@ pub fn Room.play(edit self, name: Str, move: Move, now: MonotonicTime) -> List<E
     @turns.get(other)?.warned_at == (old @turns).get(other)?.warned_at
   }
 
-  // Promise: a move counts as playing only if it's carried out, and only for the one who made it.
-  claim times_are_unchanged(old self, self, but_for: name)
+  // Promise: a move that's carried out does no more than the rules allow, and one that's
+  // refused changes nothing.
   claim if succeeds {
-    @turns[name].last_played == now and has_company(self, now)
+    has_lawful_effect(move, name, old self, self, now)
   } else {
-    identical(@players, old @players) and identical(@turns, old @turns)
+    is_unchanged_for_players(old self, self)
   }
 
-  // Promise: no move puts off a deadline, except a spike while nobody is waiting.
-  claim @turns.get(name)?.began
-    == if succeeds and move is :spike and @bench.is_empty() {
-      now
-    } else {
-      (old @turns).get(name)?.began
-    }
-
-  // Promise: only a pinch changes another person's line, and it gets only the thief blamed.
-  claim move is :pinch(_, _) or lines_are_unchanged(old self, self, but_for: name)
-  claim blames_only(name, old self, self)
+  // Promise: it counts as playing, and the apprentice is then in just if he's wanted.
+  claim if succeeds { @turns[name].last_played == now and has_company(self, now) }
 
   // Promise: nobody is overtaken at the lever.
   claim keeps_order_at_lever(old self, self) or joins_queue_at_lever(old self, self, name, now)
 
-  // Promise: a spike works just when a `set` would, brings an empty line and changes no score.
+  // Promise: a spike works just when a `set` would.
   claim if move is :spike {
     succeeds == ((old @brass).lines.has(name) and not is_waiting(old @mold, name))
-      and scores_are_unchanged(old self, self, but_for: none)
   }
-
-  claim if succeeds and move is :spike { has_started_afresh(old self, self, name) }
 
   // Steps.
   claim never panics except [tally, prelude.Slice.sum]
@@ -55,7 +43,9 @@ pub fn Room.play(edit self, name: Str, move: Move, now: MonotonicTime) -> List<E
   if not @has_line(name) { fail Refusal.wrong_place(@place(name)) }
   events = @carry_out(name, move, now)
   @turns[name].last_played = now
-  events + @staff(now)
+  staffing = @staff(now)
+  prove every event in events { can_be_reported(event, self) }
+  events + staffing
 }
 
 // The apprentice's moves go through here too, so he plays by the same rules.
@@ -63,6 +53,15 @@ fn Room.carry_out(edit self, name: Str, move: Move, now: MonotonicTime) -> List<
     fails Refusal {
   require @has_line(name)
   claim never panics except [prelude.Slice.sum]
+  claim if succeeds {
+    has_lawful_effect(move, name, old self, self, now)
+  } else {
+    is_unchanged_for_players(old self, self)
+  }
+
+  claim if succeeds { is_news_without_a_cast(result, self) }
+  claim if move is :spike { succeeds == not is_waiting(old @mold, name) }
+  claim @mold == old @mold or mold.has_joined(old @mold, @mold, name, now)
 
   match move {
     :set => @set(name)
@@ -122,6 +121,32 @@ fn Room.spike(edit self, name: Str, now: MonotonicTime) -> List<Event> fails Ref
 }
 
 // ---- The terms of the claims above ----
+
+// Only a pinch changes another person's line, and nobody but the mover is newly blamed. No move
+// changes another's times, or puts off a deadline except a spike while nobody is waiting. A spike
+// brings an empty line, and changes no person's score or hot fingers.
+spec fn has_lawful_effect(
+  move: Move,
+  name: Str,
+  before: Room,
+  after: Room,
+  now: MonotonicTime,
+) -> Bool {
+  is_new_turn = move is :spike and before.bench.is_empty() and before.turns.has(name)
+  (move is :pinch(_, _) or lines_are_unchanged(before, after, but_for: name))
+    and blames_only(name, before, after)
+    and times_are_unchanged(before, after, but_for: name)
+    and after.turns.get(name)?.began
+      == (if is_new_turn { now } else { before.turns.get(name)?.began })
+    and if move is :spike {
+      has_started_afresh(before, after, name) and scores_are_unchanged(before, after, but_for: none)
+    }
+}
+
+// All that may have changed is that the apprentice has woken, or a random number has been drawn.
+spec fn is_unchanged_for_players(before: Room, after: Room) -> Bool {
+  identical(after, Room { ..before, helper: after.helper, rng: after.rng })
+}
 
 // The owner's line has gone to the back of the queue, and the others that are still here keep their
 // order.
