@@ -16,7 +16,7 @@ const output_added = tasks.Notify.new()
 
 pub shared port Shared = SharedState<State>
 
-// How many messages each counts as, toward that limit.
+// How many messages each counts as, toward max_backlog. That a letter is back is only a postscript.
 table weight(message: Message) -> Size {
   :text(_)        => 1
   :panel(_)       => 2
@@ -48,14 +48,14 @@ pub type State {
   }
 
   // Steps: only these change the room, and they leave the apprentice where he should be.
-  claim every method except [join, leave, act, tick, apply] { identical(@room, old @room) }
+  claim every method except [join, leave, act, tick] { identical(@room, old @room) }
 
   // Promise: nothing can change a cast line, and only a cast adds to the cloth.
   claim every method { cloth.is_continuation(old @cloth, @cloth) }
-  claim every method except [tick, apply, announce] { @cloth.length == (old @cloth).length }
+  claim every method except [tick, announce] { @cloth.length == (old @cloth).length }
 
   // Promise: nobody is blamed for anything but a move of their own.
-  claim every method except [act, tick, apply] {
+  claim every method except [act, tick] {
     machine.adds_no_blame((old @room).brass.lines, @room.brass.lines)
   }
 
@@ -79,20 +79,30 @@ fn State.tell(edit self, edit tx: Tx, name: Str, take message: Message) {
   tx.wake_all(output_for(name))
 }
 
-// Stamps any cast on the cloth, and tells everyone of one change. `before` is the room as that
-// found it.
-fn State.announce(edit self, edit tx: Tx, before: Room, events: [Event]) {
-  proved require every event in events { room.can_be_reported(event, @room.value) }
-  proved require room.stamps_in(events).size <= 1
+// What happened in one change to the room, and the room as that found it.
+data Change { events: List<Event>, before: Frozen<Room> }
+
+fn Change.make<E>(edit current: Frozen<Room>, rule: fn(edit Room) -> List<Event> fails E) -> Change
+    fails E {
+  before = current
+  Change { events: current.edit_value(room => rule(edit room)), before }
+}
+
+// Stamps any cast on the cloth, and tells everyone of the change.
+fn State.announce(edit self, edit tx: Tx, change: Change) {
+  proved require every event in change.events { room.can_be_reported(event, @room.value) }
+  proved require room.stamps_in(change.events).size <= 1
 
   claim identical(@room, old @room)
-  claim @cloth.length == (old @cloth).length + room.stamps_in(events).size
-  claim if room.stamps_in(events).last() is some(stamp) { @cloth.latest() == stamp }
+  claim @cloth.length == (old @cloth).length + room.stamps_in(change.events).size
+  claim if room.stamps_in(change.events).last() is some(stamp) { @cloth.latest() == stamp }
 
-  if events.is_empty() { return }
-  for at, event in events {
-    invariant @cloth.length == (old @cloth).length + room.stamps_in(events[..at]).size
-    invariant if room.stamps_in(events[..at]).last() is some(stamp) { @cloth.latest() == stamp }
+  if change.events.is_empty() { return }
+  for at, event in change.events {
+    invariant @cloth.length == (old @cloth).length + room.stamps_in(change.events[..at]).size
+    invariant if room.stamps_in(change.events[..at]).last() is some(stamp) {
+      @cloth.latest() == stamp
+    }
 
     if event is :cast(stamp) { @cloth.add(stamp) }
   }
@@ -102,7 +112,8 @@ fn State.announce(edit self, edit tx: Tx, before: Room, events: [Event]) {
   for name in names {
     invariant identical(@room, old @room)
 
-    for message in news.of_change(before.brass, @room.value, events, @cloth.length, name) {
+    messages = news.of_change(change.before.brass, @room.value, change.events, @cloth.length, name)
+    for message in take messages {
       invariant identical(@room, old @room)
 
       @tell(edit tx, name, message)
@@ -126,15 +137,19 @@ pub fn State.take_outbox(edit self, name: Str) -> Delivery {
 // What someone in the room can do to it, short of leaving.
 pub type Action = move(Move) | sit | stand
 
-type Change = join(name: Str) | leave(name: Str) | act(name: Str, action: Action) | tick
-
 // Returns false if the name is taken.
 pub fn State.join(edit self, edit tx: Tx, name: Str, now: MonotonicTime) -> Bool {
   // Promise: the apprentice is in just if he's wanted, and a refused name changes nothing.
   claim if result { room.has_company(@room.value, now) } else { identical(@room, old @room) }
 
   if @outboxes.has(name) or name == apprentice.name { return false }
-  @apply(edit tx, :join(name), now)
+  @outboxes.put(name, Outbox {})
+  change = Change.make(edit @room, room => room.join(name, now))
+  if @cloth.length > 0 {
+    @tell(edit tx, name, :text(wording.cloth_so_far(@cloth.length)))
+  }
+
+  @announce(edit tx, change)
   true
 }
 
@@ -151,9 +166,11 @@ pub fn State.leave(edit self, edit tx: Tx, name: Str, now: MonotonicTime) {
 
   // Promise: it doesn't panic, which would drop the change and strand their letters. Only a count
   // that overflowed could cause that, here or in the library.
-  claim never panics except [room.tally, Cloth.add, Table.put, Table.remove, prelude.Slice.sum]
+  claim never panics except [Cloth.add, Table.put, Table.remove, prelude.Slice.sum]
 
-  if @outboxes.has(name) { @apply(edit tx, :leave(name), now) }
+  if not @outboxes.has(name) { return }
+  @outboxes.remove(name)
+  @announce(edit tx, Change.make(edit @room, room => room.leave(name, now)))
 }
 
 pub fn State.act(edit self, edit tx: Tx, name: Str, action: Action, now: MonotonicTime) {
@@ -180,9 +197,17 @@ pub fn State.act(edit self, edit tx: Tx, name: Str, action: Action, now: Monoton
     or (identical(@room.players, (old @room).players) and identical(@room.turns, (old @room).turns))
 
   // Promise: it doesn't panic, unless a count overflows.
-  claim never panics except [room.tally, Cloth.add, Table.put, prelude.Slice.sum]
+  claim never panics except [Cloth.add, Table.put, prelude.Slice.sum]
 
-  @apply(edit tx, :act(name, action), now)
+  change = Change.make(edit @room, room => match action {
+    :move(move) => room.play(name, move, now)
+    :sit => room.sit(name, now)
+    :stand => room.stand(name, now)
+  }) catch reason {
+    return @tell(edit tx, name, :text(wording.refusal(reason)))
+  }
+
+  @announce(edit tx, change)
 }
 
 fn State.tick(edit self, edit tx: Tx, now: MonotonicTime) {
@@ -205,37 +230,7 @@ fn State.tick(edit self, edit tx: Tx, now: MonotonicTime) {
     prelude.Slice.sum,
   ]
 
-  @apply(edit tx, :tick, now)
-}
-
-// Every change to the room is made and announced here. A refusal is told only to whoever asked.
-inline fn State.apply(edit self, edit tx: Tx, change: Change, now: MonotonicTime) {
-  before = @room
-  events = match change {
-    :join(name) => {
-      @outboxes.put(name, Outbox {})
-      joined = @room.edit_value(room => room.join(name, now))
-      if @cloth.length > 0 {
-        @tell(edit tx, name, :text(wording.cloth_so_far(@cloth.length)))
-      }
-
-      joined
-    }
-    :leave(name) => {
-      @outboxes.remove(name)
-      @room.edit_value(room => room.leave(name, now))
-    }
-    :act(name, action) => @room.edit_value(room => match action {
-      :move(move) => room.play(name, move, now)
-      :sit => room.sit(name, now)
-      :stand => room.stand(name, now)
-    }) catch reason {
-      return @tell(edit tx, name, :text(wording.refusal(reason)))
-    }
-    :tick => @room.edit_value(room => room.tick(now))
-  }
-
-  @announce(edit tx, before.value, events)
+  @announce(edit tx, Change.make(edit @room, room => room.tick(now)))
 }
 
 // Moves the room along for as long as the server runs.

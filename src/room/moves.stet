@@ -16,8 +16,8 @@ pub fn Room.play(edit self, name: Str, move: Move, now: MonotonicTime) -> List<E
     @turns.get(other)?.warned_at == (old @turns).get(other)?.warned_at
   }
 
-  // Promise: a move that's carried out does no more than the rules allow, and one that's
-  // refused changes nothing.
+  // Promise: a move that's carried out does no more than the rules allow, and one that's refused
+  // changes nothing.
   claim if succeeds {
     has_lawful_effect(move, name, old self, self, now)
   } else {
@@ -36,7 +36,7 @@ pub fn Room.play(edit self, name: Str, move: Move, now: MonotonicTime) -> List<E
   }
 
   // Steps.
-  claim never panics except [tally, prelude.Slice.sum]
+  claim never panics except [prelude.Slice.sum]
   claim if succeeds { is_news_without_a_cast(result, self) }
 
   @helper.wake()
