@@ -39,27 +39,27 @@ None.
 - Every headline after the morning's first is chosen to clash with those of Pip and of the people who are
   playing. It's neither in use, even by a watcher, nor among the last 20 cast, as long as any others are
   left, and that comes before a clash.
-- A spiked headline is kept from its owner for just that one deal, so a second spike may bring it back.
-  There's no limit on spikes, and Pip never spikes.
+- A spiked headline doesn't count as cast. It's kept from its owner for just that one deal, so a second
+  spike may bring it back. There's no limit on spikes, and Pip never spikes.
 
 ### Setting, pinching and casting
 - `set` leaves a gap where a letter can't be had. It also moves a letter that's in the wrong slot of
-  the same line. A letter that `set` could get can't be pinched.
+  the same line.
 - A pinch that names nobody favors a line at the lever, and then a slot where a real word results.
   A wrong letter that it pushes out of the thief's own line counts as a spare. A refused pinch doesn't
   warm the fingers.
-- A line with gaps can be cast, but an empty one can't. Casts are a second apart, in the order pulled.
+- A line with gaps can be cast, but an empty one can't. Casts are at least a second apart.
 - A player who leaves with the lever down casts nothing, and nor does Pip if he's sent out. The lines
   behind move up, so one may be cast sooner than was announced, but never in under six seconds.
-- The blame for a slot stays with whoever took its right letter, until it's put right. A gap that
-  nobody caused is the owner's fault. A thief who has left the room is marked "since fled".
+- The blame for a slot stays with whoever took its right letter, until it's put right. A thief who
+  has left the room is marked "since fled".
 
 ### Taking turns
 - A stool counts as free only once it's been given up. So a watcher makes way, and the editor pulls,
   even if another line is about to be cast. Both stop as soon as the bench is empty.
 - The longest watcher makes way first, within a second, and the editor pulls for the oldest turn first.
   In a tie, the one who clocked in first goes first. The editor's pull isn't a move of the line's owner.
-- A turn's 90 seconds run even while nobody is waiting. Nobody is warned at the lever.
+- A turn's 90 seconds run even while nobody is waiting. Nobody is warned at the lever, or twice in a wait.
 - A warning lapses if the bench empties, and a later wait needs a new one. A caster who swaps places with
   the only one waiting doesn't empty it.
 - The 15 seconds run from the warning itself, so a stalled server doesn't shorten them. Someone who has

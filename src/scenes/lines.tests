@@ -2,6 +2,7 @@
 import tasks
 import server/scenarios { checkpoint, wait, write_bytes_until }
 import ../main { bridge_and_baker, join, join_needing_b, receive, send, with_server }
+import ../wording
 import ./replies { on_bench }
 
 test "a player is handed a headline, and sets it" with scenarios {
@@ -122,5 +123,46 @@ test "visitors who pull and leave don't hold up the next line" with scenarios {
     _ = send("v40", "quit\n")
     wait(7s)
     expect receive("ann").contains("Ann casts: MAYOR OPENS BRIDGE")
+  })
+}
+
+test "the first game in README.md runs as it's shown" with scenarios {
+  with_server(() => {
+    expect join("Ann") == """
+      WHO TOOK MY B
+      The composing room of the Morning Bugle. One machine, too few letters.
+      What's your name?
+      Morning, Ann. Here's how we do things:
+      {wording.help}Pip the apprentice sidles in to keep you company. Count your letters.
+      The editor hands you a headline: MAYOR OPENS BRIDGE
+      Type: set
+
+      """
+
+    join_needing_b("Bob")
+    expect receive("Ann").lines().filter(line => not line.starts_with("Bob spikes "))
+      == ["Bob clocks in.", "Pip is sent out for buns, and made to empty his pockets first."]
+    expect send("Ann", "plain\nset\npull\n") == """
+      You'll see the cloth in plain text.
+      Clatter, clatter.
+        Wanted:  MAYOR OPENS BRIDGE
+        Reads:   MAYOR OPENS BRIDGE
+      Every letter is in place. Type: pull
+      You haul on the lever. The lead is ready in 6 seconds. Hold on to your letters.
+
+      """
+
+    _ = send("Bob", "pinch B\n")
+    wait(6s)
+    heard = receive("Ann")
+    expect heard.starts_with("Clink. Who took your B?\n") and heard.ends_with("\nType: set\n")
+    expect heard.contains("already down.\n\nKA-CHUNK! Ann casts: MAYOR OPENS FRIDGE\n|: * MAYOR")
+    for story in [
+      "No. 1, cast by Ann.",
+      "It should have said MAYOR OPENS BRIDGE.",
+      "Blame Bob, who took the B.",
+    ] {
+      expect heard.contains(story)
+    }
   })
 }
