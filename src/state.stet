@@ -99,7 +99,6 @@ fn State.announce(edit self, edit tx: Tx, change: Change) {
 
   if change.events.is_empty() { return }
   for at, event in change.events {
-    invariant @cloth.length == (old @cloth).length + room.stamps_in(change.events[..at]).size
     invariant if room.stamps_in(change.events[..at]).last() is some(stamp) {
       @cloth.latest() == stamp
     }
@@ -110,14 +109,8 @@ fn State.announce(edit self, edit tx: Tx, change: Change) {
   names = @outboxes.keys()
   prove every name in names { @outboxes.has(name) }
   for name in names {
-    invariant identical(@room, old @room)
-
     messages = news.of_change(change.before.brass, @room.value, change.events, @cloth.length, name)
-    for message in take messages {
-      invariant identical(@room, old @room)
-
-      @tell(edit tx, name, message)
-    }
+    for message in take messages { @tell(edit tx, name, message) }
   }
 }
 

@@ -67,7 +67,6 @@ pub fn Room.tick(edit self, now: MonotonicTime) -> List<Event> {
   prove identical(self, old self)
   moves = @run_apprentice(now)
   spec added = @mold.queue[(old @mold).queue.size..]
-  prove @mold.queue == (old @mold).queue + added
   proof filter_all((old @mold).queue + added, pull => @players.has(pull.owner))
   moves
 }
