@@ -59,8 +59,8 @@ pub type Room {
   pub readonly bench: List<Text> = [],          // in the order in which they'll get stools
   pub readonly mold: Mold = Mold(),
   helper: Apprentice = Apprentice(),
-  lead_story: Text? = headlines.lead_story,  // until it has been dealt
-  recent_headlines: List<Text> = [],
+  lead_story: Text? = headlines.lead_story,              // until it has been dealt
+  recent_headlines: Frozen<List<Text>> = Frozen.of([]),  // so that a change needn't copy them
   badges_issued: Int = 0,
   rng: random.Rng,
 }

@@ -28,7 +28,7 @@ fn Room.next_headline(edit self, occasion: Occasion, now: MonotonicTime) -> Text
     }
   }
 
-  headlines.choose(in_play, in_use, @recent_headlines, edit @rng)
+  headlines.choose(in_play, in_use, @recent_headlines.value, edit @rng)
 }
 
 // Whether the owner's line is about to be broken up. Whoever takes a stool or spikes is then
@@ -58,6 +58,8 @@ fn Room.replace_line(edit self, name: Str, headline: Str, now: MonotonicTime) {
 }
 
 fn Room.remember_headline(edit self, headline: Str) {
-  @recent_headlines.push(headline)
-  if @recent_headlines.size > headlines_remembered { _ = @recent_headlines.remove(0) }
+  @recent_headlines.edit_value(recent => {
+    recent.push(headline)
+    if recent.size > headlines_remembered { _ = recent.remove(0) }
+  })
 }
